@@ -1,5 +1,6 @@
 // Exact fractions of any size, so that nothing is ever rounded and nothing overflows.
 import big { Integer }
+import ./laws
 import ./ratio { Ratio }
 
 pub type Fraction { pub readonly top: Integer, pub readonly bottom: Integer }
@@ -69,6 +70,24 @@ pub fn Fraction.over(self, divisor: Fraction) -> Fraction {
   claim result.ratio().times(divisor.ratio()).equals(@ratio())
 
   Fraction(@top.mul(divisor.bottom), @bottom.mul(divisor.top))
+}
+
+pub fn Fraction.halfway_to(self, high: Fraction) -> Fraction {
+  claim if @ratio().is_below(high.ratio()) {
+    @ratio().is_below(result.ratio()) and result.ratio().is_below(high.ratio())
+  }
+
+  top = @top.mul(high.bottom).add(high.top.mul(@bottom))
+  bottom = @bottom.mul(high.bottom).mul_int(2)
+  middle = Fraction(top, bottom)
+  proof {
+    unreduced = Ratio { top: top.value(), bottom: bottom.value() }
+    if @ratio().is_below(high.ratio()) { laws.mean_is_between(@ratio(), high.ratio(), unreduced) }
+    laws.equals_compare_alike(middle.ratio(), unreduced, @ratio())
+    laws.equals_compare_alike(middle.ratio(), unreduced, high.ratio())
+  }
+
+  middle
 }
 
 // Returns -1, 0 or 1, as this is below, equal to or above the other.

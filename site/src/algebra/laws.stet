@@ -1,0 +1,62 @@
+// Laws of arithmetic that the proofs cite.
+import ./ratio { Ratio }
+
+// Equal numbers compare alike with a third, however they're written.
+pub proof fn equals_compare_alike(a: Ratio, b: Ratio, other: Ratio) {
+  require a.equals(b)
+  claim a.is_below(other) == b.is_below(other)
+  claim other.is_below(a) == other.is_below(b)
+}
+
+pub proof fn order_is_transitive(a: Ratio, b: Ratio, other: Ratio) {
+  require a.is_below(b)
+  claim a.is_below(other) or other.is_below(b)
+}
+
+// Multiplying by a positive number keeps the order, and by a negative one reverses it.
+pub proof fn order_of_products(factor: Ratio, a: Ratio, b: Ratio) {
+  require factor.top != 0
+  claim factor.times(a).is_below(factor.times(b))
+    == if factor.top > 0 { a.is_below(b) } else { b.is_below(a) }
+  claim factor.times(a).equals(factor.times(b)) == a.equals(b)
+}
+
+pub proof fn mean_is_between(low: Ratio, high: Ratio, mean: Ratio) {
+  require low.is_below(high)
+  require mean.top == low.plus(high).top, mean.bottom == 2 * low.plus(high).bottom
+  claim low.is_below(mean) and mean.is_below(high)
+}
+
+// Whether x and the sample compare alike with both a and b.
+pub spec fn is_placed_like(x: Ratio, sample: Ratio, a: Ratio, b: Ratio) -> Bool {
+  x.is_below(a) == sample.is_below(a)
+    and a.is_below(x) == a.is_below(sample)
+    and x.is_below(b) == sample.is_below(b)
+    and b.is_below(x) == b.is_below(sample)
+}
+
+// Two numbers cut the line into five places: the two of them, and the stretches around them.
+pub proof fn five_places(
+  x: Ratio,
+  below: Ratio,
+  low: Ratio,
+  middle: Ratio,
+  high: Ratio,
+  above: Ratio,
+) {
+  require below.is_below(low), not high.is_below(low), high.is_below(above)
+  require if low.is_below(high) { low.is_below(middle) and middle.is_below(high) }
+  claim is_placed_like(x, low, low, high)
+    or is_placed_like(x, high, low, high)
+    or is_placed_like(x, below, low, high)
+    or is_placed_like(x, middle, low, high)
+    or is_placed_like(x, above, low, high)
+
+  order_is_transitive(below, low, high)
+  order_is_transitive(high, above, low)
+  if low.is_below(high) {
+    order_is_transitive(low, high, x)
+  } else {
+    equals_compare_alike(low, high, x)
+  }
+}
