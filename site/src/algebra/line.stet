@@ -1,0 +1,107 @@
+// A line of working, together with its solutions.
+import ./expression { Expression, Span }
+import ./laws
+import ./linear { Linear, NotLinear, linear_form }
+import ./fraction { Fraction }
+import ./ratio { Ratio }
+import ./relation { Relation }
+import ./solutions { Solutions, solve }
+
+pub data Comparison { left: Expression, relation: Relation, relation_span: Span, right: Expression }
+
+// A student may also give the answer in words.
+pub type Statement = comparison(Comparison) | no_solution | every_number
+
+// This is what it means for x to be a solution: put it in, work out both sides, and compare them.
+pub spec fn Statement.is_true_at(self, x: Ratio) -> Bool {
+  match self {
+    :no_solution => false
+    :every_number => true
+    :comparison(sides) => sides.left.value_at(x) is some(left)
+      and sides.right.value_at(x) is some(right)
+      and sides.relation.relates(left, right)
+  }
+}
+
+pub type Line {
+  pub readonly text: Text,
+  pub readonly letter: Char,
+  pub readonly statement: Statement,
+  pub readonly solutions: Solutions,
+}
+  claim every x: Ratio { @solutions.includes(x) == @statement.is_true_at(x) }
+
+pub fn Line.new(text: Str, letter: Char, statement: Statement) -> Line fails NotLinear {
+  claim if succeeds { result.statement == statement }
+
+  found: Solutions = match statement {
+    :no_solution => :no_solution
+    :every_number => :every_number
+    :comparison(sides) => solve_comparison(sides)
+  }
+
+  Line { text, letter, statement, solutions: found }
+}
+
+// Returns none for an answer in words.
+pub fn Line.sides(self) -> Comparison? {
+  if @statement is :comparison(sides) { sides } else { none }
+}
+
+fn solve_comparison(sides: Comparison) -> Solutions fails NotLinear {
+  claim if succeeds {
+    every x: Ratio {
+      result.includes(x) == Statement.comparison(sides).is_true_at(x)
+    }
+  }
+
+  (left, right) = (linear_form(sides.left), linear_form(sides.right))
+  found = solve_forms(left, sides.relation, right)
+  prove every x: Ratio {
+    found.includes(x) == Statement.comparison(sides).is_true_at(x)
+  } by {
+    left_value = sides.left.value_at(x) else never
+    right_value = sides.right.value_at(x) else never
+    laws.equals_compare_alike(left_value, left.value_at(x), right_value)
+    laws.equals_compare_alike(right_value, right.value_at(x), left.value_at(x))
+  }
+
+  found
+}
+
+fn solve_forms(left: Linear, relation: Relation, right: Linear) -> Solutions {
+  claim every x: Ratio {
+    result.includes(x) == relation.relates(left.value_at(x), right.value_at(x))
+  }
+
+  // The denominator is positive, so it can't affect which side is larger.
+  gap = left.plus(right.negated())
+  (coefficient, constant) = (Fraction.from_integer(gap.a), Fraction.from_integer(gap.b.neg()))
+  prove every x: Ratio {
+    relation.relates(coefficient.ratio().times(x), constant.ratio())
+      == relation.relates(left.value_at(x), right.value_at(x))
+  } by {
+    laws.order_by_difference(left.value_at(x), right.value_at(x), gap.value_at(x))
+  }
+
+  solve(coefficient, relation, constant)
+}
+
+// A line is said to have no solution just when no number makes it true, and likewise for every
+// number.
+pub proof fn special_cases_are_named(line: Line) {
+  claim (line.solutions is :no_solution) == every x: Ratio { not line.statement.is_true_at(x) }
+  claim (line.solutions is :every_number) == every x: Ratio { line.statement.is_true_at(x) }
+
+  prove line.solutions.includes(Ratio { top: 0, bottom: 1 })
+    == line.statement.is_true_at(Ratio { top: 0, bottom: 1 })
+
+  if line.solutions is :bounded(bound) {
+    edge = bound.value.ratio()
+    below = Ratio { ..edge, top: edge.top - 1 }
+    above = Ratio { ..edge, top: edge.top + 1 }
+    prove line.solutions.includes(edge) == line.statement.is_true_at(edge)
+    prove line.solutions.includes(below) == line.statement.is_true_at(below)
+    prove line.solutions.includes(above) == line.statement.is_true_at(above)
+  }
+}
