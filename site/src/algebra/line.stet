@@ -43,6 +43,15 @@ pub fn Line.new(text: Str, letter: Char, statement: Statement) -> Line fails Not
   Line { text, letter, statement, solutions: found }
 }
 
+// The solutions, as in "x ≤ 7/2" or "No solution".
+pub fn Line.answer(self) -> Text {
+  match @solutions {
+    :no_solution => "No solution"
+    :every_number => "Every number is a solution"
+    :bounded(bound) => "{@letter} {bound.relation.symbol} {bound.value.written()}"
+  }
+}
+
 // Returns none for an answer in words.
 pub fn Line.sides(self) -> Comparison? {
   if @statement is :comparison(sides) { sides } else { none }

@@ -1,0 +1,92 @@
+// Builds a comparison from tokens, by recursive descent. Multiplying and dividing go from left to
+// right, so 1/2x is half of x.
+import ../algebra/expression { Expression, Form }
+import ../algebra/line { Comparison }
+import ./tokens { Token }
+import ./trouble { Trouble, Unreadable }
+
+type Parser { tokens: [Token], at: Int = 0 }
+
+pub fn parse(tokens: [Token]) -> Comparison {
+  var parser = Parser { tokens }
+  left = parser.sum()
+  middle = parser.advance()
+  :relation(relation) = middle.symbol
+    else fail blame(middle, if middle.symbol is :end { :no_relation } else { :unopened_bracket })
+
+  right = parser.sum()
+  last = parser.advance()
+  match last.symbol {
+    :end => Comparison { left, relation, relation_span: middle.span, right }
+    :relation(_) => fail blame(last, :second_relation)
+    else => fail blame(last, :unopened_bracket)
+  }
+}
+
+fn Parser.sum(edit self) -> Expression fails Unreadable {
+  var total = @term()
+  while @next().symbol is :plus | :minus {
+    term = @term()
+    total = Expression { span: total.span.through(term.span), form: :sum(total, term) }
+  }
+
+  total
+}
+
+fn Parser.term(edit self) -> Expression fails Unreadable {
+  if @next().symbol is :plus | :minus {
+    sign = @advance()
+    return signed(sign, @term())
+  }
+
+  var term = @factor()
+  loop {
+    operator = @next()
+    match operator.symbol {
+      :times | :divided_by => _ = @advance()
+      :letter(_) | :open => {}
+      :number(_) => fail blame(operator, :missing_operator)
+      else => return term
+    }
+
+    factor = @factor()
+    form: Form = if operator.symbol is :divided_by {
+      :quotient(term, factor)
+    } else {
+      :product(term, factor)
+    }
+
+    term = Expression { span: term.span.through(factor.span), form }
+  }
+}
+
+fn Parser.factor(edit self) -> Expression fails Unreadable {
+  token = @advance()
+  match token.symbol {
+    :number(number) => Expression { span: token.span, form: :number(number) }
+    :letter(_) => Expression { span: token.span, form: :unknown }
+    :plus | :minus => signed(token, @factor())
+    :open => {
+      inner = @sum()
+      close = @advance()
+      if close.symbol is not :close { fail blame(token, :unclosed_bracket) }
+      Expression { span: token.span.through(close.span), form: :bracket(inner) }
+    }
+    else => fail blame(token, :missing_term)
+  }
+}
+
+fn Parser.next(self) -> Token { @tokens[@at] }
+
+fn Parser.advance(edit self) -> Token {
+  token = @next()
+  if token.symbol is not :end { @at += 1 }
+  token
+}
+
+fn signed(sign: Token, inner: Expression) -> Expression {
+  form: Form = if sign.symbol is :minus { :minus(inner) } else { :plus(inner) }
+  Expression { span: sign.span.through(inner.span), form }
+}
+
+fn blame(token: Token, trouble: Trouble) -> Unreadable { Unreadable { trouble, span: token.span } }

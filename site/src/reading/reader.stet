@@ -1,0 +1,67 @@
+// Turns text into a Line. Each function here fails with Unreadable.
+import ../algebra/expression { Span }
+import ../algebra/line { Line, Statement }
+import ./parser { parse }
+import ./tokens { Token, tokenize }
+import ./trouble { Trouble, Unreadable, max_characters }
+
+// Reads the line that a problem starts from. Its first letter is the unknown.
+pub fn read_problem(text: Str) -> Line {
+  check_size(text)
+  if answer_in_words(text) is not none { fail whole_line(text, :no_relation) }
+  letter = tokenize(text).filter_map(letter_of).first() else fail whole_line(text, :no_unknown)
+  read_line(text, letter)
+}
+
+// Reads a later line that a student wrote.
+pub fn read_attempt(text: Str, letter: Char) -> Line {
+  check_size(text)
+  read_line(text, letter)
+}
+
+// This has no limit on length, since expanding a line can make it longer than a student may type.
+pub fn read_line(text: Str, letter: Char) -> Line {
+  statement = answer_in_words(text) else read_comparison(text, letter)
+  Line(text, letter, statement) catch reason {
+    match reason {
+      :unknown_squared(span) => fail Unreadable { trouble: :unknown_squared, span }
+      :unknown_in_divisor(span) => fail Unreadable { trouble: :unknown_in_divisor, span }
+      :zero_divisor(span) => fail Unreadable { trouble: :zero_divisor, span }
+    }
+  }
+}
+
+fn read_comparison(text: Str, letter: Char) -> Statement {
+  found = tokenize(text)
+  for token in found {
+    // Case is ignored, since phones and word processors capitalize the start of a line.
+    if letter_of(token) is some(other) and other.lower_ascii() != letter.lower_ascii() {
+      fail Unreadable { trouble: :second_letter(letter), span: token.span }
+    }
+  }
+
+  :comparison(parse(found))
+}
+
+fn answer_in_words(text: Str) -> Statement? {
+  match text.trim().trim_suffix(".").lower_ascii() {
+    "no solution" | "no solutions" | "never true" => :no_solution
+    "every number" | "every solution" | "every number is a solution" | "any number" => :every_number
+    "all numbers" | "all real numbers" | "always true" => :every_number
+    else => none
+  }
+}
+
+fn letter_of(token: Token) -> Char? {
+  if token.symbol is :letter(letter) { letter } else { none }
+}
+
+// The limit also bounds how deep the parser goes, and how large numbers get.
+fn check_size(text: Str) {
+  if text.is_blank() { fail whole_line(text, :empty) }
+  if text.char_count() > max_characters { fail whole_line(text, :too_long) }
+}
+
+fn whole_line(text: Str, trouble: Trouble) -> Unreadable {
+  Unreadable { trouble, span: Span { from: 0, to: text.size } }
+}

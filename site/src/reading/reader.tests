@@ -1,0 +1,51 @@
+fn answer(text: Str) -> Text { read_problem(text).answer() }
+
+// Returns what's wrong, and the part of the text that's blamed.
+fn complaint(text: Str) -> (Trouble, Text)? {
+  _ = read_problem(text) catch e { return (e.trouble, text[e.span.from..e.span.to]) }
+  none
+}
+
+expect answer("3(x - 2) + 4 = x/2 + 8") == "x = 4"
+expect answer("x = 10 - 3 - 2") == "x = 5"
+expect answer("x = 2 + 3*4") == "x = 14"
+expect answer("x = 24/4/2") == "x = 3"
+expect answer("1/2x = 3") == "x = 6"
+expect answer("x = 6/-2 - -1") == "x = −2"
+expect answer("−2[t – 1]\u{a0}≥ 3 × 4 ÷ 8") == "t ≤ 1/4"
+expect answer("0.1x + .2X <= 1") == "x ≤ 10/3"
+expect answer("x(2 + 1)(4) > 6") == "x > 1/2"
+expect answer("x + 1 = x") == "No solution"
+expect answer("x + 1 >= x") == "Every number is a solution"
+expect answer("{"(".repeat(78)}x{")".repeat(78)}=1") == "x = 1"
+
+expect complaint("  ") == (:empty, "  ")
+expect complaint("1 = 2") == (:no_unknown, "1 = 2")
+expect complaint("2x + 1") == (:no_relation, "")
+expect complaint("no solution") == (:no_relation, "no solution")
+expect complaint("1 < x <= 3") == (:second_relation, "<=")
+expect complaint("x + y = 1") == (:second_letter('x'), "y")
+expect complaint("x + = 1") == (:missing_term, "=")
+expect complaint("x = 1 1/2") == (:missing_operator, "1")
+expect complaint("x2 = 4") == (:missing_operator, "2")
+expect complaint("2(x + 1 = 3") == (:unclosed_bracket, "(")
+expect complaint("x + 1) = 3") == (:unopened_bracket, ")")
+expect complaint("x² = 4") == (:power, "²")
+expect complaint("x = 1,5") == (:strange_symbol(','), ",")
+expect complaint("x = 1.2.3") == (:bad_number, "1.2.3")
+expect complaint("1 + x(x + 1) = 2") == (:unknown_squared, "x(x + 1)")
+expect complaint("1/(2x) = 2") == (:unknown_in_divisor, "(2x)")
+expect complaint("x/(3 - 3) = 2") == (:zero_divisor, "(3 - 3)")
+expect complaint("x = {"1".repeat(156)}") is none
+expect complaint("x = {"1".repeat(157)}") is some((:too_long, _))
+
+expect read_attempt("0 = 5", 'x').solutions == :no_solution
+expect read_attempt(" No solution. ", 'x').solutions == :no_solution
+expect read_attempt("All real numbers", 'x').solutions == :every_number
+expect read_attempt("y = 5", 'x') fails Unreadable { trouble: :second_letter('x'), .. }
+
+const keys: List<Str> = ["x", "1", "0", "25", ".", "+", "−", "*", "/", "(", ")", "=", "<", " ", "é"]
+
+test "any run of keys is read or refused, with a part of it blamed" (presses: List<u8>) {
+  _ = complaint(presses.map(press => keys[Int(press) % keys.size]).join(""))
+}
