@@ -1,0 +1,78 @@
+// The method writes each line out as text and reads it back, as it would a student's. So the line
+// that's shown is always the line that's checked.
+import ../algebra/expression { Span }
+import ../algebra/line { Comparison, Line }
+import ../algebra/relation { Relation }
+import ../reading/reader { read_line }
+import ./step { Flight, Step }
+import ./terms { Term, terms_of }
+
+// The line that a move starts from.
+pub data Start { line: Line, sides: Comparison, left: List<Term>, right: List<Term> }
+
+pub fn start_from(line: Line) -> Start? {
+  sides = try line.sides()
+  Start { line, sides, left: terms_of(sides.left), right: terms_of(sides.right) }
+}
+
+pub fn Start.terms(self) -> List<Term> { @left + @right }
+
+// A term of the next line, and the terms that it's made from.
+pub data Entry { term: Term, origins: List<Span>, is_active: Bool, label: Text = "" }
+
+pub fn copied(term: Term) -> Entry { Entry { term, origins: [term.span], is_active: false } }
+
+pub fn changed(term: Term, label: Str = "") -> Entry {
+  Entry { term, origins: [term.span], is_active: true, label }
+}
+
+pub type Draft { start: Start, text: Text = "", flights: List<Flight> = [] }
+
+pub fn Draft.new(start: Start) -> Draft { Draft { start } }
+
+pub fn Draft.of_sides(start: Start, left: [Entry], right: [Entry]) -> Draft {
+  var draft = Draft(start)
+  draft.write_side(left)
+  draft.write_relation(start.sides.relation)
+  draft.write_side(right)
+  draft
+}
+
+pub fn Draft.write(edit self, text: Str) { @text.add(text) }
+
+pub fn Draft.write_from(edit self, origins: [Span], text: Str, is_active: Bool, label: Str = "") {
+  target = Span { from: @text.size, to: @text.size + text.size }
+  @flights.push(Flight { origins, target, is_active, label })
+  @write(text)
+}
+
+pub fn Draft.write_side(edit self, entries: [Entry]) {
+  if entries.is_empty() { @write("0") }
+  letter = @start.line.letter
+  for index, entry in entries {
+    if index > 0 { @write(" ") }
+    text = if index == 0 { entry.term.written(letter) } else { entry.term.written_after(letter) }
+    @write_from(entry.origins, text, entry.is_active, label: entry.label)
+  }
+}
+
+pub fn Draft.write_relation(edit self, relation: Relation) {
+  is_reversed = relation != @start.sides.relation
+  origin = @start.sides.relation_span
+  @write(" ")
+  @write_from(
+    [origin],
+    relation.symbol,
+    is_reversed,
+    label: if is_reversed { "reverses" } else { "" },
+  )
+  @write(" ")
+}
+
+pub fn Draft.finish(self, name: Str, explanation: Str) -> Step {
+  line = read_line(@text, @start.line.letter) catch _ {
+    panic("the method wrote an unreadable line")
+  }
+
+  Step { line, author: :method, name, explanation, flights: @flights }
+}

@@ -1,0 +1,155 @@
+// The moves that tidy each side where it stands. Each returns none if there's nothing for it to do.
+import ../algebra/fraction { Fraction, power_of_ten, whole }
+import ../reading/tokens { Symbol, tokenize }
+import ./draft { Draft, Entry, Start, changed, copied }
+import ./step { Spread, Step }
+import ./terms { Term }
+
+pub fn simplify(start: Start) -> Step? {
+  left = start.left.map(term => simplified(term, start))
+  right = start.right.map(term => simplified(term, start))
+  if not (left + right).any(entry => entry.is_active) { return none }
+  Draft.of_sides(start, left, right)
+    .finish("Simplify", "Work out the arithmetic in each term, and keep fractions in lowest terms.")
+}
+
+// Reading a term does its arithmetic, so there was some to do if it now reads differently.
+fn simplified(term: Term, start: Start) -> Entry {
+  typed = start.line.text[term.span.from..term.span.to]
+  if essentials(typed) == essentials(term.written(start.line.letter)) {
+    copied(term)
+  } else {
+    changed(term)
+  }
+}
+
+fn essentials(text: Str) -> List<Symbol> {
+  found = tokenize(text.lower_ascii()) catch _ { panic("a term can always be read") }
+  found.map(token => token.symbol).filter(symbol => not (symbol is :open | :close | :plus | :times))
+}
+
+// A bracket with a denominator waits until that has been cleared.
+pub fn expand(start: Start) -> Step? {
+  bracket = try start.terms().first_where(
+    term => term.body is :bracket(_) and (term.coefficient.is_whole() or term.is_decimal())
+  )
+  :bracket(inside) = bracket.body else return none
+  factor = Term { ..bracket, body: :one }.written(start.line.letter)
+  label = if bracket.coefficient == whole(1) { "" } else { times_label(factor) }
+  products = inside.map(term => changed(multiplied(term, bracket), label: label))
+  (name, explanation) = expansion_words(bracket, factor)
+  left = replaced(start.left, bracket, products)
+  right = replaced(start.right, bracket, products)
+  spread = Spread { multiplier: bracket.coefficient_span(), terms: inside.map(term => term.span) }
+  Step { ..Draft.of_sides(start, left, right).finish(name, explanation), spread }
+}
+
+fn multiplied(term: Term, bracket: Term) -> Term {
+  notation = if bracket.is_decimal() { bracket.notation } else { term.notation }
+  Term { ..term.times(bracket.coefficient), notation }
+}
+
+fn replaced(side: [Term], bracket: Term, products: List<Entry>) -> List<Entry> {
+  side.flat_map(term => if term.span == bracket.span { products } else { [copied(term)] })
+}
+
+fn expansion_words(bracket: Term, factor: Str) -> (Text, Text) {
+  if bracket.coefficient == whole(1) {
+    return ("Remove the bracket", "Nothing multiplies this bracket, so its terms stay as they are.")
+  }
+
+  if bracket.coefficient == whole(-1) {
+    return ("Expand the bracket", "The minus in front changes the sign of every term inside.")
+  }
+
+  warning = if bracket.coefficient.is_negative() {
+    " That’s negative, so each one changes sign."
+  } else {
+    ""
+  }
+
+  ("Expand the bracket", "Multiply every term inside by {factor}.{warning}")
+}
+
+fn times_label(factor: Str) -> Text {
+  if factor.starts_with("−") { "×({factor})" } else { "×{factor}" }
+}
+
+pub fn clear_denominators(start: Start) -> Step? {
+  fractional = start.terms().filter(term => not term.coefficient.is_whole())
+  if fractional.is_empty() { return none }
+
+  are_decimals = fractional.all(term => term.is_decimal())
+  factor = if are_decimals { decimal_shift(fractional) } else { common_denominator(fractional) }
+  label = times_label(factor.written())
+  left = start.left.map(term => changed(term.times(factor), label: label))
+  right = start.right.map(term => changed(term.times(factor), label: label))
+
+  name = if are_decimals { "Clear the decimals" } else { "Clear the denominators" }
+  why = if are_decimals { "" } else { ", the lowest common denominator" }
+  note = if start.sides.relation == :equal {
+    ""
+  } else {
+    " It’s positive, so the inequality keeps its direction."
+  }
+
+  Draft.of_sides(start, left, right)
+    .finish(name, "Multiply every term on both sides by {factor.written()}{why}.{note}")
+}
+
+fn decimal_shift(decimals: [Term]) -> Fraction {
+  places = decimals.filter_map(term => term.coefficient.decimal_places()).max() else 0
+  Fraction.from_integer(power_of_ten(places))
+}
+
+fn common_denominator(fractional: [Term]) -> Fraction {
+  var multiple = whole(1)
+  for term in fractional {
+    still_below = term.coefficient.times(multiple).bottom
+    multiple = multiple.times(Fraction.from_integer(still_below))
+  }
+
+  multiple
+}
+
+pub fn combine(start: Start) -> Step? {
+  (left, right) = (totals(start.left), totals(start.right))
+  if not (left + right).any(entry => entry.is_active) { return none }
+
+  canceled =
+    (left + right).filter(is_zero).filter(entry => entry.is_active).flat_map(entry => entry.origins)
+  explanation = if canceled.is_empty() {
+    "On each side, add up the terms of the same kind."
+  } else {
+    "On each side, add up the terms of the same kind. Those that come to zero drop out."
+  }
+
+  written = Draft.of_sides(start, without_zeros(left), without_zeros(right))
+  Step { ..written.finish("Combine like terms", explanation), canceled }
+}
+
+// One entry for each kind of term, in the order that they first appear.
+fn totals(side: [Term]) -> List<Entry> {
+  var found = List<Entry>()
+  for term in side {
+    if found.find_where(entry => entry.term.body == term.body) is some(index) {
+      edit total = found[index]
+      total.term.coefficient = total.term.coefficient.plus(term.coefficient)
+      if term.is_decimal() { total.term.notation = :decimal }
+      total.origins.push(term.span)
+      total.is_active = true
+    } else {
+      is_needless = term.coefficient.is_zero() and (side.size > 1 or term.has_unknown())
+      found.push(if is_needless { changed(term) } else { copied(term) })
+    }
+  }
+
+  found
+}
+
+fn is_zero(entry: Entry) -> Bool { entry.term.coefficient.is_zero() }
+
+// A zero that was already alone on its side is copied down.
+fn without_zeros(entries: [Entry]) -> List<Entry> {
+  entries.filter(entry => not (is_zero(entry) and entry.is_active))
+}
