@@ -5,7 +5,7 @@ import ./linear { Linear, NotLinear, linear_form }
 import ./fraction { Fraction }
 import ./ratio { Ratio }
 import ./relation { Relation }
-import ./solutions { Solutions, solve }
+import ./solutions { Solutions, counterexample, solve }
 
 pub data Comparison { left: Expression, relation: Relation, relation_span: Span, right: Expression }
 
@@ -55,6 +55,22 @@ pub fn Line.answer(self) -> Text {
 // Returns none for an answer in words.
 pub fn Line.sides(self) -> Comparison? {
   if @statement is :comparison(sides) { sides } else { none }
+}
+
+pub spec fn have_same_solutions(first: Line, second: Line) -> Bool {
+  every x: Ratio {
+    first.statement.is_true_at(x) == second.statement.is_true_at(x)
+  }
+}
+
+// Finds a number that makes one line true and the other false, if there is one.
+pub fn disagreement(first: Line, second: Line) -> Fraction? {
+  claim (result is none) == have_same_solutions(first, second)
+  claim if result is some(x) {
+    first.statement.is_true_at(x.ratio()) != second.statement.is_true_at(x.ratio())
+  }
+
+  counterexample(first.solutions, second.solutions)
 }
 
 fn solve_comparison(sides: Comparison) -> Solutions fails NotLinear {

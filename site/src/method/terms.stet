@@ -51,8 +51,8 @@ fn product_of(first: Expression, second: Expression) -> Term {
 
   // At least one factor is constant. If both are, as in (2 + 3) × 4, a bracket is kept.
   keeps_first = b.body is :one or not form_of(first).slope().is_zero()
-  (kept, other) = if keeps_first { (a, second) } else { (b, first) }
-  factor = form_of(other).constant()
+  kept = if keeps_first { a } else { b }
+  factor = form_of(if keeps_first { second } else { first }).constant()
   notation: Notation = if a.is_decimal() or b.is_decimal() {
     :decimal
   } else if factor.is_whole() {

@@ -1,0 +1,61 @@
+import ../algebra/line { Line, disagreement, have_same_solutions }
+import ./method { next_step }
+import ./step { Step }
+
+// All the lines from a problem to its answer, and how far through them the student is.
+pub type Working { pub readonly steps: List<Step>, pub readonly position: Int }
+  claim 0 <= @position < @steps.size
+  // Whoever wrote it, every line has the solutions of the problem.
+  claim every later in @steps { have_same_solutions(@steps[0].line, later.line) }
+
+pub fn Working.new(problem: Line) -> Working {
+  claim result.position == 0 and result.steps[0].line == problem
+
+  explanation = "Find every value of {problem.letter} that makes this true."
+  first = Step { line: problem, author: :problem, name: "The problem", explanation }
+  Working { steps: [first] + steps_after(problem), position: 0 }
+}
+
+pub fn Working.problem(self) -> read Line { @steps[0].line }
+
+pub fn Working.current(self) -> read Step { @steps[@position] }
+
+pub fn Working.is_at_end(self) -> Bool { @position == @steps.size - 1 }
+
+// There's nothing before the problem or after the answer, so such a position is ignored.
+pub fn Working.go_to(edit self, position: Int) {
+  if 0 <= position < @steps.size { @position = position }
+}
+
+// Offers a student's line as the one after the current line, and returns whether it's accepted. If
+// it is, the method resumes from it, in place of whatever came next.
+pub fn Working.write(edit self, attempt: Line) -> Bool {
+  claim result == have_same_solutions(old @current().line, attempt)
+  claim if not result { identical(self, old self) }
+  claim if result {
+    @position == old @position + 1 and @current().line == attempt
+  }
+
+  claim if result { @steps[..@position] == (old @steps)[..@position] }
+
+  if disagreement(@current().line, attempt) is not none { return false }
+
+  explanation = "It has exactly the same solutions as the line before."
+  own = Step { line: attempt, author: :student, name: "Your line", explanation }
+  @steps = @steps[..@position + 1] + [own] + steps_after(attempt)
+  @position += 1
+  true
+}
+
+// The moves aren't proved, so each one has to pass the same check as a student's line.
+fn steps_after(start: Line) -> List<Step> {
+  claim every later in result { have_same_solutions(start, later.line) }
+
+  var steps = List<Step>()
+  while next_step(steps.last()?.line else start) is some(next) {
+    if disagreement(start, next.line) is not none { panic("a move changed the solutions") }
+    steps.push(next)
+  }
+
+  steps
+}

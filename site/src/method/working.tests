@@ -1,0 +1,24 @@
+import ../reading/reader { read_attempt, read_problem }
+
+fn Working.texts(self) -> List<Text> { @steps.map(it => it.line.text) }
+
+test "the method resumes from a student's line, which replaces the later ones" {
+  var work = Working(read_problem("2(x + 3) = 10"))
+  work.go_to(1)
+  expect work.write(read_attempt("x + 3 = 5", 'x'))
+  expect work.texts() == ["2(x + 3) = 10", "2x + 6 = 10", "x + 3 = 5", "x = 5 − 3", "x = 2"]
+  expect work.position == 2 and work.current().author == :student
+}
+
+test "a line that's nearly right is refused" {
+  var work = Working(read_problem("-3x < 1"))
+  near_miss = each("x < -1/3", "x >= -1/3", "x = -1/3", "x > -0.33333333333333333333", "1 > 0")
+  expect not work.write(read_attempt(near_miss, 'x'))
+  expect work.write(read_attempt("-2/6 < x", 'x'))
+}
+
+test "the position stays within the working" {
+  var work = Working(read_problem("x = 1"))
+  work.go_to(each(-1, 1))
+  expect work.position == 0 and work.is_at_end()
+}
