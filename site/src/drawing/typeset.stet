@@ -22,6 +22,13 @@ pub fn set_line(line: Line) -> List<Mark> {
   moved(left, -gap - extent(left).right, 0.0) + sign + moved(right, gap - extent(right).left, 0.0)
 }
 
+// The room that these lines need to have their relations lined up. That's none if one is so long
+// that shrinking it to fit would make them all hard to read.
+pub fn shared_column(lines: [Line]) -> Area? {
+  column = around(lines.map(line => extent(set_line(line))))
+  if column.width() <= 18.0 * em { column } else { none }
+}
+
 pub fn extent(marks: [Mark]) -> Area { around(marks.map(mark => mark.area)) }
 
 pub fn moved(marks: [Mark], dx: F64, dy: F64) -> List<Mark> {

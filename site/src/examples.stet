@@ -1,0 +1,8 @@
+pub table Example | title: Str      | typed: Str {
+  brackets        | "Brackets"      | "3(x - 2) + 4 = x/2 + 8"
+  fractions       | "Fractions"     | "(x + 1)/2 - (x - 3)/5 = 2"
+  inequality      | "An inequality" | "5 - 2(x + 1) > x + 12"
+  decimals        | "Decimals"      | "0.4x + 1.5 <= 2.9"
+  impossible      | "Impossible?"   | "2(x + 3) = 2x + 5"
+  identity        | "Always true?"  | "4(x - 1) + 6 = 2(2x + 1)"
+}

@@ -1,0 +1,48 @@
+import ../algebra/line { Line }
+import ../drawing/geometry { Area }
+import ../drawing/typeset { Mark, em, extent, set_line }
+
+// Lines that are given the same column have their relations one above the other.
+pub view Formula(line: Line, column: Area? = none) {
+  live marks = set_line(line)
+  live frame = framed(extent(@marks), column)
+
+  <svg
+    class="formula"
+    role="img"
+    aria-label={line.text}
+    viewBox="{@frame.left} {@frame.top} {@frame.width()} {@frame.height()}"
+    style.width="{@frame.width() / em}em"
+  >
+    <Marks marks={@marks}/>
+  </svg>
+}
+
+fn framed(own: Area, column: Area?) -> Area {
+  Area { ..(column else own), top: own.top, bottom: own.bottom }.grown(6.0, 4.0)
+}
+
+pub view Marks(marks: [Mark]) {
+  for index, mark in marks key index {
+    area = mark.area
+    match mark.shape {
+      :bar => <rect x={area.left} y={area.top} width={area.width()} height={area.height()}/>
+      :open => <path d={crescent(area, area.right - 2.0, -1.0)}/>
+      :close => <path d={crescent(area, area.left + 2.0, 1.0)}/>
+      else => <text
+        class="mark-{mark.shape.name}"
+        x={area.center().x}
+        y={area.center().y + 0.33 * em}
+        font-size={em}
+      >
+        {mark.text}
+      </text>
+    }
+  }
+}
+
+// A round bracket, whose tips are at `x` and which bulges to the left (-1) or the right (1).
+fn crescent(area: Area, x: F64, side: F64) -> Text {
+  middle = area.center().y
+  "M{x} {area.top} Q{x + 19.0 * side} {middle} {x} {area.bottom} Q{x + 13.5 * side} {middle} {x} {area.top}"
+}

@@ -1,0 +1,18 @@
+.notebook { list-style: none; margin: .5rem -.5rem 0; padding: 0 }
+li { margin: 0 }
+li + li { border-top: 1px solid var(--grid) }
+
+button { display: grid; grid-template-columns: 1.2rem minmax(0, 1fr) 8.4rem; align-items: center; gap: .4rem; width: 100%; min-height: 2.3rem; padding: .25rem .5rem; border-radius: 8px; text-align: start; cursor: pointer }
+button:hover { background: var(--grid) }
+button[aria-current] { background: color-mix(in srgb, var(--blue) 11%, transparent) }
+
+.count, .name { font-size: .8rem; line-height: 1.2; color: var(--muted-foreground); overflow-wrap: anywhere }
+[aria-current] .name { color: var(--blue) }
+.name.by-student { color: var(--green); font-weight: 600 }
+
+.written { display: flex; justify-content: center; font-size: 1.2rem }
+.blank { width: 55%; border-top: 2px dotted var(--rule) }
+
+@media (max-width: 36rem) {
+  button { grid-template-columns: 1.2rem minmax(0, 1fr) 5.5rem }
+}
