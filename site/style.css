@@ -4,6 +4,7 @@
 
 :root {
   --radius: 10px;
+  --font-size: .95rem;
   --font-heading: "Iowan Old Style", Palatino, "Palatino Linotype", Georgia, "Liberation Serif", serif;
   /* The typesetter's widths are those of Times. */
   --font-math: "Times New Roman", Times, "Liberation Serif", Tinos, serif;
@@ -20,7 +21,7 @@
   --red: light-dark(#c3272b, #ff9490);
 }
 
-body { background: var(--desk); color: var(--ink) }
+html, body { background: var(--desk); color: var(--ink) }
 
 .page { max-width: 78rem; margin-inline: auto; padding: 1.1rem 1.5rem 3rem; display: grid; grid-template-columns: minmax(0, 1fr); gap: 1rem }
 .page > header { display: flex; flex-wrap: wrap; align-items: center; justify-content: space-between; gap: .5rem 2rem }
@@ -32,7 +33,7 @@ h1 em { color: var(--blue); font-weight: 400 }
 .pile { display: grid; grid-template-columns: minmax(0, 1fr); gap: 1rem }
 
 .paper { background: var(--paper); border: 1px solid var(--rule); border-radius: 14px; padding: 1rem 1.25rem; box-shadow: 0 1px 3px #0000000d }
-.paper h2 { margin: 0; font-size: 1.25rem }
+h2 { margin: 0; font-family: var(--font-heading); font-size: 1.25rem; letter-spacing: 0 }
 
 .entry { display: flex; gap: .5rem }
 .entry input { flex: 1; min-width: 0; height: 2.75rem; background: var(--paper); font: 1.3rem var(--font-math) }

@@ -5,14 +5,49 @@ import ./method/working { Working }
 import ./reading/reader { read_problem }
 import ./reading/trouble { Unreadable }
 
+const move_milliseconds = 1700.0
+const reading_time = 1300ms
+
 // What's in the problem's field, which only replaces the working when it's submitted.
 pub var typed: Text = Example.brackets.typed
 pub var unreadable: Unreadable? = none
 
 pub var work = Working(first_problem())
 
+// How far the current move's animation has got, from 0 to 1.
+pub var progress = 1.0
+
 fn first_problem() -> Line {
   read_problem(Example.brackets.typed) catch _ { panic("the examples can all be read") }
+}
+
+task show_first_move { next() }
+
+pub action play() {
+  restart if running
+
+  if @work.is_at_end() { show(0) }
+  while not @work.is_at_end() {
+    await until not animate.running
+    await sleep(reading_time)
+    show(@work.position + 1)
+  }
+}
+
+action animate() {
+  restart if running
+
+  if @work.position == 0 or Window.matches_media("(prefers-reduced-motion: reduce)") {
+    @progress = 1.0
+    return
+  }
+
+  @progress = 0.0
+  start = await Window.next_frame()
+  while @progress < 1.0 {
+    now = await Window.next_frame()
+    @progress = min((now - start) / move_milliseconds, 1.0)
+  }
 }
 
 pub fn type_problem(text: Str) {
@@ -28,6 +63,24 @@ pub fn solve(text: Str) {
   }
 
   @work = Working(problem)
+  go_to(0)
+  play()
 }
 
-pub fn go_to(position: Int) { @work.go_to(position) }
+pub fn go_to(position: Int) {
+  pause()
+  show(position)
+}
+
+fn show(position: Int) {
+  @work.go_to(position)
+  animate()
+}
+
+pub fn next() {
+  if not @work.is_at_end() { go_to(@work.position + 1) }
+}
+
+pub fn back() { go_to(@work.position - 1) }
+
+pub fn pause() { play.stop() }

@@ -110,7 +110,7 @@ fn beside(left: [Mark], gap: F64, right: [Mark]) -> List<Mark> {
 fn centered(marks: [Mark]) -> List<Mark> { moved(marks, -extent(marks).center().x, 0.0) }
 
 fn bracketed(inside: [Mark], span: Span) -> List<Mark> {
-  area = extent(inside).grown(0.0, 0.03 * em)
+  area = extent(inside).grown(0.0, 0.03 * em).moved(0.0, 0.03 * em)
   width = 0.34 * em
   open = Mark {
     shape: :open,
