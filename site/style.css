@@ -35,6 +35,8 @@ h1 em { color: var(--blue); font-weight: 400 }
 .paper { background: var(--paper); border: 1px solid var(--rule); border-radius: 14px; padding: 1rem 1.25rem; box-shadow: 0 1px 3px #0000000d }
 h2 { margin: 0; font-family: var(--font-heading); font-size: 1.25rem; letter-spacing: 0 }
 
+.remark { margin: .5rem 0 0; color: var(--muted-foreground); font-size: .875rem; overflow-wrap: anywhere }
+
 .entry { display: flex; gap: .5rem }
 .entry input { flex: 1; min-width: 0; height: 2.75rem; background: var(--paper); font: 1.3rem var(--font-math) }
 .entry button { height: 2.75rem; padding-inline: 1.25rem }

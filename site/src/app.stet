@@ -2,6 +2,7 @@ import site
 import ./solver
 import ./views/notebook { Notebook }
 import ./views/problem_form { ProblemForm }
+import ./views/solutions_card { SolutionsCard }
 import ./views/stage { Stage }
 
 const config = site.Config { base: "./" }
@@ -12,7 +13,7 @@ view Page() {
     <ProblemForm/>
     <div class="desk">
       <div class="pile"><Stage/></div>
-      <div class="pile"><Notebook/></div>
+      <div class="pile"><SolutionsCard/><Notebook/></div>
     </div>
   </main>
 }
