@@ -1,6 +1,7 @@
 import site
 import ./solver
 import ./views/notebook { Notebook }
+import ./views/own_line { OwnLine }
 import ./views/problem_form { ProblemForm }
 import ./views/solutions_card { SolutionsCard }
 import ./views/stage { Stage }
@@ -12,7 +13,7 @@ view Page() {
     <header><h1>"Equations " <em>"Line by Line"</em></h1></header>
     <ProblemForm/>
     <div class="desk">
-      <div class="pile"><Stage/></div>
+      <div class="pile"><Stage/><OwnLine/></div>
       <div class="pile"><SolutionsCard/><Notebook/></div>
     </div>
   </main>

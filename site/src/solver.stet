@@ -1,8 +1,9 @@
 // The state of the problem that's being solved.
 import ./algebra/line { Line }
+import ./checking/fault { Fault, find_fault }
 import ./examples { Example }
 import ./method/working { Working }
-import ./reading/reader { read_problem }
+import ./reading/reader { read_attempt, read_problem }
 import ./reading/trouble { Unreadable }
 
 const move_milliseconds = 1700.0
@@ -16,6 +17,12 @@ pub var work = Working(first_problem())
 
 // How far the current move's animation has got, from 0 to 1.
 pub var progress = 1.0
+
+pub type Refusal = unreadable(Unreadable) | faulty(Fault)
+
+// The line that the student is writing, and why it wasn't accepted.
+pub var attempt = ""
+pub var refusal: Refusal? = none
 
 fn first_problem() -> Line {
   read_problem(Example.brackets.typed) catch _ { panic("the examples can all be read") }
@@ -63,6 +70,7 @@ pub fn solve(text: Str) {
   }
 
   @work = Working(problem)
+  @attempt = ""
   go_to(0)
   play()
 }
@@ -74,6 +82,7 @@ pub fn go_to(position: Int) {
 
 fn show(position: Int) {
   @work.go_to(position)
+  @refusal = none
   animate()
 }
 
@@ -84,3 +93,23 @@ pub fn next() {
 pub fn back() { go_to(@work.position - 1) }
 
 pub fn pause() { play.stop() }
+
+pub fn type_attempt(text: Str) {
+  pause()
+  @attempt = text
+  @refusal = none
+}
+
+pub fn check_attempt() {
+  offered = read_attempt(@attempt, @work.problem().letter) catch reason {
+    @refusal = :unreadable(reason)
+    return
+  }
+
+  if @work.write(offered) {
+    @attempt = ""
+    go_to(@work.position)
+  } else {
+    @refusal = find_fault(@work.current().line, offered).map(found => Refusal.faulty(found))
+  }
+}

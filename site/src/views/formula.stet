@@ -1,9 +1,10 @@
+import ../algebra/expression { Span }
 import ../algebra/line { Line }
 import ../drawing/geometry { Area }
-import ../drawing/typeset { Mark, em, extent, set_line }
+import ../drawing/typeset { Mark, em, extent, set_line, within }
 
 // Lines that are given the same column have their relations one above the other.
-pub view Formula(line: Line, column: Area? = none) {
+pub view Formula(line: Line, column: Area? = none, highlights: [Span] = []) {
   live marks = set_line(line)
   live frame = framed(extent(@marks), column)
 
@@ -14,8 +15,18 @@ pub view Formula(line: Line, column: Area? = none) {
     viewBox="{@frame.left} {@frame.top} {@frame.width()} {@frame.height()}"
     style.width="{@frame.width() / em}em"
   >
-    <Marks marks={@marks}/>
+    <Marks marks={@marks.filter(mark => not highlights.any(span => span.covers(mark.span)))}/>
+    for index, span in highlights key index { <Highlight marks={within(@marks, span)}/> }
   </svg>
+}
+
+view Highlight(marks: [Mark]) {
+  area = extent(marks).grown(5.0, 3.0)
+
+  <g class="highlight">
+    <rect x={area.left} y={area.top} width={area.width()} height={area.height()} rx="9"/>
+    <Marks marks={marks}/>
+  </g>
 }
 
 fn framed(own: Area, column: Area?) -> Area {

@@ -7,8 +7,17 @@ pub view SolutionsCard() {
 
   <section class="paper">
     <h2>"The solutions"</h2>
-    <NumberLines line={line} title="The same on every line"/>
-    <p class="remark">{meaning(line)}</p>
+    if solver.refusal is some(:faulty(found)) {
+      <NumberLines
+        line={line}
+        title="The line before"
+        faulty={found.after}
+        faulty_title="Your line"
+      />
+    } else {
+      <NumberLines line={line} title="The same on every line"/>
+      <p class="remark">{meaning(line)}</p>
+    }
   </section>
 }
 

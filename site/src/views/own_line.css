@@ -1,0 +1,7 @@
+.own-line, .refusal { display: grid; grid-template-columns: minmax(0, 1fr); gap: .6rem; outline: none }
+form { flex-direction: row; max-width: none }
+
+.finish { display: flex; flex-wrap: wrap; align-items: center; justify-content: space-between; gap: .6rem }
+
+.preview, .contrast { display: grid; grid-template-columns: auto minmax(0, 1fr); align-items: center; gap: .2rem 1rem; font-size: 1.35rem }
+small { font-size: .85rem; color: var(--muted-foreground) }

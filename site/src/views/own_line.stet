@@ -1,0 +1,70 @@
+import ../checking/fault { Fault }
+import ../reading/reader { read_attempt }
+import ../solver
+import ./complaint { Complaint }
+import ./diagnosis { Diagnosis }
+import ./formula { Formula }
+
+pub view OwnLine() {
+  <section class="paper own-line" tabindex="-1">
+    if not solver.work.is_at_end() {
+      <AttemptForm/>
+    } else if solver.work.steps.size > 1 {
+      <div class="finish">
+        <h2>"That’s the answer"</h2>
+        <button on.click={start_over()}>"Work it yourself from the start"</button>
+      </div>
+    } else {
+      <h2>"That’s already an answer, so there’s nothing to do"</h2>
+    }
+  </section>
+}
+
+fn start_over() {
+  solver.go_to(0)
+  Window.focus("attempt")
+}
+
+view AttemptForm() {
+  <h2>"Or write line {solver.work.position + 2} yourself"</h2>
+  <form class="entry" on.submit={solver.check_attempt()}>
+    <input
+      id="attempt"
+      aria-label="Your next line"
+      placeholder="Any line with the same solutions"
+      aria-invalid={solver.refusal is not none}
+      autocomplete="off"
+      autocapitalize="off"
+      spellcheck="false"
+      value={solver.attempt}
+      on.focus={solver.pause()}
+      on.input={solver.type_attempt(value)}
+    />
+    <button disabled={solver.attempt.is_blank()}>"Check"</button>
+  </form>
+  match solver.refusal {
+    some(:unreadable(reason)) => <div role="alert">
+      <Complaint text={solver.attempt} reason={reason}/>
+    </div>
+    some(:faulty(found)) => <div class="refusal" role="alert">
+      <Contrast found={found}/><Diagnosis fault={found}/>
+    </div>
+    none => <Preview/>
+  }
+}
+
+// A half-typed line usually can't be read, and that's no reason to complain yet.
+view Preview() {
+  line = read_attempt(solver.attempt, solver.work.problem().letter) catch _ { return }
+
+  <div class="preview"><small>"Reads as"</small><Formula line={line}/></div>
+}
+
+view Contrast(found: Fault) {
+  <div class="contrast">
+    <small>"The line before"</small>
+    <Formula line={found.before} highlights={found.slip?.before else []}/>
+    <small>"Not accepted"</small>
+    <Formula line={found.after} highlights={found.slip?.after else []}/>
+  </div>
+}

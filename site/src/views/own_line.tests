@@ -1,0 +1,82 @@
+import test_tabs { BrowserTab, css, wait }
+import ./helpers { move_name, solving, written_lines }
+
+with test_tabs
+
+fn offer(tab: BrowserTab, text: Str) {
+  tab.type("Your next line", text)
+  tab.press_in("Your next line", "enter")
+}
+
+test "a student steps back and writes a line, and the method resumes from it" {
+  tab = solving("2(x + 3) = 10")
+  tab.click("Next move")
+  tab.click("Back")
+  offer(tab, "x + 3 = 5")
+  expect move_name(tab) == "Your line" and tab.value("Your next line") == ""
+
+  // Pressing Enter twice doesn't add the line twice.
+  tab.press("enter")
+  tab.click("Play")
+  wait(20s)
+  expect written_lines(tab) == ["2x+3=10", "x+3=5", "x=5−3", "x=2"]
+}
+
+test "a line with other solutions is refused, with the slip and a number that shows it" {
+  tab = solving("-2x < 6")
+  offer(tab, "x < -3")
+  expect written_lines(tab) == ["−2x<6"] and tab.value("Your next line") == "x < -3"
+  expect tab.has_text(css(".advice"), "Likely sign slip. The inequality points the wrong way.")
+  expect tab.texts(css(".diagnosis .remark")) == [
+    "Try x = −4. The line before gives 8 < 6, which is false. This line gives −4 < −3, which is true.",
+  ]
+
+  expect tab.texts(css(".number-line strong")) == ["x > −3", "x < −3"]
+  expect tab.texts(css(".highlight")) == ["<", "<"]
+
+  offer(tab, "x > -3")
+  expect tab.is_visible("Solved") and tab.count(css(".diagnosis, .faulty")) == 0
+  tab.click("Work it yourself from the start")
+  expect move_name(tab) == "The problem" and tab.is_focused("Your next line")
+}
+
+test "a rounded answer is refused" {
+  tab = solving("3x = 1")
+  offer(tab, "x = 0.333")
+  expect tab.has_text(css(".advice"), "The solutions have changed.")
+  expect tab.has_text(css(".diagnosis"), "This line gives 1/3 = 333/1000, which is false.")
+}
+
+test "an answer can be given in words, if it's the right one" {
+  tab = solving("x + 1 = x")
+  offer(tab, "all real numbers")
+  expect tab.has_text(
+    css(".diagnosis"),
+    "gives 1 = 0, which is false. This line says that it works.",
+  )
+  offer(tab, "no solution")
+  expect written_lines(tab) == ["x+1=x", "No solution"] and tab.is_visible("Solved")
+}
+
+test "a line in another letter is refused" {
+  tab = solving("2n = 6")
+  offer(tab, "x = 3")
+  expect tab.is_visible("Use just one letter. The unknown here is n.")
+}
+
+test "a refusal goes when the line before changes, but what was typed stays" {
+  tab = solving("2x + 1 = 7")
+  offer(tab, "2x = 8")
+  expect tab.count(css(".diagnosis, .faulty")) == 2
+  tab.click("Next move")
+  expect tab.count(css(".diagnosis, .faulty")) == 0 and tab.value("Your next line") == "2x = 8"
+  tab.click("Fractions")
+  expect tab.value("Your next line") == ""
+}
+
+test "the method waits while a student is typing, and shows how the line reads" {
+  tab = solving("2x + 1 = 7")
+  tab.type("Your next line", "2x <= 6")
+  wait(10s)
+  expect move_name(tab) == "The problem" and tab.texts(css(".preview svg")) == ["2x≤6"]
+}
