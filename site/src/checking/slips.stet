@@ -38,7 +38,7 @@ pub fn likely_slip(previous: Line, faulty: Line) -> Slip? {
 
 fn relation_slip(before: Expanded, after: Expanded) -> Cause? {
   needed = try [before.relation, before.relation.reversed()].first_where(
-    relation => likeness(before, Expanded { ..after, relation }) is not none
+    relation => likeness(before, Expanded { pieces: copy after.pieces, relation }) is not none
   )
 
   if after.relation != needed.reversed() { return :relation_changed }

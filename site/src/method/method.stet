@@ -15,13 +15,20 @@ pub fn next_step(line: Line) -> Step? {
   swap_sides(start) else gather_unknowns(start) else gather_numbers(start) else divide(start)
 }
 
-pub fn is_answer(line: Line) -> Bool { next_step(line) is none }
+// The method would still swap the sides of 3 = x, but a student who stops there has finished.
+pub fn is_answer(line: Line) -> Bool {
+  start = start_from(line) else return true
+  is_isolated(start) and tidy(start) is none
+}
+
+// Whether one side is just the unknown, and the other has only numbers.
+pub fn is_isolated(start: Start) -> Bool {
+  is_alone(start.left, start.right) or is_alone(start.right, start.left)
+}
 
 fn tidy(start: Start) -> Step? {
   // Clearing the denominators of x = 1/2 + 1/3 would be a move backward.
-  if is_alone(start.left, start.right) or is_alone(start.right, start.left) {
-    return simplify(start) else combine(start)
-  }
+  if is_isolated(start) { return simplify(start) else combine(start) }
 
   simplify(start) else expand(start) else clear_denominators(start) else combine(start)
 }

@@ -1,0 +1,84 @@
+// Splits pasted homework into problems, and takes the numbering and linking words off its lines.
+import ../method/draft { start_from }
+import ../method/method { is_isolated }
+import ../reading/reader { read_attempt, read_problem }
+
+// The number is the line's place in what was pasted, counting blank lines.
+pub data PastedLine { number: Int, text: Text }
+
+const digits = ascii_set("0123456789")
+const heading_words: List<Str> = ["question ", "problem ", "exercise ", "q"]
+
+const linking_words: List<Str> = [
+  "<=>", "=>", "->", "⇔", "⇒", "→", "∴", "•", "so ", "therefore ", "solve:", "solve ", "answer:",
+]
+
+pub fn split_problems(homework: Str) -> List<List<PastedLine>> {
+  var problems = List<List<PastedLine>>(), current = List<PastedLine>(), follows_gap = false
+  for index, raw in homework.lines() {
+    heading = after_heading(raw.trim())
+    numbered = after_numbering(heading else raw.trim())
+    text = without_links(numbered else heading else raw.trim())
+    is_set_off = follows_gap or numbered is not none
+    if heading is not none or (is_set_off and starts_afresh(current, text)) {
+      problems.push(replace(edit current, []))
+    }
+
+    follows_gap = text.is_empty()
+    if not text.is_empty() { current.push(PastedLine { number: index + 1, text }) }
+  }
+
+  (problems + [current]).filter(problem => not problem.is_empty())
+}
+
+// A gap only ends a problem that has reached an answer, so that it can't hide a faulty step.
+fn starts_afresh(so_far: [PastedLine], text: Str) -> Bool {
+  last = so_far.last() else return false
+  next = read_problem(text) catch _ { return false }
+  ends_a_problem(last.text) and not ends_a_problem(next.text)
+}
+
+fn ends_a_problem(text: Str) -> Bool {
+  line = read_problem(text) catch _ {
+    // A line with no unknown, such as "0 = 5" or "no solution", is an ending too.
+    _ = read_attempt(text, 'x') catch _ { return false }
+    return true
+  }
+
+  start_from(line) is some(start) and is_isolated(start)
+}
+
+// Returns what follows a heading such as "Q2." or "---".
+fn after_heading(text: Str) -> Str? {
+  if text.size >= 3 and text.bytes.all(byte => byte == '-') { return "" }
+  heading_words.filter_map(word => after_counted(word, text)).first()
+}
+
+// Returns what follows "2)", "b)", "2. " or "Step 2:".
+fn after_numbering(text: Str) -> Str? {
+  count_end = text.bytes.skip(0, digits)
+  rest = text[count_end..]
+  if count_end > 0 {
+    return rest.strip_prefix(")") else rest.strip_prefix(". ") else rest.strip_prefix(".\t")
+  }
+
+  match text.bytes {
+    ['a'..='h', ')', ..] => text[2..]
+    else => after_counted("step ", text)
+  }
+}
+
+fn after_counted(word: Str, text: Str) -> Str? {
+  if not text.lower_ascii().starts_with(word) { return none }
+  end = text.bytes.skip(word.size, digits)
+  if end == word.size { return none }
+
+  // The point of "Q1 .5x = 2" belongs to the number, so only one that touches the count is dropped.
+  text[end + (if text.get(end) is some('.' | ':' | ')') { 1 } else { 0 })..].trim()
+}
+
+fn without_links(text: Str) -> Str {
+  lower = text.trim().lower_ascii()
+  link = linking_words.first_where(word => lower.starts_with(word)) else ""
+  text.trim()[link.size..].trim().trim_suffix(".").trim_suffix(",")
+}

@@ -1,0 +1,17 @@
+fn outline(homework: Str) -> Text {
+  split_problems(homework)
+    .map(lines => lines.map(it => "{it.number}:{it.text}").join(" "))
+    .join(" | ")
+}
+
+expect outline(" \n\n") == ""
+expect outline("1) 2x=4\r\n2. x=4/2\r\nStep 3: so x=2.") == "1:2x=4 2:x=4/2 3:x=2"
+expect outline("Solve 1.5x=3\n⇒ x=2") == "1:1.5x=3 2:x=2"
+expect outline("(2)(q+1)=4\nq+1=2\n- q=-1") == "1:(2)(q+1)=4 2:q+1=2 3:- q=-1"
+expect outline("Q1. 2x=4\nQuestion 2\n3y=3\n---\n4z=4") == "1:2x=4 | 3:3y=3 | 5:4z=4"
+
+expect outline("a) 2x=4\n2=x\nb) x+1=x\nno solution\n\n3x=3")
+  == "1:2x=4 2:2=x | 3:x+1=x 4:no solution | 6:3x=3"
+
+// Double spacing doesn't split a problem, even between two tries at its answer.
+expect outline("3x+1=2\n\n3x=3\n\nx=1/3\n\nx=0.33") == "1:3x+1=2 3:3x=3 5:x=1/3 7:x=0.33"
