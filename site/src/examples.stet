@@ -6,3 +6,21 @@ pub table Example | title: Str      | typed: Str {
   impossible      | "Impossible?"   | "2(x + 3) = 2x + 5"
   identity        | "Always true?"  | "4(x - 1) + 6 = 2(2x + 1)"
 }
+
+pub const sample_homework = """
+  Q1. 7 - 2(x - 3) = x + 4
+  7 - 2x - 6 = x + 4
+  1 - 2x = x + 4
+  -3x = 3
+  x = -1
+
+  Q2. x/2 + 1 > x - 2
+  x + 2 > 2x - 4
+  -x > -6
+  x > 6
+
+  Q3. (2x + 1)/3 = 5
+  2x + 1 = 15
+  2x = 14
+  x = 7
+  """

@@ -69,10 +69,20 @@ pub fn solve(text: Str) {
     return
   }
 
-  @work = Working(problem)
-  @attempt = ""
-  go_to(0)
+  resume_from([problem])
   play()
+}
+
+// Takes up a problem and the student's lines so far, which all have to follow from it.
+pub fn resume_from(lines: [Line]) {
+  type_problem(lines[0].text)
+  @work = Working(lines[0])
+  for written in lines[1..] {
+    if not @work.write(written) { panic("a sound line was refused") }
+  }
+
+  @attempt = ""
+  go_to(@work.position)
 }
 
 pub fn go_to(position: Int) {

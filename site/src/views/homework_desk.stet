@@ -1,0 +1,57 @@
+import storage
+import extra/code_view
+import ../algebra/line { Line }
+import ../checking/pasted { split_problems }
+import ../examples { sample_homework }
+import ./report { Report }
+
+const max_lines = 200
+
+live saved = storage.slot<Text>("homework", sample_homework)
+var text = @saved.value
+
+task save {
+  restart on @text
+
+  @saved.set(@text)
+}
+
+fn clear() {
+  @text = ""
+  Window.focus("homework")
+}
+
+pub view HomeworkDesk(on.resume: List<Line>) {
+  <div class="desk homework">
+    <section class="paper sheet">
+      <header>
+        <h2>"Your working"</h2>
+        if @text.is_blank() {
+          <button class="small" on.click={@text = sample_homework}>"Show a sample"</button>
+        } else {
+          <button class="small" on.click={clear()}>"Clear"</button>
+        }
+      </header>
+      <code_view.CodeField id="homework" aria-label="Homework" value={edit @text}/>
+      <p class="remark">
+        "Paste the problem, then each step on its own line. Start another problem with Q2, Q3 and so on. "
+        "An answer can also be “no solution” or “every number”."
+      </p>
+    </section>
+    <div class="pile"><Reports on.resume={on.resume(value)}/></div>
+  </div>
+}
+
+view Reports(on.resume: List<Line>) {
+  if @text.lines().size > max_lines {
+    <p class="paper" role="alert">"That’s more than {max_lines} lines. Paste a part at a time."</p>
+    return
+  }
+
+  problems = split_problems(@text)
+
+  if problems.is_empty() {
+    <p class="paper empty">"Your lines will be checked here as you type."</p>
+  }
+  for index, lines in problems key index { <Report lines={lines} on.resume={on.resume(value)}/> }
+}

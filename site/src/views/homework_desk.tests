@@ -1,0 +1,71 @@
+import test_tabs { BrowserTab, css, open_tab, wait }
+import ./helpers { move_name, solving, written_lines }
+
+with test_tabs
+
+fn checking(homework: Str) -> BrowserTab {
+  tab = open_tab("/")
+  tab.click("Check homework")
+  tab.click("Clear")
+  tab.paste("Homework", homework)
+  tab
+}
+
+test "each of the sample's problems is marked, and its slip pointed out" {
+  tab = open_tab("/")
+  tab.click("Check homework")
+  expect tab.texts(css(".report h2")) == [
+    "The first faulty line is line 2",
+    "The first faulty line is line 10",
+    "Every line is right",
+  ]
+
+  expect tab.texts(css(".highlight")) == ["−3", "−6", ">", ">"]
+  expect tab.texts(css(".sound strong")) == ["x = 3", "x < 6"]
+  expect tab.texts(css(".faulty strong")) == ["x = −1", "x > 6"]
+}
+
+test "a slip is marked once, and goes when it's mended" {
+  tab = checking("3(x + 1) + 2 = 20\n3x + 5 = 20\n\n3x = 25\nx = 25/3")
+  expect tab.texts(css(".report .count")) == ["1", "2", "4", "5"]
+  expect tab.texts(css(".finding"))
+    == ["The problem", "Follows", "Doesn’t follow", "Follows, but after a fault"]
+  expect tab.has_text(css(".advice"), "+5 crossed to the other side without changing sign")
+  tab.type("Homework", "3(x + 1) + 2 = 20\n3x + 5 = 20\n\n3x = 15")
+  expect tab.texts(css(".report h2")) == ["Right so far, but not finished"]
+}
+
+test "the method goes on from the last good line, and the homework is kept" {
+  homework = "2(x + 3) = 10\nx + 3 = 5\nx = 8"
+  tab = checking(homework)
+  tab.click("Go on from the last good line")
+  expect written_lines(tab) == ["2x+3=10", "x+3=5"] and tab.is_focused("Your next line")
+  expect tab.value("Equation or inequality") == "2(x + 3) = 10"
+  tab.reload()
+  tab.click("Check homework")
+  expect tab.value("Homework") == homework
+}
+
+test "a line that can't be read is never passed as right" {
+  tab = checking("2x = 4\nx^2 = 4\nx = 2")
+  expect tab.texts(css(".report h2")) == ["Line 2 can’t be checked"]
+  expect tab.texts(css(".complaint mark")) == ["^"]
+}
+
+test "too much homework, or none, gets a sentence" {
+  tab = checking("x = 1\n".repeat(201))
+  expect tab.is_visible("That’s more than 200 lines. Paste a part at a time.")
+  tab.click("Clear")
+  expect tab.is_visible("Your lines will be checked here as you type.")
+    and tab.is_focused("Homework")
+  tab.click("Show a sample")
+  expect tab.count(css(".report")) == 3
+}
+
+test "the solver keeps its place while homework is checked, even by the arrow keys" {
+  tab = solving("2x + 1 = 7")
+  tab.press_in("Solve a problem", "right")
+  wait(10s)
+  tab.press("right")
+  expect move_name(tab) == "The problem"
+}
