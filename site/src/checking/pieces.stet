@@ -17,15 +17,30 @@ pub fn Piece.value(self) -> Fraction { @term.coefficient.times(@multiplier) }
 
 pub fn Piece.is_like(self, other: Piece) -> Bool { @term.body == other.term.body }
 
-pub data Expanded { pieces: List<Piece>, relation: Relation }
+// A line in the form "coefficient × x relation constant".
+pub data Gathered { coefficient: Fraction, relation: Relation, constant: Fraction }
+
+// Adds an amount to the piece's term, on the piece's side.
+fn Gathered.add(edit self, piece: Piece, amount: Fraction) {
+  on_left = if piece.side == :left { amount } else { amount.negated() }
+  if piece.term.has_unknown() {
+    @coefficient = @coefficient.plus(on_left)
+  } else {
+    @constant = @constant.minus(on_left)
+  }
+}
+
+fn Gathered.solutions(self) -> Solutions { solve(@coefficient, @relation, @constant) }
+
+pub data Expanded { pieces: List<Piece>, gathered: Gathered }
 
 pub fn expanded(sides: Comparison) -> Expanded {
   left = pieces_of(terms_of(sides.left), :left, whole(1), none)
   right = pieces_of(terms_of(sides.right), :right, whole(1), none)
-  Expanded {
-    pieces: (left + right).filter(piece => not piece.value().is_zero()),
-    relation: sides.relation,
-  }
+  pieces = (left + right).filter(piece => not piece.value().is_zero())
+  var gathered = Gathered { coefficient: whole(0), relation: sides.relation, constant: whole(0) }
+  for piece in pieces { gathered.add(piece, piece.value()) }
+  Expanded { pieces, gathered }
 }
 
 fn pieces_of(side_terms: [Term], side: Side, multiplier: Fraction, bracket: Span?) -> List<Piece> {
@@ -35,55 +50,34 @@ fn pieces_of(side_terms: [Term], side: Side, multiplier: Fraction, bracket: Span
   })
 }
 
-pub fn Expanded.with_flipped(self, chosen: [Piece]) -> Expanded {
-  @with_multipliers(chosen, multiplier => multiplier.negated())
+pub fn Expanded.with_flipped(self, chosen: [Piece]) -> Gathered {
+  @with_values(chosen, piece => piece.value().negated())
 }
 
-pub fn Expanded.with_multipliers(
-  self,
-  chosen: [Piece],
-  change: fn(Fraction) -> Fraction,
-) -> Expanded {
-  pieces = @pieces.map(piece => if chosen.has(piece) {
-    Piece { ..piece, multiplier: change(piece.multiplier) }
-  } else {
-    piece
-  })
-
-  Expanded { pieces, relation: @relation }
-}
-
-// The a and b of "ax = b", once the terms have been gathered.
-pub fn Expanded.gathered(self) -> (Fraction, Fraction) {
-  var coefficient = whole(0), constant = whole(0)
-  for piece in @pieces {
-    on_left = if piece.side == :left { piece.value() } else { piece.value().negated() }
-    if piece.term.has_unknown() {
-      coefficient = coefficient.plus(on_left)
-    } else {
-      constant = constant.minus(on_left)
-    }
-  }
-
-  (coefficient, constant)
-}
-
-fn Expanded.solutions(self) -> Solutions {
-  (coefficient, constant) = @gathered()
-  solve(coefficient, @relation, constant)
+pub fn Expanded.with_values(self, chosen: [Piece], new_value: fn(Piece) -> Fraction) -> Gathered {
+  var gathered = @gathered
+  for piece in chosen { gathered.add(piece, new_value(piece).minus(piece.value())) }
+  gathered
 }
 
 // How two lines with the same solutions are related, from the closest to the loosest.
 pub type Likeness = rearranged | negated | scaled | scaled_by_negative
 
-pub fn likeness(first: Expanded, second: Expanded) -> Likeness? {
+pub fn likeness(first: Gathered, second: Gathered) -> Likeness? {
   if first.solutions() != second.solutions() { return none }
-  (coefficient, constant) = first.gathered()
-  other = second.gathered()
-  if other == (coefficient, constant) { return :rearranged }
-  if other == (coefficient.negated(), constant.negated()) { return :negated }
+  if is_multiple(first, second, 1) { return :rearranged }
+  if is_multiple(first, second, -1) { return :negated }
 
   // Any two impossible lines have the same solutions, which is no sign that they're related.
-  if coefficient.is_zero() { return none }
-  if coefficient.is_negative() == other.0.is_negative() { :scaled } else { :scaled_by_negative }
+  if first.coefficient.is_zero() { return none }
+  if first.coefficient.times(second.coefficient).is_negative() {
+    :scaled_by_negative
+  } else {
+    :scaled
+  }
+}
+
+fn is_multiple(first: Gathered, second: Gathered, factor: Int) -> Bool {
+  first.coefficient.times(whole(factor)) == second.coefficient
+    and first.constant.times(whole(factor)) == second.constant
 }

@@ -4,7 +4,7 @@ import ../algebra/expression { Span }
 import ../algebra/fraction { whole }
 import ../algebra/line { Line }
 import ../algebra/relation { Relation }
-import ./pieces { Expanded, Likeness, Piece, expanded, likeness }
+import ./pieces { Expanded, Gathered, Likeness, Piece, expanded, likeness }
 
 // If two guesses fit equally well, the cause that's listed first wins.
 pub type Cause =
@@ -20,12 +20,12 @@ pub type Cause =
 // The spans are the parts to point at, in the line before and in the faulty line.
 pub data Slip { cause: Cause, before: List<Span>, after: List<Span> }
 
-data Guess { slip: Slip, fit: Likeness }
+data Guess { slip: Slip, fit: Likeness, misread: List<Piece> = [] }
 
 pub fn likely_slip(previous: Line, faulty: Line) -> Slip? {
   (old_sides, new_sides) = (try previous.sides(), try faulty.sides())
   (before, after) = (expanded(old_sides), expanded(new_sides))
-  if relation_slip(before, after) is some(cause) {
+  if relation_slip(before.gathered, after.gathered) is some(cause) {
     return Slip { cause, before: [old_sides.relation_span], after: [new_sides.relation_span] }
   }
 
@@ -33,12 +33,13 @@ pub fn likely_slip(previous: Line, faulty: Line) -> Slip? {
     + after.pieces.filter_map(piece => miswritten_sign(piece, before, after))
     + brackets(before).filter_map(inside => partly_expanded(inside[1..], before, after))
 
-  guesses.min_by(guess => (Int(guess.fit), Int(guess.slip.cause)))?.slip
+  best = try guesses.min_by(guess => (Int(guess.fit), Int(guess.slip.cause)))
+  Slip { ..best.slip, after: best.slip.after + traces_of(best, before, after) }
 }
 
-fn relation_slip(before: Expanded, after: Expanded) -> Cause? {
+fn relation_slip(before: Gathered, after: Gathered) -> Cause? {
   needed = try [before.relation, before.relation.reversed()].first_where(
-    relation => likeness(before, Expanded { pieces: copy after.pieces, relation }) is not none
+    relation => likeness(before, Gathered { ..after, relation }) is not none
   )
 
   if after.relation != needed.reversed() { return :relation_changed }
@@ -77,7 +78,7 @@ fn has_crossed(piece: Piece, after: Expanded) -> Bool {
 
 // Would the faulty line follow, if these terms of the line before had the opposite sign?
 fn misread_sign(chosen: [Piece], before: Expanded, after: Expanded) -> Guess? {
-  fit = try likeness(before.with_flipped(chosen), after)
+  fit = try likeness(before.with_flipped(chosen), after.gathered)
   cause: Cause = if chosen.all(piece => piece.multiplier.is_negative()) {
     :minus_before_bracket
   } else if fit is :rearranged | :scaled and chosen.all(piece => has_crossed(piece, after)) {
@@ -86,22 +87,23 @@ fn misread_sign(chosen: [Piece], before: Expanded, after: Expanded) -> Guess? {
     :sign_lost
   }
 
-  // There's no term to point at in the faulty line if the student has already added it to another.
-  culprits = after.pieces.filter(
-    piece => chosen.any(other => other.is_like(piece))
-      and likeness(before, after.with_flipped([piece])) == fit
-  )
-  Guess { fit, slip: Slip { cause, before: spans(chosen), after: spans(culprits) } }
+  Guess { fit, slip: Slip { cause, before: spans(chosen), after: [] }, misread: chosen }
+}
+
+// Where the misread terms ended up. There's nothing to point at if they've been added to others.
+fn traces_of(guess: Guess, before: Expanded, after: Expanded) -> List<Span> {
+  alike = after.pieces.filter(piece => guess.misread.any(other => other.is_like(piece)))
+  spans(alike.filter(piece => miswritten_sign(piece, before, after)?.fit == guess.fit))
 }
 
 // Would the faulty line follow, if this term of its own had the opposite sign?
 fn miswritten_sign(piece: Piece, before: Expanded, after: Expanded) -> Guess? {
-  fit = try likeness(before, after.with_flipped([piece]))
+  fit = try likeness(before.gathered, after.with_flipped([piece]))
   Guess { fit, slip: Slip { cause: :wrong_sign, before: [], after: spans([piece]) } }
 }
 
 fn partly_expanded(skipped: [Piece], before: Expanded, after: Expanded) -> Guess? {
-  fit = try likeness(before.with_multipliers(skipped, _ => whole(1)), after)
+  fit = try likeness(before.with_values(skipped, piece => piece.term.coefficient), after.gathered)
   Guess { fit, slip: Slip { cause: :partly_expanded, before: spans(skipped), after: [] } }
 }
 

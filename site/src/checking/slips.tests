@@ -36,3 +36,8 @@ expect guessed("x = 3 - 7", "x = 4") == "wrong_sign [] [4]"
 expect guessed("3x + 5 = 20", "3x = 14") is none
 expect guessed("2x + 1 = -2x + 13", "0 = 7") is none
 expect guessed("2x = 6", "no solution") is none
+
+test "the longest lines are searched, though every term fits the slip" {
+  ones = "+1".repeat(78)
+  expect guessed("x{ones}=1", "x{ones}=3") is not none
+}

@@ -13,6 +13,7 @@ import ./number_line { NumberLines }
 pub view Report(lines: List<PastedLine>, on.resume: List<Line>) {
   live rows = mark(lines)
   live outcome = verdict(@rows)
+  live fault_index = first_fault(@rows)
   live sound = sound_lines(@rows)
   live column = shared_column(@rows.filter_map(row => row.line()))
 
@@ -40,7 +41,7 @@ pub view Report(lines: List<PastedLine>, on.resume: List<Line>) {
               <Formula line={written} column={@column} highlights={highlights(@rows, index)}/>
             </span>
           }
-          <Remarks row={row} is_after_fault={index > (first_fault(@rows) else index)}/>
+          <Remarks row={row} is_after_fault={index > (@fault_index else index)}/>
         </li>
       }
     </ol>
