@@ -14,7 +14,7 @@ pub fn traveled(journey: Journey, progress: F64) -> F64 {
 
 // A copy of the old term rides down its trail, and fades as the new one takes its place.
 pub fn departing(journey: Journey, source: Source, share: F64) -> Pose {
-  shift = along(offset(journey, source), share)
+  shift = center_at(journey, source, share).minus(extent(source.marks).center())
   Pose { dx: shift.x, dy: shift.y, opacity: 1.0 - blend(journey, share) }
 }
 
@@ -22,9 +22,8 @@ pub fn arriving(journey: Journey, share: F64) -> Pose {
   opacity = blend(journey, share)
 
   // Terms that are being added up turn into their total where they meet.
-  [source] = journey.sources else return Pose { dx: 0.0, dy: 0.0, opacity }
-  whole_way = offset(journey, source)
-  shift = along(whole_way, share).minus(whole_way)
+  if journey.sources.size > 1 or share >= 1.0 { return Pose { dx: 0.0, dy: 0.0, opacity } }
+  shift = center_at(journey, journey.sources[0], share).minus(extent(journey.arrival).center())
   Pose { dx: shift.x, dy: shift.y, opacity }
 }
 
@@ -37,11 +36,9 @@ fn blend(journey: Journey, share: F64) -> F64 {
   if journey.sources.size > 1 { ramp(share, 0.75, 1.0) } else { ramp(share, 0.4, 0.6) }
 }
 
-fn offset(journey: Journey, source: Source) -> Point {
-  extent(journey.arrival).center().minus(extent(source.marks).center())
-}
-
-// This is the S-shaped curve that a trail is drawn as.
-fn along(whole_way: Point, share: F64) -> Point {
-  Point { x: whole_way.x * share * share * (3.0 - 2.0 * share), y: whole_way.y * share }
+// A trail runs between the edges of two terms, while a term goes from center to center.
+fn center_at(journey: Journey, source: Source, share: F64) -> Point {
+  start_gap = source.trail.from.minus(extent(source.marks).center())
+  end_gap = source.trail.to.minus(extent(journey.arrival).center())
+  source.trail.at(share).minus(start_gap.toward(end_gap, share))
 }

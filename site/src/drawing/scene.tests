@@ -47,3 +47,14 @@ test "each mark of a new line is drawn once, and each trail starts at a mark" (p
     expect scene.journeys.all(journey => journey.sources.all(source => not source.marks.is_empty()))
   }
 }
+
+test "a divisor's trails keep clear of the new line" {
+  scene = first_scene(each("-3x > 9", "-x = -12345", "1234x = 5"))
+  marks = scene.fresh + scene.journeys.flat_map(journey => journey.arrival)
+  for source in scene.journeys.flat_map(journey => journey.sources) {
+    for percent in 0..=100 {
+      spot = source.trail.at(F64(percent) / 100.0).area()
+      expect scene.frame.overlaps(spot) and not marks.any(mark => mark.area.overlaps(spot))
+    }
+  }
+}

@@ -1,6 +1,6 @@
-import ../drawing/geometry { Point }
+import ../drawing/geometry { Curve }
 import ../drawing/motion { Pose, ramp }
-import ../drawing/scene { Journey, Label, Scene, Source }
+import ../drawing/scene { Journey, Label, Scene }
 import ../drawing/typeset { Mark }
 import ./formula { Marks }
 
@@ -9,6 +9,7 @@ const least_scale = 0.42
 
 pub view ScenePicture(scene: Scene, progress: F64, description: Str) {
   frame = scene.frame
+  fresh_start = if scene.journeys.is_empty() { 0.0 } else { 0.4 }
 
   <div class="squared">
     <svg
@@ -20,16 +21,11 @@ pub view ScenePicture(scene: Scene, progress: F64, description: Str) {
       style.min-height="{frame.height() * least_scale}px"
     >
       <g class="before"><Marks marks={scene.before}/></g>
-      for index, (from, to) in scene.arcs key index {
-        <g class="arc"><Stroke path={arc(from, to)} share={ramp(progress, 0.0, 0.35)}/></g>
+      for index, arc in scene.arcs key index {
+        <g class="arc"><Stroke curve={arc} share={ramp(progress, 0.0, 0.35)}/></g>
       }
-      for index, area in scene.struck key index {
-        <g class="strike">
-          <Stroke
-            path="M{area.left} {area.bottom} L{area.right} {area.top}"
-            share={ramp(progress, 0.3, 0.7)}
-          />
-        </g>
+      for index, strike in scene.struck key index {
+        <g class="strike"><Stroke curve={strike} share={ramp(progress, 0.3, 0.7)}/></g>
       }
       for index, journey in scene.journeys key index {
         <Trails journey={journey} share={motion.traveled(journey, progress)}/>
@@ -37,18 +33,7 @@ pub view ScenePicture(scene: Scene, progress: F64, description: Str) {
       for index, journey in scene.journeys key index {
         <Traveler journey={journey} share={motion.traveled(journey, progress)}/>
       }
-      <g
-        class="fresh"
-        opacity={
-          if scene.journeys.is_empty() {
-            ramp(progress, 0.0, 0.2)
-          } else {
-            ramp(progress, 0.4, 0.7)
-          }
-        }
-      >
-        <Marks marks={scene.fresh}/>
-      </g>
+      <g opacity={ramp(progress, fresh_start, fresh_start + 0.25)}><Marks marks={scene.fresh}/></g>
     </svg>
   </div>
 }
@@ -57,8 +42,14 @@ view Trails(journey: Journey, share: F64) {
   <g class="trails tone-{journey.tone.name}">
     for index, source in journey.sources key index {
       if journey.tone != :quiet { <g class="source"><Marks marks={source.marks}/></g> }
-      <Stroke path={trail(source)} share={share}/>
-      <circle cx={source.to.x} cy={source.to.y} r="2.6" opacity={ramp(share, 0.95, 1.0)}/>
+      // The trail lags, so that it doesn't run through the term that it follows.
+      <Stroke curve={source.trail} share={share * share}/>
+      <circle
+        cx={source.trail.to.x}
+        cy={source.trail.to.y}
+        r="2.6"
+        opacity={ramp(share, 0.95, 1.0)}
+      />
     }
   </g>
 }
@@ -81,8 +72,11 @@ view Posed(marks: [Mark], pose: Pose, ...g) {
   </g>
 }
 
-// Draws the first `share` of a path.
-view Stroke(path: Str, share: F64) {
+// Draws the first `share` of a curve.
+view Stroke(curve: Curve, share: F64) {
+  onward = [curve.first_pull, curve.second_pull, curve.to].map(point => "{point.x} {point.y}")
+  path = "M{curve.from.x} {curve.from.y} C{onward.join(" ")}"
+
   <path d={path} pathLength="1" stroke-dasharray="{share} 2"/>
 }
 
@@ -93,15 +87,4 @@ view Tag(label: Label, opacity: F64) {
     <rect x={area.left} y={area.top} width={area.width()} height={area.height()} rx="10"/>
     <text x={area.center().x} y={area.center().y + 4.3}>{label.text}</text>
   </g>
-}
-
-fn trail(source: Source) -> Text {
-  (from, to) = (source.from, source.to)
-  middle = (from.y + to.y) / 2.0
-  "M{from.x} {from.y} C{from.x} {middle} {to.x} {middle} {to.x} {to.y}"
-}
-
-fn arc(from: Point, to: Point) -> Text {
-  lift = min(10.0 + 0.25 * (to.x - from.x), 42.0)
-  "M{from.x} {from.y} Q{(from.x + to.x) / 2.0} {min(from.y, to.y) - lift} {to.x} {to.y}"
 }
