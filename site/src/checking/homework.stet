@@ -71,6 +71,16 @@ pub fn first_fault(rows: [Row]) -> Int? { rows.find_where(row => row.finding is 
 pub type Verdict = faulty_at(Int) | unreadable_at(Int) | not_started | unfinished | solved
 
 pub fn verdict(rows: [Row]) -> Verdict {
+  // Working with a bad line is never called right, and the line that's named is the first faulty
+  // one.
+  claim if result is :solved | :unfinished {
+    every row in rows { row.finding is :problem(_) | :follows(_) }
+  }
+
+  claim every index in 0..rows.size {
+    if is_first_fault(rows, index) { result == :faulty_at(rows[index].source.number) }
+  }
+
   if first_fault(rows) is some(index) { return :faulty_at(rows[index].source.number) }
   if rows.first_where(row => row.finding is :unreadable(_)) is some(row) {
     return :unreadable_at(row.source.number)
@@ -78,4 +88,11 @@ pub fn verdict(rows: [Row]) -> Verdict {
 
   if rows.size <= 1 { return :not_started }
   if rows.last()?.line() is some(last) and is_answer(last) { :solved } else { :unfinished }
+}
+
+spec fn is_first_fault(rows: [Row], index: Int) -> Bool {
+  require 0 <= index < rows.size
+
+  rows[index].finding is :faulty(_)
+    and every earlier in 0..index { not (rows[earlier].finding is :faulty(_)) }
 }

@@ -1,5 +1,5 @@
 // Splits pasted homework into problems, and takes the numbering and linking words off its lines.
-import ../method/draft { start_from }
+import ../method/draft { Start, start_from }
 import ../method/method { is_isolated }
 import ../reading/reader { read_attempt, read_problem }
 
@@ -15,10 +15,12 @@ const linking_words: List<Str> = [
 
 pub fn split_problems(homework: Str) -> List<List<PastedLine>> {
   var problems = List<List<PastedLine>>(), current = List<PastedLine>(), follows_gap = false
-  for index, raw in homework.lines() {
+  plainly_spaced = homework.replace("\u{a0}", " ")
+  for index, raw in plainly_spaced.lines() {
     heading = after_heading(raw.trim())
-    numbered = after_numbering(heading else raw.trim())
-    text = without_links(numbered else heading else raw.trim())
+    unheaded = heading else raw.trim()
+    numbered = after_numbering(unheaded)
+    text = without_links(numbered else unheaded)
     is_set_off = follows_gap or numbered is not none
     if heading is not none or (is_set_off and starts_afresh(current, text)) {
       problems.push(replace(edit current, []))
@@ -31,21 +33,23 @@ pub fn split_problems(homework: Str) -> List<List<PastedLine>> {
   (problems + [current]).filter(problem => not problem.is_empty())
 }
 
-// A gap only ends a problem that has reached an answer, so that it can't hide a faulty step.
+// A gap only ends a problem that has reached an answer, so that it doesn't hide a faulty step.
 fn starts_afresh(so_far: [PastedLine], text: Str) -> Bool {
   last = so_far.last() else return false
-  next = read_problem(text) catch _ { return false }
-  ends_a_problem(last.text) and not ends_a_problem(next.text)
+  next = as_problem(text) else return false
+  is_ending(last.text) and not is_isolated(next)
 }
 
-fn ends_a_problem(text: Str) -> Bool {
-  line = read_problem(text) catch _ {
-    // A line with no unknown, such as "0 = 5" or "no solution", is an ending too.
-    _ = read_attempt(text, 'x') catch _ { return false }
-    return true
-  }
+fn is_ending(text: Str) -> Bool {
+  if as_problem(text) is some(start) { return is_isolated(start) and start.terms().size == 2 }
 
-  start_from(line) is some(start) and is_isolated(start)
+  // A line with no unknown, such as "0 = 5" or "no solution", is an ending too.
+  _ = read_attempt(text, 'x') catch _ { return false }
+  true
+}
+
+fn as_problem(text: Str) -> Start? {
+  start_from(read_problem(text)) catch _ { none }
 }
 
 // Returns what follows a heading such as "Q2." or "---".
@@ -54,7 +58,7 @@ fn after_heading(text: Str) -> Str? {
   heading_words.filter_map(word => after_counted(word, text)).first()
 }
 
-// Returns what follows "2)", "b)", "2. " or "Step 2:".
+// Returns what follows "2)", "b)", "(b)", "2. " or "Step 2:".
 fn after_numbering(text: Str) -> Str? {
   count_end = text.bytes.skip(0, digits)
   rest = text[count_end..]
@@ -64,6 +68,8 @@ fn after_numbering(text: Str) -> Str? {
 
   match text.bytes {
     ['a'..='h', ')', ..] => text[2..]
+    // This is only a label if the unknown is some other letter.
+    ['(', 'a'..='h', ')', ..] if text.bytes.any(byte => byte is 'i'..='z') => text[3..]
     else => after_counted("step ", text)
   }
 }

@@ -15,3 +15,7 @@ expect outline("a) 2x=4\n2=x\nb) x+1=x\nno solution\n\n3x=3")
 
 // Double spacing doesn't split a problem, even between two tries at its answer.
 expect outline("3x+1=2\n\n3x=3\n\nx=1/3\n\nx=0.33") == "1:3x+1=2 3:3x=3 5:x=1/3 7:x=0.33"
+expect outline("x+1=5/2\n\nx=5/2-1\n\n2x=4") == "1:x+1=5/2 3:x=5/2-1 5:2x=4"
+
+expect outline("(a) 2x=4\n\u{a0}\n2.\u{a0}x=2") == "1:2x=4 3:x=2"
+expect outline("(a) + a = 4") == "1:(a) + a = 4"
