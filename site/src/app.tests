@@ -1,4 +1,5 @@
-import test_tabs { css, open_tab }
+import test_tabs { css, open_tab, wait }
+import ./views/helpers { solving, written_lines }
 
 with test_tabs
 
@@ -28,4 +29,13 @@ test "a problem that can't be read is explained until it's edited, and the worki
   expect tab.count(css(".complaint")) == 0
   tab.click("Solve")
   expect tab.is_visible("Type an equation or an inequality, such as 2(x + 1) = 7.")
+}
+
+test "the address holds the problem" {
+  first = solving("(x + 1)/2 ≤ 3")
+  second = open_tab(first.address())
+  expect second.value("Equation or inequality") == "(x + 1)/2 ≤ 3"
+  expect second.texts(css(".sound strong")) == ["x ≤ 5"]
+  second.visit("/?problem=x%2F0%3D1")
+  expect second.is_visible("This divides by zero.")
 }

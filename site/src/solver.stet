@@ -1,4 +1,5 @@
 // The state of the problem that's being solved.
+import router
 import ./algebra/line { Line }
 import ./checking/fault { Fault, find_fault }
 import ./examples { Example }
@@ -28,7 +29,10 @@ fn first_problem() -> Line {
   read_problem(Example.brackets.typed) catch _ { panic("the examples can all be read") }
 }
 
-task show_first_move { next() }
+// The problem is kept in the address, so that it can be reloaded or sent to someone.
+task open {
+  if router.query("problem") is some(linked) { solve(linked) } else { next() }
+}
 
 pub action play() {
   restart if running
@@ -76,6 +80,7 @@ pub fn solve(text: Str) {
 // Takes up a problem and the student's lines so far, which all have to follow from it.
 pub fn resume_from(lines: [Line]) {
   type_problem(lines[0].text)
+  router.replace("?problem={lines[0].text}")
   @work = Working(lines[0])
   for written in lines[1..] {
     if not @work.write(written) { panic("a sound line was refused") }
