@@ -39,3 +39,36 @@ test "the address holds the problem" {
   second.visit("/?problem=x%2F0%3D1")
   expect second.is_visible("This divides by zero.")
 }
+
+test "a refusal is brought into view, and long lines don't widen a phone's page" {
+  tab = solving("{"12(x + 345) - ".repeat(8)}x = {"9".repeat(40)}")
+  tab.resize(390, 700)
+  tab.click("Next move")
+  tab.type("Your next line", "x = 1")
+  tab.press("enter")
+  wait(2s)
+  diagnosis = tab.bounding_box(css(".diagnosis"))
+  expect diagnosis.y + diagnosis.height <= 700.0
+  expect not tab.overflows_horizontally(css("html"))
+}
+
+test "each example ends at its answer" {
+  (example, last_line, answer) = each(
+    ("Brackets", "x=4", "x = 4"),
+    ("Fractions", "x=3", "x = 3"),
+    ("An inequality", "x<−3", "x < −3"),
+    ("Decimals", "x≤72", "x ≤ 7/2"),
+    ("Impossible?", "No solution", "No solution"),
+    ("Always true?", "Every number is a solution", "Every number is a solution"),
+  )
+
+  tab = open_tab("/")
+  tab.click(example)
+  tab.click(css(".notebook li:last-child button"))
+  expect written_lines(tab).last() == last_line and tab.texts(css(".sound strong")) == [answer]
+}
+
+test "random use never breaks the page" {
+  set_time_limit(120s)
+  open_tab("/").run_random_steps(80)
+}

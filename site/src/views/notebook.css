@@ -14,5 +14,5 @@ button[aria-current] { background: color-mix(in srgb, var(--blue) 11%, transpare
 .blank { width: 55%; border-top: 2px dotted var(--rule) }
 
 @media (max-width: 36rem) {
-  button { grid-template-columns: 1.2rem minmax(0, 1fr) 5.5rem }
+  button { grid-template-columns: 1.2rem minmax(0, 1fr) 6.2rem; min-height: 2.75rem }
 }

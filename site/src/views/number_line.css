@@ -6,7 +6,7 @@ figcaption { display: flex; flex-wrap: wrap; align-items: baseline; justify-cont
 strong { min-width: 0; font: 400 1.5rem var(--font-math); color: inherit; overflow-wrap: anywhere }
 span { color: var(--muted-foreground); font-size: .85rem }
 
-svg { display: block; width: 100%; max-width: 34rem; margin-inline: auto; overflow: visible }
+svg { display: block; width: 100%; max-width: 34rem; margin: .25rem auto 0; overflow: visible }
 text { font-family: var(--font-math); text-anchor: middle }
 .axis { stroke: var(--muted-foreground) }
 .tick { fill: var(--muted-foreground); font-size: 14px }

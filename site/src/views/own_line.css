@@ -1,4 +1,5 @@
 .own-line, .refusal { display: grid; grid-template-columns: minmax(0, 1fr); gap: .6rem; outline: none }
+.own-line { scroll-margin: 1rem }
 form { flex-direction: row; max-width: none }
 
 .finish { display: flex; flex-wrap: wrap; align-items: center; justify-content: space-between; gap: .6rem }

@@ -6,7 +6,7 @@ import ./diagnosis { Diagnosis }
 import ./formula { Formula }
 
 pub view OwnLine() {
-  <section class="paper own-line" tabindex="-1">
+  <section id="own-line" class="paper own-line" tabindex="-1">
     if not solver.work.is_at_end() {
       <AttemptForm/>
     } else if solver.work.steps.size > 1 {
@@ -25,13 +25,18 @@ fn start_over() {
   Window.focus("attempt")
 }
 
+fn check() {
+  solver.check_attempt()
+  if solver.refusal is not none { Window.scroll_into_view("own-line") }
+}
+
 view AttemptForm() {
   <h2>"Or write line {solver.work.position + 2} yourself"</h2>
-  <form class="entry" on.submit={solver.check_attempt()}>
+  <form class="entry" on.submit={check()}>
     <input
       id="attempt"
       aria-label="Your next line"
-      placeholder="Any line with the same solutions"
+      placeholder="Your next line"
       aria-invalid={solver.refusal is not none}
       autocomplete="off"
       autocapitalize="off"
