@@ -52,6 +52,8 @@ pub fn Line.answer(self) -> Text {
   }
 }
 
+pub fn Line.span(self) -> Span { Span { from: 0, to: @text.size } }
+
 // Returns none for an answer in words.
 pub fn Line.sides(self) -> Comparison? {
   if @statement is :comparison(sides) { sides } else { none }

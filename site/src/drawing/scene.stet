@@ -9,7 +9,7 @@ const least_width = 380.0
 const least_height = 220.0
 
 // What a term is decides its color, unless the move leaves it alone.
-pub type Tone = quiet | unknown | number | relation
+pub type Tone = quiet | unknown | number | relation | whole_line
 
 // Some marks of the line before, and the path that they take to the new one.
 pub data Source { marks: List<Mark>, trail: Curve }
@@ -109,7 +109,8 @@ fn below(marks: [Mark]) -> Point {
 }
 
 fn tone_of(marks: [Mark]) -> Tone {
-  if marks.any(mark => mark.shape == :relation) { return :relation }
+  if marks.all(mark => mark.shape == :relation) { return :relation }
+  if marks.any(mark => mark.shape is :relation | :words) { return :whole_line }
   if marks.any(mark => mark.shape == :letter) { :unknown } else { :number }
 }
 

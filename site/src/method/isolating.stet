@@ -92,7 +92,7 @@ pub fn conclude(start: Start) -> Step {
   line = start.line
   truth = if line.solutions is :every_number { "true" } else { "false" }
   var answer = Draft(start)
-  answer.write(line.answer())
+  answer.write_from([line.span()], line.answer(), true, label: "always {truth}")
   answer.finish(
     "Always {truth}",
     "The unknown has gone, and {line.text} is {truth} whatever {line.letter} is.",

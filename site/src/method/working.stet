@@ -1,6 +1,6 @@
 import ../algebra/line { Line, disagreement, have_same_solutions }
 import ./method { next_step }
-import ./step { Step }
+import ./step { Flight, Step }
 
 // All the lines from a problem to its answer, and how far through them the student is.
 pub type Working { pub readonly steps: List<Step>, pub readonly position: Int }
@@ -40,11 +40,27 @@ pub fn Working.write(edit self, attempt: Line) -> Bool {
 
   if disagreement(@current().line, attempt) is not none { return false }
 
-  explanation = "It has exactly the same solutions as the line before."
-  own = Step { line: attempt, author: :student, name: "Your line", explanation }
+  own = student_step(@current().line, attempt)
   @steps = @steps[..@position + 1] + [own] + steps_after(attempt)
   @position += 1
   true
+}
+
+fn student_step(before: Line, own: Line) -> Step {
+  Step {
+    line: own,
+    author: :student,
+    name: "Your line",
+    explanation: "Accepted. It has exactly the same solutions as the line before, so the method goes on from here.",
+    flights: [
+      Flight {
+        origins: [before.span()],
+        target: own.span(),
+        is_active: true,
+        label: "same solutions",
+      },
+    ],
+  }
 }
 
 // The moves aren't proved, so each one has to pass the same check as a student's line.

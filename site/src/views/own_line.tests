@@ -14,6 +14,7 @@ test "a student steps back and writes a line, and the method resumes from it" {
   tab.click("Back")
   offer(tab, "x + 3 = 5")
   expect move_name(tab) == "Your line" and tab.value("Your next line") == ""
+  expect tab.texts(css(".arrival")) == ["x+3=5"] and tab.texts(css(".tag")) == ["same solutions"]
 
   // Pressing Enter twice doesn't add the line twice.
   tab.press("enter")

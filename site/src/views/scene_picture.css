@@ -11,6 +11,7 @@
 .tone-unknown { color: var(--blue) }
 .tone-number { color: var(--orange) }
 .tone-relation, .arc { color: var(--purple) }
+.tone-whole_line { color: var(--green) }
 .strike { color: var(--red) }
 .trails.tone-quiet { opacity: .16 }
 
