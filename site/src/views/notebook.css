@@ -13,6 +13,12 @@ button[aria-current] { background: color-mix(in srgb, var(--blue) 11%, transpare
 .written { display: flex; justify-content: center; font-size: 1.2rem }
 .blank { width: 55%; border-top: 2px dotted var(--rule) }
 
+/* Long lines get the whole width, with their names under them. */
+.long button { grid-template-columns: 1.2rem minmax(0, 1fr); row-gap: 0 }
+.long .count { grid-row: span 2 }
+.long .written { justify-content: start }
+.long .blank { display: none }
+
 @media (max-width: 36rem) {
   button { grid-template-columns: 1.2rem minmax(0, 1fr) 6.2rem; min-height: 2.75rem }
 }

@@ -8,7 +8,7 @@ pub view Notebook() {
 
   <section class="paper">
     <h2>"The working"</h2>
-    <ol class="notebook">
+    <ol class="notebook" class.long={@column is none}>
       for index, step in solver.work.steps key index {
         is_ahead = index > solver.work.position
         <li>

@@ -7,7 +7,12 @@ const margin = 22.0
 const longest_label = 16
 
 // Shows a line's solutions. A faulty line's go under them, on the same scale.
-pub view NumberLines(line: Line, faulty: Line? = none, title: Str = "", faulty_title: Str = "") {
+pub view NumberLines(
+  line: Line,
+  faulty: read Line? = none,
+  title: Str = "",
+  faulty_title: Str = "",
+) {
   live shared =
     Scale([line.solutions.boundary(), faulty?.solutions.boundary()].filter_map(it => it))
 

@@ -12,6 +12,9 @@ li { display: grid; grid-template-columns: 1.6rem minmax(0, 1fr) 11rem; align-it
 .why, .unread { grid-column: 2 / -1 }
 .lines { display: grid; grid-template-columns: repeat(auto-fit, minmax(min(18rem, 100%), 1fr)); gap: 0 2rem; margin-bottom: .4rem }
 
+/* Long lines get the whole width, with their findings under them. */
+.long .written, .long .finding { grid-column: 2 / -1; justify-content: start }
+
 @media (max-width: 36rem) {
   li { grid-template-columns: 1.4rem minmax(0, 1fr) 5.4rem }
   .why { grid-column: 1 / -1 }

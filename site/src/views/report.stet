@@ -32,7 +32,7 @@ pub view Report(lines: List<PastedLine>, on.resume: List<Line>) {
         </button>
       }
     </header>
-    <ol>
+    <ol class.long={@column is none}>
       for index, row in @rows key index {
         <li>
           <span class="count">{row.source.number}</span>
