@@ -11,6 +11,8 @@ pub type Shape =
   | tenths(Digit, Shape)
   | multiple(Digit, Shape)
   | part(Shape, Divisor)
+  | between_sums(Digit, Shape, Digit)
+  | over_fraction(Shape, Divisor, Divisor)
   | sum(Shape, Shape)
   | difference(Shape, Shape)
 
@@ -27,6 +29,8 @@ fn Shape.typed(self) -> Text {
     :tenths(n, inner) => "0.{n.abs()}*{inner.grouped()}"
     :multiple(n, inner) => "{n}{inner.grouped()}"
     :part(inner, n) => "{inner.grouped()}/{n}"
+    :between_sums(m, inner, n) => "(x - x + {m}){inner.grouped()}({n} + 1)"
+    :over_fraction(inner, m, n) => "{inner.grouped()} ÷ ({m}/{n})"
     :sum(a, b) => "{a.typed()} + {b.typed()}"
     :difference(a, b) => "{a.typed()} - {b.grouped()}"
   }
@@ -43,6 +47,8 @@ fn Shape.at(self, x: Fraction) -> Fraction {
     :tenths(n, inner) => inner.at(x).times(whole(n.abs())).over(whole(10))
     :multiple(n, inner) => inner.at(x).times(whole(n))
     :part(inner, n) => inner.at(x).over(whole(n))
+    :between_sums(m, inner, n) => inner.at(x).times(whole(m * (n + 1)))
+    :over_fraction(inner, m, n) => inner.at(x).times(whole(n)).over(whole(m))
     :sum(a, b) => a.at(x).plus(b.at(x))
     :difference(a, b) => a.at(x).minus(b.at(x))
   }
