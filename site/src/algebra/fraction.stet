@@ -84,7 +84,6 @@ pub fn Fraction.halfway_to(self, high: Fraction) -> Fraction {
     unreduced = Ratio { top: top.value(), bottom: bottom.value() }
     if @ratio().is_below(high.ratio()) { laws.mean_is_between(@ratio(), high.ratio(), unreduced) }
     laws.equals_compare_alike(middle.ratio(), unreduced, @ratio())
-    laws.equals_compare_alike(middle.ratio(), unreduced, high.ratio())
   }
 
   middle

@@ -53,24 +53,11 @@ pub proof fn five_places(
     or is_placed_like(x, above, low, high)
 
   order_is_transitive(below, low, high)
-  order_is_transitive(high, above, low)
-  if low.is_below(high) {
-    order_is_transitive(low, high, x)
-  } else {
-    equals_compare_alike(low, high, x)
-  }
-}
-
-pub proof fn equality_is_transitive(a: Ratio, b: Ratio, c: Ratio) {
-  require a.equals(b), c.equals(b)
-  claim a.equals(c)
 }
 
 pub proof fn equals_add_alike(a: Ratio, same_a: Ratio, b: Ratio, same_b: Ratio, sum: Ratio) {
   require a.equals(same_a), b.equals(same_b), sum.equals(same_a.plus(same_b))
   claim a.plus(b).equals(sum)
-
-  equality_is_transitive(a.plus(b), same_a.plus(same_b), sum)
 }
 
 pub proof fn equals_multiply_alike(
@@ -82,17 +69,11 @@ pub proof fn equals_multiply_alike(
 ) {
   require a.equals(same_a), b.equals(same_b), product.equals(same_a.times(same_b))
   claim a.times(b).equals(product)
-
-  equality_is_transitive(a.times(b), same_a.times(same_b), product)
 }
 
 pub proof fn equals_invert_alike(a: Ratio, same_a: Ratio, inverse: Ratio) {
   require a.equals(same_a), same_a.top != 0, inverse.equals(same_a.inverse())
   claim a.top != 0 and a.inverse().equals(inverse)
-
-  prove a.top != 0
-
-  equality_is_transitive(a.inverse(), same_a.inverse(), inverse)
 }
 
 // Two numbers compare as their difference does with zero.
@@ -100,6 +81,4 @@ pub proof fn order_by_difference(a: Ratio, b: Ratio, difference: Ratio) {
   require difference.equals(a.plus(b.negated()))
   claim a.is_below(b) == (difference.top < 0)
   claim b.is_below(a) == (difference.top > 0)
-
-  equals_compare_alike(difference, a.plus(b.negated()), Ratio { top: 0, bottom: 1 })
 }

@@ -43,6 +43,8 @@ pub fn divide(coefficient: Fraction, relation: Relation, constant: Fraction) -> 
   } by {
     factor = coefficient.ratio()
     laws.order_of_products(factor, x, result.value.ratio())
+
+    // Multiplying the quotient by the coefficient gives the constant back.
     laws.equals_compare_alike(factor.times(result.value.ratio()), constant.ratio(), factor.times(x))
   }
 

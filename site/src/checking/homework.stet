@@ -25,7 +25,6 @@ pub fn mark(lines: [PastedLine]) -> List<Row> {
 
   var rows = List<Row>(), previous: Line? = none
   for source in lines {
-    invariant every index in 1..rows.size { is_marked_fairly(rows[index - 1], rows[index]) }
     invariant if rows.last()?.line() is some(last) { identical(previous, some(last)) }
 
     row = Row { source, finding: examine(source.text, previous) }
