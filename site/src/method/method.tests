@@ -64,3 +64,36 @@ test "every move keeps the solutions, and the last line is the answer" (problem:
 
   expect last.line.text == first.answer() or last.line.text == in_decimals
 }
+
+// The first move's explanation, and then the labels on its trails.
+fn explained(text: Str) -> Text {
+  first = steps_from(text)[0]
+  labels = first.flights.map(flight => flight.label).filter(label => not label.is_empty())
+  "{first.explanation} [{labels.join(", ")}]"
+}
+
+expect explained("x - 4 = 1")
+  == "Add 4 to both sides. It crosses to the right and changes sign. [− becomes +]"
+
+expect explained("5x = 2x + 1")
+  == "Subtract 2x from both sides. It crosses to the left and changes sign. [+ becomes −]"
+
+expect explained("-2(x - 1) = 1")
+  == "Multiply every term inside by −2. That’s negative, so each one changes sign. [×(−2), ×(−2)]"
+
+expect explained("-(x - 1) = 1")
+  == "The minus in front changes the sign of every term inside. [×(−1), ×(−1)]"
+
+expect explained("(x - 1) = 1")
+  == "Nothing multiplies this bracket, so its terms stay as they are. []"
+
+expect explained("x/4 = 1/6")
+  == "Multiply every term on both sides by 12, the lowest common denominator. [×12, ×12]"
+
+expect explained("2x < -6")
+  == "Divide both sides by 2 to leave x alone. It’s positive, so the inequality keeps its direction. []"
+
+expect explained("-2x = 6") == "Divide both sides by −2 to leave x alone. []"
+
+expect explained("1 < x")
+  == "Swap the two sides to put x on the left. The inequality turns round with them. [reverses]"

@@ -39,3 +39,25 @@ test "no solution and every solution are named, and drawn" {
   expect tab.texts(css(".sound strong")) == [answer]
   expect tab.count(css(".ray")) == rays and tab.count(css(".sound circle")) == 0
 }
+
+test "the picture is put into words" {
+  (problem, words) = each(
+    ("2x = 7", "Just one number works."),
+    ("2x < 7", "Every number less than 7/2 works. The hollow dot leaves 7/2 out."),
+    ("-x <= 3", "Every number greater than or equal to −3 works. The solid dot counts −3 in."),
+    ("x < x", "Nothing is marked, since no number makes it true."),
+    ("x <= x", "The whole line is marked, since any number makes it true."),
+  )
+
+  expect solving(problem).is_visible(words)
+}
+
+test "a refused line's solutions are drawn on the same scale as the true ones" {
+  tab = solving("x + 5 = 20")
+  tab.type("Your next line", "x = 25")
+  tab.click("Check")
+  for (figure, value) in [(".sound", "15"), (".faulty", "25")] {
+    expect coordinate(tab, css("{figure} circle"), "cx")
+      == coordinate(tab, css(".sound .tick", text: value), "x")
+  }
+}

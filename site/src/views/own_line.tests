@@ -12,6 +12,7 @@ test "a student steps back and writes a line, and the method resumes from it" {
   tab = solving("2(x + 3) = 10")
   tab.click("Next move")
   tab.click("Back")
+  expect tab.is_visible("Or write line 2 yourself")
   offer(tab, "x + 3 = 5")
   expect move_name(tab) == "Your line" and tab.value("Your next line") == ""
   expect tab.texts(css(".arrival")) == ["x+3=5"] and tab.texts(css(".tag")) == ["same solutions"]
