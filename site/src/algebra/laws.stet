@@ -19,6 +19,15 @@ pub proof fn order_of_products(factor: Ratio, a: Ratio, b: Ratio) {
   claim factor.times(a).is_below(factor.times(b))
     == if factor.top > 0 { a.is_below(b) } else { b.is_below(a) }
   claim factor.times(a).equals(factor.times(b)) == a.equals(b)
+
+  // Cross-multiplied, both products have the same factor, which has the sign of `factor`.
+  order_of_whole_products(factor.top * factor.bottom, a.top * b.bottom, b.top * a.bottom)
+}
+
+proof fn order_of_whole_products(factor: Int, a: Int, b: Int) {
+  require factor != 0
+  claim (factor * a < factor * b) == if factor > 0 { a < b } else { b < a }
+  claim (factor * a == factor * b) == (a == b)
 }
 
 pub proof fn mean_is_between(low: Ratio, high: Ratio, mean: Ratio) {
