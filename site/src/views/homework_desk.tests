@@ -69,3 +69,20 @@ test "the solver keeps its place while homework is checked, even by the arrow ke
   tab.press("right")
   expect move_name(tab) == "The problem"
 }
+
+test "a remark under an answer stays there, and the next question is marked by itself" {
+  tab = checking(
+    "1. 2x + 3 = 7\n2x = 4\nx = 2\nCheck: 2(2) + 3 = 7\n\n2. 3x - 1 = 8\n3x = 7\nx = 7/3"
+  )
+  expect tab.texts(css(".report h2"))
+    == ["Line 4 can’t be checked", "The first faulty line is line 7"]
+  expect tab.texts(css(".report li:first-child .count")) == ["1", "6"]
+  expect tab.texts(css(".report li:first-child .finding")) == ["The problem", "The problem"]
+  tab.click(css(".report + .report button"))
+  expect tab.value("Equation or inequality") == "3x - 1 = 8"
+}
+
+test "an answer that's given again as an interval still ends its problem" {
+  tab = checking("-2x < 6\nx > -3\n(-3, ∞)\n\nx/2 = 4\nx = 8")
+  expect tab.texts(css(".report h2")) == ["Line 3 can’t be checked", "Every line is right"]
+}
