@@ -1,3 +1,5 @@
+import ./sheets { Break, Question, Remark, Sheet }
+
 fn outline(homework: Str) -> Text {
   split_problems(homework)
     .map(lines => lines.map(it => "{it.number}:{it.text}").join(" "))
@@ -19,3 +21,43 @@ expect outline("x+1=5/2\n\nx=5/2-1\n\n2x=4") == "1:x+1=5/2 3:x=5/2-1 5:2x=4"
 
 expect outline("(a) 2x=4\n\u{a0}\n2.\u{a0}x=2") == "1:2x=4 3:x=2"
 expect outline("(a) + a = 4") == "1:(a) + a = 4"
+
+data Answered { opening: Break, question: Question, remarks: List<(Break?, Remark)> }
+
+test "a break after an answer starts a problem, whatever remarks come between" (
+  homework: List<Answered>,
+) {
+  var sheet = Sheet()
+  for answered in homework {
+    lines = answered.question.lines()
+    sheet.begin_problem()
+    sheet.write(lines[0], prefix: answered.opening.typed())
+    for step in lines[1..] { sheet.write(step) }
+    for (above, remark) in answered.remarks {
+      sheet.write(remark.typed, prefix: above?.typed() else "")
+    }
+  }
+
+  expect split_problems(sheet.text) == sheet.problems
+}
+
+// A step that started a problem of its own would never be marked, so a fault in it would be hidden.
+test "numbering or spacing every step never splits a problem, whatever the steps say" (
+  question: Question,
+  style: Break,
+  is_problem_set_off: Bool,
+  is_double_spaced: Bool,
+  steps: List<(Remark?, Question)>,
+) {
+  prefix = "{if is_double_spaced { "\n" } else { "" }}{style.typed()}"
+  var sheet = Sheet()
+  sheet.begin_problem()
+  sheet.write(question.lines()[0], prefix: if is_problem_set_off { prefix } else { "" })
+  for (remark, other) in steps {
+    if remark is some(aside) { sheet.write(aside.typed) }
+    sheet.write(Question { ..other, letter: question.letter }.lines()[2], prefix: prefix)
+  }
+
+  sheet.write(question.lines()[3], prefix: prefix)
+  expect split_problems(sheet.text) == sheet.problems
+}

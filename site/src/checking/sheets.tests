@@ -1,0 +1,59 @@
+// Generated homework, written by a student who knows which lines belong to which problem.
+import ./pasted { PastedLine }
+
+pub type Sheet {
+  pub readonly text: Text = "",
+  pub readonly problems: List<List<PastedLine>> = [],
+}
+
+pub fn Sheet.new() -> Sheet { Sheet {} }
+
+pub fn Sheet.begin_problem(edit self) { @problems.push([]) }
+
+pub fn Sheet.write(edit self, line: Str, prefix: Str = "") {
+  @text.add("{prefix}{line}\n")
+  number = @text.bytes.count(byte => byte == '\n')
+  @problems[@problems.size - 1].push(PastedLine { number, text: line })
+}
+
+pub table Label | typed: Str {
+  point         | "12. "
+  bracket       | "2) "
+  letter        | "b) "
+  bracketed     | "(b) "
+}
+
+// What sets a line off from the one above.
+pub type Break = gap | step | numbered(Label)
+
+pub fn Break.typed(self) -> Str {
+  match self {
+    :gap => "\n"
+    :step => "Step 2: "
+    :numbered(label) => label.typed
+  }
+}
+
+// None of these can be read as a step of a Question.
+pub table Remark | typed: Str {
+  words          | "take 3 from both sides"
+  substitution   | "Check: 2(2) + 3 = 7"
+  chain          | "x = 4/2 = 2"
+  interval       | "x ∈ (-3, ∞)"
+  other_letter   | "2n + 3 = 7"
+}
+
+pub type Letter = x | y
+pub type Kind = equation | inequality | impossible
+pub type Small = Int where 2 <= it <= 9
+pub data Question { letter: Letter, kind: Kind, factor: Small, root: Small }
+
+// The problem, two steps and the answer.
+pub fn Question.lines(self) -> List<Text> {
+  (x, a, b) = (@letter.name, @factor, @factor * @root)
+  match @kind {
+    :equation => ["{a}{x} + 3 = {b + 3}", "{a}{x} = {b + 3} - 3", "{a}{x} = {b}", "{x} = {@root}"]
+    :inequality => ["{b} - {a}{x} < 0", "-{a}{x} < -{b}", "{b} < {a}{x}", "{@root} < {x}"]
+    :impossible => ["{a}({x} + {@root}) = {a}{x}", "{a}{x} + {b} = {a}{x}", "0{x} = {b}", "no solution"]
+  }
+}
