@@ -1,7 +1,7 @@
 // Marks a student's working, line by line.
 import ../algebra/line { Line, have_same_solutions }
 import ../method/method { is_answer }
-import ../reading/reader { read_attempt, read_problem }
+import ../reading/reader { read_below }
 import ../reading/trouble { Unreadable }
 import ./fault { Fault, find_fault }
 import ./pasted { PastedLine }
@@ -54,9 +54,8 @@ fn examine(text: Str, previous: Line?) -> Finding {
     }
   }
 
-  before =
-    previous else return :problem(read_problem(text) catch reason { return :unreadable(reason) })
-  after = read_attempt(text, before.letter) catch reason { return :unreadable(reason) }
+  after = read_below(text, previous) catch reason { return :unreadable(reason) }
+  before = previous else return :problem(after)
   if find_fault(before, after) is some(found) { :faulty(found) } else { :follows(after) }
 }
 

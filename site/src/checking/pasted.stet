@@ -1,10 +1,14 @@
 // Splits pasted homework into problems, and takes the numbering and linking words off its lines.
+import ../algebra/line { Line }
 import ../method/draft { Start, start_from }
 import ../method/method { is_isolated }
-import ../reading/reader { read_attempt, read_problem }
+import ../reading/reader { read_attempt, read_below, read_problem }
 
 // The number is the line's place in what was pasted, counting blank lines.
 pub data PastedLine { number: Int, text: Text }
+
+// A problem whose lines are still being gathered.
+type Problem { lines: List<PastedLine> = [], last_read: Line? = none }
 
 const digits = ascii_set("0123456789")
 const heading_words: List<Str> = ["question ", "problem ", "exercise ", "q"]
@@ -14,7 +18,7 @@ const linking_words: List<Str> = [
 ]
 
 pub fn split_problems(homework: Str) -> List<List<PastedLine>> {
-  var problems = List<List<PastedLine>>(), current = List<PastedLine>(), follows_gap = false
+  var problems = List<List<PastedLine>>(), current = Problem {}, follows_gap = false
   plainly_spaced = homework.replace("\u{a0}", " ")
   for index, raw in plainly_spaced.lines() {
     heading = after_heading(raw.trim())
@@ -23,21 +27,32 @@ pub fn split_problems(homework: Str) -> List<List<PastedLine>> {
     text = without_links(numbered else unheaded)
     is_set_off = follows_gap or numbered is not none
     if heading is not none or (is_set_off and starts_afresh(current, text)) {
-      problems.push(replace(edit current, []))
+      problems.push(replace(edit current, Problem {}).lines)
     }
 
     follows_gap = text.is_empty()
-    if not text.is_empty() { current.push(PastedLine { number: index + 1, text }) }
+    if not text.is_empty() { current.add(PastedLine { number: index + 1, text }) }
   }
 
-  (problems + [current]).filter(problem => not problem.is_empty())
+  (problems + [current.lines]).filter(problem => not problem.is_empty())
+}
+
+fn Problem.add(edit self, line: PastedLine) {
+  @lines.push(line)
+  @last_read = read_below(line.text, @last_read) catch _ { return }
 }
 
 // A gap only ends a problem that has reached an answer, so that it doesn't hide a faulty step.
-fn starts_afresh(so_far: [PastedLine], text: Str) -> Bool {
-  last = so_far.last() else return false
+fn starts_afresh(so_far: Problem, text: Str) -> Bool {
   next = as_problem(text) else return false
-  is_ending(last.text) and not is_isolated(next)
+  so_far.has_ended() and not is_isolated(next)
+}
+
+fn Problem.has_ended(self) -> Bool {
+  if @last_read is some(written) and is_ending(written.text) { return true }
+
+  // An answer in the wrong letter can't be read, but is still an ending if it comes last.
+  @lines.last() is some(last) and is_ending(last.text)
 }
 
 fn is_ending(text: Str) -> Bool {

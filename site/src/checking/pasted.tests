@@ -22,6 +22,12 @@ expect outline("x+1=5/2\n\nx=5/2-1\n\n2x=4") == "1:x+1=5/2 3:x=5/2-1 5:2x=4"
 expect outline("(a) 2x=4\n\u{a0}\n2.\u{a0}x=2") == "1:2x=4 3:x=2"
 expect outline("(a) + a = 4") == "1:(a) + a = 4"
 
+expect outline("2x=4\nx=2\n\n2n+3=7") == "1:2x=4 2:x=2 | 4:2n+3=7"
+
+// An answer in the wrong letter ends a problem only as its last line.
+expect outline("3y=9\nx=3\n\n2x=8") == "1:3y=9 2:x=3 | 4:2x=8"
+expect outline("3y=9\nx=3\nno\n\n2y=8") == "1:3y=9 2:x=3 3:no 5:2y=8"
+
 data Answered { opening: Break, question: Question, remarks: List<(Break?, Remark)> }
 
 test "a break after an answer starts a problem, whatever remarks come between" (
@@ -34,7 +40,9 @@ test "a break after an answer starts a problem, whatever remarks come between" (
     sheet.write(lines[0], prefix: answered.opening.typed())
     for step in lines[1..] { sheet.write(step) }
     for (above, remark) in answered.remarks {
-      sheet.write(remark.typed, prefix: above?.typed() else "")
+      // After a break, an equation in another letter would be the next problem.
+      prefix = if remark is :other_letter { "" } else { above?.typed() else "" }
+      sheet.write(remark.typed, prefix: prefix)
     }
   }
 

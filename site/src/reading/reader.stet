@@ -19,6 +19,11 @@ pub fn read_attempt(text: Str, letter: Char) -> Line {
   read_line(text, letter)
 }
 
+// Reads a line of homework, which is the problem if nothing above it could be read.
+pub fn read_below(text: Str, previous: Line?) -> Line {
+  if previous is some(above) { read_attempt(text, above.letter) } else { read_problem(text) }
+}
+
 // This has no limit on length, since expanding a line can make it longer than a student may type.
 pub fn read_line(text: Str, letter: Char) -> Line {
   statement = answer_in_words(text) else read_comparison(text, letter)
