@@ -86,3 +86,24 @@ test "an answer that's given again as an interval still ends its problem" {
   tab = checking("-2x < 6\nx > -3\n(-3, ∞)\n\nx/2 = 4\nx = 8")
   expect tab.texts(css(".report h2")) == ["Line 3 can’t be checked", "Every line is right"]
 }
+
+test "the number after an unfinished question starts the next one" {
+  gap = each("\n", "")
+  tab = checking("1. 2x + 3 = 7\n2x = 4\n{gap}2. 3x - 1 = 8\n3x = 9\nx = 3")
+  expect tab.texts(css(".report h2")) == ["Right so far, but not finished", "Every line is right"]
+}
+
+test "the number after an answer that can't be read starts the next question" {
+  tab = checking("1) 2x + 3 = 7\n2x = 4\nx = 4/2 = 2\n2) 3y - 1 = 8\n3y = 9\ny = 3")
+  expect tab.texts(css(".report h2")) == ["Line 3 can’t be checked", "Every line is right"]
+}
+
+test "a remark among numbered steps doesn't hide a fault" {
+  tab = checking("1) 2x + 3 = 7\ntake 3 from both sides\n2) 2x = 10\n3) x = 5")
+  expect tab.texts(css(".report h2")) == ["The first faulty line is line 3"]
+}
+
+test "double-spacing a numbered question doesn't hide a fault" {
+  tab = checking("1. 2x + 3 = 7\n\n2x = 7 - 3\n\n2x = 10\n\nx = 5")
+  expect tab.texts(css(".report h2")) == ["The first faulty line is line 5"]
+}
