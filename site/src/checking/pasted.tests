@@ -1,4 +1,4 @@
-import ./sheets { Break, Question, Remark, Sheet }
+import ./sheets { Break, Label, Question, Remark, Sheet }
 
 fn outline(homework: Str) -> Text {
   split_problems(homework)
@@ -46,6 +46,54 @@ test "a break after an answer starts a problem, whatever remarks come between" (
     }
   }
 
+  expect split_problems(sheet.text) == sheet.problems
+}
+
+type Wording = plain | unreadable | under_words | isolated
+type StepCount = Int where 1 <= it <= 3
+
+data Attempt {
+  label: Label,
+  wording: Wording,
+  question: Question,
+  step_count: StepCount,
+  is_double_spaced: Bool,
+  has_step_labels: Bool,
+  remarks: List<Remark>,
+  second_try: Question?,
+}
+
+fn write_attempt(edit sheet: Sheet, attempt: Attempt) {
+  lines = attempt.question.lines()
+  opening: Text = match attempt.wording {
+    :plain => lines[0]
+    :unreadable => "Work out: {lines[0]}"
+    :under_words => "Find the number"
+    :isolated => "{attempt.question.letter.name} = 3 + 4"
+  }
+
+  sheet.begin_problem()
+  sheet.write(opening, prefix: attempt.label.typed)
+  if attempt.wording is :under_words { sheet.write(lines[0]) }
+  gap = if attempt.is_double_spaced { "\n" } else { "" }
+  for index in 1..=attempt.step_count {
+    label = if attempt.has_step_labels { "Step {index}: " } else { "" }
+    sheet.write(lines[index], prefix: "{gap}{label}")
+    for remark in attempt.remarks { sheet.write(remark.typed) }
+  }
+
+  // Working that goes on after the answer and a gap is a problem of its own.
+  if attempt.step_count == 3 and attempt.second_try is some(again) {
+    sheet.begin_problem()
+    sheet.write(again.lines()[0], prefix: "\n")
+  }
+}
+
+test "a numbered question with an unnumbered step keeps its lines, alone or among others" (
+  homework: List<Attempt>,
+) {
+  var sheet = Sheet()
+  for attempt in homework { write_attempt(edit sheet, attempt) }
   expect split_problems(sheet.text) == sheet.problems
 }
 
