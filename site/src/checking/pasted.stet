@@ -3,14 +3,24 @@ import ../algebra/line { Line }
 import ../method/draft { Start, start_from }
 import ../method/method { is_isolated }
 import ../reading/reader { read_attempt, read_below, read_problem }
+import ../reading/tokens { has_relation }
 
 // The number is the line's place in what was pasted, counting blank lines.
 pub data PastedLine { number: Int, text: Text }
 
 // A problem whose lines are still being gathered.
-type Problem { lines: List<PastedLine> = [], last_read: Line? = none }
+type Problem { lines: List<PastedLine> = [], last_read: Line? = none, numbering: Numbering = :absent }
+
+// What a problem's lines have shown so far of whether numbers count questions or steps.
+type Numbering =
+  | absent
+  | on_words  // As in "1. Find x", so the problem's own line is still to come.
+  | on_problem
+  | counts_questions  // A readable step under the numbered problem has no number.
+  | after_question  // The problem has no number, and the last one above it was a question's.
 
 const digits = ascii_set("0123456789")
+const first_numbers: List<Str> = ["1.", "1)", "a)", "(a)"]
 const heading_words: List<Str> = ["question ", "problem ", "exercise ", "q"]
 
 const linking_words: List<Str> = [
@@ -23,23 +33,46 @@ pub fn split_problems(homework: Str) -> List<List<PastedLine>> {
   for index, raw in plainly_spaced.lines() {
     heading = after_heading(raw.trim())
     unheaded = heading else raw.trim()
-    numbered = after_numbering(unheaded)
-    text = without_links(numbered else unheaded)
-    is_set_off = follows_gap or numbered is not none
-    if heading is not none or (is_set_off and starts_afresh(current, text)) {
+    number = leading_number(unheaded)
+    unlabeled = number.map(typed => unheaded[typed.size..]) else after_counted("step ", unheaded)
+    text = without_links(unlabeled else unheaded)
+    is_set_off = follows_gap or unlabeled is not none
+    if heading is not none or (number is some(typed) and starts_question(current, typed)) {
       problems.push(replace(edit current, Problem {}).lines)
+    } else if is_set_off and starts_afresh(current, text) {
+      is_after_question = current.numbering is :counts_questions | :after_question
+      numbering: Numbering = if is_after_question { :after_question } else { :absent }
+      problems.push(replace(edit current, Problem { numbering }).lines)
     }
 
     follows_gap = text.is_empty()
-    if not text.is_empty() { current.add(PastedLine { number: index + 1, text }) }
+    if not text.is_empty() { current.add(PastedLine { number: index + 1, text }, number is not none) }
   }
 
   (problems + [current.lines]).filter(problem => not problem.is_empty())
 }
 
-fn Problem.add(edit self, line: PastedLine) {
+fn Problem.add(edit self, line: PastedLine, is_numbered: Bool) {
+  written: Line? = read_below(line.text, @last_read) catch _ { none }
+  if is_numbered and @last_read is none { @numbering = :on_words }
+  @numbering = match @numbering {
+    :on_words if has_relation(line.text) => :on_problem
+    :on_problem if written is not none and not is_numbered => :counts_questions
+    :after_question if is_numbered => :absent
+    else => @numbering
+  }
+
+  if written is not none { @last_read = written }
   @lines.push(line)
-  @last_read = read_below(line.text, @last_read) catch _ { return }
+}
+
+fn starts_question(so_far: Problem, number: Str) -> Bool {
+  match so_far.numbering {
+    :counts_questions => true
+    // A count that starts over is of this problem's steps, and a split could hide a faulty one.
+    :after_question => not first_numbers.has(number)
+    :absent | :on_words | :on_problem => false
+  }
 }
 
 // A gap only ends a problem that has reached an answer, so that it doesn't hide a faulty step.
@@ -73,19 +106,19 @@ fn after_heading(text: Str) -> Str? {
   heading_words.filter_map(word => after_counted(word, text)).first()
 }
 
-// Returns what follows "2)", "b)", "(b)", "2. " or "Step 2:".
-fn after_numbering(text: Str) -> Str? {
+// Returns the "2)", "b)", "(b)" or "2." that a line starts with.
+fn leading_number(text: Str) -> Str? {
   count_end = text.bytes.skip(0, digits)
   rest = text[count_end..]
-  if count_end > 0 {
-    return rest.strip_prefix(")") else rest.strip_prefix(". ") else rest.strip_prefix(".\t")
+  if count_end > 0 and rest.bytes is [')', ..] | ['.', ' ' | '\t', ..] {
+    return text[..count_end + 1]
   }
 
   match text.bytes {
-    ['a'..='h', ')', ..] => text[2..]
+    ['a'..='h', ')', ..] => text[..2]
     // This is only a label if the unknown is some other letter.
-    ['(', 'a'..='h', ')', ..] if text.bytes.any(byte => byte is 'i'..='z') => text[3..]
-    else => after_counted("step ", text)
+    ['(', 'a'..='h', ')', ..] if text.bytes.any(byte => byte is 'i'..='z') => text[..3]
+    else => none
   }
 }
 

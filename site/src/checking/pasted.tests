@@ -28,11 +28,30 @@ expect outline("2x=4\nx=2\n\n2n+3=7") == "1:2x=4 2:x=2 | 4:2n+3=7"
 expect outline("3y=9\nx=3\n\n2x=8") == "1:3y=9 2:x=3 | 4:2x=8"
 expect outline("3y=9\nx=3\nno\n\n2y=8") == "1:3y=9 2:x=3 3:no 5:2y=8"
 
+expect outline("1. 2x=4\nx=2\n2. Check") == "1:2x=4 2:x=2 | 3:Check"
+
+// A question's number still counts under a title, after a heading, or on words that lead up to it.
+expect outline("Page 7\n1. 2x=4\nx=4/2+0\n2. 3x=9") == "1:Page 7 2:2x=4 3:x=4/2+0 | 4:3x=9"
+expect outline("Q1 a) 4x=8\n2x=4\nb) 3x=9") == "1:4x=8 2:2x=4 | 3:3x=9"
+expect outline("1. Find x\n4x=8\n2x=4\n2. 3x=9") == "1:Find x 2:4x=8 3:2x=4 | 4:3x=9"
+
+// With no readable, unnumbered step under the problem, the numbers may be counting steps.
+expect outline("1. 4x=8\n2. 3x=9\nx=3") == "1:4x=8 2:3x=9 3:x=3"
+expect outline("1. 4x=8\n2y=4\n2. 3x=9") == "1:4x=8 2:2y=4 3:3x=9"
+expect outline("1. Find x\n4x=8\n2. 3x=9") == "1:Find x 2:4x=8 3:3x=9"
+
+// Only a number on the problem will do, and neither a step's label nor a heading is one.
+expect outline("4x=8\n1. 2x=4\n2x=2+2\n2. 3x=9") == "1:4x=8 2:2x=4 3:2x=2+2 4:3x=9"
+expect outline("Step 1: 4x=8\n2x=4\n2. 3x=9") == "1:4x=8 2:2x=4 3:3x=9"
+expect outline("1. 4x=8\n2x=4\nStep 2: 3x=9") == "1:4x=8 2:2x=4 3:3x=9"
+expect outline("Q1. 4x=8\n2x=4\n2. 3x=9") == "1:4x=8 2:2x=4 3:3x=9"
+
 data Answered { opening: Break, question: Question, remarks: List<(Break?, Remark)> }
 
 test "a break after an answer starts a problem, whatever remarks come between" (
   homework: List<Answered>,
 ) {
+  has_numbered_questions = homework.any(answered => answered.opening is :numbered(_))
   var sheet = Sheet()
   for answered in homework {
     lines = answered.question.lines()
@@ -40,8 +59,9 @@ test "a break after an answer starts a problem, whatever remarks come between" (
     sheet.write(lines[0], prefix: answered.opening.typed())
     for step in lines[1..] { sheet.write(step) }
     for (above, remark) in answered.remarks {
-      // After a break, an equation in another letter would be the next problem.
-      prefix = if remark is :other_letter { "" } else { above?.typed() else "" }
+      would_start_problem = remark is :other_letter
+        or (has_numbered_questions and above is some(:numbered(_)))
+      prefix = if would_start_problem { "" } else { above?.typed() else "" }
       sheet.write(remark.typed, prefix: prefix)
     }
   }
@@ -116,4 +136,11 @@ test "numbering or spacing every step never splits a problem, whatever the steps
 
   sheet.write(question.lines()[3], prefix: prefix)
   expect split_problems(sheet.text) == sheet.problems
+}
+
+test "a problem after a numbered question can number its steps" {
+  opening = each("\n", "---\n", "\n2. ")
+  (first, second) = each(("1.", "2."), ("1)", "2)"), ("a)", "b)"), ("(a)", "(b)"))
+  expect outline("1. 2x=4\nx=2\n{opening}3x+1=10\n{first} 3x=11\n{second} x=11/3")
+    == "1:2x=4 2:x=2 | 4:3x+1=10 5:3x=11 6:x=11/3"
 }

@@ -36,6 +36,11 @@ pub fn tokenize(text: Str) -> List<Token> {
   found + [Token { symbol: :end, span: Span { from, to: from } }]
 }
 
+// Whether there's an = or an inequality sign, even in text that can't be read.
+pub fn has_relation(text: Str) -> Bool {
+  text.char_list().any(char => symbol_of(char) is some(:relation(_)))
+}
+
 fn first_char(text: Str) -> Char? { text.first_chars(1).char_list().first() }
 
 // Word processors put no-break, thin and zero-width spaces in what's pasted from them.
