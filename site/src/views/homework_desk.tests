@@ -107,3 +107,16 @@ test "double-spacing a numbered question doesn't hide a fault" {
   tab = checking("1. 2x + 3 = 7\n\n2x = 7 - 3\n\n2x = 10\n\nx = 5")
   expect tab.texts(css(".report h2")) == ["The first faulty line is line 5"]
 }
+
+test "a number on a line of its own gets no mark" {
+  tab = checking("1.\n2x + 3 = 7\nx = 2\n2.\n3x = 9\nx = 3")
+  expect tab.texts(css(".report h2")) == ["Every line is right", "Every line is right"]
+  expect tab.texts(css(".report:first-child .count")) == ["2", "3"]
+  expect tab.texts(css(".report + .report .count")) == ["5", "6"]
+}
+
+test "a letter on a line of its own numbers the question below it" {
+  tab = checking("a)\n5x = 2x + 9\n3x = 9\nb)\n-x > 4\nx > -4")
+  expect tab.texts(css(".report h2"))
+    == ["Right so far, but not finished", "The first faulty line is line 6"]
+}
