@@ -59,8 +59,8 @@ test "a break after an answer starts a problem, whatever remarks come between" (
     sheet.write(lines[0], prefix: answered.opening.typed())
     for step in lines[1..] { sheet.write(step) }
     for (above, remark) in answered.remarks {
-      would_start_problem = remark is :other_letter
-        or (has_numbered_questions and above is some(:numbered(_)))
+      would_start_problem =
+        remark is :other_letter or (has_numbered_questions and above is some(:numbered(_)))
       prefix = if would_start_problem { "" } else { above?.typed() else "" }
       sheet.write(remark.typed, prefix: prefix)
     }
@@ -93,7 +93,7 @@ fn write_attempt(edit sheet: Sheet, attempt: Attempt) {
   }
 
   sheet.begin_problem()
-  sheet.write(opening, prefix: attempt.label.typed)
+  sheet.write(opening, prefix: attempt.label.typed())
   if attempt.wording is :under_words { sheet.write(lines[0]) }
   gap = if attempt.is_double_spaced { "\n" } else { "" }
   for index in 1..=attempt.step_count {

@@ -16,21 +16,34 @@ pub fn Sheet.write(edit self, line: Str, prefix: Str = "") {
   @problems[@problems.size - 1].push(PastedLine { number, text: line })
 }
 
-pub table Label | typed: Str {
-  point         | "12. "
-  bracket       | "2) "
-  letter        | "b) "
-  bracketed     | "(b) "
+pub table Numeral | typed: Str {
+  point         | "12."
+  bracket       | "2)"
+  letter        | "b)"
+  bracketed     | "(b)"
 }
+
+// What comes between a number and the line that it numbers.
+pub table Spacing | typed: Str {
+  space | " "
+  tab | "\t"
+  new_line | "\n"
+  blank_line | " \r\n\r\n"
+  link | " Solve:\n"
+}
+
+pub data Label { numeral: Numeral, spacing: Spacing }
+
+pub fn Label.typed(self) -> Text { "{@numeral.typed}{@spacing.typed}" }
 
 // What sets a line off from the one above.
 pub type Break = gap | step | numbered(Label)
 
-pub fn Break.typed(self) -> Str {
+pub fn Break.typed(self) -> Text {
   match self {
     :gap => "\n"
     :step => "Step 2: "
-    :numbered(label) => label.typed
+    :numbered(label) => label.typed()
   }
 }
 
