@@ -9,7 +9,11 @@ import ../reading/tokens { has_relation }
 pub data PastedLine { number: Int, text: Text }
 
 // A problem whose lines are still being gathered.
-type Problem { lines: List<PastedLine> = [], last_read: Line? = none, numbering: Numbering = :absent }
+type Problem {
+  lines: List<PastedLine> = [],
+  last_read: Line? = none,
+  numbering: Numbering = :absent,
+}
 
 // What a problem's lines have shown so far of whether numbers count questions or steps.
 type Numbering =
@@ -17,7 +21,7 @@ type Numbering =
   | on_words  // As in "1. Find x", so the problem's own line is still to come.
   | on_problem
   | counts_questions  // A readable step under the numbered problem has no number.
-  | after_question  // The problem has no number, and the last one above it was a question's.
+  | after_question    // The problem has no number, and the last one above it was a question's.
 
 const digits = ascii_set("0123456789")
 const first_numbers: List<Str> = ["1.", "1)", "a)", "(a)"]
@@ -29,12 +33,15 @@ const linking_words: List<Str> = [
 
 pub fn split_problems(homework: Str) -> List<List<PastedLine>> {
   var problems = List<List<PastedLine>>(), current = Problem {}, follows_gap = false
+  var lone_number: Text? = none
   plainly_spaced = homework.replace("\u{a0}", " ")
   for index, raw in plainly_spaced.lines() {
     heading = after_heading(raw.trim())
     unheaded = heading else raw.trim()
-    number = leading_number(unheaded)
-    unlabeled = number.map(typed => unheaded[typed.size..]) else after_counted("step ", unheaded)
+    own_number = leading_number(unheaded)
+    number: Text? = if own_number is some(typed) { typed } else { lone_number }
+    unlabeled =
+      own_number.map(typed => unheaded[typed.size..]) else after_counted("step ", unheaded)
     text = without_links(unlabeled else unheaded)
     is_set_off = follows_gap or unlabeled is not none
     if heading is not none or (number is some(typed) and starts_question(current, typed)) {
@@ -46,7 +53,13 @@ pub fn split_problems(homework: Str) -> List<List<PastedLine>> {
     }
 
     follows_gap = text.is_empty()
-    if not text.is_empty() { current.add(PastedLine { number: index + 1, text }, number is not none) }
+
+    // A number that stands alone waits for the next line that isn't blank, which may be a heading.
+    is_waiting = text.is_empty() and (own_number is not none or heading is none)
+    lone_number = if is_waiting { number } else { none }
+    if not text.is_empty() {
+      current.add(PastedLine { number: index + 1, text }, number is not none)
+    }
   }
 
   (problems + [current.lines]).filter(problem => not problem.is_empty())
@@ -110,13 +123,14 @@ fn after_heading(text: Str) -> Str? {
 fn leading_number(text: Str) -> Str? {
   count_end = text.bytes.skip(0, digits)
   rest = text[count_end..]
-  if count_end > 0 and rest.bytes is [')', ..] | ['.', ' ' | '\t', ..] {
+  if count_end > 0 and rest.bytes is [')', ..] | ['.'] | ['.', ' ' | '\t', ..] {
     return text[..count_end + 1]
   }
 
   match text.bytes {
     ['a'..='h', ')', ..] => text[..2]
-    // This is only a label if the unknown is some other letter.
+    ['(', 'a'..='h', ')'] => text
+    // With more after it, this is only a label if the unknown is some other letter.
     ['(', 'a'..='h', ')', ..] if text.bytes.any(byte => byte is 'i'..='z') => text[..3]
     else => none
   }

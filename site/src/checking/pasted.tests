@@ -46,6 +46,13 @@ expect outline("Step 1: 4x=8\n2x=4\n2. 3x=9") == "1:4x=8 2:2x=4 3:3x=9"
 expect outline("1. 4x=8\n2x=4\nStep 2: 3x=9") == "1:4x=8 2:2x=4 3:3x=9"
 expect outline("Q1. 4x=8\n2x=4\n2. 3x=9") == "1:4x=8 2:2x=4 3:3x=9"
 
+// A number that stands alone numbers just one line, and a line that only looks like one is kept.
+expect outline("1.\n2)\n(c)") == ""
+expect outline("Q1 a)\n4x=8\n2x=4\nb)\nc)\n3x=9") == "2:4x=8 3:2x=4 | 6:3x=9"
+expect outline("1.\nQ2\n4x=8\n2x=4\n3. 3x=9") == "3:4x=8 4:2x=4 5:3x=9"
+expect outline("Step 1:\n4x=8\n2x=4\n2.\n3x=9") == "2:4x=8 3:2x=4 5:3x=9"
+expect outline("2x=4\n2\n2.5\nAnswer: 2.\n(2)") == "1:2x=4 2:2 3:2.5 4:2 5:(2)"
+
 data Answered { opening: Break, question: Question, remarks: List<(Break?, Remark)> }
 
 test "a break after an answer starts a problem, whatever remarks come between" (

@@ -1,10 +1,7 @@
 // Generated homework, written by a student who knows which lines belong to which problem.
 import ./pasted { PastedLine }
 
-pub type Sheet {
-  pub readonly text: Text = "",
-  pub readonly problems: List<List<PastedLine>> = [],
-}
+pub type Sheet { pub readonly text: Text = "", pub readonly problems: List<List<PastedLine>> = [] }
 
 pub fn Sheet.new() -> Sheet { Sheet {} }
 
@@ -17,19 +14,19 @@ pub fn Sheet.write(edit self, line: Str, prefix: Str = "") {
 }
 
 pub table Numeral | typed: Str {
-  point         | "12."
-  bracket       | "2)"
-  letter        | "b)"
-  bracketed     | "(b)"
+  point           | "12."
+  bracket         | "2)"
+  letter          | "b)"
+  bracketed       | "(b)"
 }
 
 // What comes between a number and the line that it numbers.
 pub table Spacing | typed: Str {
-  space | " "
-  tab | "\t"
-  new_line | "\n"
-  blank_line | " \r\n\r\n"
-  link | " Solve:\n"
+  space           | " "
+  tab             | "\t"
+  new_line        | "\n"
+  blank_line      | " \r\n\r\n"
+  link            | " Solve:\n"
 }
 
 pub data Label { numeral: Numeral, spacing: Spacing }
@@ -67,6 +64,11 @@ pub fn Question.lines(self) -> List<Text> {
   match @kind {
     :equation => ["{a}{x} + 3 = {b + 3}", "{a}{x} = {b + 3} - 3", "{a}{x} = {b}", "{x} = {@root}"]
     :inequality => ["{b} - {a}{x} < 0", "-{a}{x} < -{b}", "{b} < {a}{x}", "{@root} < {x}"]
-    :impossible => ["{a}({x} + {@root}) = {a}{x}", "{a}{x} + {b} = {a}{x}", "0{x} = {b}", "no solution"]
+    :impossible => [
+      "{a}({x} + {@root}) = {a}{x}",
+      "{a}{x} + {b} = {a}{x}",
+      "0{x} = {b}",
+      "no solution",
+    ]
   }
 }
