@@ -24,6 +24,12 @@ expect outline("(a) + a = 4") == "1:(a) + a = 4"
 
 expect outline("2x=4\nx=2\n\n2n+3=7") == "1:2x=4 2:x=2 | 4:2n+3=7"
 
+expect outline("2(x+2)=2x\nno solution\ntake 3\n\n2x+3=7")
+  == "1:2(x+2)=2x 2:no solution 3:take 3 | 5:2x+3=7"
+
+expect outline("(b) 2(x+2)=2x\n2x+4=2x\n2) Find y\n4-2y<0")
+  == "1:2(x+2)=2x 2:2x+4=2x | 3:Find y 4:4-2y<0"
+
 // An answer in the wrong letter ends a problem only as its last line.
 expect outline("3y=9\nx=3\n\n2x=8") == "1:3y=9 2:x=3 | 4:2x=8"
 expect outline("3y=9\nx=3\nno\n\n2y=8") == "1:3y=9 2:x=3 3:no 5:2y=8"
