@@ -32,7 +32,9 @@ pub type Line {
   claim every x: Ratio { @solutions.includes(x) == @statement.is_true_at(x) }
 
 pub fn Line.new(text: Str, letter: Char, statement: Statement) -> Line fails NotLinear {
-  claim if succeeds { result.statement == statement }
+  claim if succeeds {
+    result.text == text and result.letter == letter and result.statement == statement
+  }
 
   found: Solutions = match statement {
     :no_solution => :no_solution

@@ -20,12 +20,17 @@ pub fn Row.line(self) -> Line? {
 
 // Each line is compared with the last one that could be read, so one slip is only marked once.
 pub fn mark(lines: [PastedLine]) -> List<Row> {
-  claim result.size == lines.size
-  claim every index in 1..result.size { is_marked_fairly(result[index - 1], result[index]) }
+  claim result.map(row => row.source) == lines
+  claim is_marked_fairly(result)
+
+  // Nobody is marked on a line that they didn't write.
+  claim every row in result {
+    if row.line() is some(written) { written.text == row.source.text }
+  }
 
   var rows = List<Row>(), previous: Line? = none
   for source in lines {
-    invariant if rows.last()?.line() is some(last) { identical(previous, some(last)) }
+    invariant previous == last_read(rows)
 
     row = Row { source, finding: examine(source.text, previous) }
     if row.line() is some(written) { previous = written }
@@ -35,24 +40,26 @@ pub fn mark(lines: [PastedLine]) -> List<Row> {
   rows
 }
 
-spec fn is_marked_fairly(above: Row, row: Row) -> Bool {
-  (some(before), some(after)) = (above.line(), row.line()) else return true
-  if have_same_solutions(before, after) {
-    row.finding is :follows(_)
-  } else {
-    row.finding is :faulty(_)
+pub spec fn is_marked_fairly(rows: [Row]) -> Bool {
+  every index, row in rows {
+    is_fair(row.finding, row.source.text, last_read(rows[..index]))
   }
 }
 
+spec fn last_read(rows: [Row]) -> Line? {
+  (try rows.last()).line() else last_read(rows[..rows.size - 1])
+}
+
+// Whether this is the right finding for the text, under the last line that could be read.
+spec fn is_fair(finding: Finding, text: Str, previous: Line?) -> Bool {
+  after = read_below(text, previous) catch reason { return finding == :unreadable(reason) }
+  before = previous else return finding == :problem(after)
+  if have_same_solutions(before, after) { return finding == :follows(after) }
+  finding is :faulty(found) and found.before == before and found.after == after
+}
+
 fn examine(text: Str, previous: Line?) -> Finding {
-  claim if previous is some(above) {
-    match result {
-      :problem(_) => false
-      :follows(written) => have_same_solutions(above, written)
-      :faulty(found) => not have_same_solutions(above, found.after)
-      :unreadable(_) => true
-    }
-  }
+  claim is_fair(result, text, previous)
 
   after = read_below(text, previous) catch reason { return :unreadable(reason) }
   before = previous else return :problem(after)

@@ -22,3 +22,43 @@ test "two slips that cancel are both found, though the answer is right" {
 test "any text can be marked" (homework: Text) {
   for lines in split_problems(homework) { _ = verdict(mark(lines)) }
 }
+
+// Lines with their solutions, worked out by hand. Those with none given can't be read.
+table Jotting | typed: Str    | solutions: Str? {
+  problem     | "2x + 1 < 7"  | "below 3"
+  step        | "-2X > -6"    | "below 3"
+  answer      | "3 > x"       | "below 3"
+  slip        | "2x < 8"      | "below 4"
+  unreversed  | "x > 3"       | "above 3"
+  remark      | "take 1 away" | none
+  unended     | "2x <"        | none
+}
+
+// The lines are numbered 2, 4, 6 and so on, so that a number isn't mistaken for an index.
+fn pasted(jottings: [Jotting]) -> List<PastedLine> {
+  List.filled_by(jottings.size, at => PastedLine { number: 2 * at + 2, text: jottings[at].typed })
+}
+
+fn described(finding: Finding) -> Text {
+  match finding {
+    :problem(written) => "{written.text} is the problem"
+    :follows(written) => "{written.text} follows"
+    :faulty(found) => "{found.after.text} doesn't follow from {found.before.text}"
+    :unreadable(_) => "unreadable"
+  }
+}
+
+// The claims take the reader's word for which lines can be read, and this doesn't.
+test "each line is marked against the last readable one" (jottings: List<Jotting>) {
+  rows = mark(pasted(jottings))
+  for index, own in jottings {
+    expected: Text = match jottings[..index].last_where(it => it.solutions is not none) {
+      _ if own.solutions is none => "unreadable"
+      none => "{own.typed} is the problem"
+      some(above) if above.solutions == own.solutions => "{own.typed} follows"
+      some(above) => "{own.typed} doesn't follow from {above.typed}"
+    }
+
+    expect described(rows[index].finding) == expected
+  }
+}

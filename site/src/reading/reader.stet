@@ -21,11 +21,16 @@ pub fn read_attempt(text: Str, letter: Char) -> Line {
 
 // Reads a line of homework, which is the problem if nothing above it could be read.
 pub fn read_below(text: Str, previous: Line?) -> Line {
+  claim if succeeds { result.text == text }
+  claim if succeeds and previous is some(above) { result.letter == above.letter }
+
   if previous is some(above) { read_attempt(text, above.letter) } else { read_problem(text) }
 }
 
 // This has no limit on length, since expanding a line can make it longer than a student may type.
 pub fn read_line(text: Str, letter: Char) -> Line {
+  claim if succeeds { result.text == text and result.letter == letter }
+
   statement = answer_in_words(text) else read_comparison(text, letter)
   Line(text, letter, statement) catch reason {
     match reason {
