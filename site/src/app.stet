@@ -1,6 +1,6 @@
 import site
 import widgets/tabs
-import ./algebra/line { Line }
+import ./algebra/chain { Chain }
 import ./solver
 import ./views/homework_desk { HomeworkDesk }
 import ./views/notebook { Notebook }
@@ -54,8 +54,8 @@ fn switch_to(chosen: Mode) {
   @mode = chosen
 }
 
-fn resume(lines: [Line]) {
-  solver.resume_from(lines)
+fn resume(sound: Chain) {
+  solver.resume_from(sound)
   @mode = :solving
   Window.scroll("html", 0, 0)
   Window.focus("attempt")

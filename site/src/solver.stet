@@ -1,5 +1,6 @@
 // The state of the problem that's being solved.
 import router
+import ./algebra/chain { Chain }
 import ./algebra/line { Line }
 import ./checking/fault { Fault, find_fault }
 import ./examples { Example }
@@ -73,19 +74,14 @@ pub fn solve(text: Str) {
     return
   }
 
-  resume_from([problem])
+  resume_from(Chain([problem]))
   play()
 }
 
-// Takes up a problem and the student's lines so far, which all have to follow from it.
-pub fn resume_from(lines: [Line]) {
-  type_problem(lines[0].text)
-  router.replace("?problem={lines[0].text}")
-  @work = Working(lines[0])
-  for written in lines[1..] {
-    if not @work.write(written) { panic("a sound line was refused") }
-  }
-
+pub fn resume_from(sound: Chain) {
+  type_problem(sound.problem().text)
+  router.replace("?problem={sound.problem().text}")
+  @work = Working.resumed(sound)
   @attempt = ""
   go_to(@work.position)
 }

@@ -1,4 +1,5 @@
 // Marks a student's working, line by line.
+import ../algebra/chain { Chain }
 import ../algebra/line { Line, have_same_solutions }
 import ../method/method { is_answer }
 import ../reading/reader { read_below }
@@ -19,12 +20,14 @@ pub fn Row.line(self) -> Line? {
 }
 
 // Each line is compared with the last one that could be read, so one slip is only marked once.
-pub fn mark(lines: [PastedLine]) -> List<Row> {
-  claim result.map(row => row.source) == lines
-  claim is_marked_fairly(result)
+pub type Marking { pub readonly rows: List<Row> }
+  claim is_marked_fairly(@rows)
+
+pub fn mark(lines: [PastedLine]) -> Marking {
+  claim result.rows.map(row => row.source) == lines
 
   // Nobody is marked on a line that they didn't write.
-  claim every row in result {
+  claim every row in result.rows {
     if row.line() is some(written) { written.text == row.source.text }
   }
 
@@ -37,10 +40,10 @@ pub fn mark(lines: [PastedLine]) -> List<Row> {
     rows.push(row)
   }
 
-  rows
+  Marking { rows }
 }
 
-pub spec fn is_marked_fairly(rows: [Row]) -> Bool {
+spec fn is_marked_fairly(rows: [Row]) -> Bool {
   every index, row in rows {
     is_fair(row.finding, row.source.text, last_read(rows[..index]))
   }
@@ -66,9 +69,32 @@ fn examine(text: Str, previous: Line?) -> Finding {
   if find_fault(before, after) is some(found) { :faulty(found) } else { :follows(after) }
 }
 
-// The lines from the problem up to the first fault.
-pub fn sound_lines(rows: [Row]) -> List<Line> {
-  rows[..first_fault(rows) else rows.size].filter_map(row => row.line())
+// The readable lines from the problem up to the first fault, or none if no line can be read.
+pub fn sound_lines(marking: Marking) -> Chain? {
+  claim (result is none) == every row in marking.rows { row.finding is :unreadable(_) }
+  claim if result is some(sound) {
+    sound.lines == lines_of(marking.rows[..first_fault(marking.rows) else marking.rows.size])
+  }
+
+  rows = marking.rows
+  end = first_fault(rows) else rows.size
+  proof faultless_rows_agree(rows, end)
+  lines = rows[..end].filter_map(row => row.line())
+  if lines.is_empty() { none } else { Chain(lines) }
+}
+
+spec fn lines_of(rows: [Row]) -> [Line] { rows.filter_map(row => row.line()) }
+
+// Each line has the solutions of the one before, and so of the first.
+proof fn faultless_rows_agree(rows: [Row], end: Int) {
+  require is_marked_fairly(rows), 0 <= end <= rows.size
+  require every index in 0..end { rows[index].finding is not :faulty(_) }
+
+  spec lines = lines_of(rows[..end])
+  claim last_read(rows[..end]) == lines.last()
+  claim every later in lines { have_same_solutions(lines[0], later) }
+
+  if end > 0 { faultless_rows_agree(rows, end - 1) }
 }
 
 pub fn first_fault(rows: [Row]) -> Int? { rows.find_where(row => row.finding is :faulty(_)) }

@@ -1,6 +1,8 @@
 import ./pasted { split_problems }
 
-fn marked(homework: Str) -> List<Row> { mark(split_problems(homework)[0]) }
+fn marking_of(homework: Str) -> Marking { mark(split_problems(homework)[0]) }
+
+fn marked(homework: Str) -> List<Row> { marking_of(homework).rows }
 
 expect verdict(marked("2x + 1 = 7\n2x = 6\nx = 3")) == :solved
 expect verdict(marked("7 = 2x + 1\n3 = x")) == :solved
@@ -13,14 +15,15 @@ expect verdict(marked("2x + 1 = 7\n2x = \nx = 3")) == :unreadable_at(2)
 expect verdict(marked("2x + 1 = 7\n2x = \nx = 4")) == :faulty_at(3)
 
 test "two slips that cancel are both found, though the answer is right" {
-  rows = marked("2x + 1 = 7\n2x = 7 - 1\n2x = -6\nx = 3")
+  marking = marking_of("2x + 1 = 7\n2x = 7 - 1\n2x = -6\nx = 3")
+  rows = marking.rows
   expect rows.map(row => row.finding is :faulty(_)) == [false, false, true, true]
   expect verdict(rows) == :faulty_at(3)
-  expect sound_lines(rows).map(it => it.text) == ["2x + 1 = 7", "2x = 7 - 1"]
+  expect sound_lines(marking)?.lines.map(it => it.text) == ["2x + 1 = 7", "2x = 7 - 1"]
 }
 
 test "any text can be marked" (homework: Text) {
-  for lines in split_problems(homework) { _ = verdict(mark(lines)) }
+  for lines in split_problems(homework) { _ = verdict(mark(lines).rows) }
 }
 
 // Lines with their solutions, worked out by hand. Those with none given can't be read.
@@ -50,7 +53,7 @@ fn described(finding: Finding) -> Text {
 
 // The claims take the reader's word for which lines can be read, and this doesn't.
 test "each line is marked against the last readable one" (jottings: List<Jotting>) {
-  rows = mark(pasted(jottings))
+  rows = mark(pasted(jottings)).rows
   for index, own in jottings {
     expected: Text = match jottings[..index].last_where(it => it.solutions is not none) {
       _ if own.solutions is none => "unreadable"

@@ -1,3 +1,4 @@
+import ../algebra/chain { Chain }
 import ../algebra/line { Line, disagreement, have_same_solutions }
 import ./method { next_step }
 import ./step { Flight, Step }
@@ -11,9 +12,18 @@ pub type Working { pub readonly steps: List<Step>, pub readonly position: Int }
 pub fn Working.new(problem: Line) -> Working {
   claim result.position == 0 and result.steps[0].line == problem
 
-  explanation = "Find every value of {problem.letter} that makes this true."
-  first = Step { line: problem, author: :problem, name: "The problem", explanation }
-  Working { steps: [first] + steps_after(problem), position: 0 }
+  Working.resumed(Chain([problem]))
+}
+
+// Takes up a problem and the student's lines so far. The method goes on from the last of them.
+pub fn Working.resumed(sound: Chain) -> Working {
+  claim result.position == sound.lines.size - 1
+  claim every index, written in sound.lines { result.steps[index].line == written }
+
+  (lines, position) = (sound.lines, sound.lines.size - 1)
+  var steps: List<Step> = [problem_step(sound.problem())]
+  for index in 1..lines.size { steps.push(student_step(lines[index - 1], lines[index])) }
+  Working { steps: steps + steps_after(lines[position]), position }
 }
 
 pub fn Working.problem(self) -> read Line { @steps[0].line }
@@ -44,6 +54,11 @@ pub fn Working.write(edit self, attempt: Line) -> Bool {
   @steps = @steps[..@position + 1] + [own] + steps_after(attempt)
   @position += 1
   true
+}
+
+fn problem_step(problem: Line) -> Step {
+  explanation = "Find every value of {problem.letter} that makes this true."
+  Step { line: problem, author: :problem, name: "The problem", explanation }
 }
 
 fn student_step(before: Line, own: Line) -> Step {

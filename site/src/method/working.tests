@@ -22,3 +22,10 @@ test "the position stays within the working" {
   work.go_to(each(-1, 1))
   expect work.position == 0 and work.is_at_end()
 }
+
+test "taking up homework is the same as writing its lines one by one" {
+  lines = ["2(x + 3) = 10", "x + 3 = 5", "2x = 4"].map(text => read_attempt(text, 'x'))
+  var work = Working(lines[0])
+  for written in lines[1..] { expect work.write(written) }
+  expect Working.resumed(Chain(work.steps[..3].map(step => step.line))) == work
+}

@@ -1,6 +1,6 @@
 import storage
 import extra/code_view
-import ../algebra/line { Line }
+import ../algebra/chain { Chain }
 import ../checking/pasted { split_problems }
 import ../examples { sample_homework }
 import ./report { Report }
@@ -21,7 +21,7 @@ fn clear() {
   Window.focus("homework")
 }
 
-pub view HomeworkDesk(on.resume: List<Line>) {
+pub view HomeworkDesk(on.resume: Chain) {
   <div class="desk homework">
     <section class="paper sheet">
       <header>
@@ -42,7 +42,7 @@ pub view HomeworkDesk(on.resume: List<Line>) {
   </div>
 }
 
-view Reports(on.resume: List<Line>) {
+view Reports(on.resume: Chain) {
   if @text.lines().size > max_lines {
     <p class="paper" role="alert">"That’s more than {max_lines} lines. Paste a part at a time."</p>
     return

@@ -120,3 +120,15 @@ test "a letter on a line of its own numbers the question below it" {
   expect tab.texts(css(".report h2"))
     == ["Right so far, but not finished", "The first faulty line is line 6"]
 }
+
+test "the method goes on past lines that can't be read, but not past a fault" {
+  tab = checking("Find x\n2(x + 3) = 10\nhalve it\nx + 3 = 5\ntake 3\nx = 8\n2x = 16\nx = 2")
+  tab.click("Go on from the last good line")
+  expect written_lines(tab) == ["2x+3=10", "x+3=5"] and move_name(tab) == "Your line"
+}
+
+test "there's nothing to go on from if no line can be read" {
+  tab = checking("x^2 = 4")
+  expect tab.texts(css(".report h2")) == ["Line 1 can’t be checked"]
+  expect tab.count(css(".report button")) == 0
+}

@@ -1,6 +1,6 @@
 import icons { Icon }
+import ../algebra/chain { Chain }
 import ../algebra/expression { Span }
-import ../algebra/line { Line }
 import ../checking/homework { Row, Verdict, first_fault, mark, sound_lines, verdict }
 import ../checking/pasted { PastedLine }
 import ../drawing/typeset { shared_column }
@@ -10,11 +10,12 @@ import ./formula { Formula }
 import ./number_line { NumberLines }
 
 // One problem of the homework, marked.
-pub view Report(lines: List<PastedLine>, on.resume: List<Line>) {
-  live rows = mark(lines)
+pub view Report(lines: List<PastedLine>, on.resume: Chain) {
+  live marking = mark(lines)
+  live rows = @marking.rows
   live outcome = verdict(@rows)
   live fault_index = first_fault(@rows)
-  live sound = sound_lines(@rows)
+  live sound = sound_lines(@marking)
   live column = shared_column(@rows.filter_map(row => row.line()))
 
   <section class="paper report">
@@ -26,8 +27,8 @@ pub view Report(lines: List<PastedLine>, on.resume: List<Line>) {
       >
         {headline(@outcome)}
       </h2>
-      if @outcome != :solved and not @sound.is_empty() {
-        <button class="small" on.click={on.resume(@sound)}>
+      if @outcome != :solved and @sound is some(sound) {
+        <button class="small" on.click={on.resume(sound)}>
           "Go on from the last good line"<Icon name={icons.arrow_right}/>
         </button>
       }

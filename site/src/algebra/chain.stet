@@ -1,0 +1,16 @@
+import ./line { Line, have_same_solutions }
+
+// A problem, and then any number of lines that follow from it.
+pub type Chain { pub readonly lines: List<Line> }
+  claim @lines.size > 0
+  claim every later in @lines { have_same_solutions(@lines[0], later) }
+
+pub fn Chain.new(lines: [Line]) -> Chain {
+  proved require lines.size > 0
+  proved require every later in lines { have_same_solutions(lines[0], later) }
+  claim result.lines == lines
+
+  Chain { lines }
+}
+
+pub fn Chain.problem(self) -> read Line { @lines[0] }
