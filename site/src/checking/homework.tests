@@ -1,29 +1,28 @@
 import ./pasted { split_problems }
 
-fn marking_of(homework: Str) -> Marking { mark(split_problems(homework)[0]) }
+fn marked(homework: Str) -> Marking { mark(split_problems(homework)[0]) }
 
-fn marked(homework: Str) -> List<Row> { marking_of(homework).rows }
-
-expect verdict(marked("2x + 1 = 7\n2x = 6\nx = 3")) == :solved
-expect verdict(marked("7 = 2x + 1\n3 = x")) == :solved
-expect verdict(marked("x = x + 1\n0 = 1\nNo solution")) == :solved
-expect verdict(marked("2x + 1 = 7\nx = 6/2")) == :unfinished
-expect verdict(marked("x = x + 1\n0 = 1")) == :unfinished
-expect verdict(marked("2x + 1 = 7")) == :not_started
-expect verdict(marked("2x + 1 = 7\n\n2x = 8\nx = 4")) == :faulty_at(3)
-expect verdict(marked("2x + 1 = 7\n2x = \nx = 3")) == :unreadable_at(2)
-expect verdict(marked("2x + 1 = 7\n2x = \nx = 4")) == :faulty_at(3)
+expect marked("2x + 1 = 7\n2x = 6\nx = 3").verdict() == :solved
+expect marked("7 = 2x + 1\n3 = x").verdict() == :solved
+expect marked("x = x + 1\n0 = 1\nNo solution").verdict() == :solved
+expect marked("2x + 1 = 7\nx = 6/2").verdict() == :unfinished
+expect marked("x = x + 1\n0 = 1").verdict() == :unfinished
+expect marked("2x + 1 = 7\nx = 3\n2x = 6").verdict() == :unfinished
+expect marked("2x + 1 = 7").verdict() == :not_started
+expect marked("x = 3").verdict() == :not_started
+expect marked("2x + 1 = 7\n\n2x = 8\nx = 4").verdict() == :faulty_at(3)
+expect marked("2x + 1 = 7\n2x = \nx = 3").verdict() == :unreadable_at(2)
+expect marked("2x + 1 = 7\n2x = \nx = 4").verdict() == :faulty_at(3)
 
 test "two slips that cancel are both found, though the answer is right" {
-  marking = marking_of("2x + 1 = 7\n2x = 7 - 1\n2x = -6\nx = 3")
-  rows = marking.rows
-  expect rows.map(row => row.finding is :faulty(_)) == [false, false, true, true]
-  expect verdict(rows) == :faulty_at(3)
-  expect sound_lines(marking)?.lines.map(it => it.text) == ["2x + 1 = 7", "2x = 7 - 1"]
+  marking = marked("2x + 1 = 7\n2x = 7 - 1\n2x = -6\nx = 3")
+  expect marking.rows.map(row => row.finding is :faulty(_)) == [false, false, true, true]
+  expect marking.verdict() == :faulty_at(3)
+  expect marking.sound_lines()?.lines.map(it => it.text) == ["2x + 1 = 7", "2x = 7 - 1"]
 }
 
 test "any text can be marked" (homework: Text) {
-  for lines in split_problems(homework) { _ = verdict(mark(lines).rows) }
+  for lines in split_problems(homework) { _ = mark(lines).verdict() }
 }
 
 // Lines with their solutions, worked out by hand. Those with none given can't be read.

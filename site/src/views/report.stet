@@ -1,7 +1,7 @@
 import icons { Icon }
 import ../algebra/chain { Chain }
 import ../algebra/expression { Span }
-import ../checking/homework { Row, Verdict, first_fault, mark, sound_lines, verdict }
+import ../checking/homework { Row, Verdict, first_fault, mark }
 import ../checking/pasted { PastedLine }
 import ../drawing/typeset { shared_column }
 import ./complaint { Complaint }
@@ -13,9 +13,9 @@ import ./number_line { NumberLines }
 pub view Report(lines: List<PastedLine>, on.resume: Chain) {
   live marking = mark(lines)
   live rows = @marking.rows
-  live outcome = verdict(@rows)
+  live outcome = @marking.verdict()
   live fault_index = first_fault(@rows)
-  live sound = sound_lines(@marking)
+  live sound = @marking.sound_lines()
   live column = shared_column(@rows.filter_map(row => row.line()))
 
   <section class="paper report">
