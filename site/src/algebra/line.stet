@@ -61,6 +61,10 @@ pub fn Line.sides(self) -> Comparison? {
   if @statement is :comparison(sides) { sides } else { none }
 }
 
+pub spec fn Line.has_relation(self, relation: Relation) -> Bool {
+  @statement is :comparison(sides) and sides.relation == relation
+}
+
 pub spec fn have_same_solutions(first: Line, second: Line) -> Bool {
   every x: Ratio {
     first.statement.is_true_at(x) == second.statement.is_true_at(x)

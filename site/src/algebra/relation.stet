@@ -10,6 +10,10 @@ pub table Relation | symbol: Str | words: Str {
 }
 
 pub fn Relation.reversed(self) -> Relation {
+  claim every a: Ratio {
+    every b: Ratio { result.relates(b, a) == @relates(a, b) }
+  }
+
   match self {
     :equal => :equal
     :less => :greater

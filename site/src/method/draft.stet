@@ -4,6 +4,7 @@ import ../algebra/expression { Span }
 import ../algebra/line { Comparison, Line }
 import ../algebra/relation { Relation }
 import ../reading/reader { read_line }
+import ../reading/tokens { has_sign, has_sign_at }
 import ./step { Flight, Step }
 import ./terms { Term, terms_of }
 
@@ -27,10 +28,21 @@ pub fn changed(term: Term, label: Str = "") -> Entry {
 }
 
 pub type Draft { start: Start, text: Text = "", flights: List<Flight> = [] }
+  claim every method { keeps_signs(old self, self) }
+
+pub spec fn Draft.has_sign(self, relation: Relation) -> Bool { has_sign(@text, relation) }
+
+pub spec fn keeps_signs(before: Draft, after: Draft) -> Bool {
+  every relation: Relation {
+    if before.has_sign(relation) { after.has_sign(relation) }
+  }
+}
 
 pub fn Draft.new(start: Start) -> Draft { Draft { start } }
 
 pub fn Draft.of_sides(start: Start, left: [Entry], right: [Entry]) -> Draft {
+  claim result.has_sign(start.sides.relation)
+
   var draft = Draft(start)
   draft.write_side(left)
   draft.write_relation(start.sides.relation)
@@ -38,9 +50,15 @@ pub fn Draft.of_sides(start: Start, left: [Entry], right: [Entry]) -> Draft {
   draft
 }
 
-pub fn Draft.write(edit self, text: Str) { @text.add(text) }
+pub fn Draft.write(edit self, text: Str) {
+  claim @text == old @text + text
+
+  @text.add(text)
+}
 
 pub fn Draft.write_from(edit self, origins: [Span], text: Str, is_active: Bool, label: Str = "") {
+  claim @text == old @text + text
+
   target = Span { from: @text.size, to: @text.size + text.size }
   @flights.push(Flight { origins, target, is_active, label })
   @write(text)
@@ -57,6 +75,8 @@ pub fn Draft.write_side(edit self, entries: [Entry]) {
 }
 
 pub fn Draft.write_relation(edit self, relation: Relation) {
+  claim @has_sign(relation) by { prove has_sign_at(@text, relation, old @text.size + 1) }
+
   is_reversed = relation != @start.sides.relation
   origin = @start.sides.relation_span
   @write(" ")
@@ -70,6 +90,11 @@ pub fn Draft.write_relation(edit self, relation: Relation) {
 }
 
 pub fn Draft.finish(self, name: Str, explanation: Str) -> Step {
+  claim result.name == name
+  claim every relation: Relation {
+    if @has_sign(relation) { result.line.has_relation(relation) }
+  }
+
   line = read_line(@text, @start.line.letter) catch _ {
     panic("the method wrote an unreadable line")
   }

@@ -3,11 +3,13 @@
 import ../algebra/fraction { Fraction, whole }
 import ../algebra/relation { Relation }
 import ../algebra/solutions
-import ./draft { Draft, Entry, Start, changed, copied }
+import ./draft { Draft, Entry, Start, changed, copied, keeps_signs }
 import ./step { Step }
 import ./terms { Term }
 
 pub fn swap_sides(start: Start) -> Step? {
+  claim if result is some(step) { step.line.has_relation(start.sides.relation.reversed()) }
+
   if start.left.any(term => term.has_unknown()) { return none }
 
   var swapped = Draft(start)
@@ -52,6 +54,18 @@ fn crossing_words(mover: Term, letter: Char, destination: Str) -> Text {
 }
 
 pub fn divide(start: Start) -> Step? {
+  // The line that's written is reversed just when the divisor is negative.
+  claim if result is some(step) {
+    start.left is [unknown]
+      and step.line.has_relation(
+        if unknown.coefficient.ratio().top < 0 {
+          start.sides.relation.reversed()
+        } else {
+          start.sides.relation
+        }
+      )
+  }
+
   ([unknown], [number]) = (start.left, start.right) else return none
   divisor = unknown.coefficient
   if divisor == whole(1) { return none }
@@ -67,6 +81,8 @@ pub fn divide(start: Start) -> Step? {
 
 // Writes the term over the unknown's coefficient.
 fn write_quotient(edit divided: Draft, term: Term, unknown: Term) {
+  claim keeps_signs(old divided, divided)
+
   divisor = unknown.coefficient
   (open, close) = if divisor.is_negative() { ("(", ")") } else { ("", "") }
   if term.coefficient.is_negative() { divided.write("(") }

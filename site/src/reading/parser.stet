@@ -2,12 +2,26 @@
 // right, so 1/2x is half of x.
 import ../algebra/expression { Expression, Form }
 import ../algebra/line { Comparison }
-import ./tokens { Token }
+import ../algebra/relation { Relation }
+import ./tokens { Token, ends_once, has_token }
 import ./trouble { Trouble, Unreadable }
 
 type Parser { tokens: [Token], at: Int = 0 }
+  claim ends_once(@tokens) and 0 <= @at < @tokens.size
+  claim every method { @tokens == old @tokens and @at >= old @at }
+  // A side never takes in a relation.
+  claim every method except [advance] {
+    if succeeds {
+      every index in old @at..@at { @tokens[index].symbol is not :relation(_) }
+    }
+  }
 
 pub fn parse(tokens: [Token]) -> Comparison {
+  proved require ends_once(tokens)
+  claim every relation: Relation {
+    if succeeds and has_token(tokens, relation) { result.relation == relation }
+  }
+
   var parser = Parser { tokens }
   left = parser.sum()
   middle = parser.advance()

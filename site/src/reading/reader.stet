@@ -1,8 +1,9 @@
 // Turns text into a Line. Each function here fails with Unreadable.
 import ../algebra/expression { Span }
 import ../algebra/line { Line, Statement }
+import ../algebra/relation { Relation }
 import ./parser { parse }
-import ./tokens { Token, tokenize }
+import ./tokens { Token, has_sign, tokenize }
 import ./trouble { Trouble, Unreadable, max_characters }
 
 // Reads the line that a problem starts from. Its first letter is the unknown.
@@ -30,6 +31,9 @@ pub fn read_below(text: Str, previous: Line?) -> Line {
 // This has no limit on length, since expanding a line can make it longer than a student may type.
 pub fn read_line(text: Str, letter: Char) -> Line {
   claim if succeeds { result.text == text and result.letter == letter }
+  claim every relation: Relation {
+    if succeeds and has_sign(text, relation) { result.has_relation(relation) }
+  }
 
   statement = answer_in_words(text) else read_comparison(text, letter)
   Line(text, letter, statement) catch reason {
@@ -42,6 +46,12 @@ pub fn read_line(text: Str, letter: Char) -> Line {
 }
 
 fn read_comparison(text: Str, letter: Char) -> Statement {
+  claim every relation: Relation {
+    if succeeds and has_sign(text, relation) {
+      result is :comparison(sides) and sides.relation == relation
+    }
+  }
+
   found = tokenize(text)
   for token in found {
     // Case is ignored, since phones and word processors capitalize the start of a line.
@@ -54,6 +64,10 @@ fn read_comparison(text: Str, letter: Char) -> Statement {
 }
 
 fn answer_in_words(text: Str) -> Statement? {
+  claim every relation: Relation {
+    if has_sign(text, relation) { result is none }
+  }
+
   match text.trim().trim_suffix(".").lower_ascii() {
     "no solution" | "no solutions" | "never true" => :no_solution
     "every number" | "every solution" | "every number is a solution" | "any number" => :every_number

@@ -19,10 +19,41 @@ pub data Token { symbol: Symbol, span: Span }
 
 const numeral = ascii_set("0123456789.")
 
-// The last token is always the end.
+// Whether the text has the relation's sign with a space on each side, as the method writes it.
+pub spec fn has_sign(text: [u8], relation: Relation) -> Bool {
+  any at in 0..text.size { has_sign_at(text, relation, at) }
+}
+
+pub spec fn has_sign_at(text: [u8], relation: Relation, at: Int) -> Bool {
+  end = at + relation.symbol.size
+  0 < at
+    and end < text.size
+    and text[at - 1] == ' '
+    and text[end] == ' '
+    and appears_at(text, relation.symbol, at)
+}
+
+pub spec fn ends_once(tokens: [Token]) -> Bool {
+  tokens.size > 0
+    and every index, token in tokens { (token.symbol is :end) == (index == tokens.size - 1) }
+}
+
 pub fn tokenize(text: Str) -> List<Token> {
+  claim if succeeds { ends_once(result) }
+  claim every relation: Relation {
+    if succeeds and has_sign(text, relation) { has_token(result, relation) }
+  }
+
   var found = List<Token>(), from = 0
   while first_char(text[from..]) is some(first) {
+    invariant 0 <= from <= text.size
+    invariant every token in found { token.symbol is not :end }
+    invariant every relation: Relation {
+      every at in 0..from {
+        if has_sign_at(text, relation, at) { has_token(found, relation) }
+      }
+    }
+
     if is_space(first) {
       from += first.utf8_size()
       continue
@@ -36,12 +67,29 @@ pub fn tokenize(text: Str) -> List<Token> {
   found + [Token { symbol: :end, span: Span { from, to: from } }]
 }
 
+pub spec fn has_token(tokens: [Token], relation: Relation) -> Bool {
+  any token in tokens { token.symbol == :relation(relation) }
+}
+
 // Whether there's an = or an inequality sign, even in text that can't be read.
 pub fn has_relation(text: Str) -> Bool {
   text.char_list().any(char => symbol_of(char) is some(:relation(_)))
 }
 
-fn first_char(text: Str) -> Char? { text.first_chars(1).char_list().first() }
+fn first_char(text: Str) -> Char? {
+  claim (result is none) == text.is_empty()
+  claim if result is some(first) { has_char_at(text, first, 0) }
+
+  var rest = text
+  rest.next_char()
+}
+
+spec fn has_char_at(text: [u8], char: Char, at: Int) -> Bool {
+  0 <= at < text.size
+    and utf8_whole(text, at)
+    and Int(char) == utf8_point(text, at)
+    and char.utf8_size() == utf8_width(text[at])
+}
 
 // Word processors put no-break, thin and zero-width spaces in what's pasted from them.
 fn is_space(char: Char) -> Bool {
@@ -49,6 +97,19 @@ fn is_space(char: Char) -> Bool {
 }
 
 fn token_at(text: Str, from: Int, first: Char) -> Token {
+  proved require has_char_at(text, first, from)
+  claim if succeeds {
+    from < result.span.to <= text.size and result.symbol is not :end
+  }
+
+  claim if succeeds {
+    every relation: Relation {
+      every at in from..result.span.to {
+        if has_sign_at(text, relation, at) { result.symbol == :relation(relation) }
+      }
+    }
+  }
+
   if two_character_relation(text[from..].first_bytes(2)) is some(relation) {
     return Token { symbol: :relation(relation), span: Span { from, to: from + 2 } }
   }
