@@ -38,7 +38,20 @@ pub spec fn Expression.value_at(self, x: Ratio) -> Ratio? {
   }
 }
 
-// The terms that are added up, each with its sign.
-pub fn Expression.terms(self) -> List<Expression> {
-  if @form is :sum(a, b) { a.terms() + b.terms() } else { [self] }
+// Whether the unknown never multiplies itself, and is never in a divisor.
+pub spec fn Expression.is_linear(self) -> Bool {
+  match @form {
+    :number(_) | :unknown => true
+    :bracket(inner) | :plus(inner) | :minus(inner) => inner.is_linear()
+    :sum(a, b) => a.is_linear() and b.is_linear()
+    :product(a, b) => a.is_linear() and b.is_linear() and (a.is_level() or b.is_level())
+    :quotient(a, b) => a.is_linear() and b.is_linear() and b.is_level()
+  }
+}
+
+// A linear expression is constant if it's the same at 0 and at 1.
+pub spec fn Expression.is_level(self) -> Bool {
+  @value_at(Ratio { top: 0, bottom: 1 }) is some(first)
+    and @value_at(Ratio { top: 1, bottom: 1 }) is some(second)
+    and first.equals(second)
 }

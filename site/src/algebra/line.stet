@@ -30,6 +30,7 @@ pub type Line {
   pub readonly solutions: Solutions,
 }
   claim every x: Ratio { @solutions.includes(x) == @statement.is_true_at(x) }
+  claim if @statement is :comparison(sides) { sides.left.is_linear() and sides.right.is_linear() }
 
 pub fn Line.new(text: Str, letter: Char, statement: Statement) -> Line fails NotLinear {
   claim if succeeds {
@@ -82,6 +83,7 @@ pub fn disagreement(first: Line, second: Line) -> Fraction? {
 }
 
 fn solve_comparison(sides: Comparison) -> Solutions fails NotLinear {
+  claim if succeeds { sides.left.is_linear() and sides.right.is_linear() }
   claim if succeeds {
     every x: Ratio {
       result.includes(x) == Statement.comparison(sides).is_true_at(x)

@@ -25,7 +25,18 @@ pub spec fn Linear.gives(self, value: Ratio?, x: Ratio) -> Bool {
   value is some(number) and number.equals(@value_at(x))
 }
 
+pub proof fn level_forms_have_no_slope(expression: Expression, form: Linear) {
+  require every x: Ratio { form.gives(expression.value_at(x), x) }
+  claim expression.is_level() == (form.a.value() == 0)
+
+  (zero, one) = (Ratio { top: 0, bottom: 1 }, Ratio { top: 1, bottom: 1 })
+  (first, second) = (expression.value_at(zero) else never, expression.value_at(one) else never)
+  laws.equals_compare_alike(first, form.value_at(zero), second)
+  laws.equals_compare_alike(second, form.value_at(one), form.value_at(zero))
+}
+
 pub fn linear_form(expression: Expression) -> Linear fails NotLinear {
+  claim if succeeds { expression.is_linear() }
   claim if succeeds {
     every x: Ratio { result.gives(expression.value_at(x), x) }
   }
@@ -58,6 +69,8 @@ pub fn linear_form(expression: Expression) -> Linear fails NotLinear {
       }
 
       product = left.times(right)
+      proof level_forms_have_no_slope(first, left)
+      proof level_forms_have_no_slope(second, right)
       prove every x: Ratio { product.gives(expression.value_at(x), x) } by {
         laws.equals_multiply_alike(
           first.value_at(x) else never,
@@ -76,6 +89,7 @@ pub fn linear_form(expression: Expression) -> Linear fails NotLinear {
       if divisor.b.is_zero() { fail NotLinear.zero_divisor(second.span) }
       inverse = divisor.inverse()
       quotient = dividend.times(inverse)
+      proof level_forms_have_no_slope(second, divisor)
       prove every x: Ratio { quotient.gives(expression.value_at(x), x) } by {
         below = second.value_at(x) else never
         laws.equals_invert_alike(below, divisor.value_at(x), inverse.value_at(x))

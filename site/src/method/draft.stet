@@ -1,15 +1,29 @@
 // The method writes each line out as text and reads it back, as it would a student's. So the line
 // that's shown is always the line that's checked.
-import ../algebra/expression { Span }
+import ../algebra/expression { Expression, Span }
 import ../algebra/line { Comparison, Line }
+import ../algebra/ratio { Ratio }
 import ../algebra/relation { Relation }
 import ../reading/reader { read_line }
 import ../reading/tokens { has_sign, has_sign_at }
 import ./step { Flight, Step }
-import ./terms { Term, terms_of }
+import ./terms { Term, sum_at, terms_of }
 
 // The line that a move starts from.
-pub data Start { line: Line, sides: Comparison, left: List<Term>, right: List<Term> }
+pub type Start {
+  pub readonly line: Line,
+  pub readonly sides: Comparison,
+  pub readonly left: List<Term>,
+  pub readonly right: List<Term>,
+}
+  claim @line.statement == :comparison(@sides)
+  claim add_up_to(@left, @sides.left) and add_up_to(@right, @sides.right)
+
+spec fn add_up_to(terms: [Term], side: Expression) -> Bool {
+  terms.size > 0 and every x: Ratio {
+    side.value_at(x) is some(value) and value.equals(sum_at(terms, x))
+  }
+}
 
 pub fn start_from(line: Line) -> Start? {
   sides = try line.sides()

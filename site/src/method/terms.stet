@@ -1,7 +1,10 @@
 // A side of a line as the method sees it: a list of terms, each a coefficient times something.
-import ../algebra/expression { Expression, Span }
+import ../algebra/expression { Expression, Form, Span }
 import ../algebra/fraction { Fraction, whole }
-import ../algebra/linear { Linear, linear_form }
+import ../algebra/laws
+import ../algebra/linear { Linear, level_forms_have_no_slope, linear_form }
+import ../algebra/ratio { Ratio }
+import ./sums { sums_join }
 
 pub type Body = one | unknown | bracket(List<Term>)
 
@@ -17,14 +20,69 @@ pub data Term {
   body_span: Span,
 }
 
+pub spec fn Term.value_at(self, x: Ratio) -> Ratio { @coefficient.ratio().times(@body.value_at(x)) }
+
+pub spec fn Body.value_at(self, x: Ratio) -> Ratio {
+  match self {
+    :one => Ratio { top: 1, bottom: 1 }
+    :unknown => x
+    :bracket(inside) => sum_of_first(inside, inside.size, x)
+  }
+}
+
+pub spec fn sum_of_first(terms: [Term], count: Int, x: Ratio) -> Ratio {
+  require 0 <= count <= terms.size
+
+  if count == 0 { return Ratio { top: 0, bottom: 1 } }
+  sum_of_first(terms, count - 1, x).plus(terms[count - 1].value_at(x))
+}
+
+pub spec fn sum_at(terms: [Term], x: Ratio) -> Ratio { sum_of_first(terms, terms.size, x) }
+
+// This says nothing of an expression that isn't linear, and a Line has none of those.
+pub spec fn comes_to(part: Expression, x: Ratio, value: Ratio) -> Bool {
+  not part.is_linear() or (part.value_at(x) is some(own) and own.equals(value))
+}
+
 // The side has to come from a Line, so that it's linear.
-pub fn terms_of(side: Expression) -> List<Term> { side.terms().map(term => term_of(term)) }
+pub fn terms_of(side: Expression) -> List<Term> {
+  claim result.size > 0
+  claim every x: Ratio { comes_to(side, x, sum_at(result, x)) }
+
+  :sum(first, second) = side.form else return [term_of(side)]
+  (front, back) = (terms_of(first), terms_of(second))
+  prove every x: Ratio { comes_to(side, x, sum_at(front + back, x)) } by {
+    sums_join(front, back, back.size, x)
+    laws.equals_add_alike(
+      first.value_at(x) else never,
+      sum_at(front, x),
+      second.value_at(x) else never,
+      sum_at(back, x),
+      sum_at(front + back, x),
+    )
+  }
+
+  front + back
+}
 
 pub fn form_of(part: Expression) -> Linear {
+  claim every x: Ratio { result.gives(part.value_at(x), x) }
+  claim part.is_level() == (result.a.value() == 0) by { level_forms_have_no_slope(part, result) }
+
   linear_form(part) catch _ { panic("every part of a Line is linear") }
 }
 
+fn constant_of(part: Expression) -> Fraction {
+  claim every x: Ratio {
+    part.value_at(x) is some(own) and (not part.is_level() or own.equals(result.ratio()))
+  }
+
+  form_of(part).constant()
+}
+
 fn term_of(expression: Expression) -> Term {
+  claim every x: Ratio { comes_to(expression, x, result.value_at(x)) }
+
   span = expression.span
   unit = Term { coefficient: whole(1), body: :one, span, body_span: span }
   term = match expression.form {
@@ -39,20 +97,68 @@ fn term_of(expression: Expression) -> Term {
     :bracket(inner) | :plus(inner) => term_of(inner)
     :minus(inner) => term_of(inner).negated()
     :product(first, second) => product_of(first, second)
-    :quotient(dividend, divisor) =>
-      term_of(dividend).times(whole(1).over(form_of(divisor).constant()))
+    :quotient(dividend, divisor) => quotient_of(dividend, divisor)
   }
 
   Term { ..term, span }
 }
 
+spec fn unplaced(form: Form) -> Expression { Expression { span: Span { from: 0, to: 0 }, form } }
+
+fn quotient_of(dividend: Expression, divisor: Expression) -> Term {
+  claim every x: Ratio {
+    comes_to(unplaced(:quotient(dividend, divisor)), x, result.value_at(x))
+  }
+
+  (term, constant) = (term_of(dividend), constant_of(divisor))
+  inverse = whole(1).over(constant)
+  quotient = term.times(inverse)
+  prove every x: Ratio {
+    comes_to(unplaced(:quotient(dividend, divisor)), x, quotient.value_at(x))
+  } by {
+    (above, below) = (dividend.value_at(x) else never, divisor.value_at(x) else never)
+    laws.equals_invert_alike(below, constant.ratio(), inverse.ratio())
+    laws.equals_multiply_alike(
+      above,
+      term.value_at(x),
+      below.inverse(),
+      inverse.ratio(),
+      quotient.value_at(x),
+    )
+  }
+
+  quotient
+}
+
 fn product_of(first: Expression, second: Expression) -> Term {
+  claim every x: Ratio {
+    comes_to(unplaced(:product(first, second)), x, result.value_at(x))
+  }
+
   (a, b) = (term_of(first), term_of(second))
 
   // At least one factor is constant. If both are, as in (2 + 3) × 4, a bracket is kept.
   keeps_first = b.body is :one or not form_of(first).slope().is_zero()
   kept = if keeps_first { a } else { b }
-  factor = form_of(if keeps_first { second } else { first }).constant()
+  factor = constant_of(if keeps_first { second } else { first })
+  product = kept.times(factor)
+  prove if second.is_linear() and b.body is :one { second.is_level() } by {
+    (zero, one) = (Ratio { top: 0, bottom: 1 }, Ratio { top: 1, bottom: 1 })
+    laws.equals_compare_alike(
+      second.value_at(zero) else never,
+      b.value_at(zero),
+      second.value_at(one) else never,
+    )
+  }
+
+  prove every x: Ratio {
+    comes_to(unplaced(:product(first, second)), x, product.value_at(x))
+  } by {
+    (left, right) = (first.value_at(x) else never, second.value_at(x) else never)
+    (own, other) = if keeps_first { (left, right) } else { (right, left) }
+    laws.equals_multiply_alike(own, kept.value_at(x), other, factor.ratio(), product.value_at(x))
+  }
+
   notation: Notation = if a.is_decimal() or b.is_decimal() {
     :decimal
   } else if factor.is_whole() {
@@ -61,14 +167,23 @@ fn product_of(first: Expression, second: Expression) -> Term {
     :in_front
   }
 
-  Term { ..kept.times(factor), notation }
+  Term { ..product, notation }
 }
 
 pub fn Term.times(self, factor: Fraction) -> Term {
+  claim result.body == @body
+  claim every x: Ratio {
+    result.value_at(x).equals(@value_at(x).times(factor.ratio()))
+  }
+
   Term { ..self, coefficient: @coefficient.times(factor) }
 }
 
-pub fn Term.negated(self) -> Term { @times(whole(-1)) }
+pub fn Term.negated(self) -> Term {
+  claim every x: Ratio { result.value_at(x) == @value_at(x).negated() }
+
+  Term { ..self, coefficient: @coefficient.negated() }
+}
 
 pub fn Term.is_decimal(self) -> Bool {
   @notation == :decimal and @coefficient.decimal_places() is not none
