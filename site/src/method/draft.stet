@@ -19,7 +19,7 @@ pub type Start {
   claim @line.statement == :comparison(@sides)
   claim add_up_to(@left, @sides.left) and add_up_to(@right, @sides.right)
 
-spec fn add_up_to(terms: [Term], side: Expression) -> Bool {
+pub spec fn add_up_to(terms: [Term], side: Expression) -> Bool {
   terms.size > 0 and every x: Ratio {
     side.value_at(x) is some(value) and value.equals(sum_at(terms, x))
   }
@@ -34,6 +34,8 @@ pub fn Start.terms(self) -> List<Term> { @left + @right }
 
 // A term of the next line, and the terms that it's made from.
 pub data Entry { term: Term, origins: List<Span>, is_active: Bool, label: Text = "" }
+
+pub spec fn terms_in(entries: [Entry]) -> [Term] { entries.map(entry => entry.term) }
 
 pub fn copied(term: Term) -> Entry { Entry { term, origins: [term.span], is_active: false } }
 

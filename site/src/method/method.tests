@@ -1,3 +1,4 @@
+import ../algebra/relation { Relation }
 import ../reading/reader { read_line }
 import ./problems { Problem }
 
@@ -97,3 +98,20 @@ expect explained("-2x = 6") == "Divide both sides by −2 to leave x alone. []"
 
 expect explained("1 < x")
   == "Swap the two sides to put x on the left. The inequality turns round with them. [reverses]"
+
+test "a fraction is an answer just when it's in lowest terms" (
+  top: i8,
+  bottom: u8,
+  relation: Relation,
+) {
+  if bottom == 0 { return }
+  is_lowest = bottom > 1 and u8(Int(top).abs()).gcd(bottom) == 1
+  (number, sign) = ("{top}/{bottom}", relation.symbol)
+  expect is_answer(read_line(each("x {sign} {number}", "{number} {sign} x"), 'x')) == is_lowest
+}
+
+expect is_answer(read_line(each("x = 0", "X <= -12", "0.25 > x", "x = (3)"), 'x'))
+
+expect not is_answer(
+  read_line(each("-x = 3", "2x/2 = 3", "x + 0 = 3", "x = 1 + 2", "x = 2*3", "x = x"), 'x')
+)

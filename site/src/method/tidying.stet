@@ -1,7 +1,7 @@
 // The moves that tidy each side where it stands. Each returns none if there's nothing for it to do.
 import ../algebra/fraction { Fraction, power_of_ten, whole }
 import ../reading/tokens { Symbol, tokenize }
-import ./draft { Draft, Entry, Start, changed, copied }
+import ./draft { Draft, Entry, Start, changed, copied, terms_in }
 import ./step { Spread, Step }
 import ./terms { Term }
 
@@ -113,6 +113,8 @@ fn common_denominator(fractional: [Term]) -> Fraction {
 }
 
 pub fn combine(start: Start) -> Step? {
+  claim if result is none { are_unlike(start.left) and are_unlike(start.right) }
+
   (left, right) = (totals(start.left), totals(start.right))
   if not (left + right).any(entry => entry.is_active) { return none }
 
@@ -128,10 +130,22 @@ pub fn combine(start: Start) -> Step? {
   Step { ..written.finish("Combine like terms", explanation), canceled }
 }
 
+pub spec fn are_unlike(terms: [Term]) -> Bool {
+  every later in 0..terms.size {
+    every earlier in 0..later { terms[earlier].body != terms[later].body }
+  }
+}
+
 // One entry for each kind of term, in the order that they first appear.
 fn totals(side: [Term]) -> List<Entry> {
+  claim are_unlike(terms_in(result))
+  claim if every entry in result { not entry.is_active } { terms_in(result) == side }
+
   var found = List<Entry>()
-  for term in side {
+  for done, term in side {
+    invariant are_unlike(terms_in(found))
+    invariant if every entry in found { not entry.is_active } { terms_in(found) == side[..done] }
+
     if found.find_where(entry => entry.term.body == term.body) is some(index) {
       edit total = found[index]
       total.term.coefficient = total.term.coefficient.plus(term.coefficient)
