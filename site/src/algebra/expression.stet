@@ -55,3 +55,14 @@ pub spec fn Expression.is_level(self) -> Bool {
     and @value_at(Ratio { top: 1, bottom: 1 }) is some(second)
     and first.equals(second)
 }
+
+// How deeply it's nested, which shows that a recursion over it ends.
+pub spec fn Expression.depth(self) -> Int {
+  claim result >= 0
+
+  match @form {
+    :number(_) | :unknown => 0
+    :bracket(inner) | :plus(inner) | :minus(inner) => inner.depth() + 1
+    :sum(a, b) | :product(a, b) | :quotient(a, b) => max(a.depth(), b.depth()) + 1
+  }
+}

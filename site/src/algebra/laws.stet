@@ -91,3 +91,15 @@ pub proof fn order_by_difference(a: Ratio, b: Ratio, difference: Ratio) {
   claim a.is_below(b) == (difference.top < 0)
   claim b.is_below(a) == (difference.top > 0)
 }
+
+pub proof fn products_distribute(a: Ratio, b: Ratio, sum: Ratio, factor: Ratio) {
+  require sum.equals(a.plus(b))
+  claim sum.times(factor).equals(a.times(factor).plus(b.times(factor)))
+}
+
+// Raising either part of a sum raises the sum by as much.
+pub proof fn rise_carries(part: Ratio, raised: Ratio, rise: Ratio, other: Ratio) {
+  require raised.equals(part.plus(rise))
+  claim raised.plus(other).equals(part.plus(other).plus(rise))
+  claim other.plus(raised).equals(other.plus(part).plus(rise))
+}

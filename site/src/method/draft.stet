@@ -30,6 +30,10 @@ pub fn start_from(line: Line) -> Start? {
   Start { line, sides, left: terms_of(sides.left), right: terms_of(sides.right) }
 }
 
+pub spec fn Start.keeps_relation(self, move: Step?) -> Bool {
+  if move is some(step) { step.line.has_relation(@sides.relation) } else { true }
+}
+
 pub fn Start.terms(self) -> List<Term> { @left + @right }
 
 // A term of the next line, and the terms that it's made from.
@@ -56,12 +60,20 @@ pub spec fn keeps_signs(before: Draft, after: Draft) -> Bool {
 
 pub fn Draft.new(start: Start) -> Draft { Draft { start } }
 
-pub fn Draft.of_sides(start: Start, left: [Entry], right: [Entry]) -> Draft {
-  claim result.has_sign(start.sides.relation)
+pub fn Draft.of_sides(
+  start: Start,
+  left: [Entry],
+  right: [Entry],
+  is_reversed: Bool = false,
+) -> Draft {
+  spec relation = start.sides.relation
+  claim result.has_sign(if is_reversed { relation.reversed() } else { relation })
 
   var draft = Draft(start)
   draft.write_side(left)
-  draft.write_relation(start.sides.relation)
+  draft.write_relation(
+    if is_reversed { start.sides.relation.reversed() } else { start.sides.relation }
+  )
   draft.write_side(right)
   draft
 }

@@ -1,21 +1,24 @@
 // The moves that get the unknown alone on the left. They take a tidy line, in which each side has
 // at most one number and one term with the unknown.
 import ../algebra/fraction { Fraction, whole }
+import ../algebra/ratio { Ratio }
 import ../algebra/relation { Relation }
 import ../algebra/solutions
-import ./draft { Draft, Entry, Start, changed, copied, keeps_signs }
+import ./draft { Draft, Entry, Start, changed, copied, keeps_signs, terms_in }
 import ./step { Step }
 import ./terms { Term }
 
 pub fn swap_sides(start: Start) -> Step? {
+  claim (result is none) == any term in start.left { term.has_unknown() }
   claim if result is some(step) { step.line.has_relation(start.sides.relation.reversed()) }
+  claim before Draft.of_sides(_, left, right, _) {
+    terms_in(left) == start.right and terms_in(right) == start.left
+  }
 
   if start.left.any(term => term.has_unknown()) { return none }
 
-  var swapped = Draft(start)
-  swapped.write_side(start.right.map(term => changed(term)))
-  swapped.write_relation(start.sides.relation.reversed())
-  swapped.write_side(start.left.map(term => changed(term)))
+  (left, right) = (start.right.map(term => changed(term)), start.left.map(term => changed(term)))
+  swapped = Draft.of_sides(start, left, right, is_reversed: true)
   note = if start.sides.relation == :equal { "" } else { " The inequality turns round with them." }
   swapped.finish(
     "Swap the sides",
@@ -24,27 +27,61 @@ pub fn swap_sides(start: Start) -> Step? {
 }
 
 pub fn gather_unknowns(start: Start) -> Step? {
-  mover = try start.right.first_where(term => term.has_unknown())
-  Draft.of_sides(start, joined_by(start.left, mover), left_by(start.right, mover)).finish(
+  claim (result is none) == every term in start.right { not term.has_unknown() }
+  claim start.keeps_relation(result)
+  claim before Draft.of_sides(_, left, right, _) {
+    any index, mover in start.right {
+      mover.has_unknown()
+        and terms_in(right) == start.right.without(index)
+        and is_joined(start.left, mover, left)
+    }
+  }
+
+  index = try start.right.find_where(term => term.has_unknown())
+  mover = start.right[index]
+  Draft.of_sides(start, joined_by(start.left, mover), left_by(start.right, index)).finish(
     "Gather the {start.line.letter} terms",
     crossing_words(mover, start.line.letter, "left"),
   )
 }
 
 pub fn gather_numbers(start: Start) -> Step? {
-  mover = try start.left.first_where(term => not term.has_unknown())
-  Draft.of_sides(start, left_by(start.left, mover), joined_by(start.right, mover))
+  claim (result is none) == every term in start.left { term.has_unknown() }
+  claim start.keeps_relation(result)
+  claim before Draft.of_sides(_, left, right, _) {
+    any index, mover in start.left {
+      not mover.has_unknown()
+        and terms_in(left) == start.left.without(index)
+        and is_joined(start.right, mover, right)
+    }
+  }
+
+  index = try start.left.find_where(term => not term.has_unknown())
+  mover = start.left[index]
+  Draft.of_sides(start, left_by(start.left, index), joined_by(start.right, mover))
     .finish("Gather the numbers", crossing_words(mover, start.line.letter, "right"))
 }
 
-fn left_by(side: [Term], mover: Term) -> List<Entry> {
-  side.filter(term => term.span != mover.span).map(copied)
+// Whether the new side is the old one without its zeros, and then the mover with its sign changed.
+spec fn is_joined(side: [Term], mover: Term, new_side: [Entry]) -> Bool {
+  arrival = new_side.last() else return false
+  arrival.term.is_multiple(mover, Ratio { top: -1, bottom: 1 })
+    and terms_in(new_side[..new_side.size - 1]) == without_zeros(side)
+}
+
+fn without_zeros(side: [Term]) -> List<Term> {
+  claim result == side.filter(term => term.coefficient.ratio().top != 0)
+
+  side.filter(term => not term.coefficient.is_zero())
+}
+
+fn left_by(side: [Term], index: Int) -> List<Entry> {
+  (side[..index] + side[index + 1..]).map(copied)
 }
 
 fn joined_by(side: [Term], mover: Term) -> List<Entry> {
   label = if mover.coefficient.is_negative() { "− becomes +" } else { "+ becomes −" }
-  side.filter(term => not term.coefficient.is_zero()).map(copied)
-    + [changed(mover.negated(), label: label)]
+  without_zeros(side).map(copied) + [changed(mover.negated(), label: label)]
 }
 
 fn crossing_words(mover: Term, letter: Char, destination: Str) -> Text {
@@ -54,6 +91,9 @@ fn crossing_words(mover: Term, letter: Char, destination: Str) -> Text {
 }
 
 pub fn divide(start: Start) -> Step? {
+  claim (result is not none)
+    == (start.left.size == 1 and start.right.size == 1 and start.left[0].coefficient != whole(1))
+
   // The line that's written is reversed just when the divisor is negative.
   claim if result is some(step) {
     start.left is [unknown]
@@ -64,6 +104,20 @@ pub fn divide(start: Start) -> Step? {
           start.sides.relation
         }
       )
+  }
+
+  // Each side is written over the unknown's coefficient.
+  claim if result is not none {
+    every side in [start.left, start.right] {
+      any write_quotient(_, term, unknown) returned _ { [term] == side and [unknown] == start.left }
+    }
+  }
+
+  // The name gives the divisor, and says "and reverse" just when the line's relation has changed.
+  claim if result is some(step) {
+    step.name
+      == "Divide by {start.left[0].coefficient.written()}"
+        + if start.keeps_relation(step) { "" } else { " and reverse" }
   }
 
   ([unknown], [number]) = (start.left, start.right) else return none

@@ -39,6 +39,17 @@ pub spec fn sum_of_first(terms: [Term], count: Int, x: Ratio) -> Ratio {
 
 pub spec fn sum_at(terms: [Term], x: Ratio) -> Ratio { sum_of_first(terms, terms.size, x) }
 
+pub spec fn have_same_sum(first: [Term], second: [Term]) -> Bool {
+  every x: Ratio { sum_at(first, x).equals(sum_at(second, x)) }
+}
+
+// How many terms it's made of, counting itself.
+spec fn Term.size(self) -> Int {
+  claim result > 0
+
+  if @body is :bracket(inside) { 1 + inside.sum(term => term.size()) } else { 1 }
+}
+
 // This says nothing of an expression that isn't linear, and a Line has none of those.
 pub spec fn comes_to(part: Expression, x: Ratio, value: Ratio) -> Bool {
   not part.is_linear() or (part.value_at(x) is some(own) and own.equals(value))
@@ -46,6 +57,7 @@ pub spec fn comes_to(part: Expression, x: Ratio, value: Ratio) -> Bool {
 
 // The side has to come from a Line, so that it's linear.
 pub fn terms_of(side: Expression) -> List<Term> {
+  decreases (side.depth(), if side.form is :sum(_, _) { 0 } else { 2 })
   claim result.size > 0
   claim every x: Ratio { comes_to(side, x, sum_at(result, x)) }
 
@@ -81,6 +93,7 @@ fn constant_of(part: Expression) -> Fraction {
 }
 
 fn term_of(expression: Expression) -> Term {
+  decreases (expression.depth(), 1)
   claim every x: Ratio { comes_to(expression, x, result.value_at(x)) }
 
   span = expression.span
@@ -106,6 +119,7 @@ fn term_of(expression: Expression) -> Term {
 spec fn unplaced(form: Form) -> Expression { Expression { span: Span { from: 0, to: 0 }, form } }
 
 fn quotient_of(dividend: Expression, divisor: Expression) -> Term {
+  decreases (dividend.depth(), 2)
   claim every x: Ratio {
     comes_to(unplaced(:quotient(dividend, divisor)), x, result.value_at(x))
   }
@@ -131,6 +145,7 @@ fn quotient_of(dividend: Expression, divisor: Expression) -> Term {
 }
 
 fn product_of(first: Expression, second: Expression) -> Term {
+  decreases (max(first.depth(), second.depth()), 2)
   claim every x: Ratio {
     comes_to(unplaced(:product(first, second)), x, result.value_at(x))
   }
@@ -170,8 +185,17 @@ fn product_of(first: Expression, second: Expression) -> Term {
   Term { ..product, notation }
 }
 
+pub spec fn Term.is_multiple(self, of: Term, factor: Ratio) -> Bool {
+  @body == of.body and @coefficient.ratio().equals(of.coefficient.ratio().times(factor))
+}
+
+pub spec fn are_multiples(products: [Term], terms: [Term], factor: Ratio) -> Bool {
+  products.size == terms.size
+    and every index, term in terms { products[index].is_multiple(term, factor) }
+}
+
 pub fn Term.times(self, factor: Fraction) -> Term {
-  claim result.body == @body
+  claim result.is_multiple(self, factor.ratio())
   claim every x: Ratio {
     result.value_at(x).equals(@value_at(x).times(factor.ratio()))
   }
@@ -202,15 +226,21 @@ pub fn Term.coefficient_span(self) -> Span { Span { from: @span.from, to: @body_
 
 // Writes the term as it would start a line, as in "−2x/3".
 pub fn Term.written(self, letter: Char) -> Text {
+  decreases (@size(), 1)
+
   "{if @coefficient.is_negative() { "−" } else { "" }}{@unsigned(letter)}"
 }
 
 // Writes the term as it would follow another, as in "+ 2x/3".
 pub fn Term.written_after(self, letter: Char) -> Text {
+  decreases (@size(), 1)
+
   "{if @coefficient.is_negative() { "−" } else { "+" }} {@unsigned(letter)}"
 }
 
 pub fn Term.unsigned(self, letter: Char) -> Text {
+  decreases (@size(), 0)
+
   size = @coefficient.abs()
   number = if @is_decimal() { size.written_as_decimal() } else { size.written() }
   body = match @body {
@@ -226,6 +256,8 @@ pub fn Term.unsigned(self, letter: Char) -> Text {
 }
 
 fn written_sum(terms: [Term], letter: Char) -> Text {
+  decreases (terms.sum(term => term.size()), 2)
+
   [first, ..] = terms else return "0"
   first.written(letter) + terms[1..].map(term => " {term.written_after(letter)}").join("")
 }

@@ -3,9 +3,15 @@ import ../algebra/fraction { Fraction, power_of_ten, whole }
 import ../reading/tokens { Symbol, tokenize }
 import ./draft { Draft, Entry, Start, changed, copied, terms_in }
 import ./step { Spread, Step }
-import ./terms { Term }
+import ./sums
+import ./terms { Term, are_multiples, have_same_sum }
 
 pub fn simplify(start: Start) -> Step? {
+  claim start.keeps_relation(result)
+  claim before Draft.of_sides(_, left, right, _) {
+    terms_in(left) == start.left and terms_in(right) == start.right
+  }
+
   left = start.left.map(term => simplified(term, start))
   right = start.right.map(term => simplified(term, start))
   if not (left + right).any(entry => entry.is_active) { return none }
@@ -30,18 +36,41 @@ fn essentials(text: Str) -> List<Symbol> {
 
 // A bracket with a denominator waits until that has been cleared.
 pub fn expand(start: Start) -> Step? {
-  bracket = try start.terms().first_where(
+  claim every term in start.left + start.right {
+    if term.body is :bracket(_) and term.coefficient.is_whole() { result is not none }
+  }
+
+  claim start.keeps_relation(result)
+  claim before Draft.of_sides(_, left, right, _) {
+    (is_expansion(start.left, terms_in(left)) and terms_in(right) == start.right)
+      or (terms_in(left) == start.left and is_expansion(start.right, terms_in(right)))
+  }
+
+  terms = start.terms()
+  index = try terms.find_where(
     term => term.body is :bracket(_) and (term.coefficient.is_whole() or term.is_decimal())
   )
+  bracket = terms[index]
   :bracket(inside) = bracket.body else return none
   factor = Term { ..bracket, body: :one }.written(start.line.letter)
   label = if bracket.coefficient == whole(1) { "" } else { times_label(factor) }
   products = inside.map(term => changed(multiplied(term, bracket), label: label))
   (name, explanation) = expansion_words(bracket, factor)
-  left = replaced(start.left, bracket, products)
-  right = replaced(start.right, bracket, products)
+  left = replaced(start.left, index, products)
+  right = replaced(start.right, index - start.left.size, products)
   spread = Spread { multiplier: bracket.coefficient_span(), terms: inside.map(term => term.span) }
   Step { ..Draft.of_sides(start, left, right).finish(name, explanation), spread }
+}
+
+// Whether one bracket has given way to its terms, each multiplied by what was outside it.
+spec fn is_expansion(side: [Term], new_side: [Term]) -> Bool {
+  any index, bracket in side {
+    bracket.body is :bracket(inside)
+      and new_side.size == side.size - 1 + inside.size
+      and new_side[..index] == side[..index]
+      and are_multiples(new_side[index..index + inside.size], inside, bracket.coefficient.ratio())
+      and new_side[index + inside.size..] == side[index + 1..]
+  }
 }
 
 fn multiplied(term: Term, bracket: Term) -> Term {
@@ -49,8 +78,10 @@ fn multiplied(term: Term, bracket: Term) -> Term {
   Term { ..term.times(bracket.coefficient), notation }
 }
 
-fn replaced(side: [Term], bracket: Term, products: List<Entry>) -> List<Entry> {
-  side.flat_map(term => if term.span == bracket.span { products } else { [copied(term)] })
+// The side is just copied if the bracket is on the other one.
+fn replaced(side: [Term], index: Int, products: List<Entry>) -> List<Entry> {
+  if not (0 <= index < side.size) { return side.map(copied) }
+  side[..index].map(copied) + products + side[index + 1..].map(copied)
 }
 
 fn expansion_words(bracket: Term, factor: Str) -> (Text, Text) {
@@ -76,6 +107,16 @@ fn times_label(factor: Str) -> Text {
 }
 
 pub fn clear_denominators(start: Start) -> Step? {
+  claim (result is none) == every term in start.left + start.right { term.coefficient.is_whole() }
+  claim start.keeps_relation(result)
+  claim before Draft.of_sides(_, left, right, _) {
+    any factor: Fraction {
+      factor.ratio().top > 0
+        and are_multiples(terms_in(left), start.left, factor.ratio())
+        and are_multiples(terms_in(right), start.right, factor.ratio())
+    }
+  }
+
   fractional = start.terms().filter(term => not term.coefficient.is_whole())
   if fractional.is_empty() { return none }
 
@@ -98,13 +139,19 @@ pub fn clear_denominators(start: Start) -> Step? {
 }
 
 fn decimal_shift(decimals: [Term]) -> Fraction {
+  claim result.ratio().top > 0
+
   places = decimals.filter_map(term => term.coefficient.decimal_places()).max() else 0
   Fraction.from_integer(power_of_ten(places))
 }
 
 fn common_denominator(fractional: [Term]) -> Fraction {
+  claim result.ratio().top > 0
+
   var multiple = whole(1)
   for term in fractional {
+    invariant multiple.ratio().top > 0
+
     still_below = term.coefficient.times(multiple).bottom
     multiple = multiple.times(Fraction.from_integer(still_below))
   }
@@ -113,7 +160,14 @@ fn common_denominator(fractional: [Term]) -> Fraction {
 }
 
 pub fn combine(start: Start) -> Step? {
+  claim start.keeps_relation(result)
   claim if result is none { are_unlike(start.left) and are_unlike(start.right) }
+  claim before Draft.of_sides(_, left, right, _) {
+    have_same_sum(terms_in(left), start.left)
+      and have_same_sum(terms_in(right), start.right)
+      and are_unlike(terms_in(left))
+      and are_unlike(terms_in(right))
+  }
 
   (left, right) = (totals(start.left), totals(start.right))
   if not (left + right).any(entry => entry.is_active) { return none }
@@ -126,7 +180,10 @@ pub fn combine(start: Start) -> Step? {
     "On each side, add up the terms of the same kind. Those that come to zero drop out."
   }
 
-  written = Draft.of_sides(start, without_zeros(left), without_zeros(right))
+  (new_left, new_right) = (without_zeros(left), without_zeros(right))
+  proof sums.same_sums_chain(terms_in(new_left), terms_in(left), start.left)
+  proof sums.same_sums_chain(terms_in(new_right), terms_in(right), start.right)
+  written = Draft.of_sides(start, new_left, new_right)
   Step { ..written.finish("Combine like terms", explanation), canceled }
 }
 
@@ -138,24 +195,31 @@ pub spec fn are_unlike(terms: [Term]) -> Bool {
 
 // One entry for each kind of term, in the order that they first appear.
 fn totals(side: [Term]) -> List<Entry> {
-  claim are_unlike(terms_in(result))
+  claim are_unlike(terms_in(result)) and have_same_sum(terms_in(result), side)
   claim if every entry in result { not entry.is_active } { terms_in(result) == side }
 
   var found = List<Entry>()
   for done, term in side {
-    invariant are_unlike(terms_in(found))
+    invariant are_unlike(terms_in(found)) and have_same_sum(terms_in(found), side[..done])
     invariant if every entry in found { not entry.is_active } { terms_in(found) == side[..done] }
 
+    spec earlier = terms_in(found)
     if found.find_where(entry => entry.term.body == term.body) is some(index) {
       edit total = found[index]
       total.term.coefficient = total.term.coefficient.plus(term.coefficient)
       if term.is_decimal() { total.term.notation = :decimal }
       total.origins.push(term.span)
       total.is_active = true
+      proof sums.merging_keeps_the_sum(earlier, terms_in(found), index, term)
     } else {
       is_needless = term.coefficient.is_zero() and (side.size > 1 or term.has_unknown())
       found.push(if is_needless { changed(term) } else { copied(term) })
+      prove terms_in(found) == earlier + [term]
     }
+
+    proof sums.same_sums_grow_alike(earlier, side[..done], term)
+    prove side[..done] + [term] == side[..done + 1]
+    proof sums.same_sums_chain(terms_in(found), earlier + [term], side[..done + 1])
   }
 
   found
@@ -164,6 +228,14 @@ fn totals(side: [Term]) -> List<Entry> {
 fn is_zero(entry: Entry) -> Bool { entry.term.coefficient.is_zero() }
 
 // A zero that was already alone on its side is copied down.
+fn is_kept(entry: Entry) -> Bool { not (is_zero(entry) and entry.is_active) }
+
 fn without_zeros(entries: [Entry]) -> List<Entry> {
-  entries.filter(entry => not (is_zero(entry) and entry.is_active))
+  claim have_same_sum(terms_in(result), terms_in(entries)) by {
+    sums.dropping_zeros_keeps_the_sum(entries, is_kept)
+  }
+
+  claim if are_unlike(terms_in(entries)) { are_unlike(terms_in(result)) }
+
+  entries.filter(is_kept)
 }

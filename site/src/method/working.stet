@@ -1,6 +1,6 @@
 import ../algebra/chain { Chain }
 import ../algebra/line { Line, disagreement, have_same_solutions }
-import ./method { next_step }
+import ./method { is_answer, next_step }
 import ./step { Flight, Step }
 
 // All the lines from a problem to its answer, and how far through them the student is.
@@ -8,6 +8,7 @@ pub type Working { pub readonly steps: List<Step>, pub readonly position: Int }
   claim 0 <= @position < @steps.size
   // Whoever wrote it, every line has the solutions of the problem.
   claim every later in @steps { have_same_solutions(@steps[0].line, later.line) }
+  claim is_answer(@steps[@steps.size - 1].line)
 
 pub fn Working.new(problem: Line) -> Working {
   claim result.position == 0 and result.steps[0].line == problem
@@ -78,15 +79,21 @@ fn student_step(before: Line, own: Line) -> Step {
   }
 }
 
-// The moves aren't proved, so each one has to pass the same check as a student's line.
+// Writing a move's terms out isn't proved, so its line has to pass the same check as a student's.
 fn steps_after(start: Line) -> List<Step> {
   claim every later in result { have_same_solutions(start, later.line) }
+  claim is_answer(result.last()?.line else start)
+  claim terminates
 
   var steps = List<Step>()
-  while next_step(steps.last()?.line else start) is some(next) {
+  for _ in 0..=move_limit(start) {
+    next = next_step(steps.last()?.line else start) else return steps
     if disagreement(start, next.line) is not none { panic("a move changed the solutions") }
     steps.push(next)
   }
 
-  steps
+  panic("the method is going round in circles")
 }
+
+// A bracket takes at most three moves, and four characters to type. The rest takes a dozen or so.
+fn move_limit(start: Line) -> Int { start.text.size + 20 }

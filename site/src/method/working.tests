@@ -1,4 +1,5 @@
-import ../reading/reader { read_attempt, read_problem }
+import ../reading/reader { read_attempt, read_line, read_problem }
+import ./problems { Problem }
 
 fn Working.texts(self) -> List<Text> { @steps.map(it => it.line.text) }
 
@@ -28,4 +29,22 @@ test "taking up homework is the same as writing its lines one by one" {
   var work = Working(lines[0])
   for written in lines[1..] { expect work.write(written) }
   expect Working.resumed(Chain(work.steps[..3].map(step => step.line))) == work
+}
+
+// This is a tighter bound than move_limit, at which the page would give up.
+fn ends_in_time(problem: Line) -> Bool {
+  steps_after(problem).size <= 3 * problem.text.count("(") + 12
+}
+
+test "the method ends within three moves for each bracket, and twelve more" (problem: Problem) {
+  set_time_limit(120s)
+  expect ends_in_time(read_line(problem.typed(), 'x'))
+}
+
+test "the method ends in time with as many brackets as can be typed" {
+  set_time_limit(120s)
+  (open, close) =
+    each(("(", "+1)"), ("-(1-", ")/7"), (".3(", "+1)/9"), ("(1/3)(x-", ")"), ("", "+(x+1)"))
+  count = 151 / (open.size + close.size)
+  expect ends_in_time(read_problem("{open.repeat(count)}x{close.repeat(count)}<3x/2+.1"))
 }

@@ -38,6 +38,8 @@ pub fn parse(tokens: [Token]) -> Comparison {
 }
 
 fn Parser.sum(edit self) -> Expression fails Unreadable {
+  decreases (@tokens.size - @at, 2)
+
   var total = @term()
   while @next().symbol is :plus | :minus {
     term = @term()
@@ -48,6 +50,9 @@ fn Parser.sum(edit self) -> Expression fails Unreadable {
 }
 
 fn Parser.term(edit self) -> Expression fails Unreadable {
+  decreases (@tokens.size - @at, 1)
+  claim if succeeds { @at > old @at }
+
   if @next().symbol is :plus | :minus {
     sign = @advance()
     return signed(sign, @term())
@@ -75,6 +80,9 @@ fn Parser.term(edit self) -> Expression fails Unreadable {
 }
 
 fn Parser.factor(edit self) -> Expression fails Unreadable {
+  decreases (@tokens.size - @at, 0)
+  claim if succeeds { @at > old @at }
+
   token = @advance()
   match token.symbol {
     :number(number) => Expression { span: token.span, form: :number(number) }
