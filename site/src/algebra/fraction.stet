@@ -124,6 +124,8 @@ pub fn Fraction.decimal_places(self) -> Size? {
 
 // Writes the number as in "−7/2".
 pub fn Fraction.written(self) -> Text {
+  claim result == @ratio().numeral()
+
   numerator = "{@sign_text()}{@top.abs()}"
   if @is_whole() { numerator } else { "{numerator}/{@bottom}" }
 }

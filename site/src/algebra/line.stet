@@ -48,6 +48,13 @@ pub fn Line.new(text: Str, letter: Char, statement: Statement) -> Line fails Not
 
 // The solutions, as in "x ≤ 7/2" or "No solution".
 pub fn Line.answer(self) -> Text {
+  claim (result == "No solution") == every x: Ratio { not @statement.is_true_at(x) }
+  claim (result == "Every number is a solution") == every x: Ratio { @statement.is_true_at(x) }
+  claim if @solutions is :bounded(bound) {
+    result == "{@letter} {bound.relation.symbol} " + bound.value.ratio().numeral()
+  }
+
+  proof special_cases_are_named(self)
   match @solutions {
     :no_solution => "No solution"
     :every_number => "Every number is a solution"

@@ -27,3 +27,8 @@ pub spec fn Ratio.inverse(self) -> Ratio {
     Ratio { top: -@bottom, bottom: -@top }
   }
 }
+
+pub spec fn Ratio.numeral(self) -> [u8] {
+  above = if @top < 0 { "−".bytes + decimal(-@top) } else { decimal(@top) }
+  if @bottom == 1 { above } else { above + "/" + decimal(@bottom) }
+}

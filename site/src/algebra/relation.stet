@@ -45,3 +45,24 @@ pub fn Relation.holds(self, left: Fraction, right: Fraction) -> Bool {
     :at_least => order >= 0
   }
 }
+
+// Each sign, and each relation's name, has its usual meaning.
+pub proof fn relations_are_named(relation: Relation, a: Ratio, b: Ratio) {
+  claim relation.relates(a, b)
+    == if a.is_below(b) {
+      relation.symbol is "<" | "≤"
+    } else if b.is_below(a) {
+      relation.symbol is ">" | "≥"
+    } else {
+      relation.symbol is "=" | "≤" | "≥"
+    }
+
+  claim relation.relates(a, b)
+    == if a.is_below(b) {
+      relation.words.starts_with("less than")
+    } else if b.is_below(a) {
+      relation.words.starts_with("greater than")
+    } else {
+      relation.words.ends_with("equal to")
+    }
+}

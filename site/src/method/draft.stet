@@ -118,7 +118,7 @@ pub fn Draft.write_relation(edit self, relation: Relation) {
 }
 
 pub fn Draft.finish(self, name: Str, explanation: Str) -> Step {
-  claim result.name == name
+  claim result.name == name and result.line.text == @text
   claim every relation: Relation {
     if @has_sign(relation) { result.line.has_relation(relation) }
   }

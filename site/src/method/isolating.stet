@@ -159,6 +159,8 @@ fn division_words(divisor: Fraction, before: Relation, after: Relation, letter: 
 
 // Names the answer of a line that the unknown has dropped out of.
 pub fn conclude(start: Start) -> Step {
+  claim result.line.text == start.line.answer()
+
   line = start.line
   truth = if line.solutions is :every_number { "true" } else { "false" }
   var answer = Draft(start)
