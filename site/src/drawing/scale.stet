@@ -8,6 +8,8 @@ pub const intervals = 10
 const busy_intervals = 6
 
 pub type Scale { start: Fraction, spacing: Fraction }
+  // So the ticks rise from left to right.
+  claim @spacing.ratio().top > 0
 
 // Zero is always shown too.
 pub fn Scale.new(points: [Fraction]) -> Scale {
@@ -24,9 +26,18 @@ pub fn Scale.new(points: [Fraction]) -> Scale {
 
 // The spacing is 1, 2 or 5 times a power of ten, and a whole number if the range is 1 or more.
 fn spacing_for(range: Fraction) -> Fraction {
+  claim result.ratio().top > 0
+
   var power = whole(1)
-  while not range.is_zero() and range.compare(power) < 0 { power = power.over(whole(10)) }
+  while not range.is_zero() and range.compare(power) < 0 {
+    invariant power.ratio().top > 0
+
+    power = power.over(whole(10))
+  }
+
   loop {
+    invariant power.ratio().top > 0
+
     for digit in [1, 2, 5] {
       spacing = power.times(whole(digit))
       if range.compare(spacing.times(whole(busy_intervals))) <= 0 { return spacing }

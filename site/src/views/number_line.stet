@@ -1,6 +1,6 @@
 import ../algebra/line { Line }
-import ../algebra/solutions { Bound, Solutions }
 import ../drawing/scale { Scale, intervals }
+import ../drawing/shading { Shading }
 
 const width = 400.0
 const margin = 22.0
@@ -36,21 +36,18 @@ view Axis(line: Line, scale: Scale) {
       <line class="axis" x1={x} x2={x} y1="-5" y2="5"/>
       <text class="tick" x={x} y="23">{label}</text>
     }
-    <Shading solutions={line.solutions} scale={scale}/>
+    <DotAndRays shading={Shading(line)} scale={scale}/>
   </svg>
 }
 
-view Shading(solutions: Solutions, scale: Scale) {
-  if solutions is :every_number {
-    <Ray from={width / 2.0} to={0.0}/>
-    <Ray from={width / 2.0} to={width}/>
-  }
-  if solutions is :bounded(bound) {
-    x = position(scale.share(bound.value))
-    label = bound.value.written()
-    if bound.relation is :less | :at_most { <Ray from={x} to={0.0}/> }
-    if bound.relation is :greater | :at_least { <Ray from={x} to={width}/> }
-    <circle class.hollow={bound.relation is :less | :greater} cx={x} r="6.5"/>
+view DotAndRays(shading: Shading, scale: Scale) {
+  x = if shading.dot is some(dot) { position(scale.share(dot.value)) } else { width / 2.0 }
+
+  if shading.goes_left { <Ray from={x} to={0.0}/> }
+  if shading.goes_right { <Ray from={x} to={width}/> }
+  if shading.dot is some(dot) {
+    label = dot.value.written()
+    <circle class.hollow={dot.is_hollow} cx={x} r="6.5"/>
     if label.size <= longest_label { <text class="value" x={x} y="-14">{label}</text> }
   }
 }

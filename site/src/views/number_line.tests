@@ -61,3 +61,34 @@ test "a refused line's solutions are drawn on the same scale as the true ones" {
       == coordinate(tab, css(".sound .tick", text: value), "x")
   }
 }
+
+// Reads the picture as a student would, from its dot and the ends of its arrows.
+fn is_marked(tab: BrowserTab, x: F64) -> Bool {
+  if tab.count(css(".sound circle")) == 1 and coordinate(tab, css(".sound circle"), "cx") == x {
+    return tab.count(css(".hollow")) == 0
+  }
+
+  [".tick + .ray", "path + .ray"].any(ray => {
+    if tab.count(css("{ray}")) == 0 { return false }
+    (start, neck) = (coordinate(tab, css("{ray}"), "x1"), coordinate(tab, css("{ray}"), "x2"))
+    arrow = tab.attribute(css("{ray} + path"), "d") else panic("a ray has an arrowhead")
+    tip = arrow[1..].cut(' ').0.to_float() else panic("the path starts at the tip")
+    start <= x < neck < tip or tip < neck < x <= start
+  })
+}
+
+test "a tick is marked just when its number is a solution" {
+  (problem, marked) = each(
+    ("-2x = 4", "−2"),
+    ("-2x < 4", "−1 0 1 2 3 4"),
+    ("-2x >= 4", "−6 −5 −4 −3 −2"),
+    ("2x < 3", "−4 −3 −2 −1 0 1"),
+    ("3 <= 2x", "2 3 4 5 6"),
+    ("x <= x", "−5 −4 −3 −2 −1 0 1 2 3 4 5"),
+    ("x < x", ""),
+  )
+
+  tab = solving(problem)
+  expect tab.texts(css(".tick")).filter(label => is_marked(tab, tick(tab, label))).join(" ")
+    == marked
+}
