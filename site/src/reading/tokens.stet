@@ -91,6 +91,12 @@ spec fn has_char_at(text: [u8], char: Char, at: Int) -> Bool {
     and char.utf8_size() == utf8_width(text[at])
 }
 
+pub fn after_spaces(text: Str) -> Str {
+  var rest = text
+  while first_char(rest) is some(first) and is_space(first) { rest = rest[first.utf8_size()..] }
+  rest
+}
+
 // Word processors put no-break, thin and zero-width spaces in what's pasted from them.
 fn is_space(char: Char) -> Bool {
   char.is_space() or char is '\u{a0}' | '\u{2000}'..='\u{200b}' | '\u{202f}' | '\u{feff}'

@@ -132,3 +132,8 @@ test "there's nothing to go on from if no line can be read" {
   expect tab.texts(css(".report h2")) == ["Line 1 can’t be checked"]
   expect tab.count(css(".report button")) == 0
 }
+
+test "a heading's count isn't mixed up with the problem's first number" {
+  tab = checking("Exercise 1.2 (x + 1)/2 = 4\nx = 7\nProblem 2x + 3 = 7\nx = 2")
+  expect tab.texts(css(".report h2")) == ["Every line is right", "Every line is right"]
+}

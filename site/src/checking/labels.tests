@@ -1,0 +1,86 @@
+import ../method/problems { Problem }
+import ../reading/reader { read_line }
+
+fn kept(line: Str) -> Text { take_apart(line).text }
+
+fn is_readable(text: Str, unknown: Char) -> Bool {
+  _ = read_line(text, unknown) catch _ { return false }
+  true
+}
+
+// The unknowns include those that a label might be taken for, and the openings those that a label
+// might run into.
+const unknowns: List<Char> = ['x', 'X', 'a', 'B', 'q', 'Q', 's']
+
+const openings: List<Str> = [
+  "", "2x + ", "2(x) + ", "1.5x - ", ".5x + ", "(x) + ", "(2) - ", "- x - ", "---x + ", "−2 + ",
+  "12 - ", "x/2 + ",
+]
+
+const headings: List<Str> = [
+  "", "  ", "Q1 ", "q12. ", "Question 3: ", "PROBLEM 4) ", "Exercise 1.2: ", "Q1.2.3. ",
+]
+
+const labels: List<Str> = ["", "1. ", "12)", "2)\t", "c) ", "(c) ", "Step 2: ", "step 10 "]
+
+const links: List<Str> = [
+  "", "so ", "Therefore ", "=> ", "<=>", "->", "⇒ ", "⇔", "→ ", "∴ ", "• ", "Solve ", "Solve: ",
+  "Answer:",
+]
+
+const endings: List<Str> = ["", ".", ",", ". \t"]
+
+fn picked(choices: [Str], choice: u8) -> Text { choices[Int(choice) % choices.size] }
+
+data Dressing { heading: u8, label: u8, link: u8, ending: u8 }
+
+test "the mathematics is left whole, whatever is written around it" (
+  problem: Problem,
+  opening: u8,
+  is_spaced: Bool,
+  dressings: List<Dressing>,
+) {
+  for unknown in unknowns {
+    spaced = "{picked(openings, opening)}{problem.typed()}".replace("x", "{unknown}")
+    mathematics = if is_spaced { spaced } else { spaced.replace(" ", "") }
+    expect is_readable(mathematics, unknown) and kept(mathematics) == mathematics
+    for around in dressings {
+      front =
+        picked(headings, around.heading) + picked(labels, around.label) + picked(links, around.link)
+
+      // With no other letter, "(c) -1 < 0" is itself a line of mathematics.
+      is_in_c = front.ends_with("(c) ") and is_readable("(c) {mathematics}", 'c')
+      expected: Text = if is_in_c { "(c) {mathematics}" } else { mathematics }
+      expect kept("{front}{mathematics}{picked(endings, around.ending)}") == expected
+    }
+  }
+}
+
+// A bracketed letter is a label unless it could be the unknown.
+expect kept("(b) 2X = 4") == "2X = 4"
+expect kept("(b) -2a = 4") == "-2a = 4"
+expect kept("(a) 2a = 4") == "2a = 4"
+expect kept("(c) 0<0") == "0<0"
+expect kept("(a) - 2A = 4") == "(a) - 2A = 4"
+
+// Digits that touch the mathematics, and not the word, aren't its count.
+expect kept("Problem 2x + 3 = 7") == "2x + 3 = 7"
+expect kept("Question 2(x + 3) = 8") == "2(x + 3) = 8"
+expect kept("Step 7-x = 4") == "7-x = 4"
+expect take_apart(each("Problem 2x + 3 = 7", "Question 1a")).has_heading
+
+expect kept(each("Q2x = 4", "Question 2a) x = 4", "Question 2(a) x = 4", "Step 2=> x = 4"))
+  == "x = 4"
+
+// No part of a count such as 1.2 is left on the line.
+expect kept("Exercise 1.2 (x + 1) = 9") == "(x + 1) = 9"
+expect kept(each("Q1.2 -x = 9", "Q1.2: -x = 9", "Q1.2b) -x = 9", "Step 1.2 => -x = 9")) == "-x = 9"
+expect kept(each("Exercise 1.2", "Exercise 1.2.", "Question 3,")) == ""
+
+// A word processor's wide space ends a count too. The reader skips it.
+expect kept(each("Question 3\u{2003}x = 4", "Q1.2\u{2003}x = 4")) == "\u{2003}x = 4"
+
+// But the point may just end the count, with no space after it.
+expect kept("Q1.2x = 4") == "2x = 4"
+expect kept("Q1.2 - x = 4") == "2 - x = 4"
+expect kept("Q1.2.5 = x") == "2.5 = x"
