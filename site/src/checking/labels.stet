@@ -1,5 +1,6 @@
 // Takes the heading, numbering and linking words off a pasted line.
 import ../reading/tokens { after_spaces }
+import ./mathematics { ends_in_mathematics, fair_cuts_add_up, is_fair_cut, last_of, without_ending }
 
 const digits = ascii_set("0123456789")
 const digits_and_points = ascii_set("0123456789.")
@@ -13,22 +14,43 @@ const linking_words: List<Str> = [
 pub data LineParts { has_heading: Bool, has_label: Bool, number: Str?, text: Str }
 
 pub fn take_apart(line: Str) -> LineParts {
+  // Nothing is changed or taken out of the middle, and only a point or a comma comes off the end.
+  claim any from in 0..=line.trim().size { result.text == without_ending(line.trim()[from..]) }
+
+  // Whatever is taken off the front, it's no part of the mathematics.
+  claim every size in 1..=line.trim().size {
+    if ends_in_mathematics(line.trim(), size) {
+      result.text.ends_with(without_ending(last_of(line.trim(), size)))
+    }
+  }
+
   heading = after_heading(line.trim())
   unheaded = heading else line.trim()
   number = leading_number(unheaded)
   unlabeled = number.map(typed => unheaded[typed.size..]) else after_counted("step ", unheaded)
-  text = without_links(unlabeled else unheaded)
+  bare = unlabeled else unheaded
+  unlinked = without_link(bare)
+  proof fair_cuts_add_up(line.trim(), unheaded, bare)
+  proof fair_cuts_add_up(line.trim(), bare, unlinked)
+  text = unlinked.trim_suffix(".").trim_suffix(",")
+  prove text == without_ending(line.trim()[line.trim().size - unlinked.size..])
   LineParts { has_heading: heading is not none, has_label: unlabeled is not none, number, text }
 }
 
 // Returns what follows a heading such as "Q2." or "---".
 fn after_heading(text: Str) -> Str? {
+  claim if result is some(rest) { is_fair_cut(text, rest) }
+
   if text.size >= 3 and text.bytes.all(byte => byte == '-') { return "" }
   heading_words.filter_map(word => after_counted(word, text)).first()
 }
 
 // Returns the "2)", "b)", "(b)" or "2." that a line starts with.
 fn leading_number(text: Str) -> Str? {
+  claim if result is some(number) {
+    number.size <= text.size and is_fair_cut(text, text.bytes[number.size..])
+  }
+
   count_end = text.bytes.skip(0, digits)
   rest = text[count_end..]
   if count_end > 0 and rest.bytes is [')', ..] | ['.'] | ['.', ' ' | '\t', ..] {
@@ -46,12 +68,15 @@ fn leading_number(text: Str) -> Str? {
 
 // A line has only one letter, and no number straight after a bracket.
 fn may_follow_unknown(rest: Str, unknown: u8) -> Bool {
-  rest.trim().bytes is not ['0'..='9' | '.', ..]
+  rest.trim_start().bytes is not ['0'..='9' | '.', ..]
     and rest.bytes.all(byte => not byte.is_letter() or byte.lower_ascii() == unknown)
 }
 
 // Returns what follows the word and its count, as in "Step 2:".
 fn after_counted(word: Str, text: Str) -> Str? {
+  proved require word is "question " | "problem " | "exercise " | "step " | "q"
+  claim if result is some(rest) { is_fair_cut(text, rest) }
+
   if not text.lower_ascii().starts_with(word) { return none }
   counted = text[word.size..]
   rest = counted[counted.bytes.skip(0, digits)..]
@@ -62,7 +87,11 @@ fn after_counted(word: Str, text: Str) -> Str? {
 
   after_section = counted[counted.bytes.skip(0, digits_and_points)..]
   ends_in_point = counted[counted.size - after_section.size - 1] == '.'
-  without_stop(if ends_section(after_section, ends_in_point) { after_section } else { rest })
+  uncounted =
+    without_stop(if ends_section(after_section, ends_in_point) { after_section } else { rest })
+  prove is_fair_cut(text, uncounted)
+  proof fair_cuts_add_up(text, uncounted, unindented(uncounted))
+  unindented(uncounted)
 }
 
 fn ends_count(rest: Str) -> Bool {
@@ -87,15 +116,30 @@ fn starts_with_term(text: Str) -> Bool {
 
 // The point of "Q1 .5x = 2" belongs to the number, so only one that touches the count is dropped.
 fn without_stop(rest: Str) -> Str {
-  rest[(if rest.get(0) is some('.' | ':' | ')') { 1 } else { 0 })..].trim()
+  rest[(if rest.get(0) is some('.' | ':' | ')') { 1 } else { 0 })..]
 }
 
 fn leading_link(text: Str) -> Str? {
+  claim if result is some(link) {
+    link.size <= text.size and is_fair_cut(text, text.bytes[link.size..])
+  }
+
   lower = text.lower_ascii()
   linking_words.first_where(word => lower.starts_with(word))
 }
 
-fn without_links(text: Str) -> Str {
-  link = leading_link(text.trim()) else ""
-  text.trim()[link.size..].trim().trim_suffix(".").trim_suffix(",")
+fn without_link(text: Str) -> Str {
+  claim is_fair_cut(text, result)
+
+  start = unindented(text)
+  rest = start[(leading_link(start) else "").size..]
+  proof fair_cuts_add_up(text, start, rest)
+  proof fair_cuts_add_up(text, rest, unindented(rest))
+  unindented(rest)
+}
+
+fn unindented(text: Str) -> Str {
+  claim is_fair_cut(text, result)
+
+  text.trim_start()
 }

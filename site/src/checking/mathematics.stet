@@ -1,0 +1,98 @@
+// What the claims in labels.stet mean by the mathematics on a line. None of this runs, and it knows
+// nothing of how labels and links are found.
+
+// Whether the last `size` bytes are mathematics that's alone on its line, or set off by a space.
+// After a word that takes a count, as in "Question 3 - x = 7", it's unclear where it starts.
+pub spec fn ends_in_mathematics(line: [u8], size: Int) -> Bool {
+  from = line.size - size
+  0 <= from < line.size
+    and (from == 0 or line[from - 1].is_space())
+    and not follows(line, from, "question ")
+    and not follows(line, from, "problem ")
+    and not follows(line, from, "exercise ")
+    and not follows(line, from, "step ")
+    and is_mathematics(last_of(line, size))
+}
+
+// This goes by the characters alone, so it takes in many mistyped lines too.
+spec fn is_mathematics(text: [u8]) -> Bool {
+  starts_as_a_term(text)
+    and (any at in 0..text.size { is_relation_at(text, at) })
+    and has_one_letter_at_most(text)
+    and every at in 1..text.size { not is_misplaced(text, at) }
+}
+
+spec fn has_one_letter_at_most(text: [u8]) -> Bool {
+  every a in text {
+    every b in text {
+      if a.is_letter() and b.is_letter() { a.lower_ascii() == b.lower_ascii() }
+    }
+  }
+}
+
+// As is the last character of "x2", "2. ", "2)" or "(x) 2".
+spec fn is_misplaced(text: [u8], at: Int) -> Bool {
+  require 0 < at < text.size
+
+  is_in_number = text[at].is_digit() or (text[at] == '.' and at < text.size - 1)
+  (text[at - 1].is_letter() and text[at].is_digit())
+    or (text[at - 1] == '.' and text[at].is_space())
+    or (text[at] == ')' and every open in 0..at { text[open] != '(' })
+    or (is_in_number and any close in 0..at {
+      text[close] == ')' and every gap in close + 1..at { text[gap].is_space() }
+    })
+}
+
+spec fn starts_as_a_term(text: [u8]) -> Bool {
+  first = text.first() else return false
+  first.is_letter()
+    or first.is_digit()
+    or first is '.' | '(' | '[' | '{' | '+'
+    or (first == '-' and text.get(1) != '>')
+    or appears_at(text, "−", 0)
+    or appears_at(text, "–", 0)
+    or appears_at(text, "—", 0)
+}
+
+spec fn is_relation_at(text: [u8], at: Int) -> Bool {
+  text.get(at) is some('=' | '<' | '>')
+    or appears_at(text, "≤", at)
+    or appears_at(text, "≥", at)
+    or appears_at(text, "⩽", at)
+    or appears_at(text, "⩾", at)
+}
+
+spec fn follows(line: [u8], at: Int, word: [u8]) -> Bool {
+  word.size <= at <= line.size
+    and every index in 0..word.size { line[at - word.size + index].lower_ascii() == word[index] }
+}
+
+pub spec fn last_of(line: [u8], size: Int) -> [u8] {
+  require 0 <= size <= line.size
+
+  line[line.size - size..]
+}
+
+pub spec fn without_ending(line: [u8]) -> [u8] { without_last(without_last(line, '.'), ',') }
+
+spec fn without_last(line: [u8], mark: u8) -> [u8] {
+  if line.last() == mark { line[..line.size - 1] } else { line }
+}
+
+// Whether the rest is the end of the line, and still has any mathematics that the line ends in.
+pub spec fn is_fair_cut(line: [u8], rest: [u8]) -> Bool {
+  rest.size <= line.size
+    and rest == last_of(line, rest.size)
+    and every size in rest.size + 1..=line.size { not ends_in_mathematics(line, size) }
+}
+
+pub proof fn fair_cuts_add_up(line: [u8], rest: [u8], last: [u8]) {
+  require is_fair_cut(line, rest), is_fair_cut(rest, last)
+  claim is_fair_cut(line, last)
+
+  prove every size in 1..=rest.size {
+    if ends_in_mathematics(line, size) { ends_in_mathematics(rest, size) }
+  } by {
+    prove last_of(line, size) == last_of(rest, size)
+  }
+}
