@@ -39,13 +39,21 @@ pub fn Fraction.from_integer(number: Integer) -> Fraction {
   Fraction { top: number, bottom: Integer.from_int(1) }
 }
 
-pub fn whole(number: Int) -> Fraction { Fraction.from_integer(Integer.from_int(number)) }
+pub fn whole(number: Int) -> Fraction {
+  claim result.ratio() == Ratio { top: number, bottom: 1 }
+
+  Fraction.from_integer(Integer.from_int(number))
+}
 
 pub fn Fraction.is_zero(self) -> Bool { @top.is_zero() }
 
 pub fn Fraction.is_negative(self) -> Bool { @top.sign() < 0 }
 
-pub fn Fraction.is_whole(self) -> Bool { @bottom == Integer.from_int(1) }
+pub fn Fraction.is_whole(self) -> Bool {
+  claim result == (@ratio().bottom == 1)
+
+  @bottom.compare(Integer.from_int(1)) == 0
+}
 
 pub fn Fraction.negated(self) -> Fraction { Fraction { top: @top.neg(), bottom: @bottom } }
 

@@ -66,6 +66,11 @@ pub fn Line.span(self) -> Span { Span { from: 0, to: @text.size } }
 
 // Returns none for an answer in words.
 pub fn Line.sides(self) -> Comparison? {
+  claim match result {
+    some(sides) => @statement == :comparison(sides)
+    none => @statement is :no_solution | :every_number
+  }
+
   if @statement is :comparison(sides) { sides } else { none }
 }
 

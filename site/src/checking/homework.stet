@@ -12,6 +12,8 @@ pub type Finding = problem(Line) | follows(Line) | faulty(Fault) | unreadable(Un
 pub data Row { source: PastedLine, finding: Finding }
 
 pub fn Row.line(self) -> Line? {
+  claim (result is none) == (@finding is :unreadable(_))
+
   match @finding {
     :problem(written) | :follows(written) => written
     :faulty(found) => found.after

@@ -26,6 +26,11 @@ pub spec fn add_up_to(terms: [Term], side: Expression) -> Bool {
 }
 
 pub fn start_from(line: Line) -> Start? {
+  claim match result {
+    some(start) => start.line == line
+    none => line.sides() is none
+  }
+
   sides = try line.sides()
   Start { line, sides, left: terms_of(sides.left), right: terms_of(sides.right) }
 }

@@ -214,6 +214,8 @@ pub fn Term.is_decimal(self) -> Bool {
 }
 
 pub fn Term.has_unknown(self) -> Bool {
+  claim if @body is :one | :unknown { result == (@body is :unknown) }
+
   match @body {
     :one => false
     :unknown => true
