@@ -61,6 +61,7 @@ pub proof fn five_places(
     or is_placed_like(x, middle, low, high)
     or is_placed_like(x, above, low, high)
 
+  // The lowest sample is below both numbers.
   order_is_transitive(below, low, high)
 }
 

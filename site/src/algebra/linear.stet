@@ -93,6 +93,8 @@ pub fn linear_form(expression: Expression) -> Linear fails NotLinear {
       prove every x: Ratio { quotient.gives(expression.value_at(x), x) } by {
         below = second.value_at(x) else never
         laws.equals_invert_alike(below, divisor.value_at(x), inverse.value_at(x))
+
+        // Dividing is multiplying by that inverse.
         laws.equals_multiply_alike(
           first.value_at(x) else never,
           dividend.value_at(x),

@@ -133,8 +133,6 @@ fn without_link(text: Str) -> Str {
 
   start = unindented(text)
   rest = start[(leading_link(start) else "").size..]
-  proof fair_cuts_add_up(text, start, rest)
-  proof fair_cuts_add_up(text, rest, unindented(rest))
   unindented(rest)
 }
 

@@ -89,10 +89,4 @@ pub spec fn is_fair_cut(line: [u8], rest: [u8]) -> Bool {
 pub proof fn fair_cuts_add_up(line: [u8], rest: [u8], last: [u8]) {
   require is_fair_cut(line, rest), is_fair_cut(rest, last)
   claim is_fair_cut(line, last)
-
-  prove every size in 1..=rest.size {
-    if ends_in_mathematics(line, size) { ends_in_mathematics(rest, size) }
-  } by {
-    prove last_of(line, size) == last_of(rest, size)
-  }
 }

@@ -29,11 +29,7 @@ fn spacing_for(range: Fraction) -> Fraction {
   claim result.ratio().top > 0
 
   var power = whole(1)
-  while not range.is_zero() and range.compare(power) < 0 {
-    invariant power.ratio().top > 0
-
-    power = power.over(whole(10))
-  }
+  while not range.is_zero() and range.compare(power) < 0 { power = power.over(whole(10)) }
 
   loop {
     invariant power.ratio().top > 0

@@ -108,7 +108,7 @@ pub fn Draft.write_side(edit self, entries: [Entry]) {
 }
 
 pub fn Draft.write_relation(edit self, relation: Relation) {
-  claim @has_sign(relation) by { prove has_sign_at(@text, relation, old @text.size + 1) }
+  claim @has_sign(relation)
 
   is_reversed = relation != @start.sides.relation
   origin = @start.sides.relation_span

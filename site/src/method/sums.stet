@@ -31,8 +31,6 @@ pub proof fn numbers_are_level(terms: [Term], side: Expression) {
   if every term in terms { term.body is :one } {
     (zero, one) = (Ratio { top: 0, bottom: 1 }, Ratio { top: 1, bottom: 1 })
     numbers_ignore_the_unknown(terms, terms.size, zero, one)
-    (first, second) = (side.value_at(zero) else never, side.value_at(one) else never)
-    laws.equals_compare_alike(first, sum_at(terms, zero), second)
   }
 }
 
@@ -46,10 +44,6 @@ proof fn numbers_ignore_the_unknown(terms: [Term], count: Int, x: Ratio, y: Rati
 pub proof fn same_sums_chain(first: [Term], second: [Term], third: [Term]) {
   require have_same_sum(first, second), have_same_sum(second, third)
   claim have_same_sum(first, third)
-
-  prove every x: Ratio { sum_at(first, x).equals(sum_at(third, x)) } by {
-    laws.equals_compare_alike(sum_at(first, x), sum_at(second, x), sum_at(third, x))
-  }
 }
 
 proof fn sum_grows(terms: [Term], term: Term, x: Ratio) {
@@ -65,14 +59,6 @@ pub proof fn same_sums_grow_alike(first: [Term], second: [Term], term: Term) {
   prove every x: Ratio { sum_at(first + [term], x).equals(sum_at(second + [term], x)) } by {
     sum_grows(first, term, x)
     sum_grows(second, term, x)
-    value = term.value_at(x)
-    laws.equals_add_alike(
-      sum_at(first, x),
-      sum_at(second, x),
-      value,
-      value,
-      sum_at(second + [term], x),
-    )
   }
 }
 
@@ -121,10 +107,6 @@ proof fn sum_follows_a_term(
     if last == index {
       laws.rise_carries(value, raised[last].value_at(x), rise, sum)
     }
-
-    if last > index {
-      laws.rise_carries(sum, sum_of_first(raised, last, x), rise, value)
-    }
   }
 }
 
@@ -137,8 +119,6 @@ pub proof fn dropping_zeros_keeps_the_sum(entries: [Entry], keep: fn(Entry) -> B
     kept = terms_in(earlier.filter(keep))
     dropping_zeros_keeps_the_sum(earlier, keep)
     same_sums_grow_alike(kept, terms_in(earlier), last.term)
-    prove terms_in(entries) == terms_in(earlier) + [last.term]
-    prove terms_in(entries.filter(keep)) == if keep(last) { kept + [last.term] } else { kept }
     if not keep(last) {
       prove every x: Ratio { sum_at(kept, x).equals(sum_at(kept + [last.term], x)) } by {
         sum_grows(kept, last.term, x)

@@ -65,13 +65,6 @@ pub fn terms_of(side: Expression) -> List<Term> {
   (front, back) = (terms_of(first), terms_of(second))
   prove every x: Ratio { comes_to(side, x, sum_at(front + back, x)) } by {
     sums_join(front, back, back.size, x)
-    laws.equals_add_alike(
-      first.value_at(x) else never,
-      sum_at(front, x),
-      second.value_at(x) else never,
-      sum_at(back, x),
-      sum_at(front + back, x),
-    )
   }
 
   front + back
@@ -170,8 +163,11 @@ fn product_of(first: Expression, second: Expression) -> Term {
     comes_to(unplaced(:product(first, second)), x, product.value_at(x))
   } by {
     (left, right) = (first.value_at(x) else never, second.value_at(x) else never)
-    (own, other) = if keeps_first { (left, right) } else { (right, left) }
-    laws.equals_multiply_alike(own, kept.value_at(x), other, factor.ratio(), product.value_at(x))
+    if keeps_first {
+      laws.equals_multiply_alike(left, a.value_at(x), right, factor.ratio(), product.value_at(x))
+    } else {
+      laws.equals_multiply_alike(left, factor.ratio(), right, b.value_at(x), product.value_at(x))
+    }
   }
 
   notation: Notation = if a.is_decimal() or b.is_decimal() {

@@ -181,8 +181,13 @@ pub fn combine(start: Start) -> Step? {
   }
 
   (new_left, new_right) = (without_zeros(left), without_zeros(right))
-  proof sums.same_sums_chain(terms_in(new_left), terms_in(left), start.left)
-  proof sums.same_sums_chain(terms_in(new_right), terms_in(right), start.right)
+
+  // On each side, neither adding up nor dropping the zeros changed the sum.
+  proof {
+    sums.same_sums_chain(terms_in(new_left), terms_in(left), start.left)
+    sums.same_sums_chain(terms_in(new_right), terms_in(right), start.right)
+  }
+
   written = Draft.of_sides(start, new_left, new_right)
   Step { ..written.finish("Combine like terms", explanation), canceled }
 }
@@ -201,7 +206,6 @@ fn totals(side: [Term]) -> List<Entry> {
   var found = List<Entry>()
   for done, term in side {
     invariant are_unlike(terms_in(found)) and have_same_sum(terms_in(found), side[..done])
-    invariant if every entry in found { not entry.is_active } { terms_in(found) == side[..done] }
 
     spec earlier = terms_in(found)
     if found.find_where(entry => entry.term.body == term.body) is some(index) {
@@ -214,11 +218,9 @@ fn totals(side: [Term]) -> List<Entry> {
     } else {
       is_needless = term.coefficient.is_zero() and (side.size > 1 or term.has_unknown())
       found.push(if is_needless { changed(term) } else { copied(term) })
-      prove terms_in(found) == earlier + [term]
     }
 
     proof sums.same_sums_grow_alike(earlier, side[..done], term)
-    prove side[..done] + [term] == side[..done + 1]
     proof sums.same_sums_chain(terms_in(found), earlier + [term], side[..done + 1])
   }
 

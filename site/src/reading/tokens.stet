@@ -46,8 +46,6 @@ pub fn tokenize(text: Str) -> List<Token> {
 
   var found = List<Token>(), from = 0
   while first_char(text[from..]) is some(first) {
-    invariant 0 <= from <= text.size
-    invariant every token in found { token.symbol is not :end }
     invariant every relation: Relation {
       every at in 0..from {
         if has_sign_at(text, relation, at) { has_token(found, relation) }
