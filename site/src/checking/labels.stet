@@ -1,6 +1,9 @@
 // Takes the heading, numbering and linking words off a pasted line.
-import ../reading/tokens { after_spaces }
-import ./mathematics { ends_in_mathematics, fair_cuts_add_up, is_fair_cut, last_of, without_ending }
+import ../reading/tokens { after_spaces, has_relation }
+import ./mathematics {
+  ends_in_mathematics, fair_cuts_add_up, is_fair_cut, is_link_at, is_mathematics, last_of,
+  relation_is_in_the_whole, without_ending,
+}
 
 const digits = ascii_set("0123456789")
 const digits_and_points = ascii_set("0123456789.")
@@ -61,15 +64,28 @@ fn leading_number(text: Str) -> Str? {
     ['a'..='h', ')', ..] => text[..2]
     ['(', 'a'..='h', ')'] => text
     // With more after it, this is only a label if it can't be the unknown in brackets.
-    ['(', 'a'..='h', ')', ..] if not may_follow_unknown(text[3..], text[1]) => text[..3]
+    ['(', 'a'..='h', ')', ..] if not may_start_with_unknown(text) => text[..3]
     else => none
   }
 }
 
-// A line has only one letter, and no number straight after a bracket.
-fn may_follow_unknown(rest: Str, unknown: u8) -> Bool {
-  rest.trim_start().bytes is not ['0'..='9' | '.', ..]
-    and rest.bytes.all(byte => not byte.is_letter() or byte.lower_ascii() == unknown)
+// A line has only one letter, and no number or link straight after a bracket.
+fn may_start_with_unknown(text: Str) -> Bool {
+  proved require text.bytes is ['(', 'a'..='h', ')', ..]
+  claim if is_mathematics(text) { result }
+
+  next = text[3..].trim_start()
+
+  // In "(a) => 3", what looks like a link is the line's only relation.
+  if leading_link(next) is some(link) and has_relation(next[link.size..]) {
+    spec from = text.size - next.size
+    proof relation_is_in_the_whole(text, from + link.size)
+    prove text[from].is_letter() or is_link_at(text, from)
+    return false
+  }
+
+  next.bytes is not ['0'..='9' | '.', ..]
+    and text.bytes.all(byte => not byte.is_letter() or byte.lower_ascii() == text[1])
 }
 
 // Returns what follows the word and its count, as in "Step 2:".

@@ -56,11 +56,24 @@ test "the mathematics is left whole, whatever is written around it" (
   }
 }
 
+test "every heading, label and link comes off, in every combination" {
+  mathematics = each("2x = 4", "0≤0", ".5c > -1", "-(X + 1) < 2")
+  for heading in headings {
+    for label in labels {
+      for link in links {
+        expect kept("{heading}{label}{link}{mathematics}") == mathematics
+      }
+    }
+  }
+}
+
 // A bracketed letter is a label unless it could be the unknown.
 expect kept("(b) 2X = 4") == "2X = 4"
 expect kept("(b) -2a = 4") == "-2a = 4"
 expect kept("(a) 2a = 4") == "2a = 4"
 expect kept("(c) 0<0") == "0<0"
+expect kept("(c) => 0≤0") == "0≤0"
+expect kept("(c) => 3") == "(c) => 3"
 expect kept("(a) - 2A = 4") == "(a) - 2A = 4"
 
 // Digits that touch the mathematics, and not the word, aren't its count.

@@ -1,5 +1,5 @@
-// What the claims in labels.stet mean by the mathematics on a line. None of this runs, and it knows
-// nothing of how labels and links are found.
+// What the claims in labels.stet mean by the mathematics on a line. None of this runs, and it
+// shares nothing with the code that finds labels and links.
 
 // Whether the last `size` bytes are mathematics that's alone on its line, or set off by a space.
 // After a word that takes a count, as in "Question 3 - x = 7", it's unclear where it starts.
@@ -15,11 +15,11 @@ pub spec fn ends_in_mathematics(line: [u8], size: Int) -> Bool {
 }
 
 // This goes by the characters alone, so it takes in many mistyped lines too.
-spec fn is_mathematics(text: [u8]) -> Bool {
+pub spec fn is_mathematics(text: [u8]) -> Bool {
   starts_as_a_term(text)
     and (any at in 0..text.size { is_relation_at(text, at) })
     and has_one_letter_at_most(text)
-    and every at in 1..text.size { not is_misplaced(text, at) }
+    and every at in 1..text.size { not is_misplaced(text, at) and not is_link_at(text, at) }
 }
 
 spec fn has_one_letter_at_most(text: [u8]) -> Bool {
@@ -41,6 +41,13 @@ spec fn is_misplaced(text: [u8], at: Int) -> Bool {
     or (is_in_number and any close in 0..at {
       text[close] == ')' and every gap in close + 1..at { text[gap].is_space() }
     })
+}
+
+// A "=>" may mean "≥", unless another relation follows it.
+pub spec fn is_link_at(text: [u8], at: Int) -> Bool {
+  (any sign in ["<=>", "->", "⇔", "⇒", "→", "∴", "•"] { appears_at(text, sign, at) })
+    or (appears_at(text, "=>", at)
+      and any later in at + 2..text.size { is_relation_at(text, later) })
 }
 
 spec fn starts_as_a_term(text: [u8]) -> Bool {
@@ -89,4 +96,14 @@ pub spec fn is_fair_cut(line: [u8], rest: [u8]) -> Bool {
 pub proof fn fair_cuts_add_up(line: [u8], rest: [u8], last: [u8]) {
   require is_fair_cut(line, rest), is_fair_cut(rest, last)
   claim is_fair_cut(line, last)
+}
+
+pub proof fn relation_is_in_the_whole(text: [u8], from: Int) {
+  require 0 <= from <= text.size
+  require any at in 0..text.size - from { is_relation_at(text[from..], at) }
+  claim any at in from..text.size { is_relation_at(text, at) }
+
+  prove every at in 0..text.size - from {
+    if is_relation_at(text[from..], at) { is_relation_at(text, from + at) }
+  }
 }

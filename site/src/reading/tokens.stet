@@ -71,7 +71,7 @@ pub spec fn has_token(tokens: [Token], relation: Relation) -> Bool {
 
 // Whether there's an = or an inequality sign, even in text that can't be read.
 pub fn has_relation(text: Str) -> Bool {
-  text.char_list().any(char => symbol_of(char) is some(:relation(_)))
+  ["=", "<", ">", "≤", "≥", "⩽", "⩾"].any(sign => text.contains(sign))
 }
 
 fn first_char(text: Str) -> Char? {
