@@ -137,3 +137,14 @@ test "a heading's count isn't mixed up with the problem's first number" {
   tab = checking("Exercise 1.2 (x + 1)/2 = 4\nx = 7\nProblem 2x + 3 = 7\nx = 2")
   expect tab.texts(css(".report h2")) == ["Every line is right", "Every line is right"]
 }
+
+test "a tab that was left open doesn't write over newer homework" {
+  first = checking("2x = 4")
+  second = open_tab("/")
+  first.type("Homework", "2x = 4\nx = 2")
+  second.click("Check homework")
+  second.press_in("Homework", "0")
+  first.reload()
+  first.click("Check homework")
+  expect first.value("Homework") == "2x = 4\nx = 20"
+}
