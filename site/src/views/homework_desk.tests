@@ -148,3 +148,29 @@ test "a tab that was left open doesn't write over newer homework" {
   first.click("Check homework")
   expect first.value("Homework") == "2x = 4\nx = 20"
 }
+
+type Turn = write | reload
+
+test "tabs that take turns at the homework keep all of it, whichever turn follows which" {
+  set_time_limit(120s)
+  turns = [(0, Turn.write), (1, Turn.write), (0, Turn.reload), (1, Turn.reload)]
+  earlier = turns[each(0..4)]
+  tabs = [checking("x = 1"), open_tab("/")]
+  tabs[1].click("Check homework")
+  var expected = "x = 1"
+  for (which, turn) in turns.flat_map(later => [earlier, later]) {
+    tab = tabs[which]
+    match turn {
+      :write => {
+        tab.type("Homework", "{tab.value("Homework")}{which}")
+        expected.add("{which}")
+      }
+      :reload => {
+        tab.reload()
+        tab.click("Check homework")
+      }
+    }
+
+    expect tabs.map(it => it.value("Homework")) == [expected, expected]
+  }
+}
