@@ -7,13 +7,16 @@ import ./report { Report }
 
 const max_lines = 200
 
-live saved = storage.slot<Text>("homework", sample_homework)
-var text = @saved.value
+live saved = storage.slot<Text>("homework", sample_homework, on.outside_change: catch_up())
+var text: Text = @saved.value
+
+fn catch_up() { @text = @saved.value }
 
 task save {
   restart on @text
 
-  @saved.set(@text)
+  // Saving what came from another tab could overwrite what has been typed there since.
+  if @text != @saved.value { @saved.set(@text) }
 }
 
 fn clear() {
