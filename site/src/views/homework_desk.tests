@@ -174,3 +174,11 @@ test "tabs that take turns at the homework keep all of it, whichever turn follow
     expect tabs.map(it => it.value("Homework")) == [expected, expected]
   }
 }
+
+test "homework that was cleared by mistake can be brought back" {
+  tab = checking("2x = 4\nx = 2")
+  tab.click("Clear")
+  tab.click("Undo")
+  expect tab.value("Homework") == "2x = 4\nx = 2" and tab.is_focused("Homework")
+  expect not tab.is_visible("Undo")
+}
