@@ -182,3 +182,14 @@ test "homework that was cleared by mistake can be brought back" {
   expect tab.value("Homework") == "2x = 4\nx = 2" and tab.is_focused("Homework")
   expect not tab.is_visible("Undo")
 }
+
+test "no run of the buttons that replace the text loses the student's own" {
+  tab = checking("2x = 4\nx = 2")
+  for presses in 1..=4 {
+    for _ in 0..presses { tab.click(css(".sheet header button:last-child")) }
+    tab.click("Solve a problem")
+    tab.click("Check homework")
+    tab.click("Undo")
+    expect tab.value("Homework") == "2x = 4\nx = 2"
+  }
+}
