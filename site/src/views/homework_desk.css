@@ -1,5 +1,6 @@
 .sheet { --code-min-height: 12rem; --code-max-height: 62vh }
-header { display: flex; align-items: center; justify-content: space-between; margin-bottom: .7rem }
+header { display: flex; align-items: center; gap: .4rem; margin-bottom: .7rem }
+h2 { flex: 1 }
 p.paper { margin: 0; max-width: none }
 
 @media (min-width: 62.01rem) {

@@ -19,8 +19,18 @@ task save {
   if @text != @saved.value { @saved.set(@text) }
 }
 
+// The last text of the student's own that Clear took away.
+var cleared = ""
+live has_own_text = not @text.is_blank() and @text != sample_homework
+
 fn clear() {
+  if @has_own_text { @cleared = @text }
   @text = ""
+  Window.focus("homework")
+}
+
+fn undo_clear() {
+  @text = replace(edit @cleared, "")
   Window.focus("homework")
 }
 
@@ -29,6 +39,9 @@ pub view HomeworkDesk(on.resume: Chain) {
     <section class="paper sheet">
       <header>
         <h2>"Your working"</h2>
+        if not @cleared.is_empty() and not @has_own_text {
+          <button class="small" on.click={undo_clear()}>"Undo"</button>
+        }
         if @text.is_blank() {
           <button class="small" on.click={@text = sample_homework}>"Show a sample"</button>
         } else {
