@@ -82,3 +82,12 @@ test "the method waits while a student is typing, and shows how the line reads" 
   wait(10s)
   expect move_name(tab) == "The problem" and tab.texts(css(".preview svg")) == ["2x≤6"]
 }
+
+test "a line that's checked while the method plays keeps its refusal" {
+  tab = solving("2(x + 3) = 10")
+  tab.type("Your next line", "x + 3 = 6")
+  tab.click("Play")
+  tab.click("Check")
+  wait(5s)
+  expect tab.count(css(".diagnosis")) == 1
+}
