@@ -91,3 +91,14 @@ test "a line that's checked while the method plays keeps its refusal" {
   wait(5s)
   expect tab.count(css(".diagnosis")) == 1
 }
+
+test "the answer to Check stays until the student acts, whatever was pressed before it" {
+  tab = solving("2(x + 3) = 10")
+  tab.click("Next move")
+  tab.type("Your next line", each("x + 3 = 5", "x + 3 = 6", "x +"))
+  tab.click(each("Play", "Back", "Next move", "Replay"))
+  tab.click("Check")
+  shown = (written_lines(tab), tab.texts(css(".own-line")))
+  wait(10s)
+  expect (written_lines(tab), tab.texts(css(".own-line"))) == shown
+}
