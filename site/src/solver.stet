@@ -112,6 +112,7 @@ pub fn type_attempt(text: Str) {
 }
 
 pub fn check_attempt() {
+  pause()
   offered = read_attempt(@attempt, @work.problem().letter) catch reason {
     @refusal = :unreadable(reason)
     return
