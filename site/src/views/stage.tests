@@ -1,4 +1,4 @@
-import test_tabs { css, open_tab, wait }
+import test_tabs { becomes_true, css, open_tab, wait }
 import ./helpers { move_name, solving, written_lines }
 
 with test_tabs
@@ -74,4 +74,14 @@ test "the arrow keys step, except in a field" {
 test "a problem that's already an answer has nothing to play" {
   tab = solving("x = 2")
   expect tab.is_visible("Solved") and tab.is_disabled("Play") and tab.is_disabled("Next move")
+}
+
+test "the arrow keys scroll a long line's picture without leaving its move" {
+  tab = solving("{"12(x + 345) - ".repeat(9)}x = 9")
+  tab.click("Pause")
+  start = tab.bounding_box(css(".scene")).x
+  tab.press_in("Always true?", "tab")
+  tab.press("right")
+  expect becomes_true(10s, () => tab.bounding_box(css(".scene")).x < start)
+  expect move_name(tab) == "The problem"
 }
