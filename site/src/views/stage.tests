@@ -85,3 +85,18 @@ test "the arrow keys scroll a long line's picture without leaving its move" {
   expect becomes_true(10s, () => tab.bounding_box(css(".scene")).x < start)
   expect move_name(tab) == "The problem"
 }
+
+test "an arrow key steps just when what has the focus has no use for it" {
+  set_time_limit(120s)
+  tab = solving("{"12(x + 345) - ".repeat(9)}x = 9")
+  tab.click("Pause")
+  tab.focus("Solve a problem")
+  for _ in 0..18 {
+    has_own_use = tab.count(css("input:focus, [role=tab]:focus")) == 1
+      or tab.overflows_horizontally(css(":focus"))
+    tab.press("right")
+    expect tab.is_visible("Line 2 of 15") == not has_own_use
+    tab.press("left")
+    tab.press("tab")
+  }
+}
