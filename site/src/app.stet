@@ -64,8 +64,8 @@ fn resume(sound: Chain) {
 fn step_by_key(event: KeyEvent) {
   if @mode != :solving or event.in_text_field or event.alt or event.ctrl or event.meta { return }
 
-  // The tabs have their own use for the arrow keys.
-  if not Window.find("[role=tab]:focus", "").is_empty() { return }
+  // The tabs have their own use for the arrow keys, and so has a picture that scrolls.
+  if not Window.find("[role=tab]:focus, .squared:focus", "").is_empty() { return }
   if event.key == "ArrowRight" { solver.next() }
   if event.key == "ArrowLeft" { solver.back() }
 }
