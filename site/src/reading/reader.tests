@@ -41,6 +41,7 @@ expect complaint("x = {"1".repeat(157)}") is some((:too_long, _))
 
 expect read_attempt("0 = 5", 'x').solutions == :no_solution
 expect read_attempt(" No solution. ", 'x').solutions == :no_solution
+expect read_attempt("no\u{a0}solution\u{200b}", 'x').solutions == :no_solution
 expect read_attempt("All real numbers", 'x').solutions == :every_number
 expect read_attempt("y = 5", 'x') fails Unreadable { trouble: :second_letter('x'), .. }
 
