@@ -86,6 +86,9 @@ test "a break after an answer starts a problem, whatever remarks come between" (
   expect split_problems(sheet.text) == sheet.problems
 }
 
+const wide_spaces: List<Str> = ["\u{a0}", "\u{2002}", "\u{2003}", "\u{2009}", "\u{202f}"]
+const unseen_spaces: List<Str> = ["\u{200b}", "\u{feff}"]
+
 type Wording = plain | unreadable | under_words | isolated
 type StepCount = Int where 1 <= it <= 3
 
@@ -132,6 +135,15 @@ test "a numbered question with an unnumbered step keeps its lines, alone or amon
   var sheet = Sheet()
   for attempt in homework { write_attempt(edit sheet, attempt) }
   expect split_problems(sheet.text) == sheet.problems
+}
+
+test "homework that looks the same is split the same" (homework: List<Attempt>, choice: u8) {
+  var sheet = Sheet()
+  for attempt in homework { write_attempt(edit sheet, attempt) }
+  wide = wide_spaces[Int(choice) % wide_spaces.size]
+  unseen = unseen_spaces[Int(choice) % unseen_spaces.size]
+  pasted = sheet.text.replace(" ", "{unseen}{wide}").replace("\n", "{unseen}\n{wide}")
+  expect split_problems(pasted) == sheet.problems
 }
 
 // A step that started a problem of its own would never be marked, so a fault in it would be hidden.
