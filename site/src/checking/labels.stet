@@ -1,5 +1,5 @@
 // Takes the heading, numbering and linking words off a pasted line.
-import ../reading/tokens { after_spaces, has_relation }
+import ../reading/tokens { has_relation }
 import ./mathematics {
   ends_in_mathematics, fair_cuts_add_up, is_fair_cut, is_link_at, is_mathematics, last_of,
   relation_is_in_the_whole, without_ending,
@@ -16,6 +16,7 @@ const linking_words: List<Str> = [
 // A label is either a number, such as "2)", or the likes of "Step 2:". The text is what's left.
 pub data LineParts { has_heading: Bool, has_label: Bool, number: Str?, text: Str }
 
+// The line has to be plainly spaced.
 pub fn take_apart(line: Str) -> LineParts {
   // Nothing is changed or taken out of the middle, and only a point or a comma comes off the end.
   claim any from in 0..=line.trim().size { result.text == without_ending(line.trim()[from..]) }
@@ -112,7 +113,7 @@ fn after_counted(word: Str, text: Str) -> Str? {
 
 fn ends_count(rest: Str) -> Bool {
   rest.bytes is [] | ['.' | ':' | ')' | ',', ..]
-    or after_spaces(rest).size < rest.size
+    or rest.trim_start().size < rest.size
     or leading_number(rest) is not none
     or leading_link(rest) is not none
 }
@@ -120,7 +121,7 @@ fn ends_count(rest: Str) -> Bool {
 // Whether what follows "Q1.2" shows that all of that is the count. In "Q1.2x = 4" and
 // "Q1.2 - x = 4", the 2 belongs to the mathematics.
 fn ends_section(rest: Str, follows_point: Bool) -> Bool {
-  next = after_spaces(rest)
+  next = rest.trim_start()
   if next.size == rest.size { return ends_count(rest) }
   follows_point or leading_link(next) is not none or starts_with_term(next)
 }

@@ -90,9 +90,6 @@ expect kept("Exercise 1.2 (x + 1) = 9") == "(x + 1) = 9"
 expect kept(each("Q1.2 -x = 9", "Q1.2: -x = 9", "Q1.2b) -x = 9", "Step 1.2 => -x = 9")) == "-x = 9"
 expect kept(each("Exercise 1.2", "Exercise 1.2.", "Question 3,")) == ""
 
-// A word processor's wide space ends a count too. The reader skips it.
-expect kept(each("Question 3\u{2003}x = 4", "Q1.2\u{2003}x = 4")) == "\u{2003}x = 4"
-
 // But the point may just end the count, with no space after it.
 expect kept("Q1.2x = 4") == "2x = 4"
 expect kept("Q1.2 - x = 4") == "2 - x = 4"

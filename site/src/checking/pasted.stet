@@ -3,6 +3,7 @@ import ../algebra/line { Line }
 import ../method/draft { Start, start_from }
 import ../method/method { is_isolated }
 import ../reading/reader { read_attempt, read_below, read_problem }
+import ../reading/spaces { plainly_spaced }
 import ../reading/tokens { has_relation }
 import ./labels { take_apart }
 
@@ -28,13 +29,13 @@ const first_numbers: List<Str> = ["1.", "1)", "a)", "(a)"]
 
 pub fn split_problems(homework: Str) -> List<List<PastedLine>> {
   // Each line with more than a label on it is kept once, in order, with its own line number.
-  claim joined(result) == worded_lines(homework.replace("\u{a0}", " ").lines())
+  claim joined(result) == worded_lines(plainly_spaced(homework).lines())
   claim every problem in result { not problem.is_empty() }
 
   var problems = List<List<PastedLine>>(), current = Problem {}, follows_gap = false
   var lone_number: Text? = none
-  plainly_spaced = homework.replace("\u{a0}", " ")
-  lines = plainly_spaced.lines()
+  plain = plainly_spaced(homework)
+  lines = plain.lines()
   for index, line in lines {
     invariant joined(problems) + current.lines == worded_lines(lines[..index])
 

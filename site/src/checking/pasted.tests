@@ -24,6 +24,7 @@ expect outline("(a) + a = 4") == "1:(a) + a = 4"
 
 // A word processor's spaces are spaces too, and those with no width are nothing at all.
 expect outline("1.\u{2003}2x=4\nx=2\n2.\u{2003}3x=9") == "1:2x=4 2:x=2 | 3:3x=9"
+expect outline(each("Question 3\u{2003}x=4", "Q1.2\u{2003}x=4")) == "1:x=4"
 expect outline("2x=4\nx=2\n\u{200b}\n1.\u{200b}5x=9") == "1:2x=4 2:x=2 | 4:1.5x=9"
 
 expect outline("2x=4\nx=2\n\n2n+3=7") == "1:2x=4 2:x=2 | 4:2n+3=7"

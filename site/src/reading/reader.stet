@@ -3,7 +3,8 @@ import ../algebra/expression { Span }
 import ../algebra/line { Line, Statement }
 import ../algebra/relation { Relation }
 import ./parser { parse }
-import ./tokens { Token, has_sign, tokenize }
+import ./spaces { plainly_spaced }
+import ./tokens { Token, has_relation, has_sign, tokenize }
 import ./trouble { Trouble, Unreadable, max_characters }
 
 // Reads the line that a problem starts from. Its first letter is the unknown.
@@ -68,7 +69,8 @@ fn answer_in_words(text: Str) -> Statement? {
     if has_sign(text, relation) { result is none }
   }
 
-  match text.trim().trim_suffix(".").lower_ascii() {
+  if has_relation(text) { return none }
+  match plainly_spaced(text).trim().trim_suffix(".").lower_ascii() {
     "no solution" | "no solutions" | "never true" => :no_solution
     "every number" | "every solution" | "every number is a solution" | "any number" => :every_number
     "all numbers" | "all real numbers" | "always true" => :every_number

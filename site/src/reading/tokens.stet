@@ -1,6 +1,7 @@
 import ../algebra/expression { Span }
 import ../algebra/fraction { Fraction }
 import ../algebra/relation { Relation }
+import ./spaces { is_space }
 import ./trouble { Unreadable }
 
 pub type Symbol =
@@ -87,17 +88,6 @@ spec fn has_char_at(text: [u8], char: Char, at: Int) -> Bool {
     and utf8_whole(text, at)
     and Int(char) == utf8_point(text, at)
     and char.utf8_size() == utf8_width(text[at])
-}
-
-pub fn after_spaces(text: Str) -> Str {
-  var rest = text
-  while first_char(rest) is some(first) and is_space(first) { rest = rest[first.utf8_size()..] }
-  rest
-}
-
-// Word processors put no-break, thin and zero-width spaces in what's pasted from them.
-fn is_space(char: Char) -> Bool {
-  char.is_space() or char is '\u{a0}' | '\u{2000}'..='\u{200b}' | '\u{202f}' | '\u{feff}'
 }
 
 fn token_at(text: Str, from: Int, first: Char) -> Token {
