@@ -90,6 +90,31 @@ test "a break after an answer starts a problem, whatever remarks come between" (
   expect split_problems(sheet.text) == sheet.problems
 }
 
+test "a break after an answer holds until a line can be read, and no longer" (
+  first: Question,
+  opening: Break,
+  remarks: List<Remark>,
+  second: Question,
+  is_answer_repeated: Bool,
+) {
+  var sheet = Sheet(), prefix = opening.typed()
+  sheet.begin_problem()
+  for line in first.lines() { sheet.write(line) }
+  for remark in remarks.filter(it => it != :other_letter) {
+    sheet.write(remark.typed, prefix: replace(edit prefix, ""))
+  }
+
+  if is_answer_repeated {
+    sheet.write(first.lines()[3], prefix: prefix)
+    sheet.write(first.lines()[2])
+  } else {
+    sheet.begin_problem()
+    for line in second.lines() { sheet.write(line, prefix: replace(edit prefix, "")) }
+  }
+
+  expect split_problems(sheet.text) == sheet.problems
+}
+
 const wide_spaces: List<Str> = ["\u{a0}", "\u{2002}", "\u{2003}", "\u{2009}", "\u{202f}"]
 const unseen_spaces: List<Str> = ["\u{200b}", "\u{feff}"]
 
