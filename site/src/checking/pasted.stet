@@ -15,6 +15,8 @@ type Problem {
   lines: List<PastedLine> = [],
   last_read: Line? = none,
   numbering: Numbering = :absent,
+  // Whether a gap or a label has come after its answer, with no readable line since.
+  is_closed: Bool = false,
 }
 
 // What a problem's lines have shown so far of whether numbers count questions or steps.
@@ -42,10 +44,10 @@ pub fn split_problems(homework: Str) -> List<List<PastedLine>> {
     parts = take_apart(line)
     text = parts.text
     number: Text? = if parts.number is some(typed) { typed } else { lone_number }
-    is_set_off = follows_gap or parts.has_label
+    if follows_gap or parts.has_label { current.set_off() }
     if parts.has_heading or (number is some(typed) and starts_question(current, typed)) {
       problems.push(replace(edit current, Problem {}).lines)
-    } else if is_set_off and starts_afresh(current, text) {
+    } else if current.is_closed and is_new_problem(text) {
       is_after_question = current.numbering is :counts_questions | :after_question
       numbering: Numbering = if is_after_question { :after_question } else { :absent }
       problems.push(replace(edit current, Problem { numbering }).lines)
@@ -91,7 +93,11 @@ fn Problem.add(edit self, line: PastedLine, is_numbered: Bool) {
     else => @numbering
   }
 
-  if written is not none { @last_read = written }
+  if written is not none {
+    @last_read = written
+    @is_closed = false
+  }
+
   @lines.push(line)
 }
 
@@ -105,10 +111,12 @@ fn starts_question(so_far: Problem, number: Str) -> Bool {
 }
 
 // A gap only ends a problem that has reached an answer, so that it doesn't hide a faulty step.
-fn starts_afresh(so_far: Problem, text: Str) -> Bool {
-  next = as_problem(text) else return false
-  so_far.has_ended() and not is_isolated(next)
+fn Problem.set_off(edit self) {
+  if @has_ended() { @is_closed = true }
 }
+
+// A line such as "x = 1 + 2" is taken for another try at the answer.
+fn is_new_problem(text: Str) -> Bool { as_problem(text) is some(start) and not is_isolated(start) }
 
 fn Problem.has_ended(self) -> Bool {
   if @last_read is some(written) and is_ending(written.text) { return true }

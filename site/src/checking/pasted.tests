@@ -79,9 +79,9 @@ test "a break after an answer starts a problem, whatever remarks come between" (
     sheet.begin_problem()
     sheet.write(lines[0], prefix: answered.opening.typed())
     for step in lines[1..] { sheet.write(step) }
-    for (above, remark) in answered.remarks {
-      would_start_problem =
-        remark is :other_letter or (has_numbered_questions and above is some(:numbered(_)))
+    for index, (above, remark) in answered.remarks {
+      would_start_problem = answered.remarks[index..].any(later => later.1 is :other_letter)
+        or (has_numbered_questions and above is some(:numbered(_)))
       prefix = if would_start_problem { "" } else { above?.typed() else "" }
       sheet.write(remark.typed, prefix: prefix)
     }
