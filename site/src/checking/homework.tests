@@ -11,6 +11,7 @@ expect marked("2x + 1 = 7\nx = 3\n2x = 6").verdict() == :unfinished
 expect marked("2x + 1 = 7").verdict() == :not_started
 expect marked("x = 3").verdict() == :not_started
 expect marked("2x + 1 = 7\n\n2x = 8\nx = 4").verdict() == :faulty_at(3)
+expect marked("2x = 6\n\n2x/2 = 6/2\n\n2x = 3\n\nx = 3/2").verdict() == :faulty_at(5)
 expect marked("2x + 1 = 7\n2x = \nx = 3").verdict() == :unreadable_at(2)
 expect marked("2x + 1 = 7\n2x = \nx = 4").verdict() == :faulty_at(3)
 
