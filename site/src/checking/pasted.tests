@@ -1,4 +1,5 @@
-import ./sheets { Break, Label, Question, Remark, Sheet }
+import ../algebra/relation { Relation }
+import ./sheets { Break, Label, Question, Remark, Sheet, Small }
 
 fn outline(homework: Str) -> Text {
   split_problems(homework)
@@ -194,6 +195,28 @@ test "numbering or spacing every step never splits a problem, whatever the steps
 
   sheet.write(question.lines()[3], prefix: prefix)
   expect split_problems(sheet.text) == sheet.problems
+}
+
+test "a break doesn't split a problem while anything is still being done to the unknown" (
+  factor: Small,
+  relation: Relation,
+  style: Break,
+  is_on_the_left: Bool,
+) {
+  for form in [
+    "nx/n", "(-nx)/(-n)", "n(x/n)", "x/n * n", "(1/n)(nx)", "-x/-1", "-(-x)", "x + n - n",
+  ] {
+    side = form.replace("n", "{factor}")
+    var sheet = Sheet()
+    sheet.begin_problem()
+    sheet.write("3x = 12")
+    sheet.write(
+      if is_on_the_left { "{side} {relation.symbol} 4" } else { "4 {relation.symbol} {side}" },
+      prefix: style.typed(),
+    )
+    sheet.write("3x = 4", prefix: style.typed())
+    expect split_problems(sheet.text) == sheet.problems
+  }
 }
 
 test "a problem after a numbered question can number its steps" {
