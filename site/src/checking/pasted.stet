@@ -126,7 +126,11 @@ fn Problem.has_ended(self) -> Bool {
 }
 
 fn is_ending(text: Str) -> Bool {
-  if as_problem(text) is some(start) { return is_isolated(start) and start.terms().size == 2 }
+  if as_problem(text) is some(start) {
+    // The terms have their arithmetic done, so they can't tell x from 2x/2.
+    is_bare = start.sides.left.form is :unknown or start.sides.right.form is :unknown
+    return is_bare and is_isolated(start) and start.terms().size == 2
+  }
 
   // A line with no unknown, such as "0 = 5" or "no solution", is an ending too.
   _ = read_attempt(text, 'x') catch _ { return false }
