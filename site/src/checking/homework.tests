@@ -15,6 +15,9 @@ expect marked("2x = 6\n\n2x/2 = 6/2\n\n2x = 3\n\nx = 3/2").verdict() == :faulty_
 expect marked("2x + 1 = 7\n2x = \nx = 3").verdict() == :unreadable_at(2)
 expect marked("2x + 1 = 7\n2x = \nx = 4").verdict() == :faulty_at(3)
 
+expect marked("1) 2x + 3 = 7\n2) Take 3:\n2x = 7 - 3\n3) 2x = 10\n4) x = 5").verdict()
+  == :faulty_at(4)
+
 test "two slips that cancel are both found, though the answer is right" {
   marking = marked("2x + 1 = 7\n2x = 7 - 1\n2x = -6\nx = 3")
   expect marking.rows.map(row => row.finding is :faulty(_)) == [false, false, true, true]
