@@ -182,15 +182,17 @@ test "numbering or spacing every step never splits a problem, whatever the steps
   style: Break,
   is_problem_set_off: Bool,
   is_double_spaced: Bool,
-  steps: List<(Remark?, Question)>,
+  steps: List<(Remark?, Bool, Question)>,
 ) {
   prefix = "{if is_double_spaced { "\n" } else { "" }}{style.typed()}"
   var sheet = Sheet()
   sheet.begin_problem()
   sheet.write(question.lines()[0], prefix: if is_problem_set_off { prefix } else { "" })
-  for (remark, other) in steps {
+  for (remark, is_under_words, other) in steps {
     if remark is some(aside) { sheet.write(aside.typed) }
-    sheet.write(Question { ..other, letter: question.letter }.lines()[2], prefix: prefix)
+    if is_under_words { sheet.write(Remark.words.typed, prefix: prefix) }
+    step = Question { ..other, letter: question.letter }.lines()[2]
+    sheet.write(step, prefix: if is_under_words { "" } else { prefix })
   }
 
   sheet.write(question.lines()[3], prefix: prefix)
