@@ -22,7 +22,7 @@ type Problem {
 // What a problem's lines have shown so far of whether numbers count questions or steps.
 type Numbering =
   | absent
-  | on_words  // As in "1. Find x", so the problem's own line is still to come.
+  | on_words  // As in "1. Find x" or "2. Take 3", so the line that's numbered is still to come.
   | on_problem
   | counts_questions  // A readable step under the numbered problem has no number.
   | after_question    // The problem has no number, and the last one above it was a question's.
@@ -85,9 +85,9 @@ fn Problem.add(edit self, line: PastedLine, is_numbered: Bool) {
   claim @lines == old @lines + [line]
 
   written: Line? = read_below(line.text, @last_read) catch _ { none }
-  if is_numbered and @last_read is none { @numbering = :on_words }
+  if is_numbered and (@last_read is none or @numbering is :on_problem) { @numbering = :on_words }
   @numbering = match @numbering {
-    :on_words if has_relation(line.text) => :on_problem
+    :on_words if has_relation(line.text) or written is not none => :on_problem
     :on_problem if written is not none and not is_numbered => :counts_questions
     :after_question if is_numbered => :absent
     else => @numbering

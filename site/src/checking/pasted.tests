@@ -50,6 +50,9 @@ expect outline("Page 7\n1. 2x=4\nx=4/2+0\n2. 3x=9") == "1:Page 7 2:2x=4 3:x=4/2+
 expect outline("Q1 a) 4x=8\n2x=4\nb) 3x=9") == "1:4x=8 2:2x=4 | 3:3x=9"
 expect outline("1. Find x\n4x=8\n2x=4\n2. 3x=9") == "1:Find x 2:4x=8 3:2x=4 | 4:3x=9"
 
+expect outline("1. x=x+1\na) no solution\nx-x=1\n2. 3x=9")
+  == "1:x=x+1 2:no solution 3:x-x=1 | 4:3x=9"
+
 // With no readable, unnumbered step under the problem, the numbers may be counting steps.
 expect outline("1. 4x=8\n2. 3x=9\nx=3") == "1:4x=8 2:3x=9 3:x=3"
 expect outline("1. 4x=8\n2y=4\n2. 3x=9") == "1:4x=8 2:2y=4 3:3x=9"
