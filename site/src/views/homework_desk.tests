@@ -193,3 +193,13 @@ test "no run of the buttons that replace the text loses the student's own" {
     expect tab.value("Homework") == "2x = 4\nx = 2"
   }
 }
+
+test "a line isn't marked on a guess at where its label ends" {
+  tab = checking(
+    "3 - 2x = 7\nStep 1 – 2x = 4\nx = -2\nQ2 - 2x + 3 = 7\nx = 2\nProblem 1.5x = 3\nx = 2"
+  )
+  expect tab.texts(css(".report h2"))
+    == ["Line 2 can’t be checked", "Line 4 can’t be checked", "Line 6 can’t be checked"]
+  expect tab.texts(css(".complaint mark")) == ["Step 1", "Q2", "Problem 1.5"]
+  expect tab.texts(css(".complaint p")).all(advice => advice.contains("Put a colon"))
+}
