@@ -56,6 +56,21 @@ test "the mathematics is left whole, whatever is written around it" (
   }
 }
 
+const loose_labels: List<Str> = [
+  "Problem ", "Question ", "exercise ", "Step ", "Q1 - ", "Q1-", "Step 2 – ", "Step 2- ",
+  "Question 3—", "Exercise 1.2 - ", "Q1 Step 12 — ",
+]
+
+test "a line is read as its own mathematics, or not at all" (problem: Problem) {
+  for label in loose_labels {
+    for opening in openings {
+      mathematics = "{opening}{problem.typed()}"
+      text = kept("{label}{mathematics}")
+      expect text == mathematics or not unknowns.any(unknown => is_readable(text, unknown))
+    }
+  }
+}
+
 test "every heading, label and link comes off, in every combination" {
   mathematics = each("2x = 4", "0≤0", ".5c > -1", "-(X + 1) < 2")
   for heading in headings {
