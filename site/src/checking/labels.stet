@@ -1,5 +1,7 @@
 // Takes the heading, numbering and linking words off a pasted line.
+import ../algebra/expression { Span }
 import ../reading/tokens { has_relation }
+import ../reading/trouble { Unreadable }
 import ./mathematics {
   ends_in_mathematics, fair_cuts_add_up, is_fair_cut, is_link_at, is_mathematics, last_of,
   relation_is_in_the_whole, without_ending,
@@ -7,6 +9,8 @@ import ./mathematics {
 
 const digits = ascii_set("0123456789")
 const digits_and_points = ascii_set("0123456789.")
+const dashes: List<Str> = ["-", "–", "—"]
+const signs: List<Str> = dashes + ["−", "+"]
 const heading_words: List<Str> = ["question ", "problem ", "exercise ", "q"]
 
 const linking_words: List<Str> = [
@@ -89,7 +93,8 @@ fn may_start_with_unknown(text: Str) -> Bool {
     and text.bytes.all(byte => not byte.is_letter() or byte.lower_ascii() == text[1])
 }
 
-// Returns what follows the word and its count, as in "Step 2:".
+// Returns what follows the word and its count, as in "Step 2:". If it's unclear where they end,
+// they stay on, so that the line can't be read.
 fn after_counted(word: Str, text: Str) -> Str? {
   proved require word is "question " | "problem " | "exercise " | "step " | "q"
   claim if result is some(rest) { is_fair_cut(text, rest) }
@@ -98,6 +103,7 @@ fn after_counted(word: Str, text: Str) -> Str? {
   counted = text[word.size..]
   rest = counted[counted.bytes.skip(0, digits)..]
   if rest.size == counted.size { return none }
+  if is_unclear(word, counted) { return text }
 
   // The 2 of "Problem 2x = 4" touches the mathematics and not the word, so it's no count.
   if word.ends_with(" ") and not ends_count(rest) { return counted }
@@ -111,6 +117,25 @@ fn after_counted(word: Str, text: Str) -> Str? {
   unindented(uncounted)
 }
 
+// The dash of "Step 1 - 2x = 4" may be a minus, and the "1." of "Problem 1.5x = 3" may be a count.
+fn is_unclear(word: Str, counted: Str) -> Bool {
+  count_end = counted.bytes.skip(0, digits_and_points)
+  (count, rest) = (counted[..count_end], counted[count_end..])
+  next = rest.trim_start()
+  if count.ends_with(".") or leading_link(next) is not none { return false }
+
+  dashes.any(dash => rest.starts_with(dash))
+    or signs.any(sign => next.strip_prefix(sign)?.get(0) is some(' ' | '\t'))
+    or (word.ends_with(" ") and count.has('.') and not ends_section(rest, false))
+}
+
+// Says why a line that was left with its label can't be read, which the reader doesn't know.
+pub fn unclear_label(text: Str) -> Unreadable? {
+  word = try (heading_words + ["step "]).first_where(it => after_counted(it, text) == text)
+  span = Span { from: 0, to: text.bytes.skip(word.size, digits_and_points) }
+  Unreadable { trouble: :unclear_label, span }
+}
+
 fn ends_count(rest: Str) -> Bool {
   rest.bytes is [] | ['.' | ':' | ')' | ',', ..]
     or rest.trim_start().size < rest.size
@@ -119,7 +144,7 @@ fn ends_count(rest: Str) -> Bool {
 }
 
 // Whether what follows "Q1.2" shows that all of that is the count. In "Q1.2x = 4" and
-// "Q1.2 - x = 4", the 2 belongs to the mathematics.
+// "Q1.2 = x", the 2 belongs to the mathematics.
 fn ends_section(rest: Str, follows_point: Bool) -> Bool {
   next = rest.trim_start()
   if next.size == rest.size { return ends_count(rest) }

@@ -51,7 +51,13 @@ test "the mathematics is left whole, whatever is written around it" (
       // With no other letter, "(c) -1 < 0" is itself a line of mathematics.
       is_in_c = front.ends_with("(c) ") and is_readable("(c) {mathematics}", 'c')
       expected: Text = if is_in_c { "(c) {mathematics}" } else { mathematics }
-      expect kept("{front}{mathematics}{picked(endings, around.ending)}") == expected
+      text = kept("{front}{mathematics}{picked(endings, around.ending)}")
+
+      // A spaced minus after a bare count may be a dash, so that label stays on.
+      unclear = ["Q1 ", "step 10 "].first_where(
+        label => front.ends_with(label) and mathematics.starts_with("- ")
+      )
+      expect text == "{unclear else ""}{expected}"
     }
   }
 }
@@ -94,7 +100,7 @@ expect kept("(a) - 2A = 4") == "(a) - 2A = 4"
 // Digits that touch the mathematics, and not the word, aren't its count.
 expect kept("Problem 2x + 3 = 7") == "2x + 3 = 7"
 expect kept("Question 2(x + 3) = 8") == "2(x + 3) = 8"
-expect kept("Step 7-x = 4") == "7-x = 4"
+expect kept("Step 7+x = 4") == "7+x = 4"
 expect take_apart(each("Problem 2x + 3 = 7", "Question 1a")).has_heading
 
 expect kept(each("Q2x = 4", "Question 2a) x = 4", "Question 2(a) x = 4", "Step 2=> x = 4"))
@@ -107,5 +113,13 @@ expect kept(each("Exercise 1.2", "Exercise 1.2.", "Question 3,")) == ""
 
 // But the point may just end the count, with no space after it.
 expect kept("Q1.2x = 4") == "2x = 4"
-expect kept("Q1.2 - x = 4") == "2 - x = 4"
+expect kept("Q1.2 = x") == "2 = x"
 expect kept("Q1.2.5 = x") == "2.5 = x"
+
+test "a label stays on, with a reason, if it's unclear where it ends" {
+  line = each("Step 7-x = 4", "Q1 - x = 4", "Q1.2 - x = 4", "Problem 5 + x = 7", "Step 0.5x = 1")
+  expect kept(line) == line and unclear_label(line) is not none
+}
+
+expect kept(each("Q1: - x = 4", "Q1. - x = 4", "Step 1) - x = 4", "Step 1-> - x = 4")) == "- x = 4"
+expect unclear_label(each("Q1 -x = 4", "Step 1", "x^2 = 4", "")) is none

@@ -22,6 +22,7 @@ pub type Trouble =
   | unknown_squared
   | unknown_in_divisor
   | zero_divisor
+  | unclear_label
 
 pub fn Trouble.message(self) -> Text {
   match self {
@@ -41,5 +42,6 @@ pub fn Trouble.message(self) -> Text {
     :unknown_squared => "This multiplies the unknown by itself, so it isn’t linear."
     :unknown_in_divisor => "This divides by the unknown, so it isn’t linear."
     :zero_divisor => "This divides by zero."
+    :unclear_label => "It isn’t clear where the label ends and the line starts. Put a colon between them, as in “Step 1: 2x = 4”."
   }
 }

@@ -2,6 +2,7 @@ import icons { Icon }
 import ../algebra/chain { Chain }
 import ../algebra/expression { Span }
 import ../checking/homework { Row, Verdict, first_fault, mark }
+import ../checking/labels { unclear_label }
 import ../checking/pasted { PastedLine }
 import ../drawing/typeset { shared_column }
 import ./complaint { Complaint }
@@ -55,7 +56,7 @@ view Remarks(row: Row, is_after_fault: Bool) {
     :follows(_) if is_after_fault => <span class="finding">"Follows, but after a fault"</span>
     :follows(_) => <span class="finding right"><Icon name={icons.check}/>"Follows"</span>
     :unreadable(reason) => <div class="unread">
-      <Complaint text={row.source.text} reason={reason}/>
+      <Complaint text={row.source.text} reason={unclear_label(row.source.text) else reason}/>
     </div>
     :faulty(found) => {
       <span class="finding wrong"><Icon name={icons.x}/>"Doesn’t follow"</span>
