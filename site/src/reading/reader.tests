@@ -45,6 +45,23 @@ expect read_attempt("no\u{a0}solution\u{200b}", 'x').solutions == :no_solution
 expect read_attempt("All real numbers", 'x').solutions == :every_number
 expect read_attempt("y = 5", 'x') fails Unreadable { trouble: :second_letter('x'), .. }
 
+test "each way of writing a sign or an answer means what the plain one does" {
+  (plain, others) = each(
+    ("x <= 2", "x ≤ 2|x ⩽ 2|x =< 2"),
+    ("x >= 2", "x ≥ 2|x ⩾ 2|x => 2"),
+    ("x = 4", "x = 6 − 2|x = 6 – 2|x = 6 — 2"),
+    ("x = 12", "x = 6 × 2|x = 6 · 2|x = 6 ⋅ 2|x = 2[1 + 5]|x = 2\{1 + 5}"),
+    ("x = 3", "x = 6 ÷ 2|x = 6\u{2044}2"),
+    ("0 = 1", "no solution|no solutions|never true"),
+    ("0 = 0", "every number|every solution|every number is a solution|any number"),
+    ("0 = 0", "all numbers|all real numbers|always true"),
+  )
+
+  for other in others.split('|') {
+    expect read_attempt(other, 'x').solutions == read_attempt(plain, 'x').solutions
+  }
+}
+
 const keys: List<Str> = ["x", "1", "0", "25", ".", "+", "−", "*", "/", "(", ")", "=", "<", " ", "é"]
 
 test "any run of keys is read or refused, with a part of it blamed" (presses: List<u8>) {
