@@ -44,7 +44,9 @@ pub fn split_problems(homework: Str) -> List<List<PastedLine>> {
     parts = take_apart(line)
     text = parts.text
     number: Text? = if parts.number is some(typed) { typed } else { lone_number }
-    if follows_gap or parts.has_label { current.set_off() }
+
+    // A gap only ends a problem that has reached an answer, so that it doesn't hide a faulty step.
+    if follows_gap or parts.has_label { current.is_closed = current.has_ended() }
     if parts.has_heading or (number is some(typed) and starts_question(current, typed)) {
       problems.push(replace(edit current, Problem {}).lines)
     } else if current.is_closed and is_new_problem(text) {
@@ -108,11 +110,6 @@ fn starts_question(so_far: Problem, number: Str) -> Bool {
     :after_question => not first_numbers.has(number)
     :absent | :on_words | :on_problem => false
   }
-}
-
-// A gap only ends a problem that has reached an answer, so that it doesn't hide a faulty step.
-fn Problem.set_off(edit self) {
-  if @has_ended() { @is_closed = true }
 }
 
 // A line such as "x = 1 + 2" is taken for another try at the answer.
