@@ -101,9 +101,17 @@ fn after_counted(word: Str, text: Str) -> Str? {
 
   if not text.lower_ascii().starts_with(word) { return none }
   counted = text[word.size..]
+  if counted.bytes is not ['0'..='9', ..] { return none }
+  if is_unclear(word, counted) { text } else { without_count(word, text) }
+}
+
+fn without_count(word: Str, text: Str) -> Str {
+  proved require word is "question " | "problem " | "exercise " | "step " | "q"
+  proved require text.lower_ascii().starts_with(word) and text.get(word.size) is some('0'..='9')
+  claim is_fair_cut(text, result)
+
+  counted = text[word.size..]
   rest = counted[counted.bytes.skip(0, digits)..]
-  if rest.size == counted.size { return none }
-  if is_unclear(word, counted) { return text }
 
   // The 2 of "Problem 2x = 4" touches the mathematics and not the word, so it's no count.
   if word.ends_with(" ") and not ends_count(rest) { return counted }
