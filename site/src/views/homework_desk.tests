@@ -203,3 +203,8 @@ test "a line isn't marked on a guess at where its label ends" {
   expect tab.texts(css(".complaint mark")) == ["Step 1", "Q2", "Problem 1.5"]
   expect tab.texts(css(".complaint p")).all(advice => advice.contains("Put a colon"))
 }
+
+test "questions can be numbered (1) and (2)" {
+  tab = checking("(1) x + 3 = 7\nx = 4\n(2) x - 1 = 8\nx = 9")
+  expect tab.texts(css(".report h2")) == ["Every line is right", "Every line is right"]
+}
