@@ -88,6 +88,33 @@ test "every heading, label and link comes off, in every combination" {
   }
 }
 
+const term_openings: List<Str> = [
+  "2x + ", "0 - ", "x + ", "X/2 - ", "(x) + ", "(2) x + ", "[x] + ", "\{x} + ", "-x + ", "−2 + ",
+  "–(x) + ", "—.5 + ", "--x + ",
+]
+
+const other_openings: List<Str> = [
+  "- ", "− ", "– ", "— ", "-\t", "+", "+ ", "* ", "× ", "/", "= ", "< ", "≥ ", ".5 + ",
+]
+
+test "digits in brackets are numbering just when a space and then a term follow" (
+  count: u16,
+  problem: Problem,
+) {
+  for opening in term_openings + other_openings {
+    rest = "{opening}{problem.typed()}"
+    for space in ["", " ", "\t", "   "] {
+      line = "({count}){space}{rest}"
+      parts = take_apart(line)
+      if space != "" and term_openings.has(opening) {
+        expect parts.has_label and parts.number == "({count})" and parts.text == rest
+      } else {
+        expect not parts.has_label and parts.number is none and parts.text == line
+      }
+    }
+  }
+}
+
 // A bracketed letter is a label unless it could be the unknown.
 expect kept("(b) 2X = 4") == "2X = 4"
 expect kept("(b) -2a = 4") == "-2a = 4"

@@ -18,6 +18,7 @@ pub table Numeral | typed: Str {
   bracket         | "2)"
   letter          | "b)"
   bracketed       | "(b)"
+  in_brackets     | "(12)"
 }
 
 // What comes between a number and the line that it numbers.
