@@ -3,14 +3,16 @@ import ../algebra/expression { Span }
 import ../reading/tokens { has_relation }
 import ../reading/trouble { Unreadable }
 import ./mathematics {
-  ends_in_mathematics, fair_cuts_add_up, is_fair_cut, is_link_at, is_mathematics, last_of,
-  relation_is_in_the_whole, without_ending,
+  ends_in_mathematics, fair_cuts_add_up, is_fair_cut, is_fair_numbering, is_link_at, is_mathematics,
+  last_of, only_numbering_is_lost, relation_is_in_the_whole, starts_with_numbering, without_ending,
 }
 
 const digits = ascii_set("0123456789")
 const digits_and_points = ascii_set("0123456789.")
+const spaces = ascii_set(" \t")
 const dashes: List<Str> = ["-", "–", "—"]
-const signs: List<Str> = dashes + ["−", "+"]
+const minuses: List<Str> = dashes + ["−"]
+const signs: List<Str> = minuses + ["+"]
 const heading_words: List<Str> = ["question ", "problem ", "exercise ", "q"]
 
 const linking_words: List<Str> = [
@@ -25,21 +27,23 @@ pub fn take_apart(line: Str) -> LineParts {
   // Nothing is changed or taken out of the middle, and only a point or a comma comes off the end.
   claim any from in 0..=line.trim().size { result.text == without_ending(line.trim()[from..]) }
 
-  // Whatever is taken off the front, it's no part of the mathematics.
+  // Whatever is taken off the front, it's no part of the mathematics. The exception is the "(2)" of
+  // "(2) x = 4", where no more than a heading comes before it.
   claim every size in 1..=line.trim().size {
     if ends_in_mathematics(line.trim(), size) {
       result.text.ends_with(without_ending(last_of(line.trim(), size)))
+        or (starts_with_numbering(last_of(line.trim(), size))
+          and (size == line.trim().size or result.has_heading))
     }
   }
 
   heading = after_heading(line.trim())
   unheaded = heading else line.trim()
-  number = leading_number(unheaded)
+  number = bracketed_number(unheaded) else leading_number(unheaded)
   unlabeled = number.map(typed => unheaded[typed.size..]) else after_counted("step ", unheaded)
   bare = unlabeled else unheaded
   unlinked = without_link(bare)
-  proof fair_cuts_add_up(line.trim(), unheaded, bare)
-  proof fair_cuts_add_up(line.trim(), bare, unlinked)
+  proof only_numbering_is_lost(line.trim(), unheaded, bare, unlinked)
   text = unlinked.trim_suffix(".").trim_suffix(",")
   prove text == without_ending(line.trim()[line.trim().size - unlinked.size..])
   LineParts { has_heading: heading is not none, has_label: unlabeled is not none, number, text }
@@ -51,6 +55,26 @@ fn after_heading(text: Str) -> Str? {
 
   if text.size >= 3 and text.bytes.all(byte => byte == '-') { return "" }
   heading_words.filter_map(word => after_counted(word, text)).first()
+}
+
+// Returns the "(2)" that a line starts with, unless it's mathematics, as in "(2) - 1 = x".
+fn bracketed_number(text: Str) -> Str? {
+  claim if result is some(number) {
+    number.size <= text.size and is_fair_numbering(text, text.bytes[number.size..])
+  }
+
+  if text.bytes is not ['(', '0'..='9', ..] { return none }
+  close = text.bytes.skip(1, digits)
+  if text.bytes[close..] is not [')'] | [')', ' ' | '\t', ..] { return none }
+  next = text[text.bytes.skip(close + 1, spaces)..]
+  if next.is_empty() or opens_question(next) { text[..close + 1] } else { none }
+}
+
+fn opens_question(text: Str) -> Bool {
+  text.bytes is ['0'..='9' | 'a'..='z' | 'A'..='Z' | '(' | '[' | '{', ..]
+    or minuses.any(
+      minus => text.starts_with(minus) and text.get(minus.size) is not some(' ' | '\t')
+    )
 }
 
 // Returns the "2)", "b)", "(b)" or "2." that a line starts with.

@@ -115,6 +115,17 @@ test "digits in brackets are numbering just when a space and then a term follow"
   }
 }
 
+expect kept(each("(3) -2x < 6", "Q1 (3) -2x < 6", "(3) so -2x < 6")) == "-2x < 6"
+
+test "only whole digits in round brackets are numbering" {
+  line = each("(2.5) x = 5", "(-2) x = 4", "( 2 ) x = 4", "[2] x = 4", "(2] x = 4", "() x", "(2")
+  expect kept(line) == line
+}
+
+// A line has one number, and it comes before any link.
+expect kept(each("1) (2) x = 4", "Step 1: (2) x = 4", "so (2) x = 4")) == "(2) x = 4"
+expect kept("Problem 2(3) x = 12") == "2(3) x = 12"
+
 // A bracketed letter is a label unless it could be the unknown.
 expect kept("(b) 2X = 4") == "2X = 4"
 expect kept("(b) -2a = 4") == "-2a = 4"

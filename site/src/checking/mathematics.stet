@@ -61,6 +61,30 @@ spec fn starts_as_a_term(text: [u8]) -> Bool {
     or appears_at(text, "—", 0)
 }
 
+// Digits in round brackets, which stand alone or have a space and then a question after them.
+pub spec fn starts_with_numbering(text: [u8]) -> Bool {
+  any close in 2..text.size {
+    text[0] == '('
+      and (every at in 1..close { text[at].is_digit() })
+      and text[close] == ')'
+      and any next in close + 1..=text.size {
+        (every gap in close + 1..next { text[gap] is ' ' | '\t' })
+          and (next == text.size or (next > close + 1 and is_question_at(text, next)))
+      }
+  }
+}
+
+// A digit, a letter, an opening bracket, or a minus with no space after it.
+spec fn is_question_at(text: [u8], at: Int) -> Bool {
+  first = text.get(at) else return false
+  first.is_digit()
+    or first.is_letter()
+    or first is '(' | '[' | '{'
+    or any minus in ["-", "−", "–", "—"] {
+      appears_at(text, minus, at) and text.get(at + minus.size) is not some(' ' | '\t')
+    }
+}
+
 spec fn is_relation_at(text: [u8], at: Int) -> Bool {
   text.get(at) is some('=' | '<' | '>')
     or appears_at(text, "≤", at)
@@ -96,6 +120,23 @@ pub spec fn is_fair_cut(line: [u8], rest: [u8]) -> Bool {
 pub proof fn fair_cuts_add_up(line: [u8], rest: [u8], last: [u8]) {
   require is_fair_cut(line, rest), is_fair_cut(rest, last)
   claim is_fair_cut(line, last)
+}
+
+// A fair cut, except that a line which starts with numbering may lose just that.
+pub spec fn is_fair_numbering(line: [u8], rest: [u8]) -> Bool {
+  rest.size <= line.size
+    and rest == last_of(line, rest.size)
+    and every size in rest.size + 1..=line.size {
+      if ends_in_mathematics(line, size) { size == line.size and starts_with_numbering(line) }
+    }
+}
+
+pub proof fn only_numbering_is_lost(line: [u8], numbered: [u8], bare: [u8], last: [u8]) {
+  require is_fair_cut(line, numbered), is_fair_numbering(numbered, bare), is_fair_cut(bare, last)
+  claim last.size <= line.size and last == last_of(line, last.size)
+  claim every size in last.size + 1..=line.size {
+    if ends_in_mathematics(line, size) { size == numbered.size and starts_with_numbering(numbered) }
+  }
 }
 
 pub proof fn relation_is_in_the_whole(text: [u8], from: Int) {

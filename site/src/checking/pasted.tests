@@ -70,7 +70,7 @@ expect outline("1.\n2)\n(c)") == ""
 expect outline("Q1 a)\n4x=8\n2x=4\nb)\nc)\n3x=9") == "2:4x=8 3:2x=4 | 6:3x=9"
 expect outline("1.\nQ2\n4x=8\n2x=4\n3. 3x=9") == "3:4x=8 4:2x=4 5:3x=9"
 expect outline("Step 1:\n4x=8\n2x=4\n2.\n3x=9") == "2:4x=8 3:2x=4 5:3x=9"
-expect outline("2x=4\n2\n2.5\nAnswer: 2.\n(2)") == "1:2x=4 2:2 3:2.5 4:2 5:(2)"
+expect outline("2x=4\n2\n2.5\nAnswer: 2.\n(2)\n(2.5)") == "1:2x=4 2:2 3:2.5 4:2 6:(2.5)"
 
 data Answered { opening: Break, question: Question, remarks: List<(Break?, Remark)> }
 
