@@ -208,3 +208,11 @@ test "questions can be numbered (1) and (2)" {
   tab = checking("(1) x + 3 = 7\nx = 4\n(2) x - 1 = 8\nx = 9")
   expect tab.texts(css(".report h2")) == ["Every line is right", "Every line is right"]
 }
+
+test "a true check under the answer is marked as one" {
+  front = each("", "Check: ")
+  tab = checking("2x + 3 = 7\n2x = 4\nx = 2\n{front}2(2) + 3 = 7\n7 = 7")
+  expect tab.texts(css(".report h2")) == ["Every line is right"]
+  expect tab.texts(css(".finding"))
+    == ["The problem", "Follows", "Follows", "Check: true", "Check: true"]
+}
