@@ -45,7 +45,7 @@ fn pasted(jottings: [Jotting]) -> List<PastedLine> {
   List.filled_by(jottings.size, at => PastedLine { number: 2 * at + 2, text: jottings[at].typed })
 }
 
-fn described(finding: Finding) -> Text {
+pub fn described(finding: Finding) -> Text {
   match finding {
     :problem(written) => "{written.text} is the problem"
     :follows(written) => "{written.text} follows"
