@@ -38,6 +38,17 @@ pub spec fn Expression.value_at(self, x: Ratio) -> Ratio? {
   }
 }
 
+pub fn Expression.has_unknown(self) -> Bool {
+  claim result or every x: Ratio { @value_at(x) == @value_at(Ratio { top: 0, bottom: 1 }) }
+
+  match @form {
+    :number(_) => false
+    :unknown => true
+    :bracket(inner) | :plus(inner) | :minus(inner) => inner.has_unknown()
+    :sum(a, b) | :product(a, b) | :quotient(a, b) => a.has_unknown() or b.has_unknown()
+  }
+}
+
 // Whether the unknown never multiplies itself, and is never in a divisor.
 pub spec fn Expression.is_linear(self) -> Bool {
   match @form {

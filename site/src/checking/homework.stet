@@ -6,22 +6,29 @@ import ../reading/reader { read_below }
 import ../reading/trouble { Unreadable }
 import ./fault { Fault, find_fault }
 import ./pasted { PastedLine }
+import ./substituting { Check, after_check_word, read_check, states_answer }
 
-pub type Finding = problem(Line) | follows(Line) | faulty(Fault) | unreadable(Unreadable)
+pub type Finding =
+  | problem(Line)
+  | follows(Line)
+  | faulty(Fault)
+  | check(Check)
+  | unreadable(Unreadable)
 
 pub data Row { source: PastedLine, finding: Finding }
 
+// The row's line of working, which a check is not.
 pub fn Row.line(self) -> Line? {
-  claim (result is none) == (@finding is :unreadable(_))
+  claim (result is none) == (@finding is :check(_) | :unreadable(_))
 
   match @finding {
     :problem(written) | :follows(written) => written
     :faulty(found) => found.after
-    :unreadable(_) => none
+    :check(_) | :unreadable(_) => none
   }
 }
 
-// Each line is compared with the last one that could be read, so one slip is only marked once.
+// Each step is compared with the last one that could be read, so one slip is only marked once.
 pub type Marking { pub readonly rows: List<Row> }
   claim is_marked_fairly(@rows)
 
@@ -33,12 +40,22 @@ pub fn mark(lines: [PastedLine]) -> Marking {
     if row.line() is some(written) { written.text == row.source.text }
   }
 
-  var rows = List<Row>(), previous: Line? = none
-  for source in lines {
-    invariant previous == last_read(rows)
+  claim every row in result.rows {
+    if row.finding is :check(check) {
+      check.line.text == (after_check_word(row.source.text) else row.source.text)
+    }
+  }
 
-    row = Row { source, finding: examine(source.text, previous) }
-    if row.line() is some(written) { previous = written }
+  var rows = List<Row>(), previous: Line? = none, answer: Line? = none
+  for source in lines {
+    invariant previous == last_read(rows) and answer == last_answer(rows)
+
+    row = Row { source, finding: examine(source.text, previous, answer) }
+    if row.line() is some(written) {
+      if states_answer(written) { answer = written }
+      previous = written
+    }
+
     rows.push(row)
   }
 
@@ -47,7 +64,7 @@ pub fn mark(lines: [PastedLine]) -> Marking {
 
 spec fn is_marked_fairly(rows: [Row]) -> Bool {
   every index, row in rows {
-    is_fair(row.finding, row.source.text, last_read(rows[..index]))
+    is_fair(row.finding, row.source.text, last_read(rows[..index]), last_answer(rows[..index]))
   }
 }
 
@@ -55,23 +72,42 @@ spec fn last_read(rows: [Row]) -> Line? {
   (try rows.last()).line() else last_read(rows[..rows.size - 1])
 }
 
-// Whether this is the right finding for the text, under the last line that could be read.
-spec fn is_fair(finding: Finding, text: Str, previous: Line?) -> Bool {
+spec fn last_answer(rows: [Row]) -> Line? {
+  if (try rows.last()).line() is some(last) and states_answer(last) { return last }
+  last_answer(rows[..rows.size - 1])
+}
+
+// Whether this is the right finding for the text, under the last step that could be read.
+spec fn is_fair(finding: Finding, text: Str, previous: Line?, answer: Line?) -> Bool {
+  if read_check(text, answer) is some(check) { return finding == :check(check) }
   after = read_below(text, previous) catch reason { return finding == :unreadable(reason) }
   before = previous else return finding == :problem(after)
   if have_same_solutions(before, after) { return finding == :follows(after) }
   finding is :faulty(found) and found.before == before and found.after == after
 }
 
-fn examine(text: Str, previous: Line?) -> Finding {
-  claim is_fair(result, text, previous)
+fn examine(text: Str, previous: Line?, answer: Line?) -> Finding {
+  claim is_fair(result, text, previous, answer)
 
+  if read_check(text, answer) is some(check) { return :check(check) }
   after = read_below(text, previous) catch reason { return :unreadable(reason) }
   before = previous else return :problem(after)
   if find_fault(before, after) is some(found) { :faulty(found) } else { :follows(after) }
 }
 
-// The readable lines from the problem up to the first fault, or none if no line can be read.
+// With the checks taken out, every other row still has the right finding.
+pub proof fn checks_change_no_mark(rows: [Row]) {
+  require is_marked_fairly(rows)
+  claim is_marked_fairly(without_checks(rows))
+  claim last_read(without_checks(rows)) == last_read(rows)
+  claim last_answer(without_checks(rows)) == last_answer(rows)
+
+  if rows.size > 0 { checks_change_no_mark(rows[..rows.size - 1]) }
+}
+
+spec fn without_checks(rows: [Row]) -> [Row] { rows.filter(row => row.finding is not :check(_)) }
+
+// The lines of working from the problem up to the first fault, or none if no line can be read.
 pub fn Marking.sound_lines(self) -> Chain? {
   claim (result is none) == every row in @rows { row.finding is :unreadable(_) }
   claim if result is some(sound) {
@@ -94,6 +130,11 @@ proof fn faultless_rows_agree(rows: [Row], end: Int) {
   claim last_read(rows[..end]) == lines_of(rows[..end]).last()
   claim all_follow(lines_of(rows[..end]))
 
+  // A check needs a line of working above it.
+  claim if lines_of(rows[..end]).is_empty() {
+    last_answer(rows[..end]) is none and every row in rows[..end] { row.finding is :unreadable(_) }
+  }
+
   if end > 0 { faultless_rows_agree(rows, end - 1) }
 }
 
@@ -106,18 +147,21 @@ pub fn first_fault(rows: [Row]) -> Int? {
   rows.find_where(row => row.finding is :faulty(_))
 }
 
-pub type Verdict = faulty_at(Int) | unreadable_at(Int) | not_started | unfinished | solved
+pub type Verdict =
+  | faulty_at(Int)
+  | unreadable_at(Int)
+  | not_started
+  | unfinished
+  | false_check_at(Int)  // But for this check, it would be solved.
+  | solved
 
 pub fn Marking.verdict(self) -> Verdict {
-  // A student is told of a fault just when some readable line doesn't have the problem's solutions.
+  // A student is told of a fault just when some readable step doesn't have the problem's solutions.
   claim (result is :faulty_at(_)) == not all_follow(lines_of(@rows))
 
   // Working with a bad line is never called right, and the line that's named is the first faulty
   // one.
-  claim if result is :solved | :unfinished {
-    every row in @rows { row.finding is :problem(_) | :follows(_) }
-  }
-
+  claim if result is :solved | :false_check_at(_) | :unfinished { are_right(@rows) }
   claim every index in 0..@rows.size {
     if is_first_fault(@rows, index) { result == :faulty_at(@rows[index].source.number) }
   }
@@ -130,11 +174,16 @@ pub fn Marking.verdict(self) -> Verdict {
     :unreadable_at(number) => any index in 0..@rows.size {
       is_first_unreadable(@rows, index) and @rows[index].source.number == number
     }
-    :not_started => @rows.size <= 1 and are_right(@rows)
-    :unfinished | :solved => @rows.size > 1
+    :not_started => lines_of(@rows).size <= 1 and are_right(@rows)
+    :unfinished => not ends_in_answer(@rows)
+    :false_check_at(number) => any index, row in @rows {
+      is_false_check(row) and are_checks_true(@rows[..index]) and row.source.number == number
+    }
+    :solved => are_checks_true(@rows)
   }
 
-  claim if result is :solved | :unfinished { (result == :solved) == ends_in_answer(@rows) }
+  claim if result is :solved | :false_check_at(_) | :unfinished { lines_of(@rows).size > 1 }
+  claim if result is :solved | :false_check_at(_) { ends_in_answer(@rows) }
 
   proof faults_change_the_solutions(@rows)
   if first_fault(@rows) is some(index) { return :faulty_at(@rows[index].source.number) }
@@ -142,8 +191,19 @@ pub fn Marking.verdict(self) -> Verdict {
     return :unreadable_at(row.source.number)
   }
 
-  if @rows.size <= 1 { return :not_started }
-  if @rows.last()?.line() is some(last) and is_answer(last) { :solved } else { :unfinished }
+  lines = @rows.filter_map(row => row.line())
+  if lines.size <= 1 { return :not_started }
+  if not is_answer(lines[lines.size - 1]) { return :unfinished }
+  row = @rows.first_where(is_false_check) else return :solved
+  :false_check_at(row.source.number)
+}
+
+fn is_false_check(row: Row) -> Bool { row.finding is :check(check) and not check.is_true() }
+
+spec fn are_checks_true(rows: [Row]) -> Bool {
+  every row in rows {
+    if row.finding is :check(check) { check.is_true() }
+  }
 }
 
 spec fn is_first_fault(rows: [Row], index: Int) -> Bool {
@@ -160,11 +220,11 @@ spec fn is_first_unreadable(rows: [Row], index: Int) -> Bool {
 }
 
 spec fn are_right(rows: [Row]) -> Bool {
-  every row in rows { row.finding is :problem(_) | :follows(_) }
+  every row in rows { row.finding is :problem(_) | :follows(_) | :check(_) }
 }
 
 spec fn ends_in_answer(rows: [Row]) -> Bool {
-  rows.last()?.line() is some(last) and is_answer(last)
+  lines_of(rows).last() is some(last) and is_answer(last)
 }
 
 // The first faulty line differs from the one before, and so from the problem.

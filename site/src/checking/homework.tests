@@ -18,6 +18,33 @@ expect marked("2x + 1 = 7\n2x = \nx = 4").verdict() == :faulty_at(3)
 expect marked("1) 2x + 3 = 7\n2) Take 3:\n2x = 7 - 3\n3) 2x = 10\n4) x = 5").verdict()
   == :faulty_at(4)
 
+// A false check only changes the verdict on working that's solved.
+expect marked("2x = 6\nx = 3\n6 = 6\n5 = 6\n4 = 6").verdict() == :false_check_at(4)
+expect marked("2x = 6\nx = 6/2\n{each("6 = 6", "5 = 6")}").verdict() == :unfinished
+expect marked("x = 3\n{each("3 = 3", "2 = 3")}").verdict() == :not_started
+expect marked("2x = 6\nx = 3\n5 = 6\noops").verdict() == :unreadable_at(4)
+
+fn last_finding(homework: Str) -> Text? {
+  marked(homework).rows.last().map(row => described(row.finding))
+}
+
+expect last_finding(
+  "2x = 6\n{each("3 = x", "x < 9", "x = 3\n2x = 6", "x = 3\nno solution")}\n5 = 6"
+) == "5 = 6 is false"
+
+expect marked("2x = 6\n{each("x = 1 + 2", "1x = 3", "2x/2 = 3", "y = 3")}\n6 = 6").verdict()
+  == :faulty_at(3)
+
+expect marked("2x = 6\nx = 3\n{each("0x = 0", "x = x", "every number")}").verdict() == :faulty_at(3)
+
+expect last_finding("x = 3\n{each("check ", "CHECK:", "Check:\t ", "2) Check: ")}0.1 + 0.2 = 3/10")
+  == "0.1 + 0.2 = 3/10 is true"
+
+expect last_finding("x = 3\nCheck{each(": x = 3", " no solution", ": 1/0 = 1", ": 3", "s 3 = 3")}")
+  == "unreadable"
+
+expect last_finding("{each("2x = 6", "x = x\nevery number")}\nCheck: 6 = 6") == "unreadable"
+
 test "two slips that cancel are both found, though the answer is right" {
   marking = marked("2x + 1 = 7\n2x = 7 - 1\n2x = -6\nx = 3")
   expect marking.rows.map(row => row.finding is :faulty(_)) == [false, false, true, true]
@@ -50,6 +77,7 @@ pub fn described(finding: Finding) -> Text {
     :problem(written) => "{written.text} is the problem"
     :follows(written) => "{written.text} follows"
     :faulty(found) => "{found.after.text} doesn't follow from {found.before.text}"
+    :check(check) => "{check.line.text} is {check.is_true()}"
     :unreadable(_) => "unreadable"
   }
 }

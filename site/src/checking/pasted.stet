@@ -6,6 +6,7 @@ import ../reading/reader { read_attempt, read_below, read_problem }
 import ../reading/spaces { plainly_spaced }
 import ../reading/tokens { has_relation }
 import ./labels { take_apart }
+import ./substituting { after_check_word, read_check, states_answer }
 
 // The number is the line's place in what was pasted, counting blank lines.
 pub data PastedLine { number: Int, text: Text }
@@ -14,8 +15,9 @@ pub data PastedLine { number: Int, text: Text }
 type Problem {
   lines: List<PastedLine> = [],
   last_read: Line? = none,
+  answer: Line? = none,
   numbering: Numbering = :absent,
-  // Whether a gap or a label has come after its answer, with no readable line since.
+  // Whether a gap or a label has come after its answer, with no readable step since.
   is_closed: Bool = false,
 }
 
@@ -30,7 +32,7 @@ type Numbering =
 const first_numbers: List<Str> = ["1.", "1)", "(1)", "a)", "(a)"]
 
 pub fn split_problems(homework: Str) -> List<List<PastedLine>> {
-  // Each line with more than a label on it is kept once, in order, with its own line number.
+  // Each line with more than a label or "Check" on it is kept once, in order, with its own number.
   claim joined(result) == worded_lines(plainly_spaced(homework).lines())
   claim every problem in result { not problem.is_empty() }
 
@@ -42,11 +44,15 @@ pub fn split_problems(homework: Str) -> List<List<PastedLine>> {
     invariant joined(problems) + current.lines == worded_lines(lines[..index])
 
     parts = take_apart(line)
-    text = parts.text
+    text = if is_check_word(parts.text) { "" } else { parts.text }
     number: Text? = if parts.number is some(typed) { typed } else { lone_number }
 
     // A gap only ends a problem that has reached an answer, so that it doesn't hide a faulty step.
-    if follows_gap or parts.has_label { current.is_closed = current.has_ended() }
+    // Nor may a label on a check hide one.
+    if follows_gap or (parts.has_label and not current.is_checked_by(parts.text)) {
+      current.is_closed = current.has_ended()
+    }
+
     if parts.has_heading or (number is some(typed) and starts_question(current, typed)) {
       problems.push(replace(edit current, Problem {}).lines)
     } else if current.is_closed and is_new_problem(text) {
@@ -55,7 +61,7 @@ pub fn split_problems(homework: Str) -> List<List<PastedLine>> {
       problems.push(replace(edit current, Problem { numbering }).lines)
     }
 
-    follows_gap = text.is_empty()
+    follows_gap = parts.text.is_empty()
 
     // A number that stands alone waits for the next line that isn't blank, which may be a heading.
     is_waiting = text.is_empty() and (parts.number is not none or not parts.has_heading)
@@ -80,11 +86,26 @@ spec fn worded_lines(lines: [Str]) -> [PastedLine] {
   last = lines.last() else return []
   text = take_apart(last).text
   above = worded_lines(lines[..lines.size - 1])
-  if text.is_empty() { above } else { above + [PastedLine { number: lines.size, text }] }
+  if text.is_empty() or is_check_word(text) { return above }
+  above + [PastedLine { number: lines.size, text }]
+}
+
+fn is_check_word(text: Str) -> Bool { text.lower_ascii() is "check" | "check:" }
+
+fn Problem.is_checked_by(self, text: Str) -> Bool {
+  is_check_word(text) or read_check(text, @answer) is not none
 }
 
 fn Problem.add(edit self, line: PastedLine, is_numbered: Bool) {
   claim @lines == old @lines + [line]
+
+  @lines.push(line)
+
+  // A check says nothing of what the numbers count, and doesn't reopen the problem.
+  if read_check(line.text, @answer) is some(check) {
+    @last_read = check.line
+    return
+  }
 
   written: Line? = read_below(line.text, @last_read) catch _ { none }
   if is_numbered and (@last_read is none or @numbering is :on_problem) { @numbering = :on_words }
@@ -95,12 +116,11 @@ fn Problem.add(edit self, line: PastedLine, is_numbered: Bool) {
     else => @numbering
   }
 
-  if written is not none {
-    @last_read = written
+  if written is some(step) {
+    if states_answer(step) { @answer = step }
+    @last_read = step
     @is_closed = false
   }
-
-  @lines.push(line)
 }
 
 fn starts_question(so_far: Problem, number: Str) -> Bool {
@@ -123,11 +143,7 @@ fn Problem.has_ended(self) -> Bool {
 }
 
 fn is_ending(text: Str) -> Bool {
-  if as_problem(text) is some(start) {
-    // The terms have their arithmetic done, so they can't tell x from 2x/2.
-    is_bare = start.sides.left.form is :unknown or start.sides.right.form is :unknown
-    return is_bare and is_isolated(start) and start.terms().size == 2
-  }
+  if as_problem(text) is some(start) { return states_answer(start.line) }
 
   // A line with no unknown, such as "0 = 5" or "no solution", is an ending too.
   _ = read_attempt(text, 'x') catch _ { return false }

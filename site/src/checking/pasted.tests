@@ -44,7 +44,20 @@ expect outline("3y=9\n\nx=3\n\nno\n\n2y=8") == "1:3y=9 3:x=3 5:no 7:2y=8"
 // Words between the gap and the next problem don't make that a step.
 expect outline("2x=4\nx=2\n\nFind x\n3x=9\nx=3") == "1:2x=4 2:x=2 4:Find x | 5:3x=9 6:x=3"
 
-expect outline("1. 2x=4\nx=2\n2. Check") == "1:2x=4 2:x=2 | 3:Check"
+expect outline("1. 2x=4\nx=2\n2. Check it") == "1:2x=4 2:x=2 | 3:Check it"
+
+// "Check" by itself gets no row, and is neither a gap nor the end of one.
+expect outline("1. 2x=4\nx=2\n2. Check") == "1:2x=4 2:x=2"
+expect outline("2x=4\nx=2\n{each("Check", "CHECK:", "check.")}\n2x=5") == "1:2x=4 2:x=2 4:2x=5"
+expect outline("2x=4\nx=2\n\nCheck:\n3x=9") == "1:2x=4 2:x=2 | 5:3x=9"
+
+// A gap on either side of a check ends the problem.
+expect outline("2x=4\nx=2\n\n4=4\n3x=9") == "1:2x=4 2:x=2 4:4=4 | 5:3x=9"
+expect outline("x=2\n2x=4\nCheck 4=4\nyes\n\n3x=9") == "1:x=2 2:2x=4 3:Check 4=4 4:yes | 6:3x=9"
+
+// A check among numbered steps doesn't hide the next one.
+expect outline("1) 2x=6\n2) x=6/2\n6=6\n3) x=4") == "1:2x=6 2:x=6/2 3:6=6 4:x=4"
+expect outline("2x=6\nx=6/2\nStep 3: 6=6\n2x=8") == "1:2x=6 2:x=6/2 3:6=6 4:2x=8"
 
 // A question's number still counts under a title, after a heading, or on words that lead up to it.
 expect outline("Page 7\n1. 2x=4\nx=4/2+0\n2. 3x=9") == "1:Page 7 2:2x=4 3:x=4/2+0 | 4:3x=9"
@@ -106,7 +119,10 @@ test "a break after an answer holds until a line can be read, and no longer" (
   sheet.begin_problem()
   for line in first.lines() { sheet.write(line) }
   for remark in remarks.filter(it => it != :other_letter) {
-    sheet.write(remark.typed, prefix: replace(edit prefix, ""))
+    // A label on a check isn't a break, so it's kept for the next line.
+    is_check = remark == :substitution and first.kind != :impossible
+    is_break = not is_check or prefix.ends_with("\n")
+    sheet.write(remark.typed, prefix: if is_break { replace(edit prefix, "") } else { "" })
   }
 
   if is_answer_repeated {

@@ -1,5 +1,4 @@
-// Homework is split and marked with and without checks, which should make no other difference.
-import ../algebra/relation { Relation }
+import ../algebra/fraction { whole }
 import ./homework { described, mark }
 import ./pasted { split_problems }
 import ./sheets { Break, Small }
@@ -19,17 +18,34 @@ table Writing | typed: Str    | is_answer: Bool {
   bound       | "x > -3"      | true
 }
 
-type Checked = bare | after_word | under_word
-data Sum { first: Small, second: Small, relation: Relation, total: Small, style: Checked }
+table Lead       | typed: Str {
+  bare           | ""
+  word           | "Check: "
+  word_above     | "check\n"
+  label          | "Step 4: "
+  label_and_word | "Step 4: Check "
+  both_above     | "Step 4: Check:\n"
+}
+
+data Sum { lead: Lead, first: Small, second: Small, relation: Relation, total: Small }
 
 fn Sum.typed(self) -> Text {
-  front = match @style {
-    :bare => ""
-    :after_word => "Check: "
-    :under_word => "check\n"
+  "{@lead.typed}2({@first}) - {@second} {@relation.symbol} {@total}\n"
+}
+
+test "a check shows what its sides come to, and is true just when they're so related" (sum: Sum) {
+  rows = mark(split_problems("x = 2\n{sum.typed()}")[0]).rows
+  left = 2 * sum.first - sum.second
+  is_true = match sum.relation {
+    :equal => left == sum.total
+    :less => left < sum.total
+    :at_most => left <= sum.total
+    :greater => left > sum.total
+    :at_least => left >= sum.total
   }
 
-  "{front}2({@first}) - {@second} {@relation.symbol} {@total}\n"
+  expect rows[1].finding is :check(check)
+    and (check.left, check.right, check.is_true()) == (whole(left), whole(sum.total), is_true)
 }
 
 data Entry { opening: Break?, writing: Writing, checks: List<Sum> }

@@ -77,7 +77,7 @@ pub fn form_of(part: Expression) -> Linear {
   linear_form(part) catch _ { panic("every part of a Line is linear") }
 }
 
-fn constant_of(part: Expression) -> Fraction {
+pub fn constant_of(part: Expression) -> Fraction {
   claim every x: Ratio {
     part.value_at(x) is some(own) and (not part.is_level() or own.equals(result.ratio()))
   }

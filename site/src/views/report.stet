@@ -1,6 +1,7 @@
 import icons { Icon }
 import ../algebra/chain { Chain }
 import ../algebra/expression { Span }
+import ../algebra/line { Line }
 import ../checking/homework { Row, Verdict, first_fault, mark }
 import ../checking/labels { unclear_label }
 import ../checking/pasted { PastedLine }
@@ -17,7 +18,7 @@ pub view Report(lines: List<PastedLine>, on.resume: Chain) {
   live outcome = @marking.verdict()
   live fault_index = first_fault(@rows)
   live sound = @marking.sound_lines()
-  live column = shared_column(@rows.filter_map(row => row.line()))
+  live column = shared_column(@rows.filter_map(shown_line))
 
   <section class="paper report">
     <header>
@@ -28,7 +29,7 @@ pub view Report(lines: List<PastedLine>, on.resume: Chain) {
       >
         {headline(@outcome)}
       </h2>
-      if @outcome != :solved and @sound is some(sound) {
+      if not (@outcome is :solved | :false_check_at(_)) and @sound is some(sound) {
         <button class="small" on.click={on.resume(sound)}>
           "Go on from the last good line"<Icon name={icons.arrow_right}/>
         </button>
@@ -38,7 +39,7 @@ pub view Report(lines: List<PastedLine>, on.resume: Chain) {
       for index, row in @rows key index {
         <li>
           <span class="count">{row.source.number}</span>
-          if row.line() is some(written) {
+          if shown_line(row) is some(written) {
             <span class="written">
               <Formula line={written} column={@column} highlights={highlights(@rows, index)}/>
             </span>
@@ -55,6 +56,15 @@ view Remarks(row: Row, is_after_fault: Bool) {
     :problem(_) => <span class="finding">"The problem"</span>
     :follows(_) if is_after_fault => <span class="finding">"Follows, but after a fault"</span>
     :follows(_) => <span class="finding right"><Icon name={icons.check}/>"Follows"</span>
+    :check(check) if check.is_true() => <span class="finding right">
+      <Icon name={icons.check}/>"Check: true"
+    </span>
+    :check(check) => {
+      <span class="finding wrong"><Icon name={icons.x}/>"Check: false"</span>
+      <p class="why remark">
+        "This comes to {check.left.written()} {check.relation.symbol} {check.right.written()}."
+      </p>
+    }
     :unreadable(reason) => <div class="unread">
       <Complaint text={row.source.text} reason={unclear_label(row.source.text) else reason}/>
     </div>
@@ -75,12 +85,17 @@ view Remarks(row: Row, is_after_fault: Bool) {
   }
 }
 
+fn shown_line(row: Row) -> Line? {
+  if row.finding is :check(check) { check.line } else { row.line() }
+}
+
 fn headline(outcome: Verdict) -> Text {
   match outcome {
     :faulty_at(number) => "The first faulty line is line {number}"
     :unreadable_at(number) => "Line {number} can’t be checked"
     :not_started => "There’s no working to check yet"
     :unfinished => "Right so far, but not finished"
+    :false_check_at(number) => "Every step is right, but the check on line {number} is false"
     :solved => "Every line is right"
   }
 }
@@ -88,6 +103,8 @@ fn headline(outcome: Verdict) -> Text {
 // A slip is pointed out both in the faulty line and in the one that it was made from.
 fn highlights(rows: [Row], index: Int) -> List<Span> {
   if rows[index].finding is :faulty(own) { return own.slip?.after else [] }
-  next = rows[index + 1..].first_where(row => not (row.finding is :unreadable(_))) else return []
+  if rows[index].finding is :check(_) { return [] }
+  next = rows[index + 1..].first_where(row => not (row.finding is :check(_) | :unreadable(_)))
+    else return []
   if next.finding is :faulty(below) { below.slip?.before else [] } else { [] }
 }

@@ -1,0 +1,61 @@
+// Checks by substitution, such as "2(2) + 3 = 7" under "x = 2".
+import ../algebra/fraction { Fraction }
+import ../algebra/line { Line }
+import ../algebra/ratio { Ratio }
+import ../algebra/relation { Relation }
+import ../method/draft { start_from }
+import ../method/method { is_isolated }
+import ../method/terms { comes_to, constant_of }
+import ../reading/reader { read_attempt }
+
+// A line with no letter, and what its sides come to.
+pub type Check {
+  pub readonly line: Line,
+  pub readonly left: Fraction,
+  pub readonly relation: Relation,
+  pub readonly right: Fraction,
+}
+  claim @line.statement is :comparison(sides)
+    and not (sides.left.has_unknown() or sides.right.has_unknown())
+    and sides.relation == @relation
+    and every x: Ratio {
+      comes_to(sides.left, x, @left.ratio()) and comes_to(sides.right, x, @right.ratio())
+    }
+
+pub fn Check.is_true(self) -> Bool {
+  claim every x: Ratio { result == @line.statement.is_true_at(x) }
+
+  @relation.holds(@left, @right)
+}
+
+// A line is only a check if its problem has an answer somewhere above it.
+pub fn read_check(text: Str, answer: Line?) -> Check? {
+  claim if answer is none { result is none }
+  claim if result is some(check) { check.line.text == (after_check_word(text) else text) }
+
+  letter = try answer?.letter
+  line = read_attempt(after_check_word(text) else text, letter) catch _ { return none }
+  sides = try line.sides()
+  if sides.left.has_unknown() or sides.right.has_unknown() { return none }
+  (left, right) = (constant_of(sides.left), constant_of(sides.right))
+  Check { line, left, relation: sides.relation, right }
+}
+
+// Whether it's a line such as "x = 2", "6/2 = x" or "x > -3", which a student could check.
+pub fn states_answer(line: Line) -> Bool {
+  sides = line.sides() else return false
+
+  // The terms have their arithmetic done, so they can't tell x from 2x/2.
+  is_bare = sides.left.form is :unknown or sides.right.form is :unknown
+  is_bare and start_from(line) is some(start) and is_isolated(start) and start.terms().size == 2
+}
+
+// Returns what follows "Check" or "Check:".
+pub fn after_check_word(text: Str) -> Str? {
+  claim if result is some(rest) { text.ends_with(rest) }
+
+  if not text.lower_ascii().starts_with("check") { return none }
+  after = text["check".size..]
+  if after.get(0) is some(next) and next.is_letter() { return none }
+  after.trim_prefix(":").trim_start()
+}
