@@ -262,3 +262,15 @@ test "a check that starts with a number in brackets isn't a new question" {
   expect tab.texts(css(".report:nth-child(2) .count")) == ["3", "4", "5"]
   expect tab.texts(css(".report:nth-child(2) li:last-child .finding")) == ["Check: true"]
 }
+
+test "a mistyped problem heads its own report, which isn't called right" {
+  homework = "x + 1 = 3\nx = 2\n\n2(x + 3 = 14\n2x + 3 = 14\n2x = 11\nx = 11/2"
+  tab = checking(homework)
+  expect tab.texts(css(".report h2")) == ["Every line is right", "Line 4 can’t be checked"]
+  expect tab.texts(css(".report + .report .count")) == ["4", "5", "6", "7"]
+  expect tab.texts(css(".finding"))
+    == ["The problem", "Follows", "Not checked", "Follows", "Follows"]
+  expect tab.count(css(".report button")) == 0
+  tab.type("Homework", homework.replace("2(x + 3", "2(x + 3)"))
+  expect tab.texts(css(".report h2")) == ["Every line is right", "The first faulty line is line 5"]
+}
