@@ -1,4 +1,5 @@
 import ./pasted { split_problems }
+import ./sheets { Break, Question, Remark, Sheet }
 
 fn marked(homework: Str) -> Marking { mark(split_problems(homework)[0]) }
 
@@ -94,5 +95,57 @@ test "each line is marked against the last readable one" (jottings: List<Jotting
     }
 
     expect described(rows[index].finding) == expected
+  }
+}
+
+// What's added to a problem's line, so that it can't be read.
+table Typo    | before: Str  | after: Str {
+  unclosed    | "("          | ""
+  unopened    | ""           | ")"
+  power       | ""           | "^2"
+  chained     | ""           | " = 1"
+  worded      | "Work out: " | ""
+  two_letters | "z + "       | ""
+}
+
+data Exercise {
+  opening: Break,
+  question: Question,
+  typo: Typo?,
+  remarks: List<Remark>,
+  has_slip: Bool,
+}
+
+fn write_exercise(edit sheet: Sheet, exercise: Exercise) {
+  (lines, typo) = (exercise.question.lines(), exercise.typo)
+  sheet.begin_problem()
+  sheet.write(
+    "{typo?.before else ""}{lines[0]}{typo?.after else ""}",
+    prefix: exercise.opening.typed(),
+  )
+  for remark in exercise.remarks.filter(it => it != :other_letter) { sheet.write(remark.typed) }
+  sheet.write(lines[1])
+  if exercise.has_slip { sheet.write("2{exercise.question.letter.name} = 1") }
+  for line in lines[2..] { sheet.write(line) }
+}
+
+test "a problem is only judged if its own line can be read, and never by another's lines" (
+  homework: List<Exercise>,
+) {
+  var sheet = Sheet()
+  for exercise in homework { write_exercise(edit sheet, exercise) }
+  expect split_problems(sheet.text) == sheet.problems
+  for index, exercise in homework {
+    lines = sheet.problems[index]
+    expected: Verdict = match exercise.typo {
+      some(_) => :unreadable_at(lines[0].number)
+      none if exercise.has_slip => :faulty_at(lines[lines.size - 3].number)
+      none => :solved
+    }
+
+    marking = mark(lines)
+    expect marking.verdict() == expected
+    expect (marking.sound_lines() is not none) == (exercise.typo is none)
+    expect marking.rows.any(row => row.finding is :problem(_)) == (exercise.typo is none)
   }
 }
