@@ -5,11 +5,12 @@ import ../method/method { is_answer }
 import ../reading/reader { read_below }
 import ../reading/trouble { Unreadable }
 import ./fault { Fault, find_fault }
-import ./pasted { PastedLine }
+import ./pasted { PastedLine, may_be_problem }
 import ./substituting { Check, after_check_word, read_check, states_answer }
 
 pub type Finding =
   | problem(Line)
+  | not_checked(Line)  // The first readable line, when the problem's own line can't be read.
   | follows(Line)
   | faulty(Fault)
   | check(Check)
@@ -22,7 +23,7 @@ pub fn Row.line(self) -> Line? {
   claim (result is none) == (@finding is :check(_) | :unreadable(_))
 
   match @finding {
-    :problem(written) | :follows(written) => written
+    :problem(written) | :not_checked(written) | :follows(written) => written
     :faulty(found) => found.after
     :check(_) | :unreadable(_) => none
   }
@@ -46,11 +47,13 @@ pub fn mark(lines: [PastedLine]) -> Marking {
     }
   }
 
-  var rows = List<Row>(), previous: Line? = none, answer: Line? = none
+  var rows = List<Row>(), previous: Line? = none, answer: Line? = none, has_typo = false
   for source in lines {
     invariant previous == last_read(rows) and answer == last_answer(rows)
+    invariant has_typo == rows.any(is_mistyped)
 
-    row = Row { source, finding: examine(source.text, previous, answer) }
+    row = Row { source, finding: examine(source.text, previous, answer, has_typo) }
+    if is_mistyped(row) { has_typo = true }
     if row.line() is some(written) {
       if states_answer(written) { answer = written }
       previous = written
@@ -64,8 +67,19 @@ pub fn mark(lines: [PastedLine]) -> Marking {
 
 spec fn is_marked_fairly(rows: [Row]) -> Bool {
   every index, row in rows {
-    is_fair(row.finding, row.source.text, last_read(rows[..index]), last_answer(rows[..index]))
+    above = rows[..index]
+    is_fair(
+      row.finding,
+      row.source.text,
+      last_read(above),
+      last_answer(above),
+      above.any(is_mistyped),
+    )
   }
+}
+
+fn is_mistyped(row: Row) -> Bool {
+  row.finding is :unreadable(_) and may_be_problem(row.source.text)
 }
 
 spec fn last_read(rows: [Row]) -> Line? {
@@ -78,19 +92,27 @@ spec fn last_answer(rows: [Row]) -> Line? {
 }
 
 // Whether this is the right finding for the text, under the last step that could be read.
-spec fn is_fair(finding: Finding, text: Str, previous: Line?, answer: Line?) -> Bool {
+spec fn is_fair(
+  finding: Finding,
+  text: Str,
+  previous: Line?,
+  answer: Line?,
+  has_typo: Bool,
+) -> Bool {
   if read_check(text, answer) is some(check) { return finding == :check(check) }
   after = read_below(text, previous) catch reason { return finding == :unreadable(reason) }
+  if previous is none and has_typo { return finding == :not_checked(after) }
   before = previous else return finding == :problem(after)
   if have_same_solutions(before, after) { return finding == :follows(after) }
   finding is :faulty(found) and found.before == before and found.after == after
 }
 
-fn examine(text: Str, previous: Line?, answer: Line?) -> Finding {
-  claim is_fair(result, text, previous, answer)
+fn examine(text: Str, previous: Line?, answer: Line?, has_typo: Bool) -> Finding {
+  claim is_fair(result, text, previous, answer, has_typo)
 
   if read_check(text, answer) is some(check) { return :check(check) }
   after = read_below(text, previous) catch reason { return :unreadable(reason) }
+  if previous is none and has_typo { return :not_checked(after) }
   before = previous else return :problem(after)
   if find_fault(before, after) is some(found) { :faulty(found) } else { :follows(after) }
 }
@@ -101,19 +123,22 @@ pub proof fn checks_change_no_mark(rows: [Row]) {
   claim is_marked_fairly(without_checks(rows))
   claim last_read(without_checks(rows)) == last_read(rows)
   claim last_answer(without_checks(rows)) == last_answer(rows)
+  claim without_checks(rows).any(is_mistyped) == rows.any(is_mistyped)
 
   if rows.size > 0 { checks_change_no_mark(rows[..rows.size - 1]) }
 }
 
 spec fn without_checks(rows: [Row]) -> [Row] { rows.filter(row => row.finding is not :check(_)) }
 
-// The lines of working from the problem up to the first fault, or none if no line can be read.
+// The lines of working from the problem up to the first fault, if the problem can be read.
 pub fn Marking.sound_lines(self) -> Chain? {
-  claim (result is none) == every row in @rows { row.finding is :unreadable(_) }
+  claim (result is none)
+    == (has_mistyped_problem(@rows) or every row in @rows { row.finding is :unreadable(_) })
   claim if result is some(sound) {
     sound.lines == lines_of(@rows[..first_fault(@rows) else @rows.size])
   }
 
+  if mistyped_problem(@rows) is not none { return none }
   end = first_fault(@rows) else @rows.size
   proof faultless_rows_agree(@rows, end)
   lines = @rows[..end].filter_map(row => row.line())
@@ -147,6 +172,27 @@ pub fn first_fault(rows: [Row]) -> Int? {
   rows.find_where(row => row.finding is :faulty(_))
 }
 
+// Finds the problem's own line, if that can't be read.
+fn mistyped_problem(rows: [Row]) -> Int? {
+  claim if result is some(index) { 0 <= index < rows.size }
+  claim every index in 0..rows.size { (result == index) == is_mistyped_problem(rows, index) }
+
+  end = rows.find_where(row => row.finding is not :unreadable(_)) else rows.size
+  rows[..end].find_where(is_mistyped)
+}
+
+spec fn is_mistyped_problem(rows: [Row], index: Int) -> Bool {
+  require 0 <= index < rows.size
+
+  is_mistyped(rows[index]) and every earlier in 0..index {
+    rows[earlier].finding is :unreadable(_) and not is_mistyped(rows[earlier])
+  }
+}
+
+spec fn has_mistyped_problem(rows: [Row]) -> Bool {
+  any index in 0..rows.size { is_mistyped_problem(rows, index) }
+}
+
 pub type Verdict =
   | faulty_at(Int)
   | unreadable_at(Int)
@@ -156,14 +202,22 @@ pub type Verdict =
   | solved
 
 pub fn Marking.verdict(self) -> Verdict {
-  // A student is told of a fault just when some readable step doesn't have the problem's solutions.
-  claim (result is :faulty_at(_)) == not all_follow(lines_of(@rows))
+  // A problem whose own line can't be read is never called right, and that's the line to be named.
+  claim every index in 0..@rows.size {
+    if is_mistyped_problem(@rows, index) { result == :unreadable_at(@rows[index].source.number) }
+  }
+
+  // Otherwise a student is told of a fault just when some readable step doesn't have the problem's
+  // solutions.
+  claim has_mistyped_problem(@rows) or (result is :faulty_at(_)) == not all_follow(lines_of(@rows))
 
   // Working with a bad line is never called right, and the line that's named is the first faulty
   // one.
   claim if result is :solved | :false_check_at(_) | :unfinished { are_right(@rows) }
   claim every index in 0..@rows.size {
-    if is_first_fault(@rows, index) { result == :faulty_at(@rows[index].source.number) }
+    if is_first_fault(@rows, index) and not has_mistyped_problem(@rows) {
+      result == :faulty_at(@rows[index].source.number)
+    }
   }
 
   // Each verdict is only given when it's true.
@@ -172,7 +226,8 @@ pub fn Marking.verdict(self) -> Verdict {
       is_first_fault(@rows, index) and @rows[index].source.number == number
     }
     :unreadable_at(number) => any index in 0..@rows.size {
-      is_first_unreadable(@rows, index) and @rows[index].source.number == number
+      (is_mistyped_problem(@rows, index) or is_first_unreadable(@rows, index))
+        and @rows[index].source.number == number
     }
     :not_started => lines_of(@rows).size <= 1 and are_right(@rows)
     :unfinished => not ends_in_answer(@rows)
@@ -185,6 +240,7 @@ pub fn Marking.verdict(self) -> Verdict {
   claim if result is :solved | :false_check_at(_) | :unfinished { lines_of(@rows).size > 1 }
   claim if result is :solved | :false_check_at(_) { ends_in_answer(@rows) }
 
+  if mistyped_problem(@rows) is some(index) { return :unreadable_at(@rows[index].source.number) }
   proof faults_change_the_solutions(@rows)
   if first_fault(@rows) is some(index) { return :faulty_at(@rows[index].source.number) }
   if @rows.first_where(row => row.finding is :unreadable(_)) is some(row) {

@@ -19,6 +19,11 @@ expect marked("2x + 1 = 7\n2x = \nx = 4").verdict() == :faulty_at(3)
 expect marked("1) 2x + 3 = 7\n2) Take 3:\n2x = 7 - 3\n3) 2x = 10\n4) x = 5").verdict()
   == :faulty_at(4)
 
+// The problem's own line is the first with a sign, unless that starts with "Check".
+expect marked("Page 7\n2x ≤\n2x <{each("\n2x = 6\nx = 4", "")}").verdict() == :unreadable_at(2)
+expect marked("{each("2 + 3 = 7", "Checkers = 2x")}\n2x = 6\nx = 4").verdict() == :unreadable_at(1)
+expect marked("Check: 2x = 6\n2x = 6\nx = 4").verdict() == :faulty_at(3)
+
 // A false check only changes the verdict on working that's solved.
 expect marked("2x = 6\nx = 3\n6 = 6\n5 = 6\n4 = 6").verdict() == :false_check_at(4)
 expect marked("2x = 6\nx = 6/2\n{each("6 = 6", "5 = 6")}").verdict() == :unfinished
@@ -76,6 +81,7 @@ fn pasted(jottings: [Jotting]) -> List<PastedLine> {
 pub fn described(finding: Finding) -> Text {
   match finding {
     :problem(written) => "{written.text} is the problem"
+    :not_checked(written) => "{written.text} isn't checked"
     :follows(written) => "{written.text} follows"
     :faulty(found) => "{found.after.text} doesn't follow from {found.before.text}"
     :check(check) => "{check.line.text} is {check.is_true()}"
@@ -89,6 +95,7 @@ test "each line is marked against the last readable one" (jottings: List<Jotting
   for index, own in jottings {
     expected: Text = match jottings[..index].last_where(it => it.solutions is not none) {
       _ if own.solutions is none => "unreadable"
+      none if jottings[..index].has(:unended) => "{own.typed} isn't checked"
       none => "{own.typed} is the problem"
       some(above) if above.solutions == own.solutions => "{own.typed} follows"
       some(above) => "{own.typed} doesn't follow from {above.typed}"
@@ -140,6 +147,7 @@ test "a problem is only judged if its own line can be read, and never by another
     expected: Verdict = match exercise.typo {
       some(_) => :unreadable_at(lines[0].number)
       none if exercise.has_slip => :faulty_at(lines[lines.size - 3].number)
+      none if exercise.remarks.any(it => it != :other_letter) => :unreadable_at(lines[1].number)
       none => :solved
     }
 

@@ -17,9 +17,17 @@ type Problem {
   last_read: Line? = none,
   answer: Line? = none,
   numbering: Numbering = :absent,
-  // Whether a gap or a label has come after its answer, with no readable step since.
-  is_closed: Bool = false,
+  closing: Closing = :open,
+  next_problem: OwnLine? = none,
 }
+
+type Closing =
+  | open
+  | closed   // A gap or a label has come after its answer, with nothing readable since.
+  | checked  // Only checks have been read since.
+
+// The unreadable line that the next problem starts from, if working turns up under it.
+data OwnLine { index: Int, is_numbered: Bool }
 
 // What a problem's lines have shown so far of whether numbers count questions or steps.
 type Numbering =
@@ -50,15 +58,15 @@ pub fn split_problems(homework: Str) -> List<List<PastedLine>> {
     // A gap only ends a problem that has reached an answer, so that it doesn't hide a faulty step.
     // Nor may a label on a check hide one.
     if follows_gap or (parts.has_label and not current.is_checked_by(parts.text)) {
-      current.is_closed = current.has_ended()
+      current.close()
     }
 
+    // A problem with its own number takes no lines from above it.
+    if number is not none { current.next_problem = none }
     if parts.has_heading or (number is some(typed) and starts_question(current, typed)) {
       problems.push(replace(edit current, Problem {}).lines)
-    } else if current.is_closed and is_new_problem(text) {
-      is_after_question = current.numbering is :counts_questions | :after_question
-      numbering: Numbering = if is_after_question { :after_question } else { :absent }
-      problems.push(replace(edit current, Problem { numbering }).lines)
+    } else if current.closing != :open and current.gives_way_to(text) {
+      problems.push(current.start_next())
     }
 
     follows_gap = parts.text.is_empty()
@@ -104,6 +112,7 @@ fn Problem.add(edit self, line: PastedLine, is_numbered: Bool) {
   // A check says nothing of what the numbers count, and doesn't reopen the problem.
   if read_check(line.text, @answer) is some(check) {
     @last_read = check.line
+    if @closing == :closed { @closing = :checked }
     return
   }
 
@@ -119,9 +128,40 @@ fn Problem.add(edit self, line: PastedLine, is_numbered: Bool) {
   if written is some(step) {
     if states_answer(step) { @answer = step }
     @last_read = step
-    @is_closed = false
+    @closing = :open
+  } else if @closing != :open and @next_problem is none and is_mistyped_problem(line.text) {
+    @next_problem = OwnLine { index: @lines.size - 1, is_numbered }
   }
 }
+
+fn Problem.close(edit self) {
+  claim @lines == old @lines
+
+  // Only lines below the first gap since anything was read can go with the next problem.
+  if @closing != :closed { @next_problem = none }
+  @closing = if @has_ended() { :closed } else { :open }
+}
+
+// Returns the lines of the problem that's over.
+fn Problem.start_next(edit self) -> List<PastedLine> {
+  claim result + @lines == old @lines
+
+  own = @next_problem else OwnLine { index: @lines.size, is_numbered: false }
+  numbering: Numbering = match @numbering {
+    _ if own.is_numbered => :on_problem
+    :counts_questions | :after_question => :after_question
+    else => :absent
+  }
+
+  finished: List<PastedLine> = @lines[..own.index]
+  self = Problem { lines: copy @lines[own.index..], numbering }
+  finished
+}
+
+// Whether a line that can't be read would be a problem's own line, if it came first.
+pub fn may_be_problem(text: Str) -> Bool { has_relation(text) and after_check_word(text) is none }
+
+fn is_mistyped_problem(text: Str) -> Bool { may_be_problem(text) and as_problem(text) is none }
 
 fn starts_question(so_far: Problem, number: Str) -> Bool {
   match so_far.numbering {
@@ -132,8 +172,13 @@ fn starts_question(so_far: Problem, number: Str) -> Bool {
   }
 }
 
-// A line such as "x = 1 + 2" is taken for another try at the answer.
-fn is_new_problem(text: Str) -> Bool { as_problem(text) is some(start) and not is_isolated(start) }
+// A line such as "x = 1 + 2" is taken for another try at the answer, unless it's in a new letter
+// and under a mistyped problem.
+fn Problem.gives_way_to(self, text: Str) -> Bool {
+  start = as_problem(text) else return false
+  has_new_letter = @last_read?.letter.lower_ascii() != start.line.letter.lower_ascii()
+  not is_isolated(start) or (has_new_letter and @next_problem is not none)
+}
 
 fn Problem.has_ended(self) -> Bool {
   if @last_read is some(written) and is_ending(written.text) { return true }

@@ -59,6 +59,29 @@ expect outline("x=2\n2x=4\nCheck 4=4\nyes\n\n3x=9") == "1:x=2 2:2x=4 3:Check 4=4
 expect outline("1) 2x=6\n2) x=6/2\n6=6\n3) x=4") == "1:2x=6 2:x=6/2 3:6=6 4:x=4"
 expect outline("2x=6\nx=6/2\nStep 3: 6=6\n2x=8") == "1:2x=6 2:x=6/2 3:6=6 4:2x=8"
 
+// After a break, the first mistyped line and all below it go with the next problem.
+expect outline("x=2\n\nNext\n(3x=9\nhm\n\n3x=\nStep 1: 3x=9")
+  == "1:x=2 3:Next | 4:(3x=9 5:hm 7:3x= 8:3x=9"
+
+expect outline("x=2\n2. (3x=9\n3x=9\n3. 4x=8") == "1:x=2 | 2:(3x=9 3:3x=9 | 4:4x=8"
+expect outline("x=2\n\n(3y=9\ny=3\n\n4x=8") == "1:x=2 | 3:(3y=9 4:y=3 | 6:4x=8"
+expect outline("x=2\n\n(3x=9\n9=9\n3x=9") == "1:x=2 | 3:(3x=9 4:9=9 5:3x=9"
+
+// It stays if no problem follows, or if the one that does has its own number or heading.
+expect outline("x=2\n\n(3x=9") == "1:x=2 3:(3x=9"
+expect outline("x=2\n\n(3x=9\nX=3\n\n4x=8") == "1:x=2 3:(3x=9 4:X=3 | 6:4x=8"
+
+expect outline("x=2\n\n(3x=9\n{each("\n2. ", "\n(2) ", "b)\n", "Q2\n", "---\n")}4x=8")
+  == "1:x=2 3:(3x=9 | 5:4x=8"
+
+expect outline("x=2\n\n(3x=9\n2. Find x\n4x=8") == "1:x=2 3:(3x=9 4:Find x | 5:4x=8"
+
+// So do a line above the break, an answer in the wrong letter, and the lines of a check.
+expect outline("x=2\n(3x=9\n\n4x=8") == "1:x=2 2:(3x=9 | 4:4x=8"
+expect outline("x=4/2\n\ny=2\n\n4x=8") == "1:x=4/2 3:y=2 | 5:4x=8"
+expect outline("x=2\n\nCheck x=2\n4x=8") == "1:x=2 3:Check x=2 | 4:4x=8"
+expect outline("x=2\n\n2=2=2\n2=2\n2=2!\n\n4x=8") == "1:x=2 3:2=2=2 4:2=2 5:2=2! | 7:4x=8"
+
 // A question's number still counts under a title, after a heading, or on words that lead up to it.
 expect outline("Page 7\n1. 2x=4\nx=4/2+0\n2. 3x=9") == "1:Page 7 2:2x=4 3:x=4/2+0 | 4:3x=9"
 expect outline("Q1 a) 4x=8\n2x=4\nb) 3x=9") == "1:4x=8 2:2x=4 | 3:3x=9"
@@ -87,21 +110,44 @@ expect outline("2x=4\n2\n2.5\nAnswer: 2.\n(2)\n(2.5)") == "1:2x=4 2:2 3:2.5 4:2 
 
 data Answered { opening: Break, question: Question, remarks: List<(Break?, Remark)> }
 
+fn is_check(remark: Remark, under: Question) -> Bool {
+  remark == :substitution and under.kind != :impossible
+}
+
+// How many of the remarks below a break go with the next problem. A chain passes for its own line.
+fn mistyped_count(remarks: [Remark]) -> Int {
+  remarks.size - (remarks.find(:chain) else remarks.size)
+}
+
 test "a break after an answer starts a problem, whatever remarks come between" (
   homework: List<Answered>,
 ) {
-  has_numbered_questions = homework.any(answered => answered.opening is :numbered(_))
-  var sheet = Sheet()
+  var has_numbered_questions = homework.any(answered => answered.opening is :numbered(_))
+  var sheet = Sheet(), after_break = List<Remark>(), is_break_numbered = false
   for answered in homework {
     lines = answered.question.lines()
-    sheet.begin_problem()
+    lines_back = if answered.opening is :numbered(_) { 0 } else { mistyped_count(after_break) }
+    if is_break_numbered and 0 < lines_back and lines_back == after_break.size {
+      has_numbered_questions = true
+    }
+
+    sheet.begin_problem(lines_back: lines_back)
+    after_break = []
     sheet.write(lines[0], prefix: answered.opening.typed())
     for step in lines[1..] { sheet.write(step) }
     for index, (above, remark) in answered.remarks {
       would_start_problem = answered.remarks[index..].any(later => later.1 is :other_letter)
         or (has_numbered_questions and above is some(:numbered(_)))
-      prefix = if would_start_problem { "" } else { above?.typed() else "" }
-      sheet.write(remark.typed, prefix: prefix)
+      opening = if would_start_problem { none } else { above }
+      sheet.write(remark.typed, prefix: opening?.typed() else "")
+      if is_check(remark, answered.question) {
+        after_break = []
+      } else if opening is some(kind) and (after_break.is_empty() or kind is :numbered(_)) {
+        after_break = [remark]
+        is_break_numbered = kind is :numbered(_)
+      } else if not after_break.is_empty() {
+        after_break.push(remark)
+      }
     }
   }
 
@@ -118,10 +164,10 @@ test "a break after an answer holds until a line can be read, and no longer" (
   var sheet = Sheet(), prefix = opening.typed()
   sheet.begin_problem()
   for line in first.lines() { sheet.write(line) }
-  for remark in remarks.filter(it => it != :other_letter) {
+  asides = remarks.filter(it => it != :other_letter)
+  for remark in asides {
     // A label on a check isn't a break, so it's kept for the next line.
-    is_check = remark == :substitution and first.kind != :impossible
-    is_break = not is_check or prefix.ends_with("\n")
+    is_break = not is_check(remark, first) or prefix.ends_with("\n")
     sheet.write(remark.typed, prefix: if is_break { replace(edit prefix, "") } else { "" })
   }
 
@@ -129,7 +175,7 @@ test "a break after an answer holds until a line can be read, and no longer" (
     sheet.write(first.lines()[3], prefix: prefix)
     sheet.write(first.lines()[2])
   } else {
-    sheet.begin_problem()
+    sheet.begin_problem(lines_back: mistyped_count(asides))
     for line in second.lines() { sheet.write(line, prefix: replace(edit prefix, "")) }
   }
 

@@ -5,7 +5,15 @@ pub type Sheet { pub readonly text: Text = "", pub readonly problems: List<List<
 
 pub fn Sheet.new() -> Sheet { Sheet {} }
 
-pub fn Sheet.begin_problem(edit self) { @problems.push([]) }
+// The problem may begin with some of the lines that were last written.
+pub fn Sheet.begin_problem(edit self, lines_back: Int = 0) {
+  var taken = List<PastedLine>()
+  for _ in 0..lines_back {
+    taken.insert(0, @problems[@problems.size - 1].pop() else panic("too few lines"))
+  }
+
+  @problems.push(taken)
+}
 
 pub fn Sheet.write(edit self, line: Str, prefix: Str = "") {
   @text.add("{prefix}{line}\n")

@@ -274,3 +274,19 @@ test "a mistyped problem heads its own report, which isn't called right" {
   tab.type("Homework", homework.replace("2(x + 3", "2(x + 3)"))
   expect tab.texts(css(".report h2")) == ["Every line is right", "The first faulty line is line 5"]
 }
+
+test "a mistyped problem is named ahead of a fault, but a title isn't" {
+  (first, heading, finding) = each(
+    ("2(x + 3 = 14", "Line 1 can’t be checked", "Not checked"),
+    ("Homework 4", "The first faulty line is line 4", "The problem"),
+  )
+  tab = checking("{first}\n2x + 3 = 14\n2x = 11\nx = 5")
+  expect tab.texts(css(".report h2")) == [heading]
+  expect tab.texts(css(".finding")) == [finding, "Follows", "Doesn’t follow"]
+}
+
+test "a mistyped line isn't given to a question with its own number" {
+  tab = checking("1. x + 1 = 3\nx = 2\n\n2 + 1 = 3)\n\n2. 3x = 9\nx = 3")
+  expect tab.texts(css(".report h2")) == ["Line 4 can’t be checked", "Every line is right"]
+  expect tab.texts(css(".report:first-child .count")) == ["1", "2", "4"]
+}

@@ -54,6 +54,7 @@ pub view Report(lines: List<PastedLine>, on.resume: Chain) {
 view Remarks(row: Row, is_after_fault: Bool) {
   match row.finding {
     :problem(_) => <span class="finding">"The problem"</span>
+    :not_checked(_) => <span class="finding">"Not checked"</span>
     :follows(_) if is_after_fault => <span class="finding">"Follows, but after a fault"</span>
     :follows(_) => <span class="finding right"><Icon name={icons.check}/>"Follows"</span>
     :check(check) if check.is_true() => <span class="finding right">
