@@ -293,7 +293,6 @@ proof fn faults_change_the_solutions(rows: [Row]) {
   faultless_rows_agree(rows, end)
   if end < rows.size and rows[end].finding is :faulty(found) {
     prove rows == rows[..end] + [rows[end]] + rows[end + 1..]
-    prove last_read(rows[..end]) == found.before
     prove not have_same_solutions(lines[0], lines[lines_of(rows[..end]).size])
   }
 }

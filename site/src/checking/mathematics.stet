@@ -143,8 +143,4 @@ pub proof fn relation_is_in_the_whole(text: [u8], from: Int) {
   require 0 <= from <= text.size
   require any at in 0..text.size - from { is_relation_at(text[from..], at) }
   claim any at in from..text.size { is_relation_at(text, at) }
-
-  prove every at in 0..text.size - from {
-    if is_relation_at(text[from..], at) { is_relation_at(text, from + at) }
-  }
 }
