@@ -94,7 +94,7 @@ spec fn worded_lines(lines: [Str]) -> [PastedLine] {
   last = lines.last() else return []
   text = take_apart(last).text
   above = worded_lines(lines[..lines.size - 1])
-  if text.is_empty() or is_check_word(text) { return above }
+  if text.is_empty() or text.lower_ascii() is "check" | "check:" { return above }
   above + [PastedLine { number: lines.size, text }]
 }
 
@@ -129,7 +129,7 @@ fn Problem.add(edit self, line: PastedLine, is_numbered: Bool) {
     if states_answer(step) { @answer = step }
     @last_read = step
     @closing = :open
-  } else if @closing != :open and @next_problem is none and is_mistyped_problem(line.text) {
+  } else if @closing != :open and @next_problem is none and may_open_next(line.text) {
     @next_problem = OwnLine { index: @lines.size - 1, is_numbered }
   }
 }
@@ -161,7 +161,8 @@ fn Problem.start_next(edit self) -> List<PastedLine> {
 // Whether a line that can't be read would be a problem's own line, if it came first.
 pub fn may_be_problem(text: Str) -> Bool { has_relation(text) and after_check_word(text) is none }
 
-fn is_mistyped_problem(text: Str) -> Bool { may_be_problem(text) and as_problem(text) is none }
+// An answer in the wrong letter can't, since the next problem would take its unknown from it.
+fn may_open_next(text: Str) -> Bool { may_be_problem(text) and as_problem(text) is none }
 
 fn starts_question(so_far: Problem, number: Str) -> Bool {
   match so_far.numbering {
