@@ -77,7 +77,7 @@ fn opens_question(text: Str) -> Bool {
     )
 }
 
-// Returns the "2)", "b)", "(b)" or "2." that a line starts with.
+// Returns the "2)", "b)", "(b)", "2.", "b." or "2b)" that a line starts with.
 fn leading_number(text: Str) -> Str? {
   claim if result is some(number) {
     number.size <= text.size and is_fair_cut(text, text.bytes[number.size..])
@@ -89,8 +89,12 @@ fn leading_number(text: Str) -> Str? {
     return text[..count_end + 1]
   }
 
+  if rest.bytes is ['a'..='h', ')'] | ['a'..='h', ')', ' ' | '\t', ..] {
+    return text[..count_end + 2]
+  }
+
   match text.bytes {
-    ['a'..='h', ')', ..] => text[..2]
+    ['a'..='h', ')', ..] | ['a'..='h', '.'] | ['a'..='h', '.', ' ' | '\t', ..] => text[..2]
     ['(', 'a'..='h', ')'] => text
     // With more after it, this is only a label if it can't be the unknown in brackets.
     ['(', 'a'..='h', ')', ..] if not may_start_with_unknown(text) => text[..3]

@@ -21,7 +21,9 @@ const headings: List<Str> = [
   "", "  ", "Q1 ", "q12. ", "Question 3: ", "PROBLEM 4) ", "Exercise 1.2: ", "Q1.2.3. ",
 ]
 
-const labels: List<Str> = ["", "1. ", "12)", "2)\t", "c) ", "(c) ", "Step 2: ", "step 10 "]
+const labels: List<Str> = [
+  "", "1. ", "12)", "2)\t", "c) ", "(c) ", "c. ", "12c) ", "Step 2: ", "step 10 ",
+]
 
 const links: List<Str> = [
   "", "so ", "Therefore ", "=> ", "<=>", "->", "⇒ ", "⇔", "→ ", "∴ ", "• ", "Solve ", "Solve: ",
@@ -161,3 +163,10 @@ test "a label stays on, with a reason, if it's unclear where it ends" {
 
 expect kept(each("Q1: - x = 4", "Q1. - x = 4", "Step 1) - x = 4", "Step 1-> - x = 4")) == "- x = 4"
 expect unclear_label(each("Q1 -x = 4", "Step 1", "x^2 = 4", "")) is none
+
+test "the part of a question is only numbering if it's alone or before a space" {
+  line = each("1a)2a = 4", "a.5 = 2", "e.g. 2x = 4", "1x) 2x = 4", "x. 2x = 4")
+  expect kept(line) == line
+}
+
+expect kept(each("Question 2a. x = 4", "Q1 2b) x = 4")) == "x = 4"

@@ -37,7 +37,7 @@ type Numbering =
   | counts_questions  // A readable step under the numbered problem has no number.
   | after_question    // The problem has no number, and the last one above it was a question's.
 
-const first_numbers: List<Str> = ["1.", "1)", "(1)", "a)", "(a)"]
+const first_numbers: List<Str> = ["1.", "1)", "(1)", "a.", "a)", "(a)", "1a)"]
 
 pub fn split_problems(homework: Str) -> List<List<PastedLine>> {
   // Each line with more than a label or "Check" on it is kept once, in order, with its own number.

@@ -289,7 +289,15 @@ test "a break doesn't split a problem while anything is still being done to the 
 
 test "a problem after a numbered question can number its steps" {
   opening = each("\n", "---\n", "\n2. ")
-  (first, second) = each(("1.", "2."), ("1)", "2)"), ("(1)", "(2)"), ("a)", "b)"), ("(a)", "(b)"))
+  (first, second) = each(
+    ("1.", "2."),
+    ("1)", "2)"),
+    ("(1)", "(2)"),
+    ("a)", "b)"),
+    ("(a)", "(b)"),
+    ("a.", "b."),
+    ("1a)", "1b)"),
+  )
   expect outline("1. 2x=4\nx=2\n{opening}3x+1=10\n{first} 3x=11\n{second} x=11/3")
     == "1:2x=4 2:x=2 | 4:3x+1=10 5:3x=11 6:x=11/3"
 }

@@ -27,6 +27,8 @@ pub table Numeral | typed: Str {
   letter          | "b)"
   bracketed       | "(b)"
   in_brackets     | "(12)"
+  letter_point    | "b."
+  part            | "1b)"
 }
 
 // What comes between a number and the line that it numbers.

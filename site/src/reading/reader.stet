@@ -71,9 +71,10 @@ fn answer_in_words(text: Str) -> Statement? {
 
   if has_relation(text) { return none }
   match plainly_spaced(text).trim().trim_suffix(".").lower_ascii() {
-    "no solution" | "no solutions" | "never true" => :no_solution
+    "no solution" | "no solutions" | "no real solutions" | "never true" => :no_solution
     "every number" | "every solution" | "every number is a solution" | "any number" => :every_number
-    "all numbers" | "all real numbers" | "always true" => :every_number
+    "all numbers" | "all real numbers" | "always true" | "infinitely many solutions" =>
+      :every_number
     else => none
   }
 }

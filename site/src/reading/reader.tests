@@ -52,9 +52,9 @@ test "each way of writing a sign or an answer means what the plain one does" {
     ("x = 4", "x = 6 − 2|x = 6 – 2|x = 6 — 2"),
     ("x = 12", "x = 6 × 2|x = 6 · 2|x = 6 ⋅ 2|x = 2[1 + 5]|x = 2\{1 + 5}"),
     ("x = 3", "x = 6 ÷ 2|x = 6\u{2044}2"),
-    ("0 = 1", "no solution|no solutions|never true"),
+    ("0 = 1", "no solution|no solutions|No real solutions|never true"),
     ("0 = 0", "every number|every solution|every number is a solution|any number"),
-    ("0 = 0", "all numbers|all real numbers|always true"),
+    ("0 = 0", "all numbers|all real numbers|always true|infinitely many solutions"),
   )
 
   for other in others.split('|') {
