@@ -5,7 +5,7 @@ import ./algebra/line { Line }
 import ./checking/fault { Fault, find_fault }
 import ./examples { Example }
 import ./method/working { Working }
-import ./reading/reader { read_attempt, read_problem }
+import ./reading/reader { read_problem, read_step }
 import ./reading/trouble { Unreadable }
 
 const move_milliseconds = 1700.0
@@ -113,7 +113,7 @@ pub fn type_attempt(text: Str) {
 
 pub fn check_attempt() {
   pause()
-  offered = read_attempt(@attempt, @work.problem().letter) catch reason {
+  offered = read_step(@attempt, @work.problem().letter) catch reason {
     @refusal = :unreadable(reason)
     return
   }

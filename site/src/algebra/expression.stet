@@ -7,6 +7,8 @@ pub data Span { from: Int, to: Int }
 
 pub fn Span.through(self, last: Span) -> Span { Span { from: @from, to: last.to } }
 
+pub fn Span.moved(self, by: Int) -> Span { Span { from: @from + by, to: @to + by } }
+
 pub fn Span.covers(self, other: Span) -> Bool { @from <= other.from and other.to <= @to }
 
 pub data Expression { span: Span, form: Form }

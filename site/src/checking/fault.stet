@@ -1,37 +1,77 @@
 // Why a line doesn't follow from the one before, in words.
 import ../algebra/expression { Span }
 import ../algebra/fraction { Fraction }
-import ../algebra/line { Line, disagreement, have_same_solutions }
+import ../algebra/line { Comparison, Line, disagreement }
+import ../algebra/written { Written, are_true_at, sides_of }
 import ../method/terms { form_of }
 import ./slips { Slip, likely_slip }
 
-// The counterexample makes one line true and the other false.
+// The counterexample makes one line true and the other false, or failing that the other's ends.
 pub type Fault {
   pub readonly before: Line,
-  pub readonly after: Line,
+  pub readonly after: Written,
   pub readonly counterexample: Fraction,
-  pub readonly slip: Slip?,
+  pub readonly slip: Slip?,  // Its spans are those of the ends.
 }
   claim @before.statement.is_true_at(@counterexample.ratio())
-    != @after.statement.is_true_at(@counterexample.ratio())
+      != are_true_at(@after.links, @counterexample.ratio())
+    or @before.statement.is_true_at(@counterexample.ratio())
+      != @after.ends.statement.is_true_at(@counterexample.ratio())
 
-pub fn find_fault(before: Line, after: Line) -> Fault? {
-  claim (result is none) == have_same_solutions(before, after)
+pub fn find_fault(before: Line, after: Written) -> Fault? {
+  claim (result is none) == after.follows(before)
   claim if result is some(found) { found.before == before and found.after == after }
 
-  counterexample = try disagreement(before, after)
-  Fault { before, after, counterexample, slip: likely_slip(before, after) }
+  of_ends = disagreement(before, after.ends)
+  of_whole = if after.runs_on() { disagreement(before, after.whole) } else { none }
+  counterexample = try (of_whole else of_ends)
+  needs_guess = of_ends is not none and miscalculation(after) is none
+  slip = if needs_guess { likely_slip(before, after.ends) } else { none }
+  Fault { before, after, counterexample, slip }
+}
+
+// Finds the first = of a run-on line that stands between two unequal sides with no letter.
+fn miscalculation(line: Written) -> Comparison? {
+  if not line.runs_on() { return none }
+  line.links
+    .filter(link => link.solutions is :no_solution)
+    .map(sides_of)
+    .first_where(
+      sides => sides.relation == :equal
+        and not (sides.left.has_unknown() or sides.right.has_unknown())
+    )
+}
+
+// Whether the whole line has the right solutions, as "4 = 2x = 4" has under "2x = 4".
+pub fn Fault.is_only_in_ends(self) -> Bool {
+  @after.whole.solutions.has(@counterexample) == @before.solutions.has(@counterexample)
+}
+
+// The line whose solutions differ from those before.
+pub fn Fault.culprit(self) -> read Line {
+  if @is_only_in_ends() { @after.ends } else { @after.whole }
+}
+
+// The parts of the faulty line to point at.
+pub fn Fault.highlights(self) -> List<Span> {
+  if miscalculation(@after) is some(sides) { return [sides.left.span, sides.right.span] }
+  (@slip?.after else []).map(part => @after.place_of(part))
 }
 
 pub data Hint { title: Text, advice: Text }
 
 pub fn Fault.hint(self) -> Hint {
+  if miscalculation(@after) is some(sides) {
+    (left, right) = (typed(@after, sides.left.span), typed(@after, sides.right.span))
+    return Hint { title: "Arithmetic slip", advice: "{left} isn’t {right}." }
+  }
+
   slip = @slip else return Hint {
     title: "The solutions have changed",
     advice: "Check the arithmetic, and that you did the same to every term on both sides.",
   }
 
-  (old_terms, new_terms) = (quoted(@before, slip.before), quoted(@after, slip.after))
+  (old_terms, new_terms) = (quoted(@before, slip.before), quoted(@after.ends, slip.after))
   advice = match slip.cause {
     :not_reversed => "The inequality points the wrong way. It reverses when you multiply or divide by a negative, or swap the sides."
     :needlessly_reversed => "The inequality shouldn’t have turned round. It only reverses when you multiply or divide by a negative, or swap the sides."
@@ -49,6 +89,10 @@ pub fn Fault.hint(self) -> Hint {
   Hint { title: if is_about_a_sign { "Likely sign slip" } else { "Likely slip" }, advice }
 }
 
+fn typed(source: Written, part: Span) -> Text {
+  source.text()[part.from..part.to].replace("-", "−")
+}
+
 fn quoted(source: Line, parts: [Span]) -> Text {
   parts
     .map(part => source.text[part.from..part.to].replace(" ", ""))
@@ -59,10 +103,12 @@ fn quoted(source: Line, parts: [Span]) -> Text {
 }
 
 // What a line says for one value of the unknown, as in "gives 9 = 21, which is false".
-pub fn trial(tried: Line, x: Fraction) -> Text {
-  is_true = tried.solutions.has(x)
-  sides = tried.sides()
+pub fn trial(links: [Line], x: Fraction) -> Text {
+  is_true = links.all(link => link.solutions.has(x))
+  first = links[0].sides()
     else return if is_true { "says that it works" } else { "says that it doesn’t work" }
-  (left, right) = (form_of(sides.left).at(x), form_of(sides.right).at(x))
-  "gives {left.written()} {sides.relation.symbol} {right.written()}, which is {is_true}"
+  rest = links
+    .map(sides_of)
+    .map(sides => " {sides.relation.symbol} {form_of(sides.right).at(x).written()}")
+  "gives {form_of(first.left).at(x).written()}{rest.join("")}, which is {is_true}"
 }

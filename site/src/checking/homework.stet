@@ -1,6 +1,7 @@
 // Marks a student's working, line by line.
 import ../algebra/chain { Chain, all_follow }
 import ../algebra/line { Line, have_same_solutions }
+import ../algebra/written { Written }
 import ../method/method { is_answer }
 import ../reading/reader { read_below }
 import ../reading/trouble { Unreadable }
@@ -24,7 +25,7 @@ pub fn Row.line(self) -> Line? {
 
   match @finding {
     :problem(written) | :not_checked(written) | :follows(written) => written
-    :faulty(found) => found.after
+    :faulty(found) => found.after.ends
     :check(_) | :unreadable(_) => none
   }
 }
@@ -104,7 +105,7 @@ spec fn is_fair(
   if previous is none and has_typo { return finding == :not_checked(after) }
   before = previous else return finding == :problem(after)
   if have_same_solutions(before, after) { return finding == :follows(after) }
-  finding is :faulty(found) and found.before == before and found.after == after
+  finding is :faulty(found) and found.before == before and found.after == Written(after)
 }
 
 fn examine(text: Str, previous: Line?, answer: Line?, has_typo: Bool) -> Finding {
@@ -114,7 +115,7 @@ fn examine(text: Str, previous: Line?, answer: Line?, has_typo: Bool) -> Finding
   after = read_below(text, previous) catch reason { return :unreadable(reason) }
   if previous is none and has_typo { return :not_checked(after) }
   before = previous else return :problem(after)
-  if find_fault(before, after) is some(found) { :faulty(found) } else { :follows(after) }
+  if find_fault(before, Written(after)) is some(found) { :faulty(found) } else { :follows(after) }
 }
 
 // With the checks taken out, every other row still has the right finding.

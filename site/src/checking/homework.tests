@@ -83,7 +83,7 @@ pub fn described(finding: Finding) -> Text {
     :problem(written) => "{written.text} is the problem"
     :not_checked(written) => "{written.text} isn't checked"
     :follows(written) => "{written.text} follows"
-    :faulty(found) => "{found.after.text} doesn't follow from {found.before.text}"
+    :faulty(found) => "{found.after.text()} doesn't follow from {found.before.text}"
     :check(check) => "{check.line.text} is {check.is_true()}"
     :unreadable(_) => "unreadable"
   }

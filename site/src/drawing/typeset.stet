@@ -2,9 +2,13 @@
 // here, and not in the browser, means that every term's place is known without measuring.
 import ../algebra/expression { Expression, Span }
 import ../algebra/line { Line }
+import ../algebra/written { sides_of }
 import ./geometry { Area, around }
 
 pub const em = 40.0
+
+// From the middle of a relation's sign to either side.
+const sign_room = 0.68 * em
 
 pub type Shape = upright | letter | relation | words | bar | open | close
 
@@ -18,14 +22,29 @@ pub fn set_line(line: Line) -> List<Mark> {
 
   sign = centered(glyphs(:relation, sides.relation.symbol, sides.relation_span))
   (left, right) = (set(sides.left, line), set(sides.right, line))
-  gap = 0.68 * em
-  moved(left, -gap - extent(left).right, 0.0) + sign + moved(right, gap - extent(right).left, 0.0)
+  moved(left, -sign_room - extent(left).right, 0.0)
+    + sign
+    + moved(right, sign_room - extent(right).left, 0.0)
 }
 
-// The room that these lines need to have their relations lined up. That's none if one is so long
+// Sets a line that may run on, with its first sign at the origin.
+pub fn set_links(links: [Line]) -> List<Mark> {
+  var marks = set_line(links[0])
+  for link in links[1..] {
+    sides = sides_of(link)
+    middle = extent(marks).right + sign_room
+    sign = centered(glyphs(:relation, sides.relation.symbol, sides.relation_span))
+    right = set(sides.right, link)
+    marks += moved(sign, middle, 0.0) + moved(right, middle + sign_room - extent(right).left, 0.0)
+  }
+
+  marks
+}
+
+// The room that these lines need to have their first signs lined up. That's none if one is so long
 // that shrinking it to fit would make them all hard to read.
-pub fn shared_column(lines: [Line]) -> Area? {
-  column = around(lines.map(line => extent(set_line(line))))
+pub fn shared_column(lines: [List<Line>]) -> Area? {
+  column = around(lines.map(links => extent(set_links(links))))
   if column.width() <= 18.0 * em { column } else { none }
 }
 

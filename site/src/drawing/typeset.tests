@@ -1,5 +1,5 @@
 import ../method/problems { Problem }
-import ../reading/reader { read_line }
+import ../reading/reader { read_line, read_step }
 
 fn marks_of(text: Str) -> List<Mark> { set_line(read_line(text, 'x')) }
 
@@ -26,4 +26,11 @@ test "a numerator is centered over its denominator" {
 test "no two marks overlap" (problem: Problem) {
   areas = marks_of(problem.typed()).map(mark => mark.area.grown(-0.01, -0.01))
   for index, area in areas { expect not areas[..index].any(other => other.overlaps(area)) }
+}
+
+test "a run-on line is set whole, from left to right" {
+  marks = set_links(read_step("x <= 1 + 2 = 3 = 3.0", 'x').links)
+  expect marks.map(mark => mark.text).join(" ") == "x ≤ 1 + 2 = 3 = 3.0"
+  expect marks[1].area.center().x == 0.0
+  for at in 1..marks.size { expect marks[at - 1].area.right < marks[at].area.left }
 }

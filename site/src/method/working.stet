@@ -1,5 +1,6 @@
 import ../algebra/chain { Chain }
 import ../algebra/line { Line, disagreement, have_same_solutions }
+import ../algebra/written { Written }
 import ./method { is_answer, next_step }
 import ./step { Flight, Step }
 
@@ -39,20 +40,20 @@ pub fn Working.go_to(edit self, position: Int) {
 }
 
 // Offers a student's line as the one after the current line, and returns whether it's accepted. If
-// it is, the method resumes from it, in place of whatever came next.
-pub fn Working.write(edit self, attempt: Line) -> Bool {
-  claim result == have_same_solutions(old @current().line, attempt)
+// it is, the method resumes from its ends, in place of whatever came next.
+pub fn Working.write(edit self, attempt: Written) -> Bool {
+  claim result == attempt.follows(old @current().line)
   claim if not result { identical(self, old self) }
   claim if result {
-    @position == old @position + 1 and @current().line == attempt
+    @position == old @position + 1 and @current().line == attempt.ends
   }
 
   claim if result { @steps[..@position] == (old @steps)[..@position] }
 
-  if disagreement(@current().line, attempt) is not none { return false }
+  if not attempt.agrees_with(@current().line) { return false }
 
-  own = student_step(@current().line, attempt)
-  @steps = @steps[..@position + 1] + [own] + steps_after(attempt)
+  own = student_step(@current().line, attempt.ends)
+  @steps = @steps[..@position + 1] + [own] + steps_after(attempt.ends)
   @position += 1
   true
 }

@@ -1,4 +1,4 @@
-import ../reading/reader { read_attempt, read_line, read_problem }
+import ../reading/reader { read_attempt, read_line, read_problem, read_step }
 import ./problems { Problem }
 
 fn Working.texts(self) -> List<Text> { @steps.map(it => it.line.text) }
@@ -6,7 +6,7 @@ fn Working.texts(self) -> List<Text> { @steps.map(it => it.line.text) }
 test "the method resumes from a student's line, which replaces the later ones" {
   var work = Working(read_problem("2(x + 3) = 10"))
   work.go_to(1)
-  expect work.write(read_attempt("x + 3 = 5", 'x'))
+  expect work.write(read_step("x + 3 = 5", 'x'))
   expect work.texts() == ["2(x + 3) = 10", "2x + 6 = 10", "x + 3 = 5", "x = 5 − 3", "x = 2"]
   expect work.position == 2 and work.current().author == :student
 }
@@ -14,8 +14,8 @@ test "the method resumes from a student's line, which replaces the later ones" {
 test "a line that's nearly right is refused" {
   var work = Working(read_problem("-3x < 1"))
   near_miss = each("x < -1/3", "x >= -1/3", "x = -1/3", "x > -0.33333333333333333333", "1 > 0")
-  expect not work.write(read_attempt(near_miss, 'x'))
-  expect work.write(read_attempt("-2/6 < x", 'x'))
+  expect not work.write(read_step(near_miss, 'x'))
+  expect work.write(read_step("-2/6 < x", 'x'))
 }
 
 test "the position stays within the working" {
@@ -27,7 +27,7 @@ test "the position stays within the working" {
 test "taking up homework is the same as writing its lines one by one" {
   lines = ["2(x + 3) = 10", "x + 3 = 5", "2x = 4"].map(text => read_attempt(text, 'x'))
   var work = Working(lines[0])
-  for written in lines[1..] { expect work.write(written) }
+  for written in lines[1..] { expect work.write(Written(written)) }
   expect Working.resumed(Chain(work.steps[..3].map(step => step.line))) == work
 }
 

@@ -37,6 +37,26 @@ pub fn parse(tokens: [Token]) -> Comparison {
   }
 }
 
+// Parses a line with any number of sides into its links.
+pub fn parse_links(tokens: [Token]) -> List<Comparison> {
+  proved require ends_once(tokens)
+
+  var parser = Parser { tokens }, links = List<Comparison>()
+  var left = parser.sum()
+  loop {
+    middle = parser.advance()
+    if middle.symbol is :end { return links }
+    :relation(relation) = middle.symbol else fail blame(middle, :unopened_bracket)
+    if relation != :equal and links.any(link => link.relation != :equal) {
+      fail blame(middle, :second_inequality)
+    }
+
+    right = parser.sum()
+    links.push(Comparison { left, relation, relation_span: middle.span, right })
+    left = right
+  }
+}
+
 fn Parser.sum(edit self) -> Expression fails Unreadable {
   decreases (@tokens.size - @at, 2)
 

@@ -2,7 +2,8 @@
 import ../algebra/expression { Span }
 import ../algebra/line { Line, Statement }
 import ../algebra/relation { Relation }
-import ./parser { parse }
+import ../algebra/written { Written, main_link, sides_of }
+import ./parser { parse, parse_links }
 import ./spaces { plainly_spaced }
 import ./tokens { Token, has_relation, has_sign, tokenize }
 import ./trouble { Trouble, Unreadable, max_characters }
@@ -15,10 +16,41 @@ pub fn read_problem(text: Str) -> Line {
   read_line(text, letter)
 }
 
-// Reads a later line that a student wrote.
+// Reads a later line that a student wrote, if it doesn't run on.
 pub fn read_attempt(text: Str, letter: Char) -> Line {
   check_size(text)
   read_line(text, letter)
+}
+
+// Reads a later line that a student wrote, with any number of sides.
+pub fn read_step(text: Str, letter: Char) -> Written {
+  claim if succeeds { result.text() == text and result.ends.letter == letter }
+
+  line = read_attempt(text, letter) catch reason {
+    if reason.trouble != :second_relation { fail reason }
+    return read_run_on(text, letter)
+  }
+
+  Written(line)
+}
+
+// The text has to have more than one sign.
+fn read_run_on(text: Str, letter: Char) -> Written {
+  claim if succeeds { result.text() == text and result.ends.letter == letter }
+
+  var links = List<Line>()
+  for link in parse_links(tokens_in(text, letter)) {
+    links.push(linear_line(text, letter, :comparison(link)))
+  }
+
+  Written.run_on(links, read_line(ends_of(text, links), letter))
+}
+
+fn ends_of(text: Str, links: [Line]) -> Text {
+  left = sides_of(links[0]).left.span
+  sign = sides_of(main_link(links)).relation_span
+  right = sides_of(links[links.size - 1]).right.span
+  [left, sign, right].map(part => text[part.from..part.to]).join(" ")
 }
 
 // Reads a line of homework, which is the problem if nothing above it could be read.
@@ -36,7 +68,10 @@ pub fn read_line(text: Str, letter: Char) -> Line {
     if succeeds and has_sign(text, relation) { result.has_relation(relation) }
   }
 
-  statement = answer_in_words(text) else read_comparison(text, letter)
+  linear_line(text, letter, answer_in_words(text) else read_comparison(text, letter))
+}
+
+fn linear_line(text: Str, letter: Char, statement: Statement) -> Line {
   Line(text, letter, statement) catch reason {
     match reason {
       :unknown_squared(span) => fail Unreadable { trouble: :unknown_squared, span }
@@ -53,6 +88,10 @@ fn read_comparison(text: Str, letter: Char) -> Statement {
     }
   }
 
+  :comparison(parse(tokens_in(text, letter)))
+}
+
+fn tokens_in(text: Str, letter: Char) -> List<Token> {
   found = tokenize(text)
   for token in found {
     // Case is ignored, since phones and word processors capitalize the start of a line.
@@ -61,7 +100,7 @@ fn read_comparison(text: Str, letter: Char) -> Statement {
     }
   }
 
-  :comparison(parse(found))
+  found
 }
 
 fn answer_in_words(text: Str) -> Statement? {

@@ -62,8 +62,26 @@ test "each way of writing a sign or an answer means what the plain one does" {
   }
 }
 
+fn step_complaint(text: Str) -> (Trouble, Text)? {
+  _ = read_step(text, 'x') catch e { return (e.trouble, text[e.span.from..e.span.to]) }
+  none
+}
+
+expect read_step(" 2x=7 - 3 = (4) ", 'x').ends.text == "2x = (4)"
+expect read_step(each("x <= 6/2 = 3", "x = x + 0 <= 3"), 'x').ends.text == "x <= 3"
+expect complaint("2x + 3 = 7 = 4") == (:second_relation, "=")
+expect step_complaint("1 < x = x <= 3") == (:second_inequality, "<=")
+expect step_complaint("x = 1 = y") == (:second_letter('x'), "y")
+expect step_complaint("x = 1 = 1) = 1") == (:unopened_bracket, ")")
+expect step_complaint("x = 1 = ") == (:missing_term, "")
+expect step_complaint("x = 1/0 = 1") == (:zero_divisor, "0")
+expect step_complaint("x = x(x) = 1") == (:unknown_squared, "x(x)")
+expect step_complaint("x{" = 1".repeat(40)}") is some((:too_long, _))
+
 const keys: List<Str> = ["x", "1", "0", "25", ".", "+", "−", "*", "/", "(", ")", "=", "<", " ", "é"]
 
 test "any run of keys is read or refused, with a part of it blamed" (presses: List<u8>) {
-  _ = complaint(presses.map(press => keys[Int(press) % keys.size]).join(""))
+  text = presses.map(press => keys[Int(press) % keys.size]).join("")
+  _ = complaint(text)
+  _ = step_complaint(text)
 }

@@ -15,6 +15,7 @@ pub type Trouble =
   | no_unknown
   | no_relation
   | second_relation
+  | second_inequality
   | missing_term
   | missing_operator
   | unclosed_bracket
@@ -34,7 +35,8 @@ pub fn Trouble.message(self) -> Text {
     :second_letter(unknown) => "Use just one letter. The unknown here is {unknown}."
     :no_unknown => "There’s nothing to solve for. Use a letter, such as x."
     :no_relation => "A line needs two sides, joined by =, <, >, <= or >=."
-    :second_relation => "A line can have only one =, <, >, <= or >=."
+    :second_relation => "A problem can have only one =, <, >, <= or >=."
+    :second_inequality => "A line can have only one <, >, <= or >=."
     :missing_term => "A number, the unknown or a bracket is missing here."
     :missing_operator => "Put +, −, × or / before this number. For one and a half, write 3/2."
     :unclosed_bracket => "This bracket is never closed."

@@ -1,17 +1,17 @@
 import ../algebra/expression { Span }
 import ../algebra/line { Line }
 import ../drawing/geometry { Area }
-import ../drawing/typeset { Mark, em, extent, set_line, within }
+import ../drawing/typeset { Mark, em, extent, set_links, within }
 
-// Lines that are given the same column have their relations one above the other.
-pub view Formula(line: Line, column: Area? = none, highlights: [Span] = []) {
-  live marks = set_line(line)
+// Lines that are given the same column have their first signs one above the other.
+pub view Formula(links: [Line], column: Area? = none, highlights: [Span] = []) {
+  live marks = set_links(links)
   live frame = framed(extent(@marks), column)
 
   <svg
     class="formula"
     role="img"
-    aria-label={line.text}
+    aria-label={links[0].text}
     viewBox="{@frame.left} {@frame.top} {@frame.width()} {@frame.height()}"
     style.width="{@frame.width() / em}em"
   >

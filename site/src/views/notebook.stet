@@ -4,7 +4,7 @@ import ./formula { Formula }
 
 // The lines that are still to come show only their moves' names, so as not to give them away.
 pub view Notebook() {
-  live column = shared_column(solver.work.steps.map(it => it.line))
+  live column = shared_column(solver.work.steps.map(it => [it.line]))
 
   <section class="paper">
     <h2>"The working"</h2>
@@ -23,7 +23,7 @@ pub view Notebook() {
               if is_ahead {
                 <span class="blank"></span>
               } else {
-                <Formula line={step.line} column={@column}/>
+                <Formula links={[step.line]} column={@column}/>
               }
             </span>
             <span class="name by-{step.author.name}">{step.name}</span>

@@ -1,5 +1,5 @@
 import ../checking/fault { Fault }
-import ../reading/reader { read_attempt }
+import ../reading/reader { read_step }
 import ../solver
 import ./complaint { Complaint }
 import ./diagnosis { Diagnosis }
@@ -60,16 +60,16 @@ view AttemptForm() {
 
 // A half-typed line usually can't be read, and that's no reason to complain yet.
 view Preview() {
-  line = read_attempt(solver.attempt, solver.work.problem().letter) catch _ { return }
+  line = read_step(solver.attempt, solver.work.problem().letter) catch _ { return }
 
-  <div class="preview"><small>"Reads as"</small><Formula line={line}/></div>
+  <div class="preview"><small>"Reads as"</small><Formula links={line.links}/></div>
 }
 
 view Contrast(found: Fault) {
   <div class="contrast">
     <small>"The line before"</small>
-    <Formula line={found.before} highlights={found.slip?.before else []}/>
+    <Formula links={[found.before]} highlights={found.slip?.before else []}/>
     <small>"Not accepted"</small>
-    <Formula line={found.after} highlights={found.slip?.after else []}/>
+    <Formula links={found.after.links} highlights={found.highlights()}/>
   </div>
 }

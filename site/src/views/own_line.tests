@@ -102,3 +102,27 @@ test "the answer to Check stays until the student acts, whatever was pressed bef
   wait(10s)
   expect (written_lines(tab), tab.texts(css(".own-line"))) == shown
 }
+
+test "a line may run on, and is taken for its ends if both it and they follow" {
+  tab = solving("2x + 3 = 7")
+  offer(tab, "2x = 7 + 3 = 4")
+  expect written_lines(tab) == ["2x+3=7"]
+  expect tab.texts(css(".advice")) == ["Arithmetic slip. 7 + 3 isn’t 4."]
+  expect tab.texts(css(".highlight")) == ["7+3", "4"]
+  expect tab.texts(css(".faulty strong")) == ["No solution"]
+
+  offer(tab, "4 = 2x = 4")
+  expect written_lines(tab) == ["2x+3=7"]
+  expect tab.texts(css(".diagnosis .remark")) == [
+    "Try x = 0. The line before gives 3 = 7, which is false. This line gives 4 = 0 = 4, which is false. But joining its first and last sides gives 4 = 4, which is true.",
+  ]
+
+  expect tab.texts(css(".faulty strong")) == ["Every number is a solution"]
+
+  tab.type("Your next line", "2x = 7 - 3 = 4")
+  expect tab.texts(css(".preview svg")) == ["2x=7−3=4"]
+  tab.press_in("Your next line", "enter")
+  expect written_lines(tab) == ["2x+3=7", "2x=4"]
+  tab.click("Next move")
+  expect move_name(tab) == "Divide by 2"
+}

@@ -18,7 +18,7 @@ pub view Report(lines: List<PastedLine>, on.resume: Chain) {
   live outcome = @marking.verdict()
   live fault_index = first_fault(@rows)
   live sound = @marking.sound_lines()
-  live column = shared_column(@rows.filter_map(shown_line))
+  live column = shared_column(@rows.filter_map(shown_line).map(line => [line]))
 
   <section class="paper report">
     <header>
@@ -41,7 +41,7 @@ pub view Report(lines: List<PastedLine>, on.resume: Chain) {
           <span class="count">{row.source.number}</span>
           if shown_line(row) is some(written) {
             <span class="written">
-              <Formula line={written} column={@column} highlights={highlights(@rows, index)}/>
+              <Formula links={[written]} column={@column} highlights={highlights(@rows, index)}/>
             </span>
           }
           <Remarks row={row} is_after_fault={index > (@fault_index else index)}/>
@@ -77,8 +77,8 @@ view Remarks(row: Row, is_after_fault: Bool) {
           <NumberLines
             line={found.before}
             title="The line before"
-            faulty={found.after}
-            faulty_title="This line"
+            faulty={found.culprit()}
+            faulty_title={if found.is_only_in_ends() { "This line’s ends" } else { "This line" }}
           />
         </div>
       </div>
@@ -103,7 +103,7 @@ fn headline(outcome: Verdict) -> Text {
 
 // A slip is pointed out both in the faulty line and in the one that it was made from.
 fn highlights(rows: [Row], index: Int) -> List<Span> {
-  if rows[index].finding is :faulty(own) { return own.slip?.after else [] }
+  if rows[index].finding is :faulty(own) { return own.highlights() }
   if rows[index].finding is :check(_) { return [] }
   next = rows[index + 1..].first_where(row => not (row.finding is :check(_) | :unreadable(_)))
     else return []

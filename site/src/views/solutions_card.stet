@@ -11,8 +11,8 @@ pub view SolutionsCard() {
       <NumberLines
         line={line}
         title="The line before"
-        faulty={found.after}
-        faulty_title="Your line"
+        faulty={found.culprit()}
+        faulty_title={if found.is_only_in_ends() { "Your line’s ends" } else { "Your line" }}
       />
     } else {
       <NumberLines line={line} title="The same on every line"/>
