@@ -74,6 +74,10 @@ pub fn Line.sides(self) -> Comparison? {
   if @statement is :comparison(sides) { sides } else { none }
 }
 
+pub fn Line.has_unknown(self) -> Bool {
+  @statement is :comparison(sides) and (sides.left.has_unknown() or sides.right.has_unknown())
+}
+
 pub spec fn Line.has_relation(self, relation: Relation) -> Bool {
   @statement is :comparison(sides) and sides.relation == relation
 }

@@ -34,12 +34,9 @@ pub fn find_fault(before: Line, after: Written) -> Fault? {
 fn miscalculation(line: Written) -> Comparison? {
   if not line.runs_on() { return none }
   line.links
-    .filter(link => link.solutions is :no_solution)
+    .filter(link => link.solutions is :no_solution and not link.has_unknown())
     .map(sides_of)
-    .first_where(
-      sides => sides.relation == :equal
-        and not (sides.left.has_unknown() or sides.right.has_unknown())
-    )
+    .first_where(sides => sides.relation == :equal)
 }
 
 // Whether the whole line has the right solutions, as "4 = 2x = 4" has under "2x = 4".

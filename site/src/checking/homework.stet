@@ -10,9 +10,9 @@ import ./pasted { PastedLine, may_be_problem }
 import ./substituting { Check, after_check_word, read_check, states_answer }
 
 pub type Finding =
-  | problem(Line)
-  | not_checked(Line)  // The first readable line, when the problem's own line can't be read.
-  | follows(Line)
+  | problem(Written)
+  | not_checked(Written)  // The first readable line, when the problem's own line can't be read.
+  | follows(Written)
   | faulty(Fault)
   | check(Check)
   | unreadable(Unreadable)
@@ -20,15 +20,18 @@ pub type Finding =
 pub data Row { source: PastedLine, finding: Finding }
 
 // The row's line of working, which a check is not.
-pub fn Row.line(self) -> Line? {
+pub fn Row.step(self) -> Written? {
   claim (result is none) == (@finding is :check(_) | :unreadable(_))
 
   match @finding {
     :problem(written) | :not_checked(written) | :follows(written) => written
-    :faulty(found) => found.after.ends
+    :faulty(found) => found.after
     :check(_) | :unreadable(_) => none
   }
 }
+
+// A run-on line counts as its ends.
+pub fn Row.line(self) -> Line? { @step()?.ends }
 
 // Each step is compared with the last one that could be read, so one slip is only marked once.
 pub type Marking { pub readonly rows: List<Row> }
@@ -39,12 +42,12 @@ pub fn mark(lines: [PastedLine]) -> Marking {
 
   // Nobody is marked on a line that they didn't write.
   claim every row in result.rows {
-    if row.line() is some(written) { written.text == row.source.text }
+    if row.step() is some(written) { written.text() == row.source.text }
   }
 
   claim every row in result.rows {
     if row.finding is :check(check) {
-      check.line.text == (after_check_word(row.source.text) else row.source.text)
+      check.written.text() == (after_check_word(row.source.text) else row.source.text)
     }
   }
 
@@ -101,21 +104,24 @@ spec fn is_fair(
   has_typo: Bool,
 ) -> Bool {
   if read_check(text, answer) is some(check) { return finding == :check(check) }
-  after = read_below(text, previous) catch reason { return finding == :unreadable(reason) }
+  after = read_below(text, previous, has_typo) catch reason {
+    return finding == :unreadable(reason)
+  }
+
   if previous is none and has_typo { return finding == :not_checked(after) }
   before = previous else return finding == :problem(after)
-  if have_same_solutions(before, after) { return finding == :follows(after) }
-  finding is :faulty(found) and found.before == before and found.after == Written(after)
+  if after.follows(before) { return finding == :follows(after) }
+  finding is :faulty(found) and found.before == before and found.after == after
 }
 
 fn examine(text: Str, previous: Line?, answer: Line?, has_typo: Bool) -> Finding {
   claim is_fair(result, text, previous, answer, has_typo)
 
   if read_check(text, answer) is some(check) { return :check(check) }
-  after = read_below(text, previous) catch reason { return :unreadable(reason) }
+  after = read_below(text, previous, has_typo) catch reason { return :unreadable(reason) }
   if previous is none and has_typo { return :not_checked(after) }
   before = previous else return :problem(after)
-  if find_fault(before, Written(after)) is some(found) { :faulty(found) } else { :follows(after) }
+  if find_fault(before, after) is some(found) { :faulty(found) } else { :follows(after) }
 }
 
 // With the checks taken out, every other row still has the right finding.
@@ -147,6 +153,12 @@ pub fn Marking.sound_lines(self) -> Chain? {
 }
 
 spec fn lines_of(rows: [Row]) -> [Line] { rows.filter_map(row => row.line()) }
+
+spec fn all_agree(rows: [Row]) -> Bool {
+  all_follow(lines_of(rows)) and every row in rows {
+    if row.step() is some(written) { written.follows(written.ends) }
+  }
+}
 
 // Each line has the solutions of the one before, and so of the first.
 proof fn faultless_rows_agree(rows: [Row], end: Int) {
@@ -208,9 +220,9 @@ pub fn Marking.verdict(self) -> Verdict {
     if is_mistyped_problem(@rows, index) { result == :unreadable_at(@rows[index].source.number) }
   }
 
-  // Otherwise a student is told of a fault just when some readable step doesn't have the problem's
-  // solutions.
-  claim has_mistyped_problem(@rows) or (result is :faulty_at(_)) == not all_follow(lines_of(@rows))
+  // Otherwise a student is told of a fault just when some readable step, or its ends, doesn't have
+  // the problem's solutions.
+  claim has_mistyped_problem(@rows) or (result is :faulty_at(_)) == not all_agree(@rows)
 
   // Working with a bad line is never called right, and the line that's named is the first faulty
   // one.
@@ -286,8 +298,8 @@ spec fn ends_in_answer(rows: [Row]) -> Bool {
 
 // The first faulty line differs from the one before, and so from the problem.
 proof fn faults_change_the_solutions(rows: [Row]) {
-  require is_marked_fairly(rows)
-  claim (first_fault(rows) is none) == all_follow(lines_of(rows))
+  require is_marked_fairly(rows), not has_mistyped_problem(rows)
+  claim (first_fault(rows) is none) == all_agree(rows)
 
   lines = lines_of(rows)
   end = first_fault(rows) else rows.size

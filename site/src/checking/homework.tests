@@ -30,6 +30,17 @@ expect marked("2x = 6\nx = 6/2\n{each("6 = 6", "5 = 6")}").verdict() == :unfinis
 expect marked("x = 3\n{each("3 = 3", "2 = 3")}").verdict() == :not_started
 expect marked("2x = 6\nx = 3\n5 = 6\noops").verdict() == :unreadable_at(4)
 
+// A run-on line counts as its ends, but all of it has to follow.
+expect marked("2x = 6\nx = 6/2 = 3").verdict() == :solved
+expect marked("2x = 6\nx = 3 = 6/2").verdict() == :unfinished
+expect marked("2x < 6\nx < 6/2 = 3\n2(1) = 2 < 6").verdict() == :solved
+expect marked("2x = 6\n{each("x = 6/3 = 3", "3 = x = 3", "x = 3 < 4")}").verdict() == :faulty_at(2)
+expect marked("2x = 6\nx = 3\n6 = 2x = 6").verdict() == :faulty_at(3)
+expect marked("2x = 6\nx = 3\n2(3) = 5 = 6").verdict() == :false_check_at(3)
+
+// Only the problem's own line can't run on.
+expect last_finding("{each("(2x = 6", "2x = 6 = 6")}\nx = 6/2 = 3") == "x = 6/2 = 3 isn't checked"
+
 fn last_finding(homework: Str) -> Text? {
   marked(homework).rows.last().map(row => described(row.finding))
 }
@@ -80,11 +91,11 @@ fn pasted(jottings: [Jotting]) -> List<PastedLine> {
 
 pub fn described(finding: Finding) -> Text {
   match finding {
-    :problem(written) => "{written.text} is the problem"
-    :not_checked(written) => "{written.text} isn't checked"
-    :follows(written) => "{written.text} follows"
+    :problem(written) => "{written.text()} is the problem"
+    :not_checked(written) => "{written.text()} isn't checked"
+    :follows(written) => "{written.text()} follows"
     :faulty(found) => "{found.after.text()} doesn't follow from {found.before.text}"
-    :check(check) => "{check.line.text} is {check.is_true()}"
+    :check(check) => "{check.written.text()} is {check.is_true()}"
     :unreadable(_) => "unreadable"
   }
 }

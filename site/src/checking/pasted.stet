@@ -1,8 +1,9 @@
 // Splits pasted homework into problems.
 import ../algebra/line { Line }
+import ../algebra/written { Written }
 import ../method/draft { Start, start_from }
 import ../method/method { is_isolated }
-import ../reading/reader { read_attempt, read_below, read_problem }
+import ../reading/reader { read_below, read_step, unknown_of }
 import ../reading/spaces { plainly_spaced }
 import ../reading/tokens { has_relation }
 import ./labels { take_apart }
@@ -107,16 +108,17 @@ fn Problem.is_checked_by(self, text: Str) -> Bool {
 fn Problem.add(edit self, line: PastedLine, is_numbered: Bool) {
   claim @lines == old @lines + [line]
 
+  has_typo = @last_read is none and @lines.any(above => may_be_problem(above.text))
   @lines.push(line)
 
   // A check says nothing of what the numbers count, and doesn't reopen the problem.
   if read_check(line.text, @answer) is some(check) {
-    @last_read = check.line
+    @last_read = check.written.ends
     if @closing == :closed { @closing = :checked }
     return
   }
 
-  written: Line? = read_below(line.text, @last_read) catch _ { none }
+  written: Line? = read_below(line.text, @last_read, has_typo).ends catch _ { none }
   if is_numbered and (@last_read is none or @numbering is :on_problem) { @numbering = :on_words }
   @numbering = match @numbering {
     :on_words if has_relation(line.text) or written is not none => :on_problem
@@ -182,20 +184,24 @@ fn Problem.gives_way_to(self, text: Str) -> Bool {
 }
 
 fn Problem.has_ended(self) -> Bool {
-  if @last_read is some(written) and is_ending(written.text) { return true }
+  if @last_read is some(written) and is_ending(written) { return true }
 
-  // An answer in the wrong letter can't be read, but is still an ending if it comes last.
-  @lines.last() is some(last) and is_ending(last.text)
+  // An answer in the wrong letter can't be read, but is still an ending if it comes last. A problem
+  // that runs on is only mistyped.
+  last = read_alone((@lines.last() else return false).text) else return false
+  is_ending(last.ends) and (@last_read is not none or not last.runs_on())
 }
 
-fn is_ending(text: Str) -> Bool {
-  if as_problem(text) is some(start) { return states_answer(start.line) }
-
-  // A line with no unknown, such as "0 = 5" or "no solution", is an ending too.
-  _ = read_attempt(text, 'x') catch _ { return false }
-  true
-}
+// A line with no unknown, such as "0 = 5" or "no solution", is an ending too.
+fn is_ending(line: Line) -> Bool { states_answer(line) or not line.has_unknown() }
 
 fn as_problem(text: Str) -> Start? {
-  start_from(read_problem(text)) catch _ { none }
+  line = (try read_alone(text)).ends
+  if line.has_unknown() { start_from(line) } else { none }
+}
+
+// Reads a line in its own letter, if it has one.
+fn read_alone(text: Str) -> Written? {
+  letter = unknown_of(text) catch _ { 'x' }
+  read_step(text, letter) catch _ { none }
 }

@@ -80,7 +80,15 @@ expect outline("x=2\n\n(3x=9\n2. Find x\n4x=8") == "1:x=2 3:(3x=9 4:Find x | 5:4
 expect outline("x=2\n(3x=9\n\n4x=8") == "1:x=2 2:(3x=9 | 4:4x=8"
 expect outline("x=4/2\n\ny=2\n\n4x=8") == "1:x=4/2 3:y=2 | 5:4x=8"
 expect outline("x=2\n\nCheck x=2\n4x=8") == "1:x=2 3:Check x=2 | 4:4x=8"
+expect outline("x=2\n\n1<2<3\n2=2\n2=2!\n\n4x=8") == "1:x=2 3:1<2<3 4:2=2 5:2=2! | 7:4x=8"
 expect outline("x=2\n\n2=2=2\n2=2\n2=2!\n\n4x=8") == "1:x=2 3:2=2=2 4:2=2 5:2=2! | 7:4x=8"
+
+// A run-on line counts as its ends, unless it's the problem's own.
+expect outline("2x=4\n\nx=4/2=2\n\n3x=9") == "1:2x=4 3:x=4/2=2 | 5:3x=9"
+expect outline("2x=4\n\nx=2=1+1\n\n3x=9") == "1:2x=4 3:x=2=1+1 5:3x=9"
+expect outline("2x=4\nx=2\n\nx=4/2=2\n\n3x=9=9") == "1:2x=4 2:x=2 4:x=4/2=2 | 6:3x=9=9"
+expect outline("2x=4\ny=4/2=2\n\n3x=9") == "1:2x=4 2:y=4/2=2 | 4:3x=9"
+expect outline("7=2x+3=7\n\n2x=4") == "1:7=2x+3=7 3:2x=4"
 
 // A question's number still counts under a title, after a heading, or on words that lead up to it.
 expect outline("Page 7\n1. 2x=4\nx=4/2+0\n2. 3x=9") == "1:Page 7 2:2x=4 3:x=4/2+0 | 4:3x=9"

@@ -59,7 +59,7 @@ pub fn Break.typed(self) -> Text {
 pub table Remark | typed: Str {
   words          | "take 3 from both sides"
   substitution   | "Check: 2(2) + 3 = 7"
-  chain          | "x = 4/2 = 2"
+  chain          | "1 < x < 3"
   interval       | "x ∈ (-3, ∞)"
   other_letter   | "2n + 3 = 7"
 }

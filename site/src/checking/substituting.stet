@@ -3,13 +3,17 @@ import ../algebra/fraction { Fraction }
 import ../algebra/line { Line }
 import ../algebra/ratio { Ratio }
 import ../algebra/relation { Relation }
+import ../algebra/written { Written, are_true_at }
 import ../method/draft { start_from }
 import ../method/method { is_isolated }
 import ../method/terms { comes_to, constant_of }
-import ../reading/reader { read_attempt }
+import ../reading/reader { read_step }
 
 // A line with no letter, and what its sides come to.
-pub type Check {
+pub type Check { pub readonly written: Written, pub readonly links: List<Link> }
+  claim @links.map(link => link.line) == @written.links
+
+pub type Link {
   pub readonly line: Line,
   pub readonly left: Fraction,
   pub readonly relation: Relation,
@@ -23,22 +27,40 @@ pub type Check {
     }
 
 pub fn Check.is_true(self) -> Bool {
+  claim every x: Ratio { result == are_true_at(@written.links, x) }
+
+  @links.all(link => link.is_true())
+}
+
+fn Link.is_true(self) -> Bool {
   claim every x: Ratio { result == @line.statement.is_true_at(x) }
 
   @relation.holds(@left, @right)
 }
 
+// What the sides come to, as in "7 = 8 = 7".
+pub fn Check.worked_out(self) -> Text {
+  @links[0].left.written()
+    + @links.map(link => " {link.relation.symbol} {link.right.written()}").join("")
+}
+
 // A line is only a check if its problem has an answer somewhere above it.
 pub fn read_check(text: Str, answer: Line?) -> Check? {
   claim if answer is none { result is none }
-  claim if result is some(check) { check.line.text == (after_check_word(text) else text) }
+  claim if result is some(check) { check.written.text() == (after_check_word(text) else text) }
 
   letter = try answer?.letter
-  line = read_attempt(after_check_word(text) else text, letter) catch _ { return none }
+  written = read_step(after_check_word(text) else text, letter) catch _ { return none }
+  var links = List<Link>()
+  for line in written.links { links.push(try link_of(line)) }
+  Check { written, links }
+}
+
+fn link_of(line: Line) -> Link? {
   sides = try line.sides()
   if sides.left.has_unknown() or sides.right.has_unknown() { return none }
   (left, right) = (constant_of(sides.left), constant_of(sides.right))
-  Check { line, left, relation: sides.relation, right }
+  Link { line, left, relation: sides.relation, right }
 }
 
 // Whether it's a line such as "x = 2", "6/2 = x" or "x > -3", which a student could check.

@@ -4,18 +4,19 @@ import ./pasted { split_problems }
 import ./sheets { Break, Small }
 
 // All the answers are in x, so that they can be read in any problem.
-table Writing | typed: Str    | is_answer: Bool {
-  problem     | "2x + 3 = 7"  | false
-  slip        | "2x = 10"     | false
-  mistyped    | "2(x + 3 = 7" | false
-  words       | "Find x"      | false
-  in_words    | "no solution" | false
-  other       | "y = 2 = z"   | false
-  letterless  | "0 = 5"       | false
-  unadded     | "x = 1 + 1"   | false
-  answer      | "x = 2"       | true
-  unreduced   | "4/2 = X"     | true
-  bound       | "x > -3"      | true
+table Writing | typed: Str            | is_answer: Bool {
+  problem     | "2x + 3 = 7"          | false
+  slip        | "2x = 10"             | false
+  mistyped    | "2(x + 3 = 7"         | false
+  words       | "Find x"              | false
+  in_words    | "no solution"         | false
+  other       | "y = 2 = z"           | false
+  letterless  | "0 = 5"               | false
+  unadded     | "x = 1 + 1"           | false
+  answer      | "x = 2"               | true
+  unreduced   | "4/2 = X"             | true
+  bound       | "x > -3"              | true
+  run_on      | "2x = 4\nx = 4/2 = 2" | true  // By itself, it could be a mistyped problem.
 }
 
 table Lead       | typed: Str {
@@ -45,7 +46,8 @@ test "a check shows what its sides come to, and is true just when they're so rel
   }
 
   expect rows[1].finding is :check(check)
-    and (check.left, check.right, check.is_true()) == (whole(left), whole(sum.total), is_true)
+    and check.links is [link]
+    and (link.left, link.right, check.is_true()) == (whole(left), whole(sum.total), is_true)
 }
 
 data Entry { opening: Break?, writing: Writing, checks: List<Sum> }

@@ -9,11 +9,12 @@ import ./tokens { Token, has_relation, has_sign, tokenize }
 import ./trouble { Trouble, Unreadable, max_characters }
 
 // Reads the line that a problem starts from. Its first letter is the unknown.
-pub fn read_problem(text: Str) -> Line {
+pub fn read_problem(text: Str) -> Line { read_line(text, unknown_of(text)) }
+
+pub fn unknown_of(text: Str) -> Char {
   check_size(text)
   if answer_in_words(text) is not none { fail whole_line(text, :no_relation) }
-  letter = tokenize(text).filter_map(letter_of).first() else fail whole_line(text, :no_unknown)
-  read_line(text, letter)
+  tokenize(text).filter_map(letter_of).first() else fail whole_line(text, :no_unknown)
 }
 
 // Reads a later line that a student wrote, if it doesn't run on.
@@ -53,12 +54,15 @@ fn ends_of(text: Str, links: [Line]) -> Text {
   [left, sign, right].map(part => text[part.from..part.to]).join(" ")
 }
 
-// Reads a line of homework, which is the problem if nothing above it could be read.
-pub fn read_below(text: Str, previous: Line?) -> Line {
-  claim if succeeds { result.text == text }
-  claim if succeeds and previous is some(above) { result.letter == above.letter }
+// Reads a line of homework. It's the problem if nothing above it could be read, unless the problem
+// is up there and mistyped.
+pub fn read_below(text: Str, previous: Line?, has_typo: Bool) -> Written {
+  claim if succeeds { result.text() == text }
+  claim if succeeds and previous is some(above) { result.ends.letter == above.letter }
+  claim if succeeds and previous is none and not has_typo { not result.runs_on() }
 
-  if previous is some(above) { read_attempt(text, above.letter) } else { read_problem(text) }
+  if previous is some(above) { return read_step(text, above.letter) }
+  if has_typo { read_step(text, unknown_of(text)) } else { Written(read_problem(text)) }
 }
 
 // This has no limit on length, since expanding a line can make it longer than a student may type.

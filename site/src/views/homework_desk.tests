@@ -95,7 +95,7 @@ test "the number after an unfinished question starts the next one" {
 }
 
 test "the number after an answer that can't be read starts the next question" {
-  tab = checking("1) 2x + 3 = 7\n2x = 4\nx = 4/2 = 2\n2) 3y - 1 = 8\n3y = 9\ny = 3")
+  tab = checking("1) 2x + 3 = 7\n2x = 4\nx = 4/2 = 2!\n2) 3y - 1 = 8\n3y = 9\ny = 3")
   expect tab.texts(css(".report h2")) == ["Line 3 can’t be checked", "Every line is right"]
 }
 
@@ -289,4 +289,50 @@ test "a mistyped line isn't given to a question with its own number" {
   tab = checking("1. x + 1 = 3\nx = 2\n\n2 + 1 = 3)\n\n2. 3x = 9\nx = 3")
   expect tab.texts(css(".report h2")) == ["Line 4 can’t be checked", "Every line is right"]
   expect tab.texts(css(".report:first-child .count")) == ["1", "2", "4"]
+}
+
+test "steps and checks may run on" {
+  homework = "2x + 3 = 7\n2x = 7 - 3 = 4\nx = 4/2 = 2\nCheck: 2(2) + 3 = 4 + 3 = 7"
+  tab = checking(homework)
+  expect tab.texts(css(".report h2")) == ["Every line is right"]
+  expect tab.texts(css(".finding")) == ["The problem", "Follows", "Follows", "Check: true"]
+  expect tab.texts(css(".written svg")) == ["2x+3=7", "2x=7−3=4", "x=42=2", "22+3=4+3=7"]
+  tab.type("Homework", homework.replace("4 + 3", "5 + 3"))
+  expect tab.texts(css(".report h2")) == ["Every step is right, but the check on line 4 is false"]
+  expect tab.texts(css(".why")) == ["This comes to 7 = 8 = 7."]
+}
+
+test "a slip inside a run-on line is named, and the next step is compared with its ends" {
+  tab = checking("2x + 3 = 7\n2x = 7 - 3 = 5\nx = 5/2")
+  expect tab.texts(css(".report h2")) == ["The first faulty line is line 2"]
+  expect tab.texts(css(".advice")) == ["Arithmetic slip. 7 − 3 isn’t 5."]
+  expect tab.texts(css(".diagnosis .remark")) == [
+    "Try x = 2. The line before gives 7 = 7, which is true. This line gives 4 = 4 = 5, which is false.",
+  ]
+
+  expect tab.texts(css(".finding"))
+    == ["The problem", "Doesn’t follow", "Follows, but after a fault"]
+  tab.type("Homework", "2x + 3 = 7\n2x = 7 + 3 = 10\nx = 5/2")
+  expect tab.has_text(css("li:nth-child(2) .advice"), "Likely sign slip. It looks as if +3 crossed")
+  tab.type("Homework", "2x + 3 = 7\n2x = 7 + 3 = 4\nx = 5/2")
+  expect tab.texts(css(".report h2")) == ["The first faulty line is line 2"]
+}
+
+test "a slip that's made from a run-on line is pointed out in its ends" {
+  tab = checking("2x + 3 = 7\n7 = 3 + 4 = 2x + 3\n7 + 3 = 2x")
+  expect tab.texts(css(".highlight")) == ["+3", "+3"]
+}
+
+test "a problem can't run on" {
+  tab = checking("2x + 3 = 7 = 4\n2x = 4\nx = 2")
+  expect tab.texts(css(".report h2")) == ["Line 1 can’t be checked"]
+  expect tab.is_visible("A problem can have only one =, <, >, <= or >=.")
+}
+
+test "the parts of a question are marked apart, and the solver is given a line's ends" {
+  (first, second) = each(("1a)", "1b)"), ("a.", "b."))
+  tab = checking("{first} 2x + 3 = 7\n2x = 7 - 3 = 4\n{second} 3x = 9\nx = 9/3 = 3")
+  expect tab.texts(css(".report h2")) == ["Right so far, but not finished", "Every line is right"]
+  tab.click("Go on from the last good line")
+  expect written_lines(tab) == ["2x+3=7", "2x=4"]
 }

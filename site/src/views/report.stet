@@ -1,7 +1,7 @@
 import icons { Icon }
 import ../algebra/chain { Chain }
 import ../algebra/expression { Span }
-import ../algebra/line { Line }
+import ../algebra/written { Written }
 import ../checking/homework { Row, Verdict, first_fault, mark }
 import ../checking/labels { unclear_label }
 import ../checking/pasted { PastedLine }
@@ -18,7 +18,7 @@ pub view Report(lines: List<PastedLine>, on.resume: Chain) {
   live outcome = @marking.verdict()
   live fault_index = first_fault(@rows)
   live sound = @marking.sound_lines()
-  live column = shared_column(@rows.filter_map(shown_line).map(line => [line]))
+  live column = shared_column(@rows.filter_map(shown_line).map(line => line.links))
 
   <section class="paper report">
     <header>
@@ -41,7 +41,11 @@ pub view Report(lines: List<PastedLine>, on.resume: Chain) {
           <span class="count">{row.source.number}</span>
           if shown_line(row) is some(written) {
             <span class="written">
-              <Formula links={[written]} column={@column} highlights={highlights(@rows, index)}/>
+              <Formula
+                links={written.links}
+                column={@column}
+                highlights={highlights(@rows, index)}
+              />
             </span>
           }
           <Remarks row={row} is_after_fault={index > (@fault_index else index)}/>
@@ -62,9 +66,7 @@ view Remarks(row: Row, is_after_fault: Bool) {
     </span>
     :check(check) => {
       <span class="finding wrong"><Icon name={icons.x}/>"Check: false"</span>
-      <p class="why remark">
-        "This comes to {check.left.written()} {check.relation.symbol} {check.right.written()}."
-      </p>
+      <p class="why remark">"This comes to {check.worked_out()}."</p>
     }
     :unreadable(reason) => <div class="unread">
       <Complaint text={row.source.text} reason={unclear_label(row.source.text) else reason}/>
@@ -86,8 +88,8 @@ view Remarks(row: Row, is_after_fault: Bool) {
   }
 }
 
-fn shown_line(row: Row) -> Line? {
-  if row.finding is :check(check) { check.line } else { row.line() }
+fn shown_line(row: Row) -> Written? {
+  if row.finding is :check(check) { check.written } else { row.step() }
 }
 
 fn headline(outcome: Verdict) -> Text {
@@ -104,8 +106,9 @@ fn headline(outcome: Verdict) -> Text {
 // A slip is pointed out both in the faulty line and in the one that it was made from.
 fn highlights(rows: [Row], index: Int) -> List<Span> {
   if rows[index].finding is :faulty(own) { return own.highlights() }
-  if rows[index].finding is :check(_) { return [] }
+  written = rows[index].step() else return []
   next = rows[index + 1..].first_where(row => not (row.finding is :check(_) | :unreadable(_)))
     else return []
-  if next.finding is :faulty(below) { below.slip?.before else [] } else { [] }
+  :faulty(below) = next.finding else return []
+  (below.slip?.before else []).map(part => written.place_of(part))
 }
