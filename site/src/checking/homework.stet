@@ -3,11 +3,11 @@ import ../algebra/chain { Chain, all_follow }
 import ../algebra/line { Line, have_same_solutions }
 import ../algebra/written { Written }
 import ../method/method { is_answer }
-import ../reading/reader { read_below }
+import ../reading/reader { in_full, is_continued, read_below }
 import ../reading/trouble { Unreadable }
 import ./fault { Fault, find_fault }
 import ./pasted { PastedLine, may_be_problem }
-import ./substituting { Check, after_check_word, read_check, states_answer }
+import ./substituting { Check, check_text, read_check, states_answer }
 
 pub type Finding =
   | problem(Written)
@@ -33,6 +33,11 @@ pub fn Row.step(self) -> Written? {
 // A run-on line counts as its ends.
 pub fn Row.line(self) -> Line? { @step()?.ends }
 
+// The row's step or check.
+pub fn Row.written(self) -> Written? {
+  if @finding is :check(check) { check.written } else { @step() }
+}
+
 // Each step is compared with the last one that could be read, so one slip is only marked once.
 pub type Marking { pub readonly rows: List<Row> }
   claim is_marked_fairly(@rows)
@@ -41,45 +46,47 @@ pub fn mark(lines: [PastedLine]) -> Marking {
   claim result.rows.map(row => row.source) == lines
 
   // Nobody is marked on a line that they didn't write.
-  claim every row in result.rows {
-    if row.step() is some(written) { written.text() == row.source.text }
-  }
-
-  claim every row in result.rows {
-    if row.finding is :check(check) {
-      check.written.text() == (after_check_word(row.source.text) else row.source.text)
-    }
-  }
+  claim every index, row in result.rows { is_own_text(row, last_written(result.rows[..index])) }
 
   var rows = List<Row>(), previous: Line? = none, answer: Line? = none, has_typo = false
+  var just_above: Line? = none
   for source in lines {
     invariant previous == last_read(rows) and answer == last_answer(rows)
-    invariant has_typo == rows.any(is_mistyped)
+    invariant has_typo == rows.any(is_mistyped) and just_above == last_written(rows)
 
-    row = Row { source, finding: examine(source.text, previous, answer, has_typo) }
+    row = Row { source, finding: examine(source.text, previous, answer, just_above, has_typo) }
     if is_mistyped(row) { has_typo = true }
     if row.line() is some(written) {
       if states_answer(written) { answer = written }
       previous = written
     }
 
+    just_above = row.written()?.ends
     rows.push(row)
   }
 
   Marking { rows }
 }
 
+spec fn is_own_text(row: Row, just_above: Line?) -> Bool {
+  text = row.source.text
+  if row.finding is :check(check) { return check.written.text() == check_text(text, just_above) }
+  if row.step() is some(written) { written.text() == in_full(text, just_above) } else { true }
+}
+
 spec fn is_marked_fairly(rows: [Row]) -> Bool {
-  every index, row in rows {
-    above = rows[..index]
-    is_fair(
-      row.finding,
-      row.source.text,
-      last_read(above),
-      last_answer(above),
-      above.any(is_mistyped),
-    )
-  }
+  every index, row in rows { is_fair_under(rows[..index], row) }
+}
+
+spec fn is_fair_under(above: [Row], row: Row) -> Bool {
+  is_fair(
+    row.finding,
+    row.source.text,
+    last_read(above),
+    last_answer(above),
+    last_written(above),
+    above.any(is_mistyped),
+  )
 }
 
 fn is_mistyped(row: Row) -> Bool {
@@ -89,6 +96,9 @@ fn is_mistyped(row: Row) -> Bool {
 spec fn last_read(rows: [Row]) -> Line? {
   (try rows.last()).line() else last_read(rows[..rows.size - 1])
 }
+
+// What a line that starts with = would run on from.
+spec fn last_written(rows: [Row]) -> Line? { (try rows.last()).written()?.ends }
 
 spec fn last_answer(rows: [Row]) -> Line? {
   if (try rows.last()).line() is some(last) and states_answer(last) { return last }
@@ -101,10 +111,11 @@ spec fn is_fair(
   text: Str,
   previous: Line?,
   answer: Line?,
+  just_above: Line?,
   has_typo: Bool,
 ) -> Bool {
-  if read_check(text, answer) is some(check) { return finding == :check(check) }
-  after = read_below(text, previous, has_typo) catch reason {
+  if read_check(text, answer, just_above) is some(check) { return finding == :check(check) }
+  after = read_below(text, previous, just_above, has_typo) catch reason {
     return finding == :unreadable(reason)
   }
 
@@ -114,20 +125,32 @@ spec fn is_fair(
   finding is :faulty(found) and found.before == before and found.after == after
 }
 
-fn examine(text: Str, previous: Line?, answer: Line?, has_typo: Bool) -> Finding {
-  claim is_fair(result, text, previous, answer, has_typo)
+fn examine(
+  text: Str,
+  previous: Line?,
+  answer: Line?,
+  just_above: Line?,
+  has_typo: Bool,
+) -> Finding {
+  claim is_fair(result, text, previous, answer, just_above, has_typo)
 
-  if read_check(text, answer) is some(check) { return :check(check) }
-  after = read_below(text, previous, has_typo) catch reason { return :unreadable(reason) }
+  if read_check(text, answer, just_above) is some(check) { return :check(check) }
+  after = read_below(text, previous, just_above, has_typo) catch reason {
+    return :unreadable(reason)
+  }
+
   if previous is none and has_typo { return :not_checked(after) }
   before = previous else return :problem(after)
   if find_fault(before, after) is some(found) { :faulty(found) } else { :follows(after) }
 }
 
-// With the checks taken out, every other row still has the right finding.
+// With the checks taken out, every other row still has the right finding, unless it starts with =.
 pub proof fn checks_change_no_mark(rows: [Row]) {
   require is_marked_fairly(rows)
-  claim is_marked_fairly(without_checks(rows))
+  claim every index, row in without_checks(rows) {
+    is_continued(row.source.text) or is_fair_under(without_checks(rows)[..index], row)
+  }
+
   claim last_read(without_checks(rows)) == last_read(rows)
   claim last_answer(without_checks(rows)) == last_answer(rows)
   claim without_checks(rows).any(is_mistyped) == rows.any(is_mistyped)

@@ -38,6 +38,29 @@ expect marked("2x = 6\n{each("x = 6/3 = 3", "3 = x = 3", "x = 3 < 4")}").verdict
 expect marked("2x = 6\nx = 3\n6 = 2x = 6").verdict() == :faulty_at(3)
 expect marked("2x = 6\nx = 3\n2(3) = 5 = 6").verdict() == :false_check_at(3)
 
+// A continued line runs on from the ends of the line above, so a slip is still marked once.
+expect last_finding("2x = 7 - 3\n\n{each("= 4", "so = 4", "2) = 4")}") == "2x = 7 - 3 = 4 follows"
+expect last_finding("x = 9 - 3 - 1\n= 7 - 1\n= 6") == "x = 7 - 1 = 6 follows"
+expect last_finding("x < 6/2\n= 3\n= 3.0") == "x < 3 = 3.0 follows"
+expect last_finding("x = 2\nCheck: 2(2) = 2 + 2\n\nStep 4: = 5") == "2(2) = 2 + 2 = 5 is false"
+expect last_finding("x = 4/2\n=> x = 2") == "x = 2 follows"
+expect last_finding("x = 1{"+0".repeat(77)}\n= 1{"+0".repeat(77)}")?.ends_with("follows") == true
+expect marked("x = 2\n2(2) = 2 + 2\n= 4\nx = 3").verdict() == :faulty_at(4)
+
+expect last_finding(
+  "{each("", "Q1", "x = 4/2\nx +", "x = x + 1\nno solution", "x = 4/2\nCheck:\n")}\n= 2"
+) == "unreadable"
+
+expect last_finding("x < 4/2\n{each("=< 2", "= 2 < 3", "Check: = 2", "= 2{"+0".repeat(80)}")}")
+  == "unreadable"
+
+test "what's blamed in a continued line is a part of that line" {
+  (text, blamed) =
+    each(("= 2 + y", "y"), ("= (2", "("), ("= 2 +", ""), ("= 1 < 2", "<"), ("==2", "="))
+  :unreadable(reason) = marked("x < 4/2\n{text}").rows[1].finding else panic("it can't be read")
+  expect text[reason.span.from..reason.span.to] == blamed
+}
+
 // Only the problem's own line can't run on.
 expect last_finding("{each("(2x = 6", "2x = 6 = 6")}\nx = 6/2 = 3") == "x = 6/2 = 3 isn't checked"
 

@@ -3,7 +3,7 @@ import ../algebra/line { Line }
 import ../algebra/written { Written }
 import ../method/draft { Start, start_from }
 import ../method/method { is_isolated }
-import ../reading/reader { read_below, read_step, unknown_of }
+import ../reading/reader { is_continued, read_below, read_step, unknown_of }
 import ../reading/spaces { plainly_spaced }
 import ../reading/tokens { has_relation }
 import ./labels { take_apart }
@@ -17,7 +17,9 @@ type Problem {
   lines: List<PastedLine> = [],
   last_read: Line? = none,
   answer: Line? = none,
+  just_above: Line? = none,
   numbering: Numbering = :absent,
+  has_numbered_step: Bool = false,
   closing: Closing = :open,
   next_problem: OwnLine? = none,
 }
@@ -46,11 +48,12 @@ pub fn split_problems(homework: Str) -> List<List<PastedLine>> {
   claim every problem in result { not problem.is_empty() }
 
   var problems = List<List<PastedLine>>(), current = Problem {}, follows_gap = false
-  var lone_number: Text? = none
+  var lone_number: Text? = none, follows_check_word = false
   plain = plainly_spaced(homework)
   lines = plain.lines()
   for index, line in lines {
     invariant joined(problems) + current.lines == worded_lines(lines[..index])
+    invariant follows_check_word == ends_in_check_word(lines[..index])
 
     parts = take_apart(line)
     text = if is_check_word(parts.text) { "" } else { parts.text }
@@ -76,8 +79,11 @@ pub fn split_problems(homework: Str) -> List<List<PastedLine>> {
     is_waiting = text.is_empty() and (parts.number is not none or not parts.has_heading)
     lone_number = if is_waiting { number } else { none }
     if not text.is_empty() {
-      current.add(PastedLine { number: index + 1, text }, number is not none)
+      typed = if follows_check_word { under_check_word(text) } else { text }
+      current.add(PastedLine { number: index + 1, text: typed }, number is not none)
     }
+
+    if not parts.text.is_empty() { follows_check_word = text.is_empty() }
   }
 
   without_empty(problems + [current.lines])
@@ -96,13 +102,30 @@ spec fn worded_lines(lines: [Str]) -> [PastedLine] {
   text = take_apart(last).text
   above = worded_lines(lines[..lines.size - 1])
   if text.is_empty() or text.lower_ascii() is "check" | "check:" { return above }
-  above + [PastedLine { number: lines.size, text }]
+  is_under_word = ends_in_check_word(lines[..lines.size - 1])
+  above + [
+    PastedLine {
+      number: lines.size,
+      text: if is_under_word { under_check_word(text) } else { text },
+    },
+  ]
+}
+
+spec fn ends_in_check_word(lines: [Str]) -> Bool {
+  last = lines.last() else return false
+  text = take_apart(last).text
+  if text.is_empty() { ends_in_check_word(lines[..lines.size - 1]) } else { is_check_word(text) }
+}
+
+// "Check" gets no row, but nothing runs on past it, so it's put in front of a line that would.
+fn under_check_word(text: Str) -> Text {
+  if is_continued(text) { "Check: {text}" } else { text }
 }
 
 fn is_check_word(text: Str) -> Bool { text.lower_ascii() is "check" | "check:" }
 
 fn Problem.is_checked_by(self, text: Str) -> Bool {
-  is_check_word(text) or read_check(text, @answer) is not none
+  is_check_word(text) or read_check(text, @answer, @just_above) is not none
 }
 
 fn Problem.add(edit self, line: PastedLine, is_numbered: Bool) {
@@ -112,17 +135,23 @@ fn Problem.add(edit self, line: PastedLine, is_numbered: Bool) {
   @lines.push(line)
 
   // A check says nothing of what the numbers count, and doesn't reopen the problem.
-  if read_check(line.text, @answer) is some(check) {
+  if read_check(line.text, @answer, @just_above) is some(check) {
     @last_read = check.written.ends
+    @just_above = check.written.ends
     if @closing == :closed { @closing = :checked }
     return
   }
 
-  written: Line? = read_below(line.text, @last_read, has_typo).ends catch _ { none }
+  written: Line? = read_below(line.text, @last_read, @just_above, has_typo).ends catch _ { none }
+  @just_above = written
+
+  // The number on a step covers whatever runs on from it.
+  if is_numbered and @numbering is :on_problem { @has_numbered_step = true }
+  is_covered = is_numbered or (@has_numbered_step and is_continued(line.text))
   if is_numbered and (@last_read is none or @numbering is :on_problem) { @numbering = :on_words }
   @numbering = match @numbering {
     :on_words if has_relation(line.text) or written is not none => :on_problem
-    :on_problem if written is not none and not is_numbered => :counts_questions
+    :on_problem if written is not none and not is_covered => :counts_questions
     :after_question if is_numbered => :absent
     else => @numbering
   }
@@ -164,7 +193,9 @@ fn Problem.start_next(edit self) -> List<PastedLine> {
 pub fn may_be_problem(text: Str) -> Bool { has_relation(text) and after_check_word(text) is none }
 
 // An answer in the wrong letter can't, since the next problem would take its unknown from it.
-fn may_open_next(text: Str) -> Bool { may_be_problem(text) and as_problem(text) is none }
+fn may_open_next(text: Str) -> Bool {
+  may_be_problem(text) and not is_continued(text) and as_problem(text) is none
+}
 
 fn starts_question(so_far: Problem, number: Str) -> Bool {
   match so_far.numbering {

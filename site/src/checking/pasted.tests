@@ -90,6 +90,20 @@ expect outline("2x=4\nx=2\n\nx=4/2=2\n\n3x=9=9") == "1:2x=4 2:x=2 4:x=4/2=2 | 6:
 expect outline("2x=4\ny=4/2=2\n\n3x=9") == "1:2x=4 2:y=4/2=2 | 4:3x=9"
 expect outline("7=2x+3=7\n\n2x=4") == "1:7=2x+3=7 3:2x=4"
 
+// A line that starts with = never starts a problem, and counts as its ends if it can be read.
+expect outline("2x=4\nx=4/2+0\n{each("\n", "2.\n", "Step 3:\n")}=2\n\n3x=9")
+  == "1:2x=4 2:x=4/2+0 4:=2 | 6:3x=9"
+
+expect outline("2x=4\nx=2\n\n=1+1\n\n3x=9") == "1:2x=4 2:x=2 4:=1+1 6:3x=9"
+expect outline("x=2\n\n=2+\n3x=9") == "1:x=2 3:=2+ | 4:3x=9"
+
+// It's an unnumbered step under a question, but shares the number of a step.
+expect outline("1. 2x=7-3\n=4\n2. 3x=9") == "1:2x=7-3 2:=4 | 3:3x=9"
+expect outline("1. 2x+3=7\n2. 2x=7-3\n=4\n3. x=3") == "1:2x+3=7 2:2x=7-3 3:=4 4:x=3"
+
+// A number that counts questions starts one, whatever it's on.
+expect outline("1. 4x=8\n2x=4\n2. =9\n3x=9") == "1:4x=8 2:2x=4 | 3:=9 4:3x=9"
+
 // A question's number still counts under a title, after a heading, or on words that lead up to it.
 expect outline("Page 7\n1. 2x=4\nx=4/2+0\n2. 3x=9") == "1:Page 7 2:2x=4 3:x=4/2+0 | 4:3x=9"
 expect outline("Q1 a) 4x=8\n2x=4\nb) 3x=9") == "1:4x=8 2:2x=4 | 3:3x=9"

@@ -7,7 +7,7 @@ import ../algebra/written { Written, are_true_at }
 import ../method/draft { start_from }
 import ../method/method { is_isolated }
 import ../method/terms { comes_to, constant_of }
-import ../reading/reader { read_step }
+import ../reading/reader { in_full, is_continued, read_continued, read_step }
 
 // A line with no letter, and what its sides come to.
 pub type Check { pub readonly written: Written, pub readonly links: List<Link> }
@@ -45,15 +45,27 @@ pub fn Check.worked_out(self) -> Text {
 }
 
 // A line is only a check if its problem has an answer somewhere above it.
-pub fn read_check(text: Str, answer: Line?) -> Check? {
+pub fn read_check(text: Str, answer: Line?, just_above: Line?) -> Check? {
   claim if answer is none { result is none }
-  claim if result is some(check) { check.written.text() == (after_check_word(text) else text) }
+  claim if result is some(check) { check.written.text() == check_text(text, just_above) }
 
   letter = try answer?.letter
-  written = read_step(after_check_word(text) else text, letter) catch _ { return none }
+  bare = after_check_word(text) else text
+  written = (if is_continued(text) {
+    read_continued(text, just_above)
+  } else {
+    read_step(bare, letter)
+  }) catch _ {
+    return none
+  }
+
   var links = List<Link>()
   for line in written.links { links.push(try link_of(line)) }
   Check { written, links }
+}
+
+pub spec fn check_text(text: Str, just_above: Line?) -> [u8] {
+  if after_check_word(text) is some(rest) { rest.bytes } else { in_full(text, just_above) }
 }
 
 fn link_of(line: Line) -> Link? {

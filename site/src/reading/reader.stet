@@ -35,6 +35,29 @@ pub fn read_step(text: Str, letter: Char) -> Written {
   Written(line)
 }
 
+// The = of "=>" and "=<" is part of another sign.
+pub fn is_continued(text: Str) -> Bool {
+  text.bytes is ['=', ..] and text.bytes is not ['=', '<' | '>', ..]
+}
+
+// Reads a line such as "= 4" as the rest of the one just above it.
+pub fn read_continued(text: Str, just_above: Line?) -> Written {
+  require is_continued(text)
+  claim if succeeds { result.text() == in_full(text, just_above) }
+
+  check_size(text)
+  start = just_above else fail whole_line(text, :nothing_above)
+  if start.sides() is none { fail whole_line(text, :nothing_above) }
+  read_run_on("{start.text} {text}", start.letter) catch reason {
+    // The line above can be read, so what's blamed is in this one.
+    fail Unreadable { ..reason, span: reason.span.moved(-start.text.size - 1) }
+  }
+}
+
+pub spec fn in_full(text: Str, just_above: Line?) -> [u8] {
+  if is_continued(text) and just_above is some(start) { start.text.bytes + " " + text.bytes } else { text.bytes }
+}
+
 // The text has to have more than one sign.
 fn read_run_on(text: Str, letter: Char) -> Written {
   claim if succeeds { result.text() == text and result.ends.letter == letter }
@@ -56,11 +79,13 @@ fn ends_of(text: Str, links: [Line]) -> Text {
 
 // Reads a line of homework. It's the problem if nothing above it could be read, unless the problem
 // is up there and mistyped.
-pub fn read_below(text: Str, previous: Line?, has_typo: Bool) -> Written {
-  claim if succeeds { result.text() == text }
-  claim if succeeds and previous is some(above) { result.ends.letter == above.letter }
-  claim if succeeds and previous is none and not has_typo { not result.runs_on() }
+pub fn read_below(text: Str, previous: Line?, just_above: Line?, has_typo: Bool) -> Written {
+  spec source = if is_continued(text) { just_above } else { previous }
+  claim if succeeds { result.text() == in_full(text, just_above) }
+  claim if succeeds and source is some(above) { result.ends.letter == above.letter }
+  claim if succeeds and source is none and not has_typo { not result.runs_on() }
 
+  if is_continued(text) { return read_continued(text, just_above) }
   if previous is some(above) { return read_step(text, above.letter) }
   if has_typo { read_step(text, unknown_of(text)) } else { Written(read_problem(text)) }
 }

@@ -336,3 +336,16 @@ test "the parts of a question are marked apart, and the solver is given a line's
   tab.click("Go on from the last good line")
   expect written_lines(tab) == ["2x+3=7", "2x=4"]
 }
+
+test "a line that starts with = runs on from the one above, in a row of its own" {
+  tab = checking("-2x < 6\n\nx > 6/(-2)\n\n= 3")
+  expect tab.texts(css(".report h2")) == ["The first faulty line is line 5"]
+  expect tab.attribute(css("li:nth-child(3) .written svg"), "aria-label") == "x > 6/(-2) = 3"
+  expect tab.texts(css(".advice")) == ["Arithmetic slip. 6/(−2) isn’t 3."]
+  tab.type("Homework", "-2x < 6\n\nx > 6/(-2)\n\n= -3")
+  expect tab.texts(css(".report h2")) == ["Every line is right"]
+  tab.type("Homework", "x = 4/2\nQ2\n= 2")
+  expect tab.texts(css(".report h2"))
+    == ["There’s no working to check yet", "Line 3 can’t be checked"]
+  expect tab.has_text(css(".complaint"), "just above it, to run on from")
+}

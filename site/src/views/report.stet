@@ -1,7 +1,6 @@
 import icons { Icon }
 import ../algebra/chain { Chain }
 import ../algebra/expression { Span }
-import ../algebra/written { Written }
 import ../checking/homework { Row, Verdict, first_fault, mark }
 import ../checking/labels { unclear_label }
 import ../checking/pasted { PastedLine }
@@ -18,7 +17,7 @@ pub view Report(lines: List<PastedLine>, on.resume: Chain) {
   live outcome = @marking.verdict()
   live fault_index = first_fault(@rows)
   live sound = @marking.sound_lines()
-  live column = shared_column(@rows.filter_map(shown_line).map(line => line.links))
+  live column = shared_column(@rows.filter_map(row => row.written()?.links))
 
   <section class="paper report">
     <header>
@@ -39,7 +38,7 @@ pub view Report(lines: List<PastedLine>, on.resume: Chain) {
       for index, row in @rows key index {
         <li>
           <span class="count">{row.source.number}</span>
-          if shown_line(row) is some(written) {
+          if row.written() is some(written) {
             <span class="written">
               <Formula
                 links={written.links}
@@ -86,10 +85,6 @@ view Remarks(row: Row, is_after_fault: Bool) {
       </div>
     }
   }
-}
-
-fn shown_line(row: Row) -> Written? {
-  if row.finding is :check(check) { check.written } else { row.step() }
 }
 
 fn headline(outcome: Verdict) -> Text {
