@@ -15,18 +15,19 @@ pub type Finding =
   | follows(Written)
   | faulty(Fault)
   | check(Check)
+  | note
   | unreadable(Unreadable)
 
 pub data Row { source: PastedLine, finding: Finding }
 
 // The row's line of working, which a check is not.
 pub fn Row.step(self) -> Written? {
-  claim (result is none) == (@finding is :check(_) | :unreadable(_))
+  claim (result is none) == (@finding is :check(_) | :note | :unreadable(_))
 
   match @finding {
     :problem(written) | :not_checked(written) | :follows(written) => written
     :faulty(found) => found.after
-    :check(_) | :unreadable(_) => none
+    :check(_) | :note | :unreadable(_) => none
   }
 }
 
@@ -61,7 +62,7 @@ pub fn mark(lines: [PastedLine]) -> Marking {
       previous = written
     }
 
-    just_above = row.written()?.ends
+    if row.finding is not :note { just_above = row.written()?.ends }
     rows.push(row)
   }
 
@@ -98,7 +99,10 @@ spec fn last_read(rows: [Row]) -> Line? {
 }
 
 // What a line that starts with = would run on from.
-spec fn last_written(rows: [Row]) -> Line? { (try rows.last()).written()?.ends }
+spec fn last_written(rows: [Row]) -> Line? {
+  last = try rows.last()
+  if last.finding is :note { last_written(rows[..rows.size - 1]) } else { last.written()?.ends }
+}
 
 spec fn last_answer(rows: [Row]) -> Line? {
   if (try rows.last()).line() is some(last) and states_answer(last) { return last }
@@ -114,6 +118,7 @@ spec fn is_fair(
   just_above: Line?,
   has_typo: Bool,
 ) -> Bool {
+  if text.is_empty() { return finding == :note }
   if read_check(text, answer, just_above) is some(check) { return finding == :check(check) }
   after = read_below(text, previous, just_above, has_typo) catch reason {
     return finding == :unreadable(reason)
@@ -134,6 +139,7 @@ fn examine(
 ) -> Finding {
   claim is_fair(result, text, previous, answer, just_above, has_typo)
 
+  if text.is_empty() { return :note }
   if read_check(text, answer, just_above) is some(check) { return :check(check) }
   after = read_below(text, previous, just_above, has_typo) catch reason {
     return :unreadable(reason)
@@ -160,10 +166,24 @@ pub proof fn checks_change_no_mark(rows: [Row]) {
 
 spec fn without_checks(rows: [Row]) -> [Row] { rows.filter(row => row.finding is not :check(_)) }
 
+// With the notes taken out, every other row still has the right finding.
+pub proof fn notes_change_no_mark(rows: [Row]) {
+  require is_marked_fairly(rows)
+  claim is_marked_fairly(without_notes(rows))
+  claim last_read(without_notes(rows)) == last_read(rows)
+  claim last_answer(without_notes(rows)) == last_answer(rows)
+  claim last_written(without_notes(rows)) == last_written(rows)
+  claim without_notes(rows).any(is_mistyped) == rows.any(is_mistyped)
+
+  if rows.size > 0 { notes_change_no_mark(rows[..rows.size - 1]) }
+}
+
+spec fn without_notes(rows: [Row]) -> [Row] { rows.filter(row => row.finding is not :note) }
+
 // The lines of working from the problem up to the first fault, if the problem can be read.
 pub fn Marking.sound_lines(self) -> Chain? {
   claim (result is none)
-    == (has_mistyped_problem(@rows) or every row in @rows { row.finding is :unreadable(_) })
+    == (has_mistyped_problem(@rows) or every row in @rows { row.finding is :note | :unreadable(_) })
   claim if result is some(sound) {
     sound.lines == lines_of(@rows[..first_fault(@rows) else @rows.size])
   }
@@ -193,7 +213,8 @@ proof fn faultless_rows_agree(rows: [Row], end: Int) {
 
   // A check needs a line of working above it.
   claim if lines_of(rows[..end]).is_empty() {
-    last_answer(rows[..end]) is none and every row in rows[..end] { row.finding is :unreadable(_) }
+    last_answer(rows[..end]) is none
+      and every row in rows[..end] { row.finding is :note | :unreadable(_) }
   }
 
   if end > 0 { faultless_rows_agree(rows, end - 1) }
@@ -213,7 +234,7 @@ fn mistyped_problem(rows: [Row]) -> Int? {
   claim if result is some(index) { 0 <= index < rows.size }
   claim every index in 0..rows.size { (result == index) == is_mistyped_problem(rows, index) }
 
-  end = rows.find_where(row => row.finding is not :unreadable(_)) else rows.size
+  end = rows.find_where(row => row.finding is not :note | :unreadable(_)) else rows.size
   rows[..end].find_where(is_mistyped)
 }
 
@@ -221,7 +242,7 @@ spec fn is_mistyped_problem(rows: [Row], index: Int) -> Bool {
   require 0 <= index < rows.size
 
   is_mistyped(rows[index]) and every earlier in 0..index {
-    rows[earlier].finding is :unreadable(_) and not is_mistyped(rows[earlier])
+    rows[earlier].finding is :note | :unreadable(_) and not is_mistyped(rows[earlier])
   }
 }
 
@@ -232,6 +253,7 @@ spec fn has_mistyped_problem(rows: [Row]) -> Bool {
 pub type Verdict =
   | faulty_at(Int)
   | unreadable_at(Int)
+  | only_notes
   | not_started
   | unfinished
   | false_check_at(Int)  // But for this check, it would be solved.
@@ -256,6 +278,8 @@ pub fn Marking.verdict(self) -> Verdict {
     }
   }
 
+  claim (result is :only_notes) == every row in @rows { row.finding is :note }
+
   // Each verdict is only given when it's true.
   claim match result {
     :faulty_at(number) => any index in 0..@rows.size {
@@ -265,7 +289,7 @@ pub fn Marking.verdict(self) -> Verdict {
       (is_mistyped_problem(@rows, index) or is_first_unreadable(@rows, index))
         and @rows[index].source.number == number
     }
-    :not_started => lines_of(@rows).size <= 1 and are_right(@rows)
+    :only_notes | :not_started => lines_of(@rows).size <= 1 and are_right(@rows)
     :unfinished => not ends_in_answer(@rows)
     :false_check_at(number) => any index, row in @rows {
       is_false_check(row) and are_checks_true(@rows[..index]) and row.source.number == number
@@ -283,6 +307,7 @@ pub fn Marking.verdict(self) -> Verdict {
     return :unreadable_at(row.source.number)
   }
 
+  if @rows.all(row => row.finding is :note) { return :only_notes }
   lines = @rows.filter_map(row => row.line())
   if lines.size <= 1 { return :not_started }
   if not is_answer(lines[lines.size - 1]) { return :unfinished }
@@ -312,7 +337,7 @@ spec fn is_first_unreadable(rows: [Row], index: Int) -> Bool {
 }
 
 spec fn are_right(rows: [Row]) -> Bool {
-  every row in rows { row.finding is :problem(_) | :follows(_) | :check(_) }
+  every row in rows { row.finding is :problem(_) | :follows(_) | :check(_) | :note }
 }
 
 spec fn ends_in_answer(rows: [Row]) -> Bool {

@@ -28,7 +28,7 @@ expect marked("Check: 2x = 6\n2x = 6\nx = 4").verdict() == :faulty_at(3)
 expect marked("2x = 6\nx = 3\n6 = 6\n5 = 6\n4 = 6").verdict() == :false_check_at(4)
 expect marked("2x = 6\nx = 6/2\n{each("6 = 6", "5 = 6")}").verdict() == :unfinished
 expect marked("x = 3\n{each("3 = 3", "2 = 3")}").verdict() == :not_started
-expect marked("2x = 6\nx = 3\n5 = 6\noops").verdict() == :unreadable_at(4)
+expect marked("2x = 6\nx = 3\n5 = 6\n?!").verdict() == :unreadable_at(4)
 
 // A run-on line counts as its ends, but all of it has to follow.
 expect marked("2x = 6\nx = 6/2 = 3").verdict() == :solved
@@ -103,7 +103,7 @@ table Jotting | typed: Str    | solutions: Str? {
   answer      | "3 > x"       | "below 3"
   slip        | "2x < 8"      | "below 4"
   unreversed  | "x > 3"       | "above 3"
-  remark      | "take 1 away" | none
+  remark      | "1 taken off" | none
   unended     | "2x <"        | none
 }
 
@@ -119,6 +119,7 @@ pub fn described(finding: Finding) -> Text {
     :follows(written) => "{written.text()} follows"
     :faulty(found) => "{found.after.text()} doesn't follow from {found.before.text}"
     :check(check) => "{check.written.text()} is {check.is_true()}"
+    :note => "note"
     :unreadable(_) => "unreadable"
   }
 }
@@ -140,13 +141,13 @@ test "each line is marked against the last readable one" (jottings: List<Jotting
 }
 
 // What's added to a problem's line, so that it can't be read.
-table Typo    | before: Str  | after: Str {
-  unclosed    | "("          | ""
-  unopened    | ""           | ")"
-  power       | ""           | "^2"
-  chained     | ""           | " = 1"
-  worded      | "Work out: " | ""
-  two_letters | "z + "       | ""
+table Typo    | before: Str | after: Str {
+  unclosed    | "("         | ""
+  unopened    | ""          | ")"
+  power       | ""          | "^2"
+  chained     | ""          | " = 1"
+  worded      | "Work out " | ""
+  two_letters | "z + "      | ""
 }
 
 data Exercise {
@@ -178,10 +179,12 @@ test "a problem is only judged if its own line can be read, and never by another
   expect split_problems(sheet.text) == sheet.problems
   for index, exercise in homework {
     lines = sheet.problems[index]
+    remarks = exercise.remarks.filter(it => it != :other_letter)
     expected: Verdict = match exercise.typo {
       some(_) => :unreadable_at(lines[0].number)
       none if exercise.has_slip => :faulty_at(lines[lines.size - 3].number)
-      none if exercise.remarks.any(it => it != :other_letter) => :unreadable_at(lines[1].number)
+      none if remarks.find_where(it => it != :words) is some(at) =>
+        :unreadable_at(lines[at + 1].number)
       none => :solved
     }
 

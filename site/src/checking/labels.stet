@@ -6,6 +6,7 @@ import ./mathematics {
   ends_in_mathematics, fair_cuts_add_up, is_fair_cut, is_fair_numbering, is_link_at, is_mathematics,
   last_of, only_numbering_is_lost, relation_is_in_the_whole, starts_with_numbering, without_ending,
 }
+import ./notes { take_notes }
 
 const digits = ascii_set("0123456789")
 const digits_and_points = ascii_set("0123456789.")
@@ -20,7 +21,14 @@ const linking_words: List<Str> = [
 ]
 
 // A label is either a number, such as "2)", or the likes of "Step 2:". The text is what's left.
-pub data LineParts { has_heading: Bool, has_label: Bool, number: Str?, text: Str }
+// A linking word that came off its front may yet be the start of a note, as in "Solve for x".
+pub data LineParts {
+  has_heading: Bool,
+  has_label: Bool,
+  number: Str?,
+  linking_word: Str,
+  text: Str,
+}
 
 // The line has to be plainly spaced.
 pub fn take_apart(line: Str) -> LineParts {
@@ -46,7 +54,15 @@ pub fn take_apart(line: Str) -> LineParts {
   proof only_numbering_is_lost(line.trim(), unheaded, bare, unlinked)
   text = unlinked.trim_suffix(".").trim_suffix(",")
   prove text == without_ending(line.trim()[line.trim().size - unlinked.size..])
-  LineParts { has_heading: heading is not none, has_label: unlabeled is not none, number, text }
+  link = bare[..bare.size - unlinked.size].trim_start()
+  linking_word = if link.bytes is ['a'..='z' | 'A'..='Z', ..] { link } else { "" }
+  LineParts {
+    has_heading: heading is not none,
+    has_label: unlabeled is not none,
+    number,
+    linking_word,
+    text,
+  }
 }
 
 // Returns what follows a heading such as "Q2." or "---".
@@ -102,7 +118,7 @@ fn leading_number(text: Str) -> Str? {
   }
 }
 
-// A line has only one letter, and no number or link straight after a bracket.
+// Apart from its notes, a line has only one letter, and no number or link straight after a bracket.
 fn may_start_with_unknown(text: Str) -> Bool {
   proved require text.bytes is ['(', 'a'..='h', ')', ..]
   claim if is_mathematics(text) { result }
@@ -118,7 +134,8 @@ fn may_start_with_unknown(text: Str) -> Bool {
   }
 
   next.bytes is not ['0'..='9' | '.', ..]
-    and text.bytes.all(byte => not byte.is_letter() or byte.lower_ascii() == text[1])
+    and take_notes(text).text.bytes
+      .all(byte => not byte.is_letter() or byte.lower_ascii() == text[1])
 }
 
 // Returns what follows the word and its count, as in "Step 2:". If it's unclear where they end,
@@ -197,7 +214,7 @@ fn without_stop(rest: Str) -> Str {
   rest[(if rest.get(0) is some('.' | ':' | ')') { 1 } else { 0 })..]
 }
 
-fn leading_link(text: Str) -> Str? {
+pub fn leading_link(text: Str) -> Str? {
   claim if result is some(link) {
     link.size <= text.size and is_fair_cut(text, text.bytes[link.size..])
   }
@@ -206,7 +223,7 @@ fn leading_link(text: Str) -> Str? {
   linking_words.first_where(word => lower.starts_with(word))
 }
 
-fn without_link(text: Str) -> Str {
+pub fn without_link(text: Str) -> Str {
   claim is_fair_cut(text, result)
 
   start = unindented(text)

@@ -6,11 +6,15 @@ import ../method/method { is_isolated }
 import ../reading/reader { is_continued, read_below, read_step, unknown_of }
 import ../reading/spaces { plainly_spaced }
 import ../reading/tokens { has_relation }
-import ./labels { take_apart }
-import ./substituting { after_check_word, read_check, states_answer }
+import ./labels { LineParts, take_apart }
+import ./notes { Noted, take_notes }
+import ./substituting { after_check_word, is_check_word, read_check, states_answer }
 
-// The number is the line's place in what was pasted, counting blank lines.
-pub data PastedLine { number: Int, text: Text }
+// The number is the line's place in what was pasted, counting blank lines. The text is what's
+// marked, and is empty if there are only notes.
+pub data PastedLine { number: Int, text: Text, notes: List<Text> = [] }
+
+pub fn PastedLine.is_note(self) -> Bool { @text.is_empty() }
 
 // A problem whose lines are still being gathered.
 type Problem {
@@ -35,7 +39,7 @@ data OwnLine { index: Int, is_numbered: Bool }
 // What a problem's lines have shown so far of whether numbers count questions or steps.
 type Numbering =
   | absent
-  | on_words  // As in "1. Find x" or "2. Take 3", so the line that's numbered is still to come.
+  | on_words  // As in "1. x is the cost", so the line that's numbered is still to come.
   | on_problem
   | counts_questions  // A readable step under the numbered problem has no number.
   | after_question    // The problem has no number, and the last one above it was a question's.
@@ -56,12 +60,14 @@ pub fn split_problems(homework: Str) -> List<List<PastedLine>> {
     invariant follows_check_word == ends_in_check_word(lines[..index])
 
     parts = take_apart(line)
-    text = if is_check_word(parts.text) { "" } else { parts.text }
+    rows = rows_of(parts, index + 1, follows_check_word)
+    text = rows.first()?.text else ""
     number: Text? = if parts.number is some(typed) { typed } else { lone_number }
 
     // A gap only ends a problem that has reached an answer, so that it doesn't hide a faulty step.
     // Nor may a label on a check hide one.
-    if follows_gap or (parts.has_label and not current.is_checked_by(parts.text)) {
+    if follows_gap
+        or (parts.has_label and not says_check(parts) and not current.is_checked_by(text)) {
       current.close()
     }
 
@@ -69,21 +75,27 @@ pub fn split_problems(homework: Str) -> List<List<PastedLine>> {
     if number is not none { current.next_problem = none }
     if parts.has_heading or (number is some(typed) and starts_question(current, typed)) {
       problems.push(replace(edit current, Problem {}).lines)
-    } else if current.closing != :open and current.gives_way_to(text) {
-      problems.push(current.start_next())
+    }
+
+    for row in rows {
+      if current.closing != :open and current.gives_way_to(row.text) {
+        problems.push(current.start_next())
+      }
+
+      current.add(row, number is not none)
     }
 
     follows_gap = parts.text.is_empty()
-
-    // A number that stands alone waits for the next line that isn't blank, which may be a heading.
-    is_waiting = text.is_empty() and (parts.number is not none or not parts.has_heading)
-    lone_number = if is_waiting { number } else { none }
-    if not text.is_empty() {
-      typed = if follows_check_word { under_check_word(text) } else { text }
-      current.add(PastedLine { number: index + 1, text: typed }, number is not none)
+    if text.is_empty() {
+      follows_check_word = follows_check_word or says_check(parts)
+    } else {
+      follows_check_word = false
     }
 
-    if not parts.text.is_empty() { follows_check_word = text.is_empty() }
+    // A number that stands alone, or on a note, waits for the next line that's neither blank nor a
+    // note. That may be a heading.
+    is_waiting = text.is_empty() and (parts.number is not none or not parts.has_heading)
+    lone_number = if is_waiting { number } else { none }
   }
 
   without_empty(problems + [current.lines])
@@ -99,33 +111,43 @@ spec fn joined(problems: [List<PastedLine>]) -> [PastedLine] { problems.flat_map
 
 spec fn worded_lines(lines: [Str]) -> [PastedLine] {
   last = lines.last() else return []
-  text = take_apart(last).text
-  above = worded_lines(lines[..lines.size - 1])
-  if text.is_empty() or text.lower_ascii() is "check" | "check:" { return above }
-  is_under_word = ends_in_check_word(lines[..lines.size - 1])
-  above + [
-    PastedLine {
-      number: lines.size,
-      text: if is_under_word { under_check_word(text) } else { text },
-    },
-  ]
+  above = lines[..lines.size - 1]
+  worded_lines(above) + rows_of(take_apart(last), lines.size, ends_in_check_word(above))
 }
 
 spec fn ends_in_check_word(lines: [Str]) -> Bool {
   last = lines.last() else return false
-  text = take_apart(last).text
-  if text.is_empty() { ends_in_check_word(lines[..lines.size - 1]) } else { is_check_word(text) }
+  parts = take_apart(last)
+  follows = ends_in_check_word(lines[..lines.size - 1])
+  (rows_of(parts, lines.size, follows).first()?.text else "").is_empty()
+    and (follows or says_check(parts))
 }
 
-// "Check" gets no row, but nothing runs on past it, so it's put in front of a line that would.
-fn under_check_word(text: Str) -> Text {
-  if is_continued(text) { "Check: {text}" } else { text }
+fn rows_of(parts: LineParts, number: Int, follows_check_word: Bool) -> List<PastedLine> {
+  if parts.text.is_empty() or is_check_word(parts.text) { return [] }
+  line = "{parts.linking_word}{parts.text}"
+  [row_of(take_notes(line), number, follows_check_word)]
 }
 
-fn is_check_word(text: Str) -> Bool { text.lower_ascii() is "check" | "check:" }
+// "Check" is put back in front of a line that it leads up to, if it's in a note, or if the line
+// would otherwise run on from the one above the word.
+fn row_of(noted: Noted, number: Int, follows_check_word: Bool) -> PastedLine {
+  needs_word =
+    after_check_word(noted.before) is not none or (follows_check_word and is_continued(noted.text))
+  text: Text = match noted.text {
+    _ if is_check_word(noted.text) => ""
+    _ if needs_word and after_check_word(noted.text) is none => "Check: {noted.text}"
+    else => noted.text
+  }
+
+  PastedLine { number, text, notes: noted.notes.map(note => Text(note)) }
+}
+
+// Whether the line is just "Check", apart from any notes.
+fn says_check(parts: LineParts) -> Bool { is_check_word(take_notes(parts.text).text) }
 
 fn Problem.is_checked_by(self, text: Str) -> Bool {
-  is_check_word(text) or read_check(text, @answer, @just_above) is not none
+  read_check(text, @answer, @just_above) is not none
 }
 
 fn Problem.add(edit self, line: PastedLine, is_numbered: Bool) {
@@ -133,6 +155,7 @@ fn Problem.add(edit self, line: PastedLine, is_numbered: Bool) {
 
   has_typo = @last_read is none and @lines.any(above => may_be_problem(above.text))
   @lines.push(line)
+  if line.is_note() { return }
 
   // A check says nothing of what the numbers count, and doesn't reopen the problem.
   if read_check(line.text, @answer, @just_above) is some(check) {
@@ -219,7 +242,8 @@ fn Problem.has_ended(self) -> Bool {
 
   // An answer in the wrong letter can't be read, but is still an ending if it comes last. A problem
   // that runs on is only mistyped.
-  last = read_alone((@lines.last() else return false).text) else return false
+  last = read_alone((@lines.last_where(line => not line.is_note()) else return false).text)
+    else return false
   is_ending(last.ends) and (@last_read is not none or not last.runs_on())
 }
 

@@ -3,7 +3,7 @@ import ./sheets { Break, Label, Question, Remark, Sheet, Small }
 
 fn outline(homework: Str) -> Text {
   split_problems(homework)
-    .map(lines => lines.map(it => "{it.number}:{it.text}").join(" "))
+    .map(lines => lines.map(it => "{it.number}:{it.text}{it.notes.join("")}").join(" "))
     .join(" | ")
 }
 
@@ -36,10 +36,11 @@ expect outline("2(x+2)=2x\nno solution\ntake 3\n\n2x+3=7")
 expect outline("(b) 2(x+2)=2x\n2x+4=2x\n2) Find y\n4-2y<0")
   == "1:2(x+2)=2x 2:2x+4=2x | 3:Find y 4:4-2y<0"
 
-// An answer in the wrong letter ends a problem only as its last line.
+// An answer in the wrong letter ends a problem only as its last line, apart from notes.
 expect outline("3y=9\nx=3\n\n2x=8") == "1:3y=9 2:x=3 | 4:2x=8"
-expect outline("3y=9\nx=3\nno\n\n2y=8") == "1:3y=9 2:x=3 3:no 5:2y=8"
-expect outline("3y=9\n\nx=3\n\nno\n\n2y=8") == "1:3y=9 3:x=3 5:no 7:2y=8"
+expect outline("3y=9\nx=3\nno\n\n2y=8") == "1:3y=9 2:x=3 3:no | 5:2y=8"
+expect outline("3y=9\nx=3\n?\n\n2y=8") == "1:3y=9 2:x=3 3:? 5:2y=8"
+expect outline("3y=9\n\nx=3\n\n?\n\n2y=8") == "1:3y=9 3:x=3 5:? 7:2y=8"
 
 // Words between the gap and the next problem don't make that a step.
 expect outline("2x=4\nx=2\n\nFind x\n3x=9\nx=3") == "1:2x=4 2:x=2 4:Find x | 5:3x=9 6:x=3"
@@ -225,7 +226,7 @@ fn write_attempt(edit sheet: Sheet, attempt: Attempt) {
   lines = attempt.question.lines()
   opening: Text = match attempt.wording {
     :plain => lines[0]
-    :unreadable => "Work out: {lines[0]}"
+    :unreadable => "Work out {lines[0]}"
     :under_words => "Find the number"
     :isolated => "{attempt.question.letter.name} = 3 + 4"
   }

@@ -18,7 +18,13 @@ pub fn Sheet.begin_problem(edit self, lines_back: Int = 0) {
 pub fn Sheet.write(edit self, line: Str, prefix: Str = "") {
   @text.add("{prefix}{line}\n")
   number = @text.bytes.count(byte => byte == '\n')
-  @problems[@problems.size - 1].push(PastedLine { number, text: line })
+  row = if line is "take 3 from both sides" | "Find the number" {
+    PastedLine { number, text: "", notes: [line] }
+  } else {
+    PastedLine { number, text: line }
+  }
+
+  @problems[@problems.size - 1].push(row)
 }
 
 pub table Numeral | typed: Str {
@@ -55,9 +61,10 @@ pub fn Break.typed(self) -> Text {
   }
 }
 
-// None of these can be read as a step of a Question.
+// None of these can be read as a step of a Question. The first is a note.
 pub table Remark | typed: Str {
   words          | "take 3 from both sides"
+  conclusion     | "the answer is 3"
   substitution   | "Check: 2(2) + 3 = 7"
   chain          | "1 < x < 3"
   interval       | "x ∈ (-3, ∞)"

@@ -84,6 +84,8 @@ pub fn states_answer(line: Line) -> Bool {
   is_bare and start_from(line) is some(start) and is_isolated(start) and start.terms().size == 2
 }
 
+pub fn is_check_word(text: Str) -> Bool { text.lower_ascii() is "check" | "check:" }
+
 // Returns what follows "Check" or "Check:".
 pub fn after_check_word(text: Str) -> Str? {
   claim if result is some(rest) { text.ends_with(rest) }

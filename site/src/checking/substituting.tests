@@ -9,6 +9,7 @@ table Writing | typed: Str            | is_answer: Bool {
   slip        | "2x = 10"             | false
   mistyped    | "2(x + 3 = 7"         | false
   words       | "Find x"              | false
+  no_sign     | "2x + 3"              | false
   in_words    | "no solution"         | false
   other       | "y = 2 = z"           | false
   letterless  | "0 = 5"               | false

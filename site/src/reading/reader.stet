@@ -55,7 +55,11 @@ pub fn read_continued(text: Str, just_above: Line?) -> Written {
 }
 
 pub spec fn in_full(text: Str, just_above: Line?) -> [u8] {
-  if is_continued(text) and just_above is some(start) { start.text.bytes + " " + text.bytes } else { text.bytes }
+  if is_continued(text) and just_above is some(start) {
+    start.text.bytes + " " + text.bytes
+  } else {
+    text.bytes
+  }
 }
 
 // The text has to have more than one sign.
@@ -132,7 +136,7 @@ fn tokens_in(text: Str, letter: Char) -> List<Token> {
   found
 }
 
-fn answer_in_words(text: Str) -> Statement? {
+pub fn answer_in_words(text: Str) -> Statement? {
   claim every relation: Relation {
     if has_sign(text, relation) { result is none }
   }

@@ -276,13 +276,13 @@ test "a mistyped problem heads its own report, which isn't called right" {
 }
 
 test "a mistyped problem is named ahead of a fault, but a title isn't" {
-  (first, heading, finding) = each(
+  (first, heading, findings) = each(
     ("2(x + 3 = 14", "Line 1 can’t be checked", "Not checked"),
-    ("Homework 4", "The first faulty line is line 4", "The problem"),
+    ("Homework 4", "The first faulty line is line 4", "Note, The problem"),
   )
   tab = checking("{first}\n2x + 3 = 14\n2x = 11\nx = 5")
   expect tab.texts(css(".report h2")) == [heading]
-  expect tab.texts(css(".finding")) == [finding, "Follows", "Doesn’t follow"]
+  expect tab.texts(css(".finding")).join(", ") == "{findings}, Follows, Doesn’t follow"
 }
 
 test "a mistyped line isn't given to a question with its own number" {
@@ -348,4 +348,33 @@ test "a line that starts with = runs on from the one above, in a row of its own"
   expect tab.texts(css(".report h2"))
     == ["There’s no working to check yet", "Line 3 can’t be checked"]
   expect tab.has_text(css(".complaint"), "just above it, to run on from")
+}
+
+test "notes are shown in their rows, and aren't marked" {
+  homework = "Name: Sam\nHomework 4\nQ1 Solve for x: 2x + 3 = 7\nSubtract 3 from both sides\n2x = 4\nTherefore, x = 2 (divide by 2) ✓"
+  tab = checking(homework)
+  expect tab.texts(css(".report h2")) == ["Every line is right"]
+  expect tab.texts(css(".report .count")) == ["1", "2", "3", "4", "5", "6"]
+  expect tab.texts(css(".finding")) == ["Note", "Note", "The problem", "Note", "Follows", "Follows"]
+  expect tab.texts(css(".note")) == [
+    "Name: Sam",
+    "Homework 4",
+    "Solve for x",
+    "Subtract 3 from both sides",
+    "Therefore",
+    "divide by 2",
+    "✓",
+  ]
+
+  expect tab.count(css(".report button")) == 0
+  tab.type("Homework", homework.replace("2x = 4", "2x = 10 (subtract 3)"))
+  expect tab.texts(css(".report h2")) == ["The first faulty line is line 5"]
+  expect tab.texts(css(".report + .report li:first-child .highlight")) == ["+3"]
+}
+
+test "what may be a wrong conclusion is never taken for a note" {
+  last = each("The answer is 3", "2x + 4", "x = 2 (or x = 3)", "1 < x < 3")
+  tab = checking("2x + 3 = 7\n2x = 4\nx = 2\n{last}")
+  expect tab.texts(css(".report h2")) == ["Line 4 can’t be checked"]
+  expect tab.texts(css(".report .count")) == ["1", "2", "3", "4"]
 }

@@ -9,11 +9,16 @@ li { display: grid; grid-template-columns: 1.6rem minmax(0, 1fr) 11rem; align-it
 .right { color: var(--green) }
 .wrong { color: var(--red); font-weight: 600 }
 
+.notes { display: flex; flex-wrap: wrap; justify-content: center; gap: 0 .8rem; grid-column: 2; color: var(--muted-foreground); font-size: .85rem; font-style: italic; overflow-wrap: anywhere }
+/* A step's notes go under it and its finding, and ahead of any reason. */
+.written + .notes { order: 1 }
+.why { order: 2 }
+
 .why, .unread { grid-column: 2 / -1 }
 .lines { display: grid; grid-template-columns: repeat(auto-fit, minmax(min(18rem, 100%), 1fr)); gap: 0 2rem; margin-bottom: .4rem }
 
 /* Long lines get the whole width, with their findings under them. */
-.long .written, .long .finding { grid-column: 2 / -1; justify-content: start }
+.long .written, .long .notes, .long .finding { grid-column: 2 / -1; justify-content: start }
 
 @media (max-width: 36rem) {
   li { grid-template-columns: 1.4rem minmax(0, 1fr) 5.4rem }

@@ -20,20 +20,22 @@ pub view Report(lines: List<PastedLine>, on.resume: Chain) {
   live column = shared_column(@rows.filter_map(row => row.written()?.links))
 
   <section class="paper report">
-    <header>
-      <h2
-        aria-live="polite"
-        class.wrong={@outcome is :faulty_at(_) | :unreadable_at(_)}
-        class.right={@outcome is :solved}
-      >
-        {headline(@outcome)}
-      </h2>
-      if not (@outcome is :solved | :false_check_at(_)) and @sound is some(sound) {
-        <button class="small" on.click={on.resume(sound)}>
-          "Go on from the last good line"<Icon name={icons.arrow_right}/>
-        </button>
-      }
-    </header>
+    if headline(@outcome) is some(heading) {
+      <header>
+        <h2
+          aria-live="polite"
+          class.wrong={@outcome is :faulty_at(_) | :unreadable_at(_)}
+          class.right={@outcome is :solved}
+        >
+          {heading}
+        </h2>
+        if not (@outcome is :solved | :false_check_at(_)) and @sound is some(sound) {
+          <button class="small" on.click={on.resume(sound)}>
+            "Go on from the last good line"<Icon name={icons.arrow_right}/>
+          </button>
+        }
+      </header>
+    }
     <ol class.long={@column is none}>
       for index, row in @rows key index {
         <li>
@@ -47,6 +49,7 @@ pub view Report(lines: List<PastedLine>, on.resume: Chain) {
               />
             </span>
           }
+          if not row.source.notes.is_empty() { <Notes notes={row.source.notes}/> }
           <Remarks row={row} is_after_fault={index > (@fault_index else index)}/>
         </li>
       }
@@ -54,9 +57,16 @@ pub view Report(lines: List<PastedLine>, on.resume: Chain) {
   </section>
 }
 
+view Notes(notes: [Text]) {
+  <span class="notes">
+    for index, note in notes key index { <span class="note">{note}</span> }
+  </span>
+}
+
 view Remarks(row: Row, is_after_fault: Bool) {
   match row.finding {
     :problem(_) => <span class="finding">"The problem"</span>
+    :note => <span class="finding">"Note"</span>
     :not_checked(_) => <span class="finding">"Not checked"</span>
     :follows(_) if is_after_fault => <span class="finding">"Follows, but after a fault"</span>
     :follows(_) => <span class="finding right"><Icon name={icons.check}/>"Follows"</span>
@@ -87,10 +97,11 @@ view Remarks(row: Row, is_after_fault: Bool) {
   }
 }
 
-fn headline(outcome: Verdict) -> Text {
+fn headline(outcome: Verdict) -> Text? {
   match outcome {
     :faulty_at(number) => "The first faulty line is line {number}"
     :unreadable_at(number) => "Line {number} can’t be checked"
+    :only_notes => none
     :not_started => "There’s no working to check yet"
     :unfinished => "Right so far, but not finished"
     :false_check_at(number) => "Every step is right, but the check on line {number} is false"
@@ -102,8 +113,7 @@ fn headline(outcome: Verdict) -> Text {
 fn highlights(rows: [Row], index: Int) -> List<Span> {
   if rows[index].finding is :faulty(own) { return own.highlights() }
   written = rows[index].step() else return []
-  next = rows[index + 1..].first_where(row => not (row.finding is :check(_) | :unreadable(_)))
-    else return []
+  next = rows[index + 1..].first_where(row => row.step() is not none) else return []
   :faulty(below) = next.finding else return []
   (below.slip?.before else []).map(part => written.place_of(part))
 }

@@ -1,0 +1,138 @@
+import ./homework { described, mark }
+import ./pasted { split_problems }
+import ./sheets { Break }
+
+// What's marked on a line, with its notes in square brackets.
+fn noted(line: Str) -> Text {
+  row = split_problems(line)[0][0]
+  row.text + row.notes.map(note => "[{note}]").join("")
+}
+
+test noted {
+  "Name: Sam"                               => "[Name: Sam]"
+  "Élodie"                                  => "[Élodie]"
+  "2) So I take 3 (from both sides) ✓"      => "[So I take 3 (from both sides) ✓]"
+  "✓"                                       => "[✓]"
+  "Q1 Solve for x: 2x + 3 = 7"              => "2x + 3 = 7[Solve for x]"
+  "Solve x: 2x = 4"                         => "2x = 4[Solve x]"
+  "Therefore, x = 2 (divide by 2) ✓."       => "x = 2[Therefore][divide by 2][✓]"
+  "=> Take 3, 4 and 5:\t=> 2x => 4✓"        => "2x => 4[Take 3, 4 and 5][✓]"
+  "x = 2. (expand 2(x + 1)) (final answer)" => "x = 2[expand 2(x + 1)][final answer]"
+  "Solution: so never true (at all)"        => "never true[Solution][at all]"
+  "(a) + a = 4 (add up)"                    => "(a) + a = 4[add up]"
+  "(a) Solve for a: 2a = 4"                 => "2a = 4[Solve for a]"
+  "Answer: x = 2"                           => "x = 2"
+  "Check: 7 = 7 ✓"                          => "Check: 7 = 7[✓]"
+  "Check ✓"                                 => "[✓]"
+  "Put 2 in, check: 7 = 7"                  => "check: 7 = 7[Put 2 in]"
+  "Check with 2: 7 = 7"                     => "Check: 7 = 7[Check with 2]"
+  "Divide, check the sign: x = 2"           => "x = 2[Divide, check the sign]"
+}
+
+test "what's no note is left to be read" {
+  line = each(
+    "I divide",
+    "x: 2x = 4",
+    "Divide:2x = 4",
+    "Divide 2x = 4",
+    "x = 2(divide)",
+    "x = 2 (x)",
+    "x = 2 [divide]",
+    "x = 2 (divide) + 1",
+    "(divide)",
+    "x = 2 (or x = 3)",
+    "Let x = 3: 2x = 6",
+    "But x ≠ 3",
+    "x = 2 (and x ≠ 3)",
+    "The ANSWER is 3",
+    "Solution:",
+    "Solution: 3 ✓",
+    "Never true!",
+    "Never true, I think",
+    "Hmm (always true)",
+    "Check it",
+    "Check, x = 2",
+  )
+
+  expect noted(line) == line
+}
+
+expect noted("Answer: three") == "three"
+expect noted(each("so 2x + 4", "Therefore 2x + 4")) == "2x + 4"
+
+const words: List<Str> = [
+  "so ", "take 3", ": ", ", ", " (", ")", "✓", " ", ".", "x", "2", " = ", "≤", "=>", "Check", "é",
+  "never true",
+]
+
+test "no note has a sign in it, and no sign but an arrow is dropped" (choices: List<u8>) {
+  line = choices.map(choice => words[Int(choice) % words.size]).join("")
+  rows = split_problems(line).flat_map(lines => lines)
+  expect rows.all(row => not row.notes.any(note => note.contains("=") or note.contains("≤")))
+  for sign in [" =", "≤"] {
+    kept = rows.sum(row => " {row.text} ".replace("=>", "").count(sign.trim()))
+    expect kept == line.replace("=>", "").count(sign.trim())
+  }
+}
+
+table Work     | typed: Str {
+  problem      | "2x + 3 = 7"
+  slip         | "2x = 10"
+  run_on       | "2x = 7 - 3 = 4"
+  continued    | "= 4"
+  unadded      | "x = 1 + 1"
+  answer       | "x = 2"
+  linked       | "so x = 2."
+  in_words     | "no solution"
+  other_letter | "y = 2"
+  bracketed    | "(a) + a = 4"
+  mistyped     | "2(x + 3 = 7"
+  no_sign      | "2x + 3"
+  substitution | "2(2) + 3 = 7"
+  check        | "Check: 2(2) = 5"
+  check_word   | "Check"
+  longest      | "x = 2{"+0".repeat(77)}"
+}
+
+table Dress | above: Str                | before: Str               | after: Str {
+  undressed | ""                        | ""                        | ""
+  alone     | "Take 3, then halve it\n" | ""                        | ""
+  titled    | "Name: Sam\n✓\n"          | ""                        | ""
+  led       | ""                        | "Take 3, then halve it: " | ""
+  reasoned  | ""                        | ""                        | " (halve it, so that it's 2(1))"
+  ticked    | ""                        | ""                        | " ✓"
+  all_round | "Solve for x\n"           | "Therefore, "             | " (final answer) ✓"
+}
+
+data Dressed { opening: Break?, has_heading: Bool, is_note_first: Bool, work: Work, dress: Dress }
+
+// What's said of each problem that has more than notes, leaving out those and the line numbers.
+fn marks(homework: Str) -> List<List<Text>> {
+  split_problems(homework)
+    .map(lines => mark(lines).rows.map(row => described(row.finding)).filter(it => it != "note"))
+    .filter(found => not found.is_empty())
+}
+
+test "adding notes never changes a mark" (homework: List<Dressed>) {
+  var plain = "", dressed = ""
+  for line in homework {
+    opening = "{if line.has_heading { "Q2 " } else { "" }}{line.opening?.typed() else ""}"
+    plain.add("{opening}{line.work.typed}\n")
+
+    // A note only leads up to mathematics, and "(b) = 4" is all mathematics.
+    is_one_line = line.work == :continued and opening.contains("(") and not opening.ends_with("\n")
+    before = if line.work is :no_sign | :check_word or is_one_line { "" } else { line.dress.before }
+    after = if line.work is :check_word and line.dress == :all_round {
+      " ✓"
+    } else {
+      line.dress.after
+    }
+
+    // A label stays at the start of its line.
+    is_above = line.is_note_first or not opening.ends_with("\n")
+    front = if is_above { "{line.dress.above}{opening}" } else { "{opening}{line.dress.above}" }
+    dressed.add("{front}{before}{line.work.typed}{after}\n")
+  }
+
+  expect marks(dressed) == marks(plain)
+}
