@@ -7,6 +7,7 @@ import ./mathematics {
   last_of, only_numbering_is_lost, relation_is_in_the_whole, starts_with_numbering, without_ending,
 }
 import ./notes { take_notes }
+import ./parts { parts_of }
 
 const digits = ascii_set("0123456789")
 const digits_and_points = ascii_set("0123456789.")
@@ -118,7 +119,7 @@ fn leading_number(text: Str) -> Str? {
   }
 }
 
-// Apart from its notes, a line has only one letter, and no number or link straight after a bracket.
+// Apart from its notes, a step has only one letter, and no number or link straight after a bracket.
 fn may_start_with_unknown(text: Str) -> Bool {
   proved require text.bytes is ['(', 'a'..='h', ')', ..]
   claim if is_mathematics(text) { result }
@@ -134,7 +135,7 @@ fn may_start_with_unknown(text: Str) -> Bool {
   }
 
   next.bytes is not ['0'..='9' | '.', ..]
-    and take_notes(text).text.bytes
+    and take_notes(parts_of(text)[0].text).text.bytes
       .all(byte => not byte.is_letter() or byte.lower_ascii() == text[1])
 }
 

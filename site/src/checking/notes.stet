@@ -60,7 +60,7 @@ fn is_note(text: Str) -> Bool { starts_with_word(text) and has_no_step(text) }
 fn has_no_step(text: Str) -> Bool {
   not has_relation(text)
     and first_sign(text) is none
-    and text.split_in(clause_ends).all(clause => answer_size(without_link(clause)) is none)
+    and text.split_in(clause_ends).all(clause => words_size(without_link(clause)) is none)
 }
 
 // The size of the note that the line starts with, with its colon or comma and the space after that.
@@ -106,9 +106,30 @@ fn last_bracket(text: Str) -> Int? {
 // Takes off a final point or comma, as at the end of a line.
 pub fn without_stops(text: Str) -> Str { text.trim_end().trim_suffix(".").trim_suffix(",") }
 
-// The size of the answer in words that the text starts with, unless more words follow it.
+// The size of the answer in words that the text starts with, which may be in brackets.
 pub fn answer_size(text: Str) -> Int? {
-  words = text[..text.bytes.skip(0, letters_and_spaces)].trim_end()
+  if not text.starts_with("(") { return words_size(text) }
+  inside = text[1..try text.find(')')]
+  if answer_in_words(without_link(inside[note_size(inside)..])) is none {
+    none
+  } else {
+    inside.size + 2
+  }
+}
+
+// What's in the brackets of an answer such as "(so no solution)".
+pub fn unbracketed(text: Str) -> Str? {
+  if text.starts_with("(") and answer_size(text) == text.size {
+    text[1..text.size - 1]
+  } else {
+    none
+  }
+}
+
+// An answer in words is followed by no other word but "so".
+fn words_size(text: Str) -> Int? {
+  run = text[..text.bytes.skip(0, letters_and_spaces)]
+  words = run[..run.lower_ascii().find_bytes(" so ") else run.size].trim_end()
   if answer_in_words(words) is none { none } else { words.size }
 }
 

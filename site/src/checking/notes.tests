@@ -83,6 +83,8 @@ table Work     | typed: Str {
   unadded      | "x = 1 + 1"
   answer       | "x = 2"
   linked       | "so x = 2."
+  concluded    | "3 = 5 (no solution)"
+  shared       | "2x => 4 => x => 2, so x = 2"
   in_words     | "no solution"
   other_letter | "y = 2"
   bracketed    | "(a) + a = 4"

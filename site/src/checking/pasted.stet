@@ -7,7 +7,8 @@ import ../reading/reader { is_continued, read_below, read_step, unknown_of }
 import ../reading/spaces { plainly_spaced }
 import ../reading/tokens { has_relation }
 import ./labels { LineParts, take_apart }
-import ./notes { Noted, take_notes }
+import ./notes { take_notes, unbracketed }
+import ./parts { parts_of }
 import ./substituting { after_check_word, is_check_word, read_check, states_answer }
 
 // The number is the line's place in what was pasted, counting blank lines. The text is what's
@@ -77,12 +78,12 @@ pub fn split_problems(homework: Str) -> List<List<PastedLine>> {
       problems.push(replace(edit current, Problem {}).lines)
     }
 
-    for row in rows {
+    for at, row in rows {
       if current.closing != :open and current.gives_way_to(row.text) {
         problems.push(current.start_next())
       }
 
-      current.add(row, number is not none)
+      current.add(row, at == 0 and number is not none)
     }
 
     follows_gap = parts.text.is_empty()
@@ -126,21 +127,25 @@ spec fn ends_in_check_word(lines: [Str]) -> Bool {
 fn rows_of(parts: LineParts, number: Int, follows_check_word: Bool) -> List<PastedLine> {
   if parts.text.is_empty() or is_check_word(parts.text) { return [] }
   line = "{parts.linking_word}{parts.text}"
-  [row_of(take_notes(line), number, follows_check_word)]
+  cut = parts_of(line)
+  List.filled_by(cut.size, at => row_of(cut[at].text, number, follows_check_word and at == 0))
 }
 
 // "Check" is put back in front of a line that it leads up to, if it's in a note, or if the line
 // would otherwise run on from the one above the word.
-fn row_of(noted: Noted, number: Int, follows_check_word: Bool) -> PastedLine {
+fn row_of(part: Str, number: Int, follows_check_word: Bool) -> PastedLine {
+  outer = take_notes(part)
+  inner = unbracketed(outer.text).map(take_notes)
+  (bare, notes) = (inner?.text else outer.text, (inner?.notes else []) + outer.notes)
   needs_word =
-    after_check_word(noted.before) is not none or (follows_check_word and is_continued(noted.text))
-  text: Text = match noted.text {
-    _ if is_check_word(noted.text) => ""
-    _ if needs_word and after_check_word(noted.text) is none => "Check: {noted.text}"
-    else => noted.text
+    after_check_word(outer.before) is not none or (follows_check_word and is_continued(bare))
+  text: Text = match bare {
+    _ if is_check_word(bare) => ""
+    _ if needs_word and after_check_word(bare) is none => "Check: {bare}"
+    else => bare
   }
 
-  PastedLine { number, text, notes: noted.notes.map(note => Text(note)) }
+  PastedLine { number, text, notes: notes.map(note => Text(note)) }
 }
 
 // Whether the line is just "Check", apart from any notes.
@@ -154,6 +159,7 @@ fn Problem.add(edit self, line: PastedLine, is_numbered: Bool) {
   claim @lines == old @lines + [line]
 
   has_typo = @last_read is none and @lines.any(above => may_be_problem(above.text))
+  shares_line = @lines.last()?.number == line.number
   @lines.push(line)
   if line.is_note() { return }
 
@@ -168,9 +174,9 @@ fn Problem.add(edit self, line: PastedLine, is_numbered: Bool) {
   written: Line? = read_below(line.text, @last_read, @just_above, has_typo).ends catch _ { none }
   @just_above = written
 
-  // The number on a step covers whatever runs on from it.
+  // The number on a step covers whatever shares its line or runs on from it.
   if is_numbered and @numbering is :on_problem { @has_numbered_step = true }
-  is_covered = is_numbered or (@has_numbered_step and is_continued(line.text))
+  is_covered = is_numbered or (@has_numbered_step and (shares_line or is_continued(line.text)))
   if is_numbered and (@last_read is none or @numbering is :on_problem) { @numbering = :on_words }
   @numbering = match @numbering {
     :on_words if has_relation(line.text) or written is not none => :on_problem

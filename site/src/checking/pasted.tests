@@ -102,6 +102,10 @@ expect outline("x=2\n\n=2+\n3x=9") == "1:x=2 3:=2+ | 4:3x=9"
 expect outline("1. 2x=7-3\n=4\n2. 3x=9") == "1:2x=7-3 2:=4 | 3:3x=9"
 expect outline("1. 2x+3=7\n2. 2x=7-3\n=4\n3. x=3") == "1:2x+3=7 2:2x=7-3 3:=4 4:x=3"
 
+// So it is with a later part of a line.
+expect outline("1. 4x=8 => 2x=4\n2. 3x=9") == "1:4x=8 1:2x=4 | 2:3x=9"
+expect outline("1. 2x+3=7\n2. 2x=7-3, 2x=4\n3. x=3") == "1:2x+3=7 2:2x=7-3 2:2x=4 3:x=3"
+
 // A number that counts questions starts one, whatever it's on.
 expect outline("1. 4x=8\n2x=4\n2. =9\n3x=9") == "1:4x=8 2:2x=4 | 3:=9 4:3x=9"
 

@@ -378,3 +378,23 @@ test "what may be a wrong conclusion is never taken for a note" {
   expect tab.texts(css(".report h2")) == ["Line 4 can’t be checked"]
   expect tab.texts(css(".report .count")) == ["1", "2", "3", "4"]
 }
+
+test "steps that share a line get a row each, with that line's number" {
+  tab = checking("3(x + 1) = 9 => 3x + 3 = 9 => 3x = 12, so x = 4")
+  expect tab.texts(css(".report h2")) == ["The first faulty line is line 1"]
+  expect tab.texts(css(".report .count")) == ["1", "1", "1", "1"]
+  expect tab.texts(css(".finding"))
+    == ["The problem", "Follows", "Doesn’t follow", "Follows, but after a fault"]
+  tab.click("Go on from the last good line")
+  expect written_lines(tab) == ["3x+1=9", "3x+3=9"]
+}
+
+test "an answer in words is marked, even after a comma or in brackets" {
+  (last, heading) = each(
+    ("3 = 5, no solution", "Every line is right"),
+    ("3 = 5 (infinitely many solutions)", "The first faulty line is line 2"),
+  )
+  tab = checking("2x + 3 = 2x + 5\n{last}")
+  expect tab.texts(css(".report h2")) == [heading]
+  expect tab.texts(css(".report .count")) == ["1", "2", "2"]
+}

@@ -1,0 +1,82 @@
+import ./homework { described, mark }
+import ./pasted { split_problems }
+
+// The line's rows, with their notes in square brackets.
+fn rows(line: Str) -> Text {
+  split_problems(line)[0]
+    .map(row => row.text + row.notes.map(note => "[{note}]").join(""))
+    .join(" | ")
+}
+
+test rows {
+  "2) => 2x=4=>x=2->2=x⇒x=2→2=x."                        => "2x=4 | x=2 | 2=x | x=2 | 2=x"
+  "2s = 4 so s = 2. So 2 = s, so s = 2, therefore s = 2" => "2s = 4 | s = 2 | 2 = s | s = 2 | s = 2"
+  "2x => 4 => x => 4/2 = 2"                              => "2x => 4 | x => 4/2 = 2"
+  "2x = 7 - 3, = 4, (2) x = 4"                           => "2x = 7 - 3 | = 4 | (2) x = 4"
+  "(a) + a = 4 so a = 2"                                 => "(a) + a = 4 | a = 2"
+  "2(x + 1 = 4 => x = 1"                                 => "2(x + 1 = 4 | x = 1"
+  "2x = 4 (halve, so) ✓, => then: x = 2 ✓"               => "2x = 4[halve, so][✓] | x = 2[then][✓]"
+  "2x + 3 = 7, take 3, so 2x = 4"                        => "2x + 3 = 7 | 2x = 4[take 3]"
+  "3 = 5, no solution so never true, 0 = 2"              => "3 = 5 | no solution | never true | 0 = 2"
+  "3 = 5 (take 2x) (No real solutions.) ✓"               => "3 = 5[take 2x] | No real solutions.[✓]"
+  "3 = 5 (false, so no solution)"                        => "3 = 5 | no solution[false]"
+  "never true (always true)"                             => "never true | always true"
+  "No solution: 3 = 5"                                   => "No solution | 3 = 5"
+}
+
+test "a line is left whole unless there's a step on each side of a separator" {
+  line = each(
+    "2x => 4",
+    "2x = 4 => 2",
+    "2x -> x = 2",
+    "x = 1, 5",
+    "x = 1,x = 2",
+    "x = 2, done",
+    "2x = 4 <=> x = 2",
+    "2x = 4 also x = 2",
+    "2x = 4 solve x = 2",
+    "x = 2 (so x = 3)",
+    "x = 2, the answer is 3",
+    "x = 2: x = 3",
+    "x = 2(no solution)",
+  )
+
+  expect rows(line) == line
+}
+
+table Step     | typed: Str {
+  problem      | "2x + 3 = 7"
+  slip         | "2x = 10 (add 3)"
+  run_on       | "2x = 7 - 3 = 4"
+  continued    | "= 4"
+  at_least     | "2x => 4"
+  answer       | "Halve it, x = 2 ✓"
+  in_words     | "no solution"
+  other_letter | "y = 2"
+  mistyped     | "2x + = 7"
+  check        | "Check: 2(2) = 5"
+  longest      | "x = 2{"+0".repeat(77)}"
+}
+
+const separators: List<Str> = [" => ", " -> ", " ⇒ ", "→", " so ", ", so ", ", "]
+
+fn marks(homework: Str) -> List<List<Text>> {
+  split_problems(homework).map(lines => mark(lines).rows.map(row => described(row.finding)))
+}
+
+test "each part is marked as if it stood under the one before" (
+  lines: List<(Bool, Step, List<(u8, Step)>)>,
+) {
+  var shared = "", apart = ""
+  for (follows_gap, first, others) in lines {
+    opening = if follows_gap { "\n\n" } else { "\n" }
+    shared.add("{opening}{first.typed}")
+    apart.add("{opening}{first.typed}")
+    for (choice, step) in others {
+      shared.add("{separators[Int(choice) % separators.size]}{step.typed}")
+      apart.add("\n{step.typed}")
+    }
+  }
+
+  expect marks(shared) == marks(apart)
+}
