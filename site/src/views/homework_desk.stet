@@ -53,6 +53,11 @@ pub view HomeworkDesk(on.resume: Chain) {
         "Paste the problem, then each step on its own line. Start another problem with Q2, Q3 and so on. "
         "An answer can also be “no solution” or “every number”."
       </p>
+      <p class="remark">
+        "A step may run on, as in 2x = 7 − 3 = 4, or go on from = on the next line. Steps may share a line, "
+        "with => or “so” between them. Notes such as “(take 3)” are shown but not checked. "
+        "Number parts 1a) or a."
+      </p>
     </section>
     <div class="pile"><Reports on.resume={on.resume(value)}/></div>
   </div>

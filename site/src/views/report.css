@@ -2,6 +2,8 @@ header { display: flex; flex-wrap: wrap; align-items: center; justify-content: s
 ol { list-style: none; margin: .5rem 0 0; padding: 0 }
 
 li { display: grid; grid-template-columns: 1.6rem minmax(0, 1fr) 11rem; align-items: center; gap: .4rem; min-height: 2.5rem; margin: 0; padding-block: .3rem; border-top: 1px solid var(--grid) }
+ol:first-child { margin: 0 }
+ol:first-child li:first-child { border-top: 0 }
 
 .count, .finding { color: var(--muted-foreground); font-size: .85rem }
 .finding { display: flex; align-items: center; gap: .3rem; line-height: 1.2 }
@@ -11,7 +13,7 @@ li { display: grid; grid-template-columns: 1.6rem minmax(0, 1fr) 11rem; align-it
 
 .notes { display: flex; flex-wrap: wrap; justify-content: center; gap: 0 .8rem; grid-column: 2; color: var(--muted-foreground); font-size: .85rem; font-style: italic; overflow-wrap: anywhere }
 /* A step's notes go under it and its finding, and ahead of any reason. */
-.written + .notes { order: 1 }
+.written + .notes, .notes:has(+ .unread) { order: 1 }
 .why { order: 2 }
 
 .why, .unread { grid-column: 2 / -1 }
