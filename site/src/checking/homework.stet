@@ -42,6 +42,7 @@ pub fn Row.written(self) -> Written? {
 // Each step is compared with the last one that could be read, so one slip is only marked once.
 pub type Marking { pub readonly rows: List<Row> }
   claim is_marked_fairly(@rows)
+  claim no_problem_runs_on(@rows)
 
 pub fn mark(lines: [PastedLine]) -> Marking {
   claim result.rows.map(row => row.source) == lines
@@ -54,8 +55,10 @@ pub fn mark(lines: [PastedLine]) -> Marking {
   for source in lines {
     invariant previous == last_read(rows) and answer == last_answer(rows)
     invariant has_typo == rows.any(is_mistyped) and just_above == last_written(rows)
+    invariant if previous is none { answer is none and just_above is none }
 
-    row = Row { source, finding: examine(source.text, previous, answer, just_above, has_typo) }
+    start = if is_continued(source.text) { copy just_above } else { none }
+    row = Row { source, finding: examine(source.text, previous, answer, start, has_typo) }
     if is_mistyped(row) { has_typo = true }
     if row.line() is some(written) {
       if states_answer(written) { answer = written }
@@ -79,13 +82,19 @@ spec fn is_marked_fairly(rows: [Row]) -> Bool {
   every index, row in rows { is_fair_under(rows[..index], row) }
 }
 
+spec fn no_problem_runs_on(rows: [Row]) -> Bool {
+  every row in rows {
+    if row.finding is :problem(written) { not written.runs_on() }
+  }
+}
+
 spec fn is_fair_under(above: [Row], row: Row) -> Bool {
   is_fair(
     row.finding,
     row.source.text,
     last_read(above),
     last_answer(above),
-    last_written(above),
+    if is_continued(row.source.text) { last_written(above) } else { none },
     above.any(is_mistyped),
   )
 }
@@ -138,6 +147,7 @@ fn examine(
   has_typo: Bool,
 ) -> Finding {
   claim is_fair(result, text, previous, answer, just_above, has_typo)
+  claim if result is :problem(written) and just_above is none { not written.runs_on() }
 
   if text.is_empty() { return :note }
   if read_check(text, answer, just_above) is some(check) { return :check(check) }
@@ -153,15 +163,23 @@ fn examine(
 // With the checks taken out, every other row still has the right finding, unless it starts with =.
 pub proof fn checks_change_no_mark(rows: [Row]) {
   require is_marked_fairly(rows)
-  claim every index, row in without_checks(rows) {
-    is_continued(row.source.text) or is_fair_under(without_checks(rows)[..index], row)
-  }
-
+  claim is_fair_but_for_continued(without_checks(rows))
   claim last_read(without_checks(rows)) == last_read(rows)
   claim last_answer(without_checks(rows)) == last_answer(rows)
   claim without_checks(rows).any(is_mistyped) == rows.any(is_mistyped)
 
-  if rows.size > 0 { checks_change_no_mark(rows[..rows.size - 1]) }
+  if rows.size > 0 {
+    (above, last) = (rows[..rows.size - 1], rows[rows.size - 1])
+    checks_change_no_mark(above)
+    prove is_fair_under(above, last)
+    prove is_continued(last.source.text) or is_fair_under(without_checks(above), last)
+  }
+}
+
+spec fn is_fair_but_for_continued(rows: [Row]) -> Bool {
+  every index, row in rows {
+    is_continued(row.source.text) or is_fair_under(rows[..index], row)
+  }
 }
 
 spec fn without_checks(rows: [Row]) -> [Row] { rows.filter(row => row.finding is not :check(_)) }
@@ -344,16 +362,52 @@ spec fn ends_in_answer(rows: [Row]) -> Bool {
   lines_of(rows).last() is some(last) and is_answer(last)
 }
 
+// A step that isn't faulty has the solutions of its own ends.
+proof fn faultless_row_is_whole(rows: [Row], index: Int) {
+  require is_marked_fairly(rows), no_problem_runs_on(rows), not has_mistyped_problem(rows)
+  require 0 <= index < rows.size
+  require rows[index].finding is not :faulty(_)
+  claim if rows[index].step() is some(written) { written.follows(written.ends) }
+
+  above = rows[..index]
+  prove is_fair_under(above, rows[index])
+  if last_read(above) is none {
+    nothing_is_read(rows, index)
+    prove not above.any(is_mistyped) by {
+      if above.find_where(is_mistyped) is some(first) { prove is_mistyped_problem(rows, first) }
+    }
+  }
+}
+
+proof fn nothing_is_read(rows: [Row], end: Int) {
+  require is_marked_fairly(rows), 0 <= end <= rows.size, last_read(rows[..end]) is none
+  claim last_answer(rows[..end]) is none and last_written(rows[..end]) is none
+  claim every row in rows[..end] { row.finding is :note | :unreadable(_) }
+
+  if end > 0 { nothing_is_read(rows, end - 1) }
+}
+
 // The first faulty line differs from the one before, and so from the problem.
 proof fn faults_change_the_solutions(rows: [Row]) {
-  require is_marked_fairly(rows), not has_mistyped_problem(rows)
+  require is_marked_fairly(rows), no_problem_runs_on(rows), not has_mistyped_problem(rows)
   claim (first_fault(rows) is none) == all_agree(rows)
 
   lines = lines_of(rows)
   end = first_fault(rows) else rows.size
   faultless_rows_agree(rows, end)
+  if end == rows.size {
+    prove every index, row in rows {
+      if row.step() is some(written) { written.follows(written.ends) }
+    } by {
+      faultless_row_is_whole(rows, index)
+    }
+  }
+
   if end < rows.size and rows[end].finding is :faulty(found) {
     prove rows == rows[..end] + [rows[end]] + rows[end + 1..]
-    prove not have_same_solutions(lines[0], lines[lines_of(rows[..end]).size])
+    prove lines[lines_of(rows[..end]).size] == found.after.ends
+    prove have_same_solutions(lines[0], found.before)
+    prove not have_same_solutions(lines[0], found.after.ends)
+      or not found.after.follows(found.after.ends)
   }
 }

@@ -36,6 +36,10 @@ pub fn take_apart(line: Str) -> LineParts {
   // Nothing is changed or taken out of the middle, and only a point or a comma comes off the end.
   claim any from in 0..=line.trim().size { result.text == without_ending(line.trim()[from..]) }
 
+  claim result.text.is_empty() or any from in 0..=line.trim().size {
+    result.linking_word.bytes + result.text.bytes == without_ending(line.trim()[from..])
+  }
+
   // Whatever is taken off the front, it's no part of the mathematics. The exception is the "(2)" of
   // "(2) x = 4", where no more than a heading comes before it.
   claim every size in 1..=line.trim().size {
@@ -57,6 +61,9 @@ pub fn take_apart(line: Str) -> LineParts {
   prove text == without_ending(line.trim()[line.trim().size - unlinked.size..])
   link = bare[..bare.size - unlinked.size].trim_start()
   linking_word = if link.bytes is ['a'..='z' | 'A'..='Z', ..] { link } else { "" }
+  spec worded = line.trim()[line.trim().size - unlinked.size - linking_word.size..]
+  prove worded == linking_word.bytes + unlinked.bytes
+  prove text.is_empty() or linking_word.bytes + text.bytes == without_ending(worded)
   LineParts {
     has_heading: heading is not none,
     has_label: unlabeled is not none,
@@ -135,8 +142,15 @@ fn may_start_with_unknown(text: Str) -> Bool {
   }
 
   next.bytes is not ['0'..='9' | '.', ..]
-    and take_notes(parts_of(text)[0].text).text.bytes
-      .all(byte => not byte.is_letter() or byte.lower_ascii() == text[1])
+    and first_step(text).bytes.all(byte => not byte.is_letter() or byte.lower_ascii() == text[1])
+}
+
+// The line up to the end of its first step.
+fn first_step(line: Str) -> Str {
+  claim line.starts_with(result)
+
+  part = parts_of(line)[0].text
+  line[..part.size - take_notes(part).after.size]
 }
 
 // Returns what follows the word and its count, as in "Step 2:". If it's unclear where they end,

@@ -1,5 +1,5 @@
-// What the claims in labels.stet mean by the mathematics on a line. None of this runs, and it
-// shares nothing with the code that finds labels and links.
+// What the claims in labels.stet, parts.stet and notes.stet mean by the mathematics on a line. None
+// of this runs, and it shares nothing with the code that finds labels and links.
 
 // Whether the last `size` bytes are mathematics that's alone on its line, or set off by a space.
 // After a word that takes a count, as in "Question 3 - x = 7", it's unclear where it starts.
@@ -85,12 +85,47 @@ spec fn is_question_at(text: [u8], at: Int) -> Bool {
     }
 }
 
-spec fn is_relation_at(text: [u8], at: Int) -> Bool {
+pub spec fn is_relation_at(text: [u8], at: Int) -> Bool {
   text.get(at) is some('=' | '<' | '>')
     or appears_at(text, "≤", at)
     or appears_at(text, "≥", at)
     or appears_at(text, "⩽", at)
     or appears_at(text, "⩾", at)
+}
+
+pub spec fn has_no_sign(text: [u8], from: Int, to: Int) -> Bool {
+  every at in from..to { not is_relation_at(text, at) }
+}
+
+// Two letters in a row. Any byte past ASCII may be a part of one.
+pub spec fn is_word_at(text: [u8], at: Int) -> Bool {
+  0 <= at <= text.size - 2
+    and every place in at..at + 2 { text[place].is_letter() or text[place] >= 128 }
+}
+
+// Past any stops, there's a tick, or a space and a round bracket that opens with a word.
+pub spec fn is_last_note_at(text: [u8], from: Int) -> Bool {
+  0 <= from and any at in from..text.size { are_stops(text[from..at]) and opens_note(text, at) }
+}
+
+pub spec fn opens_note(text: [u8], at: Int) -> Bool {
+  appears_at(text, "✓", at)
+    or (0 < at < text.size
+      and text[at - 1].is_space()
+      and text[at] == '('
+      and is_word_at(text, at + 1))
+}
+
+// The first `size` bytes start with a word, and end in a colon or a comma and a space.
+pub spec fn is_first_note(text: [u8], size: Int) -> Bool {
+  2 <= size <= text.size
+    and is_word_at(text, 0)
+    and text[size - 2] is ',' | ':'
+    and text[size - 1].is_space()
+}
+
+pub spec fn are_stops(text: [u8]) -> Bool {
+  every byte in text { byte.is_space() or byte is '.' | ',' }
 }
 
 spec fn follows(line: [u8], at: Int, word: [u8]) -> Bool {

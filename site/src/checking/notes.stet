@@ -1,12 +1,19 @@
 // Tells a student's notes from the step that they're written around.
 import unicode
 import ../reading/reader { answer_in_words }
-import ../reading/tokens { has_relation }
 import ./labels { leading_link, without_link }
+import ./mathematics {
+  are_stops, has_no_sign, is_fair_cut, is_first_note, is_last_note_at, is_word_at, opens_note,
+}
 import ./substituting { after_check_word, is_check_word }
 
 const letters_and_spaces = ascii_set_where(byte => byte is 'a'..='z' | 'A'..='Z' | ' ' | '\t')
-const signs: List<Char> = "=<>≤≥⩽⩾≠≈≦≧≮≯≰≱＝＜＞".char_list()
+
+// Some of these can't be read, but they aren't to be passed over either.
+const other_signs: List<Str> = [
+  "≤", "≥", "⩽", "⩾", "≠", "≈", "≦", "≧", "≮", "≯", "≰", "≱", "＝", "＜", "＞",
+]
+
 const clause_ends = ascii_set(",:()")
 
 // The first four fields are the line, in order. The notes are what's shown of `before` and `after`.
@@ -19,26 +26,57 @@ pub data Noted {
 }
 
 pub fn take_notes(line: Str) -> Noted {
+  spec start = result.before.size
+  spec end = line.size - result.after.size
+
+  // Nothing is lost, repeated or moved.
+  claim result.before.bytes + result.link.bytes + result.text.bytes + result.after.bytes == line
+
+  // No equation or inequality is passed over as part of a note.
+  claim has_no_sign(line, 0, start) and has_no_sign(line, end, line.size)
+
+  // Nor is a part of one, since all that comes off is a link, or is set off as a note.
+  claim start == 0 or is_first_note(line, start) or (start == line.size and is_word_at(line, 0))
+  claim end == line.size or is_last_note_at(line.bytes[start..], end - start)
+  claim is_fair_cut(line.bytes[start..end], result.text)
+
   has_step = step_start(line) is not none
   if not has_step and is_lone_note(line) { return Noted { before: line, notes: [line] } }
 
   before = line[..if has_step { note_size(line) } else { 0 }]
-  bare = without_link(line[before.size..])
-  link = line[before.size..line.size - bare.size]
-  var text = bare, notes = List<Str>()
-  if has_step or not mentions_answer(line) {
-    while last_note(text.trim_end()) is some((front, note)) {
-      notes.insert(0, note)
-      text = without_stops(front)
-    }
+  rest = line[before.size..]
+  notes: List<Str> = if before.is_empty() { [] } else { [before[..before.size - 2]] }
+  (linked, last_notes) = if has_step or not mentions_answer(line) {
+    take_last_notes(rest)
+  } else {
+    (rest, [])
   }
 
-  if not before.is_empty() { notes.insert(0, before[..before.size - 2]) }
-  Noted { before, link, text, after: bare[text.size..], notes }
+  text = without_link(linked)
+  link = linked[..linked.size - text.size]
+  Noted { before, link, text, after: rest[linked.size..], notes: notes + last_notes }
+}
+
+fn take_last_notes(line: Str) -> (Str, List<Str>) {
+  claim line.starts_with(result.0) and has_no_sign(line, result.0.size, line.size)
+  claim result.0.size == line.size or is_last_note_at(line, result.0.size)
+
+  var text = line, notes = List<Str>()
+  while last_note(text.trim_end()) is some((front, note)) {
+    invariant line.starts_with(text) and has_no_sign(line, text.size, line.size)
+    invariant text.size == line.size or is_last_note_at(line, text.size)
+
+    notes.push(note)
+    text = without_stops(front)
+  }
+
+  (text, notes.reversed())
 }
 
 // Where the line's equation, inequality or answer in words starts, past any note and link.
 pub fn step_start(line: Str) -> Int? {
+  claim if result is some(start) { 0 <= start <= line.size }
+
   step = without_link(line[note_size(line)..])
   if answer_size(step) is none and first_sign(step) is none { return none }
   line.size - step.size
@@ -55,22 +93,29 @@ fn mentions_answer(line: Str) -> Bool {
   lower.contains("answer") or lower.contains("solution")
 }
 
-fn is_note(text: Str) -> Bool { starts_with_word(text) and has_no_step(text) }
+fn is_note(text: Str) -> Bool {
+  claim if result { is_word_at(text, 0) and has_no_sign(text, 0, text.size) }
 
-fn has_no_step(text: Str) -> Bool {
-  not has_relation(text)
-    and first_sign(text) is none
-    and text.split_in(clause_ends).all(clause => words_size(without_link(clause)) is none)
+  starts_with_word(text) and first_sign(text) is none and not has_answer(text)
+}
+
+fn has_answer(text: Str) -> Bool {
+  text.split_in(clause_ends).any(clause => words_size(without_link(clause)) is not none)
 }
 
 // The size of the note that the line starts with, with its colon or comma and the space after that.
 fn note_size(line: Str) -> Int {
+  claim result == 0 or (is_first_note(line, result) and has_no_sign(line, 0, result))
+
   if not starts_with_word(line) { return 0 }
+  end = first_sign(line) else line.size
   var size = 0, from = 0
-  for at in 0..line.size - 1 {
+  for at in 0..end - 1 {
+    invariant size == 0 or (is_first_note(line, size) and size <= end)
+
     if line.bytes[at..] is not [',' | ':', ' ' | '\t', ..] { continue }
     clause = line[from..at + 1].trim_start()
-    if not has_no_step(clause) { break }
+    if has_answer(clause) { break }
     from = at + 1
 
     // "Check:" and "Answer:" have meanings of their own.
@@ -84,6 +129,13 @@ fn note_size(line: Str) -> Int {
 
 // Splits a final tick, or a note in brackets, from what comes before it.
 fn last_note(text: Str) -> (Str, Str)? {
+  claim if result is some((front, _)) {
+    text.starts_with(front)
+      and opens_note(text, front.size)
+      and has_no_sign(text, front.size, text.size)
+      and text.last() is some(')' | 0x93)
+  }
+
   if text.strip_suffix("✓") is some(front) { return (front, "✓") }
   open = try last_bracket(text)
   note = text[open + 1..text.size - 1]
@@ -92,9 +144,15 @@ fn last_note(text: Str) -> (Str, Str)? {
 
 // Finds the round bracket that the last character closes.
 fn last_bracket(text: Str) -> Int? {
+  claim if result is some(open) {
+    0 <= open < text.size - 1 and text[open] == '(' and text[text.size - 1] == ')'
+  }
+
   if not text.ends_with(")") { return none }
   var depth = 0
   for at in reverse 0..text.size {
+    invariant if at == text.size { depth == 0 } else { depth > 0 }
+
     if text[at] == ')' { depth += 1 }
     if text[at] == '(' { depth -= 1 }
     if depth == 0 { return at }
@@ -104,10 +162,19 @@ fn last_bracket(text: Str) -> Int? {
 }
 
 // Takes off a final point or comma, as at the end of a line.
-pub fn without_stops(text: Str) -> Str { text.trim_end().trim_suffix(".").trim_suffix(",") }
+pub fn without_stops(text: Str) -> Str {
+  claim text.starts_with(result) and are_stops(text.bytes[result.size..])
+
+  text.trim_end().trim_suffix(".").trim_suffix(",")
+}
 
 // The size of the answer in words that the text starts with, which may be in brackets.
 pub fn answer_size(text: Str) -> Int? {
+  claim if result is some(size) { size > 0 }
+  claim if result is some(size) and text.starts_with("(") {
+    size >= 2 and text.get(size - 1) == ')'
+  }
+
   if not text.starts_with("(") { return words_size(text) }
   inside = text[1..try text.find(')')]
   if answer_in_words(without_link(inside[note_size(inside)..])) is none {
@@ -119,6 +186,8 @@ pub fn answer_size(text: Str) -> Int? {
 
 // What's in the brackets of an answer such as "(so no solution)".
 pub fn unbracketed(text: Str) -> Str? {
+  claim if result is some(inside) { text == "(".bytes + inside.bytes + ")".bytes }
+
   if text.starts_with("(") and answer_size(text) == text.size {
     text[1..text.size - 1]
   } else {
@@ -128,24 +197,32 @@ pub fn unbracketed(text: Str) -> Str? {
 
 // An answer in words is followed by no other word but "so".
 fn words_size(text: Str) -> Int? {
+  claim if result is some(size) { size > 0 }
+
   run = text[..text.bytes.skip(0, letters_and_spaces)]
   words = run[..run.lower_ascii().find_bytes(" so ") else run.size].trim_end()
   if answer_in_words(words) is none { none } else { words.size }
 }
 
-// This takes in signs that can't be read, such as ≠, so that they aren't passed over either.
 pub fn first_sign(text: Str) -> Int? {
-  var at = 0
-  for char in text.chars {
-    if signs.has(char) { return at }
-    at += char.utf8_size()
+  claim 0 <= (result else 0) <= text.size and has_no_sign(text, 0, result else text.size)
+
+  for at, byte in text.bytes {
+    invariant has_no_sign(text, 0, at)
+
+    if byte is '=' | '<' | '>' { return at }
+    if byte >= 128 and other_signs.any(sign => text.bytes[at..].starts_with(sign)) { return at }
   }
 
   none
 }
 
 fn starts_with_word(text: Str) -> Bool {
-  text.first_chars(2).char_list() is [first, second]
+  claim if result { is_word_at(text, 0) }
+
+  text.size >= 2
+    and text.bytes[..2].all(byte => byte.is_letter() or byte >= 128)
+    and text.first_chars(2).char_list() is [first, second]
     and unicode.is_letter(first)
     and unicode.is_letter(second)
 }

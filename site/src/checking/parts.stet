@@ -1,27 +1,65 @@
 // Cuts a line such as "3x = 12, so x = 4" into the steps that share it.
 import ../algebra/expression { Span }
+import ./mathematics { are_stops }
 import ./notes { answer_size, first_sign, step_start, without_stops }
 
 const arrows: List<Str> = ["=>", "->", "⇒", "→"]
 
-// The separator is all that comes between this part and the next.
-pub data Part { text: Str, separator: Str }
+// The text is followed by any final stops, the separator, and the spaces before the next part.
+pub type Part { pub readonly text: Str, stops: Str = "", separator: Str = "", spaces: Str = "" }
+  claim are_stops(@stops) and is_separator(@separator) and are_stops(@spaces)
+
+pub spec fn Part.typed(self) -> [u8] {
+  @text.bytes + @stops.bytes + @separator.bytes + @spaces.bytes
+}
+
+spec fn is_separator(text: [u8]) -> Bool {
+  text is "" | "=>" | "->" | "⇒" | "→" | "so" | "So" | "sO" | "SO" | "," | ":"
+}
 
 pub fn parts_of(line: Str) -> List<Part> {
+  // Nothing is lost, repeated or moved.
+  claim result.size > 0 and result.flat_map(part => part.typed()) == line
+  claim line.starts_with(result[0].text)
+
   var parts = List<Part>(), rest = line
   while first_separator(rest) is some(found) {
-    text = without_stops(rest[..found.from])
-    next = rest[found.to..].trim_start()
-    parts.push(Part { text, separator: rest[text.size..rest.size - next.size] })
+    invariant parts.flat_map(part => part.typed()) + rest.bytes == line
+    invariant if parts.first() is some(first) { line.starts_with(first.text) } else { rest == line }
+
+    (part, next) = cut_at(rest, found)
+    parts.push(part)
     rest = next
   }
 
-  parts + [Part { text: rest, separator: "" }]
+  parts + [Part { text: rest }]
+}
+
+fn cut_at(line: Str, separator: Span) -> (Part, Str) {
+  proved require is_separator_at(line, separator)
+  claim result.0.typed() + result.1.bytes == line and line.starts_with(result.0.text)
+
+  (left, right) = (line[..separator.from], line[separator.to..])
+  (text, next) = (without_stops(left), right.trim_start())
+  part = Part {
+    text,
+    stops: left[text.size..],
+    separator: line[separator.from..separator.to],
+    spaces: right[..right.size - next.size],
+  }
+
+  (part, next)
+}
+
+spec fn is_separator_at(line: [u8], span: Span) -> Bool {
+  0 <= span.from <= span.to <= line.size and is_separator(line[span.from..span.to])
 }
 
 // Finds the first separator that has a step on each side of it, and isn't in brackets. An answer in
 // words is never a note, so the bracket or the colon that would make it one separates it too.
 fn first_separator(text: Str) -> Span? {
+  claim if result is some(found) { is_separator_at(text, found) }
+
   start = try step_start(text)
   in_words = answer_size(text[start..])
   var at = start + (in_words else (try first_sign(text[start..])) + 1)
@@ -54,6 +92,11 @@ fn before_step(text: Str, separator: Span) -> Span? {
 
 // The comma of ", so" and ", =>" is only the end of the part before.
 fn separator_size(text: Str, at: Int) -> Int? {
+  proved require 0 < at < text.size
+  claim if result is some(size) {
+    0 < size <= text.size - at and is_separator(text.bytes[at..at + size])
+  }
+
   if text.bytes[at..] is not [',', ' ' | '\t', ..] { return connective_size(text, at) }
   next = text.size - text[at + 1..].trim_start().size
   if connective_size(text, next) is none { 1 } else { none }
@@ -62,6 +105,9 @@ fn separator_size(text: Str, at: Int) -> Int? {
 // The size of the arrow or the "so" that starts here, unless that's a part of "<=>" or of a word.
 fn connective_size(text: Str, at: Int) -> Int? {
   proved require 0 < at <= text.size
+  claim if result is some(size) {
+    0 < size <= text.size - at and is_separator(text.bytes[at..at + size])
+  }
 
   (last, rest) = (text[at - 1], text.bytes[at..])
   if last == '<' { return none }
@@ -73,6 +119,8 @@ fn connective_size(text: Str, at: Int) -> Int? {
 }
 
 fn closing_bracket(text: Str, open: Int) -> Int? {
+  claim if result is some(close) { close >= open }
+
   var depth = 0
   for at in open..text.size {
     if text[at] == '(' { depth += 1 }

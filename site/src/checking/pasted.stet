@@ -78,20 +78,9 @@ pub fn split_problems(homework: Str) -> List<List<PastedLine>> {
       problems.push(replace(edit current, Problem {}).lines)
     }
 
-    for at, row in rows {
-      if current.closing != :open and current.gives_way_to(row.text) {
-        problems.push(current.start_next())
-      }
-
-      current.add(row, at == 0 and number is not none)
-    }
-
+    problems.append(current.add_all(rows, number is not none))
     follows_gap = parts.text.is_empty()
-    if text.is_empty() {
-      follows_check_word = follows_check_word or says_check(parts)
-    } else {
-      follows_check_word = false
-    }
+    follows_check_word = text.is_empty() and (follows_check_word or says_check(parts))
 
     // A number that stands alone, or on a note, waits for the next line that's neither blank nor a
     // note. That may be a heading.
@@ -125,15 +114,33 @@ spec fn ends_in_check_word(lines: [Str]) -> Bool {
 }
 
 fn rows_of(parts: LineParts, number: Int, follows_check_word: Bool) -> List<PastedLine> {
+  spec typed = parts_of("{parts.linking_word}{parts.text}")
+  claim if parts.text.is_empty() or parts.text.lower_ascii() is "check" | "check:" {
+    result.is_empty()
+  } else {
+    result.size == typed.size
+      and every at, row in result { row.number == number and is_row_for(row, typed[at].text) }
+  }
+
   if parts.text.is_empty() or is_check_word(parts.text) { return [] }
   line = "{parts.linking_word}{parts.text}"
   cut = parts_of(line)
   List.filled_by(cut.size, at => row_of(cut[at].text, number, follows_check_word and at == 0))
 }
 
+// The row has the part's text, without its notes or the brackets of an answer in words.
+spec fn is_row_for(row: PastedLine, part: Str) -> Bool {
+  outer = take_notes(part).text
+  bare = if unbracketed(outer) is some(inside) { take_notes(inside).text } else { outer }
+  if bare.lower_ascii() is "check" | "check:" { return row.text.is_empty() }
+  row.text == bare or row.text == "Check: ".bytes + bare.bytes
+}
+
 // "Check" is put back in front of a line that it leads up to, if it's in a note, or if the line
 // would otherwise run on from the one above the word.
 fn row_of(part: Str, number: Int, follows_check_word: Bool) -> PastedLine {
+  claim result.number == number and is_row_for(result, part)
+
   outer = take_notes(part)
   inner = unbracketed(outer.text).map(take_notes)
   (bare, notes) = (inner?.text else outer.text, (inner?.notes else []) + outer.notes)
@@ -153,6 +160,21 @@ fn says_check(parts: LineParts) -> Bool { is_check_word(take_notes(parts.text).t
 
 fn Problem.is_checked_by(self, text: Str) -> Bool {
   read_check(text, @answer, @just_above) is not none
+}
+
+// Adds the rows of one line, and returns the lines of any problems that they bring to an end.
+fn Problem.add_all(edit self, rows: [PastedLine], is_numbered: Bool) -> List<List<PastedLine>> {
+  claim joined(result) + @lines == old @lines + rows
+
+  var finished = List<List<PastedLine>>()
+  for at, row in rows {
+    invariant joined(finished) + @lines == old @lines + rows[..at]
+
+    if @closing != :open and @gives_way_to(row.text) { finished.push(@start_next()) }
+    @add(row, is_numbered and at == 0)
+  }
+
+  finished
 }
 
 fn Problem.add(edit self, line: PastedLine, is_numbered: Bool) {

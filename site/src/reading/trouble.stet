@@ -38,8 +38,7 @@ pub fn Trouble.message(self) -> Text {
     :no_relation => "A line needs two sides, joined by =, <, >, <= or >=."
     :second_relation => "A problem can have only one =, <, >, <= or >=."
     :second_inequality => "A line can have only one <, >, <= or >=."
-    :nothing_above =>
-      "A line that starts with = needs a readable equation or inequality just above it, to run on from."
+    :nothing_above => "A line that starts with = needs a readable equation or inequality just above it, to run on from."
     :missing_term => "A number, the unknown or a bracket is missing here."
     :missing_operator => "Put +, −, × or / before this number. For one and a half, write 3/2."
     :unclosed_bracket => "This bracket is never closed."
