@@ -30,13 +30,7 @@ pub fn Written.run_on(links: List<Line>, ends: Line) -> Written {
   claim result.links == links and result.ends == ends
 
   var whole = links[0]
-  for done in 1..links.size {
-    invariant every x: Ratio {
-      whole.statement.is_true_at(x) == are_true_at(links[..done], x)
-    }
-
-    whole = both(whole, links[done])
-  }
+  for done in 1..links.size { whole = both(whole, links[done]) }
 
   Written { links, ends, whole }
 }

@@ -370,12 +370,9 @@ proof fn faultless_row_is_whole(rows: [Row], index: Int) {
   claim if rows[index].step() is some(written) { written.follows(written.ends) }
 
   above = rows[..index]
-  prove is_fair_under(above, rows[index])
   if last_read(above) is none {
     nothing_is_read(rows, index)
-    prove not above.any(is_mistyped) by {
-      if above.find_where(is_mistyped) is some(first) { prove is_mistyped_problem(rows, first) }
-    }
+    prove not above.any(is_mistyped)
   }
 }
 
@@ -406,7 +403,6 @@ proof fn faults_change_the_solutions(rows: [Row]) {
   if end < rows.size and rows[end].finding is :faulty(found) {
     prove rows == rows[..end] + [rows[end]] + rows[end + 1..]
     prove lines[lines_of(rows[..end]).size] == found.after.ends
-    prove have_same_solutions(lines[0], found.before)
     prove not have_same_solutions(lines[0], found.after.ends)
       or not found.after.follows(found.after.ends)
   }

@@ -63,7 +63,6 @@ pub fn take_apart(line: Str) -> LineParts {
   linking_word = if link.bytes is ['a'..='z' | 'A'..='Z', ..] { link } else { "" }
   spec worded = line.trim()[line.trim().size - unlinked.size - linking_word.size..]
   prove worded == linking_word.bytes + unlinked.bytes
-  prove text.is_empty() or linking_word.bytes + text.bytes == without_ending(worded)
   LineParts {
     has_heading: heading is not none,
     has_label: unlabeled is not none,

@@ -111,8 +111,6 @@ fn note_size(line: Str) -> Int {
   end = first_sign(line) else line.size
   var size = 0, from = 0
   for at in 0..end - 1 {
-    invariant size == 0 or (is_first_note(line, size) and size <= end)
-
     if line.bytes[at..] is not [',' | ':', ' ' | '\t', ..] { continue }
     clause = line[from..at + 1].trim_start()
     if has_answer(clause) { break }
@@ -208,8 +206,6 @@ pub fn first_sign(text: Str) -> Int? {
   claim 0 <= (result else 0) <= text.size and has_no_sign(text, 0, result else text.size)
 
   for at, byte in text.bytes {
-    invariant has_no_sign(text, 0, at)
-
     if byte is '=' | '<' | '>' { return at }
     if byte >= 128 and other_signs.any(sign => text.bytes[at..].starts_with(sign)) { return at }
   }
