@@ -128,6 +128,10 @@ expect outline("Step 1: 4x=8\n2x=4\n2. 3x=9") == "1:4x=8 2:2x=4 3:3x=9"
 expect outline("1. 4x=8\n2x=4\nStep 2: 3x=9") == "1:4x=8 2:2x=4 3:3x=9"
 expect outline("Q1. 4x=8\n2x=4\n2. 3x=9") == "1:4x=8 2:2x=4 3:3x=9"
 
+// A number on a note numbers the next line, as it would alone.
+expect outline("2x=4\nx=2\nb. Next\n\n4x=8\n2x=4\nc. 3x=9")
+  == "1:2x=4 2:x=2 3:Next | 5:4x=8 6:2x=4 | 7:3x=9"
+
 // A number that stands alone numbers just one line, and a line that only looks like one is kept.
 expect outline("1.\n2)\n(c)") == ""
 expect outline("Q1 a)\n4x=8\n2x=4\nb)\nc)\n3x=9") == "2:4x=8 3:2x=4 | 6:3x=9"
@@ -154,7 +158,10 @@ test "a break after an answer starts a problem, whatever remarks come between" (
   for answered in homework {
     lines = answered.question.lines()
     lines_back = if answered.opening is :numbered(_) { 0 } else { mistyped_count(after_break) }
-    if is_break_numbered and 0 < lines_back and lines_back == after_break.size {
+
+    // A number waits past notes, so with nothing else between, it's the next problem's.
+    between = after_break[..after_break.size - lines_back]
+    if is_break_numbered and not after_break.is_empty() and between.all(it => it == :words) {
       has_numbered_questions = true
     }
 
