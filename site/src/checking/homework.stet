@@ -32,7 +32,12 @@ pub fn Row.step(self) -> Written? {
 }
 
 // A run-on line counts as its ends.
-pub fn Row.line(self) -> Line? { @step()?.ends }
+pub fn Row.line(self) -> Line? {
+  claim (result is none) == (@finding is :check(_) | :note | :unreadable(_))
+  claim if @step() is some(written) { result == written.ends }
+
+  @step()?.ends
+}
 
 // The row's step or check.
 pub fn Row.written(self) -> Written? {

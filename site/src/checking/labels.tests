@@ -64,6 +64,21 @@ test "the mathematics is left whole, whatever is written around it" (
   }
 }
 
+test "the same comes off the front, whatever notes or steps follow the mathematics" (
+  problem: Problem,
+  opening: u8,
+  around: Dressing,
+) {
+  front =
+    picked(headings, around.heading) + picked(labels, around.label) + picked(links, around.link)
+  for unknown in unknowns + ['c'] {
+    line = front + "{picked(openings, opening)}{problem.typed()}".replace("x", "{unknown}")
+    for tail in [" (take 3) ✓", " so y = 2", ", no solution", " (never true)", " => 2 = z"] {
+      expect kept("{line}{tail}") == "{kept(line)}{tail}"
+    }
+  }
+}
+
 const loose_labels: List<Str> = [
   "Problem ", "Question ", "exercise ", "Step ", "Q1 - ", "Q1-", "Step 2 – ", "Step 2- ",
   "Question 3—", "Exercise 1.2 - ", "Q1 Step 12 — ",
