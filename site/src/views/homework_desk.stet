@@ -6,6 +6,7 @@ import ../examples { sample_homework }
 import ./report { Report }
 
 const max_lines = 200
+const max_rows = 500
 
 live saved = storage.slot<Text>("homework", sample_homework, on.outside_change: catch_up())
 var text: Text = @saved.value
@@ -70,6 +71,13 @@ view Reports(on.resume: Chain) {
   }
 
   problems = split_problems(@text)
+
+  if problems.sum(rows => rows.size) > max_rows {
+    <p class="paper" role="alert">
+      "That’s more than {max_rows} steps and notes. Paste a part at a time."
+    </p>
+    return
+  }
 
   if problems.is_empty() {
     <p class="paper empty">"Your lines will be checked here as you type."</p>

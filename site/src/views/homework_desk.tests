@@ -1,4 +1,4 @@
-import test_tabs { BrowserTab, css, open_tab, wait }
+import test_tabs { BrowserTab, css, open_tab, role, wait }
 import ./helpers { move_name, solving, written_lines }
 
 with test_tabs
@@ -397,4 +397,22 @@ test "an answer in words is marked, even after a comma or in brackets" {
   tab = checking("2x + 3 = 2x + 5\n{last}")
   expect tab.texts(css(".report h2")) == [heading]
   expect tab.texts(css(".report .count")) == ["1", "2", "2"]
+}
+
+const too_many_rows = "That’s more than 500 steps and notes. Paste a part at a time."
+
+test "500 rows are marked, but with one more nothing is" {
+  tab = checking("2x = 4 => 2x = 4 => 2x = 4 => x = 2\n".repeat(125))
+  expect tab.texts(css(".report h2")) == ["Every line is right"]
+  expect tab.count(css(".report li")) == 500 and not tab.is_visible(too_many_rows)
+  tab.paste("Homework", "x = 2")
+  expect tab.texts(role(:alert)) == [too_many_rows] and tab.count(css(".report")) == 0
+}
+
+test "the rows of all the problems count, notes too, but too many lines are named first" {
+  tab = checking("Q1 2x = 4, 2x = 4, 2x = 4, x = 2\n".repeat(125) + "Well done")
+  expect tab.texts(role(:alert)) == [too_many_rows]
+  tab.click("Clear")
+  tab.paste("Homework", "2x = 4, 2x = 4, x = 2\n".repeat(201))
+  expect tab.texts(role(:alert)) == ["That’s more than 200 lines. Paste a part at a time."]
 }
