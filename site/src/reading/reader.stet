@@ -1,7 +1,9 @@
 // Turns text into a Line. Each function here fails with Unreadable.
+import big { Integer }
 import ../algebra/expression { Span }
 import ../algebra/line { Line, Statement }
 import ../algebra/relation { Relation }
+import ../algebra/rounding { Fixed, RoundedAnswer }
 import ../algebra/written { Written, main_link, sides_of }
 import ./parser { parse, parse_links }
 import ./spaces { plainly_spaced }
@@ -94,6 +96,43 @@ pub fn read_below(text: Str, previous: Line?, just_above: Line?, has_typo: Bool)
   if has_typo { read_step(text, unknown_of(text)) } else { Written(read_problem(text)) }
 }
 
+// Reads a line such as "x ≈ 0.33", or returns none if it has another form. If the unknown's letter
+// isn't given, any will do.
+pub fn read_rounded(text: Str, letter: Char?) -> RoundedAnswer? {
+  claim if succeeds and result is some(answer) { answer.text == text }
+
+  sign = try find_approximately(text)
+  (left, right) = (text[..sign.from], text[sign.to..])
+  (front, back) = (tokenize(left), tokenize(right)) catch _ { return none }
+  is_negative = back[0].symbol is :minus
+  [first, _] = front else return none
+  [last, _] = back[(if is_negative { 1 } else { 0 })..] else return none
+  (:letter(own), :number(_)) = (first.symbol, last.symbol) else return none
+  check_size(text)
+  check_letter(first, letter else own)
+
+  digits = right[last.span.from..last.span.to]
+  size = Integer.parse_decimal(digits.replace(".", "")) else panic("a number has digits")
+  RoundedAnswer {
+    text,
+    letter: letter else own,
+    numeral: if is_negative { "−{digits}" } else { digits },
+    number: Fixed {
+      units: if is_negative { size.neg() } else { size },
+      places: digits.cut('.').1?.size else 0,
+    },
+  }
+}
+
+// Finds a ≈, or else a ~ that's typed for one.
+pub fn find_approximately(text: Str) -> Span? {
+  for sign in ["≈", "~"] {
+    if text.find_bytes(sign) is some(from) { return Span { from, to: from + sign.size } }
+  }
+
+  none
+}
+
 // This has no limit on length, since expanding a line can make it longer than a student may type.
 pub fn read_line(text: Str, letter: Char) -> Line {
   claim if succeeds { result.text == text and result.letter == letter }
@@ -126,14 +165,16 @@ fn read_comparison(text: Str, letter: Char) -> Statement {
 
 fn tokens_in(text: Str, letter: Char) -> List<Token> {
   found = tokenize(text)
-  for token in found {
-    // Case is ignored, since phones and word processors capitalize the start of a line.
-    if letter_of(token) is some(other) and other.lower_ascii() != letter.lower_ascii() {
-      fail Unreadable { trouble: :second_letter(letter), span: token.span }
-    }
-  }
+  for token in found { check_letter(token, letter) }
 
   found
+}
+
+// Case is ignored, since phones and word processors capitalize the start of a line.
+fn check_letter(token: Token, letter: Char) {
+  if letter_of(token) is some(other) and other.lower_ascii() != letter.lower_ascii() {
+    fail Unreadable { trouble: :second_letter(letter), span: token.span }
+  }
 }
 
 pub fn answer_in_words(text: Str) -> Statement? {

@@ -78,10 +78,31 @@ expect step_complaint("x = 1/0 = 1") == (:zero_divisor, "0")
 expect step_complaint("x = x(x) = 1") == (:unknown_squared, "x(x)")
 expect step_complaint("x{" = 1".repeat(40)}") is some((:too_long, _))
 
-const keys: List<Str> = ["x", "1", "0", "25", ".", "+", "−", "*", "/", "(", ")", "=", "<", " ", "é"]
+fn numeral(text: Str) -> Text? { read_rounded(text, 'x')?.numeral }
+
+expect numeral(each("x ≈ 0.30", "X~0.30", " x\u{a0}≈\t0.30 ")) == "0.30"
+expect numeral(each("x ≈ -.5", "x ~ − .5", "x≈–.5")) == "−.5"
+expect numeral("y ≈ 1") fails Unreadable { trouble: :second_letter('x'), .. }
+expect numeral("x ≈ {"1".repeat(156)}") == "1".repeat(156)
+expect numeral("x ≈ {"1".repeat(157)}") fails Unreadable { trouble: :too_long, .. }
+
+test "no other use of ≈ can be read" {
+  others = "2x ≈ 1|-x ≈ 1|(x) ≈ 1|xx ≈ 1|1 ≈ x|1 ≈ 1|≈ 1|x ≈|x ≈ -|x ≈ x|x ≈ 1/3|x ≈ +1|x ≈ --1"
+    + "|x ≈ (1)|x ≈ 1.|x ≈ 1.2.3|x ≈ 1 2|x ≈ 1 ≈ 1|x ~ 1 ≈ 1|x ≈ 1 = 1|x ~= 1|x <~ 1|x = 1 ≈ 1"
+  for text in others.split('|') {
+    expect numeral(text) is none and step_complaint(text) is not none
+  }
+}
+
+expect complaint("x ≈ 0.33") == (:strange_symbol('≈'), "≈")
+
+const keys: List<Str> = [
+  "x", "1", "0", "25", ".", "+", "−", "*", "/", "(", ")", "=", "<", " ", "é", "≈", "~",
+]
 
 test "any run of keys is read or refused, with a part of it blamed" (presses: List<u8>) {
   text = presses.map(press => keys[Int(press) % keys.size]).join("")
   _ = complaint(text)
   _ = step_complaint(text)
+  _ = read_rounded(text, none) catch _ { none }
 }
