@@ -2,10 +2,11 @@
 import router
 import ./algebra/chain { Chain }
 import ./algebra/line { Line }
+import ./algebra/rounding { Rounding }
 import ./checking/fault { Fault, find_fault }
 import ./examples { Example }
 import ./method/working { Working }
-import ./reading/reader { read_problem, read_step }
+import ./reading/reader { read_problem, read_rounded, read_step }
 import ./reading/trouble { Unreadable }
 
 const move_milliseconds = 1700.0
@@ -20,7 +21,8 @@ pub var work = Working(first_problem())
 // How far the current move's animation has got, from 0 to 1.
 pub var progress = 1.0
 
-pub type Refusal = unreadable(Unreadable) | faulty(Fault)
+// Even a right rounding stays out of the working, since it hasn't exactly the same solutions.
+pub type Refusal = unreadable(Unreadable) | faulty(Fault) | rounded(Rounding)
 
 // The line that the student is writing, and why it wasn't accepted.
 pub var attempt = ""
@@ -113,11 +115,17 @@ pub fn type_attempt(text: Str) {
 
 pub fn check_attempt() {
   pause()
-  offered = read_step(@attempt, @work.problem().letter) catch reason {
-    @refusal = :unreadable(reason)
+  offer_attempt() catch reason { @refusal = :unreadable(reason) }
+}
+
+fn offer_attempt() {
+  letter = @work.problem().letter
+  if read_rounded(@attempt, letter) is some(answer) {
+    @refusal = :rounded(Rounding(@work.current().line, answer))
     return
   }
 
+  offered = read_step(@attempt, letter)
   if @work.write(offered) {
     @attempt = ""
     go_to(@work.position)

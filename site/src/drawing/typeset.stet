@@ -2,6 +2,7 @@
 // here, and not in the browser, means that every term's place is known without measuring.
 import ../algebra/expression { Expression, Span }
 import ../algebra/line { Line }
+import ../algebra/rounding { RoundedAnswer }
 import ../algebra/written { sides_of }
 import ./geometry { Area, around }
 
@@ -20,10 +21,19 @@ pub fn set_line(line: Line) -> List<Mark> {
   sides = line.sides()
     else return centered(glyphs(:words, line.answer(), Span { from: 0, to: line.text.size }))
 
-  sign = centered(glyphs(:relation, sides.relation.symbol, sides.relation_span))
-  (left, right) = (set(sides.left, line), set(sides.right, line))
+  sign = glyphs(:relation, sides.relation.symbol, sides.relation_span)
+  related(set(sides.left, line), sign, set(sides.right, line))
+}
+
+pub fn set_rounded(answer: RoundedAnswer) -> List<Mark> {
+  span = Span { from: 0, to: answer.text.size }
+  unknown = glyphs(:letter, "{answer.letter}", span)
+  related(unknown, glyphs(:relation, "≈", span), glyphs(:upright, answer.numeral, span))
+}
+
+fn related(left: [Mark], sign: [Mark], right: [Mark]) -> List<Mark> {
   moved(left, -sign_room - extent(left).right, 0.0)
-    + sign
+    + centered(sign)
     + moved(right, sign_room - extent(right).left, 0.0)
 }
 

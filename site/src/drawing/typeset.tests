@@ -1,5 +1,5 @@
 import ../method/problems { Problem }
-import ../reading/reader { read_line, read_step }
+import ../reading/reader { read_line, read_rounded, read_step }
 
 fn marks_of(text: Str) -> List<Mark> { set_line(read_line(text, 'x')) }
 
@@ -31,6 +31,13 @@ test "no two marks overlap" (problem: Problem) {
 test "a run-on line is set whole, from left to right" {
   marks = set_links(read_step("x <= 1 + 2 = 3 = 3.0", 'x').links)
   expect marks.map(mark => mark.text).join(" ") == "x ≤ 1 + 2 = 3 = 3.0"
+  expect marks[1].area.center().x == 0.0
+  for at in 1..marks.size { expect marks[at - 1].area.right < marks[at].area.left }
+}
+
+test "a rounded answer is set with ≈, and with its digits as they were written" {
+  marks = set_rounded(read_rounded("X ~ -01.50", 'x') else panic("it's a rounded answer"))
+  expect marks.map(mark => mark.text) == ["x", "≈", "−01.50"]
   expect marks[1].area.center().x == 0.0
   for at in 1..marks.size { expect marks[at - 1].area.right < marks[at].area.left }
 }

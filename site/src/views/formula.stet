@@ -1,22 +1,30 @@
 import ../algebra/expression { Span }
 import ../algebra/line { Line }
+import ../algebra/rounding { RoundedAnswer }
 import ../drawing/geometry { Area }
-import ../drawing/typeset { Mark, em, extent, set_links, within }
+import ../drawing/typeset { Mark, em, extent, set_links, set_rounded, within }
 
 // Lines that are given the same column have their first signs one above the other.
 pub view Formula(links: [Line], column: Area? = none, highlights: [Span] = []) {
-  live marks = set_links(links)
-  live frame = framed(extent(@marks), column)
+  <Typeset marks={set_links(links)} label={links[0].text} column={column} highlights={highlights}/>
+}
+
+pub view RoundedFormula(answer: RoundedAnswer, column: Area? = none) {
+  <Typeset marks={set_rounded(answer)} label={answer.text.replace("~", "≈")} column={column}/>
+}
+
+view Typeset(marks: [Mark], label: Str, column: Area?, highlights: [Span] = []) {
+  live frame = framed(extent(marks), column)
 
   <svg
     class="formula"
     role="img"
-    aria-label={links[0].text}
+    aria-label={label}
     viewBox="{@frame.left} {@frame.top} {@frame.width()} {@frame.height()}"
     style.width="{@frame.width() / em}em"
   >
-    <Marks marks={@marks.filter(mark => not highlights.any(span => span.covers(mark.span)))}/>
-    for index, span in highlights key index { <Highlight marks={within(@marks, span)}/> }
+    <Marks marks={marks.filter(mark => not highlights.any(span => span.covers(mark.span)))}/>
+    for index, span in highlights key index { <Highlight marks={within(marks, span)}/> }
   </svg>
 }
 

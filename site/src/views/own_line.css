@@ -6,3 +6,7 @@ form { flex-direction: row; max-width: none }
 
 .preview, .contrast { display: grid; grid-template-columns: auto minmax(0, 1fr); align-items: center; gap: .2rem 1rem; font-size: 1.35rem }
 small { font-size: .85rem; color: var(--muted-foreground) }
+
+.rounding { --tone: var(--red); margin: 0; max-width: none; padding: .65rem .85rem; border-radius: 10px; background: color-mix(in srgb, var(--tone) 8%, transparent); overflow-wrap: anywhere }
+.rounding.right { --tone: var(--green) }
+.rounding strong { color: var(--tone) }

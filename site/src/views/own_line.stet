@@ -1,9 +1,10 @@
+import ../algebra/rounding { Rounding }
 import ../checking/fault { Fault }
-import ../reading/reader { read_step }
+import ../reading/reader { read_rounded, read_step }
 import ../solver
 import ./complaint { Complaint }
 import ./diagnosis { Diagnosis }
-import ./formula { Formula }
+import ./formula { Formula, RoundedFormula }
 
 pub view OwnLine() {
   <section id="own-line" class="paper own-line" tabindex="-1">
@@ -31,13 +32,15 @@ fn check() {
 }
 
 view AttemptForm() {
+  is_rounded_right = solver.refusal is some(:rounded(found)) and found.is_right()
+
   <h2>"Or write line {solver.work.position + 2} yourself"</h2>
   <form class="entry" on.submit={check()}>
     <input
       id="attempt"
       aria-label="Your next line"
       placeholder="Your next line"
-      aria-invalid={solver.refusal is not none}
+      aria-invalid={solver.refusal is not none and not is_rounded_right}
       autocomplete="off"
       autocapitalize="off"
       spellcheck="false"
@@ -54,15 +57,37 @@ view AttemptForm() {
     some(:faulty(found)) => <div class="refusal" role="alert">
       <Contrast found={found}/><Diagnosis fault={found}/>
     </div>
+    some(:rounded(found)) => <div class="refusal" role="alert">
+      <Preview/><RoundingResult found={found}/>
+    </div>
     none => <Preview/>
   }
 }
 
 // A half-typed line usually can't be read, and that's no reason to complain yet.
 view Preview() {
-  line = read_step(solver.attempt, solver.work.problem().letter) catch _ { return }
+  letter = solver.work.problem().letter
+  rounded = read_rounded(solver.attempt, letter) catch _ { return }
+
+  if rounded is some(answer) {
+    <div class="preview"><small>"Reads as"</small><RoundedFormula answer={answer}/></div>
+    return
+  }
+
+  line = read_step(solver.attempt, letter) catch _ { return }
 
   <div class="preview"><small>"Reads as"</small><Formula links={line.links}/></div>
+}
+
+view RoundingResult(found: Rounding) {
+  <p class="rounding" class.right={found.is_right()}>
+    if found.is_right() {
+      <strong>"Rounded correctly. "</strong>
+      "The working has only exact lines, so it stays as it was."
+    } else {
+      <strong>"Rounded wrongly. "</strong>{found.explanation()}
+    }
+  </p>
 }
 
 view Contrast(found: Fault) {

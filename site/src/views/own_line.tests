@@ -42,7 +42,7 @@ test "a line with other solutions is refused, with the slip and a number that sh
   expect move_name(tab) == "The problem" and tab.is_focused("Your next line")
 }
 
-test "a rounded answer is refused" {
+test "a rounded answer is refused if it's written with =" {
   tab = solving("3x = 1")
   offer(tab, "x = 0.333")
   expect tab.has_text(css(".advice"), "The solutions have changed.")
@@ -125,4 +125,28 @@ test "a line may run on, and is taken for its ends if both it and they follow" {
   expect written_lines(tab) == ["2x+3=7", "2x=4"]
   tab.click("Next move")
   expect move_name(tab) == "Divide by 2"
+}
+
+test "a rounded answer is judged, and the working stays as it was" {
+  tab = solving("3x = 2")
+  offer(tab, "x ≈ 0.66")
+  expect tab.texts(css(".rounding"))
+    == ["Rounded wrongly. To 2 decimal places, the solution of the step before is 0.67."]
+  expect tab.attribute("Your next line", "aria-invalid") == "true"
+
+  tab.type("Your next line", "x ~ 0.67")
+  expect tab.count(css(".rounding")) == 0 and tab.texts(css(".preview svg")) == ["x≈0.67"]
+  tab.press_in("Your next line", "enter")
+  expect tab.texts(css(".rounding strong")) == ["Rounded correctly."]
+  expect tab.attribute("Your next line", "aria-invalid") == "false"
+  expect written_lines(tab) == ["3x=2"] and move_name(tab) == "The problem"
+}
+
+test "only a single solution, in the problem's letter, can be rounded" {
+  tab = solving("3n < 2")
+  offer(tab, "n ≈ 0.67")
+  expect tab.texts(css(".rounding"))
+    == ["Rounded wrongly. The step before has no single solution to round."]
+  offer(tab, "x ≈ 0.67")
+  expect tab.is_visible("Use just one letter. The unknown here is n.")
 }
