@@ -1,9 +1,10 @@
 // Marks a student's working, line by line.
 import ../algebra/chain { Chain, all_follow }
 import ../algebra/line { Line, have_same_solutions }
+import ../algebra/rounding { RoundedAnswer, Rounding }
 import ../algebra/written { Written }
 import ../method/method { is_answer }
-import ../reading/reader { in_full, is_continued, read_below }
+import ../reading/reader { in_full, is_continued, read_below, read_rounded_below }
 import ../reading/trouble { Unreadable }
 import ./fault { Fault, find_fault }
 import ./pasted { PastedLine, may_be_problem }
@@ -14,26 +15,30 @@ pub type Finding =
   | not_checked(Written)  // The first readable line, when the problem's own line can't be read.
   | follows(Written)
   | faulty(Fault)
+  | rounded(Rounding)
+  | rounded_not_checked(RoundedAnswer)  // There's only a mistyped problem above it.
   | check(Check)
   | note
   | unreadable(Unreadable)
 
 pub data Row { source: PastedLine, finding: Finding }
 
-// The row's line of working, which a check is not.
+// The row's line of working, which neither a check nor a rounded answer is.
 pub fn Row.step(self) -> Written? {
-  claim (result is none) == (@finding is :check(_) | :note | :unreadable(_))
+  claim (result is none)
+    == (@finding is :rounded(_) | :rounded_not_checked(_) | :check(_) | :note | :unreadable(_))
 
   match @finding {
     :problem(written) | :not_checked(written) | :follows(written) => written
     :faulty(found) => found.after
-    :check(_) | :note | :unreadable(_) => none
+    :rounded(_) | :rounded_not_checked(_) | :check(_) | :note | :unreadable(_) => none
   }
 }
 
 // A run-on line counts as its ends.
 pub fn Row.line(self) -> Line? {
-  claim (result is none) == (@finding is :check(_) | :note | :unreadable(_))
+  claim (result is none)
+    == (@finding is :rounded(_) | :rounded_not_checked(_) | :check(_) | :note | :unreadable(_))
   claim if @step() is some(written) { result == written.ends }
 
   @step()?.ends
@@ -42,6 +47,24 @@ pub fn Row.line(self) -> Line? {
 // The row's step or check.
 pub fn Row.written(self) -> Written? {
   if @finding is :check(check) { check.written } else { @step() }
+}
+
+pub fn Row.rounded_answer(self) -> RoundedAnswer? {
+  match @finding {
+    :rounded(rounding) => rounding.answer
+    :rounded_not_checked(answer) => answer
+    else => none
+  }
+}
+
+// The unknown, if the row is an answer that a check could go under.
+fn Row.answer_letter(self) -> Char? {
+  line = @line() else return @rounded_answer()?.letter
+  if states_answer(line) { line.letter } else { none }
+}
+
+fn Row.is_faulty(self) -> Bool {
+  @finding is :faulty(_) or (@finding is :rounded(rounding) and not rounding.is_right())
 }
 
 // Each step is compared with the last one that could be read, so one slip is only marked once.
@@ -55,21 +78,18 @@ pub fn mark(lines: [PastedLine]) -> Marking {
   // Nobody is marked on a line that they didn't write.
   claim every index, row in result.rows { is_own_text(row, last_written(result.rows[..index])) }
 
-  var rows = List<Row>(), previous: Line? = none, answer: Line? = none, has_typo = false
+  var rows = List<Row>(), previous: Line? = none, answer_letter: Char? = none, has_typo = false
   var just_above: Line? = none
   for source in lines {
-    invariant previous == last_read(rows) and answer == last_answer(rows)
+    invariant previous == last_read(rows) and answer_letter == last_answer_letter(rows)
     invariant has_typo == rows.any(is_mistyped) and just_above == last_written(rows)
-    invariant if previous is none { answer is none and just_above is none }
+    invariant if previous is none and not has_typo { answer_letter is none and just_above is none }
 
     start = if is_continued(source.text) { copy just_above } else { none }
-    row = Row { source, finding: examine(source.text, previous, answer, start, has_typo) }
+    row = Row { source, finding: examine(source.text, previous, answer_letter, start, has_typo) }
     if is_mistyped(row) { has_typo = true }
-    if row.line() is some(written) {
-      if states_answer(written) { answer = written }
-      previous = written
-    }
-
+    if row.answer_letter() is some(letter) { answer_letter = letter }
+    if row.line() is some(written) { previous = written }
     if row.finding is not :note { just_above = row.written()?.ends }
     rows.push(row)
   }
@@ -79,6 +99,7 @@ pub fn mark(lines: [PastedLine]) -> Marking {
 
 spec fn is_own_text(row: Row, just_above: Line?) -> Bool {
   text = row.source.text
+  if row.rounded_answer() is some(answer) { return answer.text == text }
   if row.finding is :check(check) { return check.written.text() == check_text(text, just_above) }
   if row.step() is some(written) { written.text() == in_full(text, just_above) } else { true }
 }
@@ -98,7 +119,7 @@ spec fn is_fair_under(above: [Row], row: Row) -> Bool {
     row.finding,
     row.source.text,
     last_read(above),
-    last_answer(above),
+    last_answer_letter(above),
     if is_continued(row.source.text) { last_written(above) } else { none },
     above.any(is_mistyped),
   )
@@ -118,9 +139,10 @@ spec fn last_written(rows: [Row]) -> Line? {
   if last.finding is :note { last_written(rows[..rows.size - 1]) } else { last.written()?.ends }
 }
 
-spec fn last_answer(rows: [Row]) -> Line? {
-  if (try rows.last()).line() is some(last) and states_answer(last) { return last }
-  last_answer(rows[..rows.size - 1])
+spec fn last_answer_letter(rows: [Row]) -> Char? {
+  last = try rows.last()
+  if last.line() is some(line) and states_answer(line) { return line.letter }
+  last.rounded_answer()?.letter else last_answer_letter(rows[..rows.size - 1])
 }
 
 // Whether this is the right finding for the text, under the last step that could be read.
@@ -128,12 +150,21 @@ spec fn is_fair(
   finding: Finding,
   text: Str,
   previous: Line?,
-  answer: Line?,
+  answer_letter: Char?,
   just_above: Line?,
   has_typo: Bool,
 ) -> Bool {
   if text.is_empty() { return finding == :note }
-  if read_check(text, answer, just_above) is some(check) { return finding == :check(check) }
+  if read_check(text, answer_letter, just_above) is some(check) { return finding == :check(check) }
+  rounded = read_rounded_below(text, previous, has_typo) catch reason {
+    return finding == :unreadable(reason)
+  }
+
+  if rounded is some(answer) {
+    exact = previous else return finding == :rounded_not_checked(answer)
+    return finding is :rounded(found) and found.before == exact and found.answer == answer
+  }
+
   after = read_below(text, previous, just_above, has_typo) catch reason {
     return finding == :unreadable(reason)
   }
@@ -147,15 +178,21 @@ spec fn is_fair(
 fn examine(
   text: Str,
   previous: Line?,
-  answer: Line?,
+  answer_letter: Char?,
   just_above: Line?,
   has_typo: Bool,
 ) -> Finding {
-  claim is_fair(result, text, previous, answer, just_above, has_typo)
+  claim is_fair(result, text, previous, answer_letter, just_above, has_typo)
   claim if result is :problem(written) and just_above is none { not written.runs_on() }
 
   if text.is_empty() { return :note }
-  if read_check(text, answer, just_above) is some(check) { return :check(check) }
+  if read_check(text, answer_letter, just_above) is some(check) { return :check(check) }
+  rounded = read_rounded_below(text, previous, has_typo) catch reason { return :unreadable(reason) }
+  if rounded is some(answer) {
+    exact = previous else return :rounded_not_checked(answer)
+    return :rounded(Rounding(exact, answer))
+  }
+
   after = read_below(text, previous, just_above, has_typo) catch reason {
     return :unreadable(reason)
   }
@@ -170,7 +207,7 @@ pub proof fn checks_change_no_mark(rows: [Row]) {
   require is_marked_fairly(rows)
   claim is_fair_but_for_continued(without_checks(rows))
   claim last_read(without_checks(rows)) == last_read(rows)
-  claim last_answer(without_checks(rows)) == last_answer(rows)
+  claim last_answer_letter(without_checks(rows)) == last_answer_letter(rows)
   claim without_checks(rows).any(is_mistyped) == rows.any(is_mistyped)
 
   if rows.size > 0 {
@@ -194,7 +231,7 @@ pub proof fn notes_change_no_mark(rows: [Row]) {
   require is_marked_fairly(rows)
   claim is_marked_fairly(without_notes(rows))
   claim last_read(without_notes(rows)) == last_read(rows)
-  claim last_answer(without_notes(rows)) == last_answer(rows)
+  claim last_answer_letter(without_notes(rows)) == last_answer_letter(rows)
   claim last_written(without_notes(rows)) == last_written(rows)
   claim without_notes(rows).any(is_mistyped) == rows.any(is_mistyped)
 
@@ -234,9 +271,9 @@ proof fn faultless_rows_agree(rows: [Row], end: Int) {
   claim last_read(rows[..end]) == lines_of(rows[..end]).last()
   claim all_follow(lines_of(rows[..end]))
 
-  // A check needs a line of working above it.
-  claim if lines_of(rows[..end]).is_empty() {
-    last_answer(rows[..end]) is none
+  // A check or a rounded answer needs a line of working above it, or a mistyped problem.
+  claim if lines_of(rows[..end]).is_empty() and not has_mistyped_problem(rows) {
+    last_answer_letter(rows[..end]) is none
       and every row in rows[..end] { row.finding is :note | :unreadable(_) }
   }
 
@@ -246,10 +283,10 @@ proof fn faultless_rows_agree(rows: [Row], end: Int) {
 pub fn first_fault(rows: [Row]) -> Int? {
   claim match result {
     some(index) => 0 <= index < rows.size and is_first_fault(rows, index)
-    none => every row in rows { row.finding is not :faulty(_) }
+    none => every row in rows { not row.is_faulty() }
   }
 
-  rows.find_where(row => row.finding is :faulty(_))
+  rows.find_where(row => row.is_faulty())
 }
 
 // Finds the problem's own line, if that can't be read.
@@ -289,8 +326,9 @@ pub fn Marking.verdict(self) -> Verdict {
   }
 
   // Otherwise a student is told of a fault just when some readable step, or its ends, doesn't have
-  // the problem's solutions.
-  claim has_mistyped_problem(@rows) or (result is :faulty_at(_)) == not all_agree(@rows)
+  // the problem's solutions, or some rounding is wrong.
+  claim has_mistyped_problem(@rows)
+    or (result is :faulty_at(_)) == not (all_agree(@rows) and are_roundings_right(@rows))
 
   // Working with a bad line is never called right, and the line that's named is the first faulty
   // one.
@@ -312,7 +350,7 @@ pub fn Marking.verdict(self) -> Verdict {
       (is_mistyped_problem(@rows, index) or is_first_unreadable(@rows, index))
         and @rows[index].source.number == number
     }
-    :only_notes | :not_started => lines_of(@rows).size <= 1 and are_right(@rows)
+    :only_notes | :not_started => working_of(@rows).size <= 1 and are_right(@rows)
     :unfinished => not ends_in_answer(@rows)
     :false_check_at(number) => any index, row in @rows {
       is_false_check(row) and are_checks_true(@rows[..index]) and row.source.number == number
@@ -320,7 +358,7 @@ pub fn Marking.verdict(self) -> Verdict {
     :solved => are_checks_true(@rows)
   }
 
-  claim if result is :solved | :false_check_at(_) | :unfinished { lines_of(@rows).size > 1 }
+  claim if result is :solved | :false_check_at(_) | :unfinished { working_of(@rows).size > 1 }
   claim if result is :solved | :false_check_at(_) { ends_in_answer(@rows) }
 
   if mistyped_problem(@rows) is some(index) { return :unreadable_at(@rows[index].source.number) }
@@ -331,9 +369,9 @@ pub fn Marking.verdict(self) -> Verdict {
   }
 
   if @rows.all(row => row.finding is :note) { return :only_notes }
-  lines = @rows.filter_map(row => row.line())
-  if lines.size <= 1 { return :not_started }
-  if not is_answer(lines[lines.size - 1]) { return :unfinished }
+  working = @rows.filter(row => row.finding is not :check(_) | :note)
+  if working.size <= 1 { return :not_started }
+  if working[working.size - 1].line() is some(last) and not is_answer(last) { return :unfinished }
   row = @rows.first_where(is_false_check) else return :solved
   :false_check_at(row.source.number)
 }
@@ -349,8 +387,7 @@ spec fn are_checks_true(rows: [Row]) -> Bool {
 spec fn is_first_fault(rows: [Row], index: Int) -> Bool {
   require 0 <= index < rows.size
 
-  rows[index].finding is :faulty(_)
-    and every earlier in 0..index { not (rows[earlier].finding is :faulty(_)) }
+  rows[index].is_faulty() and every earlier in 0..index { not rows[earlier].is_faulty() }
 }
 
 spec fn is_first_unreadable(rows: [Row], index: Int) -> Bool {
@@ -360,11 +397,25 @@ spec fn is_first_unreadable(rows: [Row], index: Int) -> Bool {
 }
 
 spec fn are_right(rows: [Row]) -> Bool {
-  every row in rows { row.finding is :problem(_) | :follows(_) | :check(_) | :note }
+  are_roundings_right(rows) and every row in rows {
+    row.finding is :problem(_) | :follows(_) | :rounded(_) | :check(_) | :note
+  }
+}
+
+spec fn are_roundings_right(rows: [Row]) -> Bool {
+  every row in rows {
+    if row.finding is :rounded(rounding) { rounding.is_right() }
+  }
+}
+
+// The steps and the rounded answers.
+spec fn working_of(rows: [Row]) -> [Row] {
+  rows.filter(row => row.line() is not none or row.finding is :rounded(_))
 }
 
 spec fn ends_in_answer(rows: [Row]) -> Bool {
-  lines_of(rows).last() is some(last) and is_answer(last)
+  last = working_of(rows).last() else return false
+  last.finding is :rounded(_) or (last.line() is some(line) and is_answer(line))
 }
 
 // A step that isn't faulty has the solutions of its own ends.
@@ -383,7 +434,7 @@ proof fn faultless_row_is_whole(rows: [Row], index: Int) {
 
 proof fn nothing_is_read(rows: [Row], end: Int) {
   require is_marked_fairly(rows), 0 <= end <= rows.size, last_read(rows[..end]) is none
-  claim last_answer(rows[..end]) is none and last_written(rows[..end]) is none
+  claim last_answer_letter(rows[..end]) is none and last_written(rows[..end]) is none
   claim every row in rows[..end] { row.finding is :note | :unreadable(_) }
 
   if end > 0 { nothing_is_read(rows, end - 1) }

@@ -85,6 +85,34 @@ expect last_finding("x = 3\nCheck{each(": x = 3", " no solution", ": 1/0 = 1", "
 
 expect last_finding("{each("2x = 6", "x = x\nevery number")}\nCheck: 6 = 6") == "unreadable"
 
+// A right rounding finishes its problem as an exact answer does, and a wrong one is a fault.
+expect marked("{each("3x = 1", "x = 1/3", "3x = 1\nx = 2/6")}\nx ≈ 0.33\nDone").verdict() == :solved
+expect marked("3x = 1\nx ≈ 0.33\nx = 1/3").verdict() == :solved
+expect marked("3x = 1\nx ≈ 0.33\n6x = 2").verdict() == :unfinished
+expect marked("3x = 1\nx ≈ 0.34\nx = 1/3\nx = 1").verdict() == :faulty_at(2)
+expect marked("3x < 1\nx ≈ 0.33").verdict() == :faulty_at(2)
+expect marked("3x = 1\n?\nx ≈ 0.33").verdict() == :unreadable_at(2)
+
+// It's judged from the last step's ends, and nothing is compared with it.
+expect last_finding("x = 0.445\nx ≈ 0.45\nx ≈ 0.5") == "x ≈ 0.5 is false under x = 0.445"
+expect last_finding("3x = 1\nx = 2/6 = 1/3\n1 = 1\n?\nx ~ 0") == "x ~ 0 is true under x = 1/3"
+expect last_finding("3x = 1\nx ≈ 0.33\nx = 0.33") == "x = 0.33 doesn't follow from 3x = 1"
+
+// A check can go under it, but nothing runs on from it.
+expect last_finding("{each("", "(")}3x = 1\nx ≈ 0.33\n3(0.33) = 0.99") == "3(0.33) = 0.99 is true"
+expect last_finding("x = 1/3\nx ≈ 0.33\n= 1/3") == "unreadable"
+expect last_finding("x = 1/3\n{each("y ≈ 0.33", "≈ 0.33", "Check: x ≈ 0.33")}") == "unreadable"
+
+// It's never the problem.
+expect marked("x ≈ 0.33{each("", "\nx ≈ 0.3", "\n3x = 1\nx = 1/3")}").verdict() == :unreadable_at(1)
+expect last_finding("(3x = 1\nx ≈ 0.33") == "x ≈ 0.33 isn't checked"
+expect marked("(3x = 1\nx ≈ 0.33").verdict() == :unreadable_at(1)
+
+test "the solver is given the exact lines above a wrong rounding" {
+  marking = marked("6x = 2\nx ≈ 0.3\n3x = 1\nx ≈ 0.4\nx = 1/3")
+  expect marking.sound_lines()?.lines.map(it => it.text) == ["6x = 2", "3x = 1"]
+}
+
 test "two slips that cancel are both found, though the answer is right" {
   marking = marked("2x + 1 = 7\n2x = 7 - 1\n2x = -6\nx = 3")
   expect marking.rows.map(row => row.finding is :faulty(_)) == [false, false, true, true]
@@ -118,6 +146,8 @@ pub fn described(finding: Finding) -> Text {
     :not_checked(written) => "{written.text()} isn't checked"
     :follows(written) => "{written.text()} follows"
     :faulty(found) => "{found.after.text()} doesn't follow from {found.before.text}"
+    :rounded(it) => "{it.answer.text} is {it.is_right()} under {it.before.text}"
+    :rounded_not_checked(answer) => "{answer.text} isn't checked"
     :check(check) => "{check.written.text()} is {check.is_true()}"
     :note => "note"
     :unreadable(_) => "unreadable"

@@ -21,7 +21,7 @@ pub fn PastedLine.is_note(self) -> Bool { @text.is_empty() }
 type Problem {
   lines: List<PastedLine> = [],
   last_read: Line? = none,
-  answer: Line? = none,
+  answer_letter: Char? = none,
   just_above: Line? = none,
   numbering: Numbering = :absent,
   has_numbered_step: Bool = false,
@@ -159,7 +159,7 @@ fn row_of(part: Str, number: Int, follows_check_word: Bool) -> PastedLine {
 fn says_check(parts: LineParts) -> Bool { is_check_word(take_notes(parts.text).text) }
 
 fn Problem.is_checked_by(self, text: Str) -> Bool {
-  read_check(text, @answer, @just_above) is not none
+  read_check(text, @answer_letter, @just_above) is not none
 }
 
 // Adds the rows of one line, and returns the lines of any problems that they bring to an end.
@@ -186,7 +186,7 @@ fn Problem.add(edit self, line: PastedLine, is_numbered: Bool) {
   if line.is_note() { return }
 
   // A check says nothing of what the numbers count, and doesn't reopen the problem.
-  if read_check(line.text, @answer, @just_above) is some(check) {
+  if read_check(line.text, @answer_letter, @just_above) is some(check) {
     @last_read = check.written.ends
     @just_above = check.written.ends
     if @closing == :closed { @closing = :checked }
@@ -208,7 +208,7 @@ fn Problem.add(edit self, line: PastedLine, is_numbered: Bool) {
   }
 
   if written is some(step) {
-    if states_answer(step) { @answer = step }
+    if states_answer(step) { @answer_letter = step.letter }
     @last_read = step
     @closing = :open
   } else if @closing != :open and @next_problem is none and may_open_next(line.text) {

@@ -45,11 +45,11 @@ pub fn Check.worked_out(self) -> Text {
 }
 
 // A line is only a check if its problem has an answer somewhere above it.
-pub fn read_check(text: Str, answer: Line?, just_above: Line?) -> Check? {
-  claim if answer is none { result is none }
+pub fn read_check(text: Str, answer_letter: Char?, just_above: Line?) -> Check? {
+  claim if answer_letter is none { result is none }
   claim if result is some(check) { check.written.text() == check_text(text, just_above) }
 
-  letter = try answer?.letter
+  letter = try answer_letter
   bare = after_check_word(text) else text
   written = (if is_continued(text) {
     read_continued(text, just_above)

@@ -53,8 +53,8 @@ pub fn set_links(links: [Line]) -> List<Mark> {
 
 // The room that these lines need to have their first signs lined up. That's none if one is so long
 // that shrinking it to fit would make them all hard to read.
-pub fn shared_column(lines: [List<Line>]) -> Area? {
-  column = around(lines.map(links => extent(set_links(links))))
+pub fn shared_column(lines: [List<Mark>]) -> Area? {
+  column = around(lines.map(marks => extent(marks)))
   if column.width() <= 18.0 * em { column } else { none }
 }
 

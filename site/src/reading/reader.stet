@@ -124,6 +124,15 @@ pub fn read_rounded(text: Str, letter: Char?) -> RoundedAnswer? {
   }
 }
 
+// A problem can't be a rounded answer, so that needs a step above it, or a mistyped problem.
+pub fn read_rounded_below(text: Str, previous: Line?, has_typo: Bool) -> RoundedAnswer? {
+  claim if succeeds and result is some(answer) {
+    answer.text == text and (previous is not none or has_typo)
+  }
+
+  if previous is none and not has_typo { none } else { read_rounded(text, previous?.letter) }
+}
+
 // Finds a ≈, or else a ~ that's typed for one.
 pub fn find_approximately(text: Str) -> Span? {
   for sign in ["≈", "~"] {

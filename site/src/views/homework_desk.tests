@@ -416,3 +416,49 @@ test "the rows of all the problems count, notes too, but too many lines are name
   tab.paste("Homework", "2x = 4, 2x = 4, x = 2\n".repeat(201))
   expect tab.texts(role(:alert)) == ["That’s more than 200 lines. Paste a part at a time."]
 }
+
+test "a rounded answer is typeset with ≈, and marked" {
+  (last, shown) = each(
+    ("x ≈ 0.33", "x≈0.33"),
+    ("x ≈ 0.3", "x≈0.3"),
+    ("x ~ 0.3333", "x≈0.3333"),
+    ("x ≈ 0.33 (to 2 d.p.)", "x≈0.33"),
+  )
+  tab = checking("3x = 1\nx = 1/3\n{last}")
+  expect tab.texts(css(".report h2")) == ["Every line is right"]
+  expect tab.texts(css(".finding")) == ["The problem", "Follows", "Rounded correctly"]
+  expect tab.texts(css("li:last-child .written svg")) == [shown]
+}
+
+test "a right rounding finishes its problem, and a wrong one is a faulty line" {
+  tab = checking("3x = 2\nx ≈ 0.67")
+  expect tab.texts(css(".report h2")) == ["Every line is right"]
+  tab.type("Homework", "3x = 2\nx ≈ 0.66")
+  expect tab.texts(css(".report h2")) == ["The first faulty line is line 2"]
+  expect tab.texts(css(".finding")) == ["The problem", "Rounded wrongly"]
+  expect tab.texts(css(".why")) == ["To 2 decimal places, the solution of the step before is 0.67."]
+  tab.type("Homework", "3x < 2\nx ≈ 0.67")
+  expect tab.texts(css(".why")) == ["The step before has no single solution to round."]
+}
+
+test "the places that were written count, even if they're zeros" {
+  tab = checking("200x = 201\nx ≈ 1.01\nx ≈ 1.0\nx ≈ 1\nx ≈ 1.00")
+  right = "Rounded correctly"
+  expect tab.texts(css(".finding")) == ["The problem", right, right, right, "Rounded wrongly"]
+  expect tab.texts(css(".written svg")) == ["200x=201", "x≈1.01", "x≈1.0", "x≈1", "x≈1.00"]
+  expect tab.texts(css(".why")) == ["To 2 decimal places, the solution of the step before is 1.01."]
+}
+
+test "a rounding is judged from the step before, even if that's faulty, but not if it's mistyped" {
+  tab = checking("3x + 1 = 3\n3x = 4\nx ≈ 1.33")
+  expect tab.texts(css(".report h2")) == ["The first faulty line is line 2"]
+  expect tab.texts(css(".finding")) == ["The problem", "Doesn’t follow", "Rounded correctly"]
+  tab.type("Homework", "3x + = 3\nx ≈ 1.33")
+  expect tab.texts(css(".finding")) == ["Not checked"]
+  expect tab.texts(css(".written svg")) == ["x≈1.33"]
+}
+
+test "other uses of ≈ can't be checked" {
+  tab = checking("3x = 1\n{each("2x ≈ 0.67", "x ≈ 1/3")}")
+  expect tab.texts(css(".report h2")) == ["Line 2 can’t be checked"]
+}

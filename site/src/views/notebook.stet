@@ -1,10 +1,10 @@
-import ../drawing/typeset { shared_column }
+import ../drawing/typeset { set_line, shared_column }
 import ../solver
 import ./formula { Formula }
 
 // The lines that are still to come show only their moves' names, so as not to give them away.
 pub view Notebook() {
-  live column = shared_column(solver.work.steps.map(it => [it.line]))
+  live column = shared_column(solver.work.steps.map(it => set_line(it.line)))
 
   <section class="paper">
     <h2>"The working"</h2>

@@ -4,10 +4,10 @@ import ../algebra/expression { Span }
 import ../checking/homework { Row, Verdict, first_fault, mark }
 import ../checking/labels { unclear_label }
 import ../checking/pasted { PastedLine }
-import ../drawing/typeset { shared_column }
+import ../drawing/typeset { Mark, set_links, set_rounded, shared_column }
 import ./complaint { Complaint }
 import ./diagnosis { Diagnosis }
-import ./formula { Formula }
+import ./formula { Formula, RoundedFormula }
 import ./number_line { NumberLines }
 
 // One problem of the homework, marked.
@@ -17,7 +17,7 @@ pub view Report(lines: List<PastedLine>, on.resume: Chain) {
   live outcome = @marking.verdict()
   live fault_index = first_fault(@rows)
   live sound = @marking.sound_lines()
-  live column = shared_column(@rows.filter_map(row => row.written()?.links))
+  live column = shared_column(@rows.filter_map(marks_of))
 
   <section class="paper report">
     if headline(@outcome) is some(heading) {
@@ -48,6 +48,8 @@ pub view Report(lines: List<PastedLine>, on.resume: Chain) {
                 highlights={highlights(@rows, index)}
               />
             </span>
+          } else if row.rounded_answer() is some(answer) {
+            <span class="written"><RoundedFormula answer={answer} column={@column}/></span>
           }
           if not row.source.notes.is_empty() { <Notes notes={row.source.notes}/> }
           <Remarks row={row} is_after_fault={index > (@fault_index else index)}/>
@@ -67,9 +69,20 @@ view Remarks(row: Row, is_after_fault: Bool) {
   match row.finding {
     :problem(_) => <span class="finding">"The problem"</span>
     :note => <span class="finding">"Note"</span>
-    :not_checked(_) => <span class="finding">"Not checked"</span>
+    :not_checked(_) | :rounded_not_checked(_) => <span class="finding">"Not checked"</span>
     :follows(_) if is_after_fault => <span class="finding">"Follows, but after a fault"</span>
     :follows(_) => <span class="finding right"><Icon name={icons.check}/>"Follows"</span>
+    :rounded(rounding) if rounding.is_right() => <span
+      class="finding"
+      class.right={not is_after_fault}
+    >
+      if not is_after_fault { <Icon name={icons.check}/> }
+      "Rounded correctly"
+    </span>
+    :rounded(rounding) => {
+      <span class="finding wrong"><Icon name={icons.x}/>"Rounded wrongly"</span>
+      <p class="why remark">{rounding.explanation()}</p>
+    }
     :check(check) if check.is_true() => <span class="finding right">
       <Icon name={icons.check}/>"Check: true"
     </span>
@@ -95,6 +108,11 @@ view Remarks(row: Row, is_after_fault: Bool) {
       </div>
     }
   }
+}
+
+fn marks_of(row: Row) -> List<Mark>? {
+  if row.rounded_answer() is some(answer) { return set_rounded(answer) }
+  set_links((try row.written()).links)
 }
 
 fn headline(outcome: Verdict) -> Text? {
