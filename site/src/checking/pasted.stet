@@ -3,7 +3,9 @@ import ../algebra/line { Line }
 import ../algebra/written { Written }
 import ../method/draft { Start, start_from }
 import ../method/method { is_isolated }
-import ../reading/reader { is_continued, read_below, read_step, unknown_of }
+import ../reading/reader {
+  is_continued, read_below, read_rounded, read_rounded_below, read_step, unknown_of,
+}
 import ../reading/spaces { plainly_spaced }
 import ../reading/tokens { has_relation }
 import ./labels { LineParts, take_apart }
@@ -23,6 +25,7 @@ type Problem {
   last_read: Line? = none,
   answer_letter: Char? = none,
   just_above: Line? = none,
+  is_rounded: Bool = false,  // A rounded answer has come since its last step.
   numbering: Numbering = :absent,
   has_numbered_step: Bool = false,
   closing: Closing = :open,
@@ -194,6 +197,8 @@ fn Problem.add(edit self, line: PastedLine, is_numbered: Bool) {
   }
 
   written: Line? = read_below(line.text, @last_read, @just_above, has_typo).ends catch _ { none }
+  rounded = read_rounded_below(line.text, @last_read, has_typo) catch _ { none }
+  is_read = written is not none or rounded is not none
   @just_above = written
 
   // The number on a step covers whatever shares its line or runs on from it.
@@ -201,15 +206,20 @@ fn Problem.add(edit self, line: PastedLine, is_numbered: Bool) {
   is_covered = is_numbered or (@has_numbered_step and (shares_line or is_continued(line.text)))
   if is_numbered and (@last_read is none or @numbering is :on_problem) { @numbering = :on_words }
   @numbering = match @numbering {
-    :on_words if has_relation(line.text) or written is not none => :on_problem
-    :on_problem if written is not none and not is_covered => :counts_questions
+    :on_words if has_relation(line.text) or is_read => :on_problem
+    :on_problem if is_read and not is_covered => :counts_questions
     :after_question if is_numbered => :absent
     else => @numbering
   }
 
+  if rounded is some(answer) { @answer_letter = answer.letter }
   if written is some(step) {
     if states_answer(step) { @answer_letter = step.letter }
     @last_read = step
+  }
+
+  if is_read {
+    @is_rounded = rounded is not none
     @closing = :open
   } else if @closing != :open and @next_problem is none and may_open_next(line.text) {
     @next_problem = OwnLine { index: @lines.size - 1, is_numbered }
@@ -260,18 +270,20 @@ fn starts_question(so_far: Problem, number: Str) -> Bool {
 // A line such as "x = 1 + 2" is taken for another try at the answer, unless it's in a new letter
 // and under a mistyped problem.
 fn Problem.gives_way_to(self, text: Str) -> Bool {
-  start = as_problem(text) else return false
-  has_new_letter = @last_read?.letter.lower_ascii() != start.line.letter.lower_ascii()
-  not is_isolated(start) or (has_new_letter and @next_problem is not none)
+  start = as_problem(text)
+  if start is some(line) and not is_isolated(line) { return true }
+  letter = start?.line.letter else rounded_letter(text) else return false
+  @last_read?.letter.lower_ascii() != letter.lower_ascii() and @next_problem is not none
 }
 
 fn Problem.has_ended(self) -> Bool {
-  if @last_read is some(written) and is_ending(written) { return true }
+  if @is_rounded or (@last_read is some(written) and is_ending(written)) { return true }
 
   // An answer in the wrong letter can't be read, but is still an ending if it comes last. A problem
   // that runs on is only mistyped.
-  last = read_alone((@lines.last_where(line => not line.is_note()) else return false).text)
-    else return false
+  text = (@lines.last_where(line => not line.is_note()) else return false).text
+  if rounded_letter(text) is not none { return @last_read is not none }
+  last = read_alone(text) else return false
   is_ending(last.ends) and (@last_read is not none or not last.runs_on())
 }
 
@@ -281,6 +293,11 @@ fn is_ending(line: Line) -> Bool { states_answer(line) or not line.has_unknown()
 fn as_problem(text: Str) -> Start? {
   line = (try read_alone(text)).ends
   if line.has_unknown() { start_from(line) } else { none }
+}
+
+// The letter of a rounded answer, or none for any other line.
+fn rounded_letter(text: Str) -> Char? {
+  (read_rounded(text, none) catch _ { none })?.letter
 }
 
 // Reads a line in its own letter, if it has one.

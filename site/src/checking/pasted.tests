@@ -1,4 +1,5 @@
 import ../algebra/relation { Relation }
+import ./homework { mark }
 import ./sheets { Break, Label, Question, Remark, Sheet, Small }
 
 fn outline(homework: Str) -> Text {
@@ -138,6 +139,16 @@ expect outline("Q1 a)\n4x=8\n2x=4\nb)\nc)\n3x=9") == "2:4x=8 3:2x=4 | 6:3x=9"
 expect outline("1.\nQ2\n4x=8\n2x=4\n3. 3x=9") == "3:4x=8 4:2x=4 5:3x=9"
 expect outline("Step 1:\n4x=8\n2x=4\n2.\n3x=9") == "2:4x=8 3:2x=4 5:3x=9"
 expect outline("2x=4\n2\n2.5\nAnswer: 2.\n(2)\n(2.5)") == "1:2x=4 2:2 3:2.5 4:2 6:(2.5)"
+
+// A rounded answer ends a problem as an exact one does, right or wrong, and never starts one.
+expect outline("3x=1\nx≈0.4\n?\n{each("\n", "2.\n")}2x=8") == "1:3x=1 2:x≈0.4 3:? | 5:2x=8"
+expect outline("x=1/3\n\nx≈0.3\n\nx=2/6") == "1:x=1/3 3:x≈0.3 5:x=2/6"
+expect outline("3x=1\nx≈0.3\n6x=2\n\n2x=8") == "1:3x=1 2:x≈0.3 3:6x=2 5:2x=8"
+expect outline("3x=1\n2x≈0.7\n\n2x=8") == "1:3x=1 2:2x≈0.7 4:2x=8"
+expect outline("3x=1\ny≈0.3\n\n2x=8") == "1:3x=1 2:y≈0.3 | 4:2x=8"
+expect outline("x≈0.3\n\n2x=8") == "1:x≈0.3 3:2x=8"
+expect outline("(3x=1\nx≈0.3\n\n2x=8") == "1:(3x=1 2:x≈0.3 | 4:2x=8"
+expect outline("x=2\n\n(3y=1\ny≈0.3") == "1:x=2 | 3:(3y=1 4:y≈0.3"
 
 data Answered { opening: Break, question: Question, remarks: List<(Break?, Remark)> }
 
@@ -334,4 +345,30 @@ test "a problem after a numbered question can number its steps" {
   )
   expect outline("1. 2x=4\nx=2\n{opening}3x+1=10\n{first} 3x=11\n{second} x=11/3")
     == "1:2x=4 2:x=2 | 4:3x+1=10 5:3x=11 6:x=11/3"
+}
+
+const jottings: List<Str> = [
+  "3x = 1", "3y = 1", "(3x = 1", "(3y = 1", "x = 1 + 2", "2 = 2", "Check: 2 = 2", "Find x", "?",
+  "x ? 2", "x ? 2", "y ? 2",
+]
+
+fn line_numbers(homework: Str) -> List<List<Int>> {
+  split_problems(homework).map(lines => lines.map(line => line.number))
+}
+
+test "homework is split the same whether its answers are rounded or exact" (
+  lines: List<(Break?, u8)>,
+) {
+  var exact = "3x = 1\n", rounded = "3x = 1\n"
+  for (opening, choice) in lines {
+    line = "{opening?.typed() else ""}{jottings[Int(choice) % jottings.size]}\n"
+    exact.add(line.replace(" ? ", " = "))
+
+    // Only an exact answer can be the first readable line of a problem, and so set its letter.
+    problem = split_problems(exact).last() else []
+    is_first = mark(problem).rows.last()?.finding is some(:problem(_) | :not_checked(_))
+    rounded.add(line.replace(" ? ", if is_first { " = " } else { " ≈ " }))
+  }
+
+  expect line_numbers(rounded) == line_numbers(exact)
 }

@@ -458,6 +458,11 @@ test "a rounding is judged from the step before, even if that's faulty, but not 
   expect tab.texts(css(".written svg")) == ["x≈1.33"]
 }
 
+test "a gap after a rounded answer starts a new problem" {
+  tab = checking("3x = 1\nx ≈ 0.33\n\n2x = 8\nx = 4")
+  expect tab.texts(css(".report h2")) == ["Every line is right", "Every line is right"]
+}
+
 test "other uses of ≈ can't be checked" {
   tab = checking("3x = 1\n{each("2x ≈ 0.67", "x ≈ 1/3")}")
   expect tab.texts(css(".report h2")) == ["Line 2 can’t be checked"]
