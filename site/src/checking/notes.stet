@@ -207,10 +207,19 @@ pub fn first_sign(text: Str) -> Int? {
 
   for at, byte in text.bytes {
     if byte is '=' | '<' | '>' { return at }
+    if byte == '~' and ends_in_lone_letter(text[..at]) { return at }
     if byte >= 128 and other_signs.any(sign => text.bytes[at..].starts_with(sign)) { return at }
   }
 
   none
+}
+
+// The ~ of "so x ~ 0.33" stands for ≈, but that of "it's ~5 minutes" is only a part of a note.
+fn ends_in_lone_letter(text: Str) -> Bool {
+  var rest = text.trim_end()
+  if rest.next_back() is not some('a'..='z' | 'A'..='Z') { return false }
+  before = rest.next_back() else return true
+  not unicode.is_letter(before) and before is not '\'' | '’'
 }
 
 fn starts_with_word(text: Str) -> Bool {

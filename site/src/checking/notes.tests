@@ -27,6 +27,10 @@ test noted {
   "Put 2 in, check: 7 = 7"                  => "check: 7 = 7[Put 2 in]"
   "Check with 2: 7 = 7"                     => "Check: 7 = 7[Check with 2]"
   "Divide, check the sign: x = 2"           => "x = 2[Divide, check the sign]"
+  "Therefore, x ~ 0.33"                     => "x ~ 0.33[Therefore]"
+  "Final answer: x~0.33 (to 2 d.p.) ✓"      => "x~0.33[Final answer][to 2 d.p.][✓]"
+  "Took ~5 minutes"                         => "[Took ~5 minutes]"
+  "x = 2 (it's ~2, or it’s ~3)"             => "x = 2[it's ~2, or it’s ~3]"
 }
 
 test "what's no note is left to be read" {
@@ -44,6 +48,10 @@ test "what's no note is left to be read" {
     "Let x = 3: 2x = 6",
     "But x ≠ 3",
     "x = 2 (and x ≠ 3)",
+    "Roughly x ≈ 0.34",
+    "Roughly x ~ 0.34",
+    "Hence 2x~0.7",
+    "x = 1/3 (so x ~ 0.34)",
     "The ANSWER is 3",
     "Solution:",
     "Solution: 3 ✓",
@@ -82,6 +90,8 @@ table Work     | typed: Str {
   continued    | "= 4"
   unadded      | "x = 1 + 1"
   answer       | "x = 2"
+  rounded      | "x ≈ 2.0"
+  misrounded   | "x ~ 2.1"
   linked       | "so x = 2."
   concluded    | "3 = 5 (no solution)"
   shared       | "2x => 4 => x => 2, so x = 2"

@@ -51,6 +51,8 @@ table Step     | typed: Str {
   continued    | "= 4"
   at_least     | "2x => 4"
   answer       | "Halve it, x = 2 ✓"
+  rounded      | "x ≈ 2.0"
+  misrounded   | "Roughly, x ~ 2.1 (to 1 d.p.)"
   in_words     | "no solution"
   other_letter | "y = 2"
   mistyped     | "2x + = 7"
