@@ -124,6 +124,16 @@ test "any text can be marked" (homework: Text) {
   for lines in split_problems(homework) { _ = mark(lines).verdict() }
 }
 
+const scraps: List<Str> = [
+  "x", "x = ", "3x = 1", "1/3", "≈", " ~ ", "-", "0.33", ".", " ", "\n", "\n\n", ", so ", " (", ")",
+  "✓", "é", "Check: ", "2. ",
+]
+
+test "any jumble of rounded answers can be marked" (choices: List<u8>) {
+  homework = choices.map(choice => scraps[Int(choice) % scraps.size]).join("")
+  for lines in split_problems(homework) { _ = (mark(lines).verdict(), mark(lines).sound_lines()) }
+}
+
 // Lines with their solutions, worked out by hand. Those with none given can't be read.
 table Jotting | typed: Str    | solutions: Str? {
   problem     | "2x + 1 < 7"  | "below 3"

@@ -92,6 +92,7 @@ table Work     | typed: Str {
   answer       | "x = 2"
   rounded      | "x ≈ 2.0"
   misrounded   | "x ~ 2.1"
+  with_exact   | "x = 5/3 ~ 2"
   linked       | "so x = 2."
   concluded    | "3 = 5 (no solution)"
   shared       | "2x => 4 => x => 2, so x = 2"

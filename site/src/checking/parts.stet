@@ -1,7 +1,8 @@
 // Cuts a line such as "3x = 12, so x = 4" into the steps that share it.
 import ../algebra/expression { Span }
+import ../reading/reader { find_approximately, is_continued, read_rounded }
 import ./mathematics { are_stops }
-import ./notes { answer_size, first_sign, step_start, without_stops }
+import ./notes { answer_size, first_sign, step_start, take_notes, without_stops }
 
 const arrows: List<Str> = ["=>", "->", "⇒", "→"]
 
@@ -33,6 +34,44 @@ pub fn parts_of(line: Str) -> List<Part> {
   }
 
   parts + [Part { text: rest }]
+}
+
+// Writes "x = 1/3 ≈ 0.33" as "x = 1/3" and "x ≈ 0.33", each with the notes that are on its side.
+// Any other part is left whole.
+pub fn with_rounding_apart(part: Str) -> List<Text> {
+  // Nothing is lost but spaces, and nothing is added but a letter and a space.
+  claim result == [Text(part)]
+    or (result is [exact, rounded] and is_rounding_apart(part, exact, rounded))
+
+  (letter, cut) = find_rounding(part) else return [part]
+  [part[..cut].trim_end(), "{letter} {part[cut..]}"]
+}
+
+spec fn is_rounding_apart(part: [u8], exact: [u8], rounded: [u8]) -> Bool {
+  cut = part.size - (rounded.size - 2)
+  exact.size <= cut <= part.size
+    and exact == part[..exact.size]
+    and (every at in exact.size..cut { part[at].is_space() })
+    and rounded[0].is_letter()
+    and rounded[1] == ' '
+    and rounded[2..] == part[cut..]
+}
+
+// Finds the unknown of a step such as "x = 1/3 ≈ 0.33", and where in the part its ≈ is. The 0.33 of
+// "x < 1/3 ≈ 0.33" or "2x = 1/3 ≈ 0.33" isn't said to be x.
+fn find_rounding(part: Str) -> (Str, Int)? {
+  claim if result is some((letter, cut)) {
+    letter.size == 1 and letter[0].is_letter() and 0 <= cut <= part.size
+  }
+
+  if find_approximately(part) is none { return none }
+  noted = take_notes(part)
+  at = (try find_approximately(noted.text)).from
+  if not noted.text[0].is_letter() { return none }
+  (letter, middle) = (noted.text[..1], noted.text[1..at].trim_start())
+  if not is_continued(middle) or first_sign(middle.replace("=", "")) is not none { return none }
+  answer = read_rounded("{letter} {noted.text[at..]}", none) catch _ { none }
+  if answer is none { none } else { (letter, noted.before.size + noted.link.size + at) }
 }
 
 fn cut_at(line: Str, separator: Span) -> (Part, Str) {

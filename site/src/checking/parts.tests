@@ -22,6 +22,8 @@ test rows {
   "3 = 5 (false, so no solution)"                        => "3 = 5 | no solution[false]"
   "never true (always true)"                             => "never true | always true"
   "No solution: 3 = 5"                                   => "No solution | 3 = 5"
+  "2) 3x = 1, so x=2/6=1/3~0.33."                        => "3x = 1 | x=2/6=1/3 | x ~0.33"
+  "In ~1 min, so Y = -1/8 ≈ -0.13 (to 2 d.p.) ✓"         => "Y = -1/8[In ~1 min] | Y ≈ -0.13[to 2 d.p.][✓]"
 }
 
 test "a line is left whole unless there's a step on each side of a separator" {
@@ -39,6 +41,17 @@ test "a line is left whole unless there's a step on each side of a separator" {
     "x = 2, the answer is 3",
     "x = 2: x = 3",
     "x = 2(no solution)",
+    "x < 1/3 ≈ 0.33",
+    "x => 1/3 ≈ 0.33",
+    "x = 1/3 ≤ 1/2 ≈ 0.5",
+    "2x = 1/3 ≈ 0.33",
+    "x + 1 = 1/3 ≈ 0.33",
+    "1/3 = x ≈ 0.33",
+    "= 1/3 ≈ 0.33",
+    "x = 0.33 ≈ 1/3",
+    "x = 1/3 ≈ 0.333 ≈ 0.33",
+    "x ≈ 0.33 = 1/3",
+    "Check: x = 1/3 ≈ 0.33",
   )
 
   expect rows(line) == line
@@ -81,4 +94,19 @@ test "each part is marked as if it stood under the one before" (
   }
 
   expect marks(shared) == marks(apart)
+}
+
+test "an exact answer with its rounding is marked as the two would be, one under the other" (
+  above: List<Step>,
+  top: i8,
+  is_tilde: Bool,
+  below: List<(Bool, Step)>,
+) {
+  front = above.map(step => "{step.typed}\n").join("")
+  back = below.map(((follows_gap, step)) => "\n{if follows_gap { "\n" } else { "" }}{step.typed}")
+  sign = if is_tilde { "~" } else { "≈" }
+  for number in [top / 3, top / 3 + 1] {
+    expect marks("{front}x = {top}/3 {sign} {number}{back.join("")}")
+      == marks("{front}x = {top}/3\nx {sign} {number}{back.join("")}")
+  }
 }

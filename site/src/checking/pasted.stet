@@ -10,7 +10,7 @@ import ../reading/spaces { plainly_spaced }
 import ../reading/tokens { has_relation }
 import ./labels { LineParts, take_apart }
 import ./notes { take_notes, unbracketed }
-import ./parts { parts_of }
+import ./parts { parts_of, with_rounding_apart }
 import ./substituting { after_check_word, is_check_word, read_check, states_answer }
 
 // The number is the line's place in what was pasted, counting blank lines. The text is what's
@@ -117,18 +117,22 @@ spec fn ends_in_check_word(lines: [Str]) -> Bool {
 }
 
 fn rows_of(parts: LineParts, number: Int, follows_check_word: Bool) -> List<PastedLine> {
-  spec typed = parts_of("{parts.linking_word}{parts.text}")
+  spec typed = row_texts("{parts.linking_word}{parts.text}")
   claim if parts.text.is_empty() or parts.text.lower_ascii() is "check" | "check:" {
     result.is_empty()
   } else {
     result.size == typed.size
-      and every at, row in result { row.number == number and is_row_for(row, typed[at].text) }
+      and every at, row in result { row.number == number and is_row_for(row, typed[at]) }
   }
 
   if parts.text.is_empty() or is_check_word(parts.text) { return [] }
   line = "{parts.linking_word}{parts.text}"
-  cut = parts_of(line)
-  List.filled_by(cut.size, at => row_of(cut[at].text, number, follows_check_word and at == 0))
+  cut = row_texts(line)
+  List.filled_by(cut.size, at => row_of(cut[at], number, follows_check_word and at == 0))
+}
+
+fn row_texts(line: Str) -> List<Text> {
+  parts_of(line).flat_map(part => with_rounding_apart(part.text))
 }
 
 // The row has the part's text, without its notes or the brackets of an answer in words.

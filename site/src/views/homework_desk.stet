@@ -59,6 +59,9 @@ pub view HomeworkDesk(on.resume: Chain) {
         "with => or “so” between them. Notes such as “(take 3)” are shown but not checked. "
         "Number parts 1a) or a."
       </p>
+      <p class="remark">
+        "Write a rounded answer as x ≈ 0.33 or x = 1/3 ≈ 0.33. You can type ~ for ≈."
+      </p>
     </section>
     <div class="pile"><Reports on.resume={on.resume(value)}/></div>
   </div>

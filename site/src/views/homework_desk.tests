@@ -441,6 +441,18 @@ test "a right rounding finishes its problem, and a wrong one is a faulty line" {
   expect tab.texts(css(".why")) == ["The step before has no single solution to round."]
 }
 
+test "an exact answer and its rounding get a row each, with that line's number" {
+  tab = checking("8x = -1\nx = -1/8 ≈ -0.13")
+  expect tab.texts(css(".report h2")) == ["Every line is right"]
+  expect tab.texts(css(".report .count")) == ["1", "2", "2"]
+  expect tab.texts(css(".written svg")) == ["8x=−1", "x=−18", "x≈−0.13"]
+  tab.type("Homework", "8x = -1\nx = -1/8 ≈ -0.12")
+  expect tab.texts(css(".report h2")) == ["The first faulty line is line 2"]
+  expect tab.texts(css(".finding")) == ["The problem", "Follows", "Rounded wrongly"]
+  expect tab.texts(css("li:last-child .why"))
+    == ["To 2 decimal places, the solution of the step before is −0.13."]
+}
+
 test "the places that were written count, even if they're zeros" {
   tab = checking("200x = 201\nx ≈ 1.01\nx ≈ 1.0\nx ≈ 1\nx ≈ 1.00")
   right = "Rounded correctly"
