@@ -1,6 +1,7 @@
 // Rounded answers, such as "x ≈ 0.33", and whether they're right.
 import big { Integer }
 import ./fraction { Fraction, power_of_ten }
+import ./laws
 import ./line { Line }
 import ./ratio { Ratio }
 
@@ -17,7 +18,7 @@ pub fn Fixed.written(self) -> Text {
 
 // How far x is above the number, in units of the last place.
 spec fn excess(x: Ratio, number: Fixed) -> Ratio {
-  Ratio { ..x, top: x.top * 10.power(number.places) - number.units.value() * x.bottom }
+  Ratio { ..x, top: x.top * big.power(10, number.places) - number.units.value() * x.bottom }
 }
 
 // The number is the nearest to x, and of two that are as near, the one that's further from zero.
@@ -59,6 +60,7 @@ pub type Rounding {
 pub fn Rounding.new(before: Line, answer: RoundedAnswer) -> Rounding {
   claim result.before == before and result.answer == answer
 
+  proof only_equations_have_one_solution(before)
   right: Fixed? = match before.solutions {
     :bounded(bound) if bound.relation == :equal => rounded(bound.value, answer.number.places)
     else => none
@@ -80,6 +82,27 @@ pub fn Rounding.is_right(self) -> Bool {
     }
   }
 
+  proof {
+    if @right is some(right) and @before.solutions is :bounded(bound) {
+      exact = bound.value.ratio()
+      prove every x: Ratio {
+        if x.equals(exact) {
+          rounds_to(x, @answer.number) == rounds_to(exact, @answer.number)
+        }
+      } by {
+        equals_round_alike(x, exact, @answer.number)
+      }
+
+      prove every x: Ratio {
+        if is_only_solution(x, @before) { x.equals(exact) }
+      } by {
+        prove @before.statement.is_true_at(x)
+      }
+
+      rounding_is_unique(exact, right, @answer.number)
+    }
+  }
+
   @right is some(right) and right.units.compare(@answer.number.units) == 0
 }
 
@@ -91,4 +114,33 @@ pub fn Rounding.explanation(self) -> Text {
   }
 
   "To {precision}, the solution of the step before is {right.written()}."
+}
+
+proof fn only_equations_have_one_solution(line: Line) {
+  claim every x: Ratio {
+    if is_only_solution(x, line) {
+      line.solutions is :bounded(bound) and bound.relation == :equal
+    }
+  } by {
+    (below, above) = (Ratio { ..x, top: x.top - 1 }, Ratio { ..x, top: x.top + 1 })
+    prove line.solutions.includes(x) == line.statement.is_true_at(x)
+    prove line.solutions.includes(below) == line.statement.is_true_at(below)
+    prove line.solutions.includes(above) == line.statement.is_true_at(above)
+  }
+}
+
+proof fn equals_round_alike(a: Ratio, b: Ratio, number: Fixed) {
+  require a.equals(b)
+  claim rounds_to(a, number) == rounds_to(b, number)
+
+  half = Ratio { top: 1, bottom: 2 }
+  prove excess(a, number).equals(excess(b, number))
+  prove (a.top > 0) == (b.top > 0)
+  laws.equals_compare_alike(excess(a, number), excess(b, number), half)
+  laws.equals_compare_alike(excess(a, number), excess(b, number), half.negated())
+}
+
+proof fn rounding_is_unique(x: Ratio, right: Fixed, other: Fixed) {
+  require rounds_to(x, right), right.places == other.places
+  claim rounds_to(x, other) == (other.units.value() == right.units.value())
 }

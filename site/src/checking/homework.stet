@@ -434,16 +434,19 @@ proof fn faultless_row_is_whole(rows: [Row], index: Int) {
 
 proof fn nothing_is_read(rows: [Row], end: Int) {
   require is_marked_fairly(rows), 0 <= end <= rows.size, last_read(rows[..end]) is none
+  require not has_mistyped_problem(rows)
   claim last_answer_letter(rows[..end]) is none and last_written(rows[..end]) is none
-  claim every row in rows[..end] { row.finding is :note | :unreadable(_) }
+  claim every row in rows[..end] {
+    row.finding is :note | :unreadable(_) and not is_mistyped(row)
+  }
 
   if end > 0 { nothing_is_read(rows, end - 1) }
 }
 
-// The first faulty line differs from the one before, and so from the problem.
+// The first faulty step differs from the one before, and so from the problem.
 proof fn faults_change_the_solutions(rows: [Row]) {
   require is_marked_fairly(rows), no_problem_runs_on(rows), not has_mistyped_problem(rows)
-  claim (first_fault(rows) is none) == all_agree(rows)
+  claim (first_fault(rows) is none) == (all_agree(rows) and are_roundings_right(rows))
 
   lines = lines_of(rows)
   end = first_fault(rows) else rows.size

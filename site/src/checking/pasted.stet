@@ -117,7 +117,8 @@ spec fn ends_in_check_word(lines: [Str]) -> Bool {
 }
 
 fn rows_of(parts: LineParts, number: Int, follows_check_word: Bool) -> List<PastedLine> {
-  spec typed = row_texts("{parts.linking_word}{parts.text}")
+  spec typed =
+    parts_of("{parts.linking_word}{parts.text}").flat_map(part => with_rounding_apart(part.text))
   claim if parts.text.is_empty() or parts.text.lower_ascii() is "check" | "check:" {
     result.is_empty()
   } else {
@@ -127,12 +128,8 @@ fn rows_of(parts: LineParts, number: Int, follows_check_word: Bool) -> List<Past
 
   if parts.text.is_empty() or is_check_word(parts.text) { return [] }
   line = "{parts.linking_word}{parts.text}"
-  cut = row_texts(line)
+  cut = parts_of(line).flat_map(part => with_rounding_apart(part.text))
   List.filled_by(cut.size, at => row_of(cut[at], number, follows_check_word and at == 0))
-}
-
-fn row_texts(line: Str) -> List<Text> {
-  parts_of(line).flat_map(part => with_rounding_apart(part.text))
 }
 
 // The row has the part's text, without its notes or the brackets of an answer in words.
