@@ -93,12 +93,6 @@ pub fn Rounding.is_right(self) -> Bool {
         equals_round_alike(x, exact, @answer.number)
       }
 
-      prove every x: Ratio {
-        if is_only_solution(x, @before) { x.equals(exact) }
-      } by {
-        prove @before.statement.is_true_at(x)
-      }
-
       rounding_is_unique(exact, right, @answer.number)
     }
   }
@@ -134,7 +128,6 @@ proof fn equals_round_alike(a: Ratio, b: Ratio, number: Fixed) {
   claim rounds_to(a, number) == rounds_to(b, number)
 
   half = Ratio { top: 1, bottom: 2 }
-  prove excess(a, number).equals(excess(b, number))
   prove (a.top > 0) == (b.top > 0)
   laws.equals_compare_alike(excess(a, number), excess(b, number), half)
   laws.equals_compare_alike(excess(a, number), excess(b, number), half.negated())

@@ -426,10 +426,7 @@ proof fn faultless_row_is_whole(rows: [Row], index: Int) {
   claim if rows[index].step() is some(written) { written.follows(written.ends) }
 
   above = rows[..index]
-  if last_read(above) is none {
-    nothing_is_read(rows, index)
-    prove not above.any(is_mistyped)
-  }
+  if last_read(above) is none { nothing_is_read(rows, index) }
 }
 
 proof fn nothing_is_read(rows: [Row], end: Int) {
