@@ -283,7 +283,7 @@ proof fn faultless_rows_agree(rows: [Row], end: Int) {
 pub fn first_fault(rows: [Row]) -> Int? {
   claim match result {
     some(index) => 0 <= index < rows.size and is_first_fault(rows, index)
-    none => every row in rows { not row.is_faulty() }
+    none => every row in rows { not is_fault(row.finding) }
   }
 
   rows.find_where(row => row.is_faulty())
@@ -387,7 +387,16 @@ spec fn are_checks_true(rows: [Row]) -> Bool {
 spec fn is_first_fault(rows: [Row], index: Int) -> Bool {
   require 0 <= index < rows.size
 
-  rows[index].is_faulty() and every earlier in 0..index { not rows[earlier].is_faulty() }
+  is_fault(rows[index].finding)
+    and every earlier in 0..index { not is_fault(rows[earlier].finding) }
+}
+
+spec fn is_fault(finding: Finding) -> Bool {
+  match finding {
+    :faulty(_) => true
+    :rounded(rounding) => not rounding.is_right()
+    else => false
+  }
 }
 
 spec fn is_first_unreadable(rows: [Row], index: Int) -> Bool {
