@@ -21,7 +21,7 @@ pub var work = Working(first_problem())
 // How far the current move's animation has got, from 0 to 1.
 pub var progress = 1.0
 
-// Even a right rounding stays out of the working, since it hasn't exactly the same solutions.
+// Even a right rounding stays out of the working, since it needn't have the same solutions.
 pub type Refusal = unreadable(Unreadable) | faulty(Fault) | rounded(Rounding)
 
 // The line that the student is writing, and why it wasn't accepted.
