@@ -479,3 +479,30 @@ test "other uses of ≈ can't be checked" {
   tab = checking("3x = 1\n{each("2x ≈ 0.67", "x ≈ 1/3")}")
   expect tab.texts(css(".report h2")) == ["Line 2 can’t be checked"]
 }
+
+test "a check may write the problem out again" {
+  homework = "2x + 3 = 7\n2x = 4\nx = 2\n\nCheck:\n2x + 3 = 7\n2(2) + 3 = 7\n7 = 7"
+  unspaced = homework.replace("\n\n", "\n")
+  tab = checking(homework)
+  expect tab.texts(css(".report .count")) == ["1", "2", "3", "6", "7", "8"]
+  for text in [
+    homework,
+    unspaced,
+    unspaced.replace("\n", "\n\n"),
+    homework.replace("Check:\n2x + 3 = 7", "Check: 2x+3=7"),
+  ] {
+    tab.type("Homework", text)
+    expect tab.texts(css(".report h2")) == ["Every line is right"]
+    expect tab.texts(css(".finding"))
+      == ["The problem", "Follows", "Follows", "The problem again", "Check: true", "Check: true"]
+    expect tab.texts(css("li:nth-child(4) .written svg")) == ["2x+3=7"]
+  }
+}
+
+test "the problem written out again hides no fault, and takes in no other problem" {
+  tab = checking("2x + 3 = 7\n2x = 10\nx = 5\nCheck:\n2x + 3 = 7\n2(5) + 3 = 7")
+  expect tab.texts(css(".report h2")) == ["The first faulty line is line 2"]
+  expect tab.texts(css(".finding"))[3..] == ["The problem again", "Check: false"]
+  tab.type("Homework", "2x = 4\nx = 2\nCheck:\n\n3x = 9\nx = 3")
+  expect tab.texts(css(".report h2")) == ["Every line is right", "Every line is right"]
+}
