@@ -1,7 +1,7 @@
 import ../algebra/fraction { whole }
-import ./homework { described, mark }
+import ./homework { Marking, Row, described, mark }
 import ./pasted { split_problems }
-import ./sheets { Break, Small }
+import ./sheets { Break, Question, Small }
 
 // All the answers are in x, so that they can be read in any problem.
 table Writing | typed: Str            | is_answer: Bool {
@@ -77,4 +77,73 @@ test "adding checks straight under an answer never changes another line's mark" 
   }
 
   expect reports(checked, added) == reports(plain, [])
+}
+
+// How the problem is led up to, and the ways to type it that don't change how it's typeset.
+table Word | typed: Str {
+  in_front | "check "
+  noted    | "Check by putting it in: "
+  labeled  | "Step 4: Check: "
+  above    | "Check:\n"
+  far      | "CHECK ✓\n\nPut it in\n"
+  wordy    | "Check my answer\n"
+  numbered | "4. Check\n"
+}
+
+fn respelled(problem: Str, choice: u8) -> Text {
+  match choice % 4 {
+    0 => problem
+    1 => problem.replace(" ", "")
+    2 => problem.upper_ascii().replace("-", "−")
+    else => problem.replace("(", "[").replace(")", "]") + " ✓"
+  }
+}
+
+fn typed(entries: [Entry]) -> Text {
+  entries
+    .map(
+      entry => "{entry.opening?.typed() else ""}{entry.writing.typed}\n"
+        + entry.checks.map(sum => sum.typed()).join("")
+    )
+    .join("")
+}
+
+// The problem that a check at the end of this homework would be in, if one can go there.
+fn checked_problem(homework: Str) -> Text? {
+  rows = mark(try split_problems("{homework}0 = 0").last()).rows
+  if rows[rows.size - 1].finding is not :check(_) { return none }
+  (try rows.first_where(row => row.finding is :problem(_))).source.text
+}
+
+fn is_again(row: Row) -> Bool { described(row.finding).ends_with("is the problem again") }
+
+fn markings(homework: Str) -> List<Marking> { split_problems(homework).map(lines => mark(lines)) }
+
+test "writing the problem out once in a check changes no other mark, and no heading" (
+  question: Question,
+  above: List<Entry>,
+  gap: Bool,
+  word: Word,
+  spelling: u8,
+  below: List<Entry>,
+) {
+  opening = Question { ..question, letter: :x }.lines()
+  front = "{opening[0]}\nx = 2\n{typed(above)}{if gap { "\n" } else { "" }}{word.typed}"
+  problem = checked_problem(front) else return
+  written = "{front}{respelled(problem, spelling)}"
+  number = written.lines().size
+
+  // A note stands in for the line, so that those below keep their numbers.
+  checked = "{written}\n{typed(below)}"
+  plain = "{front[..(front.find_last('\n') else 0)]}\nNothing\n{typed(below)}"
+  if markings(plain).any(marking => marking.rows.any(is_again)) { return }
+
+  expect reports(checked, [number]) == reports(plain, [number])
+  expect markings(checked).map(it => it.verdict()) == markings(plain).map(it => it.verdict())
+  for marking in markings(checked) {
+    has_problem = marking.rows.any(row => row.finding is :problem(_))
+    for row in marking.rows {
+      expect is_again(row) == (row.source.number == number and has_problem)
+    }
+  }
 }
