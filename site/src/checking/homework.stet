@@ -8,7 +8,7 @@ import ../reading/reader { in_full, is_continued, read_below, read_rounded_below
 import ../reading/trouble { Unreadable }
 import ./fault { Fault, find_fault }
 import ./pasted { PastedLine, may_be_problem }
-import ./substituting { Check, check_text, read_check, states_answer }
+import ./substituting { Check, check_text, read_check, read_problem_again, states_answer }
 
 pub type Finding =
   | problem(Written)
@@ -18,6 +18,7 @@ pub type Finding =
   | rounded(Rounding)
   | rounded_not_checked(RoundedAnswer)  // There's only a mistyped problem above it.
   | check(Check)
+  | problem_again(Written)  // It's written out in a check.
   | note
   | unreadable(Unreadable)
 
@@ -25,20 +26,21 @@ pub data Row { source: PastedLine, finding: Finding }
 
 // The row's line of working, which neither a check nor a rounded answer is.
 pub fn Row.step(self) -> Written? {
-  claim (result is none)
-    == (@finding is :rounded(_) | :rounded_not_checked(_) | :check(_) | :note | :unreadable(_))
+  claim (result is not none)
+    == (@finding is :problem(_) | :not_checked(_) | :follows(_) | :faulty(_))
 
   match @finding {
     :problem(written) | :not_checked(written) | :follows(written) => written
     :faulty(found) => found.after
-    :rounded(_) | :rounded_not_checked(_) | :check(_) | :note | :unreadable(_) => none
+    :rounded(_) | :rounded_not_checked(_) | :check(_) | :problem_again(_) => none
+    :note | :unreadable(_) => none
   }
 }
 
 // A run-on line counts as its ends.
 pub fn Row.line(self) -> Line? {
-  claim (result is none)
-    == (@finding is :rounded(_) | :rounded_not_checked(_) | :check(_) | :note | :unreadable(_))
+  claim (result is not none)
+    == (@finding is :problem(_) | :not_checked(_) | :follows(_) | :faulty(_))
   claim if @step() is some(written) { result == written.ends }
 
   @step()?.ends
@@ -79,14 +81,17 @@ pub fn mark(lines: [PastedLine]) -> Marking {
   claim every index, row in result.rows { is_own_text(row, last_written(result.rows[..index])) }
 
   var rows = List<Row>(), previous: Line? = none, answer_letter: Char? = none, has_typo = false
-  var just_above: Line? = none
+  var just_above: Line? = none, problem: Line? = none
   for source in lines {
     invariant previous == last_read(rows) and answer_letter == last_answer_letter(rows)
     invariant has_typo == rows.any(is_mistyped) and just_above == last_written(rows)
+    invariant problem == problem_of(rows)
     invariant if previous is none and not has_typo { answer_letter is none and just_above is none }
 
     start = if is_continued(source.text) { copy just_above } else { none }
-    row = Row { source, finding: examine(source.text, previous, answer_letter, start, has_typo) }
+    finding = examine(source.text, problem, previous, answer_letter, start, has_typo)
+    row = Row { source, finding }
+    if row.finding is :problem(written) { problem = written.ends }
     if is_mistyped(row) { has_typo = true }
     if row.answer_letter() is some(letter) { answer_letter = letter }
     if row.line() is some(written) { previous = written }
@@ -101,6 +106,7 @@ spec fn is_own_text(row: Row, just_above: Line?) -> Bool {
   text = row.source.text
   if row.rounded_answer() is some(answer) { return answer.text == text }
   if row.finding is :check(check) { return check.written.text() == check_text(text, just_above) }
+  if row.finding is :problem_again(written) { return written.text() == check_text(text, none) }
   if row.step() is some(written) { written.text() == in_full(text, just_above) } else { true }
 }
 
@@ -118,6 +124,7 @@ spec fn is_fair_under(above: [Row], row: Row) -> Bool {
   is_fair(
     row.finding,
     row.source.text,
+    problem_of(above),
     last_read(above),
     last_answer_letter(above),
     if is_continued(row.source.text) { last_written(above) } else { none },
@@ -127,6 +134,11 @@ spec fn is_fair_under(above: [Row], row: Row) -> Bool {
 
 fn is_mistyped(row: Row) -> Bool {
   row.finding is :unreadable(_) and may_be_problem(row.source.text)
+}
+
+spec fn problem_of(rows: [Row]) -> Line? {
+  last = try rows.last()
+  if last.finding is :problem(written) { written.ends } else { problem_of(rows[..rows.size - 1]) }
 }
 
 spec fn last_read(rows: [Row]) -> Line? {
@@ -149,6 +161,7 @@ spec fn last_answer_letter(rows: [Row]) -> Char? {
 spec fn is_fair(
   finding: Finding,
   text: Str,
+  problem: Line?,
   previous: Line?,
   answer_letter: Char?,
   just_above: Line?,
@@ -156,6 +169,10 @@ spec fn is_fair(
 ) -> Bool {
   if text.is_empty() { return finding == :note }
   if read_check(text, answer_letter, just_above) is some(check) { return finding == :check(check) }
+  if read_problem_again(text, answer_letter, problem) is some(written) {
+    return finding == :problem_again(written)
+  }
+
   rounded = read_rounded_below(text, previous, has_typo) catch reason {
     return finding == :unreadable(reason)
   }
@@ -177,16 +194,21 @@ spec fn is_fair(
 
 fn examine(
   text: Str,
+  problem: Line?,
   previous: Line?,
   answer_letter: Char?,
   just_above: Line?,
   has_typo: Bool,
 ) -> Finding {
-  claim is_fair(result, text, previous, answer_letter, just_above, has_typo)
+  claim is_fair(result, text, problem, previous, answer_letter, just_above, has_typo)
   claim if result is :problem(written) and just_above is none { not written.runs_on() }
 
   if text.is_empty() { return :note }
   if read_check(text, answer_letter, just_above) is some(check) { return :check(check) }
+  if read_problem_again(text, answer_letter, problem) is some(written) {
+    return :problem_again(written)
+  }
+
   rounded = read_rounded_below(text, previous, has_typo) catch reason { return :unreadable(reason) }
   if rounded is some(answer) {
     exact = previous else return :rounded_not_checked(answer)
@@ -202,10 +224,12 @@ fn examine(
   if find_fault(before, after) is some(found) { :faulty(found) } else { :follows(after) }
 }
 
-// With the checks taken out, every other row still has the right finding, unless it starts with =.
+// With the checks taken out, and the problem wherever it's written again, every other row still has
+// the right finding, unless it starts with =.
 pub proof fn checks_change_no_mark(rows: [Row]) {
   require is_marked_fairly(rows)
   claim is_fair_but_for_continued(without_checks(rows))
+  claim problem_of(without_checks(rows)) == problem_of(rows)
   claim last_read(without_checks(rows)) == last_read(rows)
   claim last_answer_letter(without_checks(rows)) == last_answer_letter(rows)
   claim without_checks(rows).any(is_mistyped) == rows.any(is_mistyped)
@@ -224,12 +248,15 @@ spec fn is_fair_but_for_continued(rows: [Row]) -> Bool {
   }
 }
 
-spec fn without_checks(rows: [Row]) -> [Row] { rows.filter(row => row.finding is not :check(_)) }
+spec fn without_checks(rows: [Row]) -> [Row] {
+  rows.filter(row => row.finding is not :check(_) | :problem_again(_))
+}
 
 // With the notes taken out, every other row still has the right finding.
 pub proof fn notes_change_no_mark(rows: [Row]) {
   require is_marked_fairly(rows)
   claim is_marked_fairly(without_notes(rows))
+  claim problem_of(without_notes(rows)) == problem_of(rows)
   claim last_read(without_notes(rows)) == last_read(rows)
   claim last_answer_letter(without_notes(rows)) == last_answer_letter(rows)
   claim last_written(without_notes(rows)) == last_written(rows)
@@ -369,7 +396,7 @@ pub fn Marking.verdict(self) -> Verdict {
   }
 
   if @rows.all(row => row.finding is :note) { return :only_notes }
-  working = @rows.filter(row => row.finding is not :check(_) | :note)
+  working = @rows.filter(row => row.finding is not :check(_) | :problem_again(_) | :note)
   if working.size <= 1 { return :not_started }
   if working[working.size - 1].line() is some(last) and not is_answer(last) { return :unfinished }
   row = @rows.first_where(is_false_check) else return :solved
@@ -407,7 +434,7 @@ spec fn is_first_unreadable(rows: [Row], index: Int) -> Bool {
 
 spec fn are_right(rows: [Row]) -> Bool {
   are_roundings_right(rows) and every row in rows {
-    row.finding is :problem(_) | :follows(_) | :rounded(_) | :check(_) | :note
+    row.finding is :problem(_) | :follows(_) | :rounded(_) | :check(_) | :problem_again(_) | :note
   }
 }
 

@@ -80,10 +80,34 @@ expect marked("2x = 6\nx = 3\n{each("0x = 0", "x = x", "every number")}").verdic
 expect last_finding("x = 3\n{each("check ", "CHECK:", "Check:\t ", "2) Check: ")}0.1 + 0.2 = 3/10")
   == "0.1 + 0.2 = 3/10 is true"
 
-expect last_finding("x = 3\nCheck{each(": x = 3", " no solution", ": 1/0 = 1", ": 3", "s 3 = 3")}")
+expect last_finding("x = 3\nCheck{each(": 3 = x", " no solution", ": 1/0 = 1", ": 3", "s 3 = 3")}")
   == "unreadable"
 
 expect last_finding("{each("2x = 6", "x = x\nevery number")}\nCheck: 6 = 6") == "unreadable"
+
+// Only the first mathematics after the word is the problem again, and only if it's typeset the
+// same.
+expect last_finding("x/2 ≤ 3\nx ≤ 6\nCheck{each(" ", ":\n\n2) ", " it\n?\n")}(X)/2<=3")
+  == "(X)/2<=3 is the problem again"
+
+expect last_finding("2x = 6\nx = 3, check: 2x = 6") == "2x = 6 is the problem again"
+
+expect last_finding(
+  "2x = 6\nx = 3\n{each("", "Now check:\n", "Check\n6 = 6\n", "Check: x = 3\n", "Check 2x = 6\n")}2x = 6"
+) == "2x = 6 follows"
+
+expect last_finding("2x = 6\nx = 3\nCheck: {each("6 = 2x", "2*x = 6", "2x = 6.0", "2x = 6 = 6")}")
+  == "unreadable"
+
+// It needs an answer above it, and a problem that can be read.
+expect last_finding("{each("4x = 12\n2x = 6", "(4x = 12\n4x = 12\nx = 3")}\nCheck:\n4x = 12")
+  == "4x = 12 follows"
+
+// It's no step, and no step runs on from it.
+expect marked("x = 3\nCheck: x = 3").verdict() == :not_started
+expect marked("2x = 6\nx = 6/2\nCheck: 2x = 6").verdict() == :unfinished
+expect last_finding("2x = 6\nx = 4\nCheck: 2x = 6\n2x = 8") == "2x = 8 follows"
+expect last_finding("2x = 6\nx = 3\nCheck: 2x = 6\n= 2(3)") == "unreadable"
 
 // A right rounding finishes its problem as an exact answer does, and a wrong one is a fault.
 expect marked("{each("3x = 1", "x = 1/3", "3x = 1\nx = 2/6")}\nx ≈ 0.33\nDone").verdict() == :solved
@@ -159,6 +183,7 @@ pub fn described(finding: Finding) -> Text {
     :rounded(it) => "{it.answer.text} is {it.is_right()} under {it.before.text}"
     :rounded_not_checked(answer) => "{answer.text} isn't checked"
     :check(check) => "{check.written.text()} is {check.is_true()}"
+    :problem_again(written) => "{written.text()} is the problem again"
     :note => "note"
     :unreadable(_) => "unreadable"
   }

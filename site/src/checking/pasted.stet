@@ -9,9 +9,11 @@ import ../reading/reader {
 import ../reading/spaces { plainly_spaced }
 import ../reading/tokens { has_relation }
 import ./labels { LineParts, take_apart }
-import ./notes { take_notes, unbracketed }
+import ./notes { step_start, take_notes, unbracketed }
 import ./parts { parts_of, with_rounding_apart }
-import ./substituting { after_check_word, is_check_word, read_check, states_answer }
+import ./substituting {
+  after_check_word, is_check_word, read_check, read_problem_again, states_answer,
+}
 
 // The number is the line's place in what was pasted, counting blank lines. The text is what's
 // marked, and is empty if there are only notes.
@@ -22,6 +24,7 @@ pub fn PastedLine.is_note(self) -> Bool { @text.is_empty() }
 // A problem whose lines are still being gathered.
 type Problem {
   lines: List<PastedLine> = [],
+  own_line: Line? = none,  // It's none if the problem is mistyped.
   last_read: Line? = none,
   answer_letter: Char? = none,
   just_above: Line? = none,
@@ -52,21 +55,33 @@ const first_numbers: List<Str> = ["1.", "1)", "(1)", "a.", "a)", "(a)", "1a)"]
 
 pub fn split_problems(homework: Str) -> List<List<PastedLine>> {
   // Each line with more than a label or "Check" on it is kept once, in order, with its own number.
-  claim joined(result) == worded_lines(plainly_spaced(homework).lines())
+  claim are_kept(joined(result), worded_lines(plainly_spaced(homework).lines()))
   claim every problem in result { not problem.is_empty() }
 
   var problems = List<List<PastedLine>>(), current = Problem {}, follows_gap = false
-  var lone_number: Text? = none, follows_check_word = false
+  var lone_number: Text? = none, follows_check_word = false, opens_check = false
   plain = plainly_spaced(homework)
   lines = plain.lines()
   for index, line in lines {
-    invariant joined(problems) + current.lines == worded_lines(lines[..index])
+    invariant are_kept(joined(problems) + current.lines, worded_lines(lines[..index]))
     invariant follows_check_word == ends_in_check_word(lines[..index])
 
     parts = take_apart(line)
-    rows = rows_of(parts, index + 1, follows_check_word)
-    text = rows.first()?.text else ""
     number: Text? = if parts.number is some(typed) { typed } else { lone_number }
+    if parts.has_heading or (number is some(typed) and starts_question(current, typed)) {
+      problems.push(replace(edit current, Problem {}).lines)
+    }
+
+    // The word is put back in front of the problem, if that's the first mathematics after it.
+    var rows = rows_of(parts, index + 1, follows_check_word)
+    if opens_check
+        and rows.first() is some(first)
+        and current.is_repeated_by("Check: {first.text}") {
+      rows[0].text = "Check: {first.text}"
+    }
+
+    text = rows.first()?.text else ""
+    only_repeats = rows.size == 1 and current.is_repeated_by(text)
 
     // A gap only ends a problem that has reached an answer, so that it doesn't hide a faulty step.
     // Nor may a label on a check hide one.
@@ -76,19 +91,19 @@ pub fn split_problems(homework: Str) -> List<List<PastedLine>> {
     }
 
     // A problem with its own number takes no lines from above it.
-    if number is not none { current.next_problem = none }
-    if parts.has_heading or (number is some(typed) and starts_question(current, typed)) {
-      problems.push(replace(edit current, Problem {}).lines)
-    }
-
+    if number is not none and not only_repeats { current.next_problem = none }
     problems.append(current.add_all(rows, number is not none))
     follows_gap = parts.text.is_empty()
     follows_check_word = text.is_empty() and (follows_check_word or says_check(parts))
+    opens_check = step_start(text) is none
+      and (opens_check or follows_check_word or after_check_word(text) is not none)
 
-    // A number that stands alone, or on a note, waits for the next line that's neither blank nor a
-    // note. That may be a heading.
+    // A number that stands alone, or on a note, waits for the next line that isn't blank, a note or
+    // the problem again. That may be a heading.
     is_waiting = text.is_empty() and (parts.number is not none or not parts.has_heading)
-    lone_number = if is_waiting { number } else { none }
+    if not only_repeats {
+      lone_number = if is_waiting { number } else { none }
+    }
   }
 
   without_empty(problems + [current.lines])
@@ -101,6 +116,16 @@ fn without_empty(problems: [List<PastedLine>]) -> List<List<PastedLine>> {
 }
 
 spec fn joined(problems: [List<PastedLine>]) -> [PastedLine] { problems.flat_map(lines => lines) }
+
+// The rows are those that were typed, though "Check:" may have been put back in front of some.
+spec fn are_kept(rows: [PastedLine], typed: [PastedLine]) -> Bool {
+  rows.size == typed.size and every at, row in rows {
+    own = typed[at]
+    row.number == own.number
+      and row.notes == own.notes
+      and (row.text == own.text or row.text == "Check: ".bytes + own.text.bytes)
+  }
+}
 
 spec fn worded_lines(lines: [Str]) -> [PastedLine] {
   last = lines.last() else return []
@@ -163,7 +188,11 @@ fn row_of(part: Str, number: Int, follows_check_word: Bool) -> PastedLine {
 fn says_check(parts: LineParts) -> Bool { is_check_word(take_notes(parts.text).text) }
 
 fn Problem.is_checked_by(self, text: Str) -> Bool {
-  read_check(text, @answer_letter, @just_above) is not none
+  read_check(text, @answer_letter, @just_above) is not none or @is_repeated_by(text)
+}
+
+fn Problem.is_repeated_by(self, text: Str) -> Bool {
+  read_problem_again(text, @answer_letter, @own_line) is not none
 }
 
 // Adds the rows of one line, and returns the lines of any problems that they bring to an end.
@@ -197,6 +226,12 @@ fn Problem.add(edit self, line: PastedLine, is_numbered: Bool) {
     return
   }
 
+  // Writing the problem again has no bearing on where it ends.
+  if @is_repeated_by(line.text) {
+    @just_above = none
+    return
+  }
+
   written: Line? = read_below(line.text, @last_read, @just_above, has_typo).ends catch _ { none }
   rounded = read_rounded_below(line.text, @last_read, has_typo) catch _ { none }
   is_read = written is not none or rounded is not none
@@ -216,6 +251,7 @@ fn Problem.add(edit self, line: PastedLine, is_numbered: Bool) {
   if rounded is some(answer) { @answer_letter = answer.letter }
   if written is some(step) {
     if states_answer(step) { @answer_letter = step.letter }
+    if @last_read is none and not has_typo { @own_line = step }
     @last_read = step
   }
 
@@ -282,9 +318,10 @@ fn Problem.has_ended(self) -> Bool {
 
   // An answer in the wrong letter can't be read, but is still an ending if it comes last. A problem
   // that runs on is only mistyped.
-  text = (@lines.last_where(line => not line.is_note()) else return false).text
-  if rounded_letter(text) is not none { return @last_read is not none }
-  last = read_alone(text) else return false
+  row = @lines.last_where(line => not (line.is_note() or @is_repeated_by(line.text)))
+    else return false
+  if rounded_letter(row.text) is not none { return @last_read is not none }
+  last = read_alone(row.text) else return false
   is_ending(last.ends) and (@last_read is not none or not last.runs_on())
 }
 

@@ -57,6 +57,18 @@ expect outline("2x=4\nx=2\n\nCheck:\n3x=9") == "1:2x=4 2:x=2 | 5:3x=9"
 expect outline("2x=4\nx=2\n\n4=4\n3x=9") == "1:2x=4 2:x=2 4:4=4 | 5:3x=9"
 expect outline("x=2\n2x=4\nCheck 4=4\nyes\n\n3x=9") == "1:x=2 2:2x=4 3:Check 4=4 4:yes | 6:3x=9"
 
+// The problem written again stays, unless it's a question's. It neither ends nor reopens a problem.
+expect outline("2x=4\nx=2\n\nCheck\n{each("", "2. ")}2x=4\n3x=9")
+  == "1:2x=4 2:x=2 5:Check: 2x=4 | 6:3x=9"
+
+expect outline("1. 2x=4\nx=2\nCheck\n2. 2x=4") == "1:2x=4 2:x=2 | 4:2x=4"
+expect outline("x=2\n2x=4\nCheck x=2\n\n3x=9") == "1:x=2 2:2x=4 3:Check x=2 5:3x=9"
+expect outline("x=2\n2x=4\ny=2\nCheck x=2\n\n3x=9") == "1:x=2 2:2x=4 3:y=2 4:Check x=2 | 6:3x=9"
+
+// Nor does it keep a mistyped problem from its working.
+expect outline("2x=4\nx=2\n\n(3x=9\nCheck\n2x=4\n\n3x=9")
+  == "1:2x=4 2:x=2 | 4:(3x=9 6:Check: 2x=4 8:3x=9"
+
 // A check among numbered steps doesn't hide the next one.
 expect outline("1) 2x=6\n2) x=6/2\n6=6\n3) x=4") == "1:2x=6 2:x=6/2 3:6=6 4:x=4"
 expect outline("2x=6\nx=6/2\nStep 3: 6=6\n2x=8") == "1:2x=6 2:x=6/2 3:6=6 4:2x=8"
@@ -82,6 +94,7 @@ expect outline("x=2\n\n(3x=9\n2. Find x\n4x=8") == "1:x=2 3:(3x=9 4:Find x | 5:4
 expect outline("x=2\n(3x=9\n\n4x=8") == "1:x=2 2:(3x=9 | 4:4x=8"
 expect outline("x=4/2\n\ny=2\n\n4x=8") == "1:x=4/2 3:y=2 | 5:4x=8"
 expect outline("x=2\n\nCheck x=2\n4x=8") == "1:x=2 3:Check x=2 | 4:4x=8"
+expect outline("x=2\n\nCheck 2=x\n4x=8") == "1:x=2 3:Check 2=x | 4:4x=8"
 expect outline("x=2\n\n1<2<3\n2=2\n2=2!\n\n4x=8") == "1:x=2 3:1<2<3 4:2=2 5:2=2! | 7:4x=8"
 expect outline("x=2\n\n2=2=2\n2=2\n2=2!\n\n4x=8") == "1:x=2 3:2=2=2 4:2=2 5:2=2! | 7:4x=8"
 

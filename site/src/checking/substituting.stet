@@ -1,13 +1,14 @@
 // Checks by substitution, such as "2(2) + 3 = 7" under "x = 2".
 import ../algebra/fraction { Fraction }
-import ../algebra/line { Line }
+import ../algebra/line { Line, disagreement }
 import ../algebra/ratio { Ratio }
 import ../algebra/relation { Relation }
 import ../algebra/written { Written, are_true_at }
+import ../drawing/typeset { are_set_alike }
 import ../method/draft { start_from }
 import ../method/method { is_isolated }
 import ../method/terms { comes_to, constant_of }
-import ../reading/reader { in_full, is_continued, read_continued, read_step }
+import ../reading/reader { in_full, is_continued, read_attempt, read_continued, read_step }
 
 // A line with no letter, and what its sides come to.
 pub type Check { pub readonly written: Written, pub readonly links: List<Link> }
@@ -62,6 +63,21 @@ pub fn read_check(text: Str, answer_letter: Char?, just_above: Line?) -> Check? 
   var links = List<Link>()
   for line in written.links { links.push(try link_of(line)) }
   Check { written, links }
+}
+
+// Reads a line such as "Check: 2x+3=7", if a check can go there and it's typeset as the problem is.
+pub fn read_problem_again(text: Str, answer_letter: Char?, problem: Line?) -> Written? {
+  claim if answer_letter is none { result is none }
+  claim if result is some(written) {
+    after_check_word(text) == written.text() and problem is some(own) and written.follows(own)
+  }
+
+  if answer_letter is none { return none }
+  (own, bare) = (try problem, try after_check_word(text))
+  line = read_attempt(bare, own.letter) catch _ { return none }
+
+  // Nothing is proved of the typesetting, so it's never the only reason to pass over a line.
+  if are_set_alike(own, line) and disagreement(own, line) is none { Written(line) } else { none }
 }
 
 pub spec fn check_text(text: Str, just_above: Line?) -> [u8] {

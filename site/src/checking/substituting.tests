@@ -125,6 +125,7 @@ test "writing the problem out once in a check changes no other mark, and no head
   gap: Bool,
   word: Word,
   spelling: u8,
+  runs_on: Bool,
   below: List<Entry>,
 ) {
   opening = Question { ..question, letter: :x }.lines()
@@ -133,9 +134,10 @@ test "writing the problem out once in a check changes no other mark, and no head
   written = "{front}{respelled(problem, spelling)}"
   number = written.lines().size
 
-  // A note stands in for the line, so that those below keep their numbers.
-  checked = "{written}\n{typed(below)}"
-  plain = "{front[..(front.find_last('\n') else 0)]}\nNothing\n{typed(below)}"
+  // The word stands in for the line, so that those below keep their numbers.
+  back = "{if runs_on { "= 1 + 1\n" } else { "" }}{typed(below)}"
+  checked = "{written}\n{back}"
+  plain = "{front[..(front.find_last('\n') else 0)]}\nCheck ✓\n{back}"
   if markings(plain).any(marking => marking.rows.any(is_again)) { return }
 
   expect reports(checked, [number]) == reports(plain, [number])

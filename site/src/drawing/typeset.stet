@@ -25,6 +25,13 @@ pub fn set_line(line: Line) -> List<Mark> {
   related(set(sides.left, line), sign, set(sides.right, line))
 }
 
+// Whether the two look the same, however they were typed.
+pub fn are_set_alike(first: Line, second: Line) -> Bool { looks_of(first) == looks_of(second) }
+
+fn looks_of(line: Line) -> List<(Shape, Text, Area)> {
+  set_line(line).map(mark => (mark.shape, mark.text, mark.area))
+}
+
 pub fn set_rounded(answer: RoundedAnswer) -> List<Mark> {
   span = Span { from: 0, to: answer.text.size }
   unknown = glyphs(:letter, "{answer.letter}", span)

@@ -73,7 +73,8 @@ test "the solver keeps its place while homework is checked, even by the arrow ke
 test "a remark under an answer stays there, and the next question is marked by itself" {
   (remark, heading) = each(
     ("Check: 2(2) + 3 = 7", "Every line is right"),
-    ("Check: 2x + 3 = 7", "Line 4 can’t be checked"),
+    ("Check: 2x + 3 = 7", "Every line is right"),
+    ("Check: 2x = 4", "Line 4 can’t be checked"),
   )
   tab = checking("1. 2x + 3 = 7\n2x = 4\nx = 2\n{remark}\n\n2. 3x - 1 = 8\n3x = 7\nx = 7/3")
   expect tab.texts(css(".report h2")) == [heading, "The first faulty line is line 7"]

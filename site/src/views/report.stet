@@ -1,6 +1,7 @@
 import icons { Icon }
 import ../algebra/chain { Chain }
 import ../algebra/expression { Span }
+import ../algebra/written { Written }
 import ../checking/homework { Row, Verdict, first_fault, mark }
 import ../checking/labels { unclear_label }
 import ../checking/pasted { PastedLine }
@@ -40,7 +41,7 @@ pub view Report(lines: List<PastedLine>, on.resume: Chain) {
       for index, row in @rows key index {
         <li>
           <span class="count">{row.source.number}</span>
-          if row.written() is some(written) {
+          if shown(row) is some(written) {
             <span class="written">
               <Formula
                 links={written.links}
@@ -68,6 +69,7 @@ view Notes(notes: [Text]) {
 view Remarks(row: Row, is_after_fault: Bool) {
   match row.finding {
     :problem(_) => <span class="finding">"The problem"</span>
+    :problem_again(_) => <span class="finding">"The problem again"</span>
     :note => <span class="finding">"Note"</span>
     :not_checked(_) | :rounded_not_checked(_) => <span class="finding">"Not checked"</span>
     :follows(_) if is_after_fault => <span class="finding">"Follows, but after a fault"</span>
@@ -110,9 +112,13 @@ view Remarks(row: Row, is_after_fault: Bool) {
   }
 }
 
+fn shown(row: Row) -> Written? {
+  if row.finding is :problem_again(written) { written } else { row.written() }
+}
+
 fn marks_of(row: Row) -> List<Mark>? {
   if row.rounded_answer() is some(answer) { return set_rounded(answer) }
-  set_links((try row.written()).links)
+  set_links((try shown(row)).links)
 }
 
 fn headline(outcome: Verdict) -> Text? {
