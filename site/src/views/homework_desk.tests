@@ -507,3 +507,37 @@ test "the problem written out again hides no fault, and takes in no other proble
   tab.type("Homework", "2x = 4\nx = 2\nCheck:\n\n3x = 9\nx = 3")
   expect tab.texts(css(".report h2")) == ["Every line is right", "Every line is right"]
 }
+
+const next_question = "\n\n2x = 3\nx = 1.5"
+
+test "the places that an answer is rounded to are a note" {
+  tab = checking("3x = 2")
+  for (answer, note) in [
+    ("x ≈ 0.67", "2 d.p."),
+    ("x = 2/3 ≈ 0.67", "2dp"),
+    ("x ≈ 0.7", "1 decimal place"),
+  ] {
+    tab.type("Homework", "3x = 2\n{answer} ({note}){next_question}")
+    expect tab.texts(css(".report h2")) == ["Every line is right", "Every line is right"]
+    expect tab.texts(css(".note")) == [note]
+  }
+
+  tab.type("Homework", "3x = 2\nx ≈ 0.66 (2 d.p.){next_question}")
+  expect tab.texts(css(".report:first-child .finding")) == ["The problem", "Rounded wrongly"]
+}
+
+test "a right rounding that's written with = is faulty, and its hint says to write ≈" {
+  tab = checking("3x = 2\nx = 0.67{each("", " (2 d.p.)")}{next_question}")
+  expect tab.texts(css(".report:first-child .finding")) == ["The problem", "Doesn’t follow"]
+  expect tab.has_text(css(".advice"), "write x ≈ 0.67")
+  tab.type("Homework", "3x = 2\nx = 0.66{next_question}")
+  expect tab.texts(css(".advice")) is [advice] and not advice.contains("≈")
+}
+
+test "an answer that can't be read ends its problem, and can be checked" {
+  tab = checking("{each("2x = 4\nx = 2 cm", "3x > 2\nx > 2/3 ≈ 0.67")}{next_question}")
+  expect tab.texts(css(".report h2")) == ["Line 2 can’t be checked", "Every line is right"]
+  tab.type("Homework", "2x = 4\nx = 2 cm\n2(2) = 4")
+  expect tab.texts(css(".report h2")) == ["Line 2 can’t be checked"]
+  expect tab.texts(css(".finding")) == ["The problem", "Check: true"]
+}
