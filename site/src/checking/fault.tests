@@ -1,7 +1,8 @@
 import ../algebra/fraction { whole }
 import ../algebra/relation { Relation }
+import ../algebra/rounding { Rounding }
 import ../method/problems { Digit, Divisor, Problem }
-import ../reading/reader { read_line, read_step }
+import ../reading/reader { read_line, read_rounded, read_step }
 
 fn fault_in(before: Str, after: Str) -> Fault? {
   find_fault(read_line(before, 'x'), Written(read_line(after, 'x')))
@@ -88,6 +89,23 @@ test "a run-on line follows just when both all of it and its ends do" {
         after = "{a.typed} {signs[0].symbol} {b.typed} {signs[1].symbol} {c.typed}"
         expect (run_on_fault("x {relation.symbol} {before.typed}", after) is none) == follows
       }
+    }
+  }
+}
+
+test "the hint for a decimal says to write ≈ just when that would make it right" (
+  a: Divisor,
+  b: Digit,
+  relation: Relation,
+) {
+  before = "{a}x {relation.symbol} {b}"
+  for places in 1..=2 {
+    near = 10.pow(places) * b / a
+    for units in near - 1..=near + 1 {
+      decimal = (F64(units) / F64(10.pow(places))).to_fixed(places)
+      answer = read_rounded("x ≈ {decimal}", 'x') else panic("it's a rounded answer")
+      found = fault_in(before, "x = {decimal}") else continue
+      expect found.hint().advice.contains("≈") == Rounding(found.before, answer).is_right()
     }
   }
 }

@@ -65,6 +65,21 @@ test "what's no note is left to be read" {
   expect noted(line) == line
 }
 
+test "a whole number of decimal places, in round brackets after the mathematics, is a note" (
+  count: u16,
+  work: Work,
+) {
+  if work == :check_word { return }
+  for space in ["", " "] {
+    for unit in ["d.p.", "dp", "decimal place", "decimal places", "D.P."] {
+      note = "{count}{space}{unit}"
+      rows = split_problems("{work.typed} ({note})")[0]
+      expect rows.map(row => row.text) == split_problems(work.typed)[0].map(row => row.text)
+      expect rows[rows.size - 1].notes == [note]
+    }
+  }
+}
+
 expect noted("Answer: three") == "three"
 expect noted(each("so 2x + 4", "Therefore 2x + 4")) == "2x + 4"
 
@@ -113,6 +128,7 @@ table Dress | above: Str                | before: Str               | after: Str
   titled    | "Name: Sam\n✓\n"          | ""                        | ""
   led       | ""                        | "Take 3, then halve it: " | ""
   reasoned  | ""                        | ""                        | " (halve it, so that it's 2(1))"
+  placed    | ""                        | ""                        | " (2 d.p.) (10dp) ✓"
   ticked    | ""                        | ""                        | " ✓"
   all_round | "Solve for x\n"           | "Therefore, "             | " (final answer) ✓"
 }

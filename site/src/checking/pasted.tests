@@ -385,3 +385,32 @@ test "homework is split the same whether its answers are rounded or exact" (
 
   expect line_numbers(rounded) == line_numbers(exact)
 }
+
+const unreadable_answers: List<Str> = [
+  "x = 2 cm", "X=2!", "x > 2/3 ≈ 0.67", "x ≤ (2", "x <= 2 or x = 3", "x ≈ 1/3", "x~", "x ⩾ 2 boxes",
+]
+
+// Which of each problem's lines are checks.
+fn checks(homework: Str) -> List<List<Bool>> {
+  split_problems(homework).map(lines => mark(lines).rows.map(row => row.finding is :check(_)))
+}
+
+test "under a readable problem, it makes no odds to other lines whether an answer can be read" (
+  lines: List<(Break?, u8, u8)>,
+) {
+  var exact = "3x = 1\n", unreadable = "3x = 1\n"
+  for (opening, choice, spelling) in lines {
+    (front, jotting) = (opening?.typed() else "", jottings[Int(choice) % jottings.size])
+    line = jotting.replace(" ? ", " = ")
+    exact.add("{front}{line}\n")
+    rows = mark(split_problems(exact).last() else []).rows
+    is_answer = jotting == "x ? 2"
+      and rows.any(row => row.finding is :problem(_))
+      and rows[rows.size - 1].finding is :follows(_) | :faulty(_)
+    answer = unreadable_answers[Int(spelling) % unreadable_answers.size]
+    unreadable.add("{front}{if is_answer { answer } else { line }}\n")
+  }
+
+  expect line_numbers(unreadable) == line_numbers(exact)
+  expect checks(unreadable) == checks(exact)
+}
