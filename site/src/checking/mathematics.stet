@@ -103,7 +103,16 @@ pub spec fn is_word_at(text: [u8], at: Int) -> Bool {
     and every place in at..at + 2 { text[place].is_letter() or text[place] >= 128 }
 }
 
-// Past any stops, there's a tick, or a space and a round bracket that opens with a word.
+// Past any digits and spaces, there's the start of "d.p.", "dp" or "decimal".
+pub spec fn is_places_at(text: [u8], from: Int) -> Bool {
+  0 <= from and any at in from..text.size - 1 {
+    (every place in from..at { text[place].is_digit() or text[place].is_space() })
+      and text[at] is 'd' | 'D'
+      and text[at + 1] is '.' | 'p' | 'P' | 'e' | 'E'
+  }
+}
+
+// Past any stops, there's a tick, or a space and a round bracket that opens with a word or places.
 pub spec fn is_last_note_at(text: [u8], from: Int) -> Bool {
   0 <= from and any at in from..text.size { are_stops(text[from..at]) and opens_note(text, at) }
 }
@@ -113,7 +122,7 @@ pub spec fn opens_note(text: [u8], at: Int) -> Bool {
     or (0 < at < text.size
       and text[at - 1].is_space()
       and text[at] == '('
-      and is_word_at(text, at + 1))
+      and (is_word_at(text, at + 1) or is_places_at(text, at + 1)))
 }
 
 // The first `size` bytes start with a word, and end in a colon or a comma and a space.

@@ -3,7 +3,8 @@ import unicode
 import ../reading/reader { answer_in_words }
 import ./labels { leading_link, without_link }
 import ./mathematics {
-  are_stops, has_no_sign, is_fair_cut, is_first_note, is_last_note_at, is_word_at, opens_note,
+  are_stops, has_no_sign, is_fair_cut, is_first_note, is_last_note_at, is_places_at, is_word_at,
+  opens_note,
 }
 import ./substituting { after_check_word, is_check_word }
 
@@ -14,6 +15,7 @@ const other_signs: List<Str> = [
   "≤", "≥", "⩽", "⩾", "≠", "≈", "≦", "≧", "≮", "≯", "≰", "≱", "＝", "＜", "＞",
 ]
 
+const digits = ascii_set("0123456789")
 const clause_ends = ascii_set(",:()")
 
 // The first four fields are the line, in order. The notes are what's shown of `before` and `after`.
@@ -137,7 +139,18 @@ fn last_note(text: Str) -> (Str, Str)? {
   if text.strip_suffix("✓") is some(front) { return (front, "✓") }
   open = try last_bracket(text)
   note = text[open + 1..text.size - 1]
-  if open > 0 and text[open - 1].is_space() and is_note(note) { (text[..open], note) } else { none }
+  is_set_off = open > 0 and text[open - 1].is_space()
+  if is_set_off and (is_note(note) or counts_places(note)) { (text[..open], note) } else { none }
+}
+
+// Whether it's the likes of "2 d.p.".
+fn counts_places(text: Str) -> Bool {
+  claim if result { is_places_at(text, 0) and has_no_sign(text, 0, text.size) }
+
+  counted = text.trim()
+  count_end = counted.bytes.skip(0, digits)
+  unit = counted[count_end..].trim_start()
+  count_end > 0 and unit.lower_ascii() is "d.p." | "dp" | "decimal place" | "decimal places"
 }
 
 // Finds the round bracket that the last character closes.

@@ -29,6 +29,7 @@ test noted {
   "Divide, check the sign: x = 2"           => "x = 2[Divide, check the sign]"
   "Therefore, x ~ 0.33"                     => "x ~ 0.33[Therefore]"
   "Final answer: x~0.33 (to 2 d.p.) ✓"      => "x~0.33[Final answer][to 2 d.p.][✓]"
+  "x ≈ 0.33 ( 2 dp )."                      => "x ≈ 0.33[ 2 dp ]"
   "Took ~5 minutes"                         => "[Took ~5 minutes]"
   "x = 2 (it's ~2, or it’s ~3)"             => "x = 2[it's ~2, or it’s ~3]"
 }
@@ -44,6 +45,13 @@ test "what's no note is left to be read" {
     "x = 2 [divide]",
     "x = 2 (divide) + 1",
     "(divide)",
+    "(2 d.p.)",
+    "x ≈ 0.67(2 d.p.)",
+    "x ≈ 0.67 [2 d.p.]",
+    "x ≈ 0.67 (2.5 d.p.)",
+    "x ≈ 0.67 (2 s.f.)",
+    "x ≈ 0.67 (2d)",
+    "x ≈ 0.67 (2 dp, x = 1)",
     "x = 2 (or x = 3)",
     "Let x = 3: 2x = 6",
     "But x ≠ 3",
