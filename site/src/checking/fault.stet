@@ -2,8 +2,10 @@
 import ../algebra/expression { Span }
 import ../algebra/fraction { Fraction }
 import ../algebra/line { Comparison, Line, disagreement }
+import ../algebra/rounding { Rounding }
 import ../algebra/written { Written, are_true_at, sides_of }
 import ../method/terms { form_of }
+import ../reading/reader { read_rounded }
 import ./slips { Slip, likely_slip }
 
 // The counterexample makes one line true and the other false, or failing that the other's ends.
@@ -58,16 +60,33 @@ pub fn Fault.highlights(self) -> List<Span> {
 pub data Hint { title: Text, advice: Text }
 
 pub fn Fault.hint(self) -> Hint {
+  rounding = @rounding_advice()
+  hint = @slip_hint() else return Hint {
+    title: "The solutions have changed",
+    advice: rounding
+      else "Check the arithmetic, and that you did the same to every term on both sides.",
+  }
+
+  if rounding is some(more) { Hint { ..hint, advice: "{hint.advice} {more}" } } else { hint }
+}
+
+// What to tell a student whose "x = 0.67" or "x = 2/3 = 0.67" would be right with ≈ for its last =.
+fn Fault.rounding_advice(self) -> Text? {
+  answer = try (read_rounded(@after.ends.text.replace("=", "≈"), @before.letter) catch _ { none })
+  if answer.number.places == 0 or not Rounding(@before, answer).is_right() { return none }
+  :bounded(exact) = @before.solutions else panic("a right rounding is of one solution")
+  earlier = @after.links[..@after.links.size - 1]
+  if not earlier.all(link => link.solutions.has(exact.value)) { return none }
+  "If you meant to round, write {answer.letter} ≈ {answer.numeral}, since = is only for exact values."
+}
+
+fn Fault.slip_hint(self) -> Hint? {
   if miscalculation(@after) is some(sides) {
     (left, right) = (typed(@after, sides.left.span), typed(@after, sides.right.span))
     return Hint { title: "Arithmetic slip", advice: "{left} isn’t {right}." }
   }
 
-  slip = @slip else return Hint {
-    title: "The solutions have changed",
-    advice: "Check the arithmetic, and that you did the same to every term on both sides.",
-  }
-
+  slip = try @slip
   (old_terms, new_terms) = (quoted(@before, slip.before), quoted(@after.ends, slip.after))
   advice = match slip.cause {
     :not_reversed => "The inequality points the wrong way. It reverses when you multiply or divide by a negative, or swap the sides."

@@ -93,6 +93,18 @@ test "a run-on line follows just when both all of it and its ends do" {
   }
 }
 
+fn advice_on_thirds(after: Str) -> Text? { run_on_fault("3x = -2", after)?.hint().advice }
+
+const on_rounding = "If you meant to round, write x ≈ −0.67, since = is only for exact values."
+
+expect advice_on_thirds("X=-0.67") == on_rounding
+expect advice_on_thirds("x = -2/3 = -0.67") == "−2/3 isn’t −0.67. {on_rounding}"
+
+// A whole number is no decimal, and ≈ wouldn't mend the others.
+expect advice_on_thirds(
+  each("x = -1", "-0.67 = x", "x <= -0.67", "x => -0.67", "2x = -1.33", "x = -1/3 = -0.67")
+)?.contains("≈") == false
+
 test "the hint for a decimal says to write ≈ just when that would make it right" (
   a: Divisor,
   b: Digit,
