@@ -8,7 +8,9 @@ import ../reading/reader { in_full, is_continued, read_below, read_rounded_below
 import ../reading/trouble { Unreadable }
 import ./fault { Fault, find_fault }
 import ./pasted { PastedLine, may_be_problem }
-import ./substituting { Check, check_text, read_check, read_problem_again, states_answer }
+import ./substituting {
+  Check, answer_letter_of, check_text, read_check, read_problem_again, states_answer,
+}
 
 pub type Finding =
   | problem(Written)
@@ -60,7 +62,8 @@ pub fn Row.rounded_answer(self) -> RoundedAnswer? {
 }
 
 // The unknown, if the row is an answer that a check could go under.
-fn Row.answer_letter(self) -> Char? {
+fn Row.answer_letter(self, problem: Line?) -> Char? {
+  if @finding is :unreadable(_) { return answer_letter_of(@source.text, problem) }
   line = @line() else return @rounded_answer()?.letter
   if states_answer(line) { line.letter } else { none }
 }
@@ -93,7 +96,7 @@ pub fn mark(lines: [PastedLine]) -> Marking {
     row = Row { source, finding }
     if row.finding is :problem(written) { problem = written.ends }
     if is_mistyped(row) { has_typo = true }
-    if row.answer_letter() is some(letter) { answer_letter = letter }
+    if row.answer_letter(problem) is some(letter) { answer_letter = letter }
     if row.line() is some(written) { previous = written }
     if row.finding is not :note { just_above = row.written()?.ends }
     rows.push(row)
@@ -154,7 +157,12 @@ spec fn last_written(rows: [Row]) -> Line? {
 spec fn last_answer_letter(rows: [Row]) -> Char? {
   last = try rows.last()
   if last.line() is some(line) and states_answer(line) { return line.letter }
-  last.rounded_answer()?.letter else last_answer_letter(rows[..rows.size - 1])
+  above = rows[..rows.size - 1]
+  if last.finding is :unreadable(_) {
+    return answer_letter_of(last.source.text, problem_of(above)) else last_answer_letter(above)
+  }
+
+  last.rounded_answer()?.letter else last_answer_letter(above)
 }
 
 // Whether this is the right finding for the text, under the last step that could be read.

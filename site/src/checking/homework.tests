@@ -127,7 +127,11 @@ expect last_finding("{each("", "(")}3x = 1\nx ≈ 0.33\n3(0.33) = 0.99") == "3(0
 expect last_finding("x = 1/3\nx ≈ 0.33\n= 1/3") == "unreadable"
 expect last_finding("x = 1/3\n{each("y ≈ 0.33", "≈ 0.33", "Check: x ≈ 0.33")}") == "unreadable"
 
-// It's never the problem.
+// A check can go under an answer that can't be read, though that's never called right.
+expect last_finding("2x = 4\nx = 2 cm\nCheck: 2x = 4") == "2x = 4 is the problem again"
+expect marked("2x = 4\nx = 2 cm\n{each("4 = 4", "4 = 5", "x = 2")}").verdict() == :unreadable_at(2)
+
+// A rounded answer is never the problem.
 expect marked("x ≈ 0.33{each("", "\nx ≈ 0.3", "\n3x = 1\nx = 1/3")}").verdict() == :unreadable_at(1)
 expect last_finding("(3x = 1\nx ≈ 0.33") == "x ≈ 0.33 isn't checked"
 expect marked("(3x = 1\nx ≈ 0.33").verdict() == :unreadable_at(1)

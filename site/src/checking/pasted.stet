@@ -12,7 +12,7 @@ import ./labels { LineParts, take_apart }
 import ./notes { step_start, take_notes, unbracketed }
 import ./parts { parts_of, with_rounding_apart }
 import ./substituting {
-  after_check_word, is_check_word, read_check, read_problem_again, states_answer,
+  after_check_word, answer_letter_of, is_check_word, read_check, read_problem_again, states_answer,
 }
 
 // The number is the line's place in what was pasted, counting blank lines. The text is what's
@@ -28,7 +28,7 @@ type Problem {
   last_read: Line? = none,
   answer_letter: Char? = none,
   just_above: Line? = none,
-  is_rounded: Bool = false,  // A rounded answer has come since its last step.
+  is_answered: Bool = false,  // A rounded or unreadable answer has come since its last step.
   numbering: Numbering = :absent,
   has_numbered_step: Bool = false,
   closing: Closing = :open,
@@ -234,7 +234,16 @@ fn Problem.add(edit self, line: PastedLine, is_numbered: Bool) {
 
   written: Line? = read_below(line.text, @last_read, @just_above, has_typo).ends catch _ { none }
   rounded = read_rounded_below(line.text, @last_read, has_typo) catch _ { none }
-  is_read = written is not none or rounded is not none
+  answer_letter = if written is none {
+    rounded?.letter else answer_letter_of(line.text, @own_line)
+  } else {
+    none
+  }
+
+  // After a break, "x = 2(x + 3" is a mistyped problem, since with its bracket it would start one.
+  may_be_next = @closing != :open and may_open_next(line.text)
+  is_answer = answer_letter is not none and not (may_be_next and repeats_letter(line.text))
+  is_working = written is not none or is_answer
   @just_above = written
 
   // The number on a step covers whatever shares its line or runs on from it.
@@ -242,23 +251,23 @@ fn Problem.add(edit self, line: PastedLine, is_numbered: Bool) {
   is_covered = is_numbered or (@has_numbered_step and (shares_line or is_continued(line.text)))
   if is_numbered and (@last_read is none or @numbering is :on_problem) { @numbering = :on_words }
   @numbering = match @numbering {
-    :on_words if has_relation(line.text) or is_read => :on_problem
-    :on_problem if is_read and not is_covered => :counts_questions
+    :on_words if has_relation(line.text) or is_working => :on_problem
+    :on_problem if is_working and not is_covered => :counts_questions
     :after_question if is_numbered => :absent
     else => @numbering
   }
 
-  if rounded is some(answer) { @answer_letter = answer.letter }
+  if answer_letter is not none { @answer_letter = answer_letter }
   if written is some(step) {
     if states_answer(step) { @answer_letter = step.letter }
     if @last_read is none and not has_typo { @own_line = step }
     @last_read = step
   }
 
-  if is_read {
-    @is_rounded = rounded is not none
+  if is_working {
+    @is_answered = is_answer
     @closing = :open
-  } else if @closing != :open and @next_problem is none and may_open_next(line.text) {
+  } else if may_be_next and @next_problem is none {
     @next_problem = OwnLine { index: @lines.size - 1, is_numbered }
   }
 }
@@ -295,6 +304,13 @@ fn may_open_next(text: Str) -> Bool {
   may_be_problem(text) and not is_continued(text) and as_problem(text) is none
 }
 
+// Whether the letter that the line starts with comes again, ahead of any other letter or word.
+fn repeats_letter(text: Str) -> Bool {
+  rest = text.bytes[1..]
+  at = rest.find_where(byte => byte.is_letter()) else return false
+  rest[at].lower_ascii() == text[0].lower_ascii() and rest.get(at + 1)?.is_letter() != true
+}
+
 fn starts_question(so_far: Problem, number: Str) -> Bool {
   match so_far.numbering {
     :counts_questions => true
@@ -314,7 +330,7 @@ fn Problem.gives_way_to(self, text: Str) -> Bool {
 }
 
 fn Problem.has_ended(self) -> Bool {
-  if @is_rounded or (@last_read is some(written) and is_ending(written)) { return true }
+  if @is_answered or (@last_read is some(written) and is_ending(written)) { return true }
 
   // An answer in the wrong letter can't be read, but is still an ending if it comes last. A problem
   // that runs on is only mistyped.

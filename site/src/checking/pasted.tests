@@ -163,6 +163,16 @@ expect outline("x≈0.3\n\n2x=8") == "1:x≈0.3 3:2x=8"
 expect outline("(3x=1\nx≈0.3\n\n2x=8") == "1:(3x=1 2:x≈0.3 | 4:2x=8"
 expect outline("x=2\n\n(3y=1\ny≈0.3") == "1:x=2 | 3:(3y=1 4:y≈0.3"
 
+// So does an unreadable line that starts with the letter of a readable problem, and then a sign.
+expect outline("2x=4\n\nx=4/2\n\nx=2cm\n\n2x=8") == "1:2x=4 3:x=4/2 5:x=2cm | 7:2x=8"
+expect outline("2x=4\nx=2(x\n\n2x=8") == "1:2x=4 2:x=2(x | 4:2x=8"
+expect outline("2x=4\nx=2cm\n4x=8\n\n2x=8") == "1:2x=4 2:x=2cm 3:4x=8 5:2x=8"
+expect line_numbers("2x=4\n{each("y=2cm", "2cm=x", "2x=4cm", "x≠2", "x 2")}\n\n2x=8") == [[1, 2, 4]]
+expect outline("(2x=4\n2x=4\nx=2cm\n\n2x=8") == "1:(2x=4 2:2x=4 3:x=2cm 5:2x=8"
+
+// But a mistyped problem that starts that way is still kept with its working.
+expect outline("x=2\n\nx=2(X+3\n\nx=2x+6") == "1:x=2 | 3:x=2(X+3 5:x=2x+6"
+
 data Answered { opening: Break, question: Question, remarks: List<(Break?, Remark)> }
 
 fn is_check(remark: Remark, under: Question) -> Bool {

@@ -10,6 +10,8 @@ import ../method/method { is_isolated }
 import ../method/terms { comes_to, constant_of }
 import ../reading/reader { in_full, is_continued, read_attempt, read_continued, read_step }
 
+const answer_signs: List<Str> = ["=", "<", ">", "≤", "≥", "⩽", "⩾", "≦", "≧", "≈", "~"]
+
 // A line with no letter, and what its sides come to.
 pub type Check { pub readonly written: Written, pub readonly links: List<Link> }
   claim @links.map(link => link.line) == @written.links
@@ -98,6 +100,15 @@ pub fn states_answer(line: Line) -> Bool {
   // The terms have their arithmetic done, so they can't tell x from 2x/2.
   is_bare = sides.left.form is :unknown or sides.right.form is :unknown
   is_bare and start_from(line) is some(start) and is_isolated(start) and start.terms().size == 2
+}
+
+// The problem's letter, if the line starts with that and a sign. Such a line counts as an answer if
+// it can't be read, as "x = 2 cm" can't.
+pub fn answer_letter_of(text: Str, problem: Line?) -> Char? {
+  letter = (try problem).letter
+  var rest = text
+  if rest.next_char()?.lower_ascii() != letter.lower_ascii() { return none }
+  if answer_signs.any(sign => rest.trim_start().starts_with(sign)) { letter } else { none }
 }
 
 pub fn is_check_word(text: Str) -> Bool { text.lower_ascii() is "check" | "check:" }
