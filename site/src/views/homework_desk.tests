@@ -541,3 +541,28 @@ test "an answer that can't be read ends its problem, and can be checked" {
   expect tab.texts(css(".report h2")) == ["Line 2 can’t be checked"]
   expect tab.texts(css(".finding")) == ["The problem", "Check: true"]
 }
+
+test "questions can be numbered as a textbook numbers them" {
+  tab = checking("3x = 9")
+  for (first, second) in [
+    ("(i) ", "(ii) "),
+    ("h) ", "i) "),
+    ("A) ", "B) "),
+    ("iv) ", "v) "),
+    ("1(a) ", "1(b) "),
+    ("1. (a) ", "(b) "),
+    ("Question 1a\n", "Question 1b\n"),
+  ] {
+    tab.type("Homework", "{first}3x = 9\nx = 3\n\n{second}4x = 4\nx = 1")
+    expect tab.texts(css(".report h2")) == ["Every line is right", "Every line is right"]
+    expect tab.texts(css(".written svg")) == ["3x=9", "x=3", "4x=4", "x=1"]
+  }
+}
+
+test "what could be the unknown isn't taken for numbering" {
+  tab = checking("3x = 9")
+  for homework in ["2(a) + 1 = 7\na = 3", "(i) + 1 = 7\ni = 6", "Problem 2a + 1 = 7\na = 3"] {
+    tab.type("Homework", homework)
+    expect tab.texts(css(".report h2")) == ["Every line is right"]
+  }
+}
