@@ -159,6 +159,7 @@ expect outline("x=1/3\n\nx≈0.3\n\nx=2/6") == "1:x=1/3 3:x≈0.3 5:x=2/6"
 expect outline("3x=1\nx≈0.3\n6x=2\n\n2x=8") == "1:3x=1 2:x≈0.3 3:6x=2 5:2x=8"
 expect outline("3x=1\n2x≈0.7\n\n2x=8") == "1:3x=1 2:2x≈0.7 4:2x=8"
 expect outline("3x=1\ny≈0.3\n\n2x=8") == "1:3x=1 2:y≈0.3 | 4:2x=8"
+expect line_numbers("1. 3y=1\n2. x{each("=", "≈")}2\n6y=2\n3. 2y=8") == [[1, 2, 3], [4]]
 expect outline("x≈0.3\n\n2x=8") == "1:x≈0.3 3:2x=8"
 expect outline("(3x=1\nx≈0.3\n\n2x=8") == "1:(3x=1 2:x≈0.3 | 4:2x=8"
 expect outline("x=2\n\n(3y=1\ny≈0.3") == "1:x=2 | 3:(3y=1 4:y≈0.3"
