@@ -252,6 +252,7 @@ fn Problem.add(edit self, line: PastedLine, is_numbered: Bool) {
   if is_numbered and (@last_read is none or @numbering is :on_problem) { @numbering = :on_words }
   @numbering = match @numbering {
     :on_words if has_relation(line.text) or is_working => :on_problem
+    :on_words if @last_read is not none and rounded_letter(line.text) is not none => :on_problem
     :on_problem if is_working and not is_covered => :counts_questions
     :after_question if is_numbered => :absent
     else => @numbering
