@@ -185,3 +185,45 @@ test "the part of a question is only numbering if it's alone or before a space" 
 }
 
 expect kept(each("Question 2a. x = 4", "Q1 2b) x = 4")) == "x = 4"
+
+const letters = "abcdefghijklmnopqrstuvwxyz"
+const counts: List<Str> = ["", "1", "12 ", "1.", "1. ", "1) ", "(1) "]
+
+fn part_names() -> List<Text> {
+  "{letters}{letters.upper_ascii()}".char_list().map(letter => "{letter}")
+    + ["ii", "iii", "iv", "vi", "vii", "viii", "ix", "IV"]
+}
+
+test "any letter or Roman numeral is numbering, with or without a number in front" {
+  count = counts[each(0..counts.size)]
+  for name in part_names() {
+    for number in ["{count}{name})", "{count}({name})"] {
+      other = if name.lower_ascii() == "x" { "y" } else { "x" }
+      for rest in ["", "3x = 9", "-{other} < 2", "2({name}) = 4"] {
+        parts = take_apart("{number} {rest}")
+        expect parts.number == number and parts.has_label and parts.text == rest
+      }
+    }
+  }
+}
+
+test "a line that can be read loses nothing to numbering, whatever its unknown" (
+  problem: Problem,
+  joint: u8,
+) {
+  for letter in "{letters}ABIX".char_list() {
+    for count in ["", "2", "2 ", "(2)"] {
+      link = picked([" + ", " -", "/2 + ", "(3) - ", " * 2 + "], joint)
+      line = "{count}(x){link}{problem.typed()}".replace("x", "{letter}")
+      expect is_readable(line, letter) and kept(line) == line
+    }
+  }
+}
+
+test "a question's number and part are a heading, if they're alone" {
+  word = each("Question ", "Q", "exercise ")
+  for name in part_names() {
+    parts = take_apart("{word}12{name}")
+    expect parts.has_heading and parts.text == "" and parts.number is none
+  }
+}

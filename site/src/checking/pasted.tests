@@ -366,6 +366,10 @@ test "a problem after a numbered question can number its steps" {
     ("(a)", "(b)"),
     ("a.", "b."),
     ("1a)", "1b)"),
+    ("A)", "B)"),
+    ("(i)", "(ii)"),
+    ("1(a)", "1(b)"),
+    ("1. (i)", "1. (ii)"),
   )
   expect outline("1. 2x=4\nx=2\n{opening}3x+1=10\n{first} 3x=11\n{second} x=11/3")
     == "1:2x=4 2:x=2 | 4:3x+1=10 5:3x=11 6:x=11/3"

@@ -35,6 +35,10 @@ pub table Numeral | typed: Str {
   in_brackets     | "(12)"
   letter_point    | "b."
   part            | "1b)"
+  capital         | "K)"
+  roman           | "(iv)"
+  bracketed_part  | "2(b)"
+  spaced_part     | "2. (ii)"
 }
 
 // What comes between a number and the line that it numbers.
