@@ -3,14 +3,16 @@ import ../algebra/expression { Span }
 import ../reading/tokens { has_relation }
 import ../reading/trouble { Unreadable }
 import ./mathematics {
-  ends_in_mathematics, fair_cuts_add_up, is_fair_cut, is_fair_numbering, is_link_at, is_mathematics,
-  last_of, only_numbering_is_lost, relation_is_in_the_whole, starts_with_numbering, without_ending,
+  ends_in_mathematics, fair_cuts_add_up, has_no_sign, is_fair_cut, is_fair_numbering, is_link_at,
+  is_mathematics, last_of, only_numbering_is_lost, relation_is_in_the_whole, starts_with_numbering,
+  without_ending,
 }
 import ./notes { take_notes }
 import ./parts { parts_of }
 
 const digits = ascii_set("0123456789")
 const digits_and_points = ascii_set("0123456789.")
+const letters = ascii_set_where(byte => byte.is_letter())
 const spaces = ascii_set(" \t")
 const dashes: List<Str> = ["-", "–", "—"]
 const minuses: List<Str> = dashes + ["−"]
@@ -52,7 +54,7 @@ pub fn take_apart(line: Str) -> LineParts {
 
   heading = after_heading(line.trim())
   unheaded = heading else line.trim()
-  number = bracketed_number(unheaded) else leading_number(unheaded)
+  number = numbered_part(unheaded) else bracketed_number(unheaded) else leading_number(unheaded)
   unlabeled = number.map(typed => unheaded[typed.size..]) else after_counted("step ", unheaded)
   bare = unlabeled else unheaded
   unlinked = without_link(bare)
@@ -77,7 +79,19 @@ fn after_heading(text: Str) -> Str? {
   claim if result is some(rest) { is_fair_cut(text, rest) }
 
   if text.size >= 3 and text.bytes.all(byte => byte == '-') { return "" }
+  if heading_words.any(word => heads_part(word, text)) { return "" }
   heading_words.filter_map(word => after_counted(word, text)).first()
+}
+
+// Whether the whole line is the likes of "Question 1a". The "a." of "Q1a." is numbering already.
+fn heads_part(word: Str, text: Str) -> Bool {
+  proved require word is "question " | "problem " | "exercise " | "q"
+  claim if result { has_no_sign(text, 0, text.size) }
+
+  if not text.lower_ascii().starts_with(word) { return false }
+  if text.get(word.size) is not some('0'..='9') { return false }
+  part = text[text.bytes.skip(word.size, digits_and_points)..]
+  names_part(part.trim_suffix(".").trim_suffix(":")) and leading_number(part) is none
 }
 
 // Returns the "(2)" that a line starts with, unless it's mathematics, as in "(2) - 1 = x".
@@ -100,7 +114,7 @@ fn opens_question(text: Str) -> Bool {
     )
 }
 
-// Returns the "2)", "b)", "(b)", "2.", "b." or "2b)" that a line starts with.
+// Returns the "2)", "2." or "b." that a line starts with.
 fn leading_number(text: Str) -> Str? {
   claim if result is some(number) {
     number.size <= text.size and is_fair_cut(text, text.bytes[number.size..])
@@ -112,36 +126,66 @@ fn leading_number(text: Str) -> Str? {
     return text[..count_end + 1]
   }
 
-  if rest.bytes is ['a'..='h', ')'] | ['a'..='h', ')', ' ' | '\t', ..] {
-    return text[..count_end + 2]
+  if text.bytes is ['a'..='h', '.'] | ['a'..='h', '.', ' ' | '\t', ..] { text[..2] } else { none }
+}
+
+// Returns the "b)", "(ii)", "2b)" or "2. (b)" that a line starts with.
+fn numbered_part(text: Str) -> Str? {
+  claim if result is some(number) {
+    number.size <= text.size and is_fair_numbering(text, text.bytes[number.size..])
   }
 
-  match text.bytes {
-    ['a'..='h', ')', ..] | ['a'..='h', '.'] | ['a'..='h', '.', ' ' | '\t', ..] => text[..2]
-    ['(', 'a'..='h', ')'] => text
-    // With more after it, this is only a label if it can't be the unknown in brackets.
-    ['(', 'a'..='h', ')', ..] if not may_start_with_unknown(text) => text[..3]
-    else => none
-  }
+  from = part_start(text)
+  end = from + (try leading_part(text[from..])).size
+
+  // The likes of "2b)" may be mathematics that has lost a bracket, so they need a space after them.
+  touches_count = from > 0 and text[from - 1].is_digit() and text[from] != '('
+  if touches_count and text.get(end) is not none | some(' ' | '\t') { none } else { text[..end] }
+}
+
+// Where a question's part would start, past any number and the spaces after that.
+fn part_start(text: Str) -> Int {
+  if bracketed_number(text) is some(number) { return text.bytes.skip(number.size, spaces) }
+  count_end = text.bytes.skip(0, digits)
+  if count_end == 0 { return 0 }
+  has_stop = text.get(count_end) is some('.' | ')')
+  text.bytes.skip(if has_stop { count_end + 1 } else { count_end }, spaces)
+}
+
+// Returns the "b)" or "(b)" that the text starts with, which may have any letter or Roman numeral.
+fn leading_part(text: Str) -> Str? {
+  from = if text.starts_with("(") { 1 } else { 0 }
+  close = text.bytes.skip(from, letters)
+  if text.get(close) != ')' or not names_part(text[from..close]) { return none }
+
+  // With more after it, "(b)" is only a label if it can't be the unknown in brackets.
+  if text.bytes is ['(', _, ')', _, ..] and may_start_with_unknown(text) { return none }
+  text[..close + 1]
+}
+
+fn names_part(name: Str) -> Bool {
+  name.bytes is ['a'..='z' | 'A'..='Z']
+    or name.lower_ascii() is "ii" | "iii" | "iv" | "vi" | "vii" | "viii" | "ix"
 }
 
 // Apart from its notes, a step has only one letter, and no number or link straight after a bracket.
 fn may_start_with_unknown(text: Str) -> Bool {
-  proved require text.bytes is ['(', 'a'..='h', ')', ..]
+  proved require text.bytes is ['(', 'a'..='z' | 'A'..='Z', ')', ..]
   claim if is_mathematics(text) { result }
 
-  next = text[3..].trim_start()
+  step = first_step(text)
+  next = step[3..].trim_start()
 
-  // In "(a) => 3", what looks like a link is the line's only relation.
+  // In "(a) => 3", what looks like a link is the step's only relation.
   if leading_link(next) is some(link) and has_relation(next[link.size..]) {
-    spec from = text.size - next.size
+    spec from = step.size - next.size
     proof relation_is_in_the_whole(text, from + link.size)
     prove text[from].is_letter() or is_link_at(text, from)
     return false
   }
 
   next.bytes is not ['0'..='9' | '.', ..]
-    and first_step(text).bytes.all(byte => not byte.is_letter() or byte.lower_ascii() == text[1])
+    and step.bytes.all(byte => not byte.is_letter() or byte.lower_ascii() == text[1].lower_ascii())
 }
 
 // The line up to the end of its first step.
@@ -207,6 +251,7 @@ fn ends_count(rest: Str) -> Bool {
   rest.bytes is [] | ['.' | ':' | ')' | ',', ..]
     or rest.trim_start().size < rest.size
     or leading_number(rest) is not none
+    or leading_part(rest) is not none
     or leading_link(rest) is not none
 }
 

@@ -180,17 +180,34 @@ expect kept(each("Q1: - x = 4", "Q1. - x = 4", "Step 1) - x = 4", "Step 1-> - x 
 expect unclear_label(each("Q1 -x = 4", "Step 1", "x^2 = 4", "")) is none
 
 test "the part of a question is only numbering if it's alone or before a space" {
-  line = each("1a)2a = 4", "a.5 = 2", "e.g. 2x = 4", "1x) 2x = 4", "x. 2x = 4")
+  line = each("1a)2a = 4", "a.5 = 2", "e.g. 2x = 4", "x. 2x = 4", "A. 2x = 4")
   expect kept(line) == line
 }
 
 expect kept(each("Question 2a. x = 4", "Q1 2b) x = 4")) == "x = 4"
 
-const letters = "abcdefghijklmnopqrstuvwxyz"
+test "only one letter or a numeral up to x names a part" {
+  line =
+    each("(xi) 2x = 4", "ab) 2x = 4", "(iiii) 2x = 4", "[b] 2x = 4", "() 2x = 4", "1.5(b) 2x = 4")
+  expect kept(line) == line
+}
+
+// A numeral of several letters is never the unknown, and a "=>" may be the first step's own sign.
+expect kept("(ii) i + 1 = 7") == "i + 1 = 7"
+expect kept("1. (a) + 1 = 7") == "(a) + 1 = 7"
+expect kept("2(x) => 4, so x => 2") == "2(x) => 4, so x => 2"
+
+expect kept(each("Question 1(ii) x = 4", "Q1B) x = 4", "Q1 2(b)x = 4")) == "x = 4"
+expect kept(each("Question 1a:", "Q1k.", "Exercise 1.2b")) == ""
+expect take_apart("Q1a.").number == "a."
+expect kept("Question 1a 3x = 9") == "1a 3x = 9"
+expect kept("Step 1a") == "1a"
+
+const alphabet = "abcdefghijklmnopqrstuvwxyz"
 const counts: List<Str> = ["", "1", "12 ", "1.", "1. ", "1) ", "(1) "]
 
 fn part_names() -> List<Text> {
-  "{letters}{letters.upper_ascii()}".char_list().map(letter => "{letter}")
+  "{alphabet}{alphabet.upper_ascii()}".char_list().map(letter => "{letter}")
     + ["ii", "iii", "iv", "vi", "vii", "viii", "ix", "IV"]
 }
 
@@ -211,7 +228,7 @@ test "a line that can be read loses nothing to numbering, whatever its unknown" 
   problem: Problem,
   joint: u8,
 ) {
-  for letter in "{letters}ABIX".char_list() {
+  for letter in "{alphabet}ABIX".char_list() {
     for count in ["", "2", "2 ", "(2)"] {
       link = picked([" + ", " -", "/2 + ", "(3) - ", " * 2 + "], joint)
       line = "{count}(x){link}{problem.typed()}".replace("x", "{letter}")

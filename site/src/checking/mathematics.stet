@@ -30,7 +30,7 @@ spec fn has_one_letter_at_most(text: [u8]) -> Bool {
   }
 }
 
-// As is the last character of "x2", "2. ", "2)" or "(x) 2".
+// As is the last character of "x2", "2. ", "2)", "(ii)" or "(x) 2".
 spec fn is_misplaced(text: [u8], at: Int) -> Bool {
   require 0 < at < text.size
 
@@ -38,6 +38,7 @@ spec fn is_misplaced(text: [u8], at: Int) -> Bool {
   (text[at - 1].is_letter() and text[at].is_digit())
     or (text[at - 1] == '.' and text[at].is_space())
     or (text[at] == ')' and every open in 0..at { text[open] != '(' })
+    or (text[at] == ')' and follows(text, at, "ii"))
     or (is_in_number and any close in 0..at {
       text[close] == ')' and every gap in close + 1..at { text[gap].is_space() }
     })

@@ -51,8 +51,6 @@ type Numbering =
   | counts_questions  // A readable step under the numbered problem has no number.
   | after_question    // The problem has no number, and the last one above it was a question's.
 
-const first_numbers: List<Str> = ["1.", "1)", "(1)", "a.", "a)", "(a)", "1a)"]
-
 pub fn split_problems(homework: Str) -> List<List<PastedLine>> {
   // Each line with more than a label or "Check" on it is kept once, in order, with its own number.
   claim are_kept(joined(result), worded_lines(plainly_spaced(homework).lines()))
@@ -316,9 +314,14 @@ fn starts_question(so_far: Problem, number: Str) -> Bool {
   match so_far.numbering {
     :counts_questions => true
     // A count that starts over is of this problem's steps, and a split could hide a faulty one.
-    :after_question => not first_numbers.has(number)
+    :after_question => not is_first(number)
     :absent | :on_words | :on_problem => false
   }
+}
+
+fn is_first(number: Str) -> Bool {
+  name = number.lower_ascii().bytes.filter(byte => byte.is_digit() or byte.is_letter())
+  name is "1" | "a" | "i" | "1a" | "1i"
 }
 
 // A line such as "x = 1 + 2" is taken for another try at the answer, unless it's in a new letter

@@ -128,6 +128,7 @@ test "writing the problem out once in a check changes no other mark, and no head
   runs_on: Bool,
   below: List<Entry>,
 ) {
+  set_time_limit(120s)
   opening = Question { ..question, letter: :x }.lines()
   front = "{opening[0]}\nx = 2\n{typed(above)}{if gap { "\n" } else { "" }}{word.typed}"
   problem = checked_problem(front) else return

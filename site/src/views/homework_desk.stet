@@ -57,7 +57,7 @@ pub view HomeworkDesk(on.resume: Chain) {
       <p class="remark">
         "A step may run on, as in 2x = 7 − 3 = 4, or go on from = on the next line. Steps may share a line, "
         "with => or “so” between them. Notes such as “(take 3)” are shown but not checked. "
-        "Number parts 1a) or a."
+        "Number parts 1a), 1(a), (ii) or a."
       </p>
       <p class="remark">
         "Write a rounded answer as x ≈ 0.33 or x = 1/3 ≈ 0.33. You can type ~ for ≈."
