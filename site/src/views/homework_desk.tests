@@ -185,6 +185,22 @@ test "homework that was cleared by mistake can be brought back" {
   expect not tab.is_visible("Undo")
 }
 
+test "each Undo brings back one cleared text, the latest first, above the student's own" {
+  is_cleared_twice = each(true, false)
+  tab = checking("5x = 35\nx = 7")
+  tab.click("Clear")
+  tab.type("Homework", "3")
+  if is_cleared_twice {
+    tab.click("Clear")
+    tab.click("Undo")
+    expect tab.value("Homework") == "3"
+  }
+
+  expect tab.is_visible("Undo")
+  tab.click("Undo")
+  expect tab.value("Homework") == "5x = 35\nx = 7\n\n3" and not tab.is_visible("Undo")
+}
+
 test "no run of the buttons that replace the text loses the student's own" {
   tab = checking("2x = 4\nx = 2")
   for presses in 1..=4 {
