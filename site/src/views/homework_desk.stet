@@ -2,6 +2,7 @@ import storage
 import extra/code_view
 import ../algebra/chain { Chain }
 import ../checking/pasted { split_problems }
+import ../clearing { Cleared, is_own }
 import ../examples { sample_homework }
 import ./report { Report }
 
@@ -20,18 +21,15 @@ task save {
   if @text != @saved.value { @saved.set(@text) }
 }
 
-// The last text of the student's own that Clear took away.
-var cleared = ""
-live has_own_text = not @text.is_blank() and @text != sample_homework
+var cleared = Cleared()
 
 fn clear() {
-  if @has_own_text { @cleared = @text }
-  @text = ""
+  @cleared.clear(edit @text)
   Window.focus("homework")
 }
 
 fn undo_clear() {
-  @text = replace(edit @cleared, "")
+  @cleared.undo(edit @text)
   Window.focus("homework")
 }
 
@@ -40,11 +38,11 @@ pub view HomeworkDesk(on.resume: Chain) {
     <section class="paper sheet">
       <header>
         <h2>"Your working"</h2>
-        if not @cleared.is_empty() and not @has_own_text {
+        if not @cleared.is_empty() and not is_own(@text) {
           <button class="small" on.click={undo_clear()}>"Undo"</button>
         }
         if @text.is_blank() {
-          <button class="small" on.click={@text = sample_homework}>"Show a sample"</button>
+          <button class="small" on.click={@cleared.show_sample(edit @text)}>"Show a sample"</button>
         } else {
           <button class="small" on.click={clear()}>"Clear"</button>
         }
