@@ -11,23 +11,28 @@ pub fn Cleared.is_empty(self) -> Bool { @texts.is_empty() }
 pub fn Cleared.clear(edit self, edit field: Text) {
   claim loses_nothing(old self, old field, self, field)
 
-  if is_own(field) { @texts = [field] }
+  if is_own(field) { @texts.push(field) }
   field = ""
 }
 
 pub fn Cleared.show_sample(edit self, edit field: Text) {
   claim loses_nothing(old self, old field, self, field)
 
+  @clear(edit field)
   field = sample_homework
 }
 
 pub fn Cleared.undo(edit self, edit field: Text) {
   claim loses_nothing(old self, old field, self, field)
+  claim if (old @texts).last() is some(latest) {
+    field.starts_with(latest) and @texts + [latest] == old @texts
+  }
 
-  field = @texts.pop() else return
+  latest = @texts.pop() else return
+  field = if is_own(field) { "{latest}\n\n{field}" } else { latest }
 }
 
-pub fn is_own(text: Str) -> Bool { not text.is_blank() and text != sample_homework }
+fn is_own(text: Str) -> Bool { not text.is_blank() and text != sample_homework }
 
 // All that the student wrote, in the field or cleared from it, is still in one place or the other.
 spec fn loses_nothing(before: Cleared, old_field: Str, after: Cleared, field: Str) -> Bool {

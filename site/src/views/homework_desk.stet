@@ -2,7 +2,7 @@ import storage
 import extra/code_view
 import ../algebra/chain { Chain }
 import ../checking/pasted { split_problems }
-import ../clearing { Cleared, is_own }
+import ../clearing { Cleared }
 import ../examples { sample_homework }
 import ./report { Report }
 
@@ -38,7 +38,7 @@ pub view HomeworkDesk(on.resume: Chain) {
     <section class="paper sheet">
       <header>
         <h2>"Your working"</h2>
-        if not @cleared.is_empty() and not is_own(@text) {
+        if not @cleared.is_empty() {
           <button class="small" on.click={undo_clear()}>"Undo"</button>
         }
         if @text.is_blank() {
