@@ -150,3 +150,25 @@ test "only a single solution, in the problem's letter, can be rounded" {
   offer(tab, "x ≈ 0.67")
   expect tab.is_visible("Use just one letter. The unknown here is n.")
 }
+
+const one_at_a_time = "Write one step at a time."
+
+test "several steps on one line aren't judged" {
+  (problem, line) = each(
+    ("2x + 3 = 7", "2x = 4 => x = 2"),
+    ("2x + 3 = 7", "2x = 4, so x = 2"),
+    ("2x + 3 = 7", "2x = 5 -> x = 5/2"),
+    ("3x = 1", "x = 1/3 ≈ 0.33"),
+  )
+  tab = solving(problem)
+  offer(tab, line)
+  expect tab.texts(css(".own-line [role=alert]")) == [one_at_a_time]
+  expect written_lines(tab) == [problem.replace(" ", "")] and tab.value("Your next line") == line
+  expect tab.count(css(".faulty")) == 0
+}
+
+test "a => with no step after it is still ≥" {
+  tab = solving("2x + 3 >= 7")
+  offer(tab, "2x => 4")
+  expect written_lines(tab) == ["2x+3≥7", "2x≥4"]
+}
