@@ -1,4 +1,5 @@
 import test_tabs { BrowserTab, css, wait }
+import ../checking/pasted { split_problems }
 import ./helpers { move_name, solving, written_lines }
 
 with test_tabs
@@ -171,4 +172,22 @@ test "a => with no step after it is still ≥" {
   tab = solving("2x + 3 >= 7")
   offer(tab, "2x => 4")
   expect written_lines(tab) == ["2x+3≥7", "2x≥4"]
+}
+
+const steps: List<Str> = ["2x = 4", "x => 2 (halve)", "no solution", "x ~ 2", "x = 2 ≈ 2.0", "2"]
+
+test "a line is held back, with no preview, just when Homework would cut it" {
+  set_time_limit(120s)
+  separator = each(" => ", "→", " so ", ", ", " = ")
+  tab = solving("3x = 1")
+  for first in steps {
+    for second in steps {
+      line = "{first}{separator}{second}"
+      is_cut = split_problems(line).sum(rows => rows.size) > 1
+      tab.type("Your next line", line)
+      expect not is_cut or tab.count(css(".preview")) == 0
+      tab.press_in("Your next line", "enter")
+      expect tab.is_visible(one_at_a_time) == is_cut and written_lines(tab) == ["3x=1"]
+    }
+  }
 }
