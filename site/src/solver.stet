@@ -4,6 +4,7 @@ import ./algebra/chain { Chain }
 import ./algebra/line { Line }
 import ./algebra/rounding { Rounding }
 import ./checking/fault { Fault, find_fault }
+import ./checking/pasted { has_several_rows }
 import ./examples { Example }
 import ./method/working { Working }
 import ./reading/reader { read_problem, read_rounded, read_step }
@@ -22,7 +23,7 @@ pub var work = Working(first_problem())
 pub var progress = 1.0
 
 // Even a right rounding stays out of the working, since it needn't have the same solutions.
-pub type Refusal = unreadable(Unreadable) | faulty(Fault) | rounded(Rounding)
+pub type Refusal = several_steps | unreadable(Unreadable) | faulty(Fault) | rounded(Rounding)
 
 // The line that the student is writing, and why it wasn't accepted.
 pub var attempt = ""
@@ -119,6 +120,11 @@ pub fn check_attempt() {
 }
 
 fn offer_attempt() {
+  if has_several_rows(@attempt) {
+    @refusal = :several_steps
+    return
+  }
+
   letter = @work.problem().letter
   if read_rounded(@attempt, letter) is some(answer) {
     @refusal = :rounded(Rounding(@work.current().line, answer))

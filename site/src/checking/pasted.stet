@@ -107,6 +107,11 @@ pub fn split_problems(homework: Str) -> List<List<PastedLine>> {
   without_empty(problems + [current.lines])
 }
 
+// Whether the line would be cut into several steps, or into a step and its rounding.
+pub fn has_several_rows(line: Str) -> Bool {
+  rows_of(take_apart(plainly_spaced(line)), 1, false).size > 1
+}
+
 fn without_empty(problems: [List<PastedLine>]) -> List<List<PastedLine>> {
   claim joined(result) == joined(problems)
 

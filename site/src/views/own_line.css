@@ -10,3 +10,5 @@ small { font-size: .85rem; color: var(--muted-foreground) }
 .rounding { --tone: var(--red); margin: 0; max-width: none; padding: .65rem .85rem; border-radius: 10px; background: color-mix(in srgb, var(--tone) 8%, transparent); overflow-wrap: anywhere }
 .rounding.right { --tone: var(--green) }
 .rounding strong { color: var(--tone) }
+
+.held-back { margin: 0; color: var(--red) }

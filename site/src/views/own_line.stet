@@ -1,5 +1,6 @@
 import ../algebra/rounding { Rounding }
 import ../checking/fault { Fault }
+import ../checking/pasted { has_several_rows }
 import ../reading/reader { read_rounded, read_step }
 import ../solver
 import ./complaint { Complaint }
@@ -51,6 +52,7 @@ view AttemptForm() {
     <button disabled={solver.attempt.is_blank()}>"Check"</button>
   </form>
   match solver.refusal {
+    some(:several_steps) => <p class="held-back" role="alert">"Write one step at a time."</p>
     some(:unreadable(reason)) => <div role="alert">
       <Complaint text={solver.attempt} reason={reason}/>
     </div>
@@ -66,6 +68,8 @@ view AttemptForm() {
 
 // A half-typed line usually can't be read, and that's no reason to complain yet.
 view Preview() {
+  if has_several_rows(solver.attempt) { return }
+
   letter = solver.work.problem().letter
   rounded = read_rounded(solver.attempt, letter) catch _ { return }
 
