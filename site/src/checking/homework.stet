@@ -140,6 +140,8 @@ fn is_mistyped(row: Row) -> Bool {
 }
 
 spec fn problem_of(rows: [Row]) -> Line? {
+  claim if last_read(rows) is none { result is none }
+
   last = try rows.last()
   if last.finding is :problem(written) { written.ends } else { problem_of(rows[..rows.size - 1]) }
 }

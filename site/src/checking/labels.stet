@@ -4,8 +4,8 @@ import ../reading/tokens { has_relation }
 import ../reading/trouble { Unreadable }
 import ./mathematics {
   ends_in_mathematics, fair_cuts_add_up, has_no_sign, is_fair_cut, is_fair_numbering, is_link_at,
-  is_mathematics, last_of, only_numbering_is_lost, relation_is_in_the_whole, starts_with_numbering,
-  without_ending,
+  is_mathematics, last_of, number_adds_no_mathematics, only_numbering_is_lost, link_is_in_the_whole,
+  relation_is_in_the_whole, starts_with_numbering, without_ending,
 }
 import ./notes { take_notes }
 import ./parts { parts_of }
@@ -137,6 +137,13 @@ fn numbered_part(text: Str) -> Str? {
 
   from = part_start(text)
   end = from + (try leading_part(text[from..])).size
+  prove every size in text.size - from..=text.size {
+    if text[from] == '(' { not is_mathematics(last_of(text, size)) }
+  } by {
+    if text[from] == '(' {
+      number_adds_no_mathematics(last_of(text, size), size - (text.size - from))
+    }
+  }
 
   // The likes of "2b)" may be mathematics that has lost a bracket, so they need a space after them.
   touches_count = from > 0 and text[from - 1].is_digit() and text[from] != '('
@@ -145,6 +152,10 @@ fn numbered_part(text: Str) -> Str? {
 
 // Where a question's part would start, past any number and the spaces after that.
 fn part_start(text: Str) -> Int {
+  claim 0 <= result <= text.size
+  claim every at in 1..result { text[at].is_digit() or text[at] is '.' | ')' | ' ' | '\t' }
+  claim result == 0 or text[0].is_digit() or starts_with_numbering(text)
+
   if bracketed_number(text) is some(number) { return text.bytes.skip(number.size, spaces) }
   count_end = text.bytes.skip(0, digits)
   if count_end == 0 { return 0 }
@@ -154,6 +165,13 @@ fn part_start(text: Str) -> Int {
 
 // Returns the "b)" or "(b)" that the text starts with, which may have any letter or Roman numeral.
 fn leading_part(text: Str) -> Str? {
+  claim if result is some(part) {
+    2 <= part.size <= text.size
+      and text[part.size - 1] == ')'
+      and (every at in 1..part.size - 1 { text[at].is_letter() })
+      and (text[0].is_letter() or (text[0] == '(' and not is_mathematics(text)))
+  }
+
   from = if text.starts_with("(") { 1 } else { 0 }
   close = text.bytes.skip(from, letters)
   if text.get(close) != ')' or not names_part(text[from..close]) { return none }
@@ -173,19 +191,22 @@ fn may_start_with_unknown(text: Str) -> Bool {
   proved require text.bytes is ['(', 'a'..='z' | 'A'..='Z', ')', ..]
   claim if is_mathematics(text) { result }
 
+  if text[3..].trim_start().bytes is ['0'..='9' | '.', ..] { return false }
   step = first_step(text)
   next = step[3..].trim_start()
-
-  // In "(a) => 3", what looks like a link is the step's only relation.
-  if leading_link(next) is some(link) and has_relation(next[link.size..]) {
-    spec from = step.size - next.size
-    proof relation_is_in_the_whole(text, from + link.size)
-    prove text[from].is_letter() or is_link_at(text, from)
-    return false
-  }
-
-  next.bytes is not ['0'..='9' | '.', ..]
+  proof link_is_in_the_whole(text, step.size - next.size, step.size)
+  not starts_with_arrow(next)
     and step.bytes.all(byte => not byte.is_letter() or byte.lower_ascii() == text[1].lower_ascii())
+}
+
+// Whether it starts with a link that's no word. The "=>" of "=> 3" is the step's only relation.
+fn starts_with_arrow(text: Str) -> Bool {
+  claim if result { is_link_at(text, 0) }
+
+  link = leading_link(text) else return false
+  if text[0].is_letter() or not has_relation(text[link.size..]) { return false }
+  proof relation_is_in_the_whole(text, link.size)
+  true
 }
 
 // The line up to the end of its first step.

@@ -189,3 +189,18 @@ pub proof fn relation_is_in_the_whole(text: [u8], from: Int) {
   require any at in 0..text.size - from { is_relation_at(text[from..], at) }
   claim any at in from..text.size { is_relation_at(text, at) }
 }
+
+pub proof fn link_is_in_the_whole(text: [u8], from: Int, to: Int) {
+  require 0 <= from <= to <= text.size
+  claim if is_link_at(text[from..to], 0) { is_link_at(text, from) }
+}
+
+// What opens with a bracket and isn't mathematics doesn't become so with a number in front.
+pub proof fn number_adds_no_mathematics(text: [u8], from: Int) {
+  require 0 <= from < text.size, text[from] == '(', not is_mathematics(text[from..])
+  require every at in 0..from {
+    text[at].is_digit() or text[at] is '(' | '.' | ')' | ' ' | '\t'
+  }
+
+  claim not is_mathematics(text)
+}

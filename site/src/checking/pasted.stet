@@ -70,14 +70,8 @@ pub fn split_problems(homework: Str) -> List<List<PastedLine>> {
       problems.push(replace(edit current, Problem {}).lines)
     }
 
-    // The word is put back in front of the problem, if that's the first mathematics after it.
     var rows = rows_of(parts, index + 1, follows_check_word)
-    if opens_check
-        and rows.first() is some(first)
-        and current.is_repeated_by("Check: {first.text}") {
-      rows[0].text = "Check: {first.text}"
-    }
-
+    if opens_check { current.label_repeat(edit rows) }
     text = rows.first()?.text else ""
     only_repeats = rows.size == 1 and current.is_repeated_by(text)
 
@@ -196,6 +190,16 @@ fn Problem.is_checked_by(self, text: Str) -> Bool {
 
 fn Problem.is_repeated_by(self, text: Str) -> Bool {
   read_problem_again(text, @answer_letter, @own_line) is not none
+}
+
+// Puts "Check:" back in front of the first mathematics after the word, if that's the problem again.
+fn Problem.label_repeat(self, edit rows: List<PastedLine>) {
+  claim are_kept(rows, old rows)
+  claim (rows.first()?.text else "").is_empty() == ((old rows).first()?.text else "").is_empty()
+
+  first = rows.first() else return
+  labeled = "Check: {first.text}"
+  if not first.is_note() and @is_repeated_by(labeled) { rows[0].text = labeled }
 }
 
 // Adds the rows of one line, and returns the lines of any problems that they bring to an end.
