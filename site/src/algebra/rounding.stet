@@ -129,6 +129,8 @@ proof fn equals_round_alike(a: Ratio, b: Ratio, number: Fixed) {
 
   half = Ratio { top: 1, bottom: 2 }
   prove (a.top > 0) == (b.top > 0)
+
+  // Each is on the same side of both ends of the range that rounds to the number.
   laws.equals_compare_alike(excess(a, number), excess(b, number), half)
   laws.equals_compare_alike(excess(a, number), excess(b, number), half.negated())
 }

@@ -3,8 +3,8 @@ import ../algebra/expression { Span }
 import ../reading/tokens { has_relation }
 import ../reading/trouble { Unreadable }
 import ./mathematics {
-  ends_in_mathematics, fair_cuts_add_up, has_no_sign, is_fair_cut, is_fair_numbering, is_link_at,
-  is_mathematics, last_of, number_adds_no_mathematics, only_numbering_is_lost, link_is_in_the_whole,
+  ends_in_mathematics, has_no_sign, is_fair_cut, is_fair_numbering, is_link_at, is_mathematics,
+  last_of, number_adds_no_mathematics, only_numbering_is_lost, link_is_in_the_whole,
   relation_is_in_the_whole, starts_with_numbering, without_ending,
 }
 import ./notes { take_notes }
@@ -245,7 +245,6 @@ fn without_count(word: Str, text: Str) -> Str {
   uncounted =
     without_stop(if ends_section(after_section, ends_in_point) { after_section } else { rest })
   prove is_fair_cut(text, uncounted)
-  proof fair_cuts_add_up(text, uncounted, unindented(uncounted))
   unindented(uncounted)
 }
 

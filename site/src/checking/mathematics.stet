@@ -162,11 +162,6 @@ pub spec fn is_fair_cut(line: [u8], rest: [u8]) -> Bool {
     and every size in rest.size + 1..=line.size { not ends_in_mathematics(line, size) }
 }
 
-pub proof fn fair_cuts_add_up(line: [u8], rest: [u8], last: [u8]) {
-  require is_fair_cut(line, rest), is_fair_cut(rest, last)
-  claim is_fair_cut(line, last)
-}
-
 // A fair cut, except that a line which starts with numbering may lose just that.
 pub spec fn is_fair_numbering(line: [u8], rest: [u8]) -> Bool {
   rest.size <= line.size
