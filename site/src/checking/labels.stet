@@ -4,7 +4,7 @@ import ../reading/tokens { has_relation }
 import ../reading/trouble { Unreadable }
 import ./mathematics {
   ends_in_mathematics, has_no_sign, is_fair_cut, is_fair_numbering, is_link_at, is_mathematics,
-  last_of, number_adds_no_mathematics, only_numbering_is_lost, link_is_in_the_whole,
+  last_of, link_is_in_the_whole, number_adds_no_mathematics, only_numbering_is_lost,
   relation_is_in_the_whole, starts_with_numbering, without_ending,
 }
 import ./notes { take_notes }
