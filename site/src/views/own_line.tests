@@ -143,6 +143,19 @@ test "a rounded answer is judged, and the working stays as it was" {
   expect written_lines(tab) == ["3x=2"] and move_name(tab) == "The problem"
 }
 
+test "a decimal is told to use ≈, but a rounded answer can't have a note" {
+  tab = solving("3x = 2")
+  tab.type("Your next line", "x = 0.67")
+  expect tab.texts(css(".preview svg")) == ["x=0.67"]
+  tab.click("Check")
+  expect tab.has_text(css(".advice"), "write x ≈ 0.67") and written_lines(tab) == ["3x=2"]
+
+  tab.type("Your next line", "x ≈ 0.67 (2 d.p.)")
+  expect tab.count(css(".preview")) == 0
+  tab.click("Check")
+  expect tab.texts(css(".complaint mark")) == ["≈"] and written_lines(tab) == ["3x=2"]
+}
+
 test "only a single solution, in the problem's letter, can be rounded" {
   tab = solving("3n < 2")
   offer(tab, "n ≈ 0.67")

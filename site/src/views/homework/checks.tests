@@ -83,3 +83,34 @@ test "the problem written out again hides no fault, and takes in no other proble
   tab.type("Homework", "2x = 4\nx = 2\nCheck:\n\n3x = 9\nx = 3")
   expect tab.texts(css(".report h2")) == ["Every line is right", "Every line is right"]
 }
+
+test "the problem written again may share its line with the checks" {
+  tab = checking("2x + 3 = 7\nx = 2\nCheck: 2x + 3 = 7 => 2(2) + 3 = 7 => 7 = 7 ✓")
+  expect tab.texts(css(".report h2")) == ["Every line is right"]
+  expect tab.texts(css(".report .count")) == ["1", "2", "3", "3", "3"]
+  expect tab.texts(css(".finding"))[2..] == ["The problem again", "Check: true", "Check: true"]
+}
+
+test "a note that starts with Check may lead up to the problem written again" {
+  tab = checking("2x + 3 = 7\nx = 2\nCheck by substituting: 2x + 3 = 7\n2(2) + 3 = 8")
+  expect tab.texts(css(".report h2")) == ["Every step is right, but the check on line 4 is false"]
+  expect tab.texts(css("li:nth-child(3) .finding")) == ["The problem again"]
+  expect tab.texts(css("li:nth-child(3) .note")) == ["Check by substituting"]
+}
+
+test "what Check leads up to is quoted with the word, if it's no check" {
+  tab = checking("2x + 3 = 7\nx = 2\nCheck with 2: 2(2 + 3 = 7")
+  expect tab.texts(css(".report h2")) == ["Line 3 can’t be checked"]
+  expect tab.texts(css("li:nth-child(3) .note")) == ["Check with 2"]
+  expect tab.texts(css(".complaint code")) == ["Check: 2(2 + 3 = 7"]
+  expect tab.texts(css(".complaint mark")) == [":"]
+  tab.type("Homework", "2x + 3 = 7\nx = 2\nCheck\n= 2")
+  expect tab.texts(css(".complaint code")) == ["Check: = 2"]
+}
+
+test "the problem written again can't be read once it has gone with a mistyped problem" {
+  tab = checking("2x = 4\nx = 2\n\n(3x = 9\nCheck\n2x = 4\n\n3x = 9")
+  expect tab.texts(css(".report h2")) == ["Every line is right", "Line 4 can’t be checked"]
+  expect tab.texts(css(".complaint code")) == ["(3x = 9", "Check: 2x = 4"]
+  expect tab.texts(css(".report + .report .finding")) == ["Not checked"]
+}

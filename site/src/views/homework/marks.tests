@@ -56,6 +56,13 @@ test "a mistyped problem is named ahead of a fault, but a title isn't" {
   expect tab.texts(css(".finding")).join(", ") == "{findings}, Follows, Doesn’t follow"
 }
 
+test "a line with ⩽ can be a mistyped problem, but not one with ≦" {
+  (first, finding) = each(("2x ≦ 4", "The problem"), ("2x ⩽ (4", "Not checked"))
+  tab = checking("{first}\n2x <= 4\nx <= 2")
+  expect tab.texts(css(".report h2")) == ["Line 1 can’t be checked"]
+  expect tab.texts(css("li:nth-child(2) .finding")) == [finding]
+}
+
 test "a problem can't run on" {
   tab = checking("2x + 3 = 7 = 4\n2x = 4\nx = 2")
   expect tab.texts(css(".report h2")) == ["Line 1 can’t be checked"]
@@ -74,6 +81,14 @@ test "the method goes on from the last good line, and the homework is kept" {
 }
 
 test "the method goes on past lines that can't be read, but not past a fault" {
+  tab = checking("2(x + 3) = 10\nx + 3 =\nx + 3 = 5\nx = 8")
+  expect tab.texts(css(".report h2")) == ["The first faulty line is line 4"]
+  expect tab.texts(css(".complaint code")) == ["x + 3 ="]
+  tab.click("Go on from the last good line")
+  expect written_lines(tab) == ["2x+3=10", "x+3=5"] and move_name(tab) == "Your line"
+}
+
+test "the method goes on past notes, but not past a fault" {
   tab = checking("Find x\n2(x + 3) = 10\nhalve it\nx + 3 = 5\ntake 3\nx = 8\n2x = 16\nx = 2")
   tab.click("Go on from the last good line")
   expect written_lines(tab) == ["2x+3=10", "x+3=5"] and move_name(tab) == "Your line"

@@ -36,6 +36,13 @@ test "an answer that can't be read ends its problem, and can be checked" {
   expect tab.texts(css(".finding")) == ["The problem", "Check: true"]
 }
 
+test "an answer with ≦ ends its problem, but not one with ＜" {
+  tab = checking("2x <= 4\nx ≦ 2\n\n3x = 9\nx = 3")
+  expect tab.texts(css(".report h2")) == ["Line 2 can’t be checked", "Every line is right"]
+  tab.type("Homework", "2x <= 4\nx ＜ 2\n\n3x = 9\nx = 3")
+  expect tab.texts(css(".report h2")) == ["The first faulty line is line 4"]
+}
+
 test "the number after an unfinished question starts the next one" {
   gap = each("\n", "")
   tab = checking("1. 2x + 3 = 7\n2x = 4\n{gap}2. 3x - 1 = 8\n3x = 9\nx = 3")
@@ -61,4 +68,23 @@ test "a mistyped line isn't given to a question with its own number" {
   tab = checking("1. x + 1 = 3\nx = 2\n\n2 + 1 = 3)\n\n2. 3x = 9\nx = 3")
   expect tab.texts(css(".report h2")) == ["Line 4 can’t be checked", "Every line is right"]
   expect tab.texts(css(".report:first-child .count")) == ["1", "2", "4"]
+}
+
+test "numbered questions are kept apart, though they're unfinished or mistyped" {
+  tab = checking(
+    "1(a) 2x + 3 = 7\n2x = 4\n1(b) 2(y + 1 = 8\n2y + 2 = 8\ny = 3 cm\n1(c) 3z = 9\nz = 3"
+  )
+  expect tab.texts(css(".report h2"))
+    == ["Right so far, but not finished", "Line 3 can’t be checked", "Every line is right"]
+  expect tab.texts(css(".report:nth-child(2) .count")) == ["3", "4", "5"]
+  expect tab.texts(css(".report:nth-child(2) li:nth-child(2) .finding")) == ["Not checked"]
+}
+
+test "a question's check stays with it, and the next letter starts another" {
+  tab = checking(
+    "A) 3(x - 1) < 9\n3x < 9 + 3\n= 12\nx < 4\nCheck: 3(x - 1) < 9\n3(0 - 1) < 9\nB) 2x = 2x + 1\n0 = 1, no solution"
+  )
+  expect tab.texts(css(".report h2")) == ["Every line is right", "Every line is right"]
+  expect tab.texts(css(".report:first-child .finding"))[4..] == ["The problem again", "Check: true"]
+  expect tab.texts(css(".report + .report .count")) == ["7", "8", "8"]
 }
