@@ -1,7 +1,9 @@
+import ../picking { picked }
+import ./helpers { described, markings }
 import ./pasted { split_problems }
 import ./sheets { Break, Question, Remark, Sheet }
 
-fn marked(homework: Str) -> Marking { mark(split_problems(homework)[0]) }
+fn marked(homework: Str) -> Marking { markings(homework)[0] }
 
 expect marked("2x + 1 = 7\n2x = 6\nx = 3").verdict() == :solved
 expect marked("7 = 2x + 1\n3 = x").verdict() == :solved
@@ -149,7 +151,7 @@ test "two slips that cancel are both found, though the answer is right" {
 }
 
 test "any text can be marked" (homework: Text) {
-  for lines in split_problems(homework) { _ = mark(lines).verdict() }
+  for marking in markings(homework) { _ = marking.verdict() }
 }
 
 const scraps: List<Str> = [
@@ -158,8 +160,8 @@ const scraps: List<Str> = [
 ]
 
 test "any jumble of rounded answers can be marked" (choices: List<u8>) {
-  homework = choices.map(choice => scraps[Int(choice) % scraps.size]).join("")
-  for lines in split_problems(homework) { _ = (mark(lines).verdict(), mark(lines).sound_lines()) }
+  homework = choices.map(choice => picked(scraps, choice)).join("")
+  for marking in markings(homework) { _ = (marking.verdict(), marking.sound_lines()) }
 }
 
 // Lines with their solutions, worked out by hand. Those with none given can't be read.
@@ -176,21 +178,6 @@ table Jotting | typed: Str    | solutions: Str? {
 // The lines are numbered 2, 4, 6 and so on, so that a number isn't mistaken for an index.
 fn pasted(jottings: [Jotting]) -> List<PastedLine> {
   List.filled_by(jottings.size, at => PastedLine { number: 2 * at + 2, text: jottings[at].typed })
-}
-
-pub fn described(finding: Finding) -> Text {
-  match finding {
-    :problem(written) => "{written.text()} is the problem"
-    :not_checked(written) => "{written.text()} isn't checked"
-    :follows(written) => "{written.text()} follows"
-    :faulty(found) => "{found.after.text()} doesn't follow from {found.before.text}"
-    :rounded(it) => "{it.answer.text} is {it.is_right()} under {it.before.text}"
-    :rounded_not_checked(answer) => "{answer.text} isn't checked"
-    :check(check) => "{check.written.text()} is {check.is_true()}"
-    :problem_again(written) => "{written.text()} is the problem again"
-    :note => "note"
-    :unreadable(_) => "unreadable"
-  }
 }
 
 // The claims take the reader's word for which lines can be read, and this doesn't.

@@ -1,3 +1,4 @@
+import ../picking { picked }
 import ../method/problems { Problem }
 import ../reading/reader { read_line }
 
@@ -31,8 +32,6 @@ const links: List<Str> = [
 ]
 
 const endings: List<Str> = ["", ".", ",", ". \t"]
-
-fn picked(choices: [Str], choice: u8) -> Text { choices[Int(choice) % choices.size] }
 
 data Dressing { heading: u8, label: u8, link: u8, ending: u8 }
 

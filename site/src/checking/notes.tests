@@ -1,14 +1,9 @@
-import ./homework { described, mark }
+import ../picking { picked }
+import ./helpers { reports_without, rows }
 import ./pasted { split_problems }
 import ./sheets { Break }
 
-// What's marked on a line, with its notes in square brackets.
-fn noted(line: Str) -> Text {
-  row = split_problems(line)[0][0]
-  row.text + row.notes.map(note => "[{note}]").join("")
-}
-
-test noted {
+test rows {
   "Name: Sam"                               => "[Name: Sam]"
   "Élodie"                                  => "[Élodie]"
   "2) So I take 3 (from both sides) ✓"      => "[So I take 3 (from both sides) ✓]"
@@ -70,7 +65,7 @@ test "what's no note is left to be read" {
     "Check, x = 2",
   )
 
-  expect noted(line) == line
+  expect rows(line) == line
 }
 
 test "a whole number of decimal places, in round brackets after the mathematics, is a note" (
@@ -81,15 +76,13 @@ test "a whole number of decimal places, in round brackets after the mathematics,
   for space in ["", " "] {
     for unit in ["d.p.", "dp", "decimal place", "decimal places", "D.P."] {
       note = "{count}{space}{unit}"
-      rows = split_problems("{work.typed} ({note})")[0]
-      expect rows.map(row => row.text) == split_problems(work.typed)[0].map(row => row.text)
-      expect rows[rows.size - 1].notes == [note]
+      expect rows("{work.typed} ({note})") == "{rows(work.typed)}[{note}]"
     }
   }
 }
 
-expect noted("Answer: three") == "three"
-expect noted(each("so 2x + 4", "Therefore 2x + 4")) == "2x + 4"
+expect rows("Answer: three") == "three"
+expect rows(each("so 2x + 4", "Therefore 2x + 4")) == "2x + 4"
 
 const words: List<Str> = [
   "so ", "take 3", ": ", ", ", " (", ")", "✓", " ", ".", "x", "2", " = ", "≤", "=>", "Check", "é",
@@ -97,11 +90,11 @@ const words: List<Str> = [
 ]
 
 test "no note has a sign in it, and no sign but an arrow is dropped" (choices: List<u8>) {
-  line = choices.map(choice => words[Int(choice) % words.size]).join("")
-  rows = split_problems(line).flat_map(lines => lines)
-  expect rows.all(row => not row.notes.any(note => note.contains("=") or note.contains("≤")))
+  line = choices.map(choice => picked(words, choice)).join("")
+  found = split_problems(line).flat_map(lines => lines)
+  expect found.all(row => not row.notes.any(note => note.contains("=") or note.contains("≤")))
   for sign in [" =", "≤"] {
-    kept = rows.sum(row => " {row.text} ".replace("=>", "").count(sign.trim()))
+    kept = found.sum(row => " {row.text} ".replace("=>", "").count(sign.trim()))
     expect kept == line.replace("=>", "").count(sign.trim())
   }
 }
@@ -143,13 +136,6 @@ table Dress | above: Str                | before: Str               | after: Str
 
 data Dressed { opening: Break?, has_heading: Bool, is_note_first: Bool, work: Work, dress: Dress }
 
-// What's said of each problem that has more than notes, leaving out those and the line numbers.
-fn marks(homework: Str) -> List<List<Text>> {
-  split_problems(homework)
-    .map(lines => mark(lines).rows.map(row => described(row.finding)).filter(it => it != "note"))
-    .filter(found => not found.is_empty())
-}
-
 test "adding notes never changes a mark" (homework: List<Dressed>) {
   var plain = "", dressed = ""
   for line in homework {
@@ -171,5 +157,10 @@ test "adding notes never changes a mark" (homework: List<Dressed>) {
     dressed.add("{front}{before}{line.work.typed}{after}\n")
   }
 
-  expect marks(dressed) == marks(plain)
+  // Notes with no working make a report of their own, which has no other marks.
+  said = [dressed, plain].map(
+    text => reports_without(text, row => row.finding is :note).filter(it => not it.marks.is_empty())
+  )
+
+  expect said[0] == said[1]
 }

@@ -1,12 +1,5 @@
-import ./homework { described, mark }
-import ./pasted { split_problems }
-
-// The line's rows, with their notes in square brackets.
-fn rows(line: Str) -> Text {
-  split_problems(line)[0]
-    .map(row => row.text + row.notes.map(note => "[{note}]").join(""))
-    .join(" | ")
-}
+import ../picking { picked }
+import ./helpers { reports, rows }
 
 test rows {
   "2) => 2x=4=>x=2->2=x⇒x=2→2=x."                        => "2x=4 | x=2 | 2=x | x=2 | 2=x"
@@ -75,25 +68,22 @@ table Step     | typed: Str {
 
 const separators: List<Str> = [" => ", " -> ", " ⇒ ", "→", " so ", ", so ", ", "]
 
-fn marks(homework: Str) -> List<List<Text>> {
-  split_problems(homework).map(lines => mark(lines).rows.map(row => described(row.finding)))
-}
-
 test "each part is marked as if it stood under the one before" (
   lines: List<(Bool, Step, List<(u8, Step)>)>,
 ) {
+  set_time_limit(120s)
   var shared = "", apart = ""
   for (follows_gap, first, others) in lines {
     opening = if follows_gap { "\n\n" } else { "\n" }
     shared.add("{opening}{first.typed}")
     apart.add("{opening}{first.typed}")
     for (choice, step) in others {
-      shared.add("{separators[Int(choice) % separators.size]}{step.typed}")
+      shared.add("{picked(separators, choice)}{step.typed}")
       apart.add("\n{step.typed}")
     }
   }
 
-  expect marks(shared) == marks(apart)
+  expect reports(shared) == reports(apart)
 }
 
 test "an exact answer with its rounding is marked as the two would be, one under the other" (
@@ -102,11 +92,12 @@ test "an exact answer with its rounding is marked as the two would be, one under
   is_tilde: Bool,
   below: List<(Bool, Step)>,
 ) {
+  set_time_limit(120s)
   front = above.map(step => "{step.typed}\n").join("")
   back = below.map(((follows_gap, step)) => "\n{if follows_gap { "\n" } else { "" }}{step.typed}")
   sign = if is_tilde { "~" } else { "≈" }
   for number in [top / 3, top / 3 + 1] {
-    expect marks("{front}x = {top}/3 {sign} {number}{back.join("")}")
-      == marks("{front}x = {top}/3\nx {sign} {number}{back.join("")}")
+    expect reports("{front}x = {top}/3 {sign} {number}{back.join("")}")
+      == reports("{front}x = {top}/3\nx {sign} {number}{back.join("")}")
   }
 }

@@ -1,12 +1,7 @@
+import ../picking { picked }
 import ../algebra/relation { Relation }
-import ./homework { mark }
+import ./helpers { markings, outline }
 import ./sheets { Break, Label, Question, Remark, Sheet, Small }
-
-fn outline(homework: Str) -> Text {
-  split_problems(homework)
-    .map(lines => lines.map(it => "{it.number}:{it.text}{it.notes.join("")}").join(" "))
-    .join(" | ")
-}
 
 expect outline(" \n\n") == ""
 expect outline("1) 2x=4\r\n2. x=4/2\r\nStep 3: so x=2.") == "1:2x=4 2:x=4/2 3:x=2"
@@ -32,19 +27,19 @@ expect outline("2x=4\nx=2\n\u{200b}\n1.\u{200b}5x=9") == "1:2x=4 2:x=2 | 4:1.5x=
 expect outline("2x=4\nx=2\n\n2n+3=7") == "1:2x=4 2:x=2 | 4:2n+3=7"
 
 expect outline("2(x+2)=2x\nno solution\ntake 3\n\n2x+3=7")
-  == "1:2(x+2)=2x 2:no solution 3:take 3 | 5:2x+3=7"
+  == "1:2(x+2)=2x 2:no solution 3:[take 3] | 5:2x+3=7"
 
 expect outline("(b) 2(x+2)=2x\n2x+4=2x\n2) Find y\n4-2y<0")
-  == "1:2(x+2)=2x 2:2x+4=2x | 3:Find y 4:4-2y<0"
+  == "1:2(x+2)=2x 2:2x+4=2x | 3:[Find y] 4:4-2y<0"
 
 // An answer in the wrong letter ends a problem only as its last line, apart from notes.
 expect outline("3y=9\nx=3\n\n2x=8") == "1:3y=9 2:x=3 | 4:2x=8"
-expect outline("3y=9\nx=3\nno\n\n2y=8") == "1:3y=9 2:x=3 3:no | 5:2y=8"
+expect outline("3y=9\nx=3\nno\n\n2y=8") == "1:3y=9 2:x=3 3:[no] | 5:2y=8"
 expect outline("3y=9\nx=3\n?\n\n2y=8") == "1:3y=9 2:x=3 3:? 5:2y=8"
 expect outline("3y=9\n\nx=3\n\n?\n\n2y=8") == "1:3y=9 3:x=3 5:? 7:2y=8"
 
 // Words between the gap and the next problem don't make that a step.
-expect outline("2x=4\nx=2\n\nFind x\n3x=9\nx=3") == "1:2x=4 2:x=2 4:Find x | 5:3x=9 6:x=3"
+expect outline("2x=4\nx=2\n\nFind x\n3x=9\nx=3") == "1:2x=4 2:x=2 4:[Find x] | 5:3x=9 6:x=3"
 
 expect outline("1. 2x=4\nx=2\n2. Check it") == "1:2x=4 2:x=2 | 3:Check it"
 
@@ -55,7 +50,7 @@ expect outline("2x=4\nx=2\n\nCheck:\n3x=9") == "1:2x=4 2:x=2 | 5:3x=9"
 
 // A gap on either side of a check ends the problem.
 expect outline("2x=4\nx=2\n\n4=4\n3x=9") == "1:2x=4 2:x=2 4:4=4 | 5:3x=9"
-expect outline("x=2\n2x=4\nCheck 4=4\nyes\n\n3x=9") == "1:x=2 2:2x=4 3:Check 4=4 4:yes | 6:3x=9"
+expect outline("x=2\n2x=4\nCheck 4=4\nyes\n\n3x=9") == "1:x=2 2:2x=4 3:Check 4=4 4:[yes] | 6:3x=9"
 
 // The problem written again stays, unless it's a question's. It neither ends nor reopens a problem.
 expect outline("2x=4\nx=2\n\nCheck\n{each("", "2. ")}2x=4\n3x=9")
@@ -75,7 +70,7 @@ expect outline("2x=6\nx=6/2\nStep 3: 6=6\n2x=8") == "1:2x=6 2:x=6/2 3:6=6 4:2x=8
 
 // After a break, the first mistyped line and all below it go with the next problem.
 expect outline("x=2\n\nNext\n(3x=9\nhm\n\n3x=\nStep 1: 3x=9")
-  == "1:x=2 3:Next | 4:(3x=9 5:hm 7:3x= 8:3x=9"
+  == "1:x=2 3:[Next] | 4:(3x=9 5:[hm] 7:3x= 8:3x=9"
 
 expect outline("x=2\n2. (3x=9\n3x=9\n3. 4x=8") == "1:x=2 | 2:(3x=9 3:3x=9 | 4:4x=8"
 expect outline("x=2\n\n(3y=9\ny=3\n\n4x=8") == "1:x=2 | 3:(3y=9 4:y=3 | 6:4x=8"
@@ -88,7 +83,7 @@ expect outline("x=2\n\n(3x=9\nX=3\n\n4x=8") == "1:x=2 3:(3x=9 4:X=3 | 6:4x=8"
 expect outline("x=2\n\n(3x=9\n{each("\n2. ", "\n(2) ", "b)\n", "Q2\n", "---\n")}4x=8")
   == "1:x=2 3:(3x=9 | 5:4x=8"
 
-expect outline("x=2\n\n(3x=9\n2. Find x\n4x=8") == "1:x=2 3:(3x=9 4:Find x | 5:4x=8"
+expect outline("x=2\n\n(3x=9\n2. Find x\n4x=8") == "1:x=2 3:(3x=9 4:[Find x] | 5:4x=8"
 
 // So do a line above the break, an answer in the wrong letter, and the lines of a check.
 expect outline("x=2\n(3x=9\n\n4x=8") == "1:x=2 2:(3x=9 | 4:4x=8"
@@ -124,9 +119,9 @@ expect outline("1. 2x+3=7\n2. 2x=7-3, 2x=4\n3. x=3") == "1:2x+3=7 2:2x=7-3 2:2x=
 expect outline("1. 4x=8\n2x=4\n2. =9\n3x=9") == "1:4x=8 2:2x=4 | 3:=9 4:3x=9"
 
 // A question's number still counts under a title, after a heading, or on words that lead up to it.
-expect outline("Page 7\n1. 2x=4\nx=4/2+0\n2. 3x=9") == "1:Page 7 2:2x=4 3:x=4/2+0 | 4:3x=9"
+expect outline("Page 7\n1. 2x=4\nx=4/2+0\n2. 3x=9") == "1:[Page 7] 2:2x=4 3:x=4/2+0 | 4:3x=9"
 expect outline("Q1 a) 4x=8\n2x=4\nb) 3x=9") == "1:4x=8 2:2x=4 | 3:3x=9"
-expect outline("1. Find x\n4x=8\n2x=4\n2. 3x=9") == "1:Find x 2:4x=8 3:2x=4 | 4:3x=9"
+expect outline("1. Find x\n4x=8\n2x=4\n2. 3x=9") == "1:[Find x] 2:4x=8 3:2x=4 | 4:3x=9"
 
 expect outline("1. x=x+1\na) no solution\nx-x=1\n2. 3x=9")
   == "1:x=x+1 2:no solution 3:x-x=1 | 4:3x=9"
@@ -134,7 +129,7 @@ expect outline("1. x=x+1\na) no solution\nx-x=1\n2. 3x=9")
 // With no readable, unnumbered step under the problem, the numbers may be counting steps.
 expect outline("1. 4x=8\n2. 3x=9\nx=3") == "1:4x=8 2:3x=9 3:x=3"
 expect outline("1. 4x=8\n2y=4\n2. 3x=9") == "1:4x=8 2:2y=4 3:3x=9"
-expect outline("1. Find x\n4x=8\n2. 3x=9") == "1:Find x 2:4x=8 3:3x=9"
+expect outline("1. Find x\n4x=8\n2. 3x=9") == "1:[Find x] 2:4x=8 3:3x=9"
 
 // Only a number on the problem will do, and neither a step's label nor a heading is one.
 expect outline("4x=8\n1. 2x=4\n2x=2+2\n2. 3x=9") == "1:4x=8 2:2x=4 3:2x=2+2 4:3x=9"
@@ -144,7 +139,7 @@ expect outline("Q1. 4x=8\n2x=4\n2. 3x=9") == "1:4x=8 2:2x=4 3:3x=9"
 
 // A number on a note numbers the next line, as it would alone.
 expect outline("2x=4\nx=2\nb. Next\n\n4x=8\n2x=4\nc. 3x=9")
-  == "1:2x=4 2:x=2 3:Next | 5:4x=8 6:2x=4 | 7:3x=9"
+  == "1:2x=4 2:x=2 3:[Next] | 5:4x=8 6:2x=4 | 7:3x=9"
 
 // A number that stands alone numbers just one line, and a line that only looks like one is kept.
 expect outline("1.\n2)\n(c)") == ""
@@ -305,8 +300,8 @@ test "a numbered question with an unnumbered step keeps its lines, alone or amon
 test "homework that looks the same is split the same" (homework: List<Attempt>, choice: u8) {
   var sheet = Sheet()
   for attempt in homework { write_attempt(edit sheet, attempt) }
-  wide = wide_spaces[Int(choice) % wide_spaces.size]
-  unseen = unseen_spaces[Int(choice) % unseen_spaces.size]
+  wide = picked(wide_spaces, choice)
+  unseen = picked(unseen_spaces, choice)
   pasted = sheet.text.replace(" ", "{unseen}{wide}").replace("\n", "{unseen}\n{wide}")
   expect split_problems(pasted) == sheet.problems
 }
@@ -389,12 +384,11 @@ test "homework is split the same whether its answers are rounded or exact" (
 ) {
   var exact = "3x = 1\n", rounded = "3x = 1\n"
   for (opening, choice) in lines {
-    line = "{opening?.typed() else ""}{jottings[Int(choice) % jottings.size]}\n"
+    line = "{opening?.typed() else ""}{picked(jottings, choice)}\n"
     exact.add(line.replace(" ? ", " = "))
 
     // Only an exact answer can be the first readable line of a problem, and so set its letter.
-    problem = split_problems(exact).last() else []
-    is_first = mark(problem).rows.last()?.finding is some(:problem(_) | :not_checked(_))
+    is_first = markings(exact).last()?.rows.last()?.finding is some(:problem(_) | :not_checked(_))
     rounded.add(line.replace(" ? ", if is_first { " = " } else { " ≈ " }))
   }
 
@@ -407,7 +401,7 @@ const unreadable_answers: List<Str> = [
 
 // Which of each problem's lines are checks.
 fn checks(homework: Str) -> List<List<Bool>> {
-  split_problems(homework).map(lines => mark(lines).rows.map(row => row.finding is :check(_)))
+  markings(homework).map(marking => marking.rows.map(row => row.finding is :check(_)))
 }
 
 test "under a readable problem, it makes no odds to other lines whether an answer can be read" (
@@ -415,14 +409,14 @@ test "under a readable problem, it makes no odds to other lines whether an answe
 ) {
   var exact = "3x = 1\n", unreadable = "3x = 1\n"
   for (opening, choice, spelling) in lines {
-    (front, jotting) = (opening?.typed() else "", jottings[Int(choice) % jottings.size])
+    (front, jotting) = (opening?.typed() else "", picked(jottings, choice))
     line = jotting.replace(" ? ", " = ")
     exact.add("{front}{line}\n")
-    rows = mark(split_problems(exact).last() else []).rows
+    rows = markings(exact).last()?.rows else []
     is_answer = jotting == "x ? 2"
       and rows.any(row => row.finding is :problem(_))
       and rows[rows.size - 1].finding is :follows(_) | :faulty(_)
-    answer = unreadable_answers[Int(spelling) % unreadable_answers.size]
+    answer = picked(unreadable_answers, spelling)
     unreadable.add("{front}{if is_answer { answer } else { line }}\n")
   }
 

@@ -1,6 +1,6 @@
 import ../algebra/fraction { whole }
-import ./homework { Marking, Row, described, mark }
-import ./pasted { split_problems }
+import ./helpers { markings, reports, reports_without }
+import ./homework { Row }
 import ./sheets { Break, Question, Small }
 
 // All the answers are in x, so that they can be read in any problem.
@@ -36,7 +36,7 @@ fn Sum.typed(self) -> Text {
 }
 
 test "a check shows what its sides come to, and is true just when they're so related" (sum: Sum) {
-  rows = mark(split_problems("x = 2\n{sum.typed()}")[0]).rows
+  rows = markings("x = 2\n{sum.typed()}")[0].rows
   left = 2 * sum.first - sum.second
   is_true = match sum.relation {
     :equal => left == sum.total
@@ -53,15 +53,6 @@ test "a check shows what its sides come to, and is true just when they're so rel
 
 data Entry { opening: Break?, writing: Writing, checks: List<Sum> }
 
-// What's said of each problem's lines, apart from the given ones, and what its solver is handed.
-fn reports(homework: Str, left_out: [Int]) -> List<(List<Text>, List<Text>?)> {
-  split_problems(homework).map(lines => {
-    marking = mark(lines)
-    rows = marking.rows.filter(row => not left_out.has(row.source.number))
-    (rows.map(row => described(row.finding)), marking.sound_lines()?.lines.map(it => it.text))
-  })
-}
-
 test "adding checks straight under an answer never changes another line's mark" (
   entries: List<Entry>,
 ) {
@@ -76,7 +67,7 @@ test "adding checks straight under an answer never changes another line's mark" 
     for number in answer_number + 1..=checked.lines().size { added.push(number) }
   }
 
-  expect reports(checked, added) == reports(plain, [])
+  expect reports_without(checked, row => added.has(row.source.number)) == reports(plain)
 }
 
 // How the problem is led up to, and the ways to type it that don't change how it's typeset.
@@ -110,14 +101,12 @@ fn typed(entries: [Entry]) -> Text {
 
 // The problem that a check at the end of this homework would be in, if one can go there.
 fn checked_problem(homework: Str) -> Text? {
-  rows = mark(try split_problems("{homework}0 = 0").last()).rows
+  rows = (try markings("{homework}0 = 0").last()).rows
   if rows[rows.size - 1].finding is not :check(_) { return none }
   (try rows.first_where(row => row.finding is :problem(_))).source.text
 }
 
-fn is_again(row: Row) -> Bool { described(row.finding).ends_with("is the problem again") }
-
-fn markings(homework: Str) -> List<Marking> { split_problems(homework).map(lines => mark(lines)) }
+fn is_again(row: Row) -> Bool { row.finding is :problem_again(_) }
 
 test "writing the problem out once in a check changes no other mark, and no heading" (
   question: Question,
@@ -141,7 +130,8 @@ test "writing the problem out once in a check changes no other mark, and no head
   plain = "{front[..(front.find_last('\n') else 0)]}\nCheck ✓\n{back}"
   if markings(plain).any(marking => marking.rows.any(is_again)) { return }
 
-  expect reports(checked, [number]) == reports(plain, [number])
+  expect reports_without(checked, row => row.source.number == number)
+    == reports_without(plain, row => row.source.number == number)
   expect markings(checked).map(it => it.verdict()) == markings(plain).map(it => it.verdict())
   for marking in markings(checked) {
     has_problem = marking.rows.any(row => row.finding is :problem(_))

@@ -1,3 +1,5 @@
+import ../picking { picked }
+
 fn answer(text: Str) -> Text { read_problem(text).answer() }
 
 // Returns what's wrong, and the part of the text that's blamed.
@@ -101,7 +103,7 @@ const keys: List<Str> = [
 ]
 
 test "any run of keys is read or refused, with a part of it blamed" (presses: List<u8>) {
-  text = presses.map(press => keys[Int(press) % keys.size]).join("")
+  text = presses.map(press => picked(keys, press)).join("")
   _ = complaint(text)
   _ = step_complaint(text)
   _ = read_rounded(text, none) catch _ { none }
