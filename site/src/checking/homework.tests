@@ -221,7 +221,7 @@ fn write_exercise(edit sheet: Sheet, exercise: Exercise) {
     "{typo?.before else ""}{lines[0]}{typo?.after else ""}",
     prefix: exercise.opening.typed(),
   )
-  for remark in exercise.remarks.filter(it => it != :other_letter) { sheet.write(remark.typed) }
+  for remark in exercise.remarks.filter(it => it != :other_letter) { sheet.write_remark(remark) }
   sheet.write(lines[1])
   if exercise.has_slip { sheet.write("2{exercise.question.letter.name} = 1") }
   for line in lines[2..] { sheet.write(line) }

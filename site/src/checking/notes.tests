@@ -2,6 +2,7 @@ import ../picking { picked }
 import ./helpers { reports_without, rows }
 import ./pasted { split_problems }
 import ./sheets { Break }
+import ./writing { Writing }
 
 test rows {
   "Name: Sam"                               => "[Name: Sam]"
@@ -70,8 +71,9 @@ test "what's no note is left to be read" {
 
 test "a whole number of decimal places, in round brackets after the mathematics, is a note" (
   count: u16,
-  work: Work,
+  writing: Writing,
 ) {
+  work = writing.among(unnoted)
   if work == :check_word { return }
   for space in ["", " "] {
     for unit in ["d.p.", "dp", "decimal place", "decimal places", "D.P."] {
@@ -99,29 +101,12 @@ test "no note has a sign in it, and no sign but an arrow is dropped" (choices: L
   }
 }
 
-table Work     | typed: Str {
-  problem      | "2x + 3 = 7"
-  slip         | "2x = 10"
-  run_on       | "2x = 7 - 3 = 4"
-  continued    | "= 4"
-  unadded      | "x = 1 + 1"
-  answer       | "x = 2"
-  rounded      | "x ≈ 2.0"
-  misrounded   | "x ~ 2.1"
-  with_exact   | "x = 5/3 ~ 2"
-  linked       | "so x = 2."
-  concluded    | "3 = 5 (no solution)"
-  shared       | "2x => 4 => x => 2, so x = 2"
-  in_words     | "no solution"
-  other_letter | "y = 2"
-  bracketed    | "(a) + a = 4"
-  mistyped     | "2(x + 3 = 7"
-  no_sign      | "2x + 3"
-  substitution | "2(2) + 3 = 7"
-  check        | "Check: 2(2) = 5"
-  check_word   | "Check"
-  longest      | "x = 2{"+0".repeat(77)}"
-}
+// None of these has a note yet.
+const unnoted: List<Writing> = [
+  :problem, :slip, :run_on, :continued, :unadded, :answer, :rounded, :misrounded, :with_exact,
+  :answer_after_so, :concluded, :shared, :in_words, :other_letter, :bracketed, :unclosed, :no_sign,
+  :substitution, :false_check, :check_word, :longest,
+]
 
 table Dress | above: Str                | before: Str               | after: Str {
   undressed | ""                        | ""                        | ""
@@ -134,27 +119,30 @@ table Dress | above: Str                | before: Str               | after: Str
   all_round | "Solve for x\n"           | "Therefore, "             | " (final answer) ✓"
 }
 
-data Dressed { opening: Break?, has_heading: Bool, is_note_first: Bool, work: Work, dress: Dress }
+data Dressed {
+  opening: Break?,
+  has_heading: Bool,
+  is_note_first: Bool,
+  writing: Writing,
+  dress: Dress,
+}
 
 test "adding notes never changes a mark" (homework: List<Dressed>) {
   var plain = "", dressed = ""
   for line in homework {
+    work = line.writing.among(unnoted)
     opening = "{if line.has_heading { "Q2 " } else { "" }}{line.opening?.typed() else ""}"
-    plain.add("{opening}{line.work.typed}\n")
+    plain.add("{opening}{work.typed}\n")
 
     // A note only leads up to mathematics, and "(b) = 4" is all mathematics.
-    is_one_line = line.work == :continued and opening.contains("(") and not opening.ends_with("\n")
-    before = if line.work is :no_sign | :check_word or is_one_line { "" } else { line.dress.before }
-    after = if line.work is :check_word and line.dress == :all_round {
-      " ✓"
-    } else {
-      line.dress.after
-    }
+    is_one_line = work == :continued and opening.contains("(") and not opening.ends_with("\n")
+    before = if work is :no_sign | :check_word or is_one_line { "" } else { line.dress.before }
+    after = if work is :check_word and line.dress == :all_round { " ✓" } else { line.dress.after }
 
     // A label stays at the start of its line.
     is_above = line.is_note_first or not opening.ends_with("\n")
     front = if is_above { "{line.dress.above}{opening}" } else { "{opening}{line.dress.above}" }
-    dressed.add("{front}{before}{line.work.typed}{after}\n")
+    dressed.add("{front}{before}{work.typed}{after}\n")
   }
 
   // Notes with no working make a report of their own, which has no other marks.

@@ -1,5 +1,6 @@
 import ../picking { picked }
 import ./helpers { reports, rows }
+import ./writing { Writing }
 
 test rows {
   "2) => 2x=4=>x=2->2=x⇒x=2→2=x."                        => "2x=4 | x=2 | 2=x | x=2 | 2=x"
@@ -50,36 +51,28 @@ test "a line is left whole unless there's a step on each side of a separator" {
   expect rows(line) == line
 }
 
-table Step     | typed: Str {
-  problem      | "2x + 3 = 7"
-  slip         | "2x = 10 (add 3)"
-  run_on       | "2x = 7 - 3 = 4"
-  continued    | "= 4"
-  at_least     | "2x => 4"
-  answer       | "Halve it, x = 2 ✓"
-  rounded      | "x ≈ 2.0"
-  misrounded   | "Roughly, x ~ 2.1 (to 1 d.p.)"
-  in_words     | "no solution"
-  other_letter | "y = 2"
-  mistyped     | "2x + = 7"
-  check        | "Check: 2(2) = 5"
-  longest      | "x = 2{"+0".repeat(77)}"
-}
+// Each of these can stand on either side of a separator.
+const shareable: List<Writing> = [
+  :problem, :noted_slip, :run_on, :continued, :at_least, :noted_answer, :rounded, :noted_misrounded,
+  :in_words, :other_letter, :missing_term, :false_check, :longest,
+]
+
+fn as_part(writing: Writing) -> Text { writing.among(shareable).typed }
 
 const separators: List<Str> = [" => ", " -> ", " ⇒ ", "→", " so ", ", so ", ", "]
 
 test "each part is marked as if it stood under the one before" (
-  lines: List<(Bool, Step, List<(u8, Step)>)>,
+  lines: List<(Bool, Writing, List<(u8, Writing)>)>,
 ) {
   set_time_limit(120s)
   var shared = "", apart = ""
   for (follows_gap, first, others) in lines {
     opening = if follows_gap { "\n\n" } else { "\n" }
-    shared.add("{opening}{first.typed}")
-    apart.add("{opening}{first.typed}")
+    shared.add("{opening}{as_part(first)}")
+    apart.add("{opening}{as_part(first)}")
     for (choice, step) in others {
-      shared.add("{picked(separators, choice)}{step.typed}")
-      apart.add("\n{step.typed}")
+      shared.add("{picked(separators, choice)}{as_part(step)}")
+      apart.add("\n{as_part(step)}")
     }
   }
 
@@ -87,14 +80,15 @@ test "each part is marked as if it stood under the one before" (
 }
 
 test "an exact answer with its rounding is marked as the two would be, one under the other" (
-  above: List<Step>,
+  above: List<Writing>,
   top: i8,
   is_tilde: Bool,
-  below: List<(Bool, Step)>,
+  below: List<(Bool, Writing)>,
 ) {
   set_time_limit(120s)
-  front = above.map(step => "{step.typed}\n").join("")
-  back = below.map(((follows_gap, step)) => "\n{if follows_gap { "\n" } else { "" }}{step.typed}")
+  front = above.map(step => "{as_part(step)}\n").join("")
+  back =
+    below.map(((follows_gap, step)) => "\n{if follows_gap { "\n" } else { "" }}{as_part(step)}")
   sign = if is_tilde { "~" } else { "≈" }
   for number in [top / 3, top / 3 + 1] {
     expect reports("{front}x = {top}/3 {sign} {number}{back.join("")}")

@@ -2,6 +2,7 @@ import ../picking { picked }
 import ../algebra/relation { Relation }
 import ./helpers { markings, outline }
 import ./sheets { Break, Label, Question, Remark, Sheet, Small }
+import ./writing { Writing }
 
 expect outline(" \n\n") == ""
 expect outline("1) 2x=4\r\n2. x=4/2\r\nStep 3: so x=2.") == "1:2x=4 2:x=4/2 3:x=2"
@@ -203,7 +204,7 @@ test "a break after an answer starts a problem, whatever remarks come between" (
       would_start_problem = answered.remarks[index..].any(later => later.1 is :other_letter)
         or (has_numbered_questions and above is some(:numbered(_)))
       opening = if would_start_problem { none } else { above }
-      sheet.write(remark.typed, prefix: opening?.typed() else "")
+      sheet.write_remark(remark, prefix: opening?.typed() else "")
       if is_check(remark, answered.question) {
         after_break = []
       } else if opening is some(kind) and (after_break.is_empty() or kind is :numbered(_)) {
@@ -232,7 +233,7 @@ test "a break after an answer holds until a line can be read, and no longer" (
   for remark in asides {
     // A label on a check isn't a break, so it's kept for the next line.
     is_break = not is_check(remark, first) or prefix.ends_with("\n")
-    sheet.write(remark.typed, prefix: if is_break { replace(edit prefix, "") } else { "" })
+    sheet.write_remark(remark, prefix: if is_break { replace(edit prefix, "") } else { "" })
   }
 
   if is_answer_repeated {
@@ -273,13 +274,18 @@ fn write_attempt(edit sheet: Sheet, attempt: Attempt) {
   }
 
   sheet.begin_problem()
-  sheet.write(opening, prefix: attempt.label.typed())
-  if attempt.wording is :under_words { sheet.write(lines[0]) }
+  if attempt.wording is :under_words {
+    sheet.write_note(opening, prefix: attempt.label.typed())
+    sheet.write(lines[0])
+  } else {
+    sheet.write(opening, prefix: attempt.label.typed())
+  }
+
   gap = if attempt.is_double_spaced { "\n" } else { "" }
   for index in 1..=attempt.step_count {
     label = if attempt.has_step_labels { "Step {index}: " } else { "" }
     sheet.write(lines[index], prefix: "{gap}{label}")
-    for remark in attempt.remarks { sheet.write(remark.typed) }
+    for remark in attempt.remarks { sheet.write_remark(remark) }
   }
 
   // Working that goes on after the answer and a gap is a problem of its own.
@@ -319,8 +325,8 @@ test "numbering or spacing every step never splits a problem, whatever the steps
   sheet.begin_problem()
   sheet.write(question.lines()[0], prefix: if is_problem_set_off { prefix } else { "" })
   for (remark, is_under_words, other) in steps {
-    if remark is some(aside) { sheet.write(aside.typed) }
-    if is_under_words { sheet.write(Remark.words.typed, prefix: prefix) }
+    if remark is some(aside) { sheet.write_remark(aside) }
+    if is_under_words { sheet.write_remark(:words, prefix: prefix) }
     step = Question { ..other, letter: question.letter }.lines()[2]
     sheet.write(step, prefix: if is_under_words { "" } else { prefix })
   }
@@ -370,9 +376,10 @@ test "a problem after a numbered question can number its steps" {
     == "1:2x=4 2:x=2 | 4:3x+1=10 5:3x=11 6:x=11/3"
 }
 
-const jottings: List<Str> = [
-  "3x = 1", "3y = 1", "(3x = 1", "(3y = 1", "x = 1 + 2", "2 = 2", "Check: 2 = 2", "Find x", "?",
-  "x ? 2", "x ? 2", "y ? 2",
+// Answers come twice as often as the rest, since they're what the tests below write another way.
+const around_answers: List<Writing> = [
+  :thirds, :thirds_in_y, :unclosed_thirds, :unclosed_in_y, :unadded_three, :true_sum, :true_check,
+  :words, :question_mark, :answer, :answer, :other_letter,
 ]
 
 fn line_numbers(homework: Str) -> List<List<Int>> {
@@ -384,12 +391,14 @@ test "homework is split the same whether its answers are rounded or exact" (
 ) {
   var exact = "3x = 1\n", rounded = "3x = 1\n"
   for (opening, choice) in lines {
-    line = "{opening?.typed() else ""}{picked(jottings, choice)}\n"
-    exact.add(line.replace(" ? ", " = "))
+    writing = picked(around_answers, choice)
+    line = "{opening?.typed() else ""}{writing.typed}\n"
+    exact.add(line)
 
     // Only an exact answer can be the first readable line of a problem, and so set its letter.
     is_first = markings(exact).last()?.rows.last()?.finding is some(:problem(_) | :not_checked(_))
-    rounded.add(line.replace(" ? ", if is_first { " = " } else { " ≈ " }))
+    can_round = writing is :answer | :other_letter and not is_first
+    rounded.add(if can_round { line.replace(" = ", " ≈ ") } else { line })
   }
 
   expect line_numbers(rounded) == line_numbers(exact)
@@ -409,11 +418,11 @@ test "under a readable problem, it makes no odds to other lines whether an answe
 ) {
   var exact = "3x = 1\n", unreadable = "3x = 1\n"
   for (opening, choice, spelling) in lines {
-    (front, jotting) = (opening?.typed() else "", picked(jottings, choice))
-    line = jotting.replace(" ? ", " = ")
+    (front, writing) = (opening?.typed() else "", picked(around_answers, choice))
+    line = writing.typed
     exact.add("{front}{line}\n")
     rows = markings(exact).last()?.rows else []
-    is_answer = jotting == "x ? 2"
+    is_answer = writing == :answer
       and rows.any(row => row.finding is :problem(_))
       and rows[rows.size - 1].finding is :follows(_) | :faulty(_)
     answer = picked(unreadable_answers, spelling)

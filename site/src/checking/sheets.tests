@@ -15,16 +15,24 @@ pub fn Sheet.begin_problem(edit self, lines_back: Int = 0) {
   @problems.push(taken)
 }
 
-pub fn Sheet.write(edit self, line: Str, prefix: Str = "") {
-  @text.add("{prefix}{line}\n")
-  number = @text.bytes.count(byte => byte == '\n')
-  row = if line is "take 3 from both sides" | "Find the number" {
-    PastedLine { number, text: "", notes: [line] }
-  } else {
-    PastedLine { number, text: line }
-  }
+pub fn Sheet.write(edit self, line: Str, prefix: Str = "") { @add("{prefix}{line}", line, []) }
 
-  @problems[@problems.size - 1].push(row)
+pub fn Sheet.write_note(edit self, note: Str, prefix: Str = "") {
+  @add("{prefix}{note}", "", [note])
+}
+
+pub fn Sheet.write_remark(edit self, remark: Remark, prefix: Str = "") {
+  if remark == :words {
+    @write_note(remark.typed, prefix: prefix)
+  } else {
+    @write(remark.typed, prefix: prefix)
+  }
+}
+
+fn Sheet.add(edit self, typed: Str, text: Str, notes: List<Text>) {
+  @text.add("{typed}\n")
+  number = @text.bytes.count(byte => byte == '\n')
+  @problems[@problems.size - 1].push(PastedLine { number, text, notes })
 }
 
 pub table Numeral | typed: Str {

@@ -2,23 +2,14 @@ import ../algebra/fraction { whole }
 import ./helpers { markings, reports, reports_without }
 import ./homework { Row }
 import ./sheets { Break, Question, Small }
+import ./writing { Writing }
 
-// All the answers are in x, so that they can be read in any problem.
-table Writing | typed: Str            | is_answer: Bool {
-  problem     | "2x + 3 = 7"          | false
-  slip        | "2x = 10"             | false
-  mistyped    | "2(x + 3 = 7"         | false
-  words       | "Find x"              | false
-  no_sign     | "2x + 3"              | false
-  in_words    | "no solution"         | false
-  other       | "y = 2 = z"           | false
-  letterless  | "0 = 5"               | false
-  unadded     | "x = 1 + 1"           | false
-  answer      | "x = 2"               | true
-  unreduced   | "4/2 = X"             | true
-  bound       | "x > -3"              | true
-  run_on      | "2x = 4\nx = 4/2 = 2" | true  // By itself, it could be a mistyped problem.
-}
+// They're all in x, so that they can be read in any problem.
+const answers: List<Writing> = [:answer, :unreduced, :bound, :run_on_answer]
+
+const non_answers: List<Writing> = [
+  :problem, :slip, :unclosed, :words, :no_sign, :in_words, :two_letters, :false_sum, :unadded,
+]
 
 table Lead       | typed: Str {
   bare           | ""
@@ -53,15 +44,19 @@ test "a check shows what its sides come to, and is true just when they're so rel
 
 data Entry { opening: Break?, writing: Writing, checks: List<Sum> }
 
+fn Entry.line(self) -> Writing { @writing.among(answers + non_answers) }
+
+fn Entry.typed(self) -> Text { "{@opening?.typed() else ""}{@line().typed}\n" }
+
 test "adding checks straight under an answer never changes another line's mark" (
   entries: List<Entry>,
 ) {
   var plain = "", checked = "", added = List<Int>()
   for entry in entries {
-    line = "{entry.opening?.typed() else ""}{entry.writing.typed}\n"
+    line = entry.typed()
     plain.add(line)
     checked.add(line)
-    if not entry.writing.is_answer { continue }
+    if not answers.has(entry.line()) { continue }
     answer_number = checked.lines().size
     for sum in entry.checks { checked.add(sum.typed()) }
     for number in answer_number + 1..=checked.lines().size { added.push(number) }
@@ -91,12 +86,7 @@ fn respelled(problem: Str, choice: u8) -> Text {
 }
 
 fn typed(entries: [Entry]) -> Text {
-  entries
-    .map(
-      entry => "{entry.opening?.typed() else ""}{entry.writing.typed}\n"
-        + entry.checks.map(sum => sum.typed()).join("")
-    )
-    .join("")
+  entries.map(entry => entry.typed() + entry.checks.map(sum => sum.typed()).join("")).join("")
 }
 
 // The problem that a check at the end of this homework would be in, if one can go there.
