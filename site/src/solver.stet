@@ -3,11 +3,12 @@ import router
 import ./algebra/chain { Chain }
 import ./algebra/line { Line }
 import ./algebra/rounding { Rounding }
+import ./algebra/written { Written }
+import ./checking/attempt { read_attempt }
 import ./checking/fault { Fault, find_fault }
-import ./checking/pasted { has_several_rows }
 import ./examples { Example }
 import ./method/working { Working }
-import ./reading/reader { read_problem, read_rounded, read_step }
+import ./reading/reader { read_problem }
 import ./reading/trouble { Unreadable }
 
 const move_milliseconds = 1700.0
@@ -22,12 +23,13 @@ pub var work = Working(first_problem())
 // How far the current move's animation has got, from 0 to 1.
 pub var progress = 1.0
 
-// Even a right rounding stays out of the working, since it needn't have the same solutions.
-pub type Refusal = several_steps | unreadable(Unreadable) | faulty(Fault) | rounded(Rounding)
+// What's said of a line that doesn't join the working. Even a right rounding stays out, since it
+// needn't have the same solutions.
+pub type Feedback = several_steps | unreadable(Unreadable) | faulty(Fault) | rounded(Rounding)
 
-// The line that the student is writing, and why it wasn't accepted.
+// The line that the student is writing, and what Check made of it.
 pub var attempt = ""
-pub var refusal: Refusal? = none
+pub var feedback: Feedback? = none
 
 fn first_problem() -> Line {
   read_problem(Example.brackets.typed) catch _ { panic("the examples can all be read") }
@@ -96,7 +98,7 @@ pub fn go_to(position: Int) {
 
 fn show(position: Int) {
   @work.go_to(position)
-  @refusal = none
+  @feedback = none
   animate()
 }
 
@@ -111,31 +113,29 @@ pub fn pause() { play.stop() }
 pub fn type_attempt(text: Str) {
   pause()
   @attempt = text
-  @refusal = none
+  @feedback = none
 }
+
 
 pub fn check_attempt() {
   pause()
-  offer_attempt() catch reason { @refusal = :unreadable(reason) }
+  offered = read_attempt(@attempt, @work.problem().letter) catch reason {
+    @feedback = :unreadable(reason)
+    return
+  }
+
+  match offered {
+    :several_steps => @feedback = :several_steps
+    :rounded(answer) => @feedback = :rounded(Rounding(@work.current().line, answer))
+    :step(written) => offer_step(written)
+  }
 }
 
-fn offer_attempt() {
-  if has_several_rows(@attempt) {
-    @refusal = :several_steps
-    return
-  }
-
-  letter = @work.problem().letter
-  if read_rounded(@attempt, letter) is some(answer) {
-    @refusal = :rounded(Rounding(@work.current().line, answer))
-    return
-  }
-
-  offered = read_step(@attempt, letter)
-  if @work.write(offered) {
+fn offer_step(written: Written) {
+  if @work.write(written) {
     @attempt = ""
     go_to(@work.position)
   } else {
-    @refusal = find_fault(@work.current().line, offered).map(found => Refusal.faulty(found))
+    @feedback = find_fault(@work.current().line, written).map(found => Feedback.faulty(found))
   }
 }

@@ -8,7 +8,7 @@ import ../drawing/typeset { are_set_alike }
 import ../method/draft { start_from }
 import ../method/method { is_isolated }
 import ../method/terms { comes_to, constant_of }
-import ../reading/reader { in_full, is_continued, read_attempt, read_continued, read_step }
+import ../reading/reader { in_full, is_continued, read_plain_step, read_continued, read_step }
 
 const answer_signs: List<Str> = ["=", "<", ">", "≤", "≥", "⩽", "⩾", "≦", "≧", "≈", "~"]
 
@@ -76,7 +76,7 @@ pub fn read_problem_again(text: Str, answer_letter: Char?, problem: Line?) -> Wr
 
   if answer_letter is none { return none }
   (own, bare) = (try problem, try after_check_word(text))
-  line = read_attempt(bare, own.letter) catch _ { return none }
+  line = read_plain_step(bare, own.letter) catch _ { return none }
 
   // Nothing is proved of the typesetting, so it's never the only reason to pass over a line.
   if are_set_alike(own, line) and disagreement(own, line) is none { Written(line) } else { none }

@@ -1,4 +1,4 @@
-import ../reading/reader { read_attempt, read_line, read_problem, read_step }
+import ../reading/reader { read_plain_step, read_line, read_problem, read_step }
 import ./problems { Problem }
 
 fn Working.texts(self) -> List<Text> { @steps.map(it => it.line.text) }
@@ -25,7 +25,7 @@ test "the position stays within the working" {
 }
 
 test "taking up homework is the same as writing its lines one by one" {
-  lines = ["2(x + 3) = 10", "x + 3 = 5", "2x = 4"].map(text => read_attempt(text, 'x'))
+  lines = ["2(x + 3) = 10", "x + 3 = 5", "2x = 4"].map(text => read_plain_step(text, 'x'))
   var work = Working(lines[0])
   for written in lines[1..] { expect work.write(Written(written)) }
   expect Working.resumed(Chain(work.steps[..3].map(step => step.line))) == work

@@ -1,4 +1,4 @@
-// Turns text into a Line. Each function here fails with Unreadable.
+// Turns text into lines and rounded answers. Text that can't be read fails with Unreadable.
 import big { Integer }
 import ../algebra/expression { Span }
 import ../algebra/line { Line, Statement }
@@ -19,8 +19,8 @@ pub fn unknown_of(text: Str) -> Char {
   tokenize(text).filter_map(letter_of).first() else fail whole_line(text, :no_unknown)
 }
 
-// Reads a later line that a student wrote, if it doesn't run on.
-pub fn read_attempt(text: Str, letter: Char) -> Line {
+// Reads a later line that a student wrote, if it has two sides or is an answer in words.
+pub fn read_plain_step(text: Str, letter: Char) -> Line {
   check_size(text)
   read_line(text, letter)
 }
@@ -29,7 +29,7 @@ pub fn read_attempt(text: Str, letter: Char) -> Line {
 pub fn read_step(text: Str, letter: Char) -> Written {
   claim if succeeds { result.text() == text and result.ends.letter == letter }
 
-  line = read_attempt(text, letter) catch reason {
+  line = read_plain_step(text, letter) catch reason {
     if reason.trouble != :second_relation { fail reason }
     return read_run_on(text, letter)
   }

@@ -41,11 +41,11 @@ expect complaint("x/(3 - 3) = 2") == (:zero_divisor, "(3 - 3)")
 expect complaint("x = {"1".repeat(156)}") is none
 expect complaint("x = {"1".repeat(157)}") is some((:too_long, _))
 
-expect read_attempt("0 = 5", 'x').solutions == :no_solution
-expect read_attempt(" No solution. ", 'x').solutions == :no_solution
-expect read_attempt("no\u{a0}solution\u{200b}", 'x').solutions == :no_solution
-expect read_attempt("All real numbers", 'x').solutions == :every_number
-expect read_attempt("y = 5", 'x') fails Unreadable { trouble: :second_letter('x'), .. }
+expect read_plain_step("0 = 5", 'x').solutions == :no_solution
+expect read_plain_step(" No solution. ", 'x').solutions == :no_solution
+expect read_plain_step("no\u{a0}solution\u{200b}", 'x').solutions == :no_solution
+expect read_plain_step("All real numbers", 'x').solutions == :every_number
+expect read_plain_step("y = 5", 'x') fails Unreadable { trouble: :second_letter('x'), .. }
 
 test "each way of writing a sign or an answer means what the plain one does" {
   (plain, others) = each(
@@ -60,7 +60,7 @@ test "each way of writing a sign or an answer means what the plain one does" {
   )
 
   for other in others.split('|') {
-    expect read_attempt(other, 'x').solutions == read_attempt(plain, 'x').solutions
+    expect read_plain_step(other, 'x').solutions == read_plain_step(plain, 'x').solutions
   }
 }
 

@@ -1,4 +1,4 @@
-.own-line, .refusal { display: grid; grid-template-columns: minmax(0, 1fr); gap: .6rem; outline: none }
+.own-line, .feedback { display: grid; grid-template-columns: minmax(0, 1fr); gap: .6rem; outline: none }
 .own-line { scroll-margin: 1rem }
 form { flex-direction: row; max-width: none }
 

@@ -1,7 +1,6 @@
 import ../algebra/rounding { Rounding }
+import ../checking/attempt { read_attempt }
 import ../checking/fault { Fault }
-import ../checking/pasted { has_several_rows }
-import ../reading/reader { read_rounded, read_step }
 import ../solver
 import ./complaint { Complaint }
 import ./diagnosis { Diagnosis }
@@ -29,11 +28,11 @@ fn start_over() {
 
 fn check() {
   solver.check_attempt()
-  if solver.refusal is not none { Window.scroll_into_view("own-line") }
+  if solver.feedback is not none { Window.scroll_into_view("own-line") }
 }
 
 view AttemptForm() {
-  is_rounded_right = solver.refusal is some(:rounded(found)) and found.is_right()
+  is_rounded_right = solver.feedback is some(:rounded(found)) and found.is_right()
 
   <h2>"Or write line {solver.work.position + 2} yourself"</h2>
   <form class="entry" on.submit={check()}>
@@ -41,7 +40,7 @@ view AttemptForm() {
       id="attempt"
       aria-label="Your next line"
       placeholder="Your next line"
-      aria-invalid={solver.refusal is not none and not is_rounded_right}
+      aria-invalid={solver.feedback is not none and not is_rounded_right}
       autocomplete="off"
       autocapitalize="off"
       spellcheck="false"
@@ -51,15 +50,15 @@ view AttemptForm() {
     />
     <button disabled={solver.attempt.is_blank()}>"Check"</button>
   </form>
-  match solver.refusal {
+  match solver.feedback {
     some(:several_steps) => <p class="held-back" role="alert">"Write one step at a time."</p>
     some(:unreadable(reason)) => <div role="alert">
       <Complaint text={solver.attempt} reason={reason}/>
     </div>
-    some(:faulty(found)) => <div class="refusal" role="alert">
+    some(:faulty(found)) => <div class="feedback" role="alert">
       <Contrast found={found}/><Diagnosis fault={found}/>
     </div>
-    some(:rounded(found)) => <div class="refusal" role="alert">
+    some(:rounded(found)) => <div class="feedback" role="alert">
       <Preview/><RoundingResult found={found}/>
     </div>
     none => <Preview/>
@@ -68,19 +67,17 @@ view AttemptForm() {
 
 // A half-typed line usually can't be read, and that's no reason to complain yet.
 view Preview() {
-  if has_several_rows(solver.attempt) { return }
+  attempt = read_attempt(solver.attempt, solver.work.problem().letter) catch _ { return }
 
-  letter = solver.work.problem().letter
-  rounded = read_rounded(solver.attempt, letter) catch _ { return }
-
-  if rounded is some(answer) {
-    <div class="preview"><small>"Reads as"</small><RoundedFormula answer={answer}/></div>
-    return
+  match attempt {
+    :several_steps => {}
+    :rounded(answer) => <div class="preview">
+      <small>"Reads as"</small><RoundedFormula answer={answer}/>
+    </div>
+    :step(written) => <div class="preview">
+      <small>"Reads as"</small><Formula links={written.links}/>
+    </div>
   }
-
-  line = read_step(solver.attempt, letter) catch _ { return }
-
-  <div class="preview"><small>"Reads as"</small><Formula links={line.links}/></div>
 }
 
 view RoundingResult(found: Rounding) {

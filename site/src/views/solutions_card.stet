@@ -7,7 +7,7 @@ pub view SolutionsCard() {
 
   <section class="paper">
     <h2>"The solutions"</h2>
-    if solver.refusal is some(:faulty(found)) {
+    if solver.feedback is some(:faulty(found)) {
       <NumberLines
         line={line}
         title="The line before"
