@@ -134,20 +134,25 @@ pub fn Fraction.decimal_places(self) -> Size? {
 pub fn Fraction.written(self) -> Text {
   claim result == @ratio().numeral()
 
-  numerator = "{@sign_text()}{@top.abs()}"
+  numerator = "{sign_text(@top)}{@top.abs()}"
   if @is_whole() { numerator } else { "{numerator}/{@bottom}" }
 }
 
 // Writes the number as in "−3.5", or as a fraction if no decimal is exact.
 pub fn Fraction.written_as_decimal(self) -> Text {
   places = @decimal_places() else return @written()
-  if places == 0 { return @written() }
-  shifted = @abs().times(Fraction.from_integer(power_of_ten(places)))
-  digits = shifted.written().pad_start(places + 1, fill: '0')
-  point = digits.size - places
-  "{@sign_text()}{digits[..point]}.{digits[point..]}"
+  shifted = @times(Fraction.from_integer(power_of_ten(places)))
+  with_point(shifted.top, places)
 }
 
-fn Fraction.sign_text(self) -> Str {
-  if @is_negative() { "−" } else { "" }
+// Writes a number that's counted in units of its last decimal place, so -10 and 2 give "−0.10".
+pub fn with_point(units: Integer, places: Size) -> Text {
+  digits = "{units.abs()}".pad_start(places + 1, fill: '0')
+  point = digits.size - places
+  unsigned = if places == 0 { digits } else { "{digits[..point]}.{digits[point..]}" }
+  "{sign_text(units)}{unsigned}"
+}
+
+fn sign_text(number: Integer) -> Str {
+  if number.sign() < 0 { "−" } else { "" }
 }

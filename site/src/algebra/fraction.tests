@@ -7,6 +7,7 @@ expect decimal("0.1").plus(decimal(".2")) == decimal("0.30")
 expect decimal("0.3333333333333333333333") != whole(1).over(whole(3))
 expect Fraction.from_decimal(each("", ".", "1.", "1.2.3", "-1")) is none
 expect decimal("0.050").negated().written_as_decimal() == "−0.05"
+expect whole(-30).written_as_decimal() == "−30"
 expect whole(1).over(whole(8)).written_as_decimal() == "0.125"
 expect whole(1).over(whole(6)).written_as_decimal() == "1/6"
 

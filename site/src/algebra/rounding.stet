@@ -1,6 +1,6 @@
 // Rounded answers, such as "x ≈ 0.33", and whether they're right.
 import big { Integer }
-import ./fraction { Fraction, power_of_ten }
+import ./fraction { Fraction, power_of_ten, with_point }
 import ./laws
 import ./line { Line }
 import ./ratio { Ratio }
@@ -9,12 +9,7 @@ import ./ratio { Ratio }
 pub data Fixed { units: Integer, places: Size }
 
 // Writes the number with all its places, as in "−0.10".
-pub fn Fixed.written(self) -> Text {
-  sign = if @units.sign() < 0 { "−" } else { "" }
-  digits = "{@units.abs()}".pad_start(@places + 1, fill: '0')
-  point = digits.size - @places
-  if @places == 0 { "{sign}{digits}" } else { "{sign}{digits[..point]}.{digits[point..]}" }
-}
+pub fn Fixed.written(self) -> Text { with_point(@units, @places) }
 
 // How far x is above the number, in units of the last place.
 spec fn excess(x: Ratio, number: Fixed) -> Ratio {
