@@ -1,6 +1,6 @@
 // Takes the heading, numbering and linking words off a pasted line.
 import ../algebra/expression { Span }
-import ../reading/tokens { has_relation }
+import ../reading/signs { has_relation }
 import ../reading/trouble { Unreadable }
 import ./mathematics {
   ends_in_mathematics, has_no_sign, is_fair_cut, is_fair_numbering, is_link_at, is_mathematics,
@@ -16,7 +16,7 @@ const letters = ascii_set_where(byte => byte.is_letter())
 const spaces = ascii_set(" \t")
 const dashes: List<Str> = ["-", "–", "—"]
 const minuses: List<Str> = dashes + ["−"]
-const signs: List<Str> = minuses + ["+"]
+const plus_or_minus: List<Str> = minuses + ["+"]
 const heading_words: List<Str> = ["question ", "problem ", "exercise ", "q"]
 
 const linking_words: List<Str> = [
@@ -256,7 +256,7 @@ fn is_unclear(word: Str, counted: Str) -> Bool {
   if count.ends_with(".") or leading_link(next) is not none { return false }
 
   dashes.any(dash => rest.starts_with(dash))
-    or signs.any(sign => next.strip_prefix(sign)?.get(0) is some(' ' | '\t'))
+    or plus_or_minus.any(sign => next.strip_prefix(sign)?.get(0) is some(' ' | '\t'))
     or (word.ends_with(" ") and count.has('.') and not ends_section(rest, false))
 }
 

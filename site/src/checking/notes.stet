@@ -1,6 +1,7 @@
 // Tells a student's notes from the step that they're written around.
 import unicode
 import ../reading/reader { answer_in_words }
+import ../reading/signs { bars_note_at }
 import ./labels { leading_link, without_link }
 import ./mathematics {
   are_stops, has_no_sign, is_fair_cut, is_first_note, is_last_note_at, is_places_at, is_word_at,
@@ -9,11 +10,6 @@ import ./mathematics {
 import ./substituting { after_check_word, is_check_word }
 
 const letters_and_spaces = ascii_set_where(byte => byte is 'a'..='z' | 'A'..='Z' | ' ' | '\t')
-
-// Some of these can't be read, but they aren't to be passed over either.
-const other_signs: List<Str> = [
-  "≤", "≥", "⩽", "⩾", "≠", "≈", "≦", "≧", "≮", "≯", "≰", "≱", "＝", "＜", "＞",
-]
 
 const digits = ascii_set("0123456789")
 const clause_ends = ascii_set(",:()")
@@ -219,9 +215,8 @@ pub fn first_sign(text: Str) -> Int? {
   claim 0 <= (result else 0) <= text.size and has_no_sign(text, 0, result else text.size)
 
   for at, byte in text.bytes {
-    if byte is '=' | '<' | '>' { return at }
     if byte == '~' and ends_in_lone_letter(text[..at]) { return at }
-    if byte >= 128 and other_signs.any(sign => text.bytes[at..].starts_with(sign)) { return at }
+    if bars_note_at(text, at) { return at }
   }
 
   none

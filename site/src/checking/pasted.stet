@@ -7,7 +7,7 @@ import ../reading/reader {
   is_continued, read_below, read_rounded, read_rounded_below, read_step, unknown_of,
 }
 import ../reading/spaces { plainly_spaced }
-import ../reading/tokens { has_relation }
+import ../reading/signs { has_relation }
 import ./labels { LineParts, take_apart }
 import ./notes { step_start, take_notes, unbracketed }
 import ./parts { parts_of, with_rounding_apart }

@@ -9,8 +9,7 @@ import ../method/draft { start_from }
 import ../method/method { is_isolated }
 import ../method/terms { comes_to, constant_of }
 import ../reading/reader { in_full, is_continued, read_plain_step, read_continued, read_step }
-
-const answer_signs: List<Str> = ["=", "<", ">", "≤", "≥", "⩽", "⩾", "≦", "≧", "≈", "~"]
+import ../reading/signs { starts_with_answer_sign }
 
 // A line with no letter, and what its sides come to.
 pub type Check { pub readonly written: Written, pub readonly links: List<Link> }
@@ -108,7 +107,7 @@ pub fn answer_letter_of(text: Str, problem: Line?) -> Char? {
   letter = (try problem).letter
   var rest = text
   if rest.next_char()?.lower_ascii() != letter.lower_ascii() { return none }
-  if answer_signs.any(sign => rest.trim_start().starts_with(sign)) { letter } else { none }
+  if starts_with_answer_sign(rest.trim_start()) { letter } else { none }
 }
 
 pub fn is_check_word(text: Str) -> Bool { text.lower_ascii() is "check" | "check:" }

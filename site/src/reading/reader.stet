@@ -6,8 +6,9 @@ import ../algebra/relation { Relation }
 import ../algebra/rounding { Fixed, RoundedAnswer }
 import ../algebra/written { Written, main_link, sides_of }
 import ./parser { parse, parse_links }
+import ./signs { has_relation }
 import ./spaces { plainly_spaced }
-import ./tokens { Token, has_relation, has_sign, tokenize }
+import ./tokens { Token, has_sign, tokenize }
 import ./trouble { Trouble, Unreadable, max_characters }
 
 // Reads the line that a problem starts from. Its first letter is the unknown.

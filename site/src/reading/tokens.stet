@@ -70,11 +70,6 @@ pub spec fn has_token(tokens: [Token], relation: Relation) -> Bool {
   any token in tokens { token.symbol == :relation(relation) }
 }
 
-// Whether there's an = or an inequality sign, even in text that can't be read.
-pub fn has_relation(text: Str) -> Bool {
-  ["=", "<", ">", "≤", "≥", "⩽", "⩾"].any(sign => text.contains(sign))
-}
-
 fn first_char(text: Str) -> Char? {
   claim (result is none) == text.is_empty()
   claim if result is some(first) { has_char_at(text, first, 0) }
