@@ -116,7 +116,6 @@ pub fn type_attempt(text: Str) {
   @feedback = none
 }
 
-
 pub fn check_attempt() {
   pause()
   offered = read_attempt(@attempt, @work.problem().letter) catch reason {

@@ -1,10 +1,11 @@
-// Takes the heading, numbering and linking words off a pasted line.
+// Takes the heading, numbering and lead-ins off a pasted line.
 import ../algebra/expression { Span }
 import ../reading/signs { has_relation }
 import ../reading/trouble { Unreadable }
+import ./lead_ins { lead_in_of, unindented, without_lead_in }
 import ./mathematics {
-  ends_in_mathematics, has_no_sign, is_fair_cut, is_fair_numbering, is_link_at, is_mathematics,
-  last_of, link_is_in_the_whole, number_adds_no_mathematics, only_numbering_is_lost,
+  ends_in_mathematics, has_no_sign, is_fair_cut, is_fair_numbering, is_lead_in_at, is_mathematics,
+  last_of, lead_in_is_in_the_whole, number_adds_no_mathematics, only_numbering_is_lost,
   relation_is_in_the_whole, starts_with_numbering, without_ending,
 }
 import ./notes { take_notes }
@@ -19,17 +20,13 @@ const minuses: List<Str> = dashes + ["−"]
 const plus_or_minus: List<Str> = minuses + ["+"]
 const heading_words: List<Str> = ["question ", "problem ", "exercise ", "q"]
 
-const linking_words: List<Str> = [
-  "<=>", "=>", "->", "⇔", "⇒", "→", "∴", "•", "so ", "therefore ", "solve:", "solve ", "answer:",
-]
-
 // A label is either a number, such as "2)", or the likes of "Step 2:". The text is what's left.
-// A linking word that came off its front may yet be the start of a note, as in "Solve for x".
+// A lead-in word that came off its front may yet be the start of a note, as in "Solve for x".
 pub data LineParts {
   has_heading: Bool,
   has_label: Bool,
   number: Str?,
-  linking_word: Str,
+  lead_in_word: Str,
   text: Str,
 }
 
@@ -39,7 +36,7 @@ pub fn take_apart(line: Str) -> LineParts {
   claim any from in 0..=line.trim().size { result.text == without_ending(line.trim()[from..]) }
 
   claim result.text.is_empty() or any from in 0..=line.trim().size {
-    result.linking_word.bytes + result.text.bytes == without_ending(line.trim()[from..])
+    result.lead_in_word.bytes + result.text.bytes == without_ending(line.trim()[from..])
   }
 
   // Whatever is taken off the front, it's no part of the mathematics. The exception is the "(2)" of
@@ -57,19 +54,19 @@ pub fn take_apart(line: Str) -> LineParts {
   number = numbered_part(unheaded) else bracketed_number(unheaded) else leading_number(unheaded)
   unlabeled = number.map(typed => unheaded[typed.size..]) else after_counted("step ", unheaded)
   bare = unlabeled else unheaded
-  unlinked = without_link(bare)
-  proof only_numbering_is_lost(line.trim(), unheaded, bare, unlinked)
-  text = unlinked.trim_suffix(".").trim_suffix(",")
-  prove text == without_ending(line.trim()[line.trim().size - unlinked.size..])
-  link = bare[..bare.size - unlinked.size].trim_start()
-  linking_word = if link.bytes is ['a'..='z' | 'A'..='Z', ..] { link } else { "" }
-  spec worded = line.trim()[line.trim().size - unlinked.size - linking_word.size..]
-  prove worded == linking_word.bytes + unlinked.bytes
+  rest = without_lead_in(bare)
+  proof only_numbering_is_lost(line.trim(), unheaded, bare, rest)
+  text = rest.trim_suffix(".").trim_suffix(",")
+  prove text == without_ending(line.trim()[line.trim().size - rest.size..])
+  lead_in = bare[..bare.size - rest.size].trim_start()
+  lead_in_word = if lead_in.bytes is ['a'..='z' | 'A'..='Z', ..] { lead_in } else { "" }
+  spec worded = line.trim()[line.trim().size - rest.size - lead_in_word.size..]
+  prove worded == lead_in_word.bytes + rest.bytes
   LineParts {
     has_heading: heading is not none,
     has_label: unlabeled is not none,
     number,
-    linking_word,
+    lead_in_word,
     text,
   }
 }
@@ -186,7 +183,8 @@ fn names_part(name: Str) -> Bool {
     or name.lower_ascii() is "ii" | "iii" | "iv" | "vi" | "vii" | "viii" | "ix"
 }
 
-// Apart from its notes, a step has only one letter, and no number or link straight after a bracket.
+// Apart from its notes, a step has only one letter, and no number or lead-in straight after a
+// bracket.
 fn may_start_with_unknown(text: Str) -> Bool {
   proved require text.bytes is ['(', 'a'..='z' | 'A'..='Z', ')', ..]
   claim if is_mathematics(text) { result }
@@ -194,18 +192,18 @@ fn may_start_with_unknown(text: Str) -> Bool {
   if text[3..].trim_start().bytes is ['0'..='9' | '.', ..] { return false }
   step = first_step(text)
   next = step[3..].trim_start()
-  proof link_is_in_the_whole(text, step.size - next.size, step.size)
+  proof lead_in_is_in_the_whole(text, step.size - next.size, step.size)
   not starts_with_arrow(next)
     and step.bytes.all(byte => not byte.is_letter() or byte.lower_ascii() == text[1].lower_ascii())
 }
 
-// Whether it starts with a link that's no word. The "=>" of "=> 3" is the step's only relation.
+// Whether it starts with a lead-in that's no word. The "=>" of "=> 3" is the step's only relation.
 fn starts_with_arrow(text: Str) -> Bool {
-  claim if result { is_link_at(text, 0) }
+  claim if result { is_lead_in_at(text, 0) }
 
-  link = leading_link(text) else return false
-  if text[0].is_letter() or not has_relation(text[link.size..]) { return false }
-  proof relation_is_in_the_whole(text, link.size)
+  lead_in = lead_in_of(text) else return false
+  if text[0].is_letter() or not has_relation(text[lead_in.size..]) { return false }
+  proof relation_is_in_the_whole(text, lead_in.size)
   true
 }
 
@@ -253,7 +251,7 @@ fn is_unclear(word: Str, counted: Str) -> Bool {
   count_end = counted.bytes.skip(0, digits_and_points)
   (count, rest) = (counted[..count_end], counted[count_end..])
   next = rest.trim_start()
-  if count.ends_with(".") or leading_link(next) is not none { return false }
+  if count.ends_with(".") or lead_in_of(next) is not none { return false }
 
   dashes.any(dash => rest.starts_with(dash))
     or plus_or_minus.any(sign => next.strip_prefix(sign)?.get(0) is some(' ' | '\t'))
@@ -272,7 +270,7 @@ fn ends_count(rest: Str) -> Bool {
     or rest.trim_start().size < rest.size
     or leading_number(rest) is not none
     or leading_part(rest) is not none
-    or leading_link(rest) is not none
+    or lead_in_of(rest) is not none
 }
 
 // Whether what follows "Q1.2" shows that all of that is the count. In "Q1.2x = 4" and
@@ -280,7 +278,7 @@ fn ends_count(rest: Str) -> Bool {
 fn ends_section(rest: Str, follows_point: Bool) -> Bool {
   next = rest.trim_start()
   if next.size == rest.size { return ends_count(rest) }
-  follows_point or leading_link(next) is not none or starts_with_term(next)
+  follows_point or lead_in_of(next) is not none or starts_with_term(next)
 }
 
 fn starts_with_term(text: Str) -> Bool {
@@ -291,27 +289,4 @@ fn starts_with_term(text: Str) -> Bool {
 // The point of "Q1 .5x = 2" belongs to the number, so only one that touches the count is dropped.
 fn without_stop(rest: Str) -> Str {
   rest[(if rest.get(0) is some('.' | ':' | ')') { 1 } else { 0 })..]
-}
-
-pub fn leading_link(text: Str) -> Str? {
-  claim if result is some(link) {
-    link.size <= text.size and is_fair_cut(text, text.bytes[link.size..])
-  }
-
-  lower = text.lower_ascii()
-  linking_words.first_where(word => lower.starts_with(word))
-}
-
-pub fn without_link(text: Str) -> Str {
-  claim is_fair_cut(text, result)
-
-  start = unindented(text)
-  rest = start[(leading_link(start) else "").size..]
-  unindented(rest)
-}
-
-fn unindented(text: Str) -> Str {
-  claim is_fair_cut(text, result)
-
-  text.trim_start()
 }

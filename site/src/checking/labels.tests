@@ -26,14 +26,14 @@ const labels: List<Str> = [
   "", "1. ", "12)", "2)\t", "c) ", "(c) ", "c. ", "12c) ", "Step 2: ", "step 10 ",
 ]
 
-const links: List<Str> = [
+const typed_lead_ins: List<Str> = [
   "", "so ", "Therefore ", "=> ", "<=>", "->", "⇒ ", "⇔", "→ ", "∴ ", "• ", "Solve ", "Solve: ",
   "Answer:",
 ]
 
 const endings: List<Str> = ["", ".", ",", ". \t"]
 
-data Dressing { heading: u8, label: u8, link: u8, ending: u8 }
+data Dressing { heading: u8, label: u8, lead_in: u8, ending: u8 }
 
 test "the mathematics is left whole, whatever is written around it" (
   problem: Problem,
@@ -46,8 +46,9 @@ test "the mathematics is left whole, whatever is written around it" (
     mathematics = if is_spaced { spaced } else { spaced.replace(" ", "") }
     expect is_readable(mathematics, unknown) and kept(mathematics) == mathematics
     for around in dressings {
-      front =
-        picked(headings, around.heading) + picked(labels, around.label) + picked(links, around.link)
+      front = picked(headings, around.heading)
+        + picked(labels, around.label)
+        + picked(typed_lead_ins, around.lead_in)
 
       // With no other letter, "(c) -1 < 0" is itself a line of mathematics.
       is_in_c = front.ends_with("(c) ") and is_readable("(c) {mathematics}", 'c')
@@ -68,8 +69,9 @@ test "the same comes off the front, whatever notes or steps follow the mathemati
   opening: u8,
   around: Dressing,
 ) {
-  front =
-    picked(headings, around.heading) + picked(labels, around.label) + picked(links, around.link)
+  front = picked(headings, around.heading)
+    + picked(labels, around.label)
+    + picked(typed_lead_ins, around.lead_in)
   for unknown in unknowns + ['c'] {
     line = front + "{picked(openings, opening)}{problem.typed()}".replace("x", "{unknown}")
     for tail in [" (take 3) ✓", " so y = 2", ", no solution", " (never true)", " => 2 = z"] {
@@ -93,12 +95,12 @@ test "a line is read as its own mathematics, or not at all" (problem: Problem) {
   }
 }
 
-test "every heading, label and link comes off, in every combination" {
+test "every heading, label and lead-in comes off, in every combination" {
   mathematics = each("2x = 4", "0≤0", ".5c > -1", "-(X + 1) < 2")
   for heading in headings {
     for label in labels {
-      for link in links {
-        expect kept("{heading}{label}{link}{mathematics}") == mathematics
+      for lead_in in typed_lead_ins {
+        expect kept("{heading}{label}{lead_in}{mathematics}") == mathematics
       }
     }
   }
@@ -138,7 +140,7 @@ test "only whole digits in round brackets are numbering" {
   expect kept(line) == line
 }
 
-// A line has one number, and it comes before any link.
+// A line has one number, and it comes before any lead-in.
 expect kept(each("1) (2) x = 4", "Step 1: (2) x = 4", "so (2) x = 4")) == "(2) x = 4"
 expect kept("Problem 2(3) x = 12") == "2(3) x = 12"
 
@@ -229,8 +231,8 @@ test "a line that can be read loses nothing to numbering, whatever its unknown" 
 ) {
   for letter in "{alphabet}ABIX".char_list() {
     for count in ["", "2", "2 ", "(2)"] {
-      link = picked([" + ", " -", "/2 + ", "(3) - ", " * 2 + "], joint)
-      line = "{count}(x){link}{problem.typed()}".replace("x", "{letter}")
+      operator = picked([" + ", " -", "/2 + ", "(3) - ", " * 2 + "], joint)
+      line = "{count}(x){operator}{problem.typed()}".replace("x", "{letter}")
       expect is_readable(line, letter) and kept(line) == line
     }
   }

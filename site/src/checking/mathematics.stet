@@ -1,5 +1,5 @@
-// What the claims in labels.stet, parts.stet and notes.stet mean by the mathematics on a line. None
-// of this runs, and it shares nothing with the code that finds labels and links.
+// What the claims in this folder mean by the mathematics on a line. None of this runs, and it
+// shares nothing with the code that finds labels and lead-ins.
 
 // Whether the last `size` bytes are mathematics that's alone on its line, or set off by a space.
 // After a word that takes a count, as in "Question 3 - x = 7", it's unclear where it starts.
@@ -19,7 +19,7 @@ pub spec fn is_mathematics(text: [u8]) -> Bool {
   starts_as_a_term(text)
     and (any at in 0..text.size { is_relation_at(text, at) })
     and has_one_letter_at_most(text)
-    and every at in 1..text.size { not is_misplaced(text, at) and not is_link_at(text, at) }
+    and every at in 1..text.size { not is_misplaced(text, at) and not is_lead_in_at(text, at) }
 }
 
 spec fn has_one_letter_at_most(text: [u8]) -> Bool {
@@ -45,7 +45,7 @@ spec fn is_misplaced(text: [u8], at: Int) -> Bool {
 }
 
 // A "=>" may mean "≥", unless another relation follows it.
-pub spec fn is_link_at(text: [u8], at: Int) -> Bool {
+pub spec fn is_lead_in_at(text: [u8], at: Int) -> Bool {
   (any sign in ["<=>", "->", "⇔", "⇒", "→", "∴", "•"] { appears_at(text, sign, at) })
     or (appears_at(text, "=>", at)
       and any later in at + 2..text.size { is_relation_at(text, later) })
@@ -185,9 +185,9 @@ pub proof fn relation_is_in_the_whole(text: [u8], from: Int) {
   claim any at in from..text.size { is_relation_at(text, at) }
 }
 
-pub proof fn link_is_in_the_whole(text: [u8], from: Int, to: Int) {
+pub proof fn lead_in_is_in_the_whole(text: [u8], from: Int, to: Int) {
   require 0 <= from <= to <= text.size
-  claim if is_link_at(text[from..to], 0) { is_link_at(text, from) }
+  claim if is_lead_in_at(text[from..to], 0) { is_lead_in_at(text, from) }
 }
 
 // What opens with a bracket and isn't mathematics doesn't become so with a number in front.

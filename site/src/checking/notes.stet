@@ -2,7 +2,7 @@
 import unicode
 import ../reading/reader { answer_in_words }
 import ../reading/signs { bars_note_at }
-import ./labels { leading_link, without_link }
+import ./lead_ins { lead_in_of, without_lead_in }
 import ./mathematics {
   are_stops, has_no_sign, is_fair_cut, is_first_note, is_last_note_at, is_places_at, is_word_at,
   opens_note,
@@ -17,7 +17,7 @@ const clause_ends = ascii_set(",:()")
 // The first four fields are the line, in order. The notes are what's shown of `before` and `after`.
 pub data Noted {
   before: Str = "",
-  link: Str = "",
+  lead_in: Str = "",
   text: Str = "",
   after: Str = "",
   notes: List<Str> = [],
@@ -28,12 +28,12 @@ pub fn take_notes(line: Str) -> Noted {
   spec end = line.size - result.after.size
 
   // Nothing is lost, repeated or moved.
-  claim result.before.bytes + result.link.bytes + result.text.bytes + result.after.bytes == line
+  claim result.before.bytes + result.lead_in.bytes + result.text.bytes + result.after.bytes == line
 
   // No equation or inequality is passed over as part of a note.
   claim has_no_sign(line, 0, start) and has_no_sign(line, end, line.size)
 
-  // Nor is a part of one, since all that comes off is a link, or is set off as a note.
+  // Nor is a part of one, since all that comes off is a lead-in, or is set off as a note.
   claim start == 0 or is_first_note(line, start) or (start == line.size and is_word_at(line, 0))
   claim end == line.size or is_last_note_at(line.bytes[start..], end - start)
   claim is_fair_cut(line.bytes[start..end], result.text)
@@ -44,15 +44,15 @@ pub fn take_notes(line: Str) -> Noted {
   before = line[..if has_step { note_size(line) } else { 0 }]
   rest = line[before.size..]
   notes: List<Str> = if before.is_empty() { [] } else { [before[..before.size - 2]] }
-  (linked, last_notes) = if has_step or not mentions_answer(line) {
+  (middle, last_notes) = if has_step or not mentions_answer(line) {
     take_last_notes(rest)
   } else {
     (rest, [])
   }
 
-  text = without_link(linked)
-  link = linked[..linked.size - text.size]
-  Noted { before, link, text, after: rest[linked.size..], notes: notes + last_notes }
+  text = without_lead_in(middle)
+  lead_in = middle[..middle.size - text.size]
+  Noted { before, lead_in, text, after: rest[middle.size..], notes: notes + last_notes }
 }
 
 fn take_last_notes(line: Str) -> (Str, List<Str>) {
@@ -71,18 +71,18 @@ fn take_last_notes(line: Str) -> (Str, List<Str>) {
   (text, notes.reversed())
 }
 
-// Where the line's equation, inequality or answer in words starts, past any note and link.
+// Where the line's equation, inequality or answer in words starts, past any note and lead-in.
 pub fn step_start(line: Str) -> Int? {
   claim if result is some(start) { 0 <= start <= line.size }
 
-  step = without_link(line[note_size(line)..])
+  step = without_lead_in(line[note_size(line)..])
   if answer_size(step) is none and first_sign(step) is none { return none }
   line.size - step.size
 }
 
 // Words about an answer may be a wrong conclusion. "Check" is no note, and nor is "so 2x + 4".
 fn is_lone_note(line: Str) -> Bool {
-  bare = without_link(line)
+  bare = without_lead_in(line)
   is_note(line) and not mentions_answer(line) and after_check_word(bare) is none and has_word(bare)
 }
 
@@ -98,7 +98,7 @@ fn is_note(text: Str) -> Bool {
 }
 
 fn has_answer(text: Str) -> Bool {
-  text.split_in(clause_ends).any(clause => words_size(without_link(clause)) is not none)
+  text.split_in(clause_ends).any(clause => words_size(without_lead_in(clause)) is not none)
 }
 
 // The size of the note that the line starts with, with its colon or comma and the space after that.
@@ -115,7 +115,7 @@ fn note_size(line: Str) -> Int {
     from = at + 1
 
     // "Check:" and "Answer:" have meanings of their own.
-    if not is_check_word(clause.trim_suffix(",")) and leading_link(clause)?.size != clause.size {
+    if not is_check_word(clause.trim_suffix(",")) and lead_in_of(clause)?.size != clause.size {
       size = at + 2
     }
   }
@@ -184,7 +184,7 @@ pub fn answer_size(text: Str) -> Int? {
 
   if not text.starts_with("(") { return words_size(text) }
   inside = text[1..try text.find(')')]
-  if answer_in_words(without_link(inside[note_size(inside)..])) is none {
+  if answer_in_words(without_lead_in(inside[note_size(inside)..])) is none {
     none
   } else {
     inside.size + 2

@@ -71,7 +71,7 @@ fn find_rounding(part: Str) -> (Str, Int)? {
   (letter, middle) = (noted.text[..1], noted.text[1..at].trim_start())
   if not is_continued(middle) or first_sign(middle.replace("=", "")) is not none { return none }
   answer = read_rounded("{letter} {noted.text[at..]}", none) catch _ { none }
-  if answer is none { none } else { (letter, noted.before.size + noted.link.size + at) }
+  if answer is none { none } else { (letter, noted.before.size + noted.lead_in.size + at) }
 }
 
 fn cut_at(line: Str, separator: Span) -> (Part, Str) {

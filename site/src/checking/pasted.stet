@@ -140,7 +140,7 @@ spec fn ends_in_check_word(lines: [Str]) -> Bool {
 
 fn rows_of(parts: LineParts, number: Int, follows_check_word: Bool) -> List<PastedLine> {
   spec typed =
-    parts_of("{parts.linking_word}{parts.text}").flat_map(part => with_rounding_apart(part.text))
+    parts_of("{parts.lead_in_word}{parts.text}").flat_map(part => with_rounding_apart(part.text))
   claim if parts.text.is_empty() or parts.text.lower_ascii() is "check" | "check:" {
     result.is_empty()
   } else {
@@ -149,7 +149,7 @@ fn rows_of(parts: LineParts, number: Int, follows_check_word: Bool) -> List<Past
   }
 
   if parts.text.is_empty() or is_check_word(parts.text) { return [] }
-  line = "{parts.linking_word}{parts.text}"
+  line = "{parts.lead_in_word}{parts.text}"
   cut = parts_of(line).flat_map(part => with_rounding_apart(part.text))
   List.filled_by(cut.size, at => row_of(cut[at], number, follows_check_word and at == 0))
 }

@@ -55,7 +55,7 @@ pub table Spacing | typed: Str {
   tab             | "\t"
   new_line        | "\n"
   blank_line      | " \r\n\r\n"
-  link            | " Solve:\n"
+  lead_in         | " Solve:\n"
 }
 
 pub data Label { numeral: Numeral, spacing: Spacing }
