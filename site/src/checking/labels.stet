@@ -1,37 +1,25 @@
 // Takes the heading, numbering and lead-ins off a pasted line.
 import ../algebra/expression { Span }
-import ../reading/signs { has_relation }
+import ../reading/tokens { dashes, minuses }
 import ../reading/trouble { Unreadable }
 import ./lead_ins { lead_in_of, unindented, without_lead_in }
 import ./mathematics {
-  ends_in_mathematics, has_no_sign, is_fair_cut, is_fair_numbering, is_lead_in_at, is_mathematics,
-  last_of, lead_in_is_in_the_whole, number_adds_no_mathematics, only_numbering_is_lost,
-  relation_is_in_the_whole, starts_with_numbering, without_ending,
+  ends_in_mathematics, has_no_sign, is_fair_cut, last_of, only_numbering_is_lost,
+  starts_with_numbering, without_ending,
 }
-import ./notes { take_notes }
-import ./parts { parts_of }
+import ./numbering { is_bare_name, numbering_of, starts_with_subquestion }
 
 const digits = ascii_set("0123456789")
 const digits_and_points = ascii_set("0123456789.")
-const letters = ascii_set_where(byte => byte.is_letter())
-const spaces = ascii_set(" \t")
-const dashes: List<Str> = ["-", "–", "—"]
-const minuses: List<Str> = dashes + ["−"]
 const plus_or_minus: List<Str> = minuses + ["+"]
 const heading_words: List<Str> = ["question ", "problem ", "exercise ", "q"]
 
 // A label is either a number, such as "2)", or the likes of "Step 2:". The text is what's left.
 // A lead-in word that came off its front may yet be the start of a note, as in "Solve for x".
-pub data LineParts {
-  has_heading: Bool,
-  has_label: Bool,
-  number: Str?,
-  lead_in_word: Str,
-  text: Str,
-}
+pub data Labeled { has_heading: Bool, has_label: Bool, number: Str?, lead_in_word: Str, text: Str }
 
 // The line has to be plainly spaced.
-pub fn take_apart(line: Str) -> LineParts {
+pub fn take_labels(line: Str) -> Labeled {
   // Nothing is changed or taken out of the middle, and only a point or a comma comes off the end.
   claim any from in 0..=line.trim().size { result.text == without_ending(line.trim()[from..]) }
 
@@ -51,7 +39,7 @@ pub fn take_apart(line: Str) -> LineParts {
 
   heading = after_heading(line.trim())
   unheaded = heading else line.trim()
-  number = numbered_part(unheaded) else bracketed_number(unheaded) else leading_number(unheaded)
+  number = numbering_of(unheaded)
   unlabeled = number.map(typed => unheaded[typed.size..]) else after_counted("step ", unheaded)
   bare = unlabeled else unheaded
   rest = without_lead_in(bare)
@@ -62,7 +50,7 @@ pub fn take_apart(line: Str) -> LineParts {
   lead_in_word = if lead_in.bytes is ['a'..='z' | 'A'..='Z', ..] { lead_in } else { "" }
   spec worded = line.trim()[line.trim().size - rest.size - lead_in_word.size..]
   prove worded == lead_in_word.bytes + rest.bytes
-  LineParts {
+  Labeled {
     has_heading: heading is not none,
     has_label: unlabeled is not none,
     number,
@@ -76,143 +64,18 @@ fn after_heading(text: Str) -> Str? {
   claim if result is some(rest) { is_fair_cut(text, rest) }
 
   if text.size >= 3 and text.bytes.all(byte => byte == '-') { return "" }
-  if heading_words.any(word => heads_part(word, text)) { return "" }
+  if heading_words.any(word => is_subquestion_heading(word, text)) { return "" }
   heading_words.filter_map(word => after_counted(word, text)).first()
 }
 
 // Whether the whole line is the likes of "Question 1a". The "a." of "Q1a." is numbering already.
-fn heads_part(word: Str, text: Str) -> Bool {
+fn is_subquestion_heading(word: Str, text: Str) -> Bool {
   proved require word is "question " | "problem " | "exercise " | "q"
   claim if result { has_no_sign(text, 0, text.size) }
 
   if not text.lower_ascii().starts_with(word) { return false }
   if text.get(word.size) is not some('0'..='9') { return false }
-  part = text[text.bytes.skip(word.size, digits_and_points)..]
-  names_part(part.trim_suffix(".").trim_suffix(":")) and leading_number(part) is none
-}
-
-// Returns the "(2)" that a line starts with, unless it's mathematics, as in "(2) - 1 = x".
-fn bracketed_number(text: Str) -> Str? {
-  claim if result is some(number) {
-    number.size <= text.size and is_fair_numbering(text, text.bytes[number.size..])
-  }
-
-  if text.bytes is not ['(', '0'..='9', ..] { return none }
-  close = text.bytes.skip(1, digits)
-  if text.bytes[close..] is not [')'] | [')', ' ' | '\t', ..] { return none }
-  next = text[text.bytes.skip(close + 1, spaces)..]
-  if next.is_empty() or opens_question(next) { text[..close + 1] } else { none }
-}
-
-fn opens_question(text: Str) -> Bool {
-  text.bytes is ['0'..='9' | 'a'..='z' | 'A'..='Z' | '(' | '[' | '{', ..]
-    or minuses.any(
-      minus => text.starts_with(minus) and text.get(minus.size) is not some(' ' | '\t')
-    )
-}
-
-// Returns the "2)", "2." or "b." that a line starts with.
-fn leading_number(text: Str) -> Str? {
-  claim if result is some(number) {
-    number.size <= text.size and is_fair_cut(text, text.bytes[number.size..])
-  }
-
-  count_end = text.bytes.skip(0, digits)
-  rest = text[count_end..]
-  if count_end > 0 and rest.bytes is [')', ..] | ['.'] | ['.', ' ' | '\t', ..] {
-    return text[..count_end + 1]
-  }
-
-  if text.bytes is ['a'..='h', '.'] | ['a'..='h', '.', ' ' | '\t', ..] { text[..2] } else { none }
-}
-
-// Returns the "b)", "(ii)", "2b)" or "2. (b)" that a line starts with.
-fn numbered_part(text: Str) -> Str? {
-  claim if result is some(number) {
-    number.size <= text.size and is_fair_numbering(text, text.bytes[number.size..])
-  }
-
-  from = part_start(text)
-  end = from + (try leading_part(text[from..])).size
-  prove every size in text.size - from..=text.size {
-    if text[from] == '(' { not is_mathematics(last_of(text, size)) }
-  } by {
-    if text[from] == '(' {
-      number_adds_no_mathematics(last_of(text, size), size - (text.size - from))
-    }
-  }
-
-  // The likes of "2b)" may be mathematics that has lost a bracket, so they need a space after them.
-  touches_count = from > 0 and text[from - 1].is_digit() and text[from] != '('
-  if touches_count and text.get(end) is not none | some(' ' | '\t') { none } else { text[..end] }
-}
-
-// Where a question's part would start, past any number and the spaces after that.
-fn part_start(text: Str) -> Int {
-  claim 0 <= result <= text.size
-  claim every at in 1..result { text[at].is_digit() or text[at] is '.' | ')' | ' ' | '\t' }
-  claim result == 0 or text[0].is_digit() or starts_with_numbering(text)
-
-  if bracketed_number(text) is some(number) { return text.bytes.skip(number.size, spaces) }
-  count_end = text.bytes.skip(0, digits)
-  if count_end == 0 { return 0 }
-  has_stop = text.get(count_end) is some('.' | ')')
-  text.bytes.skip(if has_stop { count_end + 1 } else { count_end }, spaces)
-}
-
-// Returns the "b)" or "(b)" that the text starts with, which may have any letter or Roman numeral.
-fn leading_part(text: Str) -> Str? {
-  claim if result is some(part) {
-    2 <= part.size <= text.size
-      and text[part.size - 1] == ')'
-      and (every at in 1..part.size - 1 { text[at].is_letter() })
-      and (text[0].is_letter() or (text[0] == '(' and not is_mathematics(text)))
-  }
-
-  from = if text.starts_with("(") { 1 } else { 0 }
-  close = text.bytes.skip(from, letters)
-  if text.get(close) != ')' or not names_part(text[from..close]) { return none }
-
-  // With more after it, "(b)" is only a label if it can't be the unknown in brackets.
-  if text.bytes is ['(', _, ')', _, ..] and may_start_with_unknown(text) { return none }
-  text[..close + 1]
-}
-
-fn names_part(name: Str) -> Bool {
-  name.bytes is ['a'..='z' | 'A'..='Z']
-    or name.lower_ascii() is "ii" | "iii" | "iv" | "vi" | "vii" | "viii" | "ix"
-}
-
-// Apart from its notes, a step has only one letter, and no number or lead-in straight after a
-// bracket.
-fn may_start_with_unknown(text: Str) -> Bool {
-  proved require text.bytes is ['(', 'a'..='z' | 'A'..='Z', ')', ..]
-  claim if is_mathematics(text) { result }
-
-  if text[3..].trim_start().bytes is ['0'..='9' | '.', ..] { return false }
-  step = first_step(text)
-  next = step[3..].trim_start()
-  proof lead_in_is_in_the_whole(text, step.size - next.size, step.size)
-  not starts_with_arrow(next)
-    and step.bytes.all(byte => not byte.is_letter() or byte.lower_ascii() == text[1].lower_ascii())
-}
-
-// Whether it starts with a lead-in that's no word. The "=>" of "=> 3" is the step's only relation.
-fn starts_with_arrow(text: Str) -> Bool {
-  claim if result { is_lead_in_at(text, 0) }
-
-  lead_in = lead_in_of(text) else return false
-  if text[0].is_letter() or not has_relation(text[lead_in.size..]) { return false }
-  proof relation_is_in_the_whole(text, lead_in.size)
-  true
-}
-
-// The line up to the end of its first step.
-fn first_step(line: Str) -> Str {
-  claim line.starts_with(result)
-
-  part = parts_of(line)[0].text
-  line[..part.size - take_notes(part).after.size]
+  is_bare_name(text[text.bytes.skip(word.size, digits_and_points)..])
 }
 
 // Returns what follows the word and its count, as in "Step 2:". If it's unclear where they end,
@@ -265,11 +128,11 @@ pub fn unclear_label(text: Str) -> Unreadable? {
   Unreadable { trouble: :unclear_label, span }
 }
 
+// Whether what follows a count's last digit shows that it isn't mathematics.
 fn ends_count(rest: Str) -> Bool {
   rest.bytes is [] | ['.' | ':' | ')' | ',', ..]
     or rest.trim_start().size < rest.size
-    or leading_number(rest) is not none
-    or leading_part(rest) is not none
+    or starts_with_subquestion(rest)
     or lead_in_of(rest) is not none
 }
 

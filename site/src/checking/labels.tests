@@ -2,7 +2,7 @@ import ../picking { picked }
 import ../method/problems { Problem }
 import ../reading/reader { read_line }
 
-fn kept(line: Str) -> Text { take_apart(line).text }
+fn kept(line: Str) -> Text { take_labels(line).text }
 
 fn is_readable(text: Str, unknown: Char) -> Bool {
   _ = read_line(text, unknown) catch _ { return false }
@@ -123,11 +123,11 @@ test "digits in brackets are numbering just when a space and then a term follow"
     rest = "{opening}{problem.typed()}"
     for space in ["", " ", "\t", "   "] {
       line = "({count}){space}{rest}"
-      parts = take_apart(line)
+      found = take_labels(line)
       if space != "" and term_openings.has(opening) {
-        expect parts.has_label and parts.number == "({count})" and parts.text == rest
+        expect found.has_label and found.number == "({count})" and found.text == rest
       } else {
-        expect not parts.has_label and parts.number is none and parts.text == line
+        expect not found.has_label and found.number is none and found.text == line
       }
     }
   }
@@ -157,7 +157,7 @@ expect kept("(a) - 2A = 4") == "(a) - 2A = 4"
 expect kept("Problem 2x + 3 = 7") == "2x + 3 = 7"
 expect kept("Question 2(x + 3) = 8") == "2(x + 3) = 8"
 expect kept("Step 7+x = 4") == "7+x = 4"
-expect take_apart(each("Problem 2x + 3 = 7", "Question 1a")).has_heading
+expect take_labels(each("Problem 2x + 3 = 7", "Question 1a")).has_heading
 
 expect kept(each("Q2x = 4", "Question 2a) x = 4", "Question 2(a) x = 4", "Step 2=> x = 4"))
   == "x = 4"
@@ -180,14 +180,14 @@ test "a label stays on, with a reason, if it's unclear where it ends" {
 expect kept(each("Q1: - x = 4", "Q1. - x = 4", "Step 1) - x = 4", "Step 1-> - x = 4")) == "- x = 4"
 expect unclear_label(each("Q1 -x = 4", "Step 1", "x^2 = 4", "")) is none
 
-test "the part of a question is only numbering if it's alone or before a space" {
+test "a subquestion is only numbering if it's alone or before a space" {
   line = each("1a)2a = 4", "a.5 = 2", "e.g. 2x = 4", "x. 2x = 4", "A. 2x = 4")
   expect kept(line) == line
 }
 
 expect kept(each("Question 2a. x = 4", "Q1 2b) x = 4")) == "x = 4"
 
-test "only one letter or a numeral up to x names a part" {
+test "only one letter or a numeral up to x names a subquestion" {
   line =
     each("(xi) 2x = 4", "ab) 2x = 4", "(iiii) 2x = 4", "[b] 2x = 4", "() 2x = 4", "1.5(b) 2x = 4")
   expect kept(line) == line
@@ -200,26 +200,26 @@ expect kept("2(x) => 4, so x => 2") == "2(x) => 4, so x => 2"
 
 expect kept(each("Question 1(ii) x = 4", "Q1B) x = 4", "Q1 2(b)x = 4")) == "x = 4"
 expect kept(each("Question 1a:", "Q1k.", "Exercise 1.2b")) == ""
-expect take_apart("Q1a.").number == "a."
+expect take_labels("Q1a.").number == "a."
 expect kept("Question 1a 3x = 9") == "1a 3x = 9"
 expect kept("Step 1a") == "1a"
 
 const alphabet = "abcdefghijklmnopqrstuvwxyz"
 const counts: List<Str> = ["", "1", "12 ", "1.", "1. ", "1) ", "(1) "]
 
-fn part_names() -> List<Text> {
+fn subquestion_names() -> List<Text> {
   "{alphabet}{alphabet.upper_ascii()}".char_list().map(letter => "{letter}")
     + ["ii", "iii", "iv", "vi", "vii", "viii", "ix", "IV"]
 }
 
 test "any letter or Roman numeral is numbering, with or without a number in front" {
   count = counts[each(0..counts.size)]
-  for name in part_names() {
+  for name in subquestion_names() {
     for number in ["{count}{name})", "{count}({name})"] {
       other = if name.lower_ascii() == "x" { "y" } else { "x" }
       for rest in ["", "3x = 9", "-{other} < 2", "2({name}) = 4"] {
-        parts = take_apart("{number} {rest}")
-        expect parts.number == number and parts.has_label and parts.text == rest
+        found = take_labels("{number} {rest}")
+        expect found.number == number and found.has_label and found.text == rest
       }
     }
   }
@@ -238,10 +238,10 @@ test "a line that can be read loses nothing to numbering, whatever its unknown" 
   }
 }
 
-test "a question's number and part are a heading, if they're alone" {
+test "a question's number and subquestion are a heading, if they're alone" {
   word = each("Question ", "Q", "exercise ")
-  for name in part_names() {
-    parts = take_apart("{word}12{name}")
-    expect parts.has_heading and parts.text == "" and parts.number is none
+  for name in subquestion_names() {
+    found = take_labels("{word}12{name}")
+    expect found.has_heading and found.text == "" and found.number is none
   }
 }

@@ -8,7 +8,7 @@ import ../reading/reader {
 }
 import ../reading/spaces { plainly_spaced }
 import ../reading/signs { has_relation }
-import ./labels { LineParts, take_apart }
+import ./labels { Labeled, take_labels }
 import ./notes { step_start, take_notes, unbracketed }
 import ./parts { parts_of, with_rounding_apart }
 import ./substituting {
@@ -64,13 +64,13 @@ pub fn split_problems(homework: Str) -> List<List<PastedLine>> {
     invariant are_kept(joined(problems) + current.lines, worded_lines(lines[..index]))
     invariant follows_check_word == ends_in_check_word(lines[..index])
 
-    parts = take_apart(line)
-    number: Text? = if parts.number is some(typed) { typed } else { lone_number }
-    if parts.has_heading or (number is some(typed) and starts_question(current, typed)) {
+    labels = take_labels(line)
+    number: Text? = if labels.number is some(typed) { typed } else { lone_number }
+    if labels.has_heading or (number is some(typed) and starts_question(current, typed)) {
       problems.push(replace(edit current, Problem {}).lines)
     }
 
-    var rows = rows_of(parts, index + 1, follows_check_word)
+    var rows = rows_of(labels, index + 1, follows_check_word)
     if opens_check { current.label_repeat(edit rows) }
     text = rows.first()?.text else ""
     only_repeats = rows.size == 1 and current.is_repeated_by(text)
@@ -78,21 +78,21 @@ pub fn split_problems(homework: Str) -> List<List<PastedLine>> {
     // A gap only ends a problem that has reached an answer, so that it doesn't hide a faulty step.
     // Nor may a label on a check hide one.
     if follows_gap
-        or (parts.has_label and not says_check(parts) and not current.is_checked_by(text)) {
+        or (labels.has_label and not says_check(labels) and not current.is_checked_by(text)) {
       current.close()
     }
 
     // A problem with its own number takes no lines from above it.
     if number is not none and not only_repeats { current.next_problem = none }
     problems.append(current.add_all(rows, number is not none))
-    follows_gap = parts.text.is_empty()
-    follows_check_word = text.is_empty() and (follows_check_word or says_check(parts))
+    follows_gap = labels.text.is_empty()
+    follows_check_word = text.is_empty() and (follows_check_word or says_check(labels))
     opens_check = step_start(text) is none
       and (opens_check or follows_check_word or after_check_word(text) is not none)
 
     // A number that stands alone, or on a note, waits for the next line that isn't blank, a note or
     // the problem again. That may be a heading.
-    is_waiting = text.is_empty() and (parts.number is not none or not parts.has_heading)
+    is_waiting = text.is_empty() and (labels.number is not none or not labels.has_heading)
     if not only_repeats {
       lone_number = if is_waiting { number } else { none }
     }
@@ -103,7 +103,7 @@ pub fn split_problems(homework: Str) -> List<List<PastedLine>> {
 
 // Whether the line would be cut into several steps, or into a step and its rounding.
 pub fn has_several_rows(line: Str) -> Bool {
-  rows_of(take_apart(plainly_spaced(line)), 1, false).size > 1
+  rows_of(take_labels(plainly_spaced(line)), 1, false).size > 1
 }
 
 fn without_empty(problems: [List<PastedLine>]) -> List<List<PastedLine>> {
@@ -127,29 +127,29 @@ spec fn are_kept(rows: [PastedLine], typed: [PastedLine]) -> Bool {
 spec fn worded_lines(lines: [Str]) -> [PastedLine] {
   last = lines.last() else return []
   above = lines[..lines.size - 1]
-  worded_lines(above) + rows_of(take_apart(last), lines.size, ends_in_check_word(above))
+  worded_lines(above) + rows_of(take_labels(last), lines.size, ends_in_check_word(above))
 }
 
 spec fn ends_in_check_word(lines: [Str]) -> Bool {
   last = lines.last() else return false
-  parts = take_apart(last)
+  labels = take_labels(last)
   follows = ends_in_check_word(lines[..lines.size - 1])
-  (rows_of(parts, lines.size, follows).first()?.text else "").is_empty()
-    and (follows or says_check(parts))
+  (rows_of(labels, lines.size, follows).first()?.text else "").is_empty()
+    and (follows or says_check(labels))
 }
 
-fn rows_of(parts: LineParts, number: Int, follows_check_word: Bool) -> List<PastedLine> {
+fn rows_of(labels: Labeled, number: Int, follows_check_word: Bool) -> List<PastedLine> {
   spec typed =
-    parts_of("{parts.lead_in_word}{parts.text}").flat_map(part => with_rounding_apart(part.text))
-  claim if parts.text.is_empty() or parts.text.lower_ascii() is "check" | "check:" {
+    parts_of("{labels.lead_in_word}{labels.text}").flat_map(part => with_rounding_apart(part.text))
+  claim if labels.text.is_empty() or labels.text.lower_ascii() is "check" | "check:" {
     result.is_empty()
   } else {
     result.size == typed.size
       and every at, row in result { row.number == number and is_row_for(row, typed[at]) }
   }
 
-  if parts.text.is_empty() or is_check_word(parts.text) { return [] }
-  line = "{parts.lead_in_word}{parts.text}"
+  if labels.text.is_empty() or is_check_word(labels.text) { return [] }
+  line = "{labels.lead_in_word}{labels.text}"
   cut = parts_of(line).flat_map(part => with_rounding_apart(part.text))
   List.filled_by(cut.size, at => row_of(cut[at], number, follows_check_word and at == 0))
 }
@@ -182,7 +182,7 @@ fn row_of(part: Str, number: Int, follows_check_word: Bool) -> PastedLine {
 }
 
 // Whether the line is just "Check", apart from any notes.
-fn says_check(parts: LineParts) -> Bool { is_check_word(take_notes(parts.text).text) }
+fn says_check(labels: Labeled) -> Bool { is_check_word(take_notes(labels.text).text) }
 
 fn Problem.is_checked_by(self, text: Str) -> Bool {
   read_check(text, @answer_letter, @just_above) is not none or @is_repeated_by(text)
@@ -198,8 +198,8 @@ fn Problem.label_repeat(self, edit rows: List<PastedLine>) {
   claim (rows.first()?.text else "").is_empty() == ((old rows).first()?.text else "").is_empty()
 
   first = rows.first() else return
-  labeled = "Check: {first.text}"
-  if not first.is_note() and @is_repeated_by(labeled) { rows[0].text = labeled }
+  with_word = "Check: {first.text}"
+  if not first.is_note() and @is_repeated_by(with_word) { rows[0].text = with_word }
 }
 
 // Adds the rows of one line, and returns the lines of any problems that they bring to an end.

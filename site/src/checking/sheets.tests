@@ -42,11 +42,11 @@ pub table Numeral | typed: Str {
   bracketed       | "(b)"
   in_brackets     | "(12)"
   letter_point    | "b."
-  part            | "1b)"
+  subquestion     | "1b)"
   capital         | "K)"
   roman           | "(iv)"
-  bracketed_part  | "2(b)"
-  spaced_part     | "2. (ii)"
+  after_count     | "2(b)"
+  after_stop      | "2. (ii)"
 }
 
 // What comes between a number and the line that it numbers.

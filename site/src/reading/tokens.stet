@@ -18,6 +18,9 @@ pub type Symbol =
 
 pub data Token { symbol: Symbol, span: Span }
 
+pub const dashes: List<Str> = ["-", "–", "—"]
+pub const minuses: List<Str> = dashes + ["−"]
+
 const numeral = ascii_set("0123456789.")
 
 // Whether the text has the relation's sign with a space on each side, as the method writes it.

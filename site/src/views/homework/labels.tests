@@ -22,7 +22,7 @@ test "questions can be numbered (1) and (2)" {
   expect tab.texts(css(".report h2")) == ["Every line is right", "Every line is right"]
 }
 
-test "the parts of a question are marked apart, and the solver is given a line's ends" {
+test "subquestions are marked apart, and the solver is given a line's ends" {
   (first, second) = each(("1a)", "1b)"), ("a.", "b."))
   tab = checking("{first} 2x + 3 = 7\n2x = 7 - 3 = 4\n{second} 3x = 9\nx = 9/3 = 3")
   expect tab.texts(css(".report h2")) == ["Right so far, but not finished", "Every line is right"]
