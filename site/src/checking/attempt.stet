@@ -2,7 +2,7 @@
 import ../algebra/rounding { RoundedAnswer }
 import ../algebra/written { Written }
 import ../reading/reader { read_rounded, read_step }
-import ./pasted { has_several_rows }
+import ./rows { has_several_rows }
 
 pub type Attempt = several_steps | rounded(RoundedAnswer) | step(Written)
 

@@ -1,6 +1,7 @@
 // The ways that tests describe homework, once it's split and once it's marked.
 import ./homework { Finding, Marking, Row, mark }
-import ./pasted { PastedLine, split_problems }
+import ./rows { PastedRow }
+import ./splitting { split_problems }
 
 // Each row with its line number, and a bar between problems, as in "1:2x=4 2:x=2[✓] | 4:3x=9".
 pub fn outline(homework: Str) -> Text {
@@ -10,9 +11,9 @@ pub fn outline(homework: Str) -> Text {
 }
 
 // The rows of a single line, with a bar between them.
-pub fn rows(line: Str) -> Text { split_problems(line)[0].map(with_notes).join(" | ") }
+pub fn rows_in(line: Str) -> Text { split_problems(line)[0].map(with_notes).join(" | ") }
 
-fn with_notes(row: PastedLine) -> Text { row.text + row.notes.map(note => "[{note}]").join("") }
+fn with_notes(row: PastedRow) -> Text { row.text + row.notes.map(note => "[{note}]").join("") }
 
 pub fn markings(homework: Str) -> List<Marking> {
   split_problems(homework).map(problem => mark(problem))

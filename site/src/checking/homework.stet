@@ -7,7 +7,8 @@ import ../method/method { is_answer }
 import ../reading/reader { in_full, is_continued, read_below, read_rounded_below }
 import ../reading/trouble { Unreadable }
 import ./fault { Fault, find_fault }
-import ./pasted { PastedLine, may_be_problem }
+import ./rows { PastedRow }
+import ./splitting { may_be_problem }
 import ./substituting {
   Check, answer_letter_of, check_text, read_check, read_problem_again, states_answer,
 }
@@ -24,7 +25,7 @@ pub type Finding =
   | note
   | unreadable(Unreadable)
 
-pub data Row { source: PastedLine, finding: Finding }
+pub data Row { source: PastedRow, finding: Finding }
 
 // The row's line of working, which neither a check nor a rounded answer is.
 pub fn Row.step(self) -> Written? {
@@ -77,7 +78,7 @@ pub type Marking { pub readonly rows: List<Row> }
   claim is_marked_fairly(@rows)
   claim no_problem_runs_on(@rows)
 
-pub fn mark(lines: [PastedLine]) -> Marking {
+pub fn mark(lines: [PastedRow]) -> Marking {
   claim result.rows.map(row => row.source) == lines
 
   // Nobody is marked on a line that they didn't write.

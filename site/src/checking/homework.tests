@@ -1,6 +1,6 @@
 import ../picking { picked }
 import ./helpers { described, markings }
-import ./pasted { split_problems }
+import ./splitting { split_problems }
 import ./sheets { Break, Question, Remark, Sheet }
 
 fn marked(homework: Str) -> Marking { markings(homework)[0] }
@@ -176,8 +176,8 @@ table Jotting | typed: Str    | solutions: Str? {
 }
 
 // The lines are numbered 2, 4, 6 and so on, so that a number isn't mistaken for an index.
-fn pasted(jottings: [Jotting]) -> List<PastedLine> {
-  List.filled_by(jottings.size, at => PastedLine { number: 2 * at + 2, text: jottings[at].typed })
+fn pasted(jottings: [Jotting]) -> List<PastedRow> {
+  List.filled_by(jottings.size, at => PastedRow { number: 2 * at + 2, text: jottings[at].typed })
 }
 
 // The claims take the reader's word for which lines can be read, and this doesn't.

@@ -2,12 +2,12 @@
 import unicode
 import ../reading/reader { answer_in_words }
 import ../reading/signs { bars_note_at }
+import ./check_word { after_check_word, is_check_word }
 import ./lead_ins { lead_in_of, without_lead_in }
 import ./mathematics {
   are_stops, has_no_sign, is_fair_cut, is_first_note, is_last_note_at, is_places_at, is_word_at,
   opens_note,
 }
-import ./substituting { after_check_word, is_check_word }
 
 const letters_and_spaces = ascii_set_where(byte => byte is 'a'..='z' | 'A'..='Z' | ' ' | '\t')
 

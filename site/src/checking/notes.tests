@@ -1,10 +1,10 @@
 import ../picking { picked }
-import ./helpers { reports_without, rows }
-import ./pasted { split_problems }
+import ./helpers { reports_without, rows_in }
+import ./splitting { split_problems }
 import ./sheets { Break }
 import ./writing { Writing }
 
-test rows {
+test rows_in {
   "Name: Sam"                               => "[Name: Sam]"
   "Élodie"                                  => "[Élodie]"
   "2) So I take 3 (from both sides) ✓"      => "[So I take 3 (from both sides) ✓]"
@@ -66,7 +66,7 @@ test "what's no note is left to be read" {
     "Check, x = 2",
   )
 
-  expect rows(line) == line
+  expect rows_in(line) == line
 }
 
 test "a whole number of decimal places, in round brackets after the mathematics, is a note" (
@@ -78,13 +78,13 @@ test "a whole number of decimal places, in round brackets after the mathematics,
   for space in ["", " "] {
     for unit in ["d.p.", "dp", "decimal place", "decimal places", "D.P."] {
       note = "{count}{space}{unit}"
-      expect rows("{work.typed} ({note})") == "{rows(work.typed)}[{note}]"
+      expect rows_in("{work.typed} ({note})") == "{rows_in(work.typed)}[{note}]"
     }
   }
 }
 
-expect rows("Answer: three") == "three"
-expect rows(each("so 2x + 4", "Therefore 2x + 4")) == "2x + 4"
+expect rows_in("Answer: three") == "three"
+expect rows_in(each("so 2x + 4", "Therefore 2x + 4")) == "2x + 4"
 
 const words: List<Str> = [
   "so ", "take 3", ": ", ", ", " (", ")", "✓", " ", ".", "x", "2", " = ", "≤", "=>", "Check", "é",

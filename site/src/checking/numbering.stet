@@ -26,7 +26,10 @@ pub fn numbering_of(text: Str) -> Str? {
     number.size <= text.size and is_fair_numbering(text, text.bytes[number.size..])
   }
 
-  count_and_name(text) else count_in_brackets(text) else count_with_stop(text) else letter_with_point(text)
+  count_and_name(text)
+    else count_in_brackets(text)
+    else count_with_stop(text)
+    else letter_with_point(text)
 }
 
 // Whether it starts with numbering that has no count, as the end of "Q1b) x = 4" does.

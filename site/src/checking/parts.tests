@@ -1,8 +1,8 @@
 import ../picking { picked }
-import ./helpers { reports, rows }
+import ./helpers { reports, rows_in }
 import ./writing { Writing }
 
-test rows {
+test rows_in {
   "2) => 2x=4=>x=2->2=x⇒x=2→2=x."                        => "2x=4 | x=2 | 2=x | x=2 | 2=x"
   "2s = 4 so s = 2. So 2 = s, so s = 2, therefore s = 2" => "2s = 4 | s = 2 | 2 = s | s = 2 | s = 2"
   "2x => 4 => x => 4/2 = 2"                              => "2x => 4 | x => 4/2 = 2"
@@ -48,7 +48,7 @@ test "a line is left whole unless there's a step on each side of a separator" {
     "Check: x = 1/3 ≈ 0.33",
   )
 
-  expect rows(line) == line
+  expect rows_in(line) == line
 }
 
 // Each of these can stand on either side of a separator.

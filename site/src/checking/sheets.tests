@@ -1,13 +1,13 @@
 // Generated homework, written by a student who knows which lines belong to which problem.
-import ./pasted { PastedLine }
+import ./rows { PastedRow }
 
-pub type Sheet { pub readonly text: Text = "", pub readonly problems: List<List<PastedLine>> = [] }
+pub type Sheet { pub readonly text: Text = "", pub readonly problems: List<List<PastedRow>> = [] }
 
 pub fn Sheet.new() -> Sheet { Sheet {} }
 
 // The problem may begin with some of the lines that were last written.
 pub fn Sheet.begin_problem(edit self, lines_back: Int = 0) {
-  var taken = List<PastedLine>()
+  var taken = List<PastedRow>()
   for _ in 0..lines_back {
     taken.insert(0, @problems[@problems.size - 1].pop() else panic("too few lines"))
   }
@@ -32,7 +32,7 @@ pub fn Sheet.write_remark(edit self, remark: Remark, prefix: Str = "") {
 fn Sheet.add(edit self, typed: Str, text: Str, notes: List<Text>) {
   @text.add("{typed}\n")
   number = @text.bytes.count(byte => byte == '\n')
-  @problems[@problems.size - 1].push(PastedLine { number, text, notes })
+  @problems[@problems.size - 1].push(PastedRow { number, text, notes })
 }
 
 pub table Numeral | typed: Str {

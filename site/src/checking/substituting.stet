@@ -10,6 +10,7 @@ import ../method/method { is_isolated }
 import ../method/terms { comes_to, constant_of }
 import ../reading/reader { in_full, is_continued, read_plain_step, read_continued, read_step }
 import ../reading/signs { starts_with_answer_sign }
+import ./check_word { after_check_word }
 
 // A line with no letter, and what its sides come to.
 pub type Check { pub readonly written: Written, pub readonly links: List<Link> }
@@ -108,16 +109,4 @@ pub fn answer_letter_of(text: Str, problem: Line?) -> Char? {
   var rest = text
   if rest.next_char()?.lower_ascii() != letter.lower_ascii() { return none }
   if starts_with_answer_sign(rest.trim_start()) { letter } else { none }
-}
-
-pub fn is_check_word(text: Str) -> Bool { text.lower_ascii() is "check" | "check:" }
-
-// Returns what follows "Check" or "Check:".
-pub fn after_check_word(text: Str) -> Str? {
-  claim if result is some(rest) { text.ends_with(rest) }
-
-  if not text.lower_ascii().starts_with("check") { return none }
-  after = text["check".size..]
-  if after.get(0) is some(next) and next.is_letter() { return none }
-  after.trim_prefix(":").trim_start()
 }

@@ -1,7 +1,7 @@
 import storage
 import extra/code_view
 import ../algebra/chain { Chain }
-import ../checking/pasted { split_problems }
+import ../checking/splitting { split_problems }
 import ../clearing { Cleared }
 import ../examples { sample_homework }
 import ./report { Report }

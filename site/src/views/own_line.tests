@@ -1,5 +1,5 @@
 import test_tabs { BrowserTab, css, wait }
-import ../checking/pasted { split_problems }
+import ../checking/splitting { split_problems }
 import ./helpers { move_name, solving, written_lines }
 
 with test_tabs

@@ -4,7 +4,7 @@ import ../algebra/expression { Span }
 import ../algebra/written { Written }
 import ../checking/homework { Row, Verdict, first_fault, mark }
 import ../checking/labels { unclear_label }
-import ../checking/pasted { PastedLine }
+import ../checking/rows { PastedRow }
 import ../drawing/typeset { Mark, set_links, set_rounded, shared_column }
 import ./complaint { Complaint }
 import ./diagnosis { Diagnosis }
@@ -12,7 +12,7 @@ import ./formula { Formula, RoundedFormula }
 import ./number_line { NumberLines }
 
 // One problem of the homework, marked.
-pub view Report(lines: List<PastedLine>, on.resume: Chain) {
+pub view Report(lines: List<PastedRow>, on.resume: Chain) {
   live marking = mark(lines)
   live rows = @marking.rows
   live outcome = @marking.verdict()

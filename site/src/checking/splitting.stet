@@ -8,22 +8,15 @@ import ../reading/reader {
 }
 import ../reading/spaces { plainly_spaced }
 import ../reading/signs { has_relation }
-import ./labels { Labeled, take_labels }
-import ./notes { step_start, take_notes, unbracketed }
-import ./parts { parts_of, with_rounding_apart }
-import ./substituting {
-  after_check_word, answer_letter_of, is_check_word, read_check, read_problem_again, states_answer,
-}
-
-// The number is the line's place in what was pasted, counting blank lines. The text is what's
-// marked, and is empty if there are only notes.
-pub data PastedLine { number: Int, text: Text, notes: List<Text> = [] }
-
-pub fn PastedLine.is_note(self) -> Bool { @text.is_empty() }
+import ./check_word { after_check_word }
+import ./labels { take_labels }
+import ./notes { step_start }
+import ./rows { PastedRow, ends_in_check_word, rows_of, says_check, worded_lines }
+import ./substituting { answer_letter_of, read_check, read_problem_again, states_answer }
 
 // A problem whose lines are still being gathered.
 type Problem {
-  lines: List<PastedLine> = [],
+  lines: List<PastedRow> = [],
   own_line: Line? = none,  // It's none if the problem is mistyped.
   last_read: Line? = none,
   answer_letter: Char? = none,
@@ -51,12 +44,12 @@ type Numbering =
   | counts_questions  // A readable step under the numbered problem has no number.
   | after_question    // The problem has no number, and the last one above it was a question's.
 
-pub fn split_problems(homework: Str) -> List<List<PastedLine>> {
+pub fn split_problems(homework: Str) -> List<List<PastedRow>> {
   // Each line with more than a label or "Check" on it is kept once, in order, with its own number.
   claim are_kept(joined(result), worded_lines(plainly_spaced(homework).lines()))
   claim every problem in result { not problem.is_empty() }
 
-  var problems = List<List<PastedLine>>(), current = Problem {}, follows_gap = false
+  var problems = List<List<PastedRow>>(), current = Problem {}, follows_gap = false
   var lone_number: Text? = none, follows_check_word = false, opens_check = false
   plain = plainly_spaced(homework)
   lines = plain.lines()
@@ -101,21 +94,16 @@ pub fn split_problems(homework: Str) -> List<List<PastedLine>> {
   without_empty(problems + [current.lines])
 }
 
-// Whether the line would be cut into several steps, or into a step and its rounding.
-pub fn has_several_rows(line: Str) -> Bool {
-  rows_of(take_labels(plainly_spaced(line)), 1, false).size > 1
-}
-
-fn without_empty(problems: [List<PastedLine>]) -> List<List<PastedLine>> {
+fn without_empty(problems: [List<PastedRow>]) -> List<List<PastedRow>> {
   claim joined(result) == joined(problems)
 
   problems.filter(problem => not problem.is_empty())
 }
 
-spec fn joined(problems: [List<PastedLine>]) -> [PastedLine] { problems.flat_map(lines => lines) }
+spec fn joined(problems: [List<PastedRow>]) -> [PastedRow] { problems.flat_map(lines => lines) }
 
 // The rows are those that were typed, though "Check:" may have been put back in front of some.
-spec fn are_kept(rows: [PastedLine], typed: [PastedLine]) -> Bool {
+spec fn are_kept(rows: [PastedRow], typed: [PastedRow]) -> Bool {
   rows.size == typed.size and every at, row in rows {
     own = typed[at]
     row.number == own.number
@@ -123,66 +111,6 @@ spec fn are_kept(rows: [PastedLine], typed: [PastedLine]) -> Bool {
       and (row.text == own.text or row.text == "Check: ".bytes + own.text.bytes)
   }
 }
-
-spec fn worded_lines(lines: [Str]) -> [PastedLine] {
-  last = lines.last() else return []
-  above = lines[..lines.size - 1]
-  worded_lines(above) + rows_of(take_labels(last), lines.size, ends_in_check_word(above))
-}
-
-spec fn ends_in_check_word(lines: [Str]) -> Bool {
-  last = lines.last() else return false
-  labels = take_labels(last)
-  follows = ends_in_check_word(lines[..lines.size - 1])
-  (rows_of(labels, lines.size, follows).first()?.text else "").is_empty()
-    and (follows or says_check(labels))
-}
-
-fn rows_of(labels: Labeled, number: Int, follows_check_word: Bool) -> List<PastedLine> {
-  spec typed =
-    parts_of("{labels.lead_in_word}{labels.text}").flat_map(part => with_rounding_apart(part.text))
-  claim if labels.text.is_empty() or labels.text.lower_ascii() is "check" | "check:" {
-    result.is_empty()
-  } else {
-    result.size == typed.size
-      and every at, row in result { row.number == number and is_row_for(row, typed[at]) }
-  }
-
-  if labels.text.is_empty() or is_check_word(labels.text) { return [] }
-  line = "{labels.lead_in_word}{labels.text}"
-  cut = parts_of(line).flat_map(part => with_rounding_apart(part.text))
-  List.filled_by(cut.size, at => row_of(cut[at], number, follows_check_word and at == 0))
-}
-
-// The row has the part's text, without its notes or the brackets of an answer in words.
-spec fn is_row_for(row: PastedLine, part: Str) -> Bool {
-  outer = take_notes(part).text
-  bare = if unbracketed(outer) is some(inside) { take_notes(inside).text } else { outer }
-  if bare.lower_ascii() is "check" | "check:" { return row.text.is_empty() }
-  row.text == bare or row.text == "Check: ".bytes + bare.bytes
-}
-
-// "Check" is put back in front of a line that it leads up to, if it's in a note, or if the line
-// would otherwise run on from the one above the word.
-fn row_of(part: Str, number: Int, follows_check_word: Bool) -> PastedLine {
-  claim result.number == number and is_row_for(result, part)
-
-  outer = take_notes(part)
-  inner = unbracketed(outer.text).map(take_notes)
-  (bare, notes) = (inner?.text else outer.text, (inner?.notes else []) + outer.notes)
-  needs_word =
-    after_check_word(outer.before) is not none or (follows_check_word and is_continued(bare))
-  text: Text = match bare {
-    _ if is_check_word(bare) => ""
-    _ if needs_word and after_check_word(bare) is none => "Check: {bare}"
-    else => bare
-  }
-
-  PastedLine { number, text, notes: notes.map(note => Text(note)) }
-}
-
-// Whether the line is just "Check", apart from any notes.
-fn says_check(labels: Labeled) -> Bool { is_check_word(take_notes(labels.text).text) }
 
 fn Problem.is_checked_by(self, text: Str) -> Bool {
   read_check(text, @answer_letter, @just_above) is not none or @is_repeated_by(text)
@@ -193,7 +121,7 @@ fn Problem.is_repeated_by(self, text: Str) -> Bool {
 }
 
 // Puts "Check:" back in front of the first mathematics after the word, if that's the problem again.
-fn Problem.label_repeat(self, edit rows: List<PastedLine>) {
+fn Problem.label_repeat(self, edit rows: List<PastedRow>) {
   claim are_kept(rows, old rows)
   claim (rows.first()?.text else "").is_empty() == ((old rows).first()?.text else "").is_empty()
 
@@ -203,10 +131,10 @@ fn Problem.label_repeat(self, edit rows: List<PastedLine>) {
 }
 
 // Adds the rows of one line, and returns the lines of any problems that they bring to an end.
-fn Problem.add_all(edit self, rows: [PastedLine], is_numbered: Bool) -> List<List<PastedLine>> {
+fn Problem.add_all(edit self, rows: [PastedRow], is_numbered: Bool) -> List<List<PastedRow>> {
   claim joined(result) + @lines == old @lines + rows
 
-  var finished = List<List<PastedLine>>()
+  var finished = List<List<PastedRow>>()
   for at, row in rows {
     invariant joined(finished) + @lines == old @lines + rows[..at]
 
@@ -217,7 +145,7 @@ fn Problem.add_all(edit self, rows: [PastedLine], is_numbered: Bool) -> List<Lis
   finished
 }
 
-fn Problem.add(edit self, line: PastedLine, is_numbered: Bool) {
+fn Problem.add(edit self, line: PastedRow, is_numbered: Bool) {
   claim @lines == old @lines + [line]
 
   has_typo = @last_read is none and @lines.any(above => may_be_problem(above.text))
@@ -289,7 +217,7 @@ fn Problem.close(edit self) {
 }
 
 // Returns the lines of the problem that's over.
-fn Problem.start_next(edit self) -> List<PastedLine> {
+fn Problem.start_next(edit self) -> List<PastedRow> {
   claim result + @lines == old @lines
 
   own = @next_problem else OwnLine { index: @lines.size, is_numbered: false }
@@ -299,7 +227,7 @@ fn Problem.start_next(edit self) -> List<PastedLine> {
     else => :absent
   }
 
-  finished: List<PastedLine> = @lines[..own.index]
+  finished: List<PastedRow> = @lines[..own.index]
   self = Problem { lines: copy @lines[own.index..], numbering }
   finished
 }
