@@ -6,12 +6,12 @@ import ./splitting { split_problems }
 // Each row with its line number, and a bar between problems, as in "1:2x=4 2:x=2[✓] | 4:3x=9".
 pub fn outline(homework: Str) -> Text {
   split_problems(homework)
-    .map(problem => problem.map(row => "{row.number}:{with_notes(row)}").join(" "))
+    .map(problem => problem.rows.map(row => "{row.number}:{with_notes(row)}").join(" "))
     .join(" | ")
 }
 
 // The rows of a single line, with a bar between them.
-pub fn rows_in(line: Str) -> Text { split_problems(line)[0].map(with_notes).join(" | ") }
+pub fn rows_in(line: Str) -> Text { split_problems(line)[0].rows.map(with_notes).join(" | ") }
 
 fn with_notes(row: PastedRow) -> Text { row.text + row.notes.map(note => "[{note}]").join("") }
 

@@ -4,11 +4,11 @@ import ../algebra/line { Line, have_same_solutions }
 import ../algebra/rounding { RoundedAnswer, Rounding }
 import ../algebra/written { Written }
 import ../method/method { is_answer }
-import ../reading/reader { in_full, is_continued, read_below, read_rounded_below }
+import ../reading/reader { in_full, read_below, read_rounded_below }
 import ../reading/trouble { Unreadable }
 import ./fault { Fault, find_fault }
 import ./rows { PastedRow }
-import ./splitting { may_be_problem }
+import ./splitting { PastedProblem, may_be_problem }
 import ./substituting {
   Check, answer_letter_of, check_text, read_check, read_problem_again, states_answer,
 }
@@ -25,7 +25,13 @@ pub type Finding =
   | note
   | unreadable(Unreadable)
 
-pub data Row { source: PastedRow, finding: Finding }
+// A stranded row wrote out the problem above this one (see PastedProblem).
+pub data Row { source: PastedRow, is_stranded: Bool, finding: Finding }
+
+// The text that an unreadable row's reason points into.
+pub fn Row.quoted(self) -> Text {
+  if @is_stranded or @source.is_called_check() { @source.with_check_word() } else { @source.text }
+}
 
 // The row's line of working, which neither a check nor a rounded answer is.
 pub fn Row.step(self) -> Written? {
@@ -64,7 +70,7 @@ pub fn Row.rounded_answer(self) -> RoundedAnswer? {
 
 // The unknown, if the row is an answer that a check could go under.
 fn Row.answer_letter(self, problem: Line?) -> Char? {
-  if @finding is :unreadable(_) { return answer_letter_of(@source.text, problem) }
+  if @finding is :unreadable(_) { return answer_letter_of(@source, problem) }
   line = @line() else return @rounded_answer()?.letter
   if states_answer(line) { line.letter } else { none }
 }
@@ -78,23 +84,25 @@ pub type Marking { pub readonly rows: List<Row> }
   claim is_marked_fairly(@rows)
   claim no_problem_runs_on(@rows)
 
-pub fn mark(lines: [PastedRow]) -> Marking {
-  claim result.rows.map(row => row.source) == lines
+pub fn mark(pasted: PastedProblem) -> Marking {
+  claim result.rows.map(row => row.source) == pasted.rows
+  claim every index, row in result.rows { row.is_stranded == pasted.stranded.has(index) }
 
   // Nobody is marked on a line that they didn't write.
   claim every index, row in result.rows { is_own_text(row, last_written(result.rows[..index])) }
 
   var rows = List<Row>(), previous: Line? = none, answer_letter: Char? = none, has_typo = false
   var just_above: Line? = none, problem: Line? = none
-  for source in lines {
+  for index, source in pasted.rows {
     invariant previous == last_read(rows) and answer_letter == last_answer_letter(rows)
     invariant has_typo == rows.any(is_mistyped) and just_above == last_written(rows)
     invariant problem == problem_of(rows)
     invariant if previous is none and not has_typo { answer_letter is none and just_above is none }
 
-    start = if is_continued(source.text) { copy just_above } else { none }
-    finding = examine(source.text, problem, previous, answer_letter, start, has_typo)
-    row = Row { source, finding }
+    start = if source.continues() { copy just_above } else { none }
+    is_stranded = pasted.stranded.has(index)
+    finding = examine(source, is_stranded, problem, previous, answer_letter, start, has_typo)
+    row = Row { source, is_stranded, finding }
     if row.finding is :problem(written) { problem = written.ends }
     if is_mistyped(row) { has_typo = true }
     if row.answer_letter(problem) is some(letter) { answer_letter = letter }
@@ -109,8 +117,14 @@ pub fn mark(lines: [PastedRow]) -> Marking {
 spec fn is_own_text(row: Row, just_above: Line?) -> Bool {
   text = row.source.text
   if row.rounded_answer() is some(answer) { return answer.text == text }
-  if row.finding is :check(check) { return check.written.text() == check_text(text, just_above) }
-  if row.finding is :problem_again(written) { return written.text() == check_text(text, none) }
+  if row.finding is :check(check) {
+    return check.written.text() == check_text(row.source, just_above)
+  }
+
+  if row.finding is :problem_again(written) {
+    return written.text() == check_text(row.source, none)
+  }
+
   if row.step() is some(written) { written.text() == in_full(text, just_above) } else { true }
 }
 
@@ -127,18 +141,17 @@ spec fn no_problem_runs_on(rows: [Row]) -> Bool {
 spec fn is_fair_under(above: [Row], row: Row) -> Bool {
   is_fair(
     row.finding,
-    row.source.text,
+    row.source,
+    row.is_stranded,
     problem_of(above),
     last_read(above),
     last_answer_letter(above),
-    if is_continued(row.source.text) { last_written(above) } else { none },
+    if row.source.continues() { last_written(above) } else { none },
     above.any(is_mistyped),
   )
 }
 
-fn is_mistyped(row: Row) -> Bool {
-  row.finding is :unreadable(_) and may_be_problem(row.source.text)
-}
+fn is_mistyped(row: Row) -> Bool { row.finding is :unreadable(_) and may_be_problem(row.source) }
 
 spec fn problem_of(rows: [Row]) -> Line? {
   claim if last_read(rows) is none { result is none }
@@ -162,7 +175,7 @@ spec fn last_answer_letter(rows: [Row]) -> Char? {
   if last.line() is some(line) and states_answer(line) { return line.letter }
   above = rows[..rows.size - 1]
   if last.finding is :unreadable(_) {
-    return answer_letter_of(last.source.text, problem_of(above)) else last_answer_letter(above)
+    return answer_letter_of(last.source, problem_of(above)) else last_answer_letter(above)
   }
 
   last.rounded_answer()?.letter else last_answer_letter(above)
@@ -171,19 +184,26 @@ spec fn last_answer_letter(rows: [Row]) -> Char? {
 // Whether this is the right finding for the text, under the last step that could be read.
 spec fn is_fair(
   finding: Finding,
-  text: Str,
+  source: PastedRow,
+  is_stranded: Bool,
   problem: Line?,
   previous: Line?,
   answer_letter: Char?,
   just_above: Line?,
   has_typo: Bool,
 ) -> Bool {
+  text = source.text
   if text.is_empty() { return finding == :note }
-  if read_check(text, answer_letter, just_above) is some(check) { return finding == :check(check) }
-  if read_problem_again(text, answer_letter, problem) is some(written) {
+  if is_stranded { return finding == :unreadable(not_a_check(source, previous)) }
+  if read_check(source, answer_letter, just_above) is some(check) {
+    return finding == :check(check)
+  }
+
+  if read_problem_again(source, answer_letter, problem) is some(written) {
     return finding == :problem_again(written)
   }
 
+  if source.is_called_check() { return finding == :unreadable(not_a_check(source, previous)) }
   rounded = read_rounded_below(text, previous, has_typo) catch reason {
     return finding == :unreadable(reason)
   }
@@ -204,22 +224,26 @@ spec fn is_fair(
 }
 
 fn examine(
-  text: Str,
+  source: PastedRow,
+  is_stranded: Bool,
   problem: Line?,
   previous: Line?,
   answer_letter: Char?,
   just_above: Line?,
   has_typo: Bool,
 ) -> Finding {
-  claim is_fair(result, text, problem, previous, answer_letter, just_above, has_typo)
+  claim is_fair(result, source, is_stranded, problem, previous, answer_letter, just_above, has_typo)
   claim if result is :problem(written) and just_above is none { not written.runs_on() }
 
+  text = source.text
   if text.is_empty() { return :note }
-  if read_check(text, answer_letter, just_above) is some(check) { return :check(check) }
-  if read_problem_again(text, answer_letter, problem) is some(written) {
+  if is_stranded { return :unreadable(not_a_check(source, previous)) }
+  if read_check(source, answer_letter, just_above) is some(check) { return :check(check) }
+  if read_problem_again(source, answer_letter, problem) is some(written) {
     return :problem_again(written)
   }
 
+  if source.is_called_check() { return :unreadable(not_a_check(source, previous)) }
   rounded = read_rounded_below(text, previous, has_typo) catch reason { return :unreadable(reason) }
   if rounded is some(answer) {
     exact = previous else return :rounded_not_checked(answer)
@@ -233,6 +257,12 @@ fn examine(
   if previous is none and has_typo { return :not_checked(after) }
   before = previous else return :problem(after)
   if find_fault(before, after) is some(found) { :faulty(found) } else { :follows(after) }
+}
+
+// What the reader makes of a row with the word "Check" in front of it.
+fn not_a_check(row: PastedRow, previous: Line?) -> Unreadable {
+  _ = read_below(row.with_check_word(), previous, none, false) catch reason { return reason }
+  panic("a line has only one letter")
 }
 
 // With the checks taken out, and the problem wherever it's written again, every other row still has
@@ -249,14 +279,12 @@ pub proof fn checks_change_no_mark(rows: [Row]) {
     (above, last) = (rows[..rows.size - 1], rows[rows.size - 1])
     checks_change_no_mark(above)
     prove is_fair_under(above, last)
-    prove is_continued(last.source.text) or is_fair_under(without_checks(above), last)
+    prove last.source.continues() or is_fair_under(without_checks(above), last)
   }
 }
 
 spec fn is_fair_but_for_continued(rows: [Row]) -> Bool {
-  every index, row in rows {
-    is_continued(row.source.text) or is_fair_under(rows[..index], row)
-  }
+  every index, row in rows { row.source.continues() or is_fair_under(rows[..index], row) }
 }
 
 spec fn without_checks(rows: [Row]) -> [Row] {

@@ -176,8 +176,10 @@ table Jotting | typed: Str    | solutions: Str? {
 }
 
 // The lines are numbered 2, 4, 6 and so on, so that a number isn't mistaken for an index.
-fn pasted(jottings: [Jotting]) -> List<PastedRow> {
-  List.filled_by(jottings.size, at => PastedRow { number: 2 * at + 2, text: jottings[at].typed })
+fn pasted(jottings: [Jotting]) -> PastedProblem {
+  rows =
+    List.filled_by(jottings.size, at => PastedRow { number: 2 * at + 2, text: jottings[at].typed })
+  PastedProblem { rows }
 }
 
 // The claims take the reader's word for which lines can be read, and this doesn't.
@@ -234,7 +236,7 @@ test "a problem is only judged if its own line can be read, and never by another
   for exercise in homework { write_exercise(edit sheet, exercise) }
   expect split_problems(sheet.text) == sheet.problems
   for index, exercise in homework {
-    lines = sheet.problems[index]
+    lines = sheet.problems[index].rows
     remarks = exercise.remarks.filter(it => it != :other_letter)
     expected: Verdict = match exercise.typo {
       some(_) => :unreadable_at(lines[0].number)
@@ -244,7 +246,7 @@ test "a problem is only judged if its own line can be read, and never by another
       none => :solved
     }
 
-    marking = mark(lines)
+    marking = mark(sheet.problems[index])
     expect marking.verdict() == expected
     expect (marking.sound_lines() is not none) == (exercise.typo is none)
     expect marking.rows.any(row => row.finding is :problem(_)) == (exercise.typo is none)

@@ -21,7 +21,7 @@ test rows_in {
   "Check: 7 = 7 ✓"                          => "Check: 7 = 7[✓]"
   "Check ✓"                                 => "[✓]"
   "Put 2 in, check: 7 = 7"                  => "check: 7 = 7[Put 2 in]"
-  "Check with 2: 7 = 7"                     => "Check: 7 = 7[Check with 2]"
+  "Check with 2: 7 = 7"                     => "7 = 7[Check with 2]"
   "Divide, check the sign: x = 2"           => "x = 2[Divide, check the sign]"
   "Therefore, x ~ 0.33"                     => "x ~ 0.33[Therefore]"
   "Final answer: x~0.33 (to 2 d.p.) ✓"      => "x~0.33[Final answer][to 2 d.p.][✓]"
@@ -93,7 +93,7 @@ const words: List<Str> = [
 
 test "no note has a sign in it, and no sign but an arrow is dropped" (choices: List<u8>) {
   line = choices.map(choice => picked(words, choice)).join("")
-  found = split_problems(line).flat_map(lines => lines)
+  found = split_problems(line).flat_map(problem => problem.rows)
   expect found.all(row => not row.notes.any(note => note.contains("=") or note.contains("≤")))
   for sign in [" =", "≤"] {
     kept = found.sum(row => " {row.text} ".replace("=>", "").count(sign.trim()))

@@ -1,7 +1,8 @@
 // Generated homework, written by a student who knows which lines belong to which problem.
 import ./rows { PastedRow }
+import ./splitting { PastedProblem }
 
-pub type Sheet { pub readonly text: Text = "", pub readonly problems: List<List<PastedRow>> = [] }
+pub type Sheet { pub readonly text: Text = "", pub readonly problems: List<PastedProblem> = [] }
 
 pub fn Sheet.new() -> Sheet { Sheet {} }
 
@@ -9,10 +10,10 @@ pub fn Sheet.new() -> Sheet { Sheet {} }
 pub fn Sheet.begin_problem(edit self, lines_back: Int = 0) {
   var taken = List<PastedRow>()
   for _ in 0..lines_back {
-    taken.insert(0, @problems[@problems.size - 1].pop() else panic("too few lines"))
+    taken.insert(0, @problems[@problems.size - 1].rows.pop() else panic("too few lines"))
   }
 
-  @problems.push(taken)
+  @problems.push(PastedProblem { rows: taken })
 }
 
 pub fn Sheet.write(edit self, line: Str, prefix: Str = "") { @add("{prefix}{line}", line, []) }
@@ -32,7 +33,7 @@ pub fn Sheet.write_remark(edit self, remark: Remark, prefix: Str = "") {
 fn Sheet.add(edit self, typed: Str, text: Str, notes: List<Text>) {
   @text.add("{typed}\n")
   number = @text.bytes.count(byte => byte == '\n')
-  @problems[@problems.size - 1].push(PastedRow { number, text, notes })
+  @problems[@problems.size - 1].rows.push(PastedRow { number, text, notes })
 }
 
 pub table Numeral | typed: Str {

@@ -6,18 +6,21 @@ import ../method/method { is_isolated }
 import ../reading/reader {
   is_continued, read_below, read_rounded, read_rounded_below, read_step, unknown_of,
 }
-import ../reading/spaces { plainly_spaced }
 import ../reading/signs { has_relation }
-import ./check_word { after_check_word }
-import ./labels { take_labels }
-import ./notes { step_start }
-import ./rows { PastedRow, ends_in_check_word, rows_of, says_check, worded_lines }
+import ../reading/spaces { plainly_spaced }
+import ./rows { PastedRow, pasted_lines, typed_rows }
 import ./substituting { answer_letter_of, read_check, read_problem_again, states_answer }
+
+// A mistyped problem may take the rows under it away from the problem above. Any of those that
+// wrote that problem out again is stranded, and its place among the rows is listed.
+pub data PastedProblem { rows: List<PastedRow>, stranded: List<Int> = [] }
 
 // A problem whose lines are still being gathered.
 type Problem {
   lines: List<PastedRow> = [],
-  own_line: Line? = none,  // It's none if the problem is mistyped.
+  stranded: List<Int> = [],
+  last_text: Text? = none,  // That of the last row, apart from notes, checks and the problem again.
+  own_line: Line? = none,   // It's none if the problem is mistyped.
   last_read: Line? = none,
   answer_letter: Char? = none,
   just_above: Line? = none,
@@ -44,101 +47,75 @@ type Numbering =
   | counts_questions  // A readable step under the numbered problem has no number.
   | after_question    // The problem has no number, and the last one above it was a question's.
 
-pub fn split_problems(homework: Str) -> List<List<PastedRow>> {
+pub fn split_problems(homework: Str) -> List<PastedProblem> {
   // Each line with more than a label or "Check" on it is kept once, in order, with its own number.
-  claim are_kept(joined(result), worded_lines(plainly_spaced(homework).lines()))
-  claim every problem in result { not problem.is_empty() }
+  claim joined(result) == typed_rows(plainly_spaced(homework).lines())
+  claim every problem in result { not problem.rows.is_empty() }
 
-  var problems = List<List<PastedRow>>(), current = Problem {}, follows_gap = false
-  var lone_number: Text? = none, follows_check_word = false, opens_check = false
-  plain = plainly_spaced(homework)
-  lines = plain.lines()
+  var problems = List<PastedProblem>(), current = Problem {}, lone_number: Text? = none
+  lines = pasted_lines(homework)
   for index, line in lines {
-    invariant are_kept(joined(problems) + current.lines, worded_lines(lines[..index]))
-    invariant follows_check_word == ends_in_check_word(lines[..index])
+    invariant joined(problems) + current.lines == lines[..index].flat_map(it => it.rows)
 
-    labels = take_labels(line)
-    number: Text? = if labels.number is some(typed) { typed } else { lone_number }
-    if labels.has_heading or (number is some(typed) and starts_question(current, typed)) {
-      problems.push(replace(edit current, Problem {}).lines)
+    number = if line.numbering is some(own) { some(own) } else { copy lone_number }
+    if line.has_heading or (number is some(typed) and starts_question(current, typed)) {
+      problems.push(replace(edit current, Problem {}).pasted())
     }
 
-    var rows = rows_of(labels, index + 1, follows_check_word)
-    if opens_check { current.label_repeat(edit rows) }
-    text = rows.first()?.text else ""
-    only_repeats = rows.size == 1 and current.is_repeated_by(text)
+    only_repeats = line.rows is [row] and current.is_repeated_by(row)
 
     // A gap only ends a problem that has reached an answer, so that it doesn't hide a faulty step.
     // Nor may a label on a check hide one.
-    if follows_gap
-        or (labels.has_label and not says_check(labels) and not current.is_checked_by(text)) {
+    if line.follows_gap
+        or (line.has_label and not (line.rows is [first, ..] and current.is_checked_by(first))) {
       current.close()
     }
 
     // A problem with its own number takes no lines from above it.
     if number is not none and not only_repeats { current.next_problem = none }
-    problems.append(current.add_all(rows, number is not none))
-    follows_gap = labels.text.is_empty()
-    follows_check_word = text.is_empty() and (follows_check_word or says_check(labels))
-    opens_check = step_start(text) is none
-      and (opens_check or follows_check_word or after_check_word(text) is not none)
+    problems.append(current.add_all(line.rows, number is not none))
 
     // A number that stands alone, or on a note, waits for the next line that isn't blank, a note or
     // the problem again. That may be a heading.
-    is_waiting = text.is_empty() and (labels.number is not none or not labels.has_heading)
+    is_waiting =
+      line.rows.first()?.is_note() != false and (line.numbering is not none or not line.has_heading)
     if not only_repeats {
       lone_number = if is_waiting { number } else { none }
     }
   }
 
-  without_empty(problems + [current.lines])
+  without_empty(problems + [current.pasted()])
 }
 
-fn without_empty(problems: [List<PastedRow>]) -> List<List<PastedRow>> {
+fn without_empty(problems: [PastedProblem]) -> List<PastedProblem> {
   claim joined(result) == joined(problems)
 
-  problems.filter(problem => not problem.is_empty())
+  problems.filter(problem => not problem.rows.is_empty())
 }
 
-spec fn joined(problems: [List<PastedRow>]) -> [PastedRow] { problems.flat_map(lines => lines) }
-
-// The rows are those that were typed, though "Check:" may have been put back in front of some.
-spec fn are_kept(rows: [PastedRow], typed: [PastedRow]) -> Bool {
-  rows.size == typed.size and every at, row in rows {
-    own = typed[at]
-    row.number == own.number
-      and row.notes == own.notes
-      and (row.text == own.text or row.text == "Check: ".bytes + own.text.bytes)
-  }
+spec fn joined(problems: [PastedProblem]) -> [PastedRow] {
+  problems.flat_map(problem => problem.rows)
 }
 
-fn Problem.is_checked_by(self, text: Str) -> Bool {
-  read_check(text, @answer_letter, @just_above) is not none or @is_repeated_by(text)
+fn Problem.pasted(self) -> PastedProblem { PastedProblem { rows: @lines, stranded: @stranded } }
+
+fn Problem.is_checked_by(self, row: PastedRow) -> Bool {
+  read_check(row, @answer_letter, @just_above) is not none or @is_repeated_by(row)
 }
 
-fn Problem.is_repeated_by(self, text: Str) -> Bool {
-  read_problem_again(text, @answer_letter, @own_line) is not none
+fn Problem.is_repeated_by(self, row: PastedRow) -> Bool {
+  read_problem_again(row, @answer_letter, @own_line) is not none
 }
 
-// Puts "Check:" back in front of the first mathematics after the word, if that's the problem again.
-fn Problem.label_repeat(self, edit rows: List<PastedRow>) {
-  claim are_kept(rows, old rows)
-  claim (rows.first()?.text else "").is_empty() == ((old rows).first()?.text else "").is_empty()
-
-  first = rows.first() else return
-  with_word = "Check: {first.text}"
-  if not first.is_note() and @is_repeated_by(with_word) { rows[0].text = with_word }
-}
-
-// Adds the rows of one line, and returns the lines of any problems that they bring to an end.
-fn Problem.add_all(edit self, rows: [PastedRow], is_numbered: Bool) -> List<List<PastedRow>> {
+// Adds the rows of one line, and returns any problems that they bring to an end.
+fn Problem.add_all(edit self, rows: [PastedRow], is_numbered: Bool) -> List<PastedProblem> {
   claim joined(result) + @lines == old @lines + rows
 
-  var finished = List<List<PastedRow>>()
+  var finished = List<PastedProblem>()
   for at, row in rows {
     invariant joined(finished) + @lines == old @lines + rows[..at]
 
-    if @closing != :open and @gives_way_to(row.text) { finished.push(@start_next()) }
+    if @closing != :open and @gives_way_to(row) { finished.push(@start_next()) }
     @add(row, is_numbered and at == 0)
   }
 
@@ -148,13 +125,13 @@ fn Problem.add_all(edit self, rows: [PastedRow], is_numbered: Bool) -> List<List
 fn Problem.add(edit self, line: PastedRow, is_numbered: Bool) {
   claim @lines == old @lines + [line]
 
-  has_typo = @last_read is none and @lines.any(above => may_be_problem(above.text))
+  has_typo = @last_read is none and @lines.any(above => may_be_problem(above))
   shares_line = @lines.last()?.number == line.number
   @lines.push(line)
   if line.is_note() { return }
 
   // A check says nothing of what the numbers count, and doesn't reopen the problem.
-  if read_check(line.text, @answer_letter, @just_above) is some(check) {
+  if read_check(line, @answer_letter, @just_above) is some(check) {
     @last_read = check.written.ends
     @just_above = check.written.ends
     if @closing == :closed { @closing = :checked }
@@ -162,21 +139,25 @@ fn Problem.add(edit self, line: PastedRow, is_numbered: Bool) {
   }
 
   // Writing the problem again has no bearing on where it ends.
-  if @is_repeated_by(line.text) {
+  if @is_repeated_by(line) {
     @just_above = none
     return
   }
 
-  written: Line? = read_below(line.text, @last_read, @just_above, has_typo).ends catch _ { none }
-  rounded = read_rounded_below(line.text, @last_read, has_typo) catch _ { none }
+  @last_text = line.as_working().map(text => Text(text))
+  written: Line? = read_below(@last_text else "", @last_read, @just_above, has_typo).ends catch _ {
+    none
+  }
+
+  rounded = read_rounded_below(@last_text else "", @last_read, has_typo) catch _ { none }
   answer_letter = if written is none {
-    rounded?.letter else answer_letter_of(line.text, @own_line)
+    rounded?.letter else answer_letter_of(line, @own_line)
   } else {
     none
   }
 
   // After a break, "x = 2(x + 3" is a mistyped problem, since with its bracket it would start one.
-  may_be_next = @closing != :open and may_open_next(line.text)
+  may_be_next = @closing != :open and may_open_next(line)
   is_answer = answer_letter is not none and not (may_be_next and repeats_letter(line.text))
   is_working = written is not none or is_answer
   @just_above = written
@@ -187,7 +168,8 @@ fn Problem.add(edit self, line: PastedRow, is_numbered: Bool) {
   if is_numbered and (@last_read is none or @numbering is :on_problem) { @numbering = :on_words }
   @numbering = match @numbering {
     :on_words if has_relation(line.text) or is_working => :on_problem
-    :on_words if @last_read is not none and rounded_letter(line.text) is not none => :on_problem
+    :on_words if @last_read is not none and rounded_letter(@last_text else "") is not none =>
+      :on_problem
     :on_problem if is_working and not is_covered => :counts_questions
     :after_question if is_numbered => :absent
     else => @numbering
@@ -216,9 +198,9 @@ fn Problem.close(edit self) {
   @closing = if @has_ended() { :closed } else { :open }
 }
 
-// Returns the lines of the problem that's over.
-fn Problem.start_next(edit self) -> List<PastedRow> {
-  claim result + @lines == old @lines
+// Returns the problem that's over.
+fn Problem.start_next(edit self) -> PastedProblem {
+  claim result.rows + @lines == old @lines
 
   own = @next_problem else OwnLine { index: @lines.size, is_numbered: false }
   numbering: Numbering = match @numbering {
@@ -227,17 +209,21 @@ fn Problem.start_next(edit self) -> List<PastedRow> {
     else => :absent
   }
 
-  finished: List<PastedRow> = @lines[..own.index]
-  self = Problem { lines: copy @lines[own.index..], numbering }
+  finished = PastedProblem { rows: @lines[..own.index], stranded: @stranded }
+  moved: List<PastedRow> = @lines[own.index..]
+  stranded = List.filled_by(moved.size, at => at).filter(at => @is_repeated_by(moved[at]))
+  self = Problem { lines: moved, stranded, numbering }
   finished
 }
 
 // Whether a line that can't be read would be a problem's own line, if it came first.
-pub fn may_be_problem(text: Str) -> Bool { has_relation(text) and after_check_word(text) is none }
+pub fn may_be_problem(row: PastedRow) -> Bool {
+  has_relation(row.text) and not row.is_called_check()
+}
 
 // An answer in the wrong letter can't, since the next problem would take its unknown from it.
-fn may_open_next(text: Str) -> Bool {
-  may_be_problem(text) and not is_continued(text) and as_problem(text) is none
+fn may_open_next(row: PastedRow) -> Bool {
+  may_be_problem(row) and not row.continues() and as_problem(row.text) is none
 }
 
 // Whether the letter that the line starts with comes again, ahead of any other letter or word.
@@ -263,7 +249,9 @@ fn is_first(number: Str) -> Bool {
 
 // A line such as "x = 1 + 2" is taken for another try at the answer, unless it's in a new letter
 // and under a mistyped problem.
-fn Problem.gives_way_to(self, text: Str) -> Bool {
+fn Problem.gives_way_to(self, row: PastedRow) -> Bool {
+  text = row.as_working() else return false
+  if @is_repeated_by(row) { return false }
   start = as_problem(text)
   if start is some(line) and not is_isolated(line) { return true }
   letter = start?.line.letter else rounded_letter(text) else return false
@@ -275,10 +263,9 @@ fn Problem.has_ended(self) -> Bool {
 
   // An answer in the wrong letter can't be read, but is still an ending if it comes last. A problem
   // that runs on is only mistyped.
-  row = @lines.last_where(line => not (line.is_note() or @is_repeated_by(line.text)))
-    else return false
-  if rounded_letter(row.text) is not none { return @last_read is not none }
-  last = read_alone(row.text) else return false
+  text = @last_text else return false
+  if rounded_letter(text) is not none { return @last_read is not none }
+  last = read_alone(text) else return false
   is_ending(last.ends) and (@last_read is not none or not last.runs_on())
 }
 

@@ -54,16 +54,16 @@ expect outline("2x=4\nx=2\n\n4=4\n3x=9") == "1:2x=4 2:x=2 4:4=4 | 5:3x=9"
 expect outline("x=2\n2x=4\nCheck 4=4\nyes\n\n3x=9") == "1:x=2 2:2x=4 3:Check 4=4 4:[yes] | 6:3x=9"
 
 // The problem written again stays, unless it's a question's. It neither ends nor reopens a problem.
-expect outline("2x=4\nx=2\n\nCheck\n{each("", "2. ")}2x=4\n3x=9")
-  == "1:2x=4 2:x=2 5:Check: 2x=4 | 6:3x=9"
+expect outline("2x=4\nx=2\n\nCheck\n{each("", "2. ")}2x=4\n3x=9") == "1:2x=4 2:x=2 5:2x=4 | 6:3x=9"
 
 expect outline("1. 2x=4\nx=2\nCheck\n2. 2x=4") == "1:2x=4 2:x=2 | 4:2x=4"
 expect outline("x=2\n2x=4\nCheck x=2\n\n3x=9") == "1:x=2 2:2x=4 3:Check x=2 5:3x=9"
 expect outline("x=2\n2x=4\ny=2\nCheck x=2\n\n3x=9") == "1:x=2 2:2x=4 3:y=2 4:Check x=2 | 6:3x=9"
 
 // Nor does it keep a mistyped problem from its working.
-expect outline("2x=4\nx=2\n\n(3x=9\nCheck\n2x=4\n\n3x=9")
-  == "1:2x=4 2:x=2 | 4:(3x=9 6:Check: 2x=4 8:3x=9"
+expect outline("2x=4\nx=2\n\n(3x=9\nCheck\n2x=4\n\n3x=9") == "1:2x=4 2:x=2 | 4:(3x=9 6:2x=4 8:3x=9"
+
+expect split_problems("2x=4\nx=2\n\n(3x=9\nCheck\n2x=4\n\n3x=9").map(it => it.stranded) == [[], [1]]
 
 // A check among numbered steps doesn't hide the next one.
 expect outline("1) 2x=6\n2) x=6/2\n6=6\n3) x=4") == "1:2x=6 2:x=6/2 3:6=6 4:x=4"
@@ -383,7 +383,7 @@ const around_answers: List<Writing> = [
 ]
 
 fn line_numbers(homework: Str) -> List<List<Int>> {
-  split_problems(homework).map(lines => lines.map(line => line.number))
+  split_problems(homework).map(problem => problem.rows.map(row => row.number))
 }
 
 test "homework is split the same whether its answers are rounded or exact" (

@@ -8,9 +8,9 @@ import ../drawing/typeset { are_set_alike }
 import ../method/draft { start_from }
 import ../method/method { is_isolated }
 import ../method/terms { comes_to, constant_of }
-import ../reading/reader { in_full, is_continued, read_plain_step, read_continued, read_step }
+import ../reading/reader { in_full, read_plain_step, read_continued, read_step }
 import ../reading/signs { starts_with_answer_sign }
-import ./check_word { after_check_word }
+import ./rows { PastedRow }
 
 // A line with no letter, and what its sides come to.
 pub type Check { pub readonly written: Written, pub readonly links: List<Link> }
@@ -48,16 +48,15 @@ pub fn Check.worked_out(self) -> Text {
 }
 
 // A line is only a check if its problem has an answer somewhere above it.
-pub fn read_check(text: Str, answer_letter: Char?, just_above: Line?) -> Check? {
+pub fn read_check(row: PastedRow, answer_letter: Char?, just_above: Line?) -> Check? {
   claim if answer_letter is none { result is none }
-  claim if result is some(check) { check.written.text() == check_text(text, just_above) }
+  claim if result is some(check) { check.written.text() == check_text(row, just_above) }
 
   letter = try answer_letter
-  bare = after_check_word(text) else text
-  written = (if is_continued(text) {
-    read_continued(text, just_above)
+  written = (if row.continues() {
+    read_continued(row.text, just_above)
   } else {
-    read_step(bare, letter)
+    read_step(row.without_check_word(), letter)
   }) catch _ {
     return none
   }
@@ -68,22 +67,25 @@ pub fn read_check(text: Str, answer_letter: Char?, just_above: Line?) -> Check? 
 }
 
 // Reads a line such as "Check: 2x+3=7", if a check can go there and it's typeset as the problem is.
-pub fn read_problem_again(text: Str, answer_letter: Char?, problem: Line?) -> Written? {
+pub fn read_problem_again(row: PastedRow, answer_letter: Char?, problem: Line?) -> Written? {
   claim if answer_letter is none { result is none }
   claim if result is some(written) {
-    after_check_word(text) == written.text() and problem is some(own) and written.follows(own)
+    row.opens_check()
+      and written.text() == row.without_check_word()
+      and problem is some(own)
+      and written.follows(own)
   }
 
-  if answer_letter is none { return none }
-  (own, bare) = (try problem, try after_check_word(text))
-  line = read_plain_step(bare, own.letter) catch _ { return none }
+  if answer_letter is none or not row.opens_check() { return none }
+  own = try problem
+  line = read_plain_step(row.without_check_word(), own.letter) catch _ { return none }
 
   // Nothing is proved of the typesetting, so it's never the only reason to pass over a line.
   if are_set_alike(own, line) and disagreement(own, line) is none { Written(line) } else { none }
 }
 
-pub spec fn check_text(text: Str, just_above: Line?) -> [u8] {
-  if after_check_word(text) is some(rest) { rest.bytes } else { in_full(text, just_above) }
+pub spec fn check_text(row: PastedRow, just_above: Line?) -> [u8] {
+  if row.continues() { in_full(row.text, just_above) } else { row.without_check_word().bytes }
 }
 
 fn link_of(line: Line) -> Link? {
@@ -104,9 +106,9 @@ pub fn states_answer(line: Line) -> Bool {
 
 // The problem's letter, if the line starts with that and a sign. Such a line counts as an answer if
 // it can't be read, as "x = 2 cm" can't.
-pub fn answer_letter_of(text: Str, problem: Line?) -> Char? {
+pub fn answer_letter_of(row: PastedRow, problem: Line?) -> Char? {
   letter = (try problem).letter
-  var rest = text
+  var rest = try row.as_working()
   if rest.next_char()?.lower_ascii() != letter.lower_ascii() { return none }
   if starts_with_answer_sign(rest.trim_start()) { letter } else { none }
 }

@@ -73,7 +73,7 @@ view Reports(on.resume: Chain) {
 
   problems = split_problems(@text)
 
-  if problems.sum(rows => rows.size) > max_rows {
+  if problems.sum(problem => problem.rows.size) > max_rows {
     <p class="paper" role="alert">
       "That’s more than {max_rows} steps and notes. Paste a part at a time."
     </p>
@@ -83,5 +83,7 @@ view Reports(on.resume: Chain) {
   if problems.is_empty() {
     <p class="paper empty">"Your lines will be checked here as you type."</p>
   }
-  for index, lines in problems key index { <Report lines={lines} on.resume={on.resume(value)}/> }
+  for index, problem in problems key index {
+    <Report problem={problem} on.resume={on.resume(value)}/>
+  }
 }

@@ -196,7 +196,7 @@ test "a line is held back, with no preview, just when Homework would cut it" {
   for first in steps {
     for second in steps {
       line = "{first}{separator}{second}"
-      is_cut = split_problems(line).sum(rows => rows.size) > 1
+      is_cut = split_problems(line).sum(problem => problem.rows.size) > 1
       tab.type("Your next line", line)
       expect not is_cut or tab.count(css(".preview")) == 0
       tab.press_in("Your next line", "enter")

@@ -4,7 +4,7 @@ import ../algebra/expression { Span }
 import ../algebra/written { Written }
 import ../checking/homework { Row, Verdict, first_fault, mark }
 import ../checking/labels { unclear_label }
-import ../checking/rows { PastedRow }
+import ../checking/splitting { PastedProblem }
 import ../drawing/typeset { Mark, set_links, set_rounded, shared_column }
 import ./complaint { Complaint }
 import ./diagnosis { Diagnosis }
@@ -12,8 +12,8 @@ import ./formula { Formula, RoundedFormula }
 import ./number_line { NumberLines }
 
 // One problem of the homework, marked.
-pub view Report(lines: List<PastedRow>, on.resume: Chain) {
-  live marking = mark(lines)
+pub view Report(problem: PastedProblem, on.resume: Chain) {
+  live marking = mark(problem)
   live rows = @marking.rows
   live outcome = @marking.verdict()
   live fault_index = first_fault(@rows)
@@ -93,7 +93,7 @@ view Remarks(row: Row, is_after_fault: Bool) {
       <p class="why remark">"This comes to {check.worked_out()}."</p>
     }
     :unreadable(reason) => <div class="unread">
-      <Complaint text={row.source.text} reason={unclear_label(row.source.text) else reason}/>
+      <Complaint text={row.quoted()} reason={unclear_label(row.quoted()) else reason}/>
     </div>
     :faulty(found) => {
       <span class="finding wrong"><Icon name={icons.x}/>"Doesn’t follow"</span>
