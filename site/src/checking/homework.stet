@@ -6,11 +6,12 @@ import ../algebra/written { Written }
 import ../method/method { is_answer }
 import ../reading/reader { in_full, read_below, read_rounded_below }
 import ../reading/trouble { Unreadable }
+import ./above { Above, Reading }
 import ./fault { Fault, find_fault }
 import ./rows { PastedRow }
-import ./splitting { PastedProblem, may_be_problem }
+import ./splitting { PastedProblem }
 import ./substituting {
-  Check, answer_letter_of, check_text, read_check, read_problem_again, states_answer,
+  Check, answer_letter_of, check_text, not_a_check, read_check, read_problem_again, states_answer,
 }
 
 pub type Finding =
@@ -68,13 +69,6 @@ pub fn Row.rounded_answer(self) -> RoundedAnswer? {
   }
 }
 
-// The unknown, if the row is an answer that a check could go under.
-fn Row.answer_letter(self, problem: Line?) -> Char? {
-  if @finding is :unreadable(_) { return answer_letter_of(@source, problem) }
-  line = @line() else return @rounded_answer()?.letter
-  if states_answer(line) { line.letter } else { none }
-}
-
 fn Row.is_faulty(self) -> Bool {
   @finding is :faulty(_) or (@finding is :rounded(rounding) and not rounding.is_right())
 }
@@ -91,27 +85,51 @@ pub fn mark(pasted: PastedProblem) -> Marking {
   // Nobody is marked on a line that they didn't write.
   claim every index, row in result.rows { is_own_text(row, last_written(result.rows[..index])) }
 
-  var rows = List<Row>(), previous: Line? = none, answer_letter: Char? = none, has_typo = false
-  var just_above: Line? = none, problem: Line? = none
+  var rows = List<Row>(), above = Above {}
   for index, source in pasted.rows {
-    invariant previous == last_read(rows) and answer_letter == last_answer_letter(rows)
-    invariant has_typo == rows.any(is_mistyped) and just_above == last_written(rows)
-    invariant problem == problem_of(rows)
-    invariant if previous is none and not has_typo { answer_letter is none and just_above is none }
+    invariant is_known_from(above, rows)
+    invariant if above.previous is none and not above.has_typo {
+      above.answer_letter is none and above.just_above is none
+    }
 
-    start = if source.continues() { copy just_above } else { none }
     is_stranded = pasted.stranded.has(index)
-    finding = examine(source, is_stranded, problem, previous, answer_letter, start, has_typo)
-    row = Row { source, is_stranded, finding }
-    if row.finding is :problem(written) { problem = written.ends }
-    if is_mistyped(row) { has_typo = true }
-    if row.answer_letter(problem) is some(letter) { answer_letter = letter }
-    if row.line() is some(written) { previous = written }
-    if row.finding is not :note { just_above = row.written()?.ends }
-    rows.push(row)
+    reading: Reading = if is_stranded and not source.is_note() {
+      :unreadable(not_a_check(source, above.previous))
+    } else {
+      above.reading_of(source)
+    }
+
+    rows.push(Row { source, is_stranded, finding: judge(reading, above) })
+    above.add(source, reading)
   }
 
   Marking { rows }
+}
+
+fn judge(reading: Reading, above: Above) -> Finding {
+  match reading {
+    :note => :note
+    :check(check) => :check(check)
+    :problem_again(written) => :problem_again(written)
+    :unreadable(reason) => :unreadable(reason)
+    :rounded(answer) => {
+      exact = above.previous else return :rounded_not_checked(answer)
+      :rounded(Rounding(exact, answer))
+    }
+    :step(after) => {
+      if above.previous is none and above.has_typo { return :not_checked(after) }
+      before = above.previous else return :problem(after)
+      if find_fault(before, after) is some(found) { :faulty(found) } else { :follows(after) }
+    }
+  }
+}
+
+spec fn is_known_from(above: Above, rows: [Row]) -> Bool {
+  above.problem == problem_of(rows)
+    and above.previous == last_read(rows)
+    and above.just_above == last_written(rows)
+    and above.answer_letter == last_answer_letter(rows)
+    and above.has_typo == rows.any(is_mistyped)
 }
 
 spec fn is_own_text(row: Row, just_above: Line?) -> Bool {
@@ -151,7 +169,9 @@ spec fn is_fair_under(above: [Row], row: Row) -> Bool {
   )
 }
 
-fn is_mistyped(row: Row) -> Bool { row.finding is :unreadable(_) and may_be_problem(row.source) }
+fn is_mistyped(row: Row) -> Bool {
+  row.finding is :unreadable(_) and row.source.may_be_problem()
+}
 
 spec fn problem_of(rows: [Row]) -> Line? {
   claim if last_read(rows) is none { result is none }
@@ -221,48 +241,6 @@ spec fn is_fair(
   before = previous else return finding == :problem(after)
   if after.follows(before) { return finding == :follows(after) }
   finding is :faulty(found) and found.before == before and found.after == after
-}
-
-fn examine(
-  source: PastedRow,
-  is_stranded: Bool,
-  problem: Line?,
-  previous: Line?,
-  answer_letter: Char?,
-  just_above: Line?,
-  has_typo: Bool,
-) -> Finding {
-  claim is_fair(result, source, is_stranded, problem, previous, answer_letter, just_above, has_typo)
-  claim if result is :problem(written) and just_above is none { not written.runs_on() }
-
-  text = source.text
-  if text.is_empty() { return :note }
-  if is_stranded { return :unreadable(not_a_check(source, previous)) }
-  if read_check(source, answer_letter, just_above) is some(check) { return :check(check) }
-  if read_problem_again(source, answer_letter, problem) is some(written) {
-    return :problem_again(written)
-  }
-
-  if source.is_called_check() { return :unreadable(not_a_check(source, previous)) }
-  rounded = read_rounded_below(text, previous, has_typo) catch reason { return :unreadable(reason) }
-  if rounded is some(answer) {
-    exact = previous else return :rounded_not_checked(answer)
-    return :rounded(Rounding(exact, answer))
-  }
-
-  after = read_below(text, previous, just_above, has_typo) catch reason {
-    return :unreadable(reason)
-  }
-
-  if previous is none and has_typo { return :not_checked(after) }
-  before = previous else return :problem(after)
-  if find_fault(before, after) is some(found) { :faulty(found) } else { :follows(after) }
-}
-
-// What the reader makes of a row with the word "Check" in front of it.
-fn not_a_check(row: PastedRow, previous: Line?) -> Unreadable {
-  _ = read_below(row.with_check_word(), previous, none, false) catch reason { return reason }
-  panic("a line has only one letter")
 }
 
 // With the checks taken out, and the problem wherever it's written again, every other row still has

@@ -1,5 +1,6 @@
 // Makes the rows of pasted homework: one for each step, check or rounded answer, with its notes.
 import ../reading/reader { is_continued }
+import ../reading/signs { has_relation }
 import ../reading/spaces { plainly_spaced }
 import ./check_word { CheckWord, after_check_word, is_check_word }
 import ./labels { Labeled, take_labels }
@@ -34,6 +35,9 @@ pub fn PastedRow.is_called_check(self) -> Bool {
 pub fn PastedRow.as_working(self) -> Str? {
   if @is_called_check() { none } else { @text }
 }
+
+// Whether a row that can't be read would be a problem's own line, if it came first.
+pub fn PastedRow.may_be_problem(self) -> Bool { has_relation(@text) and not @is_called_check() }
 
 // Whether it goes on from the row above, as "= 4" does.
 pub fn PastedRow.continues(self) -> Bool { is_continued(@text) and not @is_called_check() }

@@ -3,13 +3,12 @@ import ../algebra/line { Line }
 import ../algebra/written { Written }
 import ../method/draft { Start, start_from }
 import ../method/method { is_isolated }
-import ../reading/reader {
-  is_continued, read_below, read_rounded, read_rounded_below, read_step, unknown_of,
-}
+import ../reading/reader { is_continued, read_rounded, read_step, unknown_of }
 import ../reading/signs { has_relation }
 import ../reading/spaces { plainly_spaced }
+import ./above { Above }
 import ./rows { PastedRow, pasted_lines, typed_rows }
-import ./substituting { answer_letter_of, read_check, read_problem_again, states_answer }
+import ./substituting { answer_letter_of, states_answer }
 
 // A mistyped problem may take the rows under it away from the problem above. Any of those that
 // wrote that problem out again is stranded, and its place among the rows is listed.
@@ -20,10 +19,7 @@ type Problem {
   lines: List<PastedRow> = [],
   stranded: List<Int> = [],
   last_text: Text? = none,  // That of the last row, apart from notes, checks and the problem again.
-  own_line: Line? = none,   // It's none if the problem is mistyped.
-  last_read: Line? = none,
-  answer_letter: Char? = none,
-  just_above: Line? = none,
+  above: Above = Above {},
   is_answered: Bool = false,  // A rounded or unreadable answer has come since its last step.
   numbering: Numbering = :absent,
   has_numbered_step: Bool = false,
@@ -100,12 +96,10 @@ spec fn joined(problems: [PastedProblem]) -> [PastedRow] {
 fn Problem.pasted(self) -> PastedProblem { PastedProblem { rows: @lines, stranded: @stranded } }
 
 fn Problem.is_checked_by(self, row: PastedRow) -> Bool {
-  read_check(row, @answer_letter, @just_above) is not none or @is_repeated_by(row)
+  @above.check_in(row) is not none or @is_repeated_by(row)
 }
 
-fn Problem.is_repeated_by(self, row: PastedRow) -> Bool {
-  read_problem_again(row, @answer_letter, @own_line) is not none
-}
+fn Problem.is_repeated_by(self, row: PastedRow) -> Bool { @above.problem_again_in(row) is not none }
 
 // Adds the rows of one line, and returns any problems that they bring to an end.
 fn Problem.add_all(edit self, rows: [PastedRow], is_numbered: Bool) -> List<PastedProblem> {
@@ -125,61 +119,41 @@ fn Problem.add_all(edit self, rows: [PastedRow], is_numbered: Bool) -> List<Past
 fn Problem.add(edit self, line: PastedRow, is_numbered: Bool) {
   claim @lines == old @lines + [line]
 
-  has_typo = @last_read is none and @lines.any(above => may_be_problem(above))
   shares_line = @lines.last()?.number == line.number
+  is_under_step = @above.previous is not none
+  reading = @above.reading_of(line)
   @lines.push(line)
-  if line.is_note() { return }
+  @above.add(line, reading)
+  if reading is :note | :problem_again(_) { return }
 
-  // A check says nothing of what the numbers count, and doesn't reopen the problem.
-  if read_check(line, @answer_letter, @just_above) is some(check) {
-    @last_read = check.written.ends
-    @just_above = check.written.ends
+  // A check says nothing of what the numbers count, and doesn't reopen the problem. Unlike marking,
+  // splitting takes it for the last line read, so that the problem can end under it.
+  if reading is :check(check) {
+    @above.previous = check.written.ends
     if @closing == :closed { @closing = :checked }
     return
   }
 
-  // Writing the problem again has no bearing on where it ends.
-  if @is_repeated_by(line) {
-    @just_above = none
-    return
-  }
-
   @last_text = line.as_working().map(text => Text(text))
-  written: Line? = read_below(@last_text else "", @last_read, @just_above, has_typo).ends catch _ {
-    none
-  }
-
-  rounded = read_rounded_below(@last_text else "", @last_read, has_typo) catch _ { none }
-  answer_letter = if written is none {
-    rounded?.letter else answer_letter_of(line, @own_line)
-  } else {
-    none
-  }
 
   // After a break, "x = 2(x + 3" is a mistyped problem, since with its bracket it would start one.
   may_be_next = @closing != :open and may_open_next(line)
-  is_answer = answer_letter is not none and not (may_be_next and repeats_letter(line.text))
-  is_working = written is not none or is_answer
-  @just_above = written
+  is_answer = reading is :rounded(_)
+    or (reading is :unreadable(_)
+      and answer_letter_of(line, @above.problem) is not none
+      and not (may_be_next and repeats_letter(line.text)))
+  is_working = reading is :step(_) or is_answer
 
   // The number on a step covers whatever shares its line or runs on from it.
   if is_numbered and @numbering is :on_problem { @has_numbered_step = true }
   is_covered = is_numbered or (@has_numbered_step and (shares_line or is_continued(line.text)))
-  if is_numbered and (@last_read is none or @numbering is :on_problem) { @numbering = :on_words }
+  if is_numbered and (not is_under_step or @numbering is :on_problem) { @numbering = :on_words }
   @numbering = match @numbering {
     :on_words if has_relation(line.text) or is_working => :on_problem
-    :on_words if @last_read is not none and rounded_letter(@last_text else "") is not none =>
-      :on_problem
+    :on_words if is_under_step and rounded_letter(@last_text else "") is not none => :on_problem
     :on_problem if is_working and not is_covered => :counts_questions
     :after_question if is_numbered => :absent
     else => @numbering
-  }
-
-  if answer_letter is not none { @answer_letter = answer_letter }
-  if written is some(step) {
-    if states_answer(step) { @answer_letter = step.letter }
-    if @last_read is none and not has_typo { @own_line = step }
-    @last_read = step
   }
 
   if is_working {
@@ -212,18 +186,16 @@ fn Problem.start_next(edit self) -> PastedProblem {
   finished = PastedProblem { rows: @lines[..own.index], stranded: @stranded }
   moved: List<PastedRow> = @lines[own.index..]
   stranded = List.filled_by(moved.size, at => at).filter(at => @is_repeated_by(moved[at]))
-  self = Problem { lines: moved, stranded, numbering }
-  finished
-}
 
-// Whether a line that can't be read would be a problem's own line, if it came first.
-pub fn may_be_problem(row: PastedRow) -> Bool {
-  has_relation(row.text) and not row.is_called_check()
+  // Unlike marking, splitting doesn't read the moved rows again. The first is the mistyped problem.
+  above = Above { has_typo: not moved.is_empty() }
+  self = Problem { lines: moved, stranded, above, numbering }
+  finished
 }
 
 // An answer in the wrong letter can't, since the next problem would take its unknown from it.
 fn may_open_next(row: PastedRow) -> Bool {
-  may_be_problem(row) and not row.continues() and as_problem(row.text) is none
+  row.may_be_problem() and not row.continues() and as_problem(row.text) is none
 }
 
 // Whether the letter that the line starts with comes again, ahead of any other letter or word.
@@ -255,18 +227,18 @@ fn Problem.gives_way_to(self, row: PastedRow) -> Bool {
   start = as_problem(text)
   if start is some(line) and not is_isolated(line) { return true }
   letter = start?.line.letter else rounded_letter(text) else return false
-  @last_read?.letter.lower_ascii() != letter.lower_ascii() and @next_problem is not none
+  @above.previous?.letter.lower_ascii() != letter.lower_ascii() and @next_problem is not none
 }
 
 fn Problem.has_ended(self) -> Bool {
-  if @is_answered or (@last_read is some(written) and is_ending(written)) { return true }
+  if @is_answered or (@above.previous is some(written) and is_ending(written)) { return true }
 
   // An answer in the wrong letter can't be read, but is still an ending if it comes last. A problem
   // that runs on is only mistyped.
   text = @last_text else return false
-  if rounded_letter(text) is not none { return @last_read is not none }
+  if rounded_letter(text) is not none { return @above.previous is not none }
   last = read_alone(text) else return false
-  is_ending(last.ends) and (@last_read is not none or not last.runs_on())
+  is_ending(last.ends) and (@above.previous is not none or not last.runs_on())
 }
 
 // A line with no unknown, such as "0 = 5" or "no solution", is an ending too.

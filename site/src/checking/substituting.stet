@@ -8,8 +8,9 @@ import ../drawing/typeset { are_set_alike }
 import ../method/draft { start_from }
 import ../method/method { is_isolated }
 import ../method/terms { comes_to, constant_of }
-import ../reading/reader { in_full, read_plain_step, read_continued, read_step }
+import ../reading/reader { in_full, read_below, read_plain_step, read_continued, read_step }
 import ../reading/signs { starts_with_answer_sign }
+import ../reading/trouble { Unreadable }
 import ./rows { PastedRow }
 
 // A line with no letter, and what its sides come to.
@@ -82,6 +83,12 @@ pub fn read_problem_again(row: PastedRow, answer_letter: Char?, problem: Line?) 
 
   // Nothing is proved of the typesetting, so it's never the only reason to pass over a line.
   if are_set_alike(own, line) and disagreement(own, line) is none { Written(line) } else { none }
+}
+
+// What the reader makes of a row with the word "Check" in front of it.
+pub fn not_a_check(row: PastedRow, previous: Line?) -> Unreadable {
+  _ = read_below(row.with_check_word(), previous, none, false) catch reason { return reason }
+  panic("a line has only one letter")
 }
 
 pub spec fn check_text(row: PastedRow, just_above: Line?) -> [u8] {
