@@ -47,8 +47,8 @@ pub fn Row.step(self) -> Written? {
   }
 }
 
-// A run-on line counts as its ends.
-pub fn Row.line(self) -> Line? {
+// What the step counts as for later rows and for the solver: its ends, if it runs on.
+pub fn Row.step_ends(self) -> Line? {
   claim (result is not none)
     == (@finding is :problem(_) | :not_checked(_) | :follows(_) | :faulty(_))
   claim if @step() is some(written) { result == written.ends }
@@ -56,9 +56,13 @@ pub fn Row.line(self) -> Line? {
   @step()?.ends
 }
 
-// The row's step or check.
-pub fn Row.written(self) -> Written? {
-  if @finding is :check(check) { check.written } else { @step() }
+// What's typeset in the row, unless it's a rounded answer.
+pub fn Row.formula(self) -> Written? {
+  match @finding {
+    :check(check) => check.written
+    :problem_again(written) => written
+    else => @step()
+  }
 }
 
 pub fn Row.rounded_answer(self) -> RoundedAnswer? {
@@ -181,18 +185,22 @@ spec fn problem_of(rows: [Row]) -> Line? {
 }
 
 spec fn last_read(rows: [Row]) -> Line? {
-  (try rows.last()).line() else last_read(rows[..rows.size - 1])
+  (try rows.last()).step_ends() else last_read(rows[..rows.size - 1])
 }
 
 // What a line that starts with = would run on from.
 spec fn last_written(rows: [Row]) -> Line? {
   last = try rows.last()
-  if last.finding is :note { last_written(rows[..rows.size - 1]) } else { last.written()?.ends }
+  match last.finding {
+    :note => last_written(rows[..rows.size - 1])
+    :check(check) => check.written.ends
+    else => last.step_ends()
+  }
 }
 
 spec fn last_answer_letter(rows: [Row]) -> Char? {
   last = try rows.last()
-  if last.line() is some(line) and states_answer(line) { return line.letter }
+  if last.step_ends() is some(line) and states_answer(line) { return line.letter }
   above = rows[..rows.size - 1]
   if last.finding is :unreadable(_) {
     return answer_letter_of(last.source, problem_of(above)) else last_answer_letter(above)
@@ -295,11 +303,11 @@ pub fn Marking.sound_lines(self) -> Chain? {
   if mistyped_problem(@rows) is not none { return none }
   end = first_fault(@rows) else @rows.size
   proof faultless_rows_agree(@rows, end)
-  lines = @rows[..end].filter_map(row => row.line())
+  lines = @rows[..end].filter_map(row => row.step_ends())
   if lines.is_empty() { none } else { Chain(lines) }
 }
 
-spec fn lines_of(rows: [Row]) -> [Line] { rows.filter_map(row => row.line()) }
+spec fn lines_of(rows: [Row]) -> [Line] { rows.filter_map(row => row.step_ends()) }
 
 spec fn all_agree(rows: [Row]) -> Bool {
   all_follow(lines_of(rows)) and every row in rows {
@@ -415,7 +423,10 @@ pub fn Marking.verdict(self) -> Verdict {
   if @rows.all(row => row.finding is :note) { return :only_notes }
   working = @rows.filter(row => row.finding is not :check(_) | :problem_again(_) | :note)
   if working.size <= 1 { return :not_started }
-  if working[working.size - 1].line() is some(last) and not is_answer(last) { return :unfinished }
+  if working[working.size - 1].step_ends() is some(last) and not is_answer(last) {
+    return :unfinished
+  }
+
   row = @rows.first_where(is_false_check) else return :solved
   :false_check_at(row.source.number)
 }
@@ -463,12 +474,12 @@ spec fn are_roundings_right(rows: [Row]) -> Bool {
 
 // The steps and the rounded answers.
 spec fn working_of(rows: [Row]) -> [Row] {
-  rows.filter(row => row.line() is not none or row.finding is :rounded(_))
+  rows.filter(row => row.step_ends() is not none or row.finding is :rounded(_))
 }
 
 spec fn ends_in_answer(rows: [Row]) -> Bool {
   last = working_of(rows).last() else return false
-  last.finding is :rounded(_) or (last.line() is some(line) and is_answer(line))
+  last.finding is :rounded(_) or (last.step_ends() is some(line) and is_answer(line))
 }
 
 // A step that isn't faulty has the solutions of its own ends.

@@ -1,7 +1,6 @@
 import icons { Icon }
 import ../algebra/chain { Chain }
 import ../algebra/expression { Span }
-import ../algebra/written { Written }
 import ../checking/homework { Row, Verdict, first_fault, mark }
 import ../checking/labels { unclear_label }
 import ../checking/splitting { PastedProblem }
@@ -41,7 +40,7 @@ pub view Report(problem: PastedProblem, on.resume: Chain) {
       for index, row in @rows key index {
         <li>
           <span class="count">{row.source.number}</span>
-          if shown(row) is some(written) {
+          if row.formula() is some(written) {
             <span class="written">
               <Formula
                 links={written.links}
@@ -112,13 +111,9 @@ view Remarks(row: Row, is_after_fault: Bool) {
   }
 }
 
-fn shown(row: Row) -> Written? {
-  if row.finding is :problem_again(written) { written } else { row.written() }
-}
-
 fn marks_of(row: Row) -> List<Mark>? {
   if row.rounded_answer() is some(answer) { return set_rounded(answer) }
-  set_links((try shown(row)).links)
+  set_links((try row.formula()).links)
 }
 
 fn headline(outcome: Verdict) -> Text? {
