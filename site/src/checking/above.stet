@@ -39,7 +39,7 @@ pub fn Above.reading_of(self, row: PastedRow) -> Reading {
   }
 
   if rounded is some(answer) { return :rounded(answer) }
-  written = read_below(text, @previous, @just_above, @has_typo) catch reason {
+  written = read_below(text, @previous, @start_of(row), @has_typo) catch reason {
     return :unreadable(reason)
   }
 
@@ -47,11 +47,16 @@ pub fn Above.reading_of(self, row: PastedRow) -> Reading {
 }
 
 pub fn Above.check_in(self, row: PastedRow) -> Check? {
-  read_check(row, @answer_letter, @just_above)
+  read_check(row, @answer_letter, @start_of(row))
 }
 
 pub fn Above.problem_again_in(self, row: PastedRow) -> Written? {
   read_problem_again(row, @answer_letter, @problem)
+}
+
+// What the row runs on from, if it starts with =.
+fn Above.start_of(self, row: PastedRow) -> Line? {
+  if row.continues() { @just_above } else { none }
 }
 
 pub fn Above.add(edit self, row: PastedRow, reading: Reading) {

@@ -97,17 +97,31 @@ pub fn mark(pasted: PastedProblem) -> Marking {
     }
 
     is_stranded = pasted.stranded.has(index)
-    reading: Reading = if is_stranded and not source.is_note() {
-      :unreadable(not_a_check(source, above.previous))
-    } else {
-      above.reading_of(source)
-    }
-
-    rows.push(Row { source, is_stranded, finding: judge(reading, above) })
+    (reading, finding) = examine(source, is_stranded, above)
+    rows.push(Row { source, is_stranded, finding })
     above.add(source, reading)
   }
 
   Marking { rows }
+}
+
+fn examine(source: PastedRow, is_stranded: Bool, above: Above) -> (Reading, Finding) {
+  spec start = if source.continues() { above.just_above } else { none }
+  claim is_fair(
+    result.1, source, is_stranded, above.problem, above.previous, above.answer_letter, start,
+    above.has_typo,
+  )
+  claim if result.1 is :problem(written) and start is none { not written.runs_on() }
+  claim result.0 == reading_in(result.1)
+
+  reading: Reading = if is_stranded and not source.is_note() {
+    :unreadable(not_a_check(source, above.previous))
+  } else {
+    above.reading_of(source)
+  }
+
+  finding = judge(reading, above)
+  (reading, finding)
 }
 
 fn judge(reading: Reading, above: Above) -> Finding {
@@ -125,6 +139,19 @@ fn judge(reading: Reading, above: Above) -> Finding {
       before = above.previous else return :problem(after)
       if find_fault(before, after) is some(found) { :faulty(found) } else { :follows(after) }
     }
+  }
+}
+
+spec fn reading_in(finding: Finding) -> Reading {
+  match finding {
+    :problem(written) | :not_checked(written) | :follows(written) => :step(written)
+    :faulty(found) => :step(found.after)
+    :rounded(rounding) => :rounded(rounding.answer)
+    :rounded_not_checked(answer) => :rounded(answer)
+    :check(check) => :check(check)
+    :problem_again(written) => :problem_again(written)
+    :note => :note
+    :unreadable(reason) => :unreadable(reason)
   }
 }
 
