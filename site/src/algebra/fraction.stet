@@ -141,6 +141,7 @@ pub fn Fraction.written(self) -> Text {
 // Writes the number as in "−3.5", or as a fraction if no decimal is exact.
 pub fn Fraction.written_as_decimal(self) -> Text {
   places = @decimal_places() else return @written()
+  if places == 0 { return @written() }
   shifted = @times(Fraction.from_integer(power_of_ten(places)))
   with_point(shifted.top, places)
 }

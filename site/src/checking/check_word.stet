@@ -13,7 +13,10 @@ pub fn is_check_word(text: Str) -> Bool { text.lower_ascii() is "check" | "check
 pub fn after_check_word(text: Str) -> Str? {
   claim if result is some(rest) { text.ends_with(rest) }
 
-  if text.first_bytes("check".size).lower_ascii() != "check" { return none }
+  if text.size < "check".size or not text.bytes[.."check".size].equals_no_case_ascii("check") {
+    return none
+  }
+
   after = text["check".size..]
   if after.get(0) is some(next) and next.is_letter() { return none }
   after.trim_prefix(":").trim_start()

@@ -34,7 +34,9 @@ const answer_signs: List<Text> = Sign.all.filter(sign => sign.is_answer).map(sig
 const note_barring_signs: List<Text> =
   Sign.all.filter(sign => sign.bars_note).map(sign => sign.typed)
 
-const one_byte_bars = ascii_set_where(byte => note_barring_signs.any(sign => sign[0] == byte))
+// Which bytes start one of those, so that most of a line isn't compared with them all.
+const starts_a_bar: List<Bool> =
+  List.filled_by(256, byte => note_barring_signs.any(sign => Int(sign[0]) == byte))
 
 // Whether there's an = or an inequality sign, even in text that can't be read.
 pub fn has_relation(text: Str) -> Bool { relation_signs.any(sign => text.contains(sign)) }
@@ -44,6 +46,5 @@ pub fn starts_with_answer_sign(text: Str) -> Bool {
 }
 
 pub fn bars_note_at(text: Str, at: Int) -> Bool {
-  if text[at] < 128 { return one_byte_bars.has(text[at]) }
-  note_barring_signs.any(sign => text.bytes[at..].starts_with(sign))
+  starts_a_bar[text[at]] and note_barring_signs.any(sign => text.bytes[at..].starts_with(sign))
 }
